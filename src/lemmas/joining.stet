@@ -1,0 +1,106 @@
+// Why a join only has to compare three falls.
+part of summary
+
+proof fn ratios_chain(a: Int, b: Int, c: Int, d: Int, e: Int, f: Int) {
+  require b > 0, d > 0, f > 0
+  require a * d <= c * b, c * f <= e * d
+  claim a * f <= e * b
+  claim if a * d < c * b or c * f < e * d { a * f < e * b }
+}
+
+proof fn winning_is_transitive(fund: History, a: Int, b: Int, c: Int, d: Int, e: Int, f: Int) {
+  require wins(fund, a, b, c, d), wins(fund, c, d, e, f)
+
+  about wins(fund, a, b, c, d), wins(fund, c, d, e, f)
+  claim wins(fund, a, b, e, f)
+
+  ratios_chain(
+    fund.worth(b),
+    fund.worth(a),
+    fund.worth(d),
+    fund.worth(c),
+    fund.worth(f),
+    fund.worth(e),
+  )
+}
+
+proof fn a_loss_wins_against_no_loss(fund: History, peak: Int, trough: Int, a: Int, b: Int) {
+  require fund.worth(trough) < fund.worth(peak), fund.worth(b) >= fund.worth(a)
+  claim wins(fund, peak, trough, a, b)
+}
+
+proof fn high_to_low_wins_across(fund: History, left: Summary, right: Summary, a: Int, b: Int) {
+  require is_last_high(fund, left.rows.start, left.rows.end, left.high)
+  require is_first_low(fund, right.rows.start, right.rows.end, right.low)
+  require left.rows.start <= a < left.rows.end, right.rows.start <= b < right.rows.end
+  claim wins(fund, left.high, right.low, a, b)
+}
+
+// Whether `chosen` wins against this move, if the move is a loss.
+spec fn covers(fund: History, chosen: Fall?, a: Int, b: Int) -> Bool {
+  fund.worth(b) >= fund.worth(a)
+    or (chosen is some(fall) and wins(fund, fall.peak, fall.trough, a, b))
+}
+
+spec fn is_best_candidate(fund: History, left: Summary, right: Summary, chosen: Fall?) -> Bool {
+  covers(fund, chosen, left.high, right.low)
+    and (if left.fall is some(fall) { covers(fund, chosen, fall.peak, fall.trough) } else { true })
+    and (if right.fall is some(fall) { covers(fund, chosen, fall.peak, fall.trough) } else { true })
+    and (if chosen is some(fall) {
+      left.rows.start <= fall.peak
+        and fall.trough < right.rows.end
+        and fund.worth(fall.trough) < fund.worth(fall.peak)
+    } else {
+      true
+    })
+}
+
+proof fn best_candidate_covers(
+  fund: History,
+  left: Summary,
+  right: Summary,
+  chosen: Fall?,
+  a: Int,
+  b: Int,
+) {
+  require left.is_true_of(fund), right.is_true_of(fund), left.rows.end == right.rows.start
+  require is_best_candidate(fund, left, right, chosen), left.rows.start <= a < b < right.rows.end
+  claim if chosen is some(fall) {
+    wins(fund, fall.peak, fall.trough, a, b)
+  } else {
+    fund.worth(b) >= fund.worth(a)
+  }
+
+  if fund.worth(b) >= fund.worth(a) {
+    if chosen is some(fall) {
+      a_loss_wins_against_no_loss(fund, fall.peak, fall.trough, a, b)
+    }
+  } else if a < left.rows.end <= b {
+    high_to_low_wins_across(fund, left, right, a, b)
+  }
+}
+
+proof fn three_candidates_are_enough(fund: History, left: Summary, right: Summary, chosen: Fall?) {
+  require left.rows.end == right.rows.start
+  claim if left.is_true_of(fund)
+      and right.is_true_of(fund)
+      and is_best_candidate(fund, left, right, chosen) {
+    is_worst_fall(fund, left.rows.start, right.rows.end, chosen)
+  }
+
+  if left.is_true_of(fund)
+      and right.is_true_of(fund)
+      and is_best_candidate(fund, left, right, chosen) {
+    prove every a in left.rows.start..right.rows.end {
+      every b in a + 1..right.rows.end {
+        if chosen is some(fall) {
+          wins(fund, fall.peak, fall.trough, a, b)
+        } else {
+          fund.worth(b) >= fund.worth(a)
+        }
+      }
+    } by {
+      best_candidate_covers(fund, left, right, chosen, a, b)
+    }
+  }
+}

@@ -1,0 +1,76 @@
+// Generated histories, and slow, obvious answers about them. These share no logic with the code
+// that they check.
+import big
+import random
+import ./history { Quote, Split }
+
+// Quotes on consecutive days.
+pub fn quotes_of(closes: [Int]) -> List<Quote> {
+  List.filled_by(closes.size, day => Quote { day, close: closes[day] })
+}
+
+pub type Shape =
+  | few_prices  // ties everywhere
+  | walk        // long falls and recoveries
+  | near_limit  // falls whose ratios differ by less than a float can show
+
+const splits = [(2, 1), (1, 2), (3, 2), (2, 3)]
+
+pub data Sample { shape: Shape, has_splits: Bool, seed: u32 }
+
+pub fn Sample.quotes(self, size: Size) -> List<Quote> {
+  var rng = random.new(@seed), level = 50, quotes = List<Quote>()
+  for day in 0..size {
+    level = max(level + rng.below(7) - 3, 1)
+    close = match @shape {
+      :few_prices => 1 + rng.below(6)
+      :walk => level
+      :near_limit => 9_000_000_000_000_000 - 3 * (size - day) - rng.below(8)
+    }
+
+    (received, given) = if @has_splits and rng.below(size) < 2 {
+      splits[rng.below(4)]
+    } else {
+      (1, 1)
+    }
+
+    quotes.push(Quote { day, close, split: Split { received: u32(received), given: u32(given) } })
+  }
+
+  quotes
+}
+
+pub data Fraction { top: big.Integer, bottom: big.Integer }
+
+pub fn Fraction.is_below(self, other: Fraction) -> Bool {
+  @top.mul(other.bottom).compare(other.top.mul(@bottom)) < 0
+}
+
+pub fn Fraction.over(self, other: Fraction) -> Fraction {
+  Fraction { top: @top.mul(other.bottom), bottom: @bottom.mul(other.top) }
+}
+
+// What one share, bought before the first quote, has become on each row.
+pub fn values(quotes: [Quote]) -> List<Fraction> {
+  var top = big.Integer.from_int(1), bottom = big.Integer.from_int(1), all = List<Fraction>()
+  for quote in quotes {
+    top = top.mul_int(quote.split.received)
+    bottom = bottom.mul_int(quote.split.given)
+    all.push(Fraction { top: top.mul_int(quote.close), bottom })
+  }
+
+  all
+}
+
+// The plain scan: the rows of the peak and the trough of the worst decline.
+pub fn worst_decline(worth: [Fraction], start: Int, end: Int) -> (Int, Int)? {
+  var high = start, peak = start, trough = start
+  for row in start..end {
+    if not worth[row].is_below(worth[high]) { high = row }
+    if worth[row].over(worth[high]).is_below(worth[trough].over(worth[peak])) {
+      (peak, trough) = (high, row)
+    }
+  }
+
+  if peak == trough { none } else { (peak, trough) }
+}
