@@ -74,3 +74,11 @@ pub fn worst_decline(worth: [Fraction], start: Int, end: Int) -> (Int, Int)? {
 
   if peak == trough { none } else { (peak, trough) }
 }
+
+pub fn recovery(worth: [Fraction], peak: Int, end: Int) -> Int? {
+  for row in peak + 1..end {
+    if not worth[row].is_below(worth[peak]) { return row }
+  }
+
+  none
+}

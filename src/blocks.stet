@@ -1,0 +1,76 @@
+// A history with a summary of each whole block of its rows. A question about any stretch is
+// answered from the blocks that it covers, and only reads single rows at its two ends.
+import ./history { History }
+import ./kernel { block_size, lane_count }
+import ./summary { Stretch, Summary }
+
+pub type Blocks { pub readonly fund: History, summaries: List<Summary> }
+
+// The claims below take this as given. That `Blocks.new` makes it so is only tested.
+pub spec fn Blocks.are_right(self) -> Bool {
+  every at, block in @summaries {
+    block.rows.start == at * block_size
+      and block.rows.end == (at + 1) * block_size
+      and block.is_true_of(@fund)
+  }
+}
+
+pub fn Blocks.new(take fund: History) -> Blocks {
+  count = fund.size() / block_size
+  var summaries = List<Summary>()
+  for first in 0..count by lane_count {
+    // In the last group, the spare lanes repeat the last block.
+    var starts: [Size; lane_count] = [0; lane_count]
+    for lane in 0..lane_count { starts[lane] = min(first + lane, count - 1) * block_size }
+
+    for block in kernel.summarize(fund.closes, starts).first_items(count - first) {
+      has_split = not fund.is_same_era(block.rows.start, block.rows.end - 1)
+      summaries.push(if has_split { summary.scan(fund, block.rows) } else { block })
+    }
+  }
+
+  Blocks { fund, summaries }
+}
+
+// Joins by halves, so that few of the joins reach across a split, where comparing is slower.
+pub fn Blocks.summarize(self, rows: Stretch) -> Summary {
+  claim if @are_right() { result.rows == rows and result.is_true_of(@fund) }
+
+  first = rows.start / block_size
+  last = (rows.end - 1) / block_size
+  if first == last {
+    is_whole = rows.end - rows.start == block_size
+    return if is_whole { @summaries[first] } else { summary.scan(@fund, rows) }
+  }
+
+  middle = (first + last + 1) / 2 * block_size
+  left = @summarize(Stretch { start: rows.start, end: middle })
+  summary.join(@fund, left, @summarize(Stretch { start: middle, end: rows.end }))
+}
+
+// Returns the first row after `peak`, and before `end`, that's worth as much as the peak was.
+pub fn Blocks.recovery(self, peak: Size, end: Size) -> Size? {
+  claim if @are_right() and result is some(back) {
+    peak < back < end and @fund.worth(back) >= @fund.worth(peak)
+  }
+
+  claim if @are_right() {
+    every row in peak + 1..(result else end) { @fund.worth(row) < @fund.worth(peak) }
+  }
+
+  var at: Size = peak + 1
+  while at < end {
+    invariant every row in peak + 1..at { not @are_right() or @fund.worth(row) < @fund.worth(peak) }
+
+    starts_block = at % block_size == 0 and at + block_size <= end
+    if starts_block and @fund.is_below(@summaries[at / block_size].high, peak) {
+      at += block_size
+    } else if @fund.is_below(at, peak) {
+      at += 1
+    } else {
+      return at
+    }
+  }
+
+  none
+}
