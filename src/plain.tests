@@ -82,3 +82,22 @@ pub fn recovery(worth: [Fraction], peak: Int, end: Int) -> Int? {
 
   none
 }
+
+pub data Dip { peak: Int, trough: Int, back: Int? }
+
+pub fn dips(worth: [Fraction], start: Int, end: Int) -> List<Dip> {
+  var found = List<Dip>(), high = start
+  for row in start + 1..end {
+    was_down = high < row - 1
+    if not worth[row].is_below(worth[high]) {
+      if was_down { found[found.size - 1].back = row }
+      high = row
+    } else if not was_down {
+      found.push(Dip { peak: high, trough: row, back: none })
+    } else if worth[row].is_below(worth[found[found.size - 1].trough]) {
+      found[found.size - 1].trough = row
+    }
+  }
+
+  found
+}

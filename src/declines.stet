@@ -1,0 +1,59 @@
+// Divides a period into its separate declines, each from a high until the fund is back there.
+import ./blocks { Blocks }
+import ./history { History }
+import ./summary { Fall, Stretch }
+
+// `last` is the row of the recovery, or the period's last row if there wasn't one.
+pub data Decline { fall: Fall, last: Size, has_recovered: Bool }
+
+// The fund stays below its peak until `last`, and has recovered just if it isn't below it there.
+pub spec fn Decline.ends_rightly(self, fund: History, end: Int) -> Bool {
+  top = fund.worth(@fall.peak)
+  @fall.peak < @fall.trough <= @last < end
+    and @has_recovered == (fund.worth(@last) >= top)
+    and (@has_recovered or @last == end - 1)
+    and every row in @fall.peak + 1..@last { fund.worth(row) < top }
+}
+
+fn Decline.new(fall: Fall, recovery: Size?, period: Stretch) -> Decline {
+  Decline { fall, last: recovery else (period.end - 1), has_recovered: recovery is not none }
+}
+
+// Returns none if the fund never fell.
+pub fn worst(blocks: Blocks, period: Stretch) -> Decline? {
+  claim if blocks.are_right() {
+    summary.is_worst_fall(blocks.fund, period.start, period.end, result?.fall)
+  }
+
+  claim if blocks.are_right() and result is some(decline) {
+    decline.ends_rightly(blocks.fund, period.end)
+  }
+
+  fall = try blocks.summarize(period).fall
+  Decline(fall, blocks.recovery(fall.peak, period.end), period)
+}
+
+// Returns every decline, the earliest first.
+pub fn all(blocks: Blocks, period: Stretch) -> List<Decline> {
+  claim if blocks.are_right() {
+    every decline in result { decline.ends_rightly(blocks.fund, period.end) }
+  }
+
+  var found = List<Decline>(), peak = period.start
+  while peak < period.end {
+    invariant if blocks.are_right() {
+      every decline in found { decline.ends_rightly(blocks.fund, period.end) }
+    }
+
+    recovery = blocks.recovery(peak, period.end)
+    next_peak = recovery else period.end
+    if next_peak > peak + 1 {
+      trough = blocks.summarize(Stretch { start: peak + 1, end: next_peak }).low
+      found.push(Decline(Fall { peak, trough }, recovery, period))
+    }
+
+    peak = next_peak
+  }
+
+  found
+}
