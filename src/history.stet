@@ -143,3 +143,39 @@ pub fn History.is_below(self, a: Size, b: Size) -> Bool {
 
   if @is_same_era(a, b) { @closes[a] < @closes[b] } else { @value(a).compare(@value(b)) < 0 }
 }
+
+// Keeps just the rows of `days`, which have to be among its own, and in the same order. A split on
+// a row that's dropped still counts.
+pub fn History.on_days(self, days: [DayNumber]) -> History {
+  claim result.days == days
+  claim every at, day in days {
+    any row in 0..@size() { @days[row] == day and result.worth(at) == @worth(row) }
+  }
+
+  rows = positions(days, @days)
+  kept = History {
+    days,
+    closes: rows.map(row => @closes[row]),
+    eras: rows.map(row => @eras[row]),
+    shares: @shares,
+  }
+
+  prove every at, day in days {
+    @days[rows[at]] == day and kept.worth(at) == @worth(rows[at])
+  }
+
+  kept
+}
+
+fn positions(wanted: [DayNumber], days: [DayNumber]) -> List<Size> {
+  claim result.size == wanted.size
+  claim every at, row in result { row < days.size and days[row] == wanted[at] }
+
+  var rows = List<Size>(), next: Size = 0
+  for day in wanted {
+    while days[next] != day { next += 1 }
+    rows.push(next)
+  }
+
+  rows
+}
