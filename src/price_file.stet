@@ -1,0 +1,113 @@
+// Reads a price history from CSV that has the columns date, close and, if it needs one, split.
+import csv
+import time { Date }
+import ./history { Close, Price, Quote, ShareCount, Split, no_split }
+
+pub table Mistake | message: Str {
+  bad_date        | "the date must be a real one, written as 2020-12-31"
+  bad_close       | "the close must be a number above 0 and at most 90000000, with up to 8 decimal places"
+  bad_split       | "the split must be empty or NEW:OLD, as in 2:1"
+}
+
+pub type Invalid =
+  | not_csv(csv.ParseError)
+  | missing_column(Text)
+  | unread_splits(column: Text)
+  | bad_line(line: Size, mistake: Mistake)
+  | repeated(Date)
+  | no_prices
+
+pub Invalid is Shown {
+  fn text(self) -> Text {
+    match self {
+      :not_csv(error) => error.text()
+      :missing_column(name) => "there's no column named {name}"
+      :unread_splits(column) => "the column \"{column}\" wouldn't be read. Name it split, or remove it if the closes already allow for splits"
+      :bad_line(line, mistake) => "line {line}: {mistake.message}"
+      :repeated(date) => "there's more than one price for {date}"
+      :no_prices => "there are no prices"
+    }
+  }
+}
+
+// Returns at least one quote, in order of date, with no date twice.
+pub fn parse(text: Str) -> List<Quote> {
+  var quotes = read_rows(text) catch csv.ParseError(error) { fail Invalid.not_csv(error) }
+  if quotes.is_empty() { fail Invalid.no_prices }
+  in_date_order(quotes)
+}
+
+fn in_date_order(take quotes: List<Quote>) -> List<Quote> {
+  claim if succeeds { is_permutation(result, old quotes) }
+  claim if succeeds {
+    every row in 1..result.size { result[row - 1].day < result[row].day }
+  }
+
+  if first_out_of_order(quotes) is none { return quotes }
+  quotes.sort_by_int(quote => quote.day)
+  if first_out_of_order(quotes) is some(quote) {
+    fail Invalid.repeated(Date.from_day_number(quote.day))
+  }
+
+  quotes
+}
+
+fn first_out_of_order(quotes: [Quote]) -> Quote? {
+  for row in 1..quotes.size {
+    if quotes[row - 1].day >= quotes[row].day { return quotes[row] }
+  }
+
+  none
+}
+
+type Columns { date: Size, close: Size, split: Size? }
+
+fn find_columns(edit reader: csv.Reader) -> Columns {
+  reader.rename_columns(name => name.trim().lower_ascii())
+  names = reader.names
+
+  // Other columns are ignored, but to ignore one like "Splits" would turn its splits into losses.
+  if names.first_where(name => name.contains("split") and name != "split") is some(name) {
+    fail Invalid.unread_splits(name)
+  }
+
+  Columns {
+    date: names.find("date") else fail Invalid.missing_column("date"),
+    close: names.find("close") else fail Invalid.missing_column("close"),
+    split: names.find("split"),
+  }
+}
+
+fn read_rows(text: Str) -> List<Quote> {
+  var reader = csv.named_reader(text, ','), quotes = List<Quote>()
+  columns = find_columns(edit reader)
+  while reader.next() {
+    quote = parse_row(reader.row, columns) catch mistake {
+      fail Invalid.bad_line(reader.line, mistake)
+    }
+
+    quotes.push(quote)
+  }
+
+  quotes
+}
+
+fn parse_row(cells: [Text], columns: Columns) -> Quote {
+  date = Date.parse(cells[columns.date].trim()) else fail Mistake.bad_date
+  price = Price.read(cells[columns.close].trim()) else fail Mistake.bad_close
+  split: Str = if columns.split is some(column) { cells[column].trim() } else { "" }
+  Quote {
+    day: date.day_number(),
+    close: Close.of(price.units) else fail Mistake.bad_close,
+    split: parse_split(split) else fail Mistake.bad_split,
+  }
+}
+
+fn parse_split(cell: [u8]) -> Split? {
+  if cell.is_empty() { return no_split }
+  (received, some(given)) = cell.cut(':') else return none
+  Split {
+    received: try ShareCount.of(try received.parse_digits(10)),
+    given: try ShareCount.of(try given.parse_digits(10)),
+  }
+}
