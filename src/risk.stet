@@ -1,0 +1,67 @@
+// Measures how rough one fund's ride was over a period.
+import time { Date }
+import ./blocks { Blocks }
+import ./declines { Decline }
+import ./history { History }
+import ./loss { Loss }
+import ./moments
+import ./summary { Stretch }
+
+const days_per_year = 365.25
+
+// A history that's ready to be measured over any number of periods.
+pub type Fund { name: Text, blocks: Blocks, returns: List<F64> }
+
+pub fn Fund.new(name: Str, take prices: History) -> Fund {
+  Fund { name, returns: moments.returns_of(prices), blocks: Blocks(prices) }
+}
+
+// A decline, by its dates. `last` is the recovery, or the period's last date if there wasn't one.
+pub data Episode { loss: Loss, peak: Date, trough: Date, last: Date, has_recovered: Bool }
+
+pub fn Episode.days_from_peak(self) -> Int { @last.day_number() - @peak.day_number() }
+pub fn Episode.days_from_trough(self) -> Int { @last.day_number() - @trough.day_number() }
+
+pub data Risk {
+  name: Text,
+  volatility: F64? = none,  // none if the period has only one return
+  beta: F64? = none,        // the same, and also if the benchmark's return never varied
+  worst: Episode?,          // none if the fund never fell
+}
+
+pub fn Risk.worst_loss(self) -> Loss { @worst?.loss else Loss.zero() }
+
+// The fund's returns overflow a float, which takes absurd splits.
+pub data Unmeasurable { name: Text }
+
+// The fund and the benchmark have to have the same dates.
+pub fn Fund.measure(self, benchmark: Fund, period: Stretch) -> Risk {
+  worst = declines.worst(@blocks, period).map(decline => @episode(decline))
+  var risk = Risk { name: @name, worst }
+
+  (first, last) = (period.start, period.end - 1)
+  if last - first >= 2 {
+    spread = moments.measure(@returns[first..last], benchmark.returns[first..last])
+    years = F64(@blocks.fund.days[last] - @blocks.fund.days[first]) / days_per_year
+    volatility = spread.volatility(F64(last - first) / years)
+    if not volatility.is_finite() { fail Unmeasurable { name: @name } }
+    risk.volatility = without_noise(volatility)
+    risk.beta = spread.beta().map(without_noise)
+  }
+
+  risk
+}
+
+// Drops the digits that rounding errors reach, so that they can't decide a rank or break a limit.
+fn without_noise(figure: F64) -> F64 { figure.round_to(9) }
+
+fn Fund.episode(self, decline: Decline) -> Episode {
+  days = @blocks.fund.days
+  Episode {
+    loss: Loss(@blocks.fund, decline.fall),
+    peak: Date.from_day_number(days[decline.fall.peak]),
+    trough: Date.from_day_number(days[decline.fall.trough]),
+    last: Date.from_day_number(days[decline.last]),
+    has_recovered: decline.has_recovered,
+  }
+}
