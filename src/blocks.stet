@@ -39,8 +39,7 @@ pub fn Blocks.summarize(self, rows: Stretch) -> Summary {
   first = rows.start / block_size
   last = (rows.end - 1) / block_size
   if first == last {
-    is_whole = rows.end - rows.start == block_size
-    return if is_whole { @summaries[first] } else { summary.scan(@fund, rows) }
+    return if rows.size() == block_size { @summaries[first] } else { summary.scan(@fund, rows) }
   }
 
   middle = (first + last + 1) / 2 * block_size

@@ -3,38 +3,41 @@ import time { Date, DayNumber }
 import ./history { History }
 import ./summary { Stretch }
 
+// A fund or the benchmark, with all of its own dates.
+pub data Input { name: Text, prices: History }
+
 pub spec fn is_rising(days: [DayNumber]) -> Bool {
   every a in 0..days.size {
     every b in a + 1..days.size { days[a] < days[b] }
   }
 }
 
-// Returns the days on which every one of the histories has a price.
-pub fn shared_days(histories: [History]) -> List<DayNumber> {
-  require histories.size > 0
+// Returns the days on which every one of the inputs has a price.
+pub fn shared_days(inputs: [Input]) -> List<DayNumber> {
+  require inputs.size > 0
   claim every day in result {
-    every fund in histories { fund.days.has(day) }
+    every input in inputs { input.prices.days.has(day) }
   }
 
-  claim if every fund in histories { is_rising(fund.days) } {
-    every day in histories[0].days {
-      if every fund in histories { fund.days.has(day) } { result.has(day) }
+  claim if every input in inputs { is_rising(input.prices.days) } {
+    every day in inputs[0].prices.days {
+      if every input in inputs { input.prices.days.has(day) } { result.has(day) }
     }
   }
 
-  var days = copy histories[0].days
-  for done in 1..histories.size {
+  var days = copy inputs[0].prices.days
+  for done in 1..inputs.size {
     invariant every day in days {
-      every at in 0..done { histories[at].days.has(day) }
+      every at in 0..done { inputs[at].prices.days.has(day) }
     }
 
-    invariant if every fund in histories { is_rising(fund.days) } {
-      is_rising(days) and every day in histories[0].days {
-        if every fund in histories { fund.days.has(day) } { days.has(day) }
+    invariant if every input in inputs { is_rising(input.prices.days) } {
+      is_rising(days) and every day in inputs[0].prices.days {
+        if every input in inputs { input.prices.days.has(day) } { days.has(day) }
       }
     }
 
-    days = intersection(days, histories[done].days)
+    days = intersection(days, inputs[done].prices.days)
   }
 
   days

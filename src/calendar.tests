@@ -1,6 +1,8 @@
 import ./history { Quote, Split }
 
-fn priced_on(days: [Int]) -> History { History(days.map(day => Quote { day, close: 1 })) }
+fn priced_on(days: [Int]) -> Input {
+  Input { name: "", prices: History(days.map(day => Quote { day, close: 1 })) }
+}
 
 test "a late start, an early end and a hole each rule out their dates" {
   funds = [priced_on([1, 2, 3, 4, 5]), priced_on([2, 3, 4, 5, 6]), priced_on([0, 1, 2, 4])]

@@ -7,6 +7,8 @@ import ./history { History }
 // The rows from `start` up to but not including `end`.
 pub data Stretch { start: Size, end: Size } where start < end
 
+pub fn Stretch.size(self) -> Int { @end - @start }
+
 pub data Fall { peak: Size, trough: Size } where peak < trough
 
 // `high` and `low` are rows. `fall` is none if the value never drops.

@@ -1,0 +1,79 @@
+// Measures funds over the dates that they share with each other and the benchmark, and ranks them.
+import parallel
+import time { Date }
+import ./calendar { Input, Period }
+import ./risk { Fund, Risk }
+
+pub table Measure | title: Str {
+  decline         | "worst decline"
+  volatility      | "volatility"
+  beta            | "the size of beta"
+}
+
+// Funds that tie have the same rank.
+pub data Standing { rank: Int, risk: Risk }
+
+// How many of an input's prices in the period went unused, since another had none on that date.
+pub data LeftOut { name: Text, count: Int }
+
+pub data Comparison {
+  first: Date,
+  last: Date,
+  date_count: Int,
+  ranked_by: Measure,
+  standings: List<Standing>,  // the smoothest ride first
+  benchmark: Risk,
+  left_out: List<LeftOut>,
+}
+
+pub data TooFewDates { period: Period }
+
+// The first input is the benchmark. Returns a comparison for each period.
+pub fn compare(inputs: [Input], periods: [Period], ranked_by: Measure) -> List<Comparison> {
+  days = calendar.shared_days(inputs)
+  if days.size < 2 { fail TooFewDates { period: Period {} } }
+
+  funds = parallel.map(inputs, input => Fund(input.name, input.prices.on_days(days)))
+  benchmark = funds[0]
+  periods.map(period => {
+    rows = period.rows(days) else fail TooFewDates { period }
+    if rows.size() < 2 { fail TooFewDates { period } }
+    Comparison {
+      first: Date.from_day_number(days[rows.start]),
+      last: Date.from_day_number(days[rows.end - 1]),
+      date_count: rows.size(),
+      ranked_by,
+      benchmark: benchmark.measure(benchmark, rows),
+      standings: rank(funds[1..].map(fund => fund.measure(benchmark, rows)), ranked_by),
+      left_out: inputs.filter_map(input => left_out(input, period, rows.size())),
+    }
+  })
+}
+
+fn left_out(input: Input, period: Period, used: Int) -> LeftOut? {
+  own = period.rows(input.prices.days) else panic("every input has the shared dates")
+  if own.size() > used { LeftOut { name: input.name, count: own.size() - used } } else { none }
+}
+
+fn rank(take risks: List<Risk>, measure: Measure) -> List<Standing> {
+  risks.sort_with((a, b) => is_smoother(a, b, measure))
+  var standings = List<Standing>(), place = 1
+  for risk in take risks {
+    if standings.last() is some(above) and is_smoother(above.risk, risk, measure) {
+      place = standings.size + 1
+    }
+
+    standings.push(Standing { rank: place, risk })
+  }
+
+  standings
+}
+
+// A figure that's missing for one fund is missing for all of them, so they tie.
+fn is_smoother(a: Risk, b: Risk, measure: Measure) -> Bool {
+  match measure {
+    :decline => a.worst_loss().is_smaller(b.worst_loss())
+    :volatility => a.volatility is some(ours) and b.volatility is some(theirs) and ours < theirs
+    :beta => a.beta is some(ours) and b.beta is some(theirs) and ours.abs() < theirs.abs()
+  }
+}

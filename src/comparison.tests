@@ -1,0 +1,55 @@
+import ./history { History }
+import ./plain
+
+fn input(name: Str, closes: [Int]) -> Input {
+  Input { name, prices: History(plain.quotes_of(closes)) }
+}
+
+fn ranking(inputs: [Input], measure: Measure) -> Text {
+  compare(inputs, [Period {}], measure)[0].standings
+    .map(row => "{row.rank} {row.risk.name}")
+    .join(", ")
+}
+
+test "each measure has its own order, and ties share a rank" {
+  inputs = [
+    input("market", [100, 110, 99, 99]),
+    input("inverse", [100, 70, 91, 91]),
+    input("tracker", [100, 110, 99, 99]),
+    input("twin", [300, 330, 297, 297]),
+    input("rocket", [100, 100, 100, 900]),
+  ]
+
+  expect ranking(inputs, each(:decline, :beta)) == "1 rocket, 2 tracker, 2 twin, 4 inverse"
+  expect ranking(inputs, :volatility) == "1 tracker, 1 twin, 3 inverse, 4 rocket"
+}
+
+type Hole { file: Int where 0 <= it < 3, day: Int where 2 <= it < 80 }
+
+test "a price on a date that another file lacks changes nothing" (
+  samples: [plain.Sample; 3],
+  holes: List<Hole>,
+) {
+  var usual = List<Input>(), crashed = List<Input>()
+  for file, sample in samples {
+    var quotes = sample.quotes(80)
+      .filter(quote => not holes.any(hole => hole.file == file and hole.day == quote.day))
+    usual.push(Input { name: "{file}", prices: History(quotes) })
+    for edit quote in quotes {
+      if holes.any(hole => hole.day == quote.day) { quote.close = 1 }
+    }
+
+    crashed.push(Input { name: "{file}", prices: History(quotes) })
+  }
+
+  expect compare(usual, [Period {}], :decline) == compare(crashed, [Period {}], :decline)
+}
+
+test "it takes two shared dates to compare anything" {
+  market = input("market", [1, 2, 3])
+  late = Input { name: "late", prices: History(plain.quotes_of([1, 2, 3, 4, 5])[each(2, 3)..]) }
+  expect compare([market, late], [Period {}], :decline) fails TooFewDates { .. }
+
+  period = Period { first: Date.from_day_number(each(2, 3)) }
+  expect compare([market, market], [period], :decline) fails TooFewDates { .. }
+}
