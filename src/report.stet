@@ -1,0 +1,88 @@
+// Lays out a comparison as text for a terminal.
+import printf
+import unicode { Align }
+import ./comparison { Comparison }
+import ./risk { Episode, Risk }
+
+pub fn text(compared: Comparison) -> Text {
+  [heading(compared), ranking(compared), declines(compared)].join("\n")
+}
+
+fn heading(compared: Comparison) -> Text {
+  var lines = "{compared.first} to {compared.last}: "
+  lines.add("{compared.date_count.with_commas()} dates that every file covers\n")
+  for unused in compared.left_out {
+    name = printf.replace_control_chars(unused.name)
+    lines.add("Left out of {name}: {unused.count.with_noun("date")} that another file lacks\n")
+  }
+
+  lines
+}
+
+fn ranking(compared: Comparison) -> Text {
+  var rows: List<List<Text>> = [["Rank", "Fund", "Volatility", "Beta", "Worst decline"]]
+  for standing in compared.standings {
+    rows.push(ranking_row("{standing.rank}", standing.risk.name, standing.risk))
+  }
+
+  rows.push(ranking_row("", "{compared.benchmark.name} (benchmark)", compared.benchmark))
+  section("Ranked by {compared.ranked_by.title}, smoothest first", rows, [
+    :right,
+    :left,
+    :right,
+    :right,
+    :right,
+  ])
+}
+
+fn ranking_row(rank: Str, name: Str, fund: Risk) -> List<Text> {
+  volatility = fund.volatility.map(percent) else "n/a"
+  beta = fund.beta.map(two_places) else "n/a"
+  [rank, name, volatility, beta, fund.worst.map(worst => percent(worst.loss.percent())) else "none"]
+}
+
+fn declines(compared: Comparison) -> Text {
+  var rows: List<List<Text>> = [
+    ["Fund", "Decline", "Peak", "Trough", "Recovered", "From trough", "From peak"],
+  ]
+  for fund in compared.standings.map(standing => standing.risk) + [compared.benchmark] {
+    rows.push(
+      if fund.worst is some(worst) { decline_row(fund.name, worst) } else { [fund.name, "none"] }
+    )
+  }
+
+  section("Worst declines and recovery times", rows, [
+    :left,
+    :right,
+    :left,
+    :left,
+    :left,
+    :right,
+    :right,
+  ])
+}
+
+fn decline_row(name: Str, decline: Episode) -> List<Text> {
+  [
+    name,
+    percent(decline.loss.percent()),
+    decline.peak.text(),
+    decline.trough.text(),
+    if decline.has_recovered { decline.last.text() } else { "not yet" },
+    wait(decline.days_from_trough(), decline),
+    wait(decline.days_from_peak(), decline),
+  ]
+}
+
+fn wait(days: Int, decline: Episode) -> Text {
+  if decline.has_recovered { days.with_noun("day") } else { "{days.with_commas()}+ days" }
+}
+
+fn section(title: Str, rows: [List<Text>], alignments: [Align]) -> Text {
+  "{title}\n{unicode.format_table(rows, alignments)}"
+}
+
+// Rounding first keeps a tiny negative figure from printing as -0.00.
+fn two_places(figure: F64) -> Text { figure.round_to(2).to_fixed(2) }
+
+fn percent(figure: F64) -> Text { "{two_places(figure)}%" }
