@@ -2,6 +2,7 @@
 import parallel
 import time { Date }
 import ./calendar { Input, Period }
+import ./limits { Finding, Limits }
 import ./risk { Fund, Risk }
 
 pub table Measure | title: Str {
@@ -11,7 +12,7 @@ pub table Measure | title: Str {
 }
 
 // Funds that tie have the same rank.
-pub data Standing { rank: Int, risk: Risk }
+pub data Standing { rank: Int, risk: Risk, findings: List<Finding> }
 
 // How many of an input's prices in the period went unused, since another had none on that date.
 pub data LeftOut { name: Text, count: Int }
@@ -21,15 +22,25 @@ pub data Comparison {
   last: Date,
   date_count: Int,
   ranked_by: Measure,
+  club_limits: Limits,
   standings: List<Standing>,  // the smoothest ride first
   benchmark: Risk,
   left_out: List<LeftOut>,
 }
 
+pub fn Comparison.is_within_limits(self) -> Bool {
+  @standings.all(standing => standing.findings.is_empty())
+}
+
 pub data TooFewDates { period: Period }
 
 // The first input is the benchmark. Returns a comparison for each period.
-pub fn compare(inputs: [Input], periods: [Period], ranked_by: Measure) -> List<Comparison> {
+pub fn compare(
+  inputs: [Input],
+  periods: [Period],
+  ranked_by: Measure,
+  club_limits: Limits = Limits {},
+) -> List<Comparison> {
   days = calendar.shared_days(inputs)
   if days.size < 2 { fail TooFewDates { period: Period {} } }
 
@@ -43,8 +54,13 @@ pub fn compare(inputs: [Input], periods: [Period], ranked_by: Measure) -> List<C
       last: Date.from_day_number(days[rows.end - 1]),
       date_count: rows.size(),
       ranked_by,
+      club_limits,
       benchmark: benchmark.measure(benchmark, rows),
-      standings: rank(funds[1..].map(fund => fund.measure(benchmark, rows)), ranked_by),
+      standings: rank(
+        funds[1..].map(fund => fund.measure(benchmark, rows)),
+        ranked_by,
+        club_limits,
+      ),
       left_out: inputs.filter_map(input => left_out(input, period, rows.size())),
     }
   })
@@ -55,7 +71,7 @@ fn left_out(input: Input, period: Period, used: Int) -> LeftOut? {
   if own.size() > used { LeftOut { name: input.name, count: own.size() - used } } else { none }
 }
 
-fn rank(take risks: List<Risk>, measure: Measure) -> List<Standing> {
+fn rank(take risks: List<Risk>, measure: Measure, club_limits: Limits) -> List<Standing> {
   risks.sort_with((a, b) => is_smoother(a, b, measure))
   var standings = List<Standing>(), place = 1
   for risk in take risks {
@@ -63,7 +79,7 @@ fn rank(take risks: List<Risk>, measure: Measure) -> List<Standing> {
       place = standings.size + 1
     }
 
-    standings.push(Standing { rank: place, risk })
+    standings.push(Standing { rank: place, findings: club_limits.check(risk), risk })
   }
 
   standings

@@ -3,6 +3,10 @@ import big
 import ./history { History }
 import ./summary { Fall }
 
+pub type Percent = Decimal(4) where it >= 0
+
+const everything: Percent = 100
+
 pub type Loss { before: big.Integer, after: big.Integer }
 
 pub fn Loss.new(fund: History, fall: Fall) -> Loss {
@@ -15,6 +19,10 @@ pub fn Loss.zero() -> Loss {
 
 pub fn Loss.is_smaller(self, other: Loss) -> Bool {
   @after.mul(other.before).compare(other.after.mul(@before)) > 0
+}
+
+pub fn Loss.exceeds(self, limit: Percent) -> Bool {
+  @before.sub(@after).mul_int(everything.units).compare(@before.mul_int(limit.units)) > 0
 }
 
 // This is rounded, so it's only for printing.

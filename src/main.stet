@@ -9,29 +9,49 @@ import time { Date }
 import ./calendar { Input, Period }
 import ./comparison { Measure, TooFewDates }
 import ./history { History }
+import ./limits { Beta, Limits }
+import ./loss { Percent }
 import ./price_file
 import ./report
 import ./risk { Unmeasurable }
 
+const outside_limits: u8 = 1
 const bad_input: u8 = 2
 const output_lost: u8 = 3
 
 type FundFiles = List<cli.File> where it.size > 0
 
 // Compares funds by volatility, beta and worst decline. Each file is CSV with the columns date,
-// close and, optionally, split (as in 2:1).
+// close and, optionally, split (as in 2:1). Exits with 1 if a limit was broken or can't be checked.
 data Options {
   funds: FundFiles,
   benchmark: cli.File,    // the market's prices
   periods: List<Period>,  // report on these dates, either of which may be left out
   rank_by: Measure = :decline,
+  max_volatility: Percent?,  // limit the yearly volatility
+  max_beta: Beta?,           // limit beta, in either direction
+  max_decline: Percent?,     // limit the worst decline
+  max_recovery: Size?,       // limit the time from any peak until it's regained
 }
 
 Options is cli.Cli {
   funds as "FUND",
   benchmark as "-b --benchmark FILE",
   periods as "-p --period FIRST..LAST",
-  rank_by as "--rank-by"
+  rank_by as "--rank-by",
+  max_volatility as "--max-volatility PERCENT",
+  max_beta as "--max-beta BETA",
+  max_decline as "--max-decline PERCENT",
+  max_recovery as "--max-recovery DAYS"
+}
+
+fn Options.club_limits(self) -> Limits {
+  Limits {
+    volatility: @max_volatility,
+    beta: @max_beta,
+    decline: @max_decline,
+    recovery_days: @max_recovery,
+  }
 }
 
 data Refusal { message: Text }
@@ -83,8 +103,18 @@ fn main() -> u8 {
     return report_error(bad_input, refusal.message)
   }
 
-  periods: List<Period> = if options.periods.is_empty() { [Period {}] } else { options.periods }
-  comparisons = comparison.compare(inputs, periods, options.rank_by) catch e {
+  periods: List<Period> = if options.periods.is_empty() {
+    [Period {}]
+  } else {
+    copy options.periods
+  }
+
+  comparisons = comparison.compare(
+    inputs,
+    periods,
+    options.rank_by,
+    options.club_limits(),
+  ) catch e {
     message = match e {
       TooFewDates(few) => explain_too_few(few.period, inputs)
       Unmeasurable(fund) => "{fund.name}: its returns are too large to measure"
@@ -97,5 +127,5 @@ fn main() -> u8 {
     return report_error(output_lost, "the report is incomplete: {e.text()}")
   }
 
-  0
+  if comparisons.all(compared => compared.is_within_limits()) { 0 } else { outside_limits }
 }

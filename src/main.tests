@@ -71,6 +71,40 @@ test "each period gets its own report" with scenarios {
   })
 }
 
+test "each broken limit is named, and the exit code is 1" with scenarios {
+  with_files(() => {
+    club = "--max-volatility 50 --max-beta 1.9999 --max-decline 19.99 --max-recovery 20"
+    outcome = run_command("-b market.csv bold.csv calm.csv {club}")
+    expect outcome.exit_code == 1
+    expect outcome.stdout.cut_text("The club's limits\n").1 == """
+      calm  BROKE the recovery limit of 20 days: 28+ days from 2024-01-01, and still down
+      bold  BROKE the volatility limit of 50%: 186.51%
+      bold  BROKE the beta limit of 1.9999: 2.00
+      bold  BROKE the decline limit of 19.99%: 20.00% from 2024-01-08 to 2024-01-15
+      bold  BROKE the recovery limit of 20 days: 21 days from 2024-01-08 to 2024-01-29
+
+      """
+  })
+}
+
+test "the limits apply in every period, and not to the benchmark" with scenarios {
+  with_files(() => {
+    outcome = run_command("-b market.csv calm.csv --max-decline 4")
+    expect outcome.exit_code == 0
+    expect outcome.stdout.ends_with("calm  within the limits\n")
+    expect run_command("-b market.csv bold.csv --max-decline 4 -p .. -p 2024-01-15..").exit_code
+      == 1
+  })
+}
+
+test "a limit that can't be checked is said to be so" with scenarios {
+  with_files(() => {
+    outcome = run_command("-b market.csv calm.csv --max-volatility 90 -p ..2024-01-08")
+    expect outcome.exit_code == 1
+    expect outcome.stdout.ends_with("calm  UNCHECKED: volatility needs three dates\n")
+  })
+}
+
 test "files with the same name go by their paths" with scenarios {
   with_files(() => {
     write_file("bold", calm)

@@ -2,10 +2,13 @@
 import printf
 import unicode { Align }
 import ./comparison { Comparison }
+import ./limits { Finding, Limits }
 import ./risk { Episode, Risk }
 
 pub fn text(compared: Comparison) -> Text {
-  [heading(compared), ranking(compared), declines(compared)].join("\n")
+  var sections: List<Text> = [heading(compared), ranking(compared), declines(compared)]
+  if compared.club_limits != Limits {} { sections.push(verdicts(compared)) }
+  sections.join("\n")
 }
 
 fn heading(compared: Comparison) -> Text {
@@ -76,6 +79,40 @@ fn decline_row(name: Str, decline: Episode) -> List<Text> {
 
 fn wait(days: Int, decline: Episode) -> Text {
   if decline.has_recovered { days.with_noun("day") } else { "{days.with_commas()}+ days" }
+}
+
+fn verdicts(compared: Comparison) -> Text {
+  var rows = List<List<Text>>()
+  for standing in compared.standings {
+    if standing.findings.is_empty() { rows.push([standing.risk.name, "within the limits"]) }
+    for finding in standing.findings { rows.push([standing.risk.name, describe(finding)]) }
+  }
+
+  section("The club's limits", rows, [])
+}
+
+fn describe(finding: Finding) -> Text {
+  match finding {
+    :volatility(figure, limit) => "BROKE the volatility limit of {breach(F64(limit), figure, "%")}"
+    :beta(figure, limit) => "BROKE the beta limit of {breach(F64(limit), figure, "")}"
+    :decline(worst, limit) => {
+      figures = breach(F64(limit), worst.loss.percent(), "%")
+      "BROKE the decline limit of {figures} from {worst.peak} to {worst.trough}"
+    }
+    :recovery(longest, limit) => {
+      days = wait(longest.days_from_peak(), longest)
+      ending = if longest.has_recovered { " to {longest.last}" } else { ", and still down" }
+      "BROKE the recovery limit of {limit.with_noun("day")}: {days} from {longest.peak}{ending}"
+    }
+    :no_volatility => "UNCHECKED: volatility needs three dates"
+    :no_beta => "UNCHECKED: beta needs three dates, and a benchmark whose return varies"
+  }
+}
+
+// Gives a limit and the figure that broke it, unless rounding would make that look within it.
+fn breach(limit: F64, figure: F64, unit: Str) -> Text {
+  shown = if figure.abs().round_to(2) > limit { "{two_places(figure)}{unit}" } else { "just over" }
+  "{limit.without_exponent()}{unit}: {shown}"
 }
 
 fn section(title: Str, rows: [List<Text>], alignments: [Align]) -> Text {

@@ -22,11 +22,15 @@ pub data Episode { loss: Loss, peak: Date, trough: Date, last: Date, has_recover
 pub fn Episode.days_from_peak(self) -> Int { @last.day_number() - @peak.day_number() }
 pub fn Episode.days_from_trough(self) -> Int { @last.day_number() - @trough.day_number() }
 
+// A fund that's still down needs at least one more day.
+pub fn Episode.least_days_to_recover(self) -> Int { @days_from_peak() + Int(not @has_recovered) }
+
 pub data Risk {
   name: Text,
   volatility: F64? = none,  // none if the period has only one return
   beta: F64? = none,        // the same, and also if the benchmark's return never varied
   worst: Episode?,          // none if the fund never fell
+  longest: Episode?,        // the decline that was slowest to recover
 }
 
 pub fn Risk.worst_loss(self) -> Loss { @worst?.loss else Loss.zero() }
@@ -37,7 +41,9 @@ pub data Unmeasurable { name: Text }
 // The fund and the benchmark have to have the same dates.
 pub fn Fund.measure(self, benchmark: Fund, period: Stretch) -> Risk {
   worst = declines.worst(@blocks, period).map(decline => @episode(decline))
-  var risk = Risk { name: @name, worst }
+  every_decline = declines.all(@blocks, period)
+  longest = every_decline.max_by(decline => @length(decline)).map(decline => @episode(decline))
+  var risk = Risk { name: @name, worst, longest }
 
   (first, last) = (period.start, period.end - 1)
   if last - first >= 2 {
@@ -54,6 +60,12 @@ pub fn Fund.measure(self, benchmark: Fund, period: Stretch) -> Risk {
 
 // Drops the digits that rounding errors reach, so that they can't decide a rank or break a limit.
 fn without_noise(figure: F64) -> F64 { figure.round_to(9) }
+
+// Of two declines that have lasted as many days, one that isn't over is the longer.
+fn Fund.length(self, decline: Decline) -> (Int, Bool) {
+  days = @blocks.fund.days
+  (days[decline.last] - days[decline.fall.peak], not decline.has_recovered)
+}
 
 fn Fund.episode(self, decline: Decline) -> Episode {
   days = @blocks.fund.days
