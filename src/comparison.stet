@@ -11,6 +11,14 @@ pub table Measure | title: Str {
   beta            | "the size of beta"
 }
 
+pub type DeclineCount = Size where it >= 1
+
+pub data Request {
+  ranked_by: Measure = :decline,
+  club_limits: Limits = Limits {},
+  decline_count: DeclineCount = 1,
+}
+
 // Funds that tie have the same rank.
 pub data Standing { rank: Int, risk: Risk, findings: List<Finding> }
 
@@ -18,11 +26,10 @@ pub data Standing { rank: Int, risk: Risk, findings: List<Finding> }
 pub data LeftOut { name: Text, count: Int }
 
 pub data Comparison {
+  request: Request,
   first: Date,
   last: Date,
   date_count: Int,
-  ranked_by: Measure,
-  club_limits: Limits,
   standings: List<Standing>,  // the smoothest ride first
   benchmark: Risk,
   left_out: List<LeftOut>,
@@ -35,32 +42,24 @@ pub fn Comparison.is_within_limits(self) -> Bool {
 pub data TooFewDates { period: Period }
 
 // The first input is the benchmark. Returns a comparison for each period.
-pub fn compare(
-  inputs: [Input],
-  periods: [Period],
-  ranked_by: Measure,
-  club_limits: Limits = Limits {},
-) -> List<Comparison> {
+pub fn compare(inputs: [Input], periods: [Period], request: Request) -> List<Comparison> {
   days = calendar.shared_days(inputs)
   if days.size < 2 { fail TooFewDates { period: Period {} } }
 
   funds = parallel.map(inputs, input => Fund(input.name, input.prices.on_days(days)))
-  benchmark = funds[0]
   periods.map(period => {
     rows = period.rows(days) else fail TooFewDates { period }
     if rows.size() < 2 { fail TooFewDates { period } }
+
+    var risks = funds.map(fund => fund.measure(funds[0], rows, request.decline_count - 1))
+    benchmark = risks.remove(0)
     Comparison {
+      request,
       first: Date.from_day_number(days[rows.start]),
       last: Date.from_day_number(days[rows.end - 1]),
       date_count: rows.size(),
-      ranked_by,
-      club_limits,
-      benchmark: benchmark.measure(benchmark, rows),
-      standings: rank(
-        funds[1..].map(fund => fund.measure(benchmark, rows)),
-        ranked_by,
-        club_limits,
-      ),
+      standings: rank(risks, request.ranked_by, request.club_limits),
+      benchmark,
       left_out: inputs.filter_map(input => left_out(input, period, rows.size())),
     }
   })

@@ -6,7 +6,7 @@ fn input(name: Str, closes: [Int]) -> Input {
 }
 
 fn ranking(inputs: [Input], measure: Measure) -> Text {
-  compare(inputs, [Period {}], measure)[0].standings
+  compare(inputs, [Period {}], Request { ranked_by: measure })[0].standings
     .map(row => "{row.rank} {row.risk.name}")
     .join(", ")
 }
@@ -42,14 +42,14 @@ test "a price on a date that another file lacks changes nothing" (
     crashed.push(Input { name: "{file}", prices: History(quotes) })
   }
 
-  expect compare(usual, [Period {}], :decline) == compare(crashed, [Period {}], :decline)
+  expect compare(usual, [Period {}], Request {}) == compare(crashed, [Period {}], Request {})
 }
 
 test "it takes two shared dates to compare anything" {
   market = input("market", [1, 2, 3])
   late = Input { name: "late", prices: History(plain.quotes_of([1, 2, 3, 4, 5])[each(2, 3)..]) }
-  expect compare([market, late], [Period {}], :decline) fails TooFewDates { .. }
+  expect compare([market, late], [Period {}], Request {}) fails TooFewDates { .. }
 
   period = Period { first: Date.from_day_number(each(2, 3)) }
-  expect compare([market, market], [period], :decline) fails TooFewDates { .. }
+  expect compare([market, market], [period], Request {}) fails TooFewDates { .. }
 }

@@ -57,3 +57,25 @@ pub fn all(blocks: Blocks, period: Stretch) -> List<Decline> {
 
   found
 }
+
+// Returns the `count` deepest, in that order. Of two that are equally deep, the earlier comes
+// first.
+pub fn deepest(fund: History, declines: [Decline], count: Size) -> List<Decline> {
+  // The mildest of those that are kept is on top, ready to give way.
+  var kept = Heap<Decline>()
+  for decline in declines {
+    if kept.size < count {
+      kept.push(decline, (a, b) => a.is_milder(b, fund))
+    } else if kept.peek() is some(mildest) and mildest.is_milder(decline, fund) {
+      _ = kept.replace_first(decline, (a, b) => a.is_milder(b, fund))
+    }
+  }
+
+  var sorted = copy kept.unordered()
+  sorted.sort_with((a, b) => b.is_milder(a, fund))
+  sorted
+}
+
+fn Decline.is_milder(self, other: Decline, fund: History) -> Bool {
+  not @fall.wins_against(other.fall, fund)
+}

@@ -29,3 +29,18 @@ test "the declines match a plain scan, and the worst is one of them" (
     == plain.dips(plain.values(quotes), period.start, period.end)
   expect if worst(blocks, period) is some(decline) { found.has(decline) } else { found.is_empty() }
 }
+
+test "the deepest declines are the start of a stable sort" (sample: plain.Sample, count: u8) {
+  quotes = sample.quotes(60)
+  worth = plain.values(quotes)
+  blocks = Blocks(History(quotes))
+  found = all(blocks, Stretch { start: 0, end: 60 })
+  var sorted = copy found
+  sorted.sort_with((a, b) => {
+    kept = worth[a.fall.trough].over(worth[a.fall.peak])
+    kept.is_below(worth[b.fall.trough].over(worth[b.fall.peak]))
+  })
+
+  expect deepest(blocks.fund, found, count) == sorted.first_items(count)
+  expect worst(blocks, Stretch { start: 0, end: 60 }) == sorted.first()
+}

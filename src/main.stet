@@ -7,7 +7,7 @@ import io
 import system
 import time { Date }
 import ./calendar { Input, Period }
-import ./comparison { Measure, TooFewDates }
+import ./comparison { DeclineCount, Measure, Request, TooFewDates }
 import ./history { History }
 import ./limits { Beta, Limits }
 import ./loss { Percent }
@@ -28,10 +28,11 @@ data Options {
   benchmark: cli.File,    // the market's prices
   periods: List<Period>,  // report on these dates, either of which may be left out
   rank_by: Measure = :decline,
-  max_volatility: Percent?,  // limit the yearly volatility
-  max_beta: Beta?,           // limit beta, in either direction
-  max_decline: Percent?,     // limit the worst decline
-  max_recovery: Size?,       // limit the time from any peak until it's regained
+  declines: DeclineCount = 3,  // how many of each fund's declines to list
+  max_volatility: Percent?,    // limit the yearly volatility
+  max_beta: Beta?,             // limit beta, in either direction
+  max_decline: Percent?,       // limit the worst decline
+  max_recovery: Size?,         // limit the time from any peak until it's regained
 }
 
 Options is cli.Cli {
@@ -39,19 +40,22 @@ Options is cli.Cli {
   benchmark as "-b --benchmark FILE",
   periods as "-p --period FIRST..LAST",
   rank_by as "--rank-by",
+  declines as "-n --declines N",
   max_volatility as "--max-volatility PERCENT",
   max_beta as "--max-beta BETA",
   max_decline as "--max-decline PERCENT",
   max_recovery as "--max-recovery DAYS"
 }
 
-fn Options.club_limits(self) -> Limits {
-  Limits {
+fn Options.request(self) -> Request {
+  club_limits = Limits {
     volatility: @max_volatility,
     beta: @max_beta,
     decline: @max_decline,
     recovery_days: @max_recovery,
   }
+
+  Request { ranked_by: @rank_by, club_limits, decline_count: @declines }
 }
 
 data Refusal { message: Text }
@@ -109,12 +113,7 @@ fn main() -> u8 {
     copy options.periods
   }
 
-  comparisons = comparison.compare(
-    inputs,
-    periods,
-    options.rank_by,
-    options.club_limits(),
-  ) catch e {
+  comparisons = comparison.compare(inputs, periods, options.request()) catch e {
     message = match e {
       TooFewDates(few) => explain_too_few(few.period, inputs)
       Unmeasurable(fund) => "{fund.name}: its returns are too large to measure"

@@ -71,6 +71,16 @@ test "each period gets its own report" with scenarios {
   })
 }
 
+test "a fund's next worst declines follow its worst" with scenarios {
+  with_files(() => {
+    write_file("saw.csv", "date,close\n2024-01-01,10\n2024-01-02,9\n2024-01-03,10\n2024-01-04,5\n")
+    worst = "saw    50.00%  2024-01-03  2024-01-04  not yet         0+ days    1+ days\n"
+    next = "       10.00%  2024-01-01  2024-01-02  2024-01-03        1 day     2 days\n"
+    expect run_command("-b saw.csv saw.csv").stdout.ends_with(worst + next)
+    expect not run_command("-b saw.csv saw.csv -n 1").stdout.contains("10.00%")
+  })
+}
+
 test "each broken limit is named, and the exit code is 1" with scenarios {
   with_files(() => {
     club = "--max-volatility 50 --max-beta 1.9999 --max-decline 19.99 --max-recovery 20"

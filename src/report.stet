@@ -7,7 +7,7 @@ import ./risk { Episode, Risk }
 
 pub fn text(compared: Comparison) -> Text {
   var sections: List<Text> = [heading(compared), ranking(compared), declines(compared)]
-  if compared.club_limits != Limits {} { sections.push(verdicts(compared)) }
+  if compared.request.club_limits != Limits {} { sections.push(verdicts(compared)) }
   sections.join("\n")
 }
 
@@ -29,7 +29,7 @@ fn ranking(compared: Comparison) -> Text {
   }
 
   rows.push(ranking_row("", "{compared.benchmark.name} (benchmark)", compared.benchmark))
-  section("Ranked by {compared.ranked_by.title}, smoothest first", rows, [
+  section("Ranked by {compared.request.ranked_by.title}, smoothest first", rows, [
     :right,
     :left,
     :right,
@@ -49,9 +49,12 @@ fn declines(compared: Comparison) -> Text {
     ["Fund", "Decline", "Peak", "Trough", "Recovered", "From trough", "From peak"],
   ]
   for fund in compared.standings.map(standing => standing.risk) + [compared.benchmark] {
-    rows.push(
-      if fund.worst is some(worst) { decline_row(fund.name, worst) } else { [fund.name, "none"] }
-    )
+    match fund.worst {
+      some(worst) => rows.push(decline_row(fund.name, worst))
+      none => rows.push([fund.name, "none"])
+    }
+
+    for decline in fund.next_worst { rows.push(decline_row("", decline)) }
   }
 
   section("Worst declines and recovery times", rows, [

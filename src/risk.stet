@@ -30,7 +30,8 @@ pub data Risk {
   volatility: F64? = none,  // none if the period has only one return
   beta: F64? = none,        // the same, and also if the benchmark's return never varied
   worst: Episode?,          // none if the fund never fell
-  longest: Episode?,        // the decline that was slowest to recover
+  next_worst: List<Episode>,
+  longest: Episode?,  // the decline that was slowest to recover
 }
 
 pub fn Risk.worst_loss(self) -> Loss { @worst?.loss else Loss.zero() }
@@ -39,11 +40,18 @@ pub fn Risk.worst_loss(self) -> Loss { @worst?.loss else Loss.zero() }
 pub data Unmeasurable { name: Text }
 
 // The fund and the benchmark have to have the same dates.
-pub fn Fund.measure(self, benchmark: Fund, period: Stretch) -> Risk {
-  worst = declines.worst(@blocks, period).map(decline => @episode(decline))
+pub fn Fund.measure(self, benchmark: Fund, period: Stretch, next_worst_count: Size = 0) -> Risk {
+  worst = declines.worst(@blocks, period)
   every_decline = declines.all(@blocks, period)
-  longest = every_decline.max_by(decline => @length(decline)).map(decline => @episode(decline))
-  var risk = Risk { name: @name, worst, longest }
+  longest = every_decline.max_by(decline => @length(decline))
+  others = every_decline.filter(decline => decline != worst)
+  next_worst = declines.deepest(@blocks.fund, others, next_worst_count)
+  var risk = Risk {
+    name: @name,
+    worst: worst.map(decline => @episode(decline)),
+    next_worst: next_worst.map(decline => @episode(decline)),
+    longest: longest.map(decline => @episode(decline)),
+  }
 
   (first, last) = (period.start, period.end - 1)
   if last - first >= 2 {

@@ -89,7 +89,7 @@ pub fn Fall.is_deeper(self, other: Fall, fund: History) -> Bool {
   kept.compare(fund.value(other.trough).mul(fund.value(@peak))) < 0
 }
 
-fn Fall.wins_against(self, other: Fall, fund: History) -> Bool {
+pub fn Fall.wins_against(self, other: Fall, fund: History) -> Bool {
   claim result == wins(fund, @peak, @trough, other.peak, other.trough)
 
   wins_tie = @trough < other.trough or (@trough == other.trough and @peak >= other.peak)
