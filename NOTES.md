@@ -5,8 +5,8 @@
   from the peak, since from the trough, a fund that has sunk for ten years and is still sinking
   would have waited no time at all.
 - **What are "dates they all cover"?** Here, the dates on which every fund and the benchmark has a
-  price. So a hole in one file hides those dates in all of them, even from the limits. The report
-  says how many prices that left out.
+  price. So a hole in one file takes those dates out of every fund's figures, and the report says
+  how many. The decline and recovery limits still see each fund's own prices in such holes.
 - **Does a recovery after the period's end count?** Not here: no price outside a period changes its
   report.
 

@@ -11,7 +11,7 @@ pub table Measure | title: Str {
   beta            | "the size of beta"
 }
 
-pub type DeclineCount = Size where it >= 1
+pub type DeclineCount = u32 where it >= 1
 
 pub data Request {
   ranked_by: Measure = :decline,
@@ -46,7 +46,7 @@ pub fn compare(inputs: [Input], periods: [Period], request: Request) -> List<Com
   days = calendar.shared_days(inputs)
   if days.size < 2 { fail TooFewDates { period: Period {} } }
 
-  funds = parallel.map(inputs, input => Fund(input.name, input.prices.on_days(days)))
+  funds = parallel.map(inputs, input => Fund(input.name, input.prices, days))
   periods.map(period => {
     rows = period.rows(days) else fail TooFewDates { period }
     if rows.size() < 2 { fail TooFewDates { period } }

@@ -1,3 +1,4 @@
+import ./episodes { Episodes }
 import ./history { History }
 import ./plain
 
@@ -24,9 +25,16 @@ test "each measure has its own order, and ties share a rank" {
   expect ranking(inputs, :volatility) == "1 tracker, 1 twin, 3 inverse, 4 rocket"
 }
 
+fn ranked_figures(inputs: [Input]) -> List<(Int, Text, F64?, F64?, Episodes)> {
+  standings = compare(inputs, [Period {}], Request {})[0].standings
+  standings.map(
+    row => (row.rank, row.risk.name, row.risk.volatility, row.risk.beta, row.risk.declines)
+  )
+}
+
 type Hole { file: Int where 0 <= it < 3, day: Int where 2 <= it < 80 }
 
-test "a price on a date that another file lacks changes nothing" (
+test "a price on a date that another file lacks changes no rank or figure" (
   samples: [plain.Sample; 3],
   holes: List<Hole>,
 ) {
@@ -42,7 +50,7 @@ test "a price on a date that another file lacks changes nothing" (
     crashed.push(Input { name: "{file}", prices: History(quotes) })
   }
 
-  expect compare(usual, [Period {}], Request {}) == compare(crashed, [Period {}], Request {})
+  expect ranked_figures(usual) == ranked_figures(crashed)
 }
 
 test "it takes two shared dates to compare anything" {

@@ -1,6 +1,7 @@
 // Checks a fund against the club's risk limits. A figure that's exactly at its limit is within it.
+import ./episodes { Episode }
 import ./loss { Percent }
-import ./risk { Episode, Risk }
+import ./risk { Risk }
 
 pub type Beta = Decimal(4) where it >= 0
 
@@ -36,12 +37,14 @@ pub fn Limits.check(self, fund: Risk) -> List<Finding> {
     }
   }
 
-  if @decline is some(limit) and fund.worst is some(worst) and worst.loss.exceeds(limit) {
+  if @decline is some(limit)
+      and fund.own_declines.worst is some(worst)
+      and worst.loss.exceeds(limit) {
     findings.push(:decline(worst, limit))
   }
 
   if @recovery_days is some(limit)
-      and fund.longest is some(longest)
+      and fund.own_declines.longest is some(longest)
       and longest.least_days_to_recover() > limit {
     findings.push(:recovery(longest, limit))
   }

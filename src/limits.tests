@@ -5,8 +5,9 @@ import ./risk { Fund }
 import ./summary { Stretch }
 
 fn measured(fund: [Quote], market: [Quote]) -> Risk {
-  Fund("fund", History(fund))
-    .measure(Fund("market", History(market)), Stretch { start: 0, end: fund.size })
+  days = fund.map(quote => quote.day)
+  benchmark = Fund("market", History(market), days)
+  Fund("fund", History(fund), days).measure(benchmark, Stretch { start: 0, end: days.size })
 }
 
 fn risk_of(closes: [Int]) -> Risk { measured(plain.quotes_of(closes), plain.quotes_of(closes)) }

@@ -87,11 +87,8 @@ fn explain_too_few(period: Period, inputs: [Input]) -> Text {
     + "and {earliest.name} ends on {last_date(earliest)}"
 }
 
-fn first_date(input: Input) -> Date { Date.from_day_number(input.prices.days[0]) }
-
-fn last_date(input: Input) -> Date {
-  Date.from_day_number(input.prices.days[input.prices.size() - 1])
-}
+fn first_date(input: Input) -> Date { input.prices.date(0) }
+fn last_date(input: Input) -> Date { input.prices.date(input.prices.size() - 1) }
 
 fn report_error(exit_code: u8, message: Str) -> u8 {
   io.report(exit_code, "risk-report: {system.unquoted_line(message)}")

@@ -107,6 +107,24 @@ test "the limits apply in every period, and not to the benchmark" with scenarios
   })
 }
 
+test "a hole in another file doesn't hide a crash from the limits" with scenarios {
+  with_files(() => {
+    write_file("flash.csv", "date,close\n2024-01-01,10\n2024-01-03,6\n2024-01-08,10\n")
+    outcome = run_command("-b market.csv flash.csv --max-decline 30")
+    expect outcome.exit_code == 1
+    expect outcome.stdout.contains("   1  flash                      n/a   n/a           none\n")
+    expect outcome.stdout.ends_with("limit of 30%: 40.00% from 2024-01-01 to 2024-01-03\n")
+  })
+}
+
+test "a hole in another file doesn't make a recovery late" with scenarios {
+  with_files(() => {
+    write_file("quick.csv", "date,close\n2024-01-01,9\n2024-01-08,6\n2024-01-09,9\n2024-01-29,9\n")
+    expect run_command("-b market.csv quick.csv --max-recovery 8").exit_code == 0
+    expect run_command("-b market.csv quick.csv --max-recovery 7").exit_code == 1
+  })
+}
+
 test "a limit that can't be checked is said to be so" with scenarios {
   with_files(() => {
     outcome = run_command("-b market.csv calm.csv --max-volatility 90 -p ..2024-01-08")

@@ -2,8 +2,9 @@
 import printf
 import unicode { Align }
 import ./comparison { Comparison }
+import ./episodes { Episode }
 import ./limits { Finding, Limits }
-import ./risk { Episode, Risk }
+import ./risk { Risk }
 
 pub fn text(compared: Comparison) -> Text {
   var sections: List<Text> = [heading(compared), ranking(compared), declines(compared)]
@@ -41,7 +42,13 @@ fn ranking(compared: Comparison) -> Text {
 fn ranking_row(rank: Str, name: Str, fund: Risk) -> List<Text> {
   volatility = fund.volatility.map(percent) else "n/a"
   beta = fund.beta.map(two_places) else "n/a"
-  [rank, name, volatility, beta, fund.worst.map(worst => percent(worst.loss.percent())) else "none"]
+  [
+    rank,
+    name,
+    volatility,
+    beta,
+    fund.declines.worst.map(worst => percent(worst.loss.percent())) else "none",
+  ]
 }
 
 fn declines(compared: Comparison) -> Text {
@@ -49,12 +56,12 @@ fn declines(compared: Comparison) -> Text {
     ["Fund", "Decline", "Peak", "Trough", "Recovered", "From trough", "From peak"],
   ]
   for fund in compared.standings.map(standing => standing.risk) + [compared.benchmark] {
-    match fund.worst {
+    match fund.declines.worst {
       some(worst) => rows.push(decline_row(fund.name, worst))
       none => rows.push([fund.name, "none"])
     }
 
-    for decline in fund.next_worst { rows.push(decline_row("", decline)) }
+    for decline in fund.declines.next_worst { rows.push(decline_row("", decline)) }
   }
 
   section("Worst declines and recovery times", rows, [

@@ -2,10 +2,9 @@ import ./history { Quote, Split }
 import ./plain
 
 fn priced_every(days: Int, closes: [Int]) -> Fund {
-  Fund("fund", History(List.filled_by(closes.size, row => Quote {
-    day: row * days,
-    close: closes[row],
-  })))
+  prices =
+    History(List.filled_by(closes.size, row => Quote { day: row * days, close: closes[row] }))
+  Fund("fund", prices, prices.days)
 }
 
 test "volatility is scaled to a year by how often there's a price" {
@@ -27,12 +26,14 @@ test "two prices give a decline, but no volatility" {
   fund = priced_every(7, [100, 75])
   risk = fund.measure(fund, Stretch { start: 0, end: 2 })
   expect risk.volatility is none and risk.beta is none
-  expect risk.worst is some(worst) and worst.days_from_peak() == 7 and worst.days_from_trough() == 0
+  expect risk.declines.worst is some(worst)
+    and worst.days_from_peak() == 7
+    and worst.days_from_trough() == 0
 }
 
 test "a return that overflows is refused" {
   var quotes = plain.quotes_of(List.filled(50, 1))
   for edit quote in quotes { quote.split = Split { received: 4_000_000_000, given: 1 } }
-  fund = Fund("wild", History(quotes).on_days([0, 1, each(20, 49)]))
+  fund = Fund("wild", History(quotes), [0, 1, each(20, 49)])
   expect fund.measure(fund, Stretch { start: 0, end: 3 }) fails Unmeasurable { name: "wild" }
 }
