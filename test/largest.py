@@ -1,0 +1,74 @@
+#!/usr/bin/env python3
+"""Runs the built program on a price for every date that it accepts, 3.65 million in each file, and
+compares its report with a plain scan in exact integers."""
+import calendar
+import math
+import os
+import random
+import subprocess
+
+dates = [
+    f"{year:04}-{month:02}-{day:02}"
+    for year in range(10_000)
+    for month in range(1, 13)
+    for day in range(1, calendar.mdays[month] + (month == 2 and calendar.isleap(year)) + 1)
+]
+
+# Prices are in cents, and are drawn toward $1,000. The holding alternates between 2 and 3 shares.
+rng = random.Random(1)
+market, worth = [], []
+market_level = own_level = 0.0
+shares = 2
+with open("market.csv", "w") as market_file, open("fund.csv", "w") as fund_file:
+    market_file.write("date,close\n")
+    fund_file.write("date,close,split\n")
+    for row, date in enumerate(dates):
+        market_level = 0.999 * market_level + 0.02 * (rng.random() - 0.5)
+        own_level = 0.999 * own_level + 0.02 * (rng.random() - 0.5)
+        split = ""
+        if row % 10_007 == 5:
+            split, shares = f"{5 - shares}:{shares}", 5 - shares
+
+        index = int(100_000 * math.exp(market_level))
+        close = int(200_000 * math.exp(1.3 * market_level + own_level) / shares)
+        market_file.write(f"{date},{index // 100}.{index % 100:02}\n")
+        fund_file.write(f"{date},{close // 100}.{close % 100:02},{split}\n")
+        market.append(index)
+        worth.append(close * shares)
+
+
+def worst_decline(first, last):
+    high = peak = trough = first
+    for row in range(first, last + 1):
+        if worth[row] >= worth[high]:
+            high = row
+        if worth[row] * worth[peak] < worth[trough] * worth[high]:
+            peak, trough = high, row
+
+    back = next((row for row in range(trough, last + 1) if worth[row] >= worth[peak]), None)
+    fall = f"{100 * (1 - worth[trough] / worth[peak]):.2f}% {dates[peak]} {dates[trough]}"
+    if back is None:
+        return f"fund {fall} not yet {last - trough:,}+ days {last - peak:,}+ days"
+    return f"fund {fall} {dates[back]} {back - trough:,} days {back - peak:,} days"
+
+
+def deviations(values):
+    returns = [after / before - 1 for before, after in zip(values, values[1:])]
+    mean = math.fsum(returns) / len(returns)
+    return [change - mean for change in returns]
+
+
+def volatility_and_beta(first, last):
+    xs, ys = deviations(worth[first : last + 1]), deviations(market[first : last + 1])
+    volatility = 100 * math.sqrt(365.25 * math.fsum(x * x for x in xs) / (len(xs) - 1))
+    beta = math.fsum(x * y for x, y in zip(xs, ys)) / math.fsum(y * y for y in ys)
+    return f"1 fund {volatility:.2f}% {beta:.2f} "
+
+
+periods = [(0, len(dates) - 1), (1_000_003, 2_345_678), (19_000, 21_001), (10_000, 10_200)]
+for first, last in periods:
+    period = f"{dates[first]}..{dates[last]}"
+    command = [os.environ["PROGRAM"], "-b", "market.csv", "fund.csv", "-n", "1", "-p", period]
+    report = subprocess.run(command, check=True, stdout=subprocess.PIPE, text=True).stdout
+    for expected in worst_decline(first, last), volatility_and_beta(first, last):
+        assert expected in " ".join(report.split()), f"expected {expected} in:\n{report}"
