@@ -49,9 +49,7 @@ pub fn Blocks.summarize(self, rows: Stretch) -> Summary {
 
 // Returns the first row after `peak`, and before `end`, that's worth as much as the peak was.
 pub fn Blocks.recovery(self, peak: Size, end: Size) -> Size? {
-  claim if @are_right() and result is some(back) {
-    peak < back < end and @fund.worth(back) >= @fund.worth(peak)
-  }
+  claim if result is some(back) { peak < back < end and @fund.worth(back) >= @fund.worth(peak) }
 
   claim if @are_right() {
     every row in peak + 1..(result else end) { @fund.worth(row) < @fund.worth(peak) }
