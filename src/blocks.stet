@@ -57,6 +57,7 @@ pub fn Blocks.recovery(self, peak: Size, end: Size) -> Size? {
 
   var at: Size = peak + 1
   while at < end {
+    // Nothing so far has reached the peak. If a block's high doesn't, none of its rows do.
     invariant every row in peak + 1..at { not @are_right() or @fund.worth(row) < @fund.worth(peak) }
 
     starts_block = at % block_size == 0 and at + block_size <= end

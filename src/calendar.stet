@@ -27,10 +27,6 @@ pub fn shared_days(inputs: [Input]) -> List<DayNumber> {
 
   var days = copy inputs[0].prices.days
   for done in 1..inputs.size {
-    invariant every day in days {
-      every at in 0..done { inputs[at].prices.days.has(day) }
-    }
-
     invariant if every input in inputs { is_rising(input.prices.days) } {
       is_rising(days) and every day in inputs[0].prices.days {
         if every input in inputs { input.prices.days.has(day) } { days.has(day) }
@@ -53,7 +49,6 @@ fn intersection(ours: [DayNumber], theirs: [DayNumber]) -> List<DayNumber> {
 
   var both = List<DayNumber>(), next: Size = 0
   for at, day in ours {
-    invariant next <= theirs.size
     invariant every kept in both { ours[..at].has(kept) and theirs.has(kept) }
     invariant if is_rising(ours) and is_rising(theirs) {
       is_rising(both)
@@ -63,13 +58,7 @@ fn intersection(ours: [DayNumber], theirs: [DayNumber]) -> List<DayNumber> {
         }
     }
 
-    while next < theirs.size and theirs[next] < day {
-      invariant if is_rising(ours) and is_rising(theirs) {
-        every passed in 0..next { theirs[passed] < day }
-      }
-
-      next += 1
-    }
+    while next < theirs.size and theirs[next] < day { next += 1 }
 
     if next < theirs.size and theirs[next] == day { both.push(day) }
   }

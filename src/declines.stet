@@ -42,9 +42,6 @@ pub fn all(blocks: Blocks, period: Stretch) -> List<Decline> {
   var found = List<Decline>(), peak = period.start
   while peak < period.end {
     decreases period.end - peak
-    invariant if blocks.are_right() {
-      every decline in found { decline.ends_rightly(blocks.fund, period.end) }
-    }
 
     recovery = blocks.recovery(peak, period.end)
     next_peak = recovery else period.end

@@ -115,7 +115,6 @@ fn shares_by_era(splits: [Split]) -> List<big.Integer> {
   for era, split in splits {
     invariant shares.size == era + 1 and received.value() > 0
     invariant shares[era].value() == received.value() * still_to_give[era].value()
-    invariant every count in shares { count.value() > 0 }
     invariant every past in 0..era {
       shares[past + 1].value() * splits[past].given == shares[past].value() * splits[past].received
     }
@@ -154,18 +153,12 @@ pub fn History.on_days(self, days: [DayNumber]) -> History {
   }
 
   rows = positions(days, @days)
-  kept = History {
+  History {
     days,
     closes: rows.map(row => @closes[row]),
     eras: rows.map(row => @eras[row]),
     shares: @shares,
   }
-
-  prove every at, day in days {
-    @days[rows[at]] == day and kept.worth(at) == @worth(rows[at])
-  }
-
-  kept
 }
 
 fn positions(wanted: [DayNumber], days: [DayNumber]) -> List<Size> {

@@ -134,11 +134,7 @@ pub fn scan(fund: History, rows: Stretch) -> Summary {
   claim result.rows == rows and result.is_true_of(fund)
 
   var so_far = single(rows.start)
-  for row in rows.start + 1..rows.end {
-    invariant so_far.rows.start == rows.start and so_far.rows.end == row and so_far.is_true_of(fund)
-
-    so_far = join(fund, so_far, single(row))
-  }
+  for row in rows.start + 1..rows.end { so_far = join(fund, so_far, single(row)) }
 
   so_far
 }

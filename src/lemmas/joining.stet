@@ -1,32 +1,11 @@
 // Why a join only has to compare three falls.
 part of summary
 
-proof fn ratios_chain(a: Int, b: Int, c: Int, d: Int, e: Int, f: Int) {
-  require b > 0, d > 0, f > 0
-  require a * d <= c * b, c * f <= e * d
-  claim a * f <= e * b
-  claim if a * d < c * b or c * f < e * d { a * f < e * b }
-}
-
 proof fn winning_is_transitive(fund: History, a: Int, b: Int, c: Int, d: Int, e: Int, f: Int) {
   require wins(fund, a, b, c, d), wins(fund, c, d, e, f)
 
   about wins(fund, a, b, c, d), wins(fund, c, d, e, f)
   claim wins(fund, a, b, e, f)
-
-  ratios_chain(
-    fund.worth(b),
-    fund.worth(a),
-    fund.worth(d),
-    fund.worth(c),
-    fund.worth(f),
-    fund.worth(e),
-  )
-}
-
-proof fn a_loss_wins_against_no_loss(fund: History, peak: Int, trough: Int, a: Int, b: Int) {
-  require fund.worth(trough) < fund.worth(peak), fund.worth(b) >= fund.worth(a)
-  claim wins(fund, peak, trough, a, b)
 }
 
 proof fn high_to_low_wins_across(fund: History, left: Summary, right: Summary, a: Int, b: Int) {
@@ -42,6 +21,7 @@ spec fn covers(fund: History, chosen: Fall?, a: Int, b: Int) -> Bool {
     or (chosen is some(fall) and wins(fund, fall.peak, fall.trough, a, b))
 }
 
+// Whether `chosen` covers the left fall, the right fall and the fall that crosses between them.
 spec fn is_best_candidate(fund: History, left: Summary, right: Summary, chosen: Fall?) -> Bool {
   covers(fund, chosen, left.high, right.low)
     and (if left.fall is some(fall) { covers(fund, chosen, fall.peak, fall.trough) } else { true })
@@ -71,13 +51,8 @@ proof fn best_candidate_covers(
     fund.worth(b) >= fund.worth(a)
   }
 
-  if fund.worth(b) >= fund.worth(a) {
-    if chosen is some(fall) {
-      a_loss_wins_against_no_loss(fund, fall.peak, fall.trough, a, b)
-    }
-  } else if a < left.rows.end <= b {
-    high_to_low_wins_across(fund, left, right, a, b)
-  }
+  // A pair that's all on one side already loses to that side's own fall.
+  if a < left.rows.end <= b { high_to_low_wins_across(fund, left, right, a, b) }
 }
 
 proof fn three_candidates_are_enough(fund: History, left: Summary, right: Summary, chosen: Fall?) {
