@@ -9,6 +9,9 @@
   how many. The decline and recovery limits still see each fund's own prices in such holes.
 - **Does a recovery after the period's end count?** Not here: no price outside a period changes its
   report.
+- **Should a close with more than 8 decimal places be rounded?** It's refused, as is one above
+  90,000,000. Within those bounds a vector lane holds each price exactly, and rounding could turn a
+  split into a tiny loss. Some exports have longer prices, and have to be rounded first.
 
 ## Rules that must always hold
 1. The worst decline has the same dates that a plain scan of the prices would give.
@@ -17,3 +20,15 @@
 4. Funds are ranked only over dates that they all cover.
 5. A fund has recovered on the first date that it's back at its peak, and no sooner.
 6. A fund that broke one of the club's limits is never shown as within them.
+
+## Other rules
+- A figure that's exactly at its limit is within it. A decline is compared exactly, and volatility
+  and beta to 9 decimal places, though all three are printed to 2.
+- A fund that's still down on the last day that the recovery limit allows has broken it.
+- Limits apply to each period, from its first shared date to its last, and not to the benchmark.
+- Funds that tie share a rank, and keep the order that they were named in. Beta ranks by its size.
+- A period with fewer than two shared dates is refused. Volatility and beta need three, and beta
+  needs a benchmark whose return varies. Otherwise they're n/a, and a limit on them is UNCHECKED.
+- Any bad row, empty close or repeated date refuses the whole run, and no report is printed.
+- A column whose name only contains "split", such as "Stock Splits", is refused and not ignored.
+- A fund is named after its file, without ".csv", or by its whole path if two files share a name.
