@@ -1,5 +1,10 @@
 // These tests run the real main on a simulated machine.
+import random
+import time { Date }
 import server/scenarios { CommandResult, run_command, start_command, write_file }
+import ./history { Split }
+import ./plain
+import ./plain_report { Choices, File }
 
 const market = """
   date,close
@@ -165,5 +170,105 @@ test "a reader that goes away ends the tool with 141" with scenarios {
     process = start_command("-b market.csv bold.csv")
     process.close_output()
     expect process.wait_for_exit(1m) == 141
+  })
+}
+
+const fund_names = ["market", "a", "fonds-é", "基金", "bell\u{7}", "\u{200e}marked"]
+
+// A file with a few holes, its own first and last dates, and sometimes splits that outgrow a float.
+fn any_file(name: Str, size: Size, edit rng: random.Rng) -> File {
+  shape = plain.Shape.all[rng.below(3)]
+  sample = plain.Sample { shape, has_splits: rng.chance(0.4), seed: u32.wrap(rng.next()) }
+  unit = if shape is :near_limit { 1 } else { 10.pow(rng.below(11)) + rng.below(2) }
+  has_holes = rng.chance(0.5)
+  start = if has_holes { rng.below(4) } else { 0 }
+  var quotes = sample.quotes(size).filter(_ => not has_holes or rng.chance(0.97))
+  for edit quote in quotes {
+    quote.day = 3 * (start + quote.day) + Int(has_holes and rng.chance(0.02))
+    quote.close *= unit
+    if has_holes and rng.below(2 * size) == 0 {
+      quote.split = Split { received: 4_000_000_007, given: 3_999_999_979 }
+    }
+  }
+
+  File { name, quotes }
+}
+
+fn any_limit(end: Int, edit rng: random.Rng) -> Int? {
+  if rng.chance(0.7) { rng.below(end) } else { none }
+}
+
+fn any_choices(size: Size, edit rng: random.Rng) -> Choices {
+  var periods: List<(Int, Int)> = [(-1, 9999)]
+  for _ in 0..rng.below(4) {
+    first = rng.below(2 * size)
+    periods.push((first, first + 5 + rng.below(3 * size)))
+  }
+
+  Choices {
+    periods,
+    rank_by: Measure.all[rng.below(3)].name,
+    decline_count: 1 + rng.below(if rng.chance(0.8) { 4 } else { 200 }),
+    max_volatility: any_limit(900, edit rng),
+    max_beta: any_limit(2, edit rng),
+    max_decline: any_limit(110, edit rng),
+    max_recovery: any_limit(size, edit rng),
+  }
+}
+
+fn arguments(choices: Choices) -> Text {
+  var words = "--rank-by {choices.rank_by} -n {choices.decline_count}"
+  for (first, last) in choices.periods {
+    words.add(" -p {Date.from_day_number(first)}..{Date.from_day_number(last)}")
+  }
+
+  if choices.max_volatility is some(limit) { words.add(" --max-volatility {limit}") }
+  if choices.max_beta is some(limit) { words.add(" --max-beta {limit}") }
+  if choices.max_decline is some(limit) { words.add(" --max-decline {limit}") }
+  if choices.max_recovery is some(limit) { words.add(" --max-recovery {limit}") }
+  words
+}
+
+fn expect_plain_report(files: [File], texts: [Text], choices: Choices) {
+  with_files(() => {
+    for at, file in files { write_file("{file.name}.csv", texts[at]) }
+    names = files.map(file => "{file.name}.csv").join(" ")
+    outcome = run_command("{arguments(choices)} -b {names}")
+    match plain_report.text(files, choices) {
+      some(stdout) => {
+        is_within = not stdout.contains("BROKE") and not stdout.contains("UNCHECKED")
+        expect outcome == CommandResult { stdout, exit_code: if is_within { 0 } else { 1 } }
+      }
+      none => expect outcome.exit_code == 2 and outcome.stderr.contains("fewer than two dates")
+    }
+  })
+}
+
+test "generated files get the plain version's report" (seed: u32) with scenarios {
+  set_time_limit(120s)
+  var rng = random.new(seed)
+  size = 8 + rng.below(if rng.chance(0.5) { 40 } else { 700 })
+  files = fund_names[..2 + rng.below(5)].map(name => any_file(name, size, edit rng))
+  texts = files.map(file => plain.csv_text(file.quotes, edit rng))
+  expect_plain_report(files, texts, any_choices(size, edit rng))
+}
+
+const sample_files = embed "../samples/"
+
+test "the samples get the plain version's report" with scenarios {
+  texts = sample_files.map(file => file.1.utf8_lossy())
+  files = List.filled_by(texts.size, at => File {
+    name: sample_files[at].0.trim_suffix(".csv"),
+    quotes: price_file.parse(texts[at]),
+  })
+
+  expect_plain_report(files, texts, Choices {
+    periods: [(0, 30_000), (18_262, 18_627)],
+    rank_by: each("decline", "volatility", "beta"),
+    decline_count: 3,
+    max_volatility: 10,
+    max_beta: 1,
+    max_decline: 15,
+    max_recovery: 400,
   })
 }

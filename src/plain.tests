@@ -2,6 +2,7 @@
 // that they check.
 import big
 import random
+import time { Date }
 import ./history { Quote, Split }
 
 // Quotes on consecutive days.
@@ -100,4 +101,41 @@ pub fn dips(worth: [Fraction], start: Int, end: Int) -> List<Dip> {
   }
 
   found
+}
+
+// Writes quotes as a price file, in one of the layouts that exports have.
+pub fn csv_text(quotes: [Quote], edit rng: random.Rng) -> Text {
+  var columns: List<Text> = ["date", "close", "split"]
+  for extra in 0..rng.below(6) { columns.insert(1 + rng.below(columns.size), "other{extra}") }
+  if quotes.all(quote => quote.split == history.no_split) and rng.chance(0.5) {
+    columns.retain(name => name != "split")
+  }
+
+  if rng.chance(0.1) { rng.shuffle(edit columns) }
+  keeps_zeros = rng.chance(0.8)
+  places = quotes.map(quote => price_text(quote.close, 0).cut('.').1?.size else 0).max() else 0
+  var lines = quotes.map(
+    quote => columns
+      .map(name => match name[..] {
+        "date" => Date.from_day_number(quote.day).text()
+        "close" => price_text(quote.close, if keeps_zeros { places } else { 0 })
+        "split" => if quote.split == history.no_split {
+          ""
+        } else {
+          "{quote.split.received}:{quote.split.given}"
+        }
+        else => "1234567890.1".first_bytes(rng.below(13)).text()
+      })
+      .join(",")
+  )
+
+  if rng.chance(0.3) { lines.reverse() }
+  if rng.chance(0.05) { rng.shuffle(edit lines) }
+  ending = if rng.chance(0.2) { "\r\n" } else { "\n" }
+  columns.join(",") + ending + lines.join(ending) + ending.repeat(rng.below(3))
+}
+
+fn price_text(close: Int, least_places: Int) -> Text {
+  fraction = (close % 100_000_000).zero_pad(8).trim_end_chars("0").pad_end(least_places, '0')
+  if fraction.is_empty() { "{close / 100_000_000}" } else { "{close / 100_000_000}.{fraction}" }
 }
