@@ -1,9 +1,11 @@
 // Measures funds over the dates that they share with each other and the benchmark, and ranks them.
 import parallel
-import time { Date }
+import time { Date, DayNumber }
 import ./calendar { Input, Period }
-import ./limits { Finding, Limits }
+import ./limits { Limits }
+import ./loss { Loss }
 import ./risk { Fund, Risk }
+import ./summary { Stretch }
 
 pub table Measure | title: Str {
   decline         | "worst decline"
@@ -19,76 +21,111 @@ pub data Request {
   decline_count: DeclineCount = 1,
 }
 
-// Funds that tie have the same rank.
-pub data Standing { rank: Int, risk: Risk, findings: List<Finding> }
+// A period, and the rows of the shared dates that are in it.
+pub data Span { period: Period, rows: Stretch, first: Date, last: Date }
 
-// How many of an input's prices in the period went unused, since another had none on that date.
-pub data LeftOut { name: Text, count: Int }
+// How a fund or the benchmark did in one period. `left_out` counts its prices there that went
+// unused, since another file had none on that date.
+pub data Outcome { risk: Risk, left_out: Int }
 
-pub data Comparison {
-  request: Request,
-  first: Date,
-  last: Date,
-  date_count: Int,
-  standings: List<Standing>,  // the smoothest ride first
-  benchmark: Risk,
-  left_out: List<LeftOut>,
-}
+// `outcomes` has one for each period.
+pub data Entry { name: Text, outcomes: List<Outcome>, is_within_limits: Bool }
+
+// The first entry is the benchmark's.
+pub data Comparison { request: Request, spans: List<Span>, entries: List<Entry> }
 
 pub fn Comparison.is_within_limits(self) -> Bool {
-  @standings.all(standing => standing.findings.is_empty())
+  @entries[1..].all(entry => entry.is_within_limits)
 }
 
 pub data TooFewDates { period: Period }
 
-// The first input is the benchmark. Returns a comparison for each period.
-pub fn compare(inputs: [Input], periods: [Period], request: Request) -> List<Comparison> {
+// The fund's returns overflow a float.
+pub data Unmeasurable { name: Text }
+
+// The first input is the benchmark. A failure is that of the first period which has one.
+pub fn compare(inputs: [Input], periods: [Period], request: Request) -> Comparison {
   days = calendar.shared_days(inputs)
   if days.size < 2 { fail TooFewDates { period: Period {} } }
 
-  funds = parallel.map(inputs, input => Fund(input.name, input.prices, days))
-  periods.map(period => {
-    rows = period.rows(days) else fail TooFewDates { period }
-    if rows.size() < 2 { fail TooFewDates { period } }
+  var spans = List<Span>()
+  for period in periods { spans.push(span_of(period, days) else break) }
 
-    var risks = funds.map(fund => fund.measure(funds[0], rows, request.decline_count - 1))
-    benchmark = risks.remove(0)
-    Comparison {
-      request,
-      first: Date.from_day_number(days[rows.start]),
-      last: Date.from_day_number(days[rows.end - 1]),
-      date_count: rows.size(),
-      standings: rank(risks, request.ranked_by, request.club_limits),
-      benchmark,
-      left_out: inputs.filter_map(input => left_out(input, period, rows.size())),
-    }
-  })
-}
-
-fn left_out(input: Input, period: Period, used: Int) -> LeftOut? {
-  own = period.rows(input.prices.days) else panic("every input has the shared dates")
-  if own.size() > used { LeftOut { name: input.name, count: own.size() - used } } else { none }
-}
-
-fn rank(take risks: List<Risk>, measure: Measure, club_limits: Limits) -> List<Standing> {
-  risks.sort_with((a, b) => is_smoother(a, b, measure))
-  var standings = List<Standing>(), place = 1
-  for risk in take risks {
-    if standings.last() is some(above) and is_smoother(above.risk, risk, measure) {
-      place = standings.size + 1
-    }
-
-    standings.push(Standing { rank: place, findings: club_limits.check(risk), risk })
+  // Each fund is measured over every period in turn, while its prices are in the cache.
+  benchmark = Fund(inputs[0].prices, days)
+  entries = parallel.map(inputs, input => measure(input, days, benchmark.returns, spans, request))
+  if entries.min_by(entry => entry.outcomes.size) is some(entry)
+      and entry.outcomes.size < spans.size {
+    fail Unmeasurable { name: entry.name }
   }
 
-  standings
+  if periods.get(spans.size) is some(period) { fail TooFewDates { period } }
+  Comparison { request, spans, entries }
 }
 
-// A figure that's missing for one fund is missing for all of them, so they tie.
-fn is_smoother(a: Risk, b: Risk, measure: Measure) -> Bool {
-  match measure {
-    :decline => a.worst_loss().is_smaller(b.worst_loss())
-    :volatility => a.volatility is some(ours) and b.volatility is some(theirs) and ours < theirs
-    :beta => a.beta is some(ours) and b.beta is some(theirs) and ours.abs() < theirs.abs()
+fn span_of(period: Period, days: [DayNumber]) -> Span? {
+  rows = try period.rows(days)
+  if rows.size() < 2 { return none }
+  Span {
+    period,
+    rows,
+    first: Date.from_day_number(days[rows.start]),
+    last: Date.from_day_number(days[rows.end - 1]),
   }
+}
+
+// The outcomes stop short at a period in which the fund can't be measured.
+fn measure(
+  input: Input,
+  days: [DayNumber],
+  market: [F64],
+  spans: [Span],
+  request: Request,
+) -> Entry {
+  fund = Fund(input.prices, days)
+  var entry = Entry { name: input.name, outcomes: [], is_within_limits: true }
+  entry.outcomes.reserve_exact(spans.size)
+  for span in spans {
+    risk = fund.measure(market, span.rows, request.decline_count) else break
+    own = span.period.rows(input.prices.days) else panic("every input has the shared dates")
+    if entry.is_within_limits {
+      entry.is_within_limits = request.club_limits.check(risk).is_empty()
+    }
+
+    entry.outcomes.push(Outcome { risk, left_out: own.size() - span.rows.size() })
+  }
+
+  entry
+}
+
+// `fund` is an index of the entries. Funds that tie have the same rank.
+pub data Standing { rank: Int, fund: Size }
+
+// Ranks the funds in one period, the smoothest ride first.
+pub fn Comparison.standings(self, period: Size) -> List<Standing> {
+  scores = @entries.map(entry => score(entry.outcomes[period].risk, @request.ranked_by))
+  var all = List.filled_by(scores.size - 1, at => Standing { rank: 1, fund: at + 1 })
+  all.sort_with((a, b) => scores[a.fund].is_smoother(scores[b.fund]))
+  for at in 1..all.size {
+    is_behind = scores[all[at - 1].fund].is_smoother(scores[all[at].fund])
+    all[at].rank = if is_behind { at + 1 } else { all[at - 1].rank }
+  }
+
+  all
+}
+
+// What a fund is ranked by. A figure that's missing for one fund is missing for all, so they tie.
+type Score = worst(Loss) | figure(F64) | missing
+
+fn score(risk: Risk, ranked_by: Measure) -> Score {
+  match ranked_by {
+    :decline => :worst(risk.worst_loss())
+    :volatility => if risk.volatility is some(figure) { :figure(figure) } else { :missing }
+    :beta => if risk.beta is some(figure) { :figure(figure.abs()) } else { :missing }
+  }
+}
+
+inline fn Score.is_smoother(self, other: Score) -> Bool {
+  if self is :worst(ours) and other is :worst(theirs) { return ours.is_smaller(theirs) }
+  self is :figure(ours) and other is :figure(theirs) and ours < theirs
 }

@@ -1,5 +1,5 @@
-import ./episodes { Episodes }
-import ./history { History }
+import ./episodes { Episode }
+import ./history { History, Quote, Split }
 import ./plain
 
 fn input(name: Str, closes: [Int]) -> Input {
@@ -7,8 +7,9 @@ fn input(name: Str, closes: [Int]) -> Input {
 }
 
 fn ranking(inputs: [Input], measure: Measure) -> Text {
-  compare(inputs, [Period {}], Request { ranked_by: measure })[0].standings
-    .map(row => "{row.rank} {row.risk.name}")
+  compare(inputs, [Period {}], Request { ranked_by: measure })
+    .standings(0)
+    .map(row => "{row.rank} {inputs[row.fund].name}")
     .join(", ")
 }
 
@@ -25,11 +26,12 @@ test "each measure has its own order, and ties share a rank" {
   expect ranking(inputs, :volatility) == "1 tracker, 1 twin, 3 inverse, 4 rocket"
 }
 
-fn ranked_figures(inputs: [Input]) -> List<(Int, Text, F64?, F64?, Episodes)> {
-  standings = compare(inputs, [Period {}], Request {})[0].standings
-  standings.map(
-    row => (row.rank, row.risk.name, row.risk.volatility, row.risk.beta, row.risk.declines)
-  )
+fn ranked_figures(inputs: [Input]) -> List<(Standing, F64?, F64?, List<Episode>)> {
+  compared = compare(inputs, [Period {}], Request {})
+  compared.standings(0).map(row => {
+    risk = compared.entries[row.fund].outcomes[0].risk
+    (row, risk.volatility, risk.beta, risk.declines)
+  })
 }
 
 type Hole { file: Int where 0 <= it < 3, day: Int where 2 <= it < 80 }
@@ -60,4 +62,18 @@ test "it takes two shared dates to compare anything" {
 
   period = Period { first: Date.from_day_number(each(2, 3)) }
   expect compare([market, market], [period], Request {}) fails TooFewDates { .. }
+}
+
+test "a return that overflows is refused, unless an earlier period has too few dates" {
+  var quotes = plain.quotes_of(List.filled(50, 1))
+  for edit quote in quotes { quote.split = Split { received: 4_000_000_000, given: 1 } }
+  market = Input {
+    name: "market",
+    prices: History([0, 1, each(20, 49)].map(day => Quote { day, close: 1 })),
+  }
+
+  inputs = [market, Input { name: "wild", prices: History(quotes) }]
+  empty = Period { first: Date.from_day_number(99) }
+  expect compare(inputs, [Period {}, empty], Request {}) fails Unmeasurable { name: "wild" }
+  expect compare(inputs, [empty, Period {}], Request {}) fails TooFewDates { .. }
 }

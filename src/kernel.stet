@@ -11,7 +11,7 @@ pub const block_size = 64
 // Both sides have the rounded c * d taken off, in a fused step that only rounds its result. On the
 // right that leaves the rounding error, a whole number of at most 2^52, which is exact. On the
 // left, what's left is either exact too, or so large that its rounding can't change the answer.
-inline fn is_smaller_product(a: F64, b: F64, c: F64, d: F64) -> Bool {
+pub inline fn is_smaller_product(a: F64, b: F64, c: F64, d: F64) -> Bool {
   rounded = c * d
   a.mul_add(b, -rounded) < c.mul_add(d, -rounded)
 }

@@ -37,14 +37,12 @@ pub fn Limits.check(self, fund: Risk) -> List<Finding> {
     }
   }
 
-  if @decline is some(limit)
-      and fund.own_declines.worst is some(worst)
-      and worst.loss.exceeds(limit) {
+  if @decline is some(limit) and fund.own_worst is some(worst) and worst.loss.exceeds(limit) {
     findings.push(:decline(worst, limit))
   }
 
   if @recovery_days is some(limit)
-      and fund.own_declines.longest is some(longest)
+      and fund.own_longest is some(longest)
       and longest.least_days_to_recover() > limit {
     findings.push(:recovery(longest, limit))
   }

@@ -6,8 +6,9 @@ import ./summary { Stretch }
 
 fn measured(fund: [Quote], market: [Quote]) -> Risk {
   days = fund.map(quote => quote.day)
-  benchmark = Fund("market", History(market), days)
-  Fund("fund", History(fund), days).measure(benchmark, Stretch { start: 0, end: days.size })
+  benchmark = Fund(History(market), days)
+  Fund(History(fund), days).measure(benchmark.returns, Stretch { start: 0, end: days.size })
+    else panic("it's measurable")
 }
 
 fn risk_of(closes: [Int]) -> Risk { measured(plain.quotes_of(closes), plain.quotes_of(closes)) }

@@ -1,31 +1,77 @@
 // The exact part of a holding's value that a decline took. Losses of different funds compare.
 import big
 import ./history { History }
+import ./kernel
 import ./summary { Fall }
 
 pub type Percent = Decimal(4) where it >= 0
 
 const everything: Percent = 100
 
-pub type Loss { before: big.Integer, after: big.Integer }
+// A float holds every whole number up to this.
+const exact_limit = 9_007_199_254_740_992.0
 
-pub fn Loss.new(fund: History, fall: Fall) -> Loss {
-  Loss { before: fund.value(fall.peak), after: fund.value(fall.trough) }
+// Two values, each a whole number that its float holds exactly.
+pub data Move { before: F64, after: F64 }
+
+// Whether this keeps a smaller part of its value than the other does. The answer is exact.
+pub inline fn Move.is_deeper(self, other: Move) -> Bool {
+  kernel.is_smaller_product(@after, other.before, other.after, @before)
 }
 
-pub fn Loss.zero() -> Loss {
-  Loss { before: big.Integer.from_int(1), after: big.Integer.from_int(1) }
+pub const no_move = Move { before: 1.0, after: 1.0 }
+
+// A loss is beyond `limit` just if it's deeper than this.
+pub fn move_at(limit: Percent) -> Move {
+  whole = everything.units
+  Move {
+    before: F64(whole),
+    after: if limit < everything { F64(whole - limit.units) } else { 0.0 },
+  }
+}
+
+pub data BigMove { before: big.Integer, after: big.Integer }
+
+pub type Loss = floats(Move) | integers(Frozen<BigMove>)
+
+pub fn Loss.new(fund: History, fall: Fall) -> Loss {
+  if fund.is_same_era(fall.peak, fall.trough) {
+    return :floats(Move {
+      before: F64(fund.closes[fall.peak]),
+      after: F64(fund.closes[fall.trough]),
+    })
+  }
+
+  :integers(Frozen.of(BigMove { before: fund.value(fall.peak), after: fund.value(fall.trough) }))
+}
+
+fn Loss.in_integers(self) -> BigMove {
+  match self {
+    :floats(move) => BigMove { before: integer(move.before), after: integer(move.after) }
+    :integers(move) => BigMove { before: move.before, after: move.after }
+  }
+}
+
+fn integer(value: F64) -> big.Integer {
+  big.Integer.from_int(value.to_int() else panic("a move is between whole numbers"))
 }
 
 pub fn Loss.is_smaller(self, other: Loss) -> Bool {
-  @after.mul(other.before).compare(other.after.mul(@before)) > 0
+  if self is :floats(move) and other is :floats(other_move) { return other_move.is_deeper(move) }
+  (ours, theirs) = (@in_integers(), other.in_integers())
+  ours.after.mul(theirs.before).compare(theirs.after.mul(ours.before)) > 0
 }
 
-pub fn Loss.exceeds(self, limit: Percent) -> Bool {
-  @before.sub(@after).mul_int(everything.units).compare(@before.mul_int(limit.units)) > 0
-}
+pub fn Loss.exceeds(self, limit: Percent) -> Bool { Loss.floats(move_at(limit)).is_smaller(self) }
 
-// This is rounded, so it's only for printing.
+// This is rounded, just once, so it's only for printing.
 pub fn Loss.percent(self) -> F64 {
-  @before.sub(@after).mul_int(100).divide_to_float(@before) else panic("a loss is under 100%")
+  if self is :floats(move) {
+    lost = (move.before - move.after) * 100.0
+    if lost < exact_limit { return lost / move.before }
+  }
+
+  move = @in_integers()
+  move.before.sub(move.after).mul_int(100).divide_to_float(move.before)
+    else panic("a loss is under 100%")
 }

@@ -7,13 +7,12 @@ import io
 import system
 import time { Date }
 import ./calendar { Input, Period }
-import ./comparison { DeclineCount, Measure, Request, TooFewDates }
+import ./comparison { DeclineCount, Measure, Request, TooFewDates, Unmeasurable }
 import ./history { History }
 import ./limits { Beta, Limits }
 import ./loss { Percent }
 import ./price_file
 import ./report
-import ./risk { Unmeasurable }
 
 const outside_limits: u8 = 1
 const bad_input: u8 = 2
@@ -66,10 +65,17 @@ fn short_name(file: cli.File) -> Text {
 }
 
 // A fund goes by its file's name, or by its whole path if another file has that name too.
-fn display_name(file: cli.File, all: [cli.File]) -> Text {
-  name = short_name(file)
-  is_taken = all.any(other => other.text() != file.text() and short_name(other) == name)
-  if is_taken or name.is_empty() { file.text() } else { name }
+fn display_names(files: [cli.File]) -> List<Text> {
+  names = files.map(short_name)
+  var first_with = Map<Str, Size>(), taken = Set<Str>()
+  for at, name in names {
+    first = first_with.get_or_insert(name, at)
+    if first != at and files[first].text() != files[at].text() { taken.add(name) }
+  }
+
+  List.filled_by(files.size, at => {
+    if taken.has(names[at]) or names[at].is_empty() { files[at].text() } else { names[at] }
+  })
 }
 
 fn load(file: cli.File) -> History {
@@ -97,12 +103,13 @@ fn report_error(exit_code: u8, message: Str) -> u8 {
 fn main() -> u8 {
   options = cli.read<Options>("risk-report", reject_repeats: true) catch e { return cli.report(e) }
   files = [options.benchmark] + options.funds
-  inputs = cores.map(files, file => Input {
-    name: display_name(file, files),
-    prices: load(file),
-  }) catch refusal {
+  var histories = cores.map(files, load) catch refusal {
     return report_error(bad_input, refusal.message)
   }
+
+  names = display_names(files)
+  var inputs = List<Input>()
+  for prices in take histories { inputs.push(Input { name: names[inputs.size], prices }) }
 
   periods: List<Period> = if options.periods.is_empty() {
     [Period {}]
@@ -110,7 +117,7 @@ fn main() -> u8 {
     copy options.periods
   }
 
-  comparisons = comparison.compare(inputs, periods, options.request()) catch e {
+  compared = comparison.compare(inputs, periods, options.request()) catch e {
     message = match e {
       TooFewDates(few) => explain_too_few(few.period, inputs)
       Unmeasurable(fund) => "{fund.name}: its returns are too large to measure"
@@ -119,9 +126,10 @@ fn main() -> u8 {
     return report_error(bad_input, message)
   }
 
-  io.with_stdout(print => print(comparisons.map(report.text).join("\n\n"))) catch e {
+  reports = List.filled_by(periods.size, period => report.text(compared, period))
+  io.with_stdout(print => print(reports.join("\n\n"))) catch e {
     return report_error(output_lost, "the report is incomplete: {e.text()}")
   }
 
-  if comparisons.all(compared => compared.is_within_limits()) { 0 } else { outside_limits }
+  if compared.is_within_limits() { 0 } else { outside_limits }
 }

@@ -1,35 +1,49 @@
 // Lays out a comparison as text for a terminal.
 import printf
+import time { Date }
 import unicode { Align }
-import ./comparison { Comparison }
-import ./episodes { Episode }
+import ./comparison { Comparison, Standing }
+import ./episodes { Day, Episode }
 import ./limits { Finding, Limits }
 import ./risk { Risk }
 
-pub fn text(compared: Comparison) -> Text {
-  var sections: List<Text> = [heading(compared), ranking(compared), declines(compared)]
-  if compared.request.club_limits != Limits {} { sections.push(verdicts(compared)) }
+pub fn text(compared: Comparison, period: Size) -> Text {
+  standings = compared.standings(period)
+  var sections: List<Text> = [
+    heading(compared, period),
+    ranking(compared, period, standings),
+    declines(compared, period, standings),
+  ]
+  if compared.request.club_limits != Limits {} {
+    sections.push(verdicts(compared, period, standings))
+  }
+
   sections.join("\n")
 }
 
-fn heading(compared: Comparison) -> Text {
-  var lines = "{compared.first} to {compared.last}: "
-  lines.add("{compared.date_count.with_commas()} dates that every file covers\n")
-  for unused in compared.left_out {
-    name = printf.replace_control_chars(unused.name)
-    lines.add("Left out of {name}: {unused.count.with_noun("date")} that another file lacks\n")
+fn heading(compared: Comparison, period: Size) -> Text {
+  span = compared.spans[period]
+  var lines = "{span.first} to {span.last}: "
+  lines.add("{span.rows.size().with_commas()} dates that every file covers\n")
+  for entry in compared.entries {
+    unused = entry.outcomes[period].left_out
+    if unused == 0 { continue }
+    name = printf.replace_control_chars(entry.name)
+    lines.add("Left out of {name}: {unused.with_noun("date")} that another file lacks\n")
   }
 
   lines
 }
 
-fn ranking(compared: Comparison) -> Text {
+fn ranking(compared: Comparison, period: Size, standings: [Standing]) -> Text {
   var rows: List<List<Text>> = [["Rank", "Fund", "Volatility", "Beta", "Worst decline"]]
-  for standing in compared.standings {
-    rows.push(ranking_row("{standing.rank}", standing.risk.name, standing.risk))
+  for standing in standings {
+    entry = compared.entries[standing.fund]
+    rows.push(ranking_row("{standing.rank}", entry.name, entry.outcomes[period].risk))
   }
 
-  rows.push(ranking_row("", "{compared.benchmark.name} (benchmark)", compared.benchmark))
+  benchmark = compared.entries[0]
+  rows.push(ranking_row("", "{benchmark.name} (benchmark)", benchmark.outcomes[period].risk))
   section("Ranked by {compared.request.ranked_by.title}, smoothest first", rows, [
     :right,
     :left,
@@ -47,21 +61,21 @@ fn ranking_row(rank: Str, name: Str, fund: Risk) -> List<Text> {
     name,
     volatility,
     beta,
-    fund.declines.worst.map(worst => percent(worst.loss.percent())) else "none",
+    fund.declines.first().map(worst => percent(worst.loss.percent())) else "none",
   ]
 }
 
-fn declines(compared: Comparison) -> Text {
+fn declines(compared: Comparison, period: Size, standings: [Standing]) -> Text {
   var rows: List<List<Text>> = [
     ["Fund", "Decline", "Peak", "Trough", "Recovered", "From trough", "From peak"],
   ]
-  for fund in compared.standings.map(standing => standing.risk) + [compared.benchmark] {
-    match fund.declines.worst {
-      some(worst) => rows.push(decline_row(fund.name, worst))
-      none => rows.push([fund.name, "none"])
+  for fund in standings.map(standing => standing.fund) + [0] {
+    entry = compared.entries[fund]
+    found = entry.outcomes[period].risk.declines
+    if found.is_empty() { rows.push([entry.name, "none"]) }
+    for at, decline in found {
+      rows.push(decline_row(if at == 0 { entry.name } else { "" }, decline))
     }
-
-    for decline in fund.declines.next_worst { rows.push(decline_row("", decline)) }
   }
 
   section("Worst declines and recovery times", rows, [
@@ -79,9 +93,9 @@ fn decline_row(name: Str, decline: Episode) -> List<Text> {
   [
     name,
     percent(decline.loss.percent()),
-    decline.peak.text(),
-    decline.trough.text(),
-    if decline.has_recovered { decline.last.text() } else { "not yet" },
+    date(decline.peak),
+    date(decline.trough),
+    if decline.has_recovered { date(decline.last) } else { "not yet" },
     wait(decline.days_from_trough(), decline),
     wait(decline.days_from_peak(), decline),
   ]
@@ -91,11 +105,13 @@ fn wait(days: Int, decline: Episode) -> Text {
   if decline.has_recovered { days.with_noun("day") } else { "{days.with_commas()}+ days" }
 }
 
-fn verdicts(compared: Comparison) -> Text {
+fn verdicts(compared: Comparison, period: Size, standings: [Standing]) -> Text {
   var rows = List<List<Text>>()
-  for standing in compared.standings {
-    if standing.findings.is_empty() { rows.push([standing.risk.name, "within the limits"]) }
-    for finding in standing.findings { rows.push([standing.risk.name, describe(finding)]) }
+  for standing in standings {
+    entry = compared.entries[standing.fund]
+    findings = compared.request.club_limits.check(entry.outcomes[period].risk)
+    if findings.is_empty() { rows.push([entry.name, "within the limits"]) }
+    for finding in findings { rows.push([entry.name, describe(finding)]) }
   }
 
   section("The club's limits", rows, [])
@@ -107,12 +123,12 @@ fn describe(finding: Finding) -> Text {
     :beta(figure, limit) => "BROKE the beta limit of {breach(F64(limit), figure, "")}"
     :decline(worst, limit) => {
       figures = breach(F64(limit), worst.loss.percent(), "%")
-      "BROKE the decline limit of {figures} from {worst.peak} to {worst.trough}"
+      "BROKE the decline limit of {figures} from {date(worst.peak)} to {date(worst.trough)}"
     }
     :recovery(longest, limit) => {
       days = wait(longest.days_from_peak(), longest)
-      ending = if longest.has_recovered { " to {longest.last}" } else { ", and still down" }
-      "BROKE the recovery limit of {limit.with_noun("day")}: {days} from {longest.peak}{ending}"
+      ending = if longest.has_recovered { " to {date(longest.last)}" } else { ", and still down" }
+      "BROKE the recovery limit of {limit.with_noun("day")}: {days} from {date(longest.peak)}{ending}"
     }
     :no_volatility => "UNCHECKED: volatility needs three dates"
     :no_beta => "UNCHECKED: beta needs three dates, and a benchmark whose return varies"
@@ -131,5 +147,7 @@ fn section(title: Str, rows: [List<Text>], alignments: [Align]) -> Text {
 
 // Rounding first keeps a tiny negative figure from printing as -0.00.
 fn two_places(figure: F64) -> Text { figure.round_to(2).to_fixed(2) }
+
+fn date(day: Day) -> Text { Date.from_day_number(day).text() }
 
 fn percent(figure: F64) -> Text { "{two_places(figure)}%" }
