@@ -12,11 +12,12 @@ import ./history { History }
 import ./limits { Beta, Limits }
 import ./loss { Percent }
 import ./price_file
-import ./report
+import ./report { Report }
 
 const outside_limits: u8 = 1
 const bad_input: u8 = 2
 const output_lost: u8 = 3
+const reader_gone: u8 = 141  // as if by SIGPIPE
 
 type FundFiles = List<cli.File> where it.size > 0
 
@@ -100,6 +101,19 @@ fn report_error(exit_code: u8, message: Str) -> u8 {
   io.report(exit_code, "risk-report: {system.unquoted_line(message)}")
 }
 
+// Some cores lay out the next periods while another writes.
+fn print(whole: Report, period_count: Size) {
+  if period_count == 1 { return io.write_stdout(whole.text(0)) }
+  periods = List.filled_by(period_count, period => period)
+  cores.fold(
+    periods,
+    :in_order,
+    (),
+    period => whole.text(period),
+    (edit _, take text) => io.write_stdout(text),
+  )
+}
+
 fn main() -> u8 {
   options = cli.read<Options>("risk-report", reject_repeats: true) catch e { return cli.report(e) }
   files = [options.benchmark] + options.funds
@@ -126,8 +140,8 @@ fn main() -> u8 {
     return report_error(bad_input, message)
   }
 
-  reports = List.filled_by(periods.size, period => report.text(compared, period))
-  io.with_stdout(print => print(reports.join("\n\n"))) catch e {
+  print(Report(compared), periods.size) catch e {
+    if e.reason is :closed { return reader_gone }
     return report_error(output_lost, "the report is incomplete: {e.text()}")
   }
 

@@ -1,153 +1,251 @@
-// Lays out a comparison as text for a terminal.
-import printf
-import time { Date }
-import unicode { Align }
+// Lays out a comparison as text for a terminal. Columns are two spaces apart.
+import ./cells {
+  Name, add_count, add_date, add_figure, add_left, add_name, add_right, add_spaces, date_width,
+}
 import ./comparison { Comparison, Standing }
-import ./episodes { Day, Episode }
+import ./episodes { Episode }
 import ./limits { Finding, Limits }
 import ./risk { Risk }
 
-pub fn text(compared: Comparison, period: Size) -> Text {
-  standings = compared.standings(period)
-  var sections: List<Text> = [
-    heading(compared, period),
-    ranking(compared, period, standings),
-    declines(compared, period, standings),
-  ]
-  if compared.request.club_limits != Limits {} {
-    sections.push(verdicts(compared, period, standings))
-  }
-
-  sections.join("\n")
+// What the reports of all the periods have in common.
+pub type Report {
+  compared: read Comparison,
+  names: List<Name>,
+  fund_width: Int,  // of the longest name but the benchmark's
+  breaches: Breaches,
 }
 
-fn heading(compared: Comparison, period: Size) -> Text {
-  span = compared.spans[period]
-  var lines = "{span.first} to {span.last}: "
-  lines.add("{span.rows.size().with_commas()} dates that every file covers\n")
-  for entry in compared.entries {
+// How the sentence about each broken limit begins.
+type Breaches { volatility: Text, beta: Text, decline: Text, recovery: Text }
+
+pub fn Report.new(compared: Comparison) -> Report {
+  names = compared.entries.map(entry => Name(entry.name))
+  club = compared.request.club_limits
+  Report {
+    compared,
+    fund_width: names[1..].map(name => name.width).max() else 0,
+    names,
+    breaches: Breaches {
+      volatility: breach(
+        "volatility",
+        club.volatility.map(limit => F64(limit).without_exponent() + "%"),
+      ),
+      beta: breach("beta", club.beta.map(limit => F64(limit).without_exponent())),
+      decline: breach("decline", club.decline.map(limit => F64(limit).without_exponent() + "%")),
+      recovery: breach("recovery", club.recovery_days.map(limit => limit.with_noun("day"))),
+    },
+  }
+}
+
+fn breach(kind: Str, limit: Text?) -> Text {
+  limit.map(shown => "BROKE the {kind} limit of {shown}: ") else ""
+}
+
+// A fund or the benchmark in one period.
+type Row { name: read Name, risk: read Risk }
+
+// The text for one period. Joining those of all the periods gives the whole report.
+pub fn Report.text(self, period: Size) -> List<u8> {
+  standings = @compared.standings(period)
+  var rows = standings.map(standing => @row(standing.fund, period))
+  rows.push(@row(0, period))
+
+  var out = List<u8>()
+  out.reserve(rows.size * 640)
+  if period > 0 { out.extend("\n\n") }
+  @add_heading(edit out, period)
+  @add_ranking(edit out, rows, standings)
+  @add_declines(edit out, rows)
+  if @compared.request.club_limits != Limits {} { @add_verdicts(edit out, rows[..standings.size]) }
+  out
+}
+
+fn Report.row(self, entry: Size, period: Size) -> Row {
+  Row { name: @names[entry], risk: @compared.entries[entry].outcomes[period].risk }
+}
+
+fn Report.add_heading(self, edit out: List<u8>, period: Size) {
+  span = @compared.spans[period]
+  out.extend(
+    "{span.first} to {span.last}: {span.rows.size().with_commas()} dates that every file covers\n"
+  )
+  for at, entry in @compared.entries {
     unused = entry.outcomes[period].left_out
     if unused == 0 { continue }
-    name = printf.replace_control_chars(entry.name)
-    lines.add("Left out of {name}: {unused.with_noun("date")} that another file lacks\n")
+    out.extend("Left out of ")
+    out.extend(@names[at].in_sentence)
+    out.extend(": ")
+    add_count(edit out, unused)
+    out.extend(" date")
+    if unused != 1 { out.push('s') }
+    out.extend(" that another file lacks\n")
+  }
+}
+
+// The last row is the benchmark's, which has no standing.
+fn Report.add_ranking(self, edit out: List<u8>, rows: [Row], standings: [Standing]) {
+  benchmark = Name("{@compared.entries[0].name} (benchmark)")
+  name_width = max(@fund_width, benchmark.width)
+  rank_width = max("Rank".size, digit_count(standings[standings.size - 1].rank))
+  var volatility_width: Int = "Volatility".size, beta_width: Int = "Beta".size
+  for row in rows {
+    if row.risk.volatility is some(figure) {
+      volatility_width = max(volatility_width, cells.figure_width(figure) + 1)
+    }
+
+    if row.risk.beta is some(figure) { beta_width = max(beta_width, cells.figure_width(figure)) }
   }
 
-  lines
-}
+  out.extend("\nRanked by {@compared.request.ranked_by.title}, smoothest first\n")
+  add_right(edit out, "Rank", rank_width)
+  add_left(edit out, "  Fund", 2 + name_width)
+  add_right(edit out, "Volatility", 2 + volatility_width)
+  add_right(edit out, "Beta", 2 + beta_width)
+  out.extend("  Worst decline\n")
+  for at, row in rows {
+    if standings.get(at) is some(standing) {
+      add_spaces(edit out, rank_width - digit_count(standing.rank))
+      out.extend_number(standing.rank, 10)
+      out.extend("  ")
+      add_name(edit out, row.name, name_width)
+    } else {
+      add_spaces(edit out, rank_width + 2)
+      add_name(edit out, benchmark, name_width)
+    }
 
-fn ranking(compared: Comparison, period: Size, standings: [Standing]) -> Text {
-  var rows: List<List<Text>> = [["Rank", "Fund", "Volatility", "Beta", "Worst decline"]]
-  for standing in standings {
-    entry = compared.entries[standing.fund]
-    rows.push(ranking_row("{standing.rank}", entry.name, entry.outcomes[period].risk))
+    add_figure_cell(edit out, row.risk.volatility, "%", "n/a", volatility_width)
+    add_figure_cell(edit out, row.risk.beta, "", "n/a", beta_width)
+    worst = row.risk.declines.first().map(decline => decline.loss.percent())
+    add_figure_cell(edit out, worst, "%", "none", "Worst decline".size)
+    out.push('\n')
   }
-
-  benchmark = compared.entries[0]
-  rows.push(ranking_row("", "{benchmark.name} (benchmark)", benchmark.outcomes[period].risk))
-  section("Ranked by {compared.request.ranked_by.title}, smoothest first", rows, [
-    :right,
-    :left,
-    :right,
-    :right,
-    :right,
-  ])
 }
 
-fn ranking_row(rank: Str, name: Str, fund: Risk) -> List<Text> {
-  volatility = fund.volatility.map(percent) else "n/a"
-  beta = fund.beta.map(two_places) else "n/a"
-  [
-    rank,
-    name,
-    volatility,
-    beta,
-    fund.declines.first().map(worst => percent(worst.loss.percent())) else "none",
-  ]
+fn digit_count(rank: Int) -> Int { u64(rank).ilog10() + 1 }
+
+inline fn add_figure_cell(
+  edit out: List<u8>,
+  figure: F64?,
+  unit: Str,
+  if_missing: Str,
+  width: Int,
+) {
+  shown = figure else return add_right(edit out, if_missing, 2 + width)
+  add_spaces(edit out, 2 + width - cells.figure_width(shown) - unit.size)
+  add_figure(edit out, shown)
+  out.extend(unit)
 }
 
-fn declines(compared: Comparison, period: Size, standings: [Standing]) -> Text {
-  var rows: List<List<Text>> = [
-    ["Fund", "Decline", "Peak", "Trough", "Recovered", "From trough", "From peak"],
-  ]
-  for fund in standings.map(standing => standing.fund) + [0] {
-    entry = compared.entries[fund]
-    found = entry.outcomes[period].risk.declines
-    if found.is_empty() { rows.push([entry.name, "none"]) }
-    for at, decline in found {
-      rows.push(decline_row(if at == 0 { entry.name } else { "" }, decline))
+fn Report.add_declines(self, edit out: List<u8>, rows: [Row]) {
+  name_width = max("Fund".size, max(@fund_width, @names[0].width))
+  var recovered_width: Int = "Recovered".size
+  var from_trough_width: Int = "From trough".size, from_peak_width: Int = "From peak".size
+  for row in rows {
+    for decline in row.risk.declines {
+      if decline.has_recovered { recovered_width = date_width }
+      from_trough_width = max(from_trough_width, wait_width(decline.days_from_trough(), decline))
+      from_peak_width = max(from_peak_width, wait_width(decline.days_from_peak(), decline))
     }
   }
 
-  section("Worst declines and recovery times", rows, [
-    :left,
-    :right,
-    :left,
-    :left,
-    :left,
-    :right,
-    :right,
-  ])
-}
+  out.extend("\nWorst declines and recovery times\n")
+  add_left(edit out, "Fund", name_width)
+  has_dates = rows.any(row => not row.risk.declines.is_empty())
+  out.extend(
+    if has_dates { "  Decline  Peak        Trough      " } else { "  Decline  Peak  Trough  " }
+  )
+  add_left(edit out, "Recovered", recovered_width)
+  add_right(edit out, "From trough", 2 + from_trough_width)
+  add_right(edit out, "From peak", 2 + from_peak_width)
+  out.push('\n')
+  for row in rows {
+    add_name(edit out, row.name, name_width)
+    if row.risk.declines.is_empty() { out.extend("     none\n") }
+    for at, decline in row.risk.declines {
+      if at > 0 { add_spaces(edit out, name_width) }
+      add_figure_cell(edit out, decline.loss.percent(), "%", "", "Decline".size)
+      for day in [decline.peak, decline.trough] {
+        out.extend("  ")
+        add_date(edit out, day)
+      }
 
-fn decline_row(name: Str, decline: Episode) -> List<Text> {
-  [
-    name,
-    percent(decline.loss.percent()),
-    date(decline.peak),
-    date(decline.trough),
-    if decline.has_recovered { date(decline.last) } else { "not yet" },
-    wait(decline.days_from_trough(), decline),
-    wait(decline.days_from_peak(), decline),
-  ]
-}
+      out.extend("  ")
+      if decline.has_recovered {
+        add_date(edit out, decline.last)
+      } else {
+        add_left(edit out, "not yet", recovered_width)
+      }
 
-fn wait(days: Int, decline: Episode) -> Text {
-  if decline.has_recovered { days.with_noun("day") } else { "{days.with_commas()}+ days" }
-}
-
-fn verdicts(compared: Comparison, period: Size, standings: [Standing]) -> Text {
-  var rows = List<List<Text>>()
-  for standing in standings {
-    entry = compared.entries[standing.fund]
-    findings = compared.request.club_limits.check(entry.outcomes[period].risk)
-    if findings.is_empty() { rows.push([entry.name, "within the limits"]) }
-    for finding in findings { rows.push([entry.name, describe(finding)]) }
+      add_wait_cell(edit out, decline.days_from_trough(), decline, from_trough_width)
+      add_wait_cell(edit out, decline.days_from_peak(), decline, from_peak_width)
+      out.push('\n')
+    }
   }
-
-  section("The club's limits", rows, [])
 }
 
-fn describe(finding: Finding) -> Text {
+inline fn wait_width(days: Size, decline: Episode) -> Int {
+  cells.count_width(days)
+    + if decline.has_recovered { " day".size + Int(days != 1) } else { "+ days".size }
+}
+
+inline fn add_wait(edit out: List<u8>, days: Size, decline: Episode) {
+  add_count(edit out, days)
+  if not decline.has_recovered { out.push('+') }
+  out.extend(" day")
+  if days != 1 or not decline.has_recovered { out.push('s') }
+}
+
+inline fn add_wait_cell(edit out: List<u8>, days: Size, decline: Episode, width: Int) {
+  add_spaces(edit out, 2 + width - wait_width(days, decline))
+  add_wait(edit out, days, decline)
+}
+
+fn Report.add_verdicts(self, edit out: List<u8>, rows: [Row]) {
+  out.extend("\nThe club's limits\n")
+  for row in rows {
+    findings = @compared.request.club_limits.check(row.risk)
+    if findings.is_empty() {
+      add_name(edit out, row.name, @fund_width + 2)
+      out.extend("within the limits\n")
+    }
+
+    for finding in findings {
+      add_name(edit out, row.name, @fund_width + 2)
+      @breaches.describe(edit out, finding)
+      out.push('\n')
+    }
+  }
+}
+
+fn Breaches.describe(self, edit out: List<u8>, finding: Finding) {
   match finding {
-    :volatility(figure, limit) => "BROKE the volatility limit of {breach(F64(limit), figure, "%")}"
-    :beta(figure, limit) => "BROKE the beta limit of {breach(F64(limit), figure, "")}"
+    :volatility(figure, limit) => add_breach(edit out, @volatility, F64(limit), figure, "%")
+    :beta(figure, limit) => add_breach(edit out, @beta, F64(limit), figure, "")
     :decline(worst, limit) => {
-      figures = breach(F64(limit), worst.loss.percent(), "%")
-      "BROKE the decline limit of {figures} from {date(worst.peak)} to {date(worst.trough)}"
+      add_breach(edit out, @decline, F64(limit), worst.loss.percent(), "%")
+      out.extend(" from ")
+      add_date(edit out, worst.peak)
+      out.extend(" to ")
+      add_date(edit out, worst.trough)
     }
-    :recovery(longest, limit) => {
-      days = wait(longest.days_from_peak(), longest)
-      ending = if longest.has_recovered { " to {date(longest.last)}" } else { ", and still down" }
-      "BROKE the recovery limit of {limit.with_noun("day")}: {days} from {date(longest.peak)}{ending}"
+    :recovery(longest, _) => {
+      out.extend(@recovery)
+      add_wait(edit out, longest.days_from_peak(), longest)
+      out.extend(" from ")
+      add_date(edit out, longest.peak)
+      if not longest.has_recovered { return out.extend(", and still down") }
+      out.extend(" to ")
+      add_date(edit out, longest.last)
     }
-    :no_volatility => "UNCHECKED: volatility needs three dates"
-    :no_beta => "UNCHECKED: beta needs three dates, and a benchmark whose return varies"
+    :no_volatility => out.extend("UNCHECKED: volatility needs three dates")
+    :no_beta => out.extend("UNCHECKED: beta needs three dates, and a benchmark whose return varies")
   }
 }
 
-// Gives a limit and the figure that broke it, unless rounding would make that look within it.
-fn breach(limit: F64, figure: F64, unit: Str) -> Text {
-  shown = if figure.abs().round_to(2) > limit { "{two_places(figure)}{unit}" } else { "just over" }
-  "{limit.without_exponent()}{unit}: {shown}"
+// Gives the figure that broke a limit, unless rounding would make that look within it.
+fn add_breach(edit out: List<u8>, start: Str, limit: F64, figure: F64, unit: Str) {
+  out.extend(start)
+  if figure.abs().round_to(2) <= limit { return out.extend("just over") }
+  add_figure(edit out, figure)
+  out.extend(unit)
 }
-
-fn section(title: Str, rows: [List<Text>], alignments: [Align]) -> Text {
-  "{title}\n{unicode.format_table(rows, alignments)}"
-}
-
-// Rounding first keeps a tiny negative figure from printing as -0.00.
-fn two_places(figure: F64) -> Text { figure.round_to(2).to_fixed(2) }
-
-fn date(day: Day) -> Text { Date.from_day_number(day).text() }
-
-fn percent(figure: F64) -> Text { "{two_places(figure)}%" }

@@ -1,7 +1,11 @@
-test "a breach never shows a figure that looks within its limit" {
-  expect breach(20.0, 20.004, "%") == "20%: just over"
-  expect breach(20.0, 20.006, "%") == "20%: 20.01%"
-  expect breach(1.2, -1.5, "") == "1.2: -1.50"
+fn shown(limit: F64, figure: F64, unit: Str) -> Text {
+  var out = List<u8>()
+  add_breach(edit out, "", limit, figure, unit)
+  out.utf8_lossy()
 }
 
-test "zero has no sign" { expect two_places(-0.001) == "0.00" }
+test "a breach never shows a figure that looks within its limit" {
+  expect shown(20.0, 20.004, "%") == "just over"
+  expect shown(20.0, 20.006, "%") == "20.01%"
+  expect shown(1.2, -1.5, "") == "-1.50"
+}
