@@ -1,10 +1,14 @@
 // Chooses the dates over which funds are compared.
 import time { Date, DayNumber }
-import ./history { History }
+import ./dates { Calendar }
+import ./prices { Prices }
 import ./summary { Stretch }
 
 // A fund or the benchmark, with all of its own dates.
-pub data Input { name: Text, prices: History }
+pub data Input { name: Text, prices: Prices }
+
+// The first input is the benchmark, and the calendar has its dates.
+pub data Screen { calendar: Calendar, inputs: List<Input> }
 
 pub spec fn is_rising(days: [DayNumber]) -> Bool {
   every a in 0..days.size {
@@ -13,57 +17,24 @@ pub spec fn is_rising(days: [DayNumber]) -> Bool {
 }
 
 // Returns the days on which every one of the inputs has a price.
-pub fn shared_days(inputs: [Input]) -> List<DayNumber> {
-  require inputs.size > 0
-  claim every day in result {
-    every input in inputs { input.prices.days.has(day) }
-  }
-
-  claim if every input in inputs { is_rising(input.prices.days) } {
-    every day in inputs[0].prices.days {
-      if every input in inputs { input.prices.days.has(day) } { result.has(day) }
+pub fn Screen.shared_days(self) -> List<DayNumber> {
+  // On each of the calendar's rows, how many more inputs have a price than on the row before.
+  var changes = List.filled(@calendar.days.size + 1, i32(0))
+  for input in @inputs {
+    for run in input.prices.dates.runs {
+      changes[run.theirs] += 1
+      changes[run.theirs + run.size] -= 1
     }
   }
 
-  var days = copy inputs[0].prices.days
-  for done in 1..inputs.size {
-    invariant if every input in inputs { is_rising(input.prices.days) } {
-      is_rising(days) and every day in inputs[0].prices.days {
-        if every input in inputs { input.prices.days.has(day) } { days.has(day) }
-      }
-    }
-
-    days = intersection(days, inputs[done].prices.days)
+  var shared = List<DayNumber>(), priced = 0
+  shared.reserve_exact(@calendar.days.size)
+  for row, day in @calendar.days {
+    priced += changes[row]
+    if priced == @inputs.size { shared.push(day) }
   }
 
-  days
-}
-
-fn intersection(ours: [DayNumber], theirs: [DayNumber]) -> List<DayNumber> {
-  claim every day in result { ours.has(day) and theirs.has(day) }
-  claim if is_rising(ours) and is_rising(theirs) {
-    is_rising(result) and every day in ours {
-      if theirs.has(day) { result.has(day) }
-    }
-  }
-
-  var both = List<DayNumber>(), next: Size = 0
-  for at, day in ours {
-    invariant every kept in both { ours[..at].has(kept) and theirs.has(kept) }
-    invariant if is_rising(ours) and is_rising(theirs) {
-      is_rising(both)
-        and every passed in 0..next { at > 0 and theirs[passed] < ours[at - 1] }
-        and every done in 0..at {
-          if theirs.has(ours[done]) { both.has(ours[done]) }
-        }
-    }
-
-    while next < theirs.size and theirs[next] < day { next += 1 }
-
-    if next < theirs.size and theirs[next] == day { both.push(day) }
-  }
-
-  both
+  shared
 }
 
 // The dates from `first` through `last`. An end that's missing is open.

@@ -1,13 +1,25 @@
-import ./history { Quote, Split }
+import ./history { History, Quote, Split }
+import ./screens
 
-fn priced_on(days: [Int]) -> Input {
-  Input { name: "", prices: History(days.map(day => Quote { day, close: 1 })) }
+fn shared_by(files: [List<Int>]) -> List<DayNumber> {
+  screens.of(files.map(days => days.map(day => Quote { day, close: 1 }))).shared_days()
 }
 
 test "a late start, an early end and a hole each rule out their dates" {
-  funds = [priced_on([1, 2, 3, 4, 5]), priced_on([2, 3, 4, 5, 6]), priced_on([0, 1, 2, 4])]
-  expect shared_days(funds) == [2, 4]
-  expect shared_days([priced_on([1, 3]), priced_on([2, 4])]).is_empty()
+  expect shared_by([[1, 2, 3, 4, 5], [2, 3, 4, 5, 6], [0, 1, 2, 4]]) == [2, 4]
+  expect shared_by([[1, 3], [2, 4]]).is_empty()
+}
+
+// Each bit says whether a file has that day.
+type DayBits = u16 where it > 0
+
+test "a date is shared just if every file has it" (benchmark: DayBits, funds: List<DayBits>) {
+  every_day = List.filled_by(16, day => day)
+  files = ([benchmark] + funds.first_items(4)).map(
+    bits => every_day.filter(day => (bits >> day) & 1 == 1)
+  )
+  expect shared_by(files).map(day => Int(day))
+    == every_day.filter(day => files.all(days => days.has(day)))
 }
 
 test "a split on a date that's left out is still no loss" {

@@ -1,7 +1,8 @@
 // Measures funds over the dates that they share with each other and the benchmark, and ranks them.
 import parallel
 import time { Date, DayNumber }
-import ./calendar { Input, Period }
+import ./calendar { Input, Period, Screen }
+import ./dates { Calendar }
 import ./limits { Limits }
 import ./loss { Loss }
 import ./risk { Fund, Risk }
@@ -43,17 +44,20 @@ pub data TooFewDates { period: Period }
 // The fund's returns overflow a float.
 pub data Unmeasurable { name: Text }
 
-// The first input is the benchmark. A failure is that of the first period which has one.
-pub fn compare(inputs: [Input], periods: [Period], request: Request) -> Comparison {
-  days = calendar.shared_days(inputs)
+// A failure is that of the first period which has one.
+pub fn compare(screen: Screen, periods: [Period], request: Request) -> Comparison {
+  days = screen.shared_days()
   if days.size < 2 { fail TooFewDates { period: Period {} } }
 
   var spans = List<Span>()
   for period in periods { spans.push(span_of(period, days) else break) }
 
   // Each fund is measured over every period in turn, while its prices are in the cache.
-  benchmark = Fund(inputs[0].prices, days)
-  entries = parallel.map(inputs, input => measure(input, days, benchmark.returns, spans, request))
+  benchmark = Fund(screen.inputs[0].prices.history(screen.calendar.days), days)
+  entries = parallel.map(
+    screen.inputs,
+    input => measure(input, screen.calendar, days, benchmark.returns, spans, request),
+  )
   if entries.min_by(entry => entry.outcomes.size) is some(entry)
       and entry.outcomes.size < spans.size {
     fail Unmeasurable { name: entry.name }
@@ -77,17 +81,19 @@ fn span_of(period: Period, days: [DayNumber]) -> Span? {
 // The outcomes stop short at a period in which the fund can't be measured.
 fn measure(
   input: Input,
+  benchmark: Calendar,
   days: [DayNumber],
   market: [F64],
   spans: [Span],
   request: Request,
 ) -> Entry {
-  fund = Fund(input.prices, days)
+  own_days = input.prices.dates.days(benchmark)
+  fund = Fund(input.prices.history(own_days), days)
   var entry = Entry { name: input.name, outcomes: [], is_within_limits: true }
   entry.outcomes.reserve_exact(spans.size)
   for span in spans {
     risk = fund.measure(market, span.rows, request.decline_count) else break
-    own = span.period.rows(input.prices.days) else panic("every input has the shared dates")
+    own = span.period.rows(own_days) else panic("every input has the shared dates")
     if entry.is_within_limits {
       entry.is_within_limits = request.club_limits.check(risk).is_empty()
     }

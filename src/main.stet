@@ -6,12 +6,13 @@ import cores
 import io
 import system
 import time { Date }
-import ./calendar { Input, Period }
+import ./calendar { Input, Period, Screen }
 import ./comparison { DeclineCount, Measure, Request, TooFewDates, Unmeasurable }
-import ./history { History }
+import ./dates { Calendar }
 import ./limits { Beta, Limits }
 import ./loss { Percent }
 import ./price_file
+import ./prices { Prices, Table }
 import ./report { Report }
 
 const outside_limits: u8 = 1
@@ -79,23 +80,48 @@ fn display_names(files: [cli.File]) -> List<Text> {
   })
 }
 
-fn load(file: cli.File) -> History {
+fn read_table(file: cli.File) -> Table {
   text = io.read_text(file.path()) catch e { fail Refusal { message: e.unquoted() } }
   quotes = price_file.parse(text) catch e { fail Refusal { message: "{file.text()}: {e}" } }
-  History(quotes)
+  Table(quotes)
 }
+
+// The first file is the benchmark.
+fn read_screen(files: [cli.File]) -> Screen {
+  rows = read_table(files[0])
+  benchmark = Calendar(rows.keys) else panic("its dates were checked")
+  names = display_names(files)
+  var inputs: List<Input> = [
+    Input { name: names[0], prices: Prices(rows, benchmark) else panic("its dates were checked") },
+  ]
+
+  funds = cores.map(
+    files[1..],
+    file => Prices(read_table(file), benchmark) else panic("its dates were checked"),
+  )
+  for prices in take funds { inputs.push(Input { name: names[inputs.size], prices }) }
+  Screen { calendar: benchmark, inputs }
+}
+
+data Extent { name: Str, first: Date, last: Date }
 
 // Names the files that are likeliest to be in the way.
-fn explain_too_few(period: Period, inputs: [Input]) -> Text {
-  latest = inputs.max_by(first_date) else panic("there's a benchmark")
-  earliest = inputs.min_by(last_date) else panic("there's a benchmark")
-  scope = if period == Period {} { "" } else { " in {period}" }
-  "the files share fewer than two dates{scope}. {latest.name} starts on {first_date(latest)}, "
-    + "and {earliest.name} ends on {last_date(earliest)}"
-}
+fn explain_too_few(period: Period, screen: Screen) -> Text {
+  extents = screen.inputs.map(input => {
+    days = input.prices.dates.days(screen.calendar)
+    Extent {
+      name: input.name,
+      first: Date.from_day_number(days[0]),
+      last: Date.from_day_number(days[days.size - 1]),
+    }
+  })
 
-fn first_date(input: Input) -> Date { input.prices.date(0) }
-fn last_date(input: Input) -> Date { input.prices.date(input.prices.size() - 1) }
+  latest = extents.max_by(extent => extent.first) else panic("there's a benchmark")
+  earliest = extents.min_by(extent => extent.last) else panic("there's a benchmark")
+  scope = if period == Period {} { "" } else { " in {period}" }
+  "the files share fewer than two dates{scope}. {latest.name} starts on {latest.first}, "
+    + "and {earliest.name} ends on {earliest.last}"
+}
 
 fn report_error(exit_code: u8, message: Str) -> u8 {
   io.report(exit_code, "risk-report: {system.unquoted_line(message)}")
@@ -116,14 +142,9 @@ fn print(whole: Report, period_count: Size) {
 
 fn main() -> u8 {
   options = cli.read<Options>("risk-report", reject_repeats: true) catch e { return cli.report(e) }
-  files = [options.benchmark] + options.funds
-  var histories = cores.map(files, load) catch refusal {
+  screen = read_screen([options.benchmark] + options.funds) catch refusal {
     return report_error(bad_input, refusal.message)
   }
-
-  names = display_names(files)
-  var inputs = List<Input>()
-  for prices in take histories { inputs.push(Input { name: names[inputs.size], prices }) }
 
   periods: List<Period> = if options.periods.is_empty() {
     [Period {}]
@@ -131,9 +152,9 @@ fn main() -> u8 {
     copy options.periods
   }
 
-  compared = comparison.compare(inputs, periods, options.request()) catch e {
+  compared = comparison.compare(screen, periods, options.request()) catch e {
     message = match e {
-      TooFewDates(few) => explain_too_few(few.period, inputs)
+      TooFewDates(few) => explain_too_few(few.period, screen)
       Unmeasurable(fund) => "{fund.name}: its returns are too large to measure"
     }
 
