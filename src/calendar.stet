@@ -1,6 +1,6 @@
 // Chooses the dates over which funds are compared.
 import time { Date, DayNumber }
-import ./dates { Calendar }
+import ./dates { Calendar, Run }
 import ./prices { Prices }
 import ./summary { Stretch }
 
@@ -85,4 +85,42 @@ pub fn Period.rows(self, days: [DayNumber]) -> Stretch? {
   }
 
   if start < end { Stretch { start, end } } else { none }
+}
+
+// A period, and the rows of the shared dates that are in it.
+pub data Span { period: Period, rows: Stretch, first: Date, last: Date }
+
+// Returns none if the period has fewer than two of the shared days.
+pub fn Span.new(period: Period, shared_days: [DayNumber]) -> Span? {
+  rows = try period.rows(shared_days)
+  if rows.size() < 2 { return none }
+  Span {
+    period,
+    rows,
+    first: Date.from_day_number(shared_days[rows.start]),
+    last: Date.from_day_number(shared_days[rows.end - 1]),
+  }
+}
+
+// A file's own rows from a span's first date to its last. `left_out` counts its prices in the
+// period that go unused, since another file has none on that date.
+pub data OwnSpan { rows: Stretch, left_out: Int }
+
+// How a file's days line up with the shared ones. `runs` match its rows with theirs.
+pub type Alignment {
+  pub readonly days: [DayNumber],
+  pub readonly runs: List<Run>,
+  pub readonly spans: List<OwnSpan>,
+}
+
+pub fn Alignment.new(days: [DayNumber], shared_days: [DayNumber], spans: [Span]) -> Alignment {
+  runs = dates.matching_runs(days, shared_days)
+  if runs.sum(run => Int(run.size)) != shared_days.size { panic("every file has the shared dates") }
+  own_spans = spans.map(span => {
+    rows = Period { first: span.first, last: span.last }.rows(days) else panic("it has those dates")
+    in_period = span.period.rows(days) else panic("it has those dates")
+    OwnSpan { rows, left_out: in_period.size() - span.rows.size() }
+  })
+
+  Alignment { days, runs, spans: own_spans }
 }

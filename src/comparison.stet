@@ -1,12 +1,10 @@
 // Measures funds over the dates that they share with each other and the benchmark, and ranks them.
 import parallel
-import time { Date, DayNumber }
-import ./calendar { Input, Period, Screen }
-import ./dates { Calendar }
+import time { DayNumber }
+import ./calendar { Alignment, Input, Period, Screen, Span }
 import ./limits { Limits }
 import ./loss { Loss }
 import ./risk { Fund, Risk }
-import ./summary { Stretch }
 
 pub table Measure | title: Str {
   decline         | "worst decline"
@@ -21,9 +19,6 @@ pub data Request {
   club_limits: Limits = Limits {},
   decline_count: DeclineCount = 1,
 }
-
-// A period, and the rows of the shared dates that are in it.
-pub data Span { period: Period, rows: Stretch, first: Date, last: Date }
 
 // How a fund or the benchmark did in one period. `left_out` counts its prices there that went
 // unused, since another file had none on that date.
@@ -50,14 +45,20 @@ pub fn compare(screen: Screen, periods: [Period], request: Request) -> Compariso
   if days.size < 2 { fail TooFewDates { period: Period {} } }
 
   var spans = List<Span>()
-  for period in periods { spans.push(span_of(period, days) else break) }
+  for period in periods { spans.push(Span(period, days) else break) }
+
+  // Most files have the benchmark's dates, and so line up as it does.
+  usual = Alignment(screen.calendar.days, days, spans)
+  benchmark = Fund(screen.inputs[0].prices, usual, days, has_limits: false)
+  job = Job { shared_days: days, market: benchmark.returns, spans, request }
 
   // Each fund is measured over every period in turn, while its prices are in the cache.
-  benchmark = Fund(screen.inputs[0].prices.history(screen.calendar.days), days)
-  entries = parallel.map(
-    screen.inputs,
-    input => measure(input, screen.calendar, days, benchmark.returns, spans, request),
-  )
+  entries = parallel.map(screen.inputs, input => {
+    if input.prices.dates.are_same_as(screen.calendar) { return job.measure(input, usual) }
+    own_days = input.prices.dates.days(screen.calendar)
+    job.measure(input, Alignment(own_days, days, spans))
+  })
+
   if entries.min_by(entry => entry.outcomes.size) is some(entry)
       and entry.outcomes.size < spans.size {
     fail Unmeasurable { name: entry.name }
@@ -67,38 +68,21 @@ pub fn compare(screen: Screen, periods: [Period], request: Request) -> Compariso
   Comparison { request, spans, entries }
 }
 
-fn span_of(period: Period, days: [DayNumber]) -> Span? {
-  rows = try period.rows(days)
-  if rows.size() < 2 { return none }
-  Span {
-    period,
-    rows,
-    first: Date.from_day_number(days[rows.start]),
-    last: Date.from_day_number(days[rows.end - 1]),
-  }
-}
+// `market` is the benchmark's returns.
+type Job { shared_days: [DayNumber], market: [F64], spans: [Span], request: Request }
 
 // The outcomes stop short at a period in which the fund can't be measured.
-fn measure(
-  input: Input,
-  benchmark: Calendar,
-  days: [DayNumber],
-  market: [F64],
-  spans: [Span],
-  request: Request,
-) -> Entry {
-  own_days = input.prices.dates.days(benchmark)
-  fund = Fund(input.prices.history(own_days), days)
+fn Job.measure(self, input: Input, own: Alignment) -> Entry {
+  club = @request.club_limits
+  breach = club.breach()
+  fund = Fund(input.prices, own, @shared_days, club.watch_declines())
   var entry = Entry { name: input.name, outcomes: [], is_within_limits: true }
-  entry.outcomes.reserve_exact(spans.size)
-  for span in spans {
-    risk = fund.measure(market, span.rows, request.decline_count) else break
-    own = span.period.rows(own_days) else panic("every input has the shared dates")
-    if entry.is_within_limits {
-      entry.is_within_limits = request.club_limits.check(risk).is_empty()
-    }
-
-    entry.outcomes.push(Outcome { risk, left_out: own.size() - span.rows.size() })
+  entry.outcomes.reserve_exact(@spans.size)
+  for at, span in @spans {
+    risk = fund.measure(@market, span.rows, own.spans[at].rows, @request.decline_count, breach)
+      else break
+    if entry.is_within_limits { entry.is_within_limits = club.check(risk).is_empty() }
+    entry.outcomes.push(Outcome { risk, left_out: own.spans[at].left_out })
   }
 
   entry

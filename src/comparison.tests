@@ -1,3 +1,4 @@
+import time { Date }
 import ./episodes { Episode }
 import ./history { Quote, Split }
 import ./plain

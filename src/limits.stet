@@ -1,7 +1,8 @@
 // Checks a fund against the club's risk limits. A figure that's exactly at its limit is within it.
 import ./episodes { Episode }
-import ./loss { Percent }
+import ./loss { Move, Percent }
 import ./risk { Risk }
+import ./search { Wanted }
 
 pub type Beta = Decimal(4) where it >= 0
 
@@ -19,6 +20,14 @@ pub type Finding =
   | recovery(Episode, limit: Size)
   | no_volatility
   | no_beta
+
+pub fn Limits.watch_declines(self) -> Bool { @decline is not none or @recovery_days is not none }
+
+// Asks for the declines that would break a limit.
+pub fn Limits.breach(self) -> Wanted {
+  floor = @decline.map(loss.move_at) else Move { before: 1.0, after: 0.0 }
+  Wanted { count: 1, floor, patience: @recovery_days }
+}
 
 // Returns nothing only if the fund is known to be within every limit.
 pub fn Limits.check(self, fund: Risk) -> List<Finding> {

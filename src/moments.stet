@@ -1,5 +1,5 @@
 // Volatility and beta, from sums of returns that are accumulated in vector lanes.
-import ./history { Close, History }
+import ./history { History }
 
 const lane_count = 8
 
@@ -8,7 +8,7 @@ const lane_count = 8
 pub fn returns_of(fund: History) -> List<F64> {
   require fund.size() > 0
 
-  var changes = price_changes(fund.closes)
+  var changes = changes_of(fund.closes.map(close => F64(close)))
   for row in 0..changes.size {
     if fund.is_same_era(row, row + 1) { continue }
     before = fund.value(row)
@@ -18,16 +18,11 @@ pub fn returns_of(fund: History) -> List<F64> {
   changes
 }
 
-simd fn price_changes(closes: [Close]) -> List<F64> {
-  require closes.size > 0
+// The same, for values that are exact.
+pub simd fn changes_of(values: [F64]) -> List<F64> {
+  require values.size > 0
 
-  var changes = List.filled(closes.size - 1, 0.0)
-  for row in 0..changes.size {
-    before = F64(closes[row])
-    changes[row] = (F64(closes[row + 1]) - before) / before
-  }
-
-  changes
+  List.filled_by(values.size - 1, row => (values[row + 1] - values[row]) / values[row])
 }
 
 // The sample variances and covariance of a fund's returns and the market's.

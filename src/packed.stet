@@ -77,9 +77,10 @@ simd fn pack(numbers: [u64], headers: [u64], start: Size, edit words: [[u64; lan
   position
 }
 
-pub simd fn Packed.floats(self) -> List<F64> {
+// The list has room for `spare` more.
+pub simd fn Packed.floats(self, spare: Size) -> List<F64> {
   var floats = List<F64>(), position: Size = 0
-  floats.reserve(@headers.size * block_size)
+  floats.reserve_exact(@size + max(spare, block_size))
   for header in @headers {
     (low, width) = (header >> 6, Int(header & 63))
     mask = (u64(1) << width) - 1

@@ -9,12 +9,12 @@ test "numbers of any spread come back as they were" (seed: u32, more: u8) {
   }
 
   packed = Packed(numbers)
-  expect packed.floats() == numbers.map(number => F64(number))
+  expect packed.floats(0) == numbers.map(number => F64(number))
   expect packed.highest == numbers.max()
 }
 
 test "a block may be full, flat or as wide as can be" {
   top: u64 = each(1, 1 << 53)
   numbers = List.filled_by(each(1, 63, 64, 65, 128), at => if at % 2 == 0 { top } else { 1 })
-  expect Packed(numbers).floats() == numbers.map(number => F64(number))
+  expect Packed(numbers).floats(0) == numbers.map(number => F64(number))
 }

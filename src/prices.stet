@@ -30,7 +30,7 @@ pub fn Prices.new(rows: Table, calendar: Calendar) -> Prices? {
 }
 
 pub fn Prices.history(self, days: [DayNumber]) -> History {
-  closes = @closes.floats()
+  closes = @closes.floats(0)
   var quotes = List.filled_by(closes.size, row => Quote {
     day: days[row],
     close: closes[row].to_int() else panic("a close is a whole number"),
@@ -38,4 +38,48 @@ pub fn Prices.history(self, days: [DayNumber]) -> History {
 
   for declared in @splits { quotes[declared.row].split = declared.split }
   History(quotes)
+}
+
+// What a holding is worth on each row, as whole numbers. It's none if a float can't hold them all
+// exactly. The list has room for `spare` more.
+pub fn Prices.values(self, spare: Size) -> List<F64>? {
+  shares =
+    try shares_by_era(@splits.map(declared => declared.split), (1 << 53) / Int(@closes.highest))
+  var values = @closes.floats(spare)
+  for era, count in shares {
+    start = if era == 0 { 0 } else { @splits[era - 1].row }
+    end = @splits.get(era)?.row else values.size
+    if count > 1 { multiply(edit values[start..end], F64(count)) }
+  }
+
+  values
+}
+
+simd fn multiply(edit values: [F64], by: F64) {
+  for edit value in values { value *= by }
+}
+
+// The holding's shares before and after each split, unless there would be more than `most`.
+fn shares_by_era(splits: [Split], most: Int) -> List<Int>? {
+  tested claim if result is some(shares) {
+    shares.size == splits.size + 1
+      and every count in shares { count >= 1 }
+      and every era, split in splits {
+        shares[era + 1] * split.given == shares[era] * split.received
+      }
+  }
+
+  var shares: List<Int> = [1]
+  for split in splits {
+    // If the split would leave part of a share, the holding was larger from the start.
+    held = try shares[shares.size - 1].checked_mul(split.received)
+    common = held.gcd(split.given)
+    if common < split.given {
+      for edit count in shares { count = try count.checked_mul(split.given / common) }
+    }
+
+    shares.push(held / common)
+  }
+
+  if shares.all(count => count <= most) { shares } else { none }
 }

@@ -1,8 +1,11 @@
 // Builds what the program would have read from files.
-import ./calendar { Input, Screen }
+import ./calendar { Input, Period, Screen }
+import ./comparison { Request }
 import ./dates { Calendar }
 import ./history { Quote }
+import ./limits { Limits }
 import ./prices { Prices, Table }
+import ./risk { Risk }
 
 // The first file is the benchmark. Each is named by its place, from "0".
 pub fn of(files: [List<Quote>]) -> Screen {
@@ -13,4 +16,14 @@ pub fn of(files: [List<Quote>]) -> Screen {
   })
 
   Screen { calendar: benchmark, inputs }
+}
+
+pub fn risk_of(
+  fund: [Quote],
+  market: [Quote],
+  club_limits: Limits = Limits {},
+  period: Period = Period {},
+) -> Risk {
+  compared = comparison.compare(of([market, fund]), [period], Request { club_limits })
+  compared.entries[1].outcomes[0].risk
 }
