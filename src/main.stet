@@ -13,6 +13,7 @@ import ./limits { Beta, Limits }
 import ./loss { Percent }
 import ./price_file
 import ./prices { Prices, Table }
+import ./quick_reader
 import ./report { Report }
 
 const outside_limits: u8 = 1
@@ -80,25 +81,41 @@ fn display_names(files: [cli.File]) -> List<Text> {
   })
 }
 
-fn read_table(file: cli.File) -> Table {
-  text = io.read_text(file.path()) catch e { fail Refusal { message: e.unquoted() } }
-  quotes = price_file.parse(text) catch e { fail Refusal { message: "{file.text()}: {e}" } }
-  Table(quotes)
+// Reads a file and passes its rows to `keep`, which returns none if a date isn't a real one.
+fn load<T: Owned>(file: cli.File, keep: fn(Table) -> T?) -> T {
+  {
+    opened = io.open(file.path())
+    before = opened.stat()
+    if before.kind is :file
+        and quick_reader.read((at, edit into) => opened.read_at(at, edit into)) is some(rows)
+        and opened.stat() == before
+        and take keep(rows) is some(kept) {
+      return kept
+    }
+
+    // This also reads a pipe, and reads a file again if it changes meanwhile.
+    text = opened.read_all().into_text() else fail opened.error(:not_utf8)
+    keep(Table(price_file.parse(text))) else panic("parse only gives real dates")
+  } catch e {
+    message = match e {
+      io.Error(error) => error.unquoted()
+      price_file.Invalid(invalid) => "{file.text()}: {invalid}"
+    }
+
+    fail Refusal { message }
+  }
 }
 
 // The first file is the benchmark.
 fn read_screen(files: [cli.File]) -> Screen {
-  rows = read_table(files[0])
-  benchmark = Calendar(rows.keys) else panic("its dates were checked")
-  names = display_names(files)
-  var inputs: List<Input> = [
-    Input { name: names[0], prices: Prices(rows, benchmark) else panic("its dates were checked") },
-  ]
+  (benchmark, market) = load(files[0], rows => {
+    own = try Calendar(rows.keys)
+    (own, try Prices(rows, own))
+  })
 
-  funds = cores.map(
-    files[1..],
-    file => Prices(read_table(file), benchmark) else panic("its dates were checked"),
-  )
+  names = display_names(files)
+  var inputs: List<Input> = [Input { name: names[0], prices: market }]
+  funds = cores.map(files[1..], file => load(file, rows => Prices(rows, benchmark)))
   for prices in take funds { inputs.push(Input { name: names[inputs.size], prices }) }
   Screen { calendar: benchmark, inputs }
 }

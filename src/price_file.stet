@@ -60,7 +60,13 @@ fn first_out_of_order(quotes: [Quote]) -> Quote? {
   none
 }
 
-type Columns { date: Size, close: Size, split: Size? }
+pub data Columns { count: Size, date: Size, close: Size, split: Size? }
+
+// Returns none if the line isn't a header that `parse` would accept.
+pub fn columns_of(header: Str) -> Columns? {
+  var reader = csv.named_reader(header, ',') catch _ { return none }
+  find_columns(edit reader) catch _ { none }
+}
 
 fn find_columns(edit reader: csv.Reader) -> Columns {
   reader.rename_columns(name => name.trim().lower_ascii())
@@ -72,6 +78,7 @@ fn find_columns(edit reader: csv.Reader) -> Columns {
   }
 
   Columns {
+    count: names.size,
     date: names.find("date") else fail Invalid.missing_column("date"),
     close: names.find("close") else fail Invalid.missing_column("close"),
     split: names.find("split"),
@@ -103,7 +110,7 @@ fn parse_row(cells: [Text], columns: Columns) -> Quote {
   }
 }
 
-fn parse_split(cell: [u8]) -> Split? {
+pub fn parse_split(cell: [u8]) -> Split? {
   if cell.is_empty() { return no_split }
   (received, some(given)) = cell.cut(':') else return none
   Split {

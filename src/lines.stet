@@ -1,0 +1,73 @@
+// Finds the lines in a chunk of a file, a batch at a time.
+import masks
+
+// A chunk lies in a buffer from `margin` to at most `chunk_end`. There's room around it, so that a
+// vector can be loaded from near any place that a u16 can name.
+pub const margin = 64
+pub const chunk_end = 65_536 - 64
+pub const buffer_size = 65_536 + 128
+
+// Few enough that their text is still in the nearest cache when they're read.
+const batch_size = 256
+pub const most_lines = batch_size + 64
+
+// Line i is between the line feeds at `feeds[i]` and `feeds[i + 1]`.
+pub type Lines {
+  pub readonly count: Int where 0 <= it <= most_lines = 0,
+  pub readonly feeds: [u16; most_lines + 16],
+  pub readonly has_odd_bytes: Bool = false,  // a quote, a CR or anything but ASCII, so far
+  scanned: Size,
+}
+
+pub fn Lines.new(start: Size) -> Lines {
+  Lines { feeds: [u16(start - 1); most_lines + 16], scanned: start }
+}
+
+// Moves to the next batch, and returns false if there's none. The chunk ends at `end` with a line
+// feed, and there's no other in the 64 bytes after it.
+pub simd fn Lines.next(edit self, buffer: [u8], end: Size) -> Bool {
+  require buffer.size >= buffer_size, end <= chunk_end
+
+  @feeds[0] = @feeds[@count]
+  var count: Size = 0, at = @scanned
+  var least = [i8.max_value(); 64]
+  while at < end and count < batch_size {
+    block = buffer[at..at + 64]
+
+    // Only an odd byte makes either of these 0 or less.
+    for k in 0..64 {
+      least[k] = min(least[k], min(i8.wrap(block[k] ^ '"'), i8.wrap(block[k] ^ '\r')))
+    }
+
+    // Writing four places, needed or not, saves a branch that would be hard to predict.
+    var found = masks.bitmask_x64(k => block[k] == '\n')
+    total = count + found.count_ones()
+    loop {
+      for k in 1..=4 {
+        @feeds[count + k] = u16.wrap(at + masks.first_set_bit(found))
+        found = masks.clear_first_set_bit(found)
+      }
+
+      if found == 0 { break }
+      count += 4
+    }
+
+    (count, at) = (total, at + 64)
+  }
+
+  (@count, @scanned) = (count, at)
+  if masks.bitmask_x64(k => least[k] <= 0) != 0 { @has_odd_bytes = true }
+  count > 0
+}
+
+// Whether whole lines are UTF-8 with no quotes, and have a CR just where `is_crlf` says.
+pub simd fn are_simple(text: [u8], is_crlf: Bool) -> Bool {
+  require text.size > 0
+
+  var is_odd = u8(is_crlf and text[0] == '\n')
+  for at in 0..text.size - 1 {
+    is_odd |= u8(text[at] == '"') | u8((text[at] == '\r') != (is_crlf & (text[at + 1] == '\n')))
+  }
+
+  is_odd == 0 and text.utf8() is not none
+}
