@@ -7,6 +7,7 @@ import ./history
 import ./lines { Lines, chunk_end, margin }
 import ./price_file { Columns }
 import ./prices { DeclaredSplit, Table }
+import ./usual_rows { Format, Gathered }
 
 // `read_at` fills a buffer from an offset in the file, and returns less than its size only at the
 // end. The table's keys are rising, but they may not be real dates'.
@@ -50,7 +51,15 @@ const most_bytes = chunk_end - margin - 64
 type Places = Int where 0 <= it <= 8
 
 // The closes so far count units of their last decimal place, which is the most that any has had.
-type Reader { columns: Columns, is_crlf: Bool, places: Places = 0, rows: Table = Table {} }
+// The first `size` of the rows are filled in.
+type Reader {
+  columns: Columns,
+  is_crlf: Bool,
+  places: Places = 0,
+  rows: Table = Table {},
+  size: Size = 0,
+  gathered: Gathered = Gathered(),
+}
 
 fn Reader.add_chunk(edit self, buffer: [u8], start: Size, end: Size) -> Bool {
   var batch = Lines(start)
@@ -61,15 +70,62 @@ fn Reader.add_chunk(edit self, buffer: [u8], start: Size, end: Size) -> Bool {
   not (batch.has_odd_bytes or @is_crlf) or lines.are_simple(buffer[start..end], @is_crlf)
 }
 
-simd fn Reader.add_batch(edit self, buffer: [u8], batch: Lines) -> Bool {
-  var edges = List.filled(@columns.count + 1, Size(0))
-  for line in 0..batch.count {
-    start = Int(batch.feeds[line]) + 1
-    end = Int(batch.feeds[line + 1]) - Int(@is_crlf)
-    if start >= end { continue }
-    if not find_cells(buffer, start, end, edit edges) or not @add_row(buffer, edges) {
-      return false
+fn Reader.add_batch(edit self, buffer: [u8], batch: Lines) -> Bool {
+  first = @size
+  end = first + batch.count.round_up(usual_rows.lane_count)
+  @rows.keys.grow_to(end, 0)
+  @rows.closes.grow_to(end, 0)
+  if first == 0 { @places = first_places(buffer, batch, @columns) }
+  if @columns.date == 0 and @places < 8 {
+    format = Format {
+      columns: @columns,
+      is_crlf: @is_crlf,
+      places: @places,
+      highest: highest_price * powers_of_ten[@places],
     }
+
+    if @gathered.read(
+      buffer,
+      batch,
+      format,
+      edit @rows.keys[first..end],
+      edit @rows.closes[first..end],
+    ) {
+      @size += batch.count
+      return true
+    }
+  } else {
+    @rows.closes[first..end].fill(0)
+  }
+
+  @add_unusual(buffer, batch)
+}
+
+// A guess at how many places the closes have, from the first.
+fn first_places(buffer: [u8], batch: Lines, columns: Columns) -> Places {
+  close =
+    buffer[Int(batch.feeds[0]) + 1..batch.feeds[1]].split(',').get(columns.close) else return 0
+  Places.of(close.trim().cut('.').1?.size else 0) else 0
+}
+
+// Reads the rows whose closes are still 0, one at a time. Blank lines leave gaps, which it closes.
+simd fn Reader.add_unusual(edit self, buffer: [u8], batch: Lines) -> Bool {
+  var edges = List.filled(@columns.count + 1, Size(0))
+  first = @size
+  for line in 0..batch.count {
+    if @rows.closes[first + line] != 0 {
+      @rows.keys[@size] = @rows.keys[first + line]
+      @rows.closes[@size] = @rows.closes[first + line]
+    } else {
+      start = Int(batch.feeds[line]) + 1
+      end = Int(batch.feeds[line + 1]) - Int(@is_crlf)
+      if start >= end { continue }
+      if not find_cells(buffer, start, end, edit edges) or not @read_row(buffer, edges) {
+        return false
+      }
+    }
+
+    @size += 1
   }
 
   true
@@ -100,16 +156,16 @@ inline fn cell_in(buffer: [u8], edges: [Size], column: Size) -> [u8] {
   if cell.is_empty() or (cell[0] > ' ' and cell[cell.size - 1] > ' ') { cell } else { cell.trim() }
 }
 
-inline fn Reader.add_row(edit self, buffer: [u8], edges: [Size]) -> Bool {
+inline fn Reader.read_row(edit self, buffer: [u8], edges: [Size]) -> Bool {
   split = if @columns.split is some(column) { cell_in(buffer, edges, column) } else { buffer[..0] }
   if not split.is_empty() {
     declared = price_file.parse_split(split) else return false
-    @rows.splits.push(DeclaredSplit { row: @rows.keys.size, split: declared })
+    @rows.splits.push(DeclaredSplit { row: @size, split: declared })
   }
 
-  @rows.keys.push(key_in(cell_in(buffer, edges, @columns.date)) else return false)
+  @rows.keys[@size] = key_in(cell_in(buffer, edges, @columns.date)) else return false
   units = @units_in(cell_in(buffer, edges, @columns.close)) else return false
-  @rows.closes.push(units)
+  @rows.closes[@size] = units
   true
 }
 
@@ -148,8 +204,10 @@ inline fn Reader.units_in(edit self, cell: [u8]) -> u64? {
 }
 
 fn Reader.into_table(take self) -> Table? {
+  last = try Size.of(@size - 1)
   var rows = take @rows
-  last = try Size.of(rows.keys.size - 1)
+  rows.keys.truncate(last + 1)
+  rows.closes.truncate(last + 1)
   if rows.keys[0] > rows.keys[last] {
     rows.keys.reverse()
     rows.closes.reverse()
