@@ -21,14 +21,21 @@ fn day_of(key: Key) -> DayNumber? {
   Date.parse([b[0], b[1], b[2], b[3], '-', b[4], b[5], '-', b[6], b[7]])?.day_number()
 }
 
+// Returns none unless the row's key is a real date's, and is in order with both its neighbors.
+fn checked_day(keys: [Key], row: Size) -> DayNumber? {
+  if keys.get(row - 1) is some(before) and before >= keys[row] { return none }
+  if keys.get(row + 1) is some(after) and after <= keys[row] { return none }
+  day_of(keys[row])
+}
+
 // The benchmark's dates.
 pub type Calendar { keys: List<Key>, pub readonly days: List<DayNumber> }
 
-// The keys are rising. Returns none if one isn't a real date's.
+// Returns none unless the keys are rising, and are real dates'.
 pub fn Calendar.new(keys: [Key]) -> Calendar? {
   var days = List<DayNumber>()
   days.reserve_exact(keys.size)
-  for key in keys { days.push(try day_of(key)) }
+  for row in 0..keys.size { days.push(try checked_day(keys, row)) }
   Calendar { keys, days }
 }
 
@@ -57,16 +64,17 @@ pub simd fn matching_runs<T: Ordered + Plain>(ours: [T], theirs: [T]) -> List<Ru
 // `runs` match this file's rows with the calendar's. `others` are the days of the remaining rows.
 pub type Dates { pub readonly runs: List<Run>, others: List<DayNumber> }
 
-// The keys are rising. Returns none if one isn't a real date's.
+// Returns none unless the keys are rising, and are real dates'.
 pub fn Dates.new(keys: [Key], calendar: Calendar) -> Dates? {
+  // The rows of the runs need no check, since they have the calendar's keys, in its order.
   runs = matching_runs(keys, calendar.keys)
   var others = List<DayNumber>(), row: Size = 0
   for run in runs {
-    for key in keys[row..run.ours] { others.push(try day_of(key)) }
+    for other in row..run.ours { others.push(try checked_day(keys, other)) }
     row = run.ours + run.size
   }
 
-  for key in keys[row..] { others.push(try day_of(key)) }
+  for other in row..keys.size { others.push(try checked_day(keys, other)) }
   Dates { runs, others }
 }
 

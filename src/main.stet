@@ -13,7 +13,7 @@ import ./limits { Beta, Limits }
 import ./loss { Percent }
 import ./price_file
 import ./prices { Prices, Table }
-import ./quick_reader
+import ./quick_reader { Reader }
 import ./report { Report }
 
 const outside_limits: u8 = 1
@@ -81,21 +81,23 @@ fn display_names(files: [cli.File]) -> List<Text> {
   })
 }
 
-// Reads a file and passes its rows to `keep`, which returns none if a date isn't a real one.
-fn load<T: Owned>(file: cli.File, keep: fn(Table) -> T?) -> T {
+// Reads a file and passes its rows to `keep`, which returns none if their dates aren't right.
+fn load<T: Owned>(file: cli.File, edit reader: Reader, keep: fn(Table) -> T?) -> T {
   {
     opened = io.open(file.path())
     before = opened.stat()
     if before.kind is :file
-        and quick_reader.read((at, edit into) => opened.read_at(at, edit into)) is some(rows)
+        and reader.read(
+          (at, edit into) => opened.read_at(at, edit into.first_items(before.size - at))
+        )
         and opened.stat() == before
-        and take keep(rows) is some(kept) {
+        and take keep(reader.table) is some(kept) {
       return kept
     }
 
     // This also reads a pipe, and reads a file again if it changes meanwhile.
     text = opened.read_all().into_text() else fail opened.error(:not_utf8)
-    keep(Table(price_file.parse(text))) else panic("parse only gives real dates")
+    keep(Table(price_file.parse(text))) else panic("parse only gives real dates, in order")
   } catch e {
     message = match e {
       io.Error(error) => error.unquoted()
@@ -106,17 +108,53 @@ fn load<T: Owned>(file: cli.File, keep: fn(Table) -> T?) -> T {
   }
 }
 
+// Cuts the files into batches that get smaller toward the end, so that the cores finish together.
+fn batches_of(files: [cli.File]) -> List<[cli.File]> {
+  var batches = List<[cli.File]>(), rest = files
+  while not rest.is_empty() {
+    size = rest.size.ceil_div(3 * cores.count())
+    batches.push(rest[..size])
+    rest = rest[size..]
+  }
+
+  batches
+}
+
+type Batch = loaded(List<Prices>) | refused(Refusal)
+
+// A failure would cancel the other batches, and one of those may have an earlier file to refuse.
+fn load_batch(files: [cli.File], benchmark: Calendar) -> Batch {
+  var reader = Reader()
+  funds = files.map(
+    file => load(file, edit reader, rows => Prices(rows, benchmark))
+  ) catch refusal {
+    return :refused(refusal)
+  }
+
+  :loaded(funds)
+}
+
 // The first file is the benchmark.
 fn read_screen(files: [cli.File]) -> Screen {
-  (benchmark, market) = load(files[0], rows => {
-    own = try Calendar(rows.keys)
+  var first_reader = Reader()
+  (benchmark, market) = load(files[0], edit first_reader, rows => {
+    own = try Calendar(rows.keys[..rows.size])
     (own, try Prices(rows, own))
   })
 
+  batches = cores.map(batches_of(files[1..]), batch => load_batch(batch, benchmark))
+
   names = display_names(files)
   var inputs: List<Input> = [Input { name: names[0], prices: market }]
-  funds = cores.map(files[1..], file => load(file, rows => Prices(rows, benchmark)))
-  for prices in take funds { inputs.push(Input { name: names[inputs.size], prices }) }
+  for batch in take batches {
+    match take batch {
+      :loaded(funds) => for prices in take funds {
+        inputs.push(Input { name: names[inputs.size], prices })
+      }
+      :refused(refusal) => fail refusal
+    }
+  }
+
   Screen { calendar: benchmark, inputs }
 }
 

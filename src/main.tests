@@ -165,6 +165,15 @@ test "bad input gets a reason and no report" with scenarios {
   })
 }
 
+test "of several bad files among many, the first is named" with scenarios {
+  with_files(() => {
+    write_file("bad.csv", "date,close\n2024-02-30,1\n")
+    good = "bold.csv calm.csv ".repeat(each(1, 2, 20))
+    expect run_command("-b market.csv {good}bad.csv gone.csv {good}gone.csv")
+      == refused("bad.csv: line 2: the date must be a real one, written as 2020-12-31")
+  })
+}
+
 test "a reader that goes away ends the tool with 141" with scenarios {
   with_files(() => {
     process = start_command("-b market.csv bold.csv")

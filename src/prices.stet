@@ -7,7 +7,13 @@ import ./packed { Packed }
 pub data DeclaredSplit { row: Size, split: Split }
 
 // A file's rows, in order of date. The closes may be in any unit, since only their ratios matter.
-pub data Table { keys: List<Key> = [], closes: List<u64> = [], splits: List<DeclaredSplit> = [] }
+// Only the first `size` keys and closes count, so that the lists can be used again.
+pub data Table {
+  size: Size = 0,
+  keys: List<Key> = [],
+  closes: List<u64> = [],
+  splits: List<DeclaredSplit> = [],
+}
 
 pub fn Table.new(quotes: [Quote]) -> Table {
   var splits = List<DeclaredSplit>()
@@ -16,6 +22,7 @@ pub fn Table.new(quotes: [Quote]) -> Table {
   }
 
   Table {
+    size: quotes.size,
     keys: quotes.map(quote => dates.key_of(quote.day)),
     closes: quotes.map(quote => u64(quote.close)),
     splits,
@@ -24,9 +31,13 @@ pub fn Table.new(quotes: [Quote]) -> Table {
 
 pub type Prices { pub readonly dates: Dates, closes: Packed, splits: List<DeclaredSplit> }
 
-// Returns none if a key isn't a real date's.
+// Returns none unless the keys are rising, and are real dates'.
 pub fn Prices.new(rows: Table, calendar: Calendar) -> Prices? {
-  Prices { dates: try Dates(rows.keys, calendar), closes: Packed(rows.closes), splits: rows.splits }
+  Prices {
+    dates: try Dates(rows.keys[..rows.size], calendar),
+    closes: Packed(rows.closes[..rows.size]),
+    splits: rows.splits,
+  }
 }
 
 pub fn Prices.history(self, days: [DayNumber]) -> History {

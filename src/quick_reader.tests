@@ -4,18 +4,26 @@ import ./dates { Calendar }
 import ./history { Quote }
 import ./plain
 
+// The reader has had another file first, whose rows mustn't show through.
 fn read_bytes(text: [u8], chunk_size: Size = most_bytes) -> Table? {
-  read((at, edit into) => {
-    part = text[at..].first_items(into.size)
-    into[..part.size].copy_from(part)
-    part.size
-  }, chunk_size)
+  var reader = Reader(), is_taken = false
+  earlier: [u8] = "date,close,split\n2020-01-01,1.5,2:1\n2020-01-02,2.5,\n"
+  for file in [earlier, text] {
+    is_taken = reader.read((at, edit into) => {
+      part = file[at..].first_items(into.size)
+      into[..part.size].copy_from(part)
+      part.size
+    }, chunk_size)
+  }
+
+  Table { size, keys, closes, splits } = reader.table
+  if not is_taken or Calendar(keys[..size]) is none { return none }
+  Table { size, keys: keys[..size], closes: closes[..size], splits }
 }
 
 // Returns whether the quick reader took the file. If so, the library has to read the same from it.
 fn is_read_alike(text: [u8], chunk_size: Size = most_bytes) -> Bool {
   ours = read_bytes(text, chunk_size) else return false
-  if Calendar(ours.keys) is none { return false }
   theirs = Table(price_file.parse(text.utf8() else panic("what's taken is UTF-8")))
   unit = theirs.closes[0] / ours.closes[0]
   expect ours.keys == theirs.keys

@@ -41,8 +41,10 @@ pub inline fn Gathered.read(
   @gather_starts(buffer, batch)
   @find_closes(batch, format)
   @gather_closes(buffer, batch.count)
-  @convert(format, edit keys, edit closes)
-  not has_zero(closes[..batch.count])
+
+  // The last group is checked by itself, since its spare lanes don't count.
+  last = max(closes.size - lane_count, 0)
+  @convert(format, edit keys, edit closes) and not closes[last..batch.count].has(0)
 }
 
 simd fn Gathered.gather_starts(edit self, buffer: [u8], batch: Lines) {
@@ -169,7 +171,8 @@ inline fn numbers(digits: Row) -> Row {
   eights
 }
 
-simd fn Gathered.convert(self, format: Format, edit keys: [Key], edit closes: [u64]) {
+// Returns whether every row before the last group is usual.
+simd fn Gathered.convert(self, format: Format, edit keys: [Key], edit closes: [u64]) -> Bool {
   require keys.size <= most_lines, closes.size == keys.size
 
   // A close's point is dropped by moving what's before it up a byte.
@@ -180,7 +183,9 @@ simd fn Gathered.convert(self, format: Format, edit keys: [Key], edit closes: [u
   point = (each_byte * '.') & point_mask
   point_size = u64(has_point)
   least_digits = u64(format.places + 1)
+  var least = [u64(1); lane_count], values = [u64(1); lane_count]
   for group in 0..keys.size / lane_count {
+    for k in 0..lane_count { least[k] = min(least[k], values[k]) }
     first = group * lane_count
     (year_and_month, day) = halves(@date_bytes.chunk(group, 16 * lane_count))
     (early, late) = halves(@close_bytes.chunk(group, 16 * lane_count))
@@ -199,7 +204,8 @@ simd fn Gathered.convert(self, format: Format, edit keys: [Key], edit closes: [u
         (marks ^ 0x2d00_002d_002c_0000) | ((late[k] & point_mask) ^ point) | non_digits(digits[k])
     }
 
-    var values = numbers(digits), has_more = false
+    values = numbers(digits)
+    var has_more = false
     for k in 0..lane_count { has_more |= counts[k] > 8 }
     if has_more {
       for k in 0..lane_count {
@@ -227,10 +233,6 @@ simd fn Gathered.convert(self, format: Format, edit keys: [Key], edit closes: [u
     keys.chunk(group, lane_count).copy_from(row_keys)
     closes.chunk(group, lane_count).copy_from(values)
   }
-}
 
-simd fn has_zero(closes: [u64]) -> Bool {
-  var zeros: u64 = 0
-  for close in closes { zeros |= u64(close == 0) }
-  zeros != 0
+  not least.has(0)
 }
