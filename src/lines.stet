@@ -5,7 +5,7 @@ import masks
 // vector can be loaded from near any place that a u16 can name.
 pub const margin = 64
 pub const chunk_end = 65_536 - 64
-pub const buffer_size = 65_536 + 128
+pub const buffer_size = 65_536 + 192
 
 // Few enough that their text is still in the nearest cache when they're read.
 const batch_size = 256

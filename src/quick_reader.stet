@@ -1,6 +1,8 @@
 // Reads a price file a chunk at a time, if it's written as most are: with no quoted cells, plain
 // decimals, and its rows oldest or newest first. It gives up on any other, and on any mistake,
 // which are left to price_file.stet.
+import masks
+import ./even_rows { Shape, Template }
 import ./lines { Lines, chunk_end, margin }
 import ./price_file
 import ./prices { Table }
@@ -11,7 +13,12 @@ import ./usual_rows { Format, Gathered }
 const most_bytes = chunk_end - margin - 64
 
 // One reader takes file after file, so that its memory is only set up once.
-pub type Reader { pub readonly table: Table, buffer: List<u8>, gathered: Gathered }
+pub type Reader {
+  pub readonly table: Table,
+  buffer: List<u8>,
+  gathered: Gathered,
+  templates: List<Template> = [],
+}
 
 pub fn Reader.new() -> Reader {
   Reader { table: Table {}, buffer: List.filled(lines.buffer_size, u8(0)), gathered: Gathered() }
@@ -53,6 +60,10 @@ pub fn Reader.read<E>(
     whole_size = buffer[margin..margin + size].find_last('\n').map(at => at + 1) else 0
     end = margin + whole_size
     buffer[end..end + 64].fill(' ')
+    if even_rows.suits(columns) {
+      start = add_even_lines(edit read, buffer, start, end, edit @templates) else return false
+    }
+
     if start < end and not add_lines(edit read, buffer, start, end, edit @gathered) { return false }
     if is_last { break }
     if whole_size == 0 { return false }
@@ -70,6 +81,47 @@ pub fn Reader.read<E>(
 fn first_places(text: [u8], column: Size) -> Places {
   close = text.cut('\n').0.split(',').get(column) else return 0
   Places.of(close.trim().cut('.').1?.size else 0) else 0
+}
+
+// Returns where it stopped, which is before `end` if the rows are too uneven for templates to pay.
+simd fn add_even_lines(
+  edit read: Rows,
+  buffer: [u8],
+  start: Size,
+  end: Size,
+  edit templates: List<Template>,
+) -> Size? {
+  var edges = List.filled(read.columns.count + 1, Size(0)), at = start, stops = 0
+  while at < end and stops < 32 + (at - start) / 256 {
+    stops += 1
+    window = buffer[at..at + 64]
+    line_size = 1 + masks.first_set_bit(masks.bitmask_x64(k => window[k] == '\n'))
+    if Shape.of_line(line_size, read.places, read.columns.split is not none, read.is_crlf)
+        is some(shape) {
+      known = templates.find_where(template => template.shape == shape) else templates.size
+      if known == templates.size { templates.push(Template(shape)) }
+      read.make_room((end - at) / line_size + usual_rows.lane_count)
+      edit keys = read.table.keys[read.table.size..read.filled]
+      edit closes = read.table.closes[read.table.size..read.filled]
+      count =
+        templates[known].read(buffer, at, rows.highest_close(read.places), edit keys, edit closes)
+      read.table.size += count
+      at += count * line_size
+      if count > 0 { continue }
+    }
+
+    feed = at + buffer[at..end].find_or_end('\n')
+    read.make_room(1)
+    read.table.closes[read.table.size] = 0
+    if not lines.are_simple(buffer[at..feed + 1], read.is_crlf)
+        or not read.add_line(buffer, at, feed, edit edges) {
+      return none
+    }
+
+    at = feed + 1
+  }
+
+  at
 }
 
 fn add_lines(

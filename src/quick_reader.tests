@@ -102,3 +102,24 @@ test "what only the library can judge is left to it" {
   expect read_bytes(each("", "date,close", "date,close\n\n")) is none
   expect read_bytes("date,close,note\n2020-01-01,1,{"x".repeat(99)}\n", 50) is none
 }
+
+test "no byte of a row goes unchecked, in any lane" {
+  (header, row) = each(
+    ("date,close", "2020-01-#,25"),
+    ("date,close,split", "2020-01-#,123.45,"),
+    ("date,close,split", "2020-01-#,1234.5678,"),
+    ("date,open,close,volume,split", "2020-01-#,1.5,12.50,99,"),
+    ("date,split,close", "2020-01-#,,12345678.1234"),
+  )
+
+  ending = each("\n", "\r\n")
+  text = header + ending + List.filled_by(9, day => row.replace("#", "1{day}") + ending).join("")
+  expect is_read_alike(text)
+  for at in header.size..text.size {
+    var damaged = copy text.bytes
+    for turn in 0..4 {
+      damaged[at] = odd_bytes[(4 * at + turn) % odd_bytes.size]
+      _ = is_read_alike(damaged)
+    }
+  }
+}

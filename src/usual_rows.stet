@@ -9,7 +9,7 @@ pub const lane_count = 8
 type Row = [u64; lane_count]
 
 // The date and its comma.
-const date_size = 11
+pub const date_size = 11
 
 // What's gathered from each line, for the lanes to work on.
 pub type Gathered {
@@ -158,10 +158,15 @@ inline fn non_digits(digits: u64) -> u64 {
   (digits | (digits +% (each_byte * 0x76))) & (each_byte * 0x80)
 }
 
+inline fn bytes_of(words: Row) -> [u8; 64] {
+  var bytes = [u8(0); 64]
+  for k in 0..lane_count { bytes.store_le64(8 * k, words[k]) }
+  bytes
+}
+
 // Reads each lane's eight digits as a number.
-inline fn numbers(digits: Row) -> Row {
-  var bytes = [u8(0); 64], pairs = [i16(0); 32], fours = [i32(0); 16], eights = [u64(0); lane_count]
-  for k in 0..lane_count { bytes.store_le64(8 * k, digits[k]) }
+pub inline fn numbers(bytes: [u8; 64]) -> Row {
+  var pairs = [i16(0); 32], fours = [i32(0); 16], eights = [u64(0); lane_count]
   for k in 0..32 { pairs[k] = i16(bytes[2 * k]) * 10 + i16(bytes[2 * k + 1]) }
   for k in 0..16 { fours[k] = i32(pairs[2 * k]) * 100 + i32(pairs[2 * k + 1]) }
   for k in 0..lane_count {
@@ -204,7 +209,7 @@ simd fn Gathered.convert(self, format: Format, edit keys: [Key], edit closes: [u
         (marks ^ 0x2d00_002d_002c_0000) | ((late[k] & point_mask) ^ point) | non_digits(digits[k])
     }
 
-    values = numbers(digits)
+    values = numbers(bytes_of(digits))
     var has_more = false
     for k in 0..lane_count { has_more |= counts[k] > 8 }
     if has_more {
@@ -214,7 +219,7 @@ simd fn Gathered.convert(self, format: Format, edit keys: [Key], edit closes: [u
         wrong[k] |= non_digits(digits[k])
       }
 
-      more = numbers(digits)
+      more = numbers(bytes_of(digits))
       for k in 0..lane_count {
         values[k] = values[k] +% u64(u32.wrap(more[k])) *% 100_000_000
       }
