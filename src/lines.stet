@@ -15,7 +15,8 @@ pub const most_lines = batch_size + 64
 pub type Lines {
   pub readonly count: Int where 0 <= it <= most_lines = 0,
   pub readonly feeds: [u16; most_lines + 16],
-  pub readonly has_odd_bytes: Bool = false,  // a quote, a CR or anything but ASCII, so far
+  // anything so far but line feeds and ASCII above the quote
+  pub readonly has_odd_bytes: Bool = false,
   scanned: Size,
 }
 
@@ -32,31 +33,31 @@ pub simd fn Lines.next(edit self, buffer: [u8], end: Size) -> Bool {
   var count: Size = 0, at = @scanned
   var least = [i8.max_value(); 64]
   while at < end and count < batch_size {
-    block = buffer[at..at + 64]
-
-    // Only an odd byte makes either of these 0 or less.
+    var bytes = [u8(0); 64]
+    for k in 0..64 { bytes[k] = buffer[at + k] }
     for k in 0..64 {
-      least[k] = min(least[k], min(i8.wrap(block[k] ^ '"'), i8.wrap(block[k] ^ '\r')))
+      least[k] = if bytes[k] != '\n' { min(least[k], i8.wrap(bytes[k])) } else { least[k] }
     }
 
-    // Writing four places, needed or not, saves a branch that would be hard to predict.
-    var found = masks.bitmask_x64(k => block[k] == '\n')
+    // Writing two places, needed or not, saves a branch that would be hard to predict.
+    var found = ~masks.bitmask_x64(k => bytes[k] != '\n')
     total = count + found.count_ones()
-    loop {
-      for k in 1..=4 {
-        @feeds[count + k] = u16.wrap(at + masks.first_set_bit(found))
-        found = masks.clear_first_set_bit(found)
-      }
+    for k in 1..=2 {
+      @feeds[count + k] = u16.wrap(at + masks.first_set_bit(found))
+      found = masks.clear_first_set_bit(found)
+    }
 
-      if found == 0 { break }
-      count += 4
+    while found != 0 {
+      @feeds[count + 3] = u16(at + masks.first_set_bit(found))
+      found = masks.clear_first_set_bit(found)
+      count += 1
     }
 
     (count, at) = (total, at + 64)
   }
 
   (@count, @scanned) = (count, at)
-  if masks.bitmask_x64(k => least[k] <= 0) != 0 { @has_odd_bytes = true }
+  if masks.bitmask_x64(k => least[k] <= i8('"')) != 0 { @has_odd_bytes = true }
   count > 0
 }
 
