@@ -49,7 +49,7 @@ pub fn compare(screen: Screen, periods: [Period], request: Request) -> Compariso
 
   // Most files have the benchmark's dates, and so line up as it does.
   usual = Alignment(screen.calendar.days, days, spans)
-  benchmark = Fund(screen.inputs[0].prices, usual, days, has_limits: false)
+  benchmark = Fund(screen.inputs[0].prices, usual, days, breach: none)
   job = Job { shared_days: days, market: benchmark.returns, spans, request }
 
   // Each fund is measured over every period in turn, while its prices are in the cache.
@@ -74,13 +74,12 @@ type Job { shared_days: [DayNumber], market: [F64], spans: [Span], request: Requ
 // The outcomes stop short at a period in which the fund can't be measured.
 fn Job.measure(self, input: Input, own: Alignment) -> Entry {
   club = @request.club_limits
-  breach = club.breach()
-  fund = Fund(input.prices, own, @shared_days, club.watch_declines())
+  fund = Fund(input.prices, own, @shared_days, club.breach())
   var entry = Entry { name: input.name, outcomes: [], is_within_limits: true }
   entry.outcomes.reserve_exact(@spans.size)
   for at, span in @spans {
-    risk = fund.measure(@market, span.rows, own.spans[at].rows, @request.decline_count, breach)
-      else break
+    risk =
+      fund.measure(@market, at, span.rows, @request.decline_count, club.recovery_days) else break
     if entry.is_within_limits { entry.is_within_limits = club.check(risk).is_empty() }
     entry.outcomes.push(Outcome { risk, left_out: own.spans[at].left_out })
   }

@@ -21,10 +21,9 @@ pub type Finding =
   | no_volatility
   | no_beta
 
-pub fn Limits.watch_declines(self) -> Bool { @decline is not none or @recovery_days is not none }
-
-// Asks for the declines that would break a limit.
-pub fn Limits.breach(self) -> Wanted {
+// Asks for the declines that would break a limit, unless none could.
+pub fn Limits.breach(self) -> Wanted? {
+  if @decline is none and @recovery_days is none { return none }
   floor = @decline.map(loss.move_at) else Move { before: 1.0, after: 0.0 }
   Wanted { count: 1, floor, patience: @recovery_days }
 }

@@ -1,5 +1,5 @@
 // Volatility and beta, from sums of returns that are accumulated in vector lanes.
-import ./history { History }
+import ./history { Close, History }
 
 const lane_count = 8
 
@@ -8,7 +8,7 @@ const lane_count = 8
 pub fn returns_of(fund: History) -> List<F64> {
   require fund.size() > 0
 
-  var changes = changes_of(fund.closes.map(close => F64(close)))
+  var changes = price_changes(fund.closes)
   for row in 0..changes.size {
     if fund.is_same_era(row, row + 1) { continue }
     before = fund.value(row)
@@ -18,12 +18,13 @@ pub fn returns_of(fund: History) -> List<F64> {
   changes
 }
 
-// The same, for values that are exact.
-pub simd fn changes_of(values: [F64]) -> List<F64> {
-  require values.size > 0
+simd fn price_changes(closes: [Close]) -> List<F64> {
+  require closes.size > 0
 
-  List.filled_by(values.size - 1, row => (values[row + 1] - values[row]) / values[row])
+  List.filled_by(closes.size - 1, row => change(F64(closes[row]), F64(closes[row + 1])))
 }
+
+pub inline fn change(before: F64, after: F64) -> F64 { (after - before) / before }
 
 // The sample variances and covariance of a fund's returns and the market's.
 pub data Moments { fund_variance: F64, market_variance: F64, covariance: F64 }

@@ -15,51 +15,46 @@ const days_per_year = 365.25
 // Both kinds give the same answers. Floats are far quicker, but some splits outgrow them.
 type Values = floats(Series) | integers(Blocks)
 
-// A history that's ready to be measured over any number of periods.
+// A history that's ready to be measured over each of the periods.
 pub type Fund {
   shared_days: [DayNumber],
-  own_days: [DayNumber],
   common: Values,                   // on the dates that all the funds share
   pub readonly returns: List<F64>,  // between those dates
-  whole: Values?,                   // on all of its own dates, if it has others that matter
+
+  // For each period, the declines on all of its own dates that may break a limit. It's empty if
+  // there's no such limit, or the fund has no other dates.
+  own_declines: List<Episodes>,
 }
 
-// `has_limits` is whether there's a limit on declines or on recoveries.
-pub fn Fund.new(
-  prices: Prices,
-  own: Alignment,
-  shared_days: [DayNumber],
-  has_limits: Bool,
-) -> Fund {
-  needs_whole = has_limits and own.days.size > shared_days.size
-  var values = prices.values(series.group_size) else {
+// `breach` asks for the declines that would break a limit, if there's one on them.
+pub fn Fund.new(prices: Prices, own: Alignment, shared_days: [DayNumber], breach: Wanted?) -> Fund {
+  own_breach = if own.days.size > shared_days.size { breach } else { none }
+  var own_declines = List<Episodes>()
+  var values = prices.values(series.padding) else {
     history = prices.history(own.days)
     on_shared = history.on_days(shared_days)
-    return Fund {
-      shared_days,
-      own_days: own.days,
-      returns: moments.returns_of(on_shared),
-      common: :integers(Blocks(on_shared)),
-      whole: if needs_whole { Values.integers(Blocks(history)) } else { none },
+    if own_breach is some(wanted) {
+      whole = Blocks(history)
+      own_declines = own.spans.map(span => Episodes(whole, span.rows, wanted.count))
     }
+
+    returns = moments.returns_of(on_shared)
+    return Fund { shared_days, common: :integers(Blocks(on_shared)), returns, own_declines }
   }
 
-  var whole: Values? = none
-  if own.days.size > shared_days.size {
-    var on_shared = List<F64>()
-    on_shared.reserve_exact(shared_days.size + series.group_size)
-    for run in own.runs { on_shared.extend(values[run.ours..run.ours + run.size]) }
-    all = replace(edit values, on_shared)
-    if needs_whole { whole = Values.floats(Series(all)) }
+  if own_breach is some(wanted) {
+    whole = series.outline(values)
+    own_declines = own.spans.map(span => search.episodes(whole, own.days, span.rows, wanted))
+    values = whole.into_values()
   }
 
-  Fund {
-    shared_days,
-    own_days: own.days,
-    returns: moments.changes_of(values),
-    common: :floats(Series(values)),
-    whole,
+  for run in own.runs {
+    if run.ours > run.theirs { values.copy_items(run.ours, run.theirs, run.size) }
   }
+
+  values.truncate(shared_days.size)
+  (common, returns) = series.with_returns(values)
+  Fund { shared_days, common: :floats(common), returns, own_declines }
 }
 
 // This may return more than is wanted.
@@ -84,29 +79,27 @@ pub data Risk {
 
 pub fn Risk.worst_loss(self) -> Loss { @declines.first()?.loss else :floats(loss.no_move) }
 
-// `market` is the benchmark's returns. `period` is some rows of the shared dates, and `own_period`
-// is the fund's own rows for them. `breach` asks for what would break a limit. Returns none if the
-// fund's returns overflow a float, which takes absurd splits.
+// `market` is the benchmark's returns. The period is number `at`, and is some rows of the shared
+// dates. Returns none if the fund's returns overflow a float, which takes absurd splits.
 pub fn Fund.measure(
   self,
   market: [F64],
+  at: Size,
   period: Stretch,
-  own_period: Stretch,
   decline_count: Size,
-  breach: Wanted,
+  max_recovery: Size?,
 ) -> Risk? {
-  has_more_dates = @whole is not none and own_period.size() > period.size()
+  own = @own_declines.get(at)
   wanted = Wanted {
     count: decline_count,
     floor: loss.no_move,
-    patience: if has_more_dates { none } else { breach.patience },
+    patience: if own is none { max_recovery } else { none },
   }
 
   Episodes { deepest, longest } = @common.episodes(@shared_days, period, wanted)
   var risk = Risk { own_worst: deepest.first(), own_longest: longest, declines: deepest }
-  if has_more_dates and @whole is some(whole) {
-    own = whole.episodes(@own_days, own_period, breach)
-    (risk.own_worst, risk.own_longest) = (own.deepest.first(), own.longest)
+  if own is some(found) {
+    (risk.own_worst, risk.own_longest) = (found.deepest.first(), found.longest)
   }
 
   (first, last) = (period.start, period.end - 1)

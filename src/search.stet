@@ -6,7 +6,7 @@
 import time { DayNumber }
 import ./episodes { Episode, Episodes }
 import ./loss { Move }
-import ./series { Series, block_size }
+import ./series { Series, block_size, higher, lower }
 import ./summary { Stretch }
 
 // Asks for the `count` deepest declines that are deeper than `floor`, and the longest if it wasn't
@@ -131,10 +131,6 @@ inline fn Found.scan(edit self, values: [F64], days: [DayNumber], start: Size) -
   (peak, low)
 }
 
-inline fn lower(a: F64, b: F64) -> F64 {
-  if a < b { a } else { b }
-}
-
 inline fn lowest(values: [F64], ceiling: F64) -> F64 {
   var low = ceiling
   for value in values { low = lower(low, value) }
@@ -143,9 +139,7 @@ inline fn lowest(values: [F64], ceiling: F64) -> F64 {
 
 inline fn highest(values: [F64]) -> F64 {
   var high = 0.0
-  for value in values {
-    high = if value > high { value } else { high }
-  }
+  for value in values { high = higher(value, high) }
 
   high
 }

@@ -26,7 +26,8 @@ test "any period's declines are those that big integers find" (
     none => plain.quotes_of(wandering(size, edit rng))
   })
 
-  values = Series(fund.closes.map(close => F64(close)))
+  closes = fund.closes.map(close => F64(close))
+  values = if rng.chance(0.5) { series.with_returns(closes).0 } else { series.outline(closes) }
   exact = Blocks(fund)
   for round in 0..6 {
     start = if round == 0 { 0 } else { rng.below(size) }
@@ -67,7 +68,7 @@ test "a lone dip and its recovery are found wherever they are in a block" {
 
     for end in [back, back + 1, 200] {
       found = episodes(
-        Series(values),
+        series.with_returns(values).0,
         days,
         Stretch { start: 0, end },
         Wanted { count: 2, floor: loss.no_move, patience: 0 },

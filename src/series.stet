@@ -3,58 +3,115 @@
 // outgrow a float is measured in big integers, by blocks.stet.
 import masks
 import ./loss { Move }
+import ./moments
 
 pub const block_size = 64
 const lane_count = 8
 
 // The blocks are summarized two vectors at a time, since each step waits for the one before it.
 const vector_count = 2
-pub const group_size = vector_count * lane_count * block_size
+const group_size = vector_count * lane_count * block_size
 
-// The values are padded to whole groups, with copies of the last. The other lists have an item for
-// each block, whose deepest fall is from its peak to its trough.
+// The values are padded to whole blocks, with copies of the last. The other lists have an item for
+// each block, in which no fall is deeper than that from its peak to its trough.
 pub type Series {
-  pub readonly size: Size,
+  size: Size,
   pub readonly values: List<F64>,
-  pub readonly highs: List<F64>,
-  pub readonly lows: List<F64>,
-  peaks: List<F64>,
-  troughs: List<F64>,
+  pub readonly highs: List<F64> = [],
+  pub readonly lows: List<F64> = [],
+  peaks: List<F64> = [],
+  troughs: List<F64> = [],
 }
 
-pub fn Series.new(take values: List<F64>) -> Series {
+// A list with room for this many more values won't have to be moved to pad it.
+pub const padding = group_size + 1
+
+// Finds each block's deepest fall, and also the return from each row to the next.
+pub fn with_returns(take values: List<F64>) -> (Series, List<F64>) {
   require values.size > 0
 
   size = values.size
-  values.grow_to(size.round_up(group_size), values[size - 1])
-  var series = Series { size, values, highs: [], lows: [], peaks: [], troughs: [] }
-  series.summarize()
-  series
+  values.grow_to(size.round_up(group_size) + 1, values[size - 1])
+  var series = Series { size, values }
+  var returns = series.summarize()
+  returns.truncate(size - 1)
+  (series, returns)
+}
+
+// Takes each block's fall to be from its high to its low. That's much quicker to find, and rules
+// out enough blocks if only deep declines are wanted.
+pub simd fn outline(take values: List<F64>) -> Series {
+  require values.size > 0
+
+  size = values.size
+  values.grow_to(size.round_up(block_size), values[size - 1])
+  var highs = List.filled(values.size / block_size, 0.0), lows = copy highs
+  for at in 0..highs.size {
+    block = values.chunk(at, block_size)
+    var high = [0.0; lane_count], low = [F64.infinity(); lane_count]
+    for step in 0..block_size / lane_count {
+      for k in 0..lane_count { high[k] = higher(block[step * lane_count + k], high[k]) }
+      for k in 0..lane_count { low[k] = lower(block[step * lane_count + k], low[k]) }
+    }
+
+    for distance in [4, 2, 1] {
+      (other_high, other_low) = (copy high, copy low)
+      for k in 0..lane_count { high[k] = higher(high[k], other_high[k ^ distance]) }
+      for k in 0..lane_count { low[k] = lower(low[k], other_low[k ^ distance]) }
+    }
+
+    (highs[at], lows[at]) = (high[0], low[0])
+  }
+
+  Series { size, values, highs, lows, peaks: highs, troughs: lows }
+}
+
+pub fn Series.into_values(take self) -> List<F64> {
+  @values.truncate(@size)
+  take @values
+}
+
+// No value is a NaN, so these can be a single instruction.
+pub inline fn higher(a: F64, b: F64) -> F64 {
+  if a > b { a } else { b }
+}
+
+pub inline fn lower(a: F64, b: F64) -> F64 {
+  if a < b { a } else { b }
 }
 
 type Row = [F64; lane_count]
 
 // A scan can't be vectorized along a history, since each row depends on the high before it. So each
-// lane scans a block of its own.
-simd fn Series.summarize(edit self) {
+// lane scans a block of its own. The divider would be idle meanwhile, so it works out the returns.
+simd fn Series.summarize(edit self) -> List<F64> {
+  var returns = List<F64>()
+  returns.reserve_exact(@values.size)
   block_count = @values.size / block_size
   @highs.reserve_exact(block_count)
   @lows.reserve_exact(block_count)
   @peaks.reserve_exact(block_count)
   @troughs.reserve_exact(block_count)
   for at in 0..@values.size / group_size {
-    group = @values.chunk(at, group_size)
+    group = @values[at * group_size..(at + 1) * group_size + 1]
     var high = [[0.0; lane_count]; vector_count], low = [[F64.infinity(); lane_count]; vector_count]
     var peak = [[1.0; lane_count]; vector_count], trough = [[1.0; lane_count]; vector_count]
     var offset: Size = 0
     while offset < block_size {
       for v in 0..vector_count {
         steps = side_by_side(group[v * lane_count * block_size + offset..])
+        in_order = group[(vector_count * offset + v * lane_count) * lane_count..][..block_size + 1]
+        var changes = [0.0; block_size]
         for step in 0..lane_count {
           for k in 0..lane_count {
+            row = step * lane_count + k
+            changes[row] = moments.change(in_order[row], in_order[row + 1])
+          }
+
+          for k in 0..lane_count {
             value = steps[step][k]
-            high[v][k] = if value > high[v][k] { value } else { high[v][k] }
-            low[v][k] = if value < low[v][k] { value } else { low[v][k] }
+            high[v][k] = higher(value, high[v][k])
+            low[v][k] = lower(value, low[v][k])
             is_deeper = Move { before: high[v][k], after: value }.is_deeper(Move {
               before: peak[v][k],
               after: trough[v][k],
@@ -64,6 +121,8 @@ simd fn Series.summarize(edit self) {
             trough[v][k] = if is_deeper { value } else { trough[v][k] }
           }
         }
+
+        returns.extend(changes)
       }
 
       offset += lane_count
@@ -76,6 +135,8 @@ simd fn Series.summarize(edit self) {
       @troughs.extend(trough[v])
     }
   }
+
+  returns
 }
 
 // Returns the first eight values of eight blocks, with one block in each lane.
