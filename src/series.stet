@@ -48,19 +48,8 @@ pub simd fn outline(take values: List<F64>) -> Series {
   var highs = List.filled(values.size / block_size, 0.0), lows = copy highs
   for at in 0..highs.size {
     block = values.chunk(at, block_size)
-    var high = [0.0; lane_count], low = [F64.infinity(); lane_count]
-    for step in 0..block_size / lane_count {
-      for k in 0..lane_count { high[k] = higher(block[step * lane_count + k], high[k]) }
-      for k in 0..lane_count { low[k] = lower(block[step * lane_count + k], low[k]) }
-    }
-
-    for distance in [4, 2, 1] {
-      (other_high, other_low) = (copy high, copy low)
-      for k in 0..lane_count { high[k] = higher(high[k], other_high[k ^ distance]) }
-      for k in 0..lane_count { low[k] = lower(low[k], other_low[k ^ distance]) }
-    }
-
-    (highs[at], lows[at]) = (high[0], low[0])
+    highs[at] = best_of(block, u64.max_value(), 0.0, higher)
+    lows[at] = best_of(block, u64.max_value(), F64.infinity(), lower)
   }
 
   Series { size, values, highs, lows, peaks: highs, troughs: lows }
@@ -159,25 +148,70 @@ pub inline fn Series.fall(self, block: Size) -> Move {
   Move { before: @peaks[block], after: @troughs[block] }
 }
 
+// A bit for each of the block's rows that comes before `row`.
+inline fn rows_before(block: Size, row: Size) -> u64 {
+  count = (row - block * block_size).clamp(0, block_size)
+  (u64(count < 64) << (count % 64)) -% 1
+}
+
+inline fn Series.rows_where(self, block: Size, is_wanted: fn(F64) -> Bool) -> u64 {
+  values = @values.chunk(block, block_size)
+  masks.bitmask_x64(k => is_wanted(values[k]))
+}
+
 // Returns the first row after `peak` that's as low as `low`. There has to be one.
 pub inline fn Series.trough(self, peak: Size, low: F64) -> Size {
   var block = peak / block_size
-  var found = @rows_down_to(block, low) >> (peak % block_size) << (peak % block_size)
+  var found = @rows_where(block, value => value <= low) & ~rows_before(block, peak)
   while found == 0 {
     block += 1
-    if @lows[block] <= low { found = @rows_down_to(block, low) }
+    while @lows[block] > low { block += 1 }
+    found = @rows_where(block, value => value <= low)
   }
 
   block * block_size + masks.first_set_bit(found)
 }
 
-inline fn Series.rows_down_to(self, block: Size, low: F64) -> u64 {
-  values = @values.chunk(block, block_size)
-  masks.bitmask_x64(k => values[k] <= low)
+// Returns the block's first row from `start` that's as high as `high`, or else the row after it.
+pub inline fn Series.first_up_to(self, block: Size, high: F64, start: Size) -> Size {
+  found = @rows_where(block, value => value >= high) & ~rows_before(block, start)
+  block * block_size + masks.first_set_bit(found)
 }
 
-// Returns the block's first row that's as high as `high`, or else the row after the block.
-pub inline fn Series.first_up_to(self, block: Size, high: F64) -> Size {
-  values = @values.chunk(block, block_size)
-  block * block_size + masks.first_set_bit(masks.bitmask_x64(k => values[k] >= high))
+// Returns the block's last row before `end` that's as high as `high`. There has to be one.
+pub inline fn Series.last_up_to(self, block: Size, high: F64, end: Size) -> Size {
+  found = @rows_where(block, value => value >= high) & rows_before(block, end)
+  block * block_size + found.bit_width() - 1
+}
+
+// The highest and the lowest of the block's values from row `start` up to `end`.
+pub inline fn Series.high_in(self, block: Size, start: Size, end: Size) -> F64 {
+  rows = rows_before(block, end) & ~rows_before(block, start)
+  best_of(@values.chunk(block, block_size), rows, 0.0, higher)
+}
+
+pub inline fn Series.low_in(self, block: Size, start: Size, end: Size) -> F64 {
+  rows = rows_before(block, end) & ~rows_before(block, start)
+  best_of(@values.chunk(block, block_size), rows, F64.infinity(), lower)
+}
+
+// Picks from the values of a block that have a bit in `rows`. Returns `worst` if none has.
+inline fn best_of(block: [F64], rows: u64, worst: F64, better: fn(F64, F64) -> F64) -> F64 {
+  require block.size == block_size
+
+  var candidates = [0.0; block_size]
+  for k in 0..block_size {
+    candidates[k] = if rows & (u64(1) << k) != 0 { block[k] } else { worst }
+  }
+
+  for k in 0..32 { candidates[k] = better(candidates[k], candidates[k + 32]) }
+  for k in 0..16 { candidates[k] = better(candidates[k], candidates[k + 16]) }
+  var best = [0.0; lane_count]
+  for k in 0..lane_count { best[k] = better(candidates[k], candidates[k + lane_count]) }
+  for distance in [4, 2, 1] {
+    other = copy best
+    for k in 0..lane_count { best[k] = better(best[k], other[k ^ distance]) }
+  }
+
+  best[0]
 }
