@@ -1,10 +1,9 @@
 // Measures funds over the dates that they share with each other and the benchmark, and ranks them.
-import parallel
-import time { DayNumber }
+import time { Date, DayNumber }
 import ./calendar { Alignment, Input, Period, Screen, Span }
 import ./limits { Limits }
 import ./loss { Loss }
-import ./risk { Fund, Risk }
+import ./risk { Fund, Risk, Risks }
 
 pub table Measure | title: Str {
   decline         | "worst decline"
@@ -20,12 +19,9 @@ pub data Request {
   decline_count: DeclineCount = 1,
 }
 
-// How a fund or the benchmark did in one period. `left_out` counts its prices there that went
-// unused, since another file had none on that date.
-pub data Outcome { risk: Risk, left_out: Int }
-
-// `outcomes` has one for each period.
-pub data Entry { name: Text, outcomes: List<Outcome>, is_within_limits: Bool }
+// A fund or the benchmark. For each period, `left_out` counts its prices that went unused, since
+// another file had none on that date.
+pub data Entry { name: Text, risks: Risks, left_out: List<u32>, is_within_limits: Bool }
 
 // The first entry is the benchmark's.
 pub data Comparison { request: Request, spans: List<Span>, entries: List<Entry> }
@@ -34,57 +30,98 @@ pub fn Comparison.is_within_limits(self) -> Bool {
   @entries[1..].all(entry => entry.is_within_limits)
 }
 
-pub data TooFewDates { period: Period }
+// This names the files that are likeliest to be in the way, each with its first or last date.
+pub data TooFewDates { period: Period, latest_start: (Text, Date), earliest_end: (Text, Date) }
+
+fn TooFewDates.new(period: Period, screen: Screen) -> TooFewDates {
+  extents = screen.inputs.map(input => {
+    days = input.prices.dates.days(screen.calendar)
+    (input.name[..], days[0], days[days.size - 1])
+  })
+
+  (latest, start, _) = extents.max_by(extent => extent.1) else panic("there's a benchmark")
+  (earliest, _, end) = extents.min_by(extent => extent.2) else panic("there's a benchmark")
+  TooFewDates {
+    period,
+    latest_start: (latest, Date.from_day_number(start)),
+    earliest_end: (earliest, Date.from_day_number(end)),
+  }
+}
 
 // The fund's returns overflow a float.
 pub data Unmeasurable { name: Text }
 
 // A failure is that of the first period which has one.
-pub fn compare(screen: Screen, periods: [Period], request: Request) -> Comparison {
+pub fn compare(take screen: Screen, periods: [Period], request: Request) -> Comparison {
   days = screen.shared_days()
-  if days.size < 2 { fail TooFewDates { period: Period {} } }
+  if days.size < 2 { fail TooFewDates(Period {}, screen) }
 
   var spans = List<Span>()
   for period in periods { spans.push(Span(period, days) else break) }
+  too_few = periods.get(spans.size).map(period => TooFewDates(period, screen))
 
-  // Most files have the benchmark's dates, and so line up as it does.
-  usual = Alignment(screen.calendar.days, days, spans)
-  benchmark = Fund(screen.inputs[0].prices, usual, days, breach: none)
-  job = Job { shared_days: days, market: benchmark.returns, spans, request }
-
-  // Each fund is measured over every period in turn, while its prices are in the cache.
-  entries = parallel.map(screen.inputs, input => {
-    if input.prices.dates.are_same_as(screen.calendar) { return job.measure(input, usual) }
-    own_days = input.prices.dates.days(screen.calendar)
-    job.measure(input, Alignment(own_days, days, spans))
-  })
-
-  if entries.min_by(entry => entry.outcomes.size) is some(entry)
-      and entry.outcomes.size < spans.size {
+  entries = measure_all(screen, days, spans, request)
+  if entries.min_by(entry => entry.risks.period_count()) is some(entry)
+      and entry.risks.period_count() < spans.size {
     fail Unmeasurable { name: entry.name }
   }
 
-  if periods.get(spans.size) is some(period) { fail TooFewDates { period } }
+  if too_few is some(failure) { fail failure }
   Comparison { request, spans, entries }
+}
+
+type Progress = waiting(Input) | under_way | done(Entry)
+
+// Each fund is measured over every period in turn, while its prices are in the cache. They're then
+// dropped, so that later funds' results can have their memory.
+fn measure_all(
+  take screen: Screen,
+  days: [DayNumber],
+  spans: [Span],
+  request: Request,
+) -> List<Entry> {
+  Screen { calendar: benchmark, inputs } = take screen
+
+  // Most files have the benchmark's dates, and so line up as it does.
+  usual = Alignment(benchmark.days, days, spans)
+  market = Fund(inputs[0].prices, usual, days, breach: none)
+  job = Job { shared_days: days, market: market.returns, spans, request }
+
+  var funds = List<Progress>()
+  for input in take inputs { funds.push(:waiting(input)) }
+  funds.parallel_each((_, edit fund) => {
+    :waiting(input) = replace(edit fund, :under_way) else panic("each fund is measured once")
+    if input.prices.dates.are_same_as(benchmark) {
+      fund = :done(job.measure(input, usual))
+    } else {
+      own_days = input.prices.dates.days(benchmark)
+      fund = :done(job.measure(input, Alignment(own_days, days, spans)))
+    }
+  })
+
+  var entries = List<Entry>()
+  for fund in take funds {
+    :done(entry) = take fund else panic("every fund was measured")
+    entries.push(entry)
+  }
+
+  entries
 }
 
 // `market` is the benchmark's returns.
 type Job { shared_days: [DayNumber], market: [F64], spans: [Span], request: Request }
 
-// The outcomes stop short at a period in which the fund can't be measured.
 fn Job.measure(self, input: Input, own: Alignment) -> Entry {
   club = @request.club_limits
   fund = Fund(input.prices, own, @shared_days, club.breach())
-  var entry = Entry { name: input.name, outcomes: [], is_within_limits: true }
-  entry.outcomes.reserve_exact(@spans.size)
-  for at, span in @spans {
-    risk =
-      fund.measure(@market, at, span.rows, @request.decline_count, club.recovery_days) else break
-    if entry.is_within_limits { entry.is_within_limits = club.check(risk).is_empty() }
-    entry.outcomes.push(Outcome { risk, left_out: own.spans[at].left_out })
+  risks = fund.measure(@market, @spans, @request.decline_count, club.recovery_days)
+  Entry {
+    name: input.name,
+    is_within_limits: not risks.period_count()
+      .any_below(period => not club.check(risks.in_period(period)).is_empty()),
+    risks,
+    left_out: own.spans.map(span => u32(span.left_out)),
   }
-
-  entry
 }
 
 // `fund` is an index of the entries. Funds that tie have the same rank.
@@ -92,7 +129,7 @@ pub data Standing { rank: Int, fund: Size }
 
 // Ranks the funds in one period, the smoothest ride first.
 pub fn Comparison.standings(self, period: Size) -> List<Standing> {
-  scores = @entries.map(entry => score(entry.outcomes[period].risk, @request.ranked_by))
+  scores = @entries.map(entry => score(entry.risks.in_period(period), @request.ranked_by))
   var all = List.filled_by(scores.size - 1, at => Standing { rank: 1, fund: at + 1 })
   all.sort_with((a, b) => scores[a.fund].is_smoother(scores[b.fund]))
   for at in 1..all.size {

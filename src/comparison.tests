@@ -1,4 +1,3 @@
-import time { Date }
 import ./episodes { Episode }
 import ./history { Quote, Split }
 import ./plain
@@ -28,8 +27,8 @@ test "each measure has its own order, and ties share a rank" {
 fn ranked_figures(files: [List<Quote>]) -> List<(Standing, F64?, F64?, List<Episode>)> {
   compared = compare(screens.of(files), [Period {}], Request {})
   compared.standings(0).map(row => {
-    risk = compared.entries[row.fund].outcomes[0].risk
-    (row, risk.volatility, risk.beta, risk.declines)
+    risk = compared.entries[row.fund].risks.in_period(0)
+    (row, risk.volatility, risk.beta, risk.declines.list())
   })
 }
 

@@ -4,7 +4,7 @@ import ./plain
 import ./screens
 
 fn Limits.check_against(self, fund: [Quote], market: [Quote]) -> List<Finding> {
-  @check(screens.risk_of(fund, market, self))
+  @check(screens.risks_of(fund, market, self).in_period(0))
 }
 
 fn Limits.check_closes(self, closes: [Int]) -> List<Finding> {

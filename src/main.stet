@@ -5,7 +5,6 @@ import cli
 import cores
 import io
 import system
-import time { Date }
 import ./calendar { Input, Period, Screen }
 import ./comparison { DeclineCount, Measure, Request, TooFewDates, Unmeasurable }
 import ./dates { Calendar }
@@ -158,24 +157,11 @@ fn read_screen(files: [cli.File]) -> Screen {
   Screen { calendar: benchmark, inputs }
 }
 
-data Extent { name: Str, first: Date, last: Date }
-
-// Names the files that are likeliest to be in the way.
-fn explain_too_few(period: Period, screen: Screen) -> Text {
-  extents = screen.inputs.map(input => {
-    days = input.prices.dates.days(screen.calendar)
-    Extent {
-      name: input.name,
-      first: Date.from_day_number(days[0]),
-      last: Date.from_day_number(days[days.size - 1]),
-    }
-  })
-
-  latest = extents.max_by(extent => extent.first) else panic("there's a benchmark")
-  earliest = extents.min_by(extent => extent.last) else panic("there's a benchmark")
-  scope = if period == Period {} { "" } else { " in {period}" }
-  "the files share fewer than two dates{scope}. {latest.name} starts on {latest.first}, "
-    + "and {earliest.name} ends on {earliest.last}"
+fn explain_too_few(few: TooFewDates) -> Text {
+  scope = if few.period == Period {} { "" } else { " in {few.period}" }
+  (latest, start) = few.latest_start
+  (earliest, end) = few.earliest_end
+  "the files share fewer than two dates{scope}. {latest} starts on {start}, and {earliest} ends on {end}"
 }
 
 fn report_error(exit_code: u8, message: Str) -> u8 {
@@ -209,7 +195,7 @@ fn main() -> u8 {
 
   compared = comparison.compare(screen, periods, options.request()) catch e {
     message = match e {
-      TooFewDates(few) => explain_too_few(few.period, screen)
+      TooFewDates(few) => explain_too_few(few)
       Unmeasurable(fund) => "{fund.name}: its returns are too large to measure"
     }
 

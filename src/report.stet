@@ -42,7 +42,7 @@ fn breach(kind: Str, limit: Text?) -> Text {
 }
 
 // A fund or the benchmark in one period.
-type Row { name: read Name, risk: read Risk }
+type Row { name: read Name, risk: Risk }
 
 // The text for one period. Joining those of all the periods gives the whole report.
 pub fn Report.text(self, period: Size) -> List<u8> {
@@ -61,7 +61,7 @@ pub fn Report.text(self, period: Size) -> List<u8> {
 }
 
 fn Report.row(self, entry: Size, period: Size) -> Row {
-  Row { name: @names[entry], risk: @compared.entries[entry].outcomes[period].risk }
+  Row { name: @names[entry], risk: @compared.entries[entry].risks.in_period(period) }
 }
 
 fn Report.add_heading(self, edit out: List<u8>, period: Size) {
@@ -70,7 +70,7 @@ fn Report.add_heading(self, edit out: List<u8>, period: Size) {
     "{span.first} to {span.last}: {span.rows.size().with_commas()} dates that every file covers\n"
   )
   for at, entry in @compared.entries {
-    unused = entry.outcomes[period].left_out
+    unused = entry.left_out[period]
     if unused == 0 { continue }
     out.extend("Left out of ")
     out.extend(@names[at].in_sentence)

@@ -1,7 +1,7 @@
 // Measures how rough one fund's ride was over a period.
 import time { DayNumber }
 import ./blocks { Blocks }
-import ./calendar { Alignment }
+import ./calendar { Alignment, Span }
 import ./episodes { Episode, Episodes }
 import ./loss { Loss }
 import ./moments
@@ -66,53 +66,92 @@ fn Values.episodes(self, days: [DayNumber], period: Stretch, wanted: Wanted) -> 
 }
 
 pub data Risk {
-  volatility: F64? = none,  // none if the period has only one return
-  beta: F64? = none,        // the same, and also if the benchmark's return never varied
-  declines: List<Episode>,  // the worst first
+  volatility: F64?,     // none if the period has only one return
+  beta: F64?,           // the same, and also if the benchmark's return never varied
+  declines: [Episode],  // the worst first
 
   // These go by every price that the fund has between the period's first and last shared dates, so
   // that a hole in another file can't hide a crash from the limits. Either may be left out if
   // it's within its limit.
-  own_worst: Episode?,
-  own_longest: Episode?,
+  own_worst: read Episode?,
+  own_longest: read Episode?,
 }
 
 pub fn Risk.worst_loss(self) -> Loss { @declines.first()?.loss else :floats(loss.no_move) }
 
-// `market` is the benchmark's returns. The period is number `at`, and is some rows of the shared
-// dates. Returns none if the fund's returns overflow a float, which takes absurd splits.
+// A fund's risk in each period. All the episodes share one list, which takes less memory.
+pub type Risks { periods: List<Stored>, episodes: List<Episode> }
+
+// A period's episodes begin at `first`, with its declines. The other places count from there.
+type Stored {
+  volatility: F64? = none,
+  beta: F64? = none,
+  first: Size,
+  decline_count: u32,
+  own_worst: u32? = none,
+  has_own_longest: Bool = false,  // if so, it's the period's last
+}
+
+pub fn Risks.period_count(self) -> Size { @periods.size }
+
+pub inline fn Risks.in_period(self, period: Size) -> Risk {
+  stored = @periods[period]
+  episodes = @episodes[stored.first..@periods.get(period + 1)?.first else @episodes.size]
+  Risk {
+    volatility: stored.volatility,
+    beta: stored.beta,
+    declines: episodes[..stored.decline_count],
+    own_worst: if stored.own_worst is some(at) { episodes.get(at) } else { none },
+    own_longest: if stored.has_own_longest { episodes.last() } else { none },
+  }
+}
+
+// `market` is the benchmark's returns. The result stops short at a period in which the fund's
+// returns overflow a float, which takes absurd splits.
 pub fn Fund.measure(
   self,
   market: [F64],
-  at: Size,
-  period: Stretch,
+  spans: [Span],
   decline_count: Size,
   max_recovery: Size?,
-) -> Risk? {
-  own = @own_declines.get(at)
-  wanted = Wanted {
-    count: decline_count,
-    floor: loss.no_move,
-    patience: if own is none { max_recovery } else { none },
+) -> Risks {
+  patience = if @own_declines.is_empty() { max_recovery } else { none }
+  wanted = Wanted { count: decline_count, floor: loss.no_move, patience }
+  var periods = List<Stored>(), episodes = List<Episode>()
+  periods.reserve_exact(spans.size)
+  for at, span in spans {
+    (volatility, beta) = @volatility_and_beta(market, span.rows) else break
+    Episodes { deepest, longest } = @common.episodes(@shared_days, span.rows, wanted)
+    var stored = Stored { volatility, beta, first: episodes.size, decline_count: u32(deepest.size) }
+    episodes.append(deepest)
+
+    own = @own_declines.get(at)
+    if own is none {
+      stored.own_worst = if stored.decline_count > 0 { 0 } else { none }
+    } else if own?.deepest.first() is some(worst) {
+      stored.own_worst = stored.decline_count
+      episodes.push(worst)
+    }
+
+    if (if own is some(found) { found.longest } else { longest }) is some(own_longest) {
+      stored.has_own_longest = true
+      episodes.push(own_longest)
+    }
+
+    periods.push(stored)
   }
 
-  Episodes { deepest, longest } = @common.episodes(@shared_days, period, wanted)
-  var risk = Risk { own_worst: deepest.first(), own_longest: longest, declines: deepest }
-  if own is some(found) {
-    (risk.own_worst, risk.own_longest) = (found.deepest.first(), found.longest)
-  }
+  Risks { periods, episodes: copy episodes[..] }  // The copy has no spare room.
+}
 
+fn Fund.volatility_and_beta(self, market: [F64], period: Stretch) -> (F64?, F64?)? {
   (first, last) = (period.start, period.end - 1)
-  if last - first >= 2 {
-    spread = moments.measure(@returns[first..last], market[first..last])
-    years = F64(@shared_days[last] - @shared_days[first]) / days_per_year
-    volatility = spread.volatility(F64(last - first) / years)
-    if not volatility.is_finite() { return none }
-    risk.volatility = without_noise(volatility)
-    risk.beta = spread.beta().map(without_noise)
-  }
-
-  risk
+  if last - first < 2 { return (none, none) }
+  spread = moments.measure(@returns[first..last], market[first..last])
+  years = F64(@shared_days[last] - @shared_days[first]) / days_per_year
+  volatility = spread.volatility(F64(last - first) / years)
+  if not volatility.is_finite() { return none }
+  (without_noise(volatility), spread.beta().map(without_noise))
 }
 
 // Drops the digits that rounding errors reach, so that they don't decide a rank or break a limit.

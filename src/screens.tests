@@ -5,7 +5,7 @@ import ./dates { Calendar }
 import ./history { Quote }
 import ./limits { Limits }
 import ./prices { Prices, Table }
-import ./risk { Risk }
+import ./risk { Risks }
 
 // The first file is the benchmark. Each is named by its place, from "0".
 pub fn of(files: [List<Quote>]) -> Screen {
@@ -18,12 +18,12 @@ pub fn of(files: [List<Quote>]) -> Screen {
   Screen { calendar: benchmark, inputs }
 }
 
-pub fn risk_of(
+pub fn risks_of(
   fund: [Quote],
   market: [Quote],
   club_limits: Limits = Limits {},
   period: Period = Period {},
-) -> Risk {
+) -> Risks {
   compared = comparison.compare(of([market, fund]), [period], Request { club_limits })
-  compared.entries[1].outcomes[0].risk
+  compared.entries[1].risks
 }
