@@ -1,7 +1,6 @@
 // Writes the report's numbers, dates and names straight into its bytes. Each kind has a width
 // that's known before it's written, so that a table is aligned without a Text for each cell.
 import printf
-import time { Date }
 import unicode
 import ./episodes { Day }
 
@@ -76,11 +75,19 @@ pub fn add_figure(edit out: List<u8>, figure: F64) {
 
 pub const date_width = 10
 
+// This is Neri and Schneider's conversion, which is quicker than the library's. It counts
+// years from March, so that a leap day comes last, and from 400 years before the year 0.
 pub fn add_date(edit out: List<u8>, day: Day) {
-  date = Date.from_day_number(day)
-  year = two_digits(date.year / 100) | (two_digits(date.year % 100) << 16)
-  out.put_le64(year | (two_digits(date.month) << 40) | 0x2d00_002d_0000_0000)  // YYYY-MM-
-  out.put_le16(u16(two_digits(date.day)))
+  quarters = 4 * u32(day + 719_468 + 146_097) + 3
+  in_century = (quarters % 146_097) | 3
+  day_of_year = in_century % 1461 / 4
+  month_and_day = 2141 * day_of_year + 197_913
+  is_next_year = day_of_year >= 306
+  year = 100 * (quarters / 146_097) + in_century / 1461 + u32(is_next_year) - 400
+  month = (month_and_day >> 16) - 12 * u32(is_next_year)
+  year_digits = two_digits(year / 100) | (two_digits(year % 100) << 16)
+  out.put_le64(year_digits | (two_digits(month) << 40) | 0x2d00_002d_0000_0000)  // YYYY-MM-
+  out.put_le16(u16(two_digits((month_and_day & 0xffff) / 2141 + 1)))
 }
 
 inline fn two_digits(n: Group) -> u64 { u64(group_digits[n] >> 8) }

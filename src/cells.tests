@@ -1,3 +1,5 @@
+import time { Date }
+
 fn written(write: fn(edit List<u8>)) -> Text {
   var out = List<u8>()
   write(edit out)
@@ -34,6 +36,13 @@ test "a count is written as the library would" {
 
 test "a date is written as the library would" (day: Day) {
   expect written((edit out) => add_date(edit out, day)) == Date.from_day_number(day).text()
+}
+
+test "every date around a leap day or a century's end is written as the library would" {
+  first = Date.of(each(0, 1899, 1999, 2023, 9998), 1, 1) else panic("that's a date")
+  for day in first.day_number()..first.day_number() + 730 {
+    expect written((edit out) => add_date(edit out, i32(day))) == Date.from_day_number(day).text()
+  }
 }
 
 test "a name is padded as the library's tables would" (name: Text) {

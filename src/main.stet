@@ -170,15 +170,19 @@ fn report_error(exit_code: u8, message: Str) -> u8 {
 
 // Some cores lay out the next periods while another writes.
 fn print(whole: Report, period_count: Size) {
-  if period_count == 1 { return io.write_stdout(whole.text(0)) }
+  if period_count == 1 { return write_all(whole.pieces(0)) }
   periods = List.filled_by(period_count, period => period)
   cores.fold(
     periods,
     :in_order,
     (),
-    period => whole.text(period),
-    (edit _, take text) => io.write_stdout(text),
+    period => whole.pieces(period),
+    (edit _, take pieces) => write_all(pieces),
   )
+}
+
+fn write_all(pieces: [List<u8>]) {
+  for piece in pieces { io.write_stdout(piece) }
 }
 
 fn main() -> u8 {

@@ -1,4 +1,5 @@
 // Lays out a comparison as text for a terminal. Columns are two spaces apart.
+import parallel
 import ./cells {
   Name, add_count, add_date, add_figure, add_left, add_name, add_right, add_spaces, date_width,
 }
@@ -44,20 +45,27 @@ fn breach(kind: Str, limit: Text?) -> Text {
 // A fund or the benchmark in one period.
 type Row { name: read Name, risk: Risk }
 
-// The text for one period. Joining those of all the periods gives the whole report.
-pub fn Report.text(self, period: Size) -> List<u8> {
+type Section = heading | ranking | declines | verdicts
+
+// The text for one period, in pieces. Joining those of all the periods gives the whole report.
+pub fn Report.pieces(self, period: Size) -> List<List<u8>> {
   standings = @compared.standings(period)
   var rows = standings.map(standing => @row(standing.fund, period))
   rows.push(@row(0, period))
+  parallel.map(Section.all, section => {
+    var out = List<u8>()
+    out.reserve(rows.size * if section is :heading | :ranking { 80 } else { 320 })
+    match section {
+      :heading => @add_heading(edit out, period)
+      :ranking => @add_ranking(edit out, rows, standings)
+      :declines => @add_declines(edit out, rows)
+      :verdicts => if @compared.request.club_limits != Limits {} {
+        @add_verdicts(edit out, rows[..standings.size])
+      }
+    }
 
-  var out = List<u8>()
-  out.reserve(rows.size * 640)
-  if period > 0 { out.extend("\n\n") }
-  @add_heading(edit out, period)
-  @add_ranking(edit out, rows, standings)
-  @add_declines(edit out, rows)
-  if @compared.request.club_limits != Limits {} { @add_verdicts(edit out, rows[..standings.size]) }
-  out
+    out
+  })
 }
 
 fn Report.row(self, entry: Size, period: Size) -> Row {
@@ -66,6 +74,7 @@ fn Report.row(self, entry: Size, period: Size) -> Row {
 
 fn Report.add_heading(self, edit out: List<u8>, period: Size) {
   span = @compared.spans[period]
+  if period > 0 { out.extend("\n\n") }
   out.extend(
     "{span.first} to {span.last}: {span.rows.size().with_commas()} dates that every file covers\n"
   )
