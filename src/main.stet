@@ -20,6 +20,9 @@ const bad_input: u8 = 2
 const output_lost: u8 = 3
 const reader_gone: u8 = 141  // as if by SIGPIPE
 
+// With this many, huge pages save about 2% of the time. With a few, they only cost memory.
+const many_funds = 256
+
 type FundFiles = List<cli.File> where it.size > 0
 
 // Compares funds by volatility, beta and worst decline. Each file is CSV with the columns date,
@@ -187,6 +190,7 @@ fn write_all(pieces: [List<u8>]) {
 
 fn main() -> u8 {
   options = cli.read<Options>("risk-report", reject_repeats: true) catch e { return cli.report(e) }
+  if options.funds.size >= many_funds { cores.use_huge_pages() }
   screen = read_screen([options.benchmark] + options.funds) catch refusal {
     return report_error(bad_input, refusal.message)
   }
