@@ -4,7 +4,7 @@
 // into eras, in each of which the holding has a fixed, whole number of shares. Rows of one era
 // compare by their closes alone, and only a comparison across a split needs big integers.
 import big
-import time { Date, DayNumber }
+import time { DayNumber }
 
 pub type Price = Decimal(8)
 
@@ -33,7 +33,6 @@ pub type History {
   claim every count in @shares { count.value() > 0 }
 
 pub fn History.size(self) -> Size { @closes.size }
-pub fn History.date(self, row: Size) -> Date { Date.from_day_number(@days[row]) }
 
 pub spec fn History.shares_held(self, row: Int) -> Int {
   claim result > 0

@@ -15,7 +15,8 @@ pub const most_lines = batch_size + 64
 pub type Lines {
   pub readonly count: Int where 0 <= it <= most_lines = 0,
   pub readonly feeds: [u16; most_lines + 16],
-  // anything so far but line feeds and ASCII above the quote
+
+  // Whether there may have been a quote, a CR or anything but ASCII, so far. A space counts too.
   pub readonly has_odd_bytes: Bool = false,
   scanned: Size,
 }

@@ -152,6 +152,8 @@ fn refused(message: Str) -> CommandResult {
 test "bad input gets a reason and no report" with scenarios {
   with_files(() => {
     write_file("bad.csv", "date,close,split\n2024-01-01,1,2\n")
+    write_file("latin.csv", concat(["date,close,note\n2024-01-01,1,caf", [u8(0xe9)]]))
+    expect run_command("-b market.csv latin.csv") == refused("latin.csv: it isn't UTF-8 text")
     expect run_command("-b market.csv gone.csv") == refused("gone.csv: no such file or folder")
     expect run_command("-b market.csv bold.csv bad.csv")
       == refused("bad.csv: line 2: the split must be empty or NEW:OLD, as in 2:1")

@@ -59,7 +59,7 @@ fn returns(worth: [Fraction]) -> List<F64> {
 }
 
 // The sums are added in the order that the lanes add them, so that even the last bit agrees.
-pub fn covariance(xs: [F64], ys: [F64]) -> F64 {
+fn covariance(xs: [F64], ys: [F64]) -> F64 {
   var sum_x = 0.0, sum_y = 0.0, sum_xy = 0.0
   for lane in 0..8 {
     var x = 0.0, y = 0.0, xy = 0.0

@@ -72,9 +72,9 @@ simd fn multiply(edit values: [F64], by: F64) {
 
 // The holding's shares before and after each split, unless there would be more than `most`.
 fn shares_by_era(splits: [Split], most: Int) -> List<Int>? {
-  tested claim if result is some(shares) {
+  claim if result is some(shares) {
     shares.size == splits.size + 1
-      and every count in shares { count >= 1 }
+      and every count in shares { 1 <= count <= most }
       and every era, split in splits {
         shares[era + 1] * split.given == shares[era] * split.received
       }

@@ -59,7 +59,7 @@ pub fn Reader.read<E>(
     // A line that's cut off is read again with the next chunk.
     whole_size = buffer[margin..margin + size].find_last('\n').map(at => at + 1) else 0
     end = margin + whole_size
-    buffer[end..end + 64].fill('x')
+    buffer[end..end + 64].fill('x')  // No reader takes this for a line feed or a row.
     if even_rows.suits(columns) {
       start = add_even_lines(edit read, buffer, start, end, edit @templates) else return false
     }
