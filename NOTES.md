@@ -29,6 +29,7 @@
 - Funds that tie share a rank, and keep the order that they were named in. Beta ranks by its size.
 - A period with fewer than two shared dates is refused. Volatility and beta need three, and beta
   needs a benchmark whose return varies. Otherwise they're n/a, and a limit on them is UNCHECKED.
-- Any bad row, empty close or repeated date refuses the whole run, and no report is printed.
+- Any bad row, empty close or repeated date refuses the whole run, and no report is printed. Of
+  several bad files, the benchmark is the one named, or else the first on the command line.
 - A column whose name only contains "split", such as "Stock Splits", is refused and not ignored.
 - A fund is named after its file, without ".csv", or by its whole path if two files share a name.

@@ -84,36 +84,68 @@ in another file can't hide a crash from them.
 
 ## How it works
 
-A history is cut into blocks of 64 rows. src/kernel.stet finds the high, low and deepest fall of
-eight blocks at once, one in each vector lane. src/summary.stet joins two such summaries, and
-src/blocks.stet joins those of a period, and skips blocks by their highs to find a recovery. Falls
-are compared exactly, even across splits (src/history.stet). src/moments.stet sums the returns and
-their products in vector lanes.
+**Reading.** Files are read on all cores, 64 KB at a time (src/quick_reader.stet). Eight rows are
+parsed at once in vector lanes: against a template if they have just a date, a close and a split
+(src/even_rows.stet), and by their commas if they have more (src/usual_rows.stet). A file with
+quoted cells, shuffled rows or a mistake goes to the CSV library instead, as does a pipe
+(src/price_file.stet). Until every file's dates are known, closes are kept in about two bytes each
+(src/packed.stet), and dates as how they differ from the benchmark's (src/dates.stet).
 
-On four cores, 500 funds with 50 years of daily prices each took 0.2 s. A fund and a benchmark with
-a price for every possible date, 3.65 million each, took 0.3 s and 375 MB. Most of that is reading
-the CSV. The kernel takes 1.5 ns a row, against 12 ns for joining a row at a time. Exactness costs
-more as splits pile up: 1,000 in one fund took 0.1 s, and 10,000 took 7 s.
+**Measuring.** A holding's values across its splits are whole numbers, which floats hold exactly up
+to 2^53 (src/prices.stet). They're cut into blocks of 64 rows, and src/series.stet finds the high,
+low and deepest fall of sixteen blocks at once, one in each lane. src/search.stet joins those
+summaries, and only looks into the few blocks that could hold one of the deepest or longest
+declines. Falls are compared exactly. src/moments.stet sums the returns and their products in
+vector lanes.
+
+A fund whose splits could take its values past 2^53 is measured in big integers, from the same kind
+of summaries (src/history.stet, kernel.stet, summary.stet, blocks.stet and declines.stet). That
+costs more as splits pile up: 1,000 in one fund took 0.1 s, and 10,000 took 7 s.
+
+**Speed.** On four busy cores with AVX-512, for 1,000 funds with 40 years of daily prices each,
+350 MB of CSV in all, and with all four limits set:
+
+| | Time | Memory |
+|-|-|-|
+| The whole history | 50 to 70 ms | 34 to 39 MB |
+| 77 periods, a report of 31 MB | 90 to 150 ms | 42 to 45 MB |
+
+Over the whole history, about a third of that is the system copying the files. Without AVX-512 it
+takes up to half as long again, and files that go to the CSV library take about five times as long.
+slow/make_screen.py writes this screen, and slow/time_screen.py times it. A fund and a benchmark
+with a price for every possible date, 3.65 million each, took 0.3 s and 275 MB.
 
 ## What's proved, and what's tested
 
-Proved, for every history:
-- A holding's shares change by each declared split and by nothing else, so a price that moves only
-  by its split is neither a loss nor a gain. Leaving dates out doesn't change its value on the rest.
+Proved, for every fund:
+- The share counts that are worked out for a holding change by each declared split, and by nothing
+  else. For a fund in floats, applying them to its closes is only tested.
+- Given dates in order, a period selects just those inside it.
+
+Proved only for the funds that are measured in big integers, which few are:
+- A price that moves only by its split is neither a loss nor a gain. Leaving dates out doesn't
+  change a holding's value on the rest.
 - Joining two correct summaries gives the correct summary of both stretches.
 - If the blocks' summaries are correct, a period's worst decline is the deepest between any two of
   its rows, with ties broken as above, and its peak's row comes before its trough's. On the same
   condition, each decline's recovery is the first row that's back at its peak, if the period has one.
-- A file's rows are put in order of date, and none is lost in doing so.
-- Every file has a price on each date that's chosen for the ranking. For files in order of date, no
-  such date is missed, and a period selects just the dates inside it.
 
-Checked on every run: each reported peak's date is before its trough's.
+Proved only for the files that go to the CSV library:
+- Their rows are put in order of date, and none is lost in doing so.
+
+Checked on every run: each reported peak's date is before its trough's, and every file has a price
+on each date that's chosen for the ranking.
 
 Only tested:
-- That the blocks' summaries, which the vector kernel makes, are correct. They're compared with a
-  plain scan on generated histories that have ties, splits and prices at the limit.
+- The declines and recoveries of funds that are measured in floats, which is nearly all of them.
+  They're compared with what the big integers give, and with a plain scan, on generated histories
+  that have ties, splits and prices at the limit.
+- That the blocks' summaries are correct, in floats and for big integers.
+- That the quick reader gives what the CSV library does, on generated and damaged files, and that
+  packed closes and dates come back as they were. test/layouts.py tries the built program's readers.
+- That no date which every file has is missed.
 - Returns, volatility and beta, which are in floating point.
 - That the list of declines is complete and has the right troughs, the ranking and the limits.
-- Reading CSV, passing the right values from one part to the next, and the printed report.
-  test/largest.py compares that with a plain scan in Python, on the longest files.
+- Passing the right values from one part to the next, and the printed report. Whole reports are
+  compared with a plain version's (src/plain_report.tests), and test/largest.py compares one with a
+  plain scan in Python, on the longest files.
