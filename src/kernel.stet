@@ -1,20 +1,11 @@
 // Summarizes several blocks of closes at once, one in each lane of a vector. A scan can't be
 // vectorized along a history, since each row depends on the high before it.
+import ./floats
 import ./history { Close }
 import ./summary { Fall, Stretch, Summary }
 
 pub const lane_count = 8
 pub const block_size = 64
-
-// Whether a * b < c * d, exactly, for whole numbers up to 2^53.
-//
-// Both sides have the rounded c * d taken off, in a fused step that only rounds its result. On the
-// right that leaves the rounding error, a whole number of at most 2^52, which is exact. On the
-// left, what's left is either exact too, or so large that its rounding can't change the answer.
-pub inline fn is_smaller_product(a: F64, b: F64, c: F64, d: F64) -> Bool {
-  rounded = c * d
-  a.mul_add(b, -rounded) < c.mul_add(d, -rounded)
-}
 
 // Summarizes the block that begins at each of `starts`. This sees only closes, so its answer for a
 // block with a split inside means nothing.
@@ -43,7 +34,7 @@ pub simd fn summarize(closes: [Close], starts: [Size; lane_count]) -> List<Summa
       low[k] = if is_low { close[k] } else { low[k] }
       low_at[k] = if is_low { here } else { low_at[k] }
 
-      is_deeper = is_smaller_product(close[k], peak[k], trough[k], high[k])
+      is_deeper = floats.is_smaller_product(close[k], peak[k], trough[k], high[k])
       peak[k] = if is_deeper { high[k] } else { peak[k] }
       peak_at[k] = if is_deeper { high_at[k] } else { peak_at[k] }
       trough[k] = if is_deeper { close[k] } else { trough[k] }

@@ -1,22 +1,29 @@
 // The exact part of a holding's value that a decline took. Losses of different funds compare.
 import big
+import ./floats
 import ./history { History }
-import ./kernel
 import ./summary { Fall }
 
 pub type Percent = Decimal(4) where it >= 0
 
 const everything: Percent = 100
 
-// A float holds every whole number up to this.
-const exact_limit = 9_007_199_254_740_992.0
-
 // Two values, each a whole number that its float holds exactly.
 pub data Move { before: F64, after: F64 }
 
+pub spec fn Move.is_whole(self) -> Bool { floats.is_value(@before) and floats.is_whole(@after) }
+pub spec fn Move.kept(self) -> Int { floats.kept(@before, @after) }
+
 // Whether this keeps a smaller part of its value than the other does. The answer is exact.
 pub inline fn Move.is_deeper(self, other: Move) -> Bool {
-  kernel.is_smaller_product(@after, other.before, other.after, @before)
+  spec is_exact = floats.are_exact() and @is_whole() and other.is_whole()
+  claim if is_exact { result == (@kept() < other.kept()) }
+
+  proof if is_exact {
+    floats.moves_compare(@before, @after, other.before, other.after)
+  }
+
+  floats.is_smaller_product(@after, other.before, other.after, @before)
 }
 
 pub const no_move = Move { before: 1.0, after: 1.0 }
@@ -68,7 +75,7 @@ pub fn Loss.exceeds(self, limit: Percent) -> Bool { Loss.floats(move_at(limit)).
 pub fn Loss.percent(self) -> F64 {
   if self is :floats(move) {
     lost = (move.before - move.after) * 100.0
-    if lost < exact_limit { return lost / move.before }
+    if lost < F64(floats.limit) { return lost / move.before }
   }
 
   move = @in_integers()
