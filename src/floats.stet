@@ -55,6 +55,19 @@ pub spec fn is_whole(x: F64) -> Bool {
 // Whether a holding can be worth this.
 pub spec fn is_value(x: F64) -> Bool { 0.0 < x < F64.infinity() and is_whole(x) }
 
+pub spec fn are_values(values: [F64]) -> Bool {
+  every value in values { is_value(value) }
+}
+
+pub spec fn wholes(values: [F64]) -> [Int] { values.map(value => whole(value)) }
+
+pub fn integer(x: F64) -> Whole {
+  claim result == whole(x) by { unfold whole(x) }
+
+  if x == F64(limit) { return limit }
+  if x < F64(limit) and x.to_int() is some(number) { number } else { panic("it's a whole number") }
+}
+
 // The part of its value that a move keeps, in units of 2^-106. That's fine enough to tell any two
 // moves apart (`kept_is_in_order`), so proofs can compare numbers and needn't multiply.
 pub spec fn kept(before: F64, after: F64) -> Int {

@@ -47,6 +47,14 @@ pub spec fn History.worth(self, row: Int) -> Int {
   if 0 <= row < @closes.size { @closes[row] * @shares_held(row) } else { 1 }
 }
 
+pub spec fn History.worths(self) -> [Int] {
+  opaque
+
+  claim result.size == @size() and every row in 0..@size() { result[row] == @worth(row) }
+
+  range_list(0, @size()).map(row => @worth(row))
+}
+
 pub fn History.new(quotes: [Quote]) -> History {
   claim result.size() == quotes.size
   claim every row, quote in quotes {

@@ -1,6 +1,7 @@
 // What's kept of a price file until it's measured.
 import time { DayNumber }
 import ./dates { Calendar, Dates, Key }
+import ./floats
 import ./history { History, Quote, Split }
 import ./packed { Packed }
 
@@ -29,10 +30,33 @@ pub fn Table.new(quotes: [Quote]) -> Table {
   }
 }
 
-pub type Prices { pub readonly dates: Dates, closes: Packed, splits: List<DeclaredSplit> }
+pub type Prices {
+  pub readonly dates: Dates,
+  pub readonly closes: Packed,
+  pub readonly splits: List<DeclaredSplit>,
+}
+  claim are_in_order(@splits, @closes.size)
+
+spec fn are_in_order(splits: [DeclaredSplit], size: Int) -> Bool {
+  every at, declared in splits {
+    declared.row < size and every earlier in 0..at { splits[earlier].row < declared.row }
+  }
+}
 
 // Returns none unless the keys are rising, and are real dates'.
 pub fn Prices.new(rows: Table, calendar: Calendar) -> Prices? {
+  claim if result is some(prices) {
+    prices.closes.numbers == rows.closes[..rows.size] and prices.splits == rows.splits
+  }
+
+  var next: Size = 0
+  for at, declared in rows.splits {
+    invariant next <= rows.size and are_in_order(rows.splits[..at], next)
+
+    if not next <= declared.row < rows.size { panic("a reader gives the splits in order of row") }
+    next = declared.row + 1
+  }
+
   Prices {
     dates: try Dates(rows.keys[..rows.size], calendar),
     closes: Packed(rows.closes[..rows.size]),
@@ -40,33 +64,163 @@ pub fn Prices.new(rows: Table, calendar: Calendar) -> Prices? {
   }
 }
 
-pub fn Prices.history(self, days: [DayNumber]) -> History {
-  closes = @closes.floats(0)
-  var quotes = List.filled_by(closes.size, row => Quote {
-    day: days[row],
-    close: closes[row].to_int() else panic("a close is a whole number"),
-  })
+pub spec fn Prices.split_on(self, row: Int) -> Split {
+  opaque
 
-  for declared in @splits { quotes[declared.row].split = declared.split }
-  History(quotes)
+  claim every declared in @splits { declared.row != row or result == declared.split }
+  claim result == history.no_split or any declared in @splits { declared.row == row }
+
+  if @splits.find_where(declared => declared.row == row) is some(at) {
+    @splits[at].split
+  } else {
+    history.no_split
+  }
+}
+
+// Rule 3: from the row before, the value changes as the close does, apart from the row's split.
+pub spec fn Prices.is_followed_on(self, row: Int, before: Int, after: Int) -> Bool {
+  opaque
+  (closes, split) = (@closes.numbers, @split_on(row))
+  0 < row < closes.size
+    and after * closes[row - 1] * split.given == before * closes[row] * split.received
+}
+
+// Whether a holding that's kept throughout is worth this on each row, in some unit.
+pub spec fn Prices.give(self, worth: [Int]) -> Bool {
+  worth.size == @closes.size
+    and (every value in worth { value > 0 })
+    and every row in 1..worth.size { @is_followed_on(row, worth[row - 1], worth[row]) }
+}
+
+// A price that moved only by its split is neither a loss nor a gain.
+pub proof fn a_split_changes_nothing(prices: Prices, worth: [Int], row: Int) {
+  spec closes = prices.closes.numbers
+  spec split = prices.split_on(row)
+
+  require prices.give(worth), 0 < row < worth.size
+  require closes[row] * split.received == closes[row - 1] * split.given
+
+  claim worth[row] == worth[row - 1]
+
+  unfold prices.is_followed_on(row, worth[row - 1], worth[row])
+}
+
+proof fn shares_follow_closes(prices: Prices, row: Int, before: Int, after: Int) {
+  spec closes = prices.closes.numbers
+
+  require 0 < row < closes.size
+  require after * prices.split_on(row).given == before * prices.split_on(row).received
+
+  claim prices.is_followed_on(row, closes[row - 1] * before, closes[row] * after)
+
+  unfold prices.is_followed_on(row, closes[row - 1] * before, closes[row] * after)
+}
+
+pub fn Prices.history(self, days: [DayNumber]) -> History {
+  claim @give(result.worths())
+  claim if days.size == @closes.size { result.days == days }
+
+  closes = @closes.floats(0)
+  var quotes =
+    List.filled_by(closes.size, row => Quote { day: days[row], close: floats.integer(closes[row]) })
+
+  prove every row, quote in quotes { quote.close == @closes.numbers[row] } by {
+    floats.converts_exactly(@closes.numbers[row])
+  }
+
+  for at, declared in @splits {
+    invariant quotes.size == closes.size
+    invariant every row, quote in quotes {
+      is_done = at > 0 and row <= @splits[at - 1].row
+      quote.day == days[row]
+        and quote.close == @closes.numbers[row]
+        and quote.split == if is_done { @split_on(row) } else { history.no_split }
+    }
+
+    quotes[declared.row].split = declared.split
+  }
+
+  fund = History(quotes)
+  prove every row in 1..quotes.size {
+    @is_followed_on(row, fund.worth(row - 1), fund.worth(row))
+  } by {
+    prove quotes[row].split == @split_on(row)
+    shares_follow_closes(self, row, fund.shares_held(row - 1), fund.shares_held(row))
+  }
+
+  fund
+}
+
+// The splits divide the rows into eras. This is the first row of one, or the end of the last.
+fn Prices.start_of(self, era: Size) -> Size {
+  if era == 0 { 0 } else { @splits.get(era - 1)?.row else @closes.size }
+}
+
+spec fn Prices.era_of(self, row: Int) -> Size {
+  opaque
+
+  claim result <= @splits.size
+  claim every at, declared in @splits { (declared.row <= row) == (at < result) }
+
+  @splits.find_where(declared => declared.row > row) else @splits.size
+}
+
+spec fn is_product(value: F64, close: u64, count: Int) -> Bool {
+  close <= floats.limit
+    and 1 <= count <= floats.limit
+    and identical(value, if count > 1 { F64(Int(close)) * F64(count) } else { F64(Int(close)) })
 }
 
 // What a holding is worth on each row, as whole numbers. It's none if a float can't hold them all
 // exactly. The list has room for `spare` more.
 pub fn Prices.values(self, spare: Size) -> List<F64>? {
-  shares =
-    try shares_by_era(@splits.map(declared => declared.split), (1 << 53) / Int(@closes.highest))
+  claim if result is some(values) { values.size == @closes.size and floats.are_values(values) }
+  claim if result is some(values) and floats.are_exact() { @give(floats.wholes(values)) }
+
+  most = floats.limit / Int(@closes.highest)
+  shares = try shares_by_era(@splits.map(declared => declared.split), most)
   var values = @closes.floats(spare)
+  spec closes = @closes.numbers
   for era, count in shares {
-    start = if era == 0 { 0 } else { @splits[era - 1].row }
-    end = @splits.get(era)?.row else values.size
+    invariant values.size == closes.size
+    invariant every row, value in values {
+      is_product(value, closes[row], if @era_of(row) < era { shares[@era_of(row)] } else { 1 })
+    }
+
+    (start, end) = (@start_of(era), @start_of(era + 1))
+    prove every row in 0..values.size { (@era_of(row) == era) == (start <= row < end) }
     if count > 1 { multiply(edit values[start..end], F64(count)) }
+  }
+
+  prove every row, value in values {
+    floats.is_value(value)
+      and (not floats.are_exact() or floats.whole(value) == closes[row] * shares[@era_of(row)])
+  } by {
+    floats.converts_exactly(closes[row])
+    product_grows(closes[row], shares[@era_of(row)], @closes.highest, most)
+    floats.multiplies_exactly(closes[row], shares[@era_of(row)])
+  }
+
+  prove every row in 1..values.size {
+    not floats.are_exact()
+      or @is_followed_on(row, floats.whole(values[row - 1]), floats.whole(values[row]))
+  } by {
+    era = @era_of(row - 1)
+    prove if @splits.get(era)?.row == row {
+      @era_of(row) == era + 1 and @split_on(row) == @splits[era].split
+    } else {
+      @era_of(row) == era and @split_on(row) == history.no_split
+    }
+
+    shares_follow_closes(self, row, shares[era], shares[@era_of(row)])
   }
 
   values
 }
 
 simd fn multiply(edit values: [F64], by: F64) {
+  claim every at, value in values { identical(value, (old values)[at] * by) }
+
   for edit value in values { value *= by }
 }
 
