@@ -1,6 +1,6 @@
 // Chooses the dates over which funds are compared.
 import time { Date, DayNumber }
-import ./dates { Calendar, Run }
+import ./dates { Calendar, Run, is_rising }
 import ./prices { Prices }
 import ./summary { Stretch }
 
@@ -9,12 +9,6 @@ pub data Input { name: Text, prices: Prices }
 
 // The first input is the benchmark, and the calendar has its dates.
 pub data Screen { calendar: Calendar, inputs: List<Input> }
-
-pub spec fn is_rising(days: [DayNumber]) -> Bool {
-  every a in 0..days.size {
-    every b in a + 1..days.size { days[a] < days[b] }
-  }
-}
 
 // Returns the days on which every one of the inputs has a price.
 pub fn Screen.shared_days(self) -> List<DayNumber> {

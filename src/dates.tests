@@ -32,7 +32,7 @@ test "dates are taken just if they're rising" (ours: [u8; 4], theirs: List<u8>) 
   days = ours.map(day => DayNumber(day % 6))
   calendar =
     Calendar(rising(theirs.map(day => day % 6)).map(key_of)) else panic("they're real dates")
-  is_rising = days[0] < days[1] < days[2] < days[3]
-  expect (Dates(days.map(key_of), calendar) is not none) == is_rising
-  expect (Calendar(days.map(key_of)) is not none) == is_rising
+  rises = days[0] < days[1] < days[2] < days[3]
+  expect (Dates(days.map(key_of), calendar) is not none) == rises
+  expect (Calendar(days.map(key_of)) is not none) == rises
 }
