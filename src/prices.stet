@@ -16,7 +16,19 @@ pub data Table {
   splits: List<DeclaredSplit> = [],
 }
 
+pub spec fn Table.is_filled(self) -> Bool { @size <= @keys.size and @size <= @closes.size }
+
 pub fn Table.new(quotes: [Quote]) -> Table {
+  claim result.size == quotes.size and result.is_filled()
+  claim every row, quote in quotes {
+    dates.spells(result.keys[row], quote.day)
+      and result.closes[row] == quote.close
+      and (quote.split == history.no_split
+        or result.splits.has(DeclaredSplit { row, split: quote.split }))
+  }
+
+  claim every declared in result.splits { quotes.get(declared.row)?.split == declared.split }
+
   var splits = List<DeclaredSplit>()
   for row, quote in quotes {
     if quote.split != history.no_split { splits.push(DeclaredSplit { row, split: quote.split }) }
@@ -30,12 +42,43 @@ pub fn Table.new(quotes: [Quote]) -> Table {
   }
 }
 
+// Turns the rows around if the newest comes first.
+pub simd fn Table.put_oldest_first(edit self) {
+  require @size > 0
+  spec before = old self
+  claim if before.is_filled() and before.keys[0] > before.keys[before.size - 1] {
+    @mirrors(before)
+  } else {
+    self == before
+  }
+
+  if @keys[0] <= @keys[@size - 1] { return }
+  @keys[..@size].reverse()
+  @closes[..@size].reverse()
+  @splits.reverse()
+  for edit declared in @splits { declared.row = @size - 1 - declared.row }
+}
+
+// Whether it has just the other's rows, last first, each with its own close and split.
+spec fn Table.mirrors(self, other: Table) -> Bool {
+  @size == other.size
+    and @is_filled()
+    and other.is_filled()
+    and @keys[..@size] == other.keys[..@size].reversed()
+    and @closes[..@size] == other.closes[..@size].reversed()
+    and @splits.size == other.splits.size
+    and every at, declared in @splits {
+      was = other.splits[@splits.size - 1 - at]
+      declared.split == was.split and declared.row == @size - 1 - was.row
+    }
+}
+
 pub type Prices {
   pub readonly dates: Dates,
   pub readonly closes: Packed,
   pub readonly splits: List<DeclaredSplit>,
 }
-  claim are_in_order(@splits, @closes.size)
+  claim @dates.all.size == @closes.size and are_in_order(@splits, @closes.size)
 
 spec fn are_in_order(splits: [DeclaredSplit], size: Int) -> Bool {
   every at, declared in splits {
@@ -43,10 +86,19 @@ spec fn are_in_order(splits: [DeclaredSplit], size: Int) -> Bool {
   }
 }
 
+// Whether these have every row of the table, in order of date, each with its own close and split.
+pub spec fn Prices.keep(self, rows: Table) -> Bool {
+  rows.is_filled()
+    and dates.spell(rows.keys[..rows.size], @dates.all)
+    and dates.is_rising(@dates.all)
+    and @closes.numbers == rows.closes[..rows.size]
+    and @splits == rows.splits
+}
+
 // Returns none unless the keys are rising, and are real dates'.
 pub fn Prices.new(rows: Table, calendar: Calendar) -> Prices? {
   claim if result is some(prices) {
-    prices.closes.numbers == rows.closes[..rows.size] and prices.splits == rows.splits
+    prices.keep(rows) and prices.dates.calendar_days == calendar.days
   }
 
   var next: Size = 0

@@ -73,7 +73,7 @@ pub fn Reader.read<E>(
 
   @table = take read.table
   if @table.size == 0 { return false }
-  if @table.keys[0] > @table.keys[@table.size - 1] { reverse_rows(edit @table) }
+  @table.put_oldest_first()
   true
 }
 
@@ -176,11 +176,4 @@ simd fn add_unusual(edit read: Rows, buffer: [u8], batch: Lines) -> Bool {
   }
 
   true
-}
-
-simd fn reverse_rows(edit whole: Table) {
-  whole.keys[..whole.size].reverse()
-  whole.closes[..whole.size].reverse()
-  whole.splits.reverse()
-  for edit declared in whole.splits { declared.row = whole.size - 1 - declared.row }
 }
