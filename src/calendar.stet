@@ -1,6 +1,6 @@
 // Chooses the dates over which funds are compared.
 import time { Date, DayNumber }
-import ./dates { Calendar, Run, is_rising }
+import ./dates { Calendar, Dates, Run, is_rising }
 import ./prices { Prices }
 import ./summary { Stretch }
 
@@ -10,25 +10,90 @@ pub data Input { name: Text, prices: Prices }
 // The first input is the benchmark, and the calendar has its dates.
 pub data Screen { calendar: Calendar, inputs: List<Input> }
 
-// Returns the days on which every one of the inputs has a price.
+pub spec fn Input.has(self, day: DayNumber) -> Bool { @prices.dates.all.has(day) }
+
+// Whether the calendar has the first input's dates, and each one's were read against it.
+pub spec fn are_on(inputs: [Input], calendar: Calendar) -> Bool {
+  inputs.size > 0
+    and inputs[0].prices.dates.all == calendar.days
+    and every input in inputs { input.prices.dates.calendar_days == calendar.days }
+}
+
+pub spec fn Screen.is_on_one_calendar(self) -> Bool { are_on(@inputs, @calendar) }
+
+// Rule 4: these are just the days on which every input has a price, in order.
+pub spec fn Screen.shares(self, days: [DayNumber]) -> Bool {
+  is_rising(days) and every day: DayNumber {
+    days.has(day) == every input in @inputs { input.has(day) }
+  }
+}
+
 pub fn Screen.shared_days(self) -> List<DayNumber> {
+  proved require @is_on_one_calendar()
+  claim @shares(result)
+
   // On each of the calendar's rows, how many more inputs have a price than on the row before.
   var changes = List.filled(@calendar.days.size + 1, i32(0))
-  for input in @inputs {
-    for run in input.prices.dates.runs {
-      changes[run.theirs] += 1
-      changes[run.theirs + run.size] -= 1
+  for at, input in @inputs {
+    invariant changes.size == @calendar.days.size + 1
+    invariant every row, day in @calendar.days {
+      changes[..row + 1].sum() == count_with(@inputs, at, day)
     }
+
+    count_dates(edit changes, input.prices.dates)
   }
 
   var shared = List<DayNumber>(), priced = 0
   shared.reserve_exact(@calendar.days.size)
   for row, day in @calendar.days {
+    invariant priced == changes[..row].sum() and is_rising(shared)
+    invariant every kept in shared {
+      count_with(@inputs, @inputs.size, kept) == @inputs.size
+        and row > 0
+        and kept <= @calendar.days[row - 1]
+    }
+
+    invariant every done in 0..row {
+      count_with(@inputs, @inputs.size, @calendar.days[done]) < @inputs.size
+        or shared.has(@calendar.days[done])
+    }
+
     priced += changes[row]
     if priced == @inputs.size { shared.push(day) }
   }
 
   shared
+}
+
+// How many of the first `count` inputs have a price on this day.
+spec fn count_with(inputs: [Input], count: Int, day: DayNumber) -> Int {
+  require 0 <= count <= inputs.size
+  claim 0 <= result <= count
+  claim (result == count) == every at in 0..count { inputs[at].has(day) }
+
+  if count == 0 {
+    0
+  } else {
+    count_with(inputs, count - 1, day) + Int(inputs[count - 1].has(day))
+  }
+}
+
+// Adds 1 to the running total on each of the calendar's days that the file has.
+fn count_dates(edit changes: [i32], file: Dates) {
+  proved require changes.size > file.calendar_days.size
+  claim every row, day in file.calendar_days {
+    changes[..row + 1].sum() == (old changes)[..row + 1].sum() + Int(file.all.has(day))
+  }
+
+  for at, run in file.runs {
+    invariant every row in 0..file.calendar_days.size {
+      is_counted = any done in 0..at { file.runs[done].has_theirs(row) }
+      changes[..row + 1].sum() == (old changes)[..row + 1].sum() + Int(is_counted)
+    }
+
+    changes[run.theirs] += 1
+    changes[run.theirs + run.size] -= 1
+  }
 }
 
 // The dates from `first` through `last`. An end that's missing is open.
@@ -60,11 +125,12 @@ pub spec fn Period.has(self, day: DayNumber) -> Bool {
 
 // Returns the rows of `days` that are in the period, or none if there aren't any.
 pub fn Period.rows(self, days: [DayNumber]) -> Stretch? {
-  claim if is_rising(days) {
-    every row, day in days {
-      @has(day) == (result is some(rows) and rows.start <= row < rows.end)
-    }
+  proved require is_rising(days)
+  claim every row, day in days {
+    @has(day) == (result is some(rows) and rows.start <= row < rows.end)
   }
+
+  claim if result is some(rows) { rows.end <= days.size }
 
   start = if @first is some(first) {
     days.partition_point(day => day < first.day_number())
@@ -84,8 +150,30 @@ pub fn Period.rows(self, days: [DayNumber]) -> Stretch? {
 // A period, and the rows of the shared dates that are in it.
 pub data Span { period: Period, rows: Stretch, first: Date, last: Date }
 
+pub spec fn Span.is_of(self, days: [DayNumber]) -> Bool {
+  @rows.start + 2 <= @rows.end <= days.size
+    and @first.day_number() == days[@rows.start]
+    and @last.day_number() == days[@rows.end - 1]
+    and every row, day in days { @period.has(day) == (@rows.start <= row < @rows.end) }
+}
+
 // Returns none if the period has fewer than two of the shared days.
 pub fn Span.new(period: Period, shared_days: [DayNumber]) -> Span? {
+  proved require is_rising(shared_days)
+  claim if result is some(span) {
+    span.period == period and span.is_of(shared_days)
+  } else {
+    every a in 0..shared_days.size {
+      every b in 0..a {
+        not (period.has(shared_days[a]) and period.has(shared_days[b]))
+      }
+    }
+  }
+
+  prove every day: DayNumber { Date.from_day_number(day).day_number() == day } by {
+    time.date_round_trip_from_day(day)
+  }
+
   rows = try period.rows(shared_days)
   if rows.size() < 2 { return none }
   Span {
@@ -100,21 +188,100 @@ pub fn Span.new(period: Period, shared_days: [DayNumber]) -> Span? {
 // period that go unused, since another file has none on that date.
 pub data OwnSpan { rows: Stretch, left_out: Int }
 
+pub spec fn OwnSpan.is_of(self, span: Span, days: [DayNumber]) -> Bool {
+  @rows.end <= days.size and every row, day in days {
+    (span.first.day_number() <= day <= span.last.day_number()) == (@rows.start <= row < @rows.end)
+  }
+}
+
+fn OwnSpan.new(span: Span, days: [DayNumber]) -> OwnSpan {
+  proved require is_rising(days)
+  claim result.is_of(span, days)
+
+  rows = Period { first: span.first, last: span.last }.rows(days) else panic("it has those dates")
+  in_period = span.period.rows(days) else panic("it has those dates")
+  OwnSpan { rows, left_out: in_period.size() - span.rows.size() }
+}
+
 // How a file's days line up with the shared ones. `runs` match its rows with theirs.
 pub type Alignment {
   pub readonly days: [DayNumber],
-  pub readonly runs: List<Run>,
-  pub readonly spans: List<OwnSpan>,
+  pub readonly shared_days: [DayNumber],
+  runs: List<Run>,
+  pub readonly spans: [Span],
+  pub readonly own_spans: List<OwnSpan>,
 }
+  claim is_rising(@days) and is_rising(@shared_days) and dates.are_runs(@runs, @days, @shared_days)
+  claim every row in 0..@shared_days.size {
+    any run in @runs { run.has_theirs(row) }
+  }
+  claim @days.size > @shared_days.size or @days == @shared_days
+  claim @own_spans.size == @spans.size
+  claim every at, span in @spans {
+    span.is_of(@shared_days) and @own_spans[at].is_of(span, @days)
+  }
 
 pub fn Alignment.new(days: [DayNumber], shared_days: [DayNumber], spans: [Span]) -> Alignment {
+  proved require is_rising(days), is_rising(shared_days), every day in shared_days { days.has(day) }
+  proved require every span in spans { span.is_of(shared_days) }
+  claim result.days == days and result.shared_days == shared_days and result.spans == spans
+
+  proof if days.size <= shared_days.size { no_room_for_others(days, shared_days) }
   runs = dates.matching_runs(days, shared_days)
   if runs.sum(run => Int(run.size)) != shared_days.size { panic("every file has the shared dates") }
-  own_spans = spans.map(span => {
-    rows = Period { first: span.first, last: span.last }.rows(days) else panic("it has those dates")
-    in_period = span.period.rows(days) else panic("it has those dates")
-    OwnSpan { rows, left_out: in_period.size() - span.rows.size() }
-  })
+  Alignment { days, shared_days, runs, spans, own_spans: spans.map(span => OwnSpan(span, days)) }
+}
 
-  Alignment { days, runs, spans: own_spans }
+proof fn no_room_for_others(days: [DayNumber], shared: [DayNumber]) {
+  require is_rising(days), is_rising(shared), every day in shared { days.has(day) }
+  require days.size <= shared.size
+  claim days == shared
+
+  prove every at in 0..shared.size { dates.row_of(days, shared[at]) >= at }
+  prove every back in 0..shared.size {
+    dates.row_of(days, shared[shared.size - 1 - back]) < days.size - back
+  }
+
+  prove every at in 0..shared.size { dates.row_of(days, shared[at]) == at } by {
+    back = shared.size - 1 - at
+    prove dates.row_of(days, shared[shared.size - 1 - back]) < days.size - back
+  }
+}
+
+// Drops the values of the days that aren't shared. Each of the others stays with its date.
+pub fn Alignment.keep_shared(self, edit values: List<F64>) {
+  proved require values.size == @days.size
+  claim values.size == @shared_days.size
+  claim every at, day in @shared_days {
+    @days.has(day) and identical(values[at], (old values)[dates.row_of(@days, day)])
+  }
+
+  spec var ours = 0
+  spec var theirs = 0
+  for at, run in @runs {
+    invariant values.size == @days.size
+      and 0 <= theirs <= ours <= values.size
+      and theirs <= @shared_days.size
+    invariant every done in 0..at { @runs[done].theirs + @runs[done].size <= theirs }
+    invariant every next in at..@runs.size {
+      @runs[next].ours >= ours and @runs[next].theirs >= theirs
+    }
+
+    invariant every row in ours..values.size { identical(values[row], (old values)[row]) }
+    invariant every row in 0..theirs {
+      @days.has(@shared_days[row])
+        and identical(values[row], (old values)[dates.row_of(@days, @shared_days[row])])
+    }
+
+    prove run.theirs == theirs
+    prove every row in theirs..theirs + run.size {
+      dates.row_of(@days, @shared_days[row]) == run.ours + row - theirs
+    }
+
+    if run.ours > run.theirs { values.copy_items(run.ours, run.theirs, run.size) }
+    spec ours = run.ours + run.size
+    spec theirs = run.theirs + run.size
+  }
+
+  values.truncate(@shared_days.size)
 }

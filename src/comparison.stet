@@ -53,6 +53,8 @@ pub data Unmeasurable { name: Text }
 
 // A failure is that of the first period which has one.
 pub fn compare(take screen: Screen, periods: [Period], request: Request) -> Comparison {
+  proved require screen.is_on_one_calendar()
+
   days = screen.shared_days()
   if days.size < 2 { fail TooFewDates(Period {}, screen) }
 
@@ -80,15 +82,27 @@ fn measure_all(
   spans: [Span],
   request: Request,
 ) -> List<Entry> {
+  proved require screen.is_on_one_calendar(), screen.shares(days)
+  proved require every span in spans { span.is_of(days) }
+
   Screen { calendar: benchmark, inputs } = take screen
 
   // Most files have the benchmark's dates, and so line up as it does.
   usual = Alignment(benchmark.days, days, spans)
-  market = Fund(inputs[0].prices, usual, days, breach: none)
-  job = Job { shared_days: days, market: market.returns, spans, request }
+  market = Fund(inputs[0].prices, usual, breach: none)
+  job = Job { market: market.returns, spans, request }
 
   var funds = List<Progress>()
-  for input in take inputs { funds.push(:waiting(input)) }
+  spec given = inputs
+  for at, input in take inputs {
+    invariant funds.size == at
+    invariant every done, fund in funds {
+      fund is :waiting(waiting) and identical(waiting, given[done])
+    }
+
+    funds.push(:waiting(input))
+  }
+
   funds.parallel_each((_, edit fund) => {
     :waiting(input) = replace(edit fund, :under_way) else panic("each fund is measured once")
     if input.prices.dates.are_same_as(benchmark) {
@@ -109,18 +123,20 @@ fn measure_all(
 }
 
 // `market` is the benchmark's returns.
-type Job { shared_days: [DayNumber], market: [F64], spans: [Span], request: Request }
+type Job { market: [F64], spans: [Span], request: Request }
 
 fn Job.measure(self, input: Input, own: Alignment) -> Entry {
+  proved require own.days == input.prices.dates.all
+
   club = @request.club_limits
-  fund = Fund(input.prices, own, @shared_days, club.breach())
+  fund = Fund(input.prices, own, club.breach())
   risks = fund.measure(@market, @spans, @request.decline_count, club.recovery_days)
   Entry {
     name: input.name,
     is_within_limits: not risks.period_count()
       .any_below(period => not club.check(risks.in_period(period)).is_empty()),
     risks,
-    left_out: own.spans.map(span => u32(span.left_out)),
+    left_out: own.own_spans.map(span => u32(span.left_out)),
   }
 }
 

@@ -28,6 +28,16 @@ pub spec fn is_rising<T: Ordered + Exact>(days: [T]) -> Bool {
   }
 }
 
+// It's -1 if the day isn't there.
+pub spec fn row_of(days: [DayNumber], day: Int) -> Int {
+  opaque
+
+  claim result == -1 or (0 <= result < days.size and days[result] == day)
+  claim every row in 0..days.size { days[row] != day or 0 <= result <= row }
+
+  days.find_where(other => other == day) else -1
+}
+
 pub fn key_of(day: DayNumber) -> Key {
   claim spells(result, day)
 

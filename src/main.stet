@@ -124,8 +124,15 @@ fn batches_of(files: [cli.File]) -> List<[cli.File]> {
 
 type Batch = loaded(List<Prices>) | refused(Refusal)
 
+spec fn Batch.is_on(self, benchmark: Calendar) -> Bool {
+  :loaded(funds) = self else return true
+  every fund in funds { fund.dates.calendar_days == benchmark.days }
+}
+
 // A failure would cancel the other batches, and one of those may have an earlier file to refuse.
 fn load_batch(files: [cli.File], benchmark: Calendar) -> Batch {
+  claim result.is_on(benchmark)
+
   var reader = Reader()
   funds = files.map(
     file => load(file, edit reader, rows => Prices(rows, benchmark))
@@ -136,21 +143,36 @@ fn load_batch(files: [cli.File], benchmark: Calendar) -> Batch {
   :loaded(funds)
 }
 
+fn as_benchmark(rows: Table) -> (Calendar, Prices)? {
+  claim if result is some((own, market)) {
+    market.dates.all == own.days and market.dates.calendar_days == own.days
+  }
+
+  own = try Calendar(rows.keys[..rows.size])
+  market = try Prices(rows, own)
+  (own, market)
+}
+
 // The first file is the benchmark.
 fn read_screen(files: [cli.File]) -> Screen {
+  claim if succeeds { result.is_on_one_calendar() }
+
   var first_reader = Reader()
-  (benchmark, market) = load(files[0], edit first_reader, rows => {
-    own = try Calendar(rows.keys[..rows.size])
-    (own, try Prices(rows, own))
-  })
+  (benchmark, market) = load(files[0], edit first_reader, as_benchmark)
+  prove market.dates.all == benchmark.days and market.dates.calendar_days == benchmark.days
 
   batches = cores.map(batches_of(files[1..]), batch => load_batch(batch, benchmark))
+  prove every batch in batches { batch.is_on(benchmark) }
 
   names = display_names(files)
   var inputs: List<Input> = [Input { name: names[0], prices: market }]
   for batch in take batches {
+    invariant calendar.are_on(inputs, benchmark)
+
     match take batch {
       :loaded(funds) => for prices in take funds {
+        invariant calendar.are_on(inputs, benchmark)
+
         inputs.push(Input { name: names[inputs.size], prices })
       }
       :refused(refusal) => fail refusal

@@ -27,7 +27,10 @@ pub type Fund {
 }
 
 // `breach` asks for the declines that would break a limit, if there's one on them.
-pub fn Fund.new(prices: Prices, own: Alignment, shared_days: [DayNumber], breach: Wanted?) -> Fund {
+pub fn Fund.new(prices: Prices, own: Alignment, breach: Wanted?) -> Fund {
+  proved require own.days == prices.dates.all
+
+  shared_days = own.shared_days
   own_breach = if own.days.size > shared_days.size { breach } else { none }
   var own_declines = List<Episodes>()
   var values = prices.values(series.padding) else {
@@ -35,7 +38,7 @@ pub fn Fund.new(prices: Prices, own: Alignment, shared_days: [DayNumber], breach
     on_shared = history.on_days(shared_days)
     if own_breach is some(wanted) {
       whole = Blocks(history)
-      own_declines = own.spans.map(span => Episodes(whole, span.rows, wanted.count))
+      own_declines = own.own_spans.map(span => Episodes(whole, span.rows, wanted.count))
     }
 
     returns = moments.returns_of(on_shared)
@@ -44,15 +47,11 @@ pub fn Fund.new(prices: Prices, own: Alignment, shared_days: [DayNumber], breach
 
   if own_breach is some(wanted) {
     whole = series.outline(values)
-    own_declines = own.spans.map(span => search.episodes(whole, own.days, span.rows, wanted))
+    own_declines = own.own_spans.map(span => search.episodes(whole, own.days, span.rows, wanted))
     values = whole.into_values()
   }
 
-  for run in own.runs {
-    if run.ours > run.theirs { values.copy_items(run.ours, run.theirs, run.size) }
-  }
-
-  values.truncate(shared_days.size)
+  own.keep_shared(edit values)
   (common, returns) = series.with_returns(values)
   Fund { shared_days, common: :floats(common), returns, own_declines }
 }
