@@ -3,6 +3,7 @@ import ./blocks { Blocks }
 import ./declines { Decline }
 import ./history { History }
 import ./loss { Loss }
+import ./rides { Ride }
 import ./summary { Stretch }
 
 // A time.DayNumber, in half the room.
@@ -11,6 +12,35 @@ pub type Day = i32 where -719_528 <= it <= 2_932_896
 // `last` is the recovery, or the period's last date if there wasn't one.
 pub data Episode { loss: Loss, peak: Day, trough: Day, last: Day, has_recovered: Bool }
   where peak < trough
+
+// Whether it's one of the ride's declines, with the right dates and the right depth.
+pub spec fn Episode.is_in(self, ride: Ride) -> Bool {
+  (peak, trough) = (ride.row_of(@peak), ride.row_of(@trough))
+  ride.is_decline(peak, trough, ride.row_of(@last), @has_recovered)
+    and @loss.is_between(ride.at(peak), ride.at(trough))
+}
+
+pub spec fn Episode.is_worst_in(self, ride: Ride) -> Bool {
+  ride.is_worst(ride.row_of(@peak), ride.row_of(@trough))
+}
+
+// Whether these are all declines, and the first is the worst. There may be none only if no move
+// kept less than `after` for each `before`.
+pub spec fn begin_with_worst(listed: [Episode], ride: Ride, before: Int, after: Int) -> Bool {
+  (every episode in listed { episode.is_in(ride) })
+    and if listed.size > 0 {
+      listed[0].is_worst_in(ride)
+    } else {
+      ride.keeps_at_least(before, after)
+    }
+}
+
+// Whether it's a decline, and nobody waited longer. It may be none only if nobody waited more than
+// `patience` days.
+pub spec fn is_longest(found: Episode?, ride: Ride, patience: Int) -> Bool {
+  longest = found else return ride.waits_at_most(patience)
+  longest.is_in(ride) and ride.waits_at_most(longest.least_days_to_recover())
+}
 
 fn Episode.new(fund: History, decline: Decline) -> Episode {
   Episode {

@@ -28,8 +28,18 @@ pub inline fn Move.is_deeper(self, other: Move) -> Bool {
 
 pub const no_move = Move { before: 1.0, after: 1.0 }
 
+pub const million = 1_000_000
+
+// What's left of a million, after a loss of just this much.
+pub spec fn left_at(limit: Percent) -> Int { max(million - limit.units, 0) }
+
 // A loss is beyond `limit` just if it's deeper than this.
 pub fn move_at(limit: Percent) -> Move {
+  claim result.is_whole() and result.after <= result.before
+  claim floats.whole(result.before) == million and floats.whole(result.after) == left_at(limit)
+
+  proof floats.converts_exactly(million)
+  proof floats.converts_exactly(left_at(limit))
   whole = everything.units
   Move {
     before: F64(whole),
@@ -41,8 +51,43 @@ pub data BigMove { before: big.Integer, after: big.Integer }
 
 pub type Loss = floats(Move) | integers(Frozen<BigMove>)
 
+pub spec fn Loss.before(self) -> Int {
+  match self {
+    :floats(move) => floats.whole(move.before)
+    :integers(move) => move.before.value()
+  }
+}
+
+pub spec fn Loss.after(self) -> Int {
+  match self {
+    :floats(move) => floats.whole(move.after)
+    :integers(move) => move.after.value()
+  }
+}
+
+pub spec fn Loss.is_exact(self) -> Bool {
+  floats.are_exact()
+    and @before() > 0
+    and if self is :floats(move) { move.is_whole() } else { true }
+}
+
+// Whether it took the same part as a move between these two values did.
+pub spec fn Loss.is_between(self, before: Int, after: Int) -> Bool {
+  @is_exact() and @after() * before == after * @before()
+}
+
+pub spec fn Loss.takes_less(self, other: Loss) -> Bool {
+  @after() * other.before() > other.after() * @before()
+}
+
 pub fn Loss.new(fund: History, fall: Fall) -> Loss {
+  claim if floats.are_exact() {
+    result.is_between(fund.worth(fall.peak), fund.worth(fall.trough))
+  }
+
   if fund.is_same_era(fall.peak, fall.trough) {
+    proof floats.converts_exactly(fund.closes[fall.peak])
+    proof floats.converts_exactly(fund.closes[fall.trough])
     return :floats(Move {
       before: F64(fund.closes[fall.peak]),
       after: F64(fund.closes[fall.trough]),
@@ -59,17 +104,29 @@ fn Loss.in_integers(self) -> BigMove {
   }
 }
 
-fn integer(value: F64) -> big.Integer {
-  big.Integer.from_int(value.to_int() else panic("a move is between whole numbers"))
-}
+fn integer(value: F64) -> big.Integer { big.Integer.from_int(floats.integer(value)) }
 
 pub fn Loss.is_smaller(self, other: Loss) -> Bool {
-  if self is :floats(move) and other is :floats(other_move) { return other_move.is_deeper(move) }
+  spec is_exact = @is_exact() and other.is_exact()
+  claim if is_exact { result == @takes_less(other) }
+
+  if self is :floats(move) and other is :floats(other_move) {
+    proof if is_exact {
+      floats.kept_is_in_order(other_move.before, other_move.after, move.before, move.after)
+    }
+
+    return other_move.is_deeper(move)
+  }
+
   (ours, theirs) = (@in_integers(), other.in_integers())
   ours.after.mul(theirs.before).compare(theirs.after.mul(ours.before)) > 0
 }
 
-pub fn Loss.exceeds(self, limit: Percent) -> Bool { Loss.floats(move_at(limit)).is_smaller(self) }
+pub fn Loss.exceeds(self, limit: Percent) -> Bool {
+  claim if @is_exact() { result == (@after() * million < left_at(limit) * @before()) }
+
+  Loss.floats(move_at(limit)).is_smaller(self)
+}
 
 // This is rounded, just once, so it's only for printing.
 pub fn Loss.percent(self) -> F64 {
