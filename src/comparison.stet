@@ -90,7 +90,7 @@ fn measure_all(
   // Most files have the benchmark's dates, and so line up as it does.
   usual = Alignment(benchmark.days, days, spans)
   market = Fund(inputs[0].prices, usual, breach: none)
-  job = Job { market: market.returns, spans, request }
+  job = Job { market: market.returns, request }
 
   var funds = List<Progress>()
   spec given = inputs
@@ -123,14 +123,14 @@ fn measure_all(
 }
 
 // `market` is the benchmark's returns.
-type Job { market: [F64], spans: [Span], request: Request }
+type Job { market: [F64], request: Request }
 
 fn Job.measure(self, input: Input, own: Alignment) -> Entry {
   proved require own.days == input.prices.dates.all
 
   club = @request.club_limits
   fund = Fund(input.prices, own, club.breach())
-  risks = fund.measure(@market, @spans, @request.decline_count, club.recovery_days)
+  risks = fund.measure(@market, own.spans, @request.decline_count, club.recovery_days)
   Entry {
     name: input.name,
     is_within_limits: not risks.period_count()

@@ -1,5 +1,6 @@
 // Checks a fund against the club's risk limits. A figure that's exactly at its limit is within it.
 import ./episodes { Episode }
+import ./floats
 import ./loss { Move, Percent }
 import ./risk { Risk }
 import ./search { Wanted }
@@ -23,6 +24,10 @@ pub type Finding =
 
 // Asks for the declines that would break a limit, unless none could.
 pub fn Limits.breach(self) -> Wanted? {
+  claim if result is some(wanted) { wanted.is_sound() }
+
+  proof floats.converts_exactly(0)
+  proof floats.converts_exactly(1)
   if @decline is none and @recovery_days is none { return none }
   floor = @decline.map(loss.move_at) else Move { before: 1.0, after: 0.0 }
   Wanted { count: 1, floor, patience: @recovery_days }

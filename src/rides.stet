@@ -2,9 +2,14 @@
 // of measuring a fund are proved against it, and so are the limits.
 import time { DayNumber }
 import ./dates
+import ./summary { Stretch }
 
 // What a holding was worth on each of these days. The period is the rows from `start` up to `end`.
 pub spec data Ride { days: List<DayNumber>, worth: List<Int>, start: Int, end: Int }
+
+pub spec fn over(days: [DayNumber], worth: [Int], period: Stretch) -> Ride {
+  Ride { days, worth, start: period.start, end: period.end }
+}
 
 pub spec fn Ride.at(self, row: Int) -> Int {
   claim result > 0

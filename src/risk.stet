@@ -2,6 +2,8 @@
 import time { DayNumber }
 import ./blocks { Blocks }
 import ./calendar { Alignment, Span }
+import ./dates
+import ./floats
 import ./episodes { Episode, Episodes }
 import ./loss { Loss }
 import ./moments
@@ -15,9 +17,16 @@ const days_per_year = 365.25
 // Both kinds give the same answers. Floats are far quicker, but some splits outgrow them.
 type Values = floats(Series) | integers(Blocks)
 
+spec fn Values.are_on(self, days: [DayNumber]) -> Bool {
+  match self {
+    :floats(fund) => fund.size == days.size
+    :integers(blocks) => blocks.fund.days == days
+  }
+}
+
 // A history that's ready to be measured over each of the periods.
 pub type Fund {
-  shared_days: [DayNumber],
+  pub readonly shared_days: [DayNumber],
   common: Values,                   // on the dates that all the funds share
   pub readonly returns: List<F64>,  // between those dates
 
@@ -25,10 +34,13 @@ pub type Fund {
   // there's no such limit, or the fund has no other dates.
   own_declines: List<Episodes>,
 }
+  claim dates.is_rising(@shared_days) and @common.are_on(@shared_days)
 
 // `breach` asks for the declines that would break a limit, if there's one on them.
 pub fn Fund.new(prices: Prices, own: Alignment, breach: Wanted?) -> Fund {
   proved require own.days == prices.dates.all
+  proved require if breach is some(wanted) { wanted.is_sound() }
+  claim result.shared_days == own.shared_days
 
   shared_days = own.shared_days
   own_breach = if own.days.size > shared_days.size { breach } else { none }
@@ -47,7 +59,7 @@ pub fn Fund.new(prices: Prices, own: Alignment, breach: Wanted?) -> Fund {
 
   if own_breach is some(wanted) {
     whole = series.outline(values)
-    own_declines = own.own_spans.map(span => search.episodes(whole, own.days, span.rows, wanted))
+    own_declines = own.own_spans.map(span => search.find(whole, own.days, span.rows, wanted))
     values = whole.into_values()
   }
 
@@ -58,8 +70,10 @@ pub fn Fund.new(prices: Prices, own: Alignment, breach: Wanted?) -> Fund {
 
 // This may return more than is wanted.
 fn Values.episodes(self, days: [DayNumber], period: Stretch, wanted: Wanted) -> Episodes {
+  proved require @are_on(days), dates.is_rising(days), period.end <= days.size, wanted.is_sound()
+
   match self {
-    :floats(fund) => search.episodes(fund, days, period, wanted)
+    :floats(fund) => search.find(fund, days, period, wanted)
     :integers(fund) => Episodes(fund, period, wanted.count)
   }
 }
@@ -114,6 +128,9 @@ pub fn Fund.measure(
   decline_count: Size,
   max_recovery: Size?,
 ) -> Risks {
+  proved require every span in spans { span.is_of(@shared_days) }
+
+  proof floats.converts_exactly(1)
   patience = if @own_declines.is_empty() { max_recovery } else { none }
   wanted = Wanted { count: decline_count, floor: loss.no_move, patience }
   var periods = List<Stored>(), episodes = List<Episode>()

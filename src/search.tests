@@ -44,7 +44,7 @@ test "any period's declines are those that big integers find" (
 
     patience: Size? = if rng.chance(0.5) { rng.below(1 << rng.below(10)) } else { none }
     all = Episodes(exact, period, count)
-    found = episodes(values, fund.days, period, Wanted { count, floor, patience })
+    found = find(values, fund.days, period, Wanted { count, floor, patience })
     expect found.deepest
       == all.deepest.filter(decline => loss.Loss.floats(floor).is_smaller(decline.loss))
     is_late = patience is some(limit)
@@ -67,7 +67,7 @@ test "a lone dip and its recovery are found wherever they are in a block" {
     })
 
     for end in [back, back + 1, 200] {
-      found = episodes(
+      found = find(
         series.with_returns(values).0,
         days,
         Stretch { start: 0, end },

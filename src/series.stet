@@ -81,6 +81,8 @@ pub spec fn Series.at(self, row: Int) -> F64 {
 
 pub spec fn Series.holds(self, values: [F64]) -> Bool { identical(@values[..@size], values) }
 
+pub spec fn Series.worths(self) -> [Int] { floats.wholes(@values[..@size]) }
+
 // A list with room for this many more values won't have to be moved to pad it.
 pub const padding = group_size + 1
 
