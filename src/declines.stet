@@ -1,5 +1,6 @@
 // Divides a period into its separate declines, each from a high until the fund is back there.
 import ./blocks { Blocks }
+import ./floats
 import ./history { History }
 import ./summary { Fall, Stretch }
 
@@ -21,11 +22,11 @@ fn Decline.new(fall: Fall, recovery: Size?, period: Stretch) -> Decline {
 
 // Returns none if the fund never fell.
 pub fn worst(blocks: Blocks, period: Stretch) -> Decline? {
-  claim if blocks.are_right() {
+  claim if floats.are_exact() {
     summary.is_worst_fall(blocks.fund, period.start, period.end, result?.fall)
   }
 
-  claim if blocks.are_right() and result is some(decline) {
+  claim if floats.are_exact() and result is some(decline) {
     decline.ends_rightly(blocks.fund, period.end)
   }
 
@@ -35,7 +36,7 @@ pub fn worst(blocks: Blocks, period: Stretch) -> Decline? {
 
 // Returns every decline, the earliest first.
 pub fn all(blocks: Blocks, period: Stretch) -> List<Decline> {
-  claim if blocks.are_right() {
+  claim if floats.are_exact() {
     every decline in result { decline.ends_rightly(blocks.fund, period.end) }
   }
 

@@ -30,6 +30,9 @@ pub type History {
 }
   claim @days.size == @closes.size and @eras.size == @closes.size
   claim every era in @eras { era < @shares.size }
+  claim every row in 0..@eras.size {
+    every earlier in 0..row { @eras[earlier] <= @eras[row] }
+  }
   claim every count in @shares { count.value() > 0 }
 
 pub fn History.size(self) -> Size { @closes.size }
@@ -133,8 +136,14 @@ fn shares_by_era(splits: [Split]) -> List<big.Integer> {
   shares
 }
 
+pub spec fn History.has_no_split(self, start: Int, end: Int) -> Bool {
+  every row in start..end { @shares_held(row) == @shares_held(start) }
+}
+
 pub fn History.is_same_era(self, a: Size, b: Size) -> Bool {
-  claim if result { @shares_held(a) == @shares_held(b) }
+  claim if result {
+    @shares_held(a) == @shares_held(b) and @has_no_split(a, b + 1)
+  }
 
   @eras[a] == @eras[b]
 }
@@ -171,6 +180,9 @@ pub fn History.on_days(self, days: [DayNumber]) -> History {
 fn positions(wanted: [DayNumber], days: [DayNumber]) -> List<Size> {
   claim result.size == wanted.size
   claim every at, row in result { row < days.size and days[row] == wanted[at] }
+  claim every at, row in result {
+    every earlier in 0..at { result[earlier] <= row }
+  }
 
   var rows = List<Size>(), next: Size = 0
   for day in wanted {

@@ -116,3 +116,10 @@ pub proof fn wider_falls_keep_less(high: F64, low: F64, before: F64, after: F64)
   kept_is_in_order(before, after, high, low)
   prove whole(low) * whole(before) <= whole(low) * whole(high) <= whole(after) * whole(high)
 }
+
+pub proof fn integer_products_compare(a: Whole, b: Whole, c: Whole, d: Whole) {
+  require are_exact()
+  claim is_smaller_product(F64(a), F64(b), F64(c), F64(d)) == (a * b < c * d)
+
+  prove round_as_assumed(a, b, c, d) by { unfold are_exact() }
+}

@@ -79,3 +79,27 @@ proof fn three_candidates_are_enough(fund: History, left: Summary, right: Summar
     }
   }
 }
+
+// A join with a single row, which is all that the vector kernel does.
+pub proof fn a_row_is_joined(fund: History, left: Summary, next: Summary) {
+  spec row = left.rows.end
+  spec is_deeper = if left.fall is some(fall) {
+    loses_more(fund, left.high, row, fall.peak, fall.trough)
+  } else {
+    fund.worth(row) < fund.worth(left.high)
+  }
+
+  require left.is_true_of(fund), next.rows.start == left.rows.start, next.rows.end == row + 1
+  require next.high == if fund.worth(row) >= fund.worth(left.high) { row } else { left.high }
+  require next.low == if fund.worth(row) < fund.worth(left.low) { row } else { left.low }
+  require if is_deeper {
+    next.fall is some(fall) and fall.peak == left.high and fall.trough == row
+  } else {
+    next.fall == left.fall
+  }
+
+  claim next.is_true_of(fund)
+
+  prove is_best_candidate(fund, left, single(row), next.fall)
+  three_candidates_are_enough(fund, left, single(row), next.fall)
+}
