@@ -1,6 +1,8 @@
 // The declines that a report tells of, by their dates.
 import ./blocks { Blocks }
+import ./dates
 import ./declines { Decline }
+import ./floats
 import ./history { History }
 import ./loss { Loss }
 import ./rides { Ride }
@@ -42,7 +44,18 @@ pub spec fn is_longest(found: Episode?, ride: Ride, patience: Int) -> Bool {
   longest.is_in(ride) and ride.waits_at_most(longest.least_days_to_recover())
 }
 
+spec fn Episode.tells_of(self, fund: History, decline: Decline) -> Bool {
+  fall = decline.fall
+  fund.days.get(fall.peak) == Int(@peak)
+    and fund.days.get(fall.trough) == Int(@trough)
+    and fund.days.get(decline.last) == Int(@last)
+    and @has_recovered == decline.has_recovered
+    and (not floats.are_exact() or @loss.is_between(fund.worth(fall.peak), fund.worth(fall.trough)))
+}
+
 fn Episode.new(fund: History, decline: Decline) -> Episode {
+  claim result.tells_of(fund, decline)
+
   Episode {
     loss: Loss(fund, decline.fall),
     peak: i32(fund.days[decline.fall.peak]),
@@ -64,15 +77,34 @@ pub data Episodes { deepest: List<Episode>, longest: Episode? }
 // Keeps the `count` deepest, the worst first.
 pub fn Episodes.new(blocks: Blocks, period: Stretch, count: Size) -> Episodes {
   require count > 0
+  spec ride = declines.ride_of(blocks.fund, period)
+  proved require dates.is_rising(blocks.fund.days), period.end <= blocks.fund.size()
+  claim if floats.are_exact() { begin_with_worst(result.deepest, ride, 1, 1) }
+  claim if floats.are_exact() { is_longest(result.longest, ride, 0) }
 
   fund = blocks.fund
   worst = declines.worst(blocks, period) else return Episodes { deepest: [], longest: none }
   found = declines.all(blocks, period)
   others = found.filter(decline => decline != worst)
-  Episodes {
-    deepest: ([worst] + declines.deepest(fund, others, count - 1)).map(next => Episode(fund, next)),
-    longest: found.max_by(decline => length(fund, decline)).map(decline => Episode(fund, decline)),
+  listed = [worst] + declines.deepest(fund, others, count - 1)
+  prove if floats.are_exact() {
+    every decline in listed { decline.is_in(ride) }
   }
+
+  Episodes {
+    deepest: listed.map(decline => Episode(fund, decline)),
+    longest: longest_of(fund, period, found),
+  }
+}
+
+fn longest_of(fund: History, _period: Stretch, found: [Decline]) -> Episode? {
+  spec ride = declines.ride_of(fund, _period)
+  proved require dates.is_rising(fund.days), _period.end <= fund.size()
+  claim if floats.are_exact() and declines.are_all_until(found, ride, ride.end) {
+    is_longest(result, ride, 0)
+  }
+
+  Episode(fund, try found.max_by(decline => length(fund, decline)))
 }
 
 // Of two declines that have lasted as many days, one that isn't over is the longer.
