@@ -130,7 +130,7 @@ fn Job.measure(self, input: Input, own: Alignment) -> Entry {
 
   club = @request.club_limits
   fund = Fund(input.prices, own, club.breach())
-  risks = fund.measure(@market, own.spans, @request.decline_count, club.recovery_days)
+  risks = fund.measure(@market, @request.decline_count)
   Entry {
     name: input.name,
     is_within_limits: not risks.period_count()

@@ -37,6 +37,11 @@ pub spec fn begin_with_worst(listed: [Episode], ride: Ride, before: Int, after: 
     }
 }
 
+pub spec fn is_worst(found: Episode?, ride: Ride, before: Int, after: Int) -> Bool {
+  worst = found else return ride.keeps_at_least(before, after)
+  worst.is_in(ride) and worst.is_worst_in(ride)
+}
+
 // Whether it's a decline, and nobody waited longer. It may be none only if nobody waited more than
 // `patience` days.
 pub spec fn is_longest(found: Episode?, ride: Ride, patience: Int) -> Bool {

@@ -11,6 +11,9 @@ pub spec fn over(days: [DayNumber], worth: [Int], period: Stretch) -> Ride {
   Ride { days, worth, start: period.start, end: period.end }
 }
 
+// One fund in one period, on the dates that all the funds share and on all of its own.
+pub spec data Rides { shared: Ride, own: Ride }
+
 pub spec fn Ride.at(self, row: Int) -> Int {
   claim result > 0
 
@@ -83,6 +86,19 @@ pub spec fn Ride.keeps_at_least(self, before: Int, after: Int) -> Bool {
 
 pub spec fn Ride.keeps(self, bought: Int, sold: Int, before: Int, after: Int) -> Bool {
   @at(sold) * before >= @at(bought) * after
+}
+
+pub proof fn the_worst_decides(ride: Ride, peak: Int, trough: Int, before: Int, after: Int) {
+  require ride.is_worst(peak, trough), before > 0
+  claim ride.keeps_at_least(before, after) == ride.keeps(peak, trough, before, after)
+
+  if ride.keeps(peak, trough, before, after) {
+    prove every a in ride.start..ride.end {
+      every b in a + 1..ride.end { ride.keeps(a, b, before, after) }
+    } by {
+      prove ride.wins(peak, trough, a, b)
+    }
+  }
 }
 
 // The rows that a plain scan remembers. The peak is the trough until the value has fallen.

@@ -1,13 +1,14 @@
 // Measures how rough one fund's ride was over a period.
 import time { DayNumber }
 import ./blocks { Blocks }
-import ./calendar { Alignment, Span }
+import ./calendar { Alignment }
 import ./dates
 import ./floats
 import ./episodes { Episode, Episodes }
 import ./loss { Loss }
 import ./moments
 import ./prices { Prices }
+import ./rides { Ride, Rides }
 import ./search { Wanted }
 import ./series { Series }
 import ./summary { Stretch }
@@ -24,58 +25,134 @@ spec fn Values.are_on(self, days: [DayNumber]) -> Bool {
   }
 }
 
+spec fn Values.worths(self) -> [Int] {
+  match self {
+    :floats(fund) => fund.worths()
+    :integers(blocks) => blocks.fund.worths()
+  }
+}
+
+// What a holding was worth on each of its file's own dates.
+pub spec data Holding { worth: List<Int> }
+
+pub spec fn Holding.on_shared(self, own: Alignment) -> [Int] {
+  opaque
+
+  claim result.size == own.shared_days.size
+  claim every at, day in own.shared_days {
+    result[at] == (@worth.get(dates.row_of(own.days, day)) else 0)
+  }
+
+  own.shared_days.map(day => @worth.get(dates.row_of(own.days, day)) else 0)
+}
+
+pub spec fn Holding.rides(self, own: Alignment, period: Int) -> Rides {
+  require 0 <= period < own.spans.size
+
+  Rides {
+    shared: rides.over(own.shared_days, @on_shared(own), own.spans[period].rows),
+    own: rides.over(own.days, @worth, own.own_spans[period].rows),
+  }
+}
+
 // A history that's ready to be measured over each of the periods.
 pub type Fund {
-  pub readonly shared_days: [DayNumber],
+  pub readonly own: read Alignment,
+  pub readonly breach: Wanted?,     // asks for the declines that would break a limit, if any would
   common: Values,                   // on the dates that all the funds share
   pub readonly returns: List<F64>,  // between those dates
 
   // For each period, the declines on all of its own dates that may break a limit. It's empty if
   // there's no such limit, or the fund has no other dates.
   own_declines: List<Episodes>,
+  pub readonly holding: ProofOnly<Holding>,
 }
-  claim dates.is_rising(@shared_days) and @common.are_on(@shared_days)
+  claim @common.are_on(@own.shared_days) and @holding.worth.size == @own.days.size
+  claim if @breach is some(wanted) { wanted.is_sound() }
+  claim if floats.are_exact() { @common.worths() == @holding.on_shared(@own) }
+  claim if @breach is some(wanted) and @own.days.size > @own.shared_days.size {
+    are_found(@own_declines, @holding.worth, @own, wanted)
+  } else {
+    @own_declines.size == 0
+  }
 
-// `breach` asks for the declines that would break a limit, if there's one on them.
+spec fn are_found(found: [Episodes], worth: [Int], own: Alignment, wanted: Wanted) -> Bool {
+  found.size == own.spans.size and every at, span in own.own_spans {
+    not floats.are_exact() or wanted.is_met_by(found[at], rides.over(own.days, worth, span.rows))
+  }
+}
+
 pub fn Fund.new(prices: Prices, own: Alignment, breach: Wanted?) -> Fund {
   proved require own.days == prices.dates.all
   proved require if breach is some(wanted) { wanted.is_sound() }
-  claim result.shared_days == own.shared_days
+  claim identical(result.own, own) and identical(result.breach, breach)
+  claim if floats.are_exact() { prices.give(result.holding.worth) }
 
-  shared_days = own.shared_days
-  own_breach = if own.days.size > shared_days.size { breach } else { none }
+  var values = prices.values(series.padding) else return in_integers(prices, own, breach)
+  spec holding = Holding { worth: floats.wholes(values) }
   var own_declines = List<Episodes>()
-  var values = prices.values(series.padding) else {
-    history = prices.history(own.days)
-    on_shared = history.on_days(shared_days)
-    if own_breach is some(wanted) {
-      whole = Blocks(history)
-      own_declines = own.own_spans.map(span => Episodes(whole, span.rows, wanted.count))
-    }
-
-    returns = moments.returns_of(on_shared)
-    return Fund { shared_days, common: :integers(Blocks(on_shared)), returns, own_declines }
-  }
-
-  if own_breach is some(wanted) {
+  if breach is some(wanted) and own.days.size > own.shared_days.size {
     whole = series.outline(values)
     own_declines = own.own_spans.map(span => search.find(whole, own.days, span.rows, wanted))
     values = whole.into_values()
   }
 
   own.keep_shared(edit values)
+  prove floats.wholes(values) == holding.on_shared(own)
   (common, returns) = series.with_returns(values)
-  Fund { shared_days, common: :floats(common), returns, own_declines }
+  Fund { own, breach, common: :floats(common), returns, own_declines, holding: proof_only(holding) }
+}
+
+fn in_integers(prices: Prices, own: Alignment, breach: Wanted?) -> Fund {
+  proved require own.days == prices.dates.all
+  proved require if breach is some(wanted) { wanted.is_sound() }
+  claim identical(result.own, own) and identical(result.breach, breach)
+  claim prices.give(result.holding.worth)
+
+  history = prices.history(own.days)
+  spec holding = Holding { worth: history.worths() }
+  on_shared = history.on_days(own.shared_days)
+  prove on_shared.worths() == holding.on_shared(own)
+  var own_declines = List<Episodes>()
+  if breach is some(wanted) and own.days.size > own.shared_days.size {
+    whole = Values.integers(Blocks(history))
+    own_declines = own.own_spans.map(span => whole.episodes(own.days, span.rows, wanted))
+  }
+
+  returns = moments.returns_of(on_shared)
+  Fund {
+    own,
+    breach,
+    common: :integers(Blocks(on_shared)),
+    returns,
+    own_declines,
+    holding: proof_only(holding),
+  }
 }
 
 // This may return more than is wanted.
 fn Values.episodes(self, days: [DayNumber], period: Stretch, wanted: Wanted) -> Episodes {
+  spec ride = rides.over(days, @worths(), period)
   proved require @are_on(days), dates.is_rising(days), period.end <= days.size, wanted.is_sound()
+  claim if floats.are_exact() { wanted.is_met_by(result, ride) }
 
+  proof less_can_be_wanted(ride, wanted)
   match self {
     :floats(fund) => search.find(fund, days, period, wanted)
     :integers(fund) => Episodes(fund, period, wanted.count)
   }
+}
+
+proof fn less_can_be_wanted(ride: Ride, wanted: Wanted) {
+  spec floor = wanted.floor
+
+  require wanted.is_sound()
+
+  claim if floats.are_exact() and ride.keeps_at_least(1, 1) {
+    ride.keeps_at_least(floats.whole(floor.before), floats.whole(floor.after))
+  }
+
+  if floats.are_exact() { floats.compares_as_whole(floor.after, floor.before) }
 }
 
 pub data Risk {
@@ -90,10 +167,41 @@ pub data Risk {
   own_longest: read Episode?,
 }
 
+// Its declines are real ones on the shared dates, the worst first. If a limit needs them, it also
+// has the worst and the longest on its own dates.
+pub spec fn are_true_of(
+  declines: [Episode],
+  worst: Episode?,
+  longest: Episode?,
+  truth: Rides,
+  breach: Wanted?,
+) -> Bool {
+  opaque
+  if not episodes.begin_with_worst(declines, truth.shared, 1, 1) { return false }
+  wanted = breach else return true
+  episodes.is_worst(
+    worst,
+    truth.own,
+    floats.whole(wanted.floor.before),
+    floats.whole(wanted.floor.after),
+  ) and not (wanted.patience is some(limit) and not episodes.is_longest(longest, truth.own, limit))
+}
+
+pub spec fn Risk.is_true_of(self, truth: Rides, breach: Wanted?) -> Bool {
+  are_true_of(@declines, @own_worst, @own_longest, truth, breach)
+}
+
 pub fn Risk.worst_loss(self) -> Loss { @declines.first()?.loss else :floats(loss.no_move) }
 
 // A fund's risk in each period. All the episodes share one list, which takes less memory.
-pub type Risks { periods: List<Stored>, episodes: List<Episode> }
+pub type Risks {
+  periods: List<Stored>,
+  episodes: List<Episode>,
+  pub readonly truths: ProofOnly<List<Rides>>,
+  pub readonly breach: ProofOnly<Wanted?>,
+}
+  claim @truths.size == @periods.size
+  claim every at, stored in @periods { stored.is_true_of(@episodes, @truths[at], @breach) }
 
 // A period's episodes begin at `first`, with its declines. The other places count from there.
 type Stored {
@@ -105,66 +213,133 @@ type Stored {
   has_own_longest: Bool = false,  // if so, it's the period's last
 }
 
+inline fn Stored.longest_at(self) -> Int {
+  @first + @decline_count + Int(@own_worst == @decline_count)
+}
+
+spec fn Stored.is_true_of(self, all: [Episode], truth: Rides, breach: Wanted?) -> Bool {
+  longest_at = @first + @decline_count + Int(@own_worst == @decline_count)
+  if longest_at + Int(@has_own_longest) > all.size or (@own_worst else 0) > @decline_count {
+    return false
+  }
+
+  worst: Episode? = if @own_worst is some(at) { all[@first + at] } else { none }
+  longest: Episode? = if @has_own_longest { all[longest_at] } else { none }
+  not floats.are_exact()
+    or are_true_of(all[@first..@first + @decline_count], worst, longest, truth, breach)
+}
+
+proof fn later_episodes_change_nothing(
+  stored: Stored,
+  all: [Episode],
+  more: [Episode],
+  truth: Rides,
+  breach: Wanted?,
+) {
+  require stored.is_true_of(all, truth, breach),
+    all.size <= more.size,
+    identical(more[..all.size], all)
+  claim stored.is_true_of(more, truth, breach)
+
+  end = stored.first + stored.decline_count
+  prove identical(more[stored.first..end], all[stored.first..end])
+}
+
 pub fn Risks.period_count(self) -> Size { @periods.size }
 
 pub inline fn Risks.in_period(self, period: Size) -> Risk {
+  claim period < @truths.size
+  claim if floats.are_exact() { result.is_true_of(@truths[period], @breach) }
+
   stored = @periods[period]
-  episodes = @episodes[stored.first..@periods.get(period + 1)?.first else @episodes.size]
   Risk {
     volatility: stored.volatility,
     beta: stored.beta,
-    declines: episodes[..stored.decline_count],
-    own_worst: if stored.own_worst is some(at) { episodes.get(at) } else { none },
-    own_longest: if stored.has_own_longest { episodes.last() } else { none },
+    declines: @episodes[stored.first..stored.first + stored.decline_count],
+    own_worst: if stored.own_worst is some(at) { @episodes.get(stored.first + at) } else { none },
+    own_longest: if stored.has_own_longest { @episodes.get(stored.longest_at()) } else { none },
   }
 }
 
 // `market` is the benchmark's returns. The result stops short at a period in which the fund's
 // returns overflow a float, which takes absurd splits.
-pub fn Fund.measure(
-  self,
-  market: [F64],
-  spans: [Span],
-  decline_count: Size,
-  max_recovery: Size?,
-) -> Risks {
-  proved require every span in spans { span.is_of(@shared_days) }
+pub fn Fund.measure(self, market: [F64], decline_count: Size) -> Risks {
+  claim result.period_count() <= @own.spans.size and identical(result.breach, @breach)
+  claim every at, truth in result.truths { truth == @holding.rides(@own, at) }
 
-  proof floats.converts_exactly(1)
-  patience = if @own_declines.is_empty() { max_recovery } else { none }
-  wanted = Wanted { count: decline_count, floor: loss.no_move, patience }
-  var periods = List<Stored>(), episodes = List<Episode>()
-  periods.reserve_exact(spans.size)
-  for at, span in spans {
+  var periods = List<Stored>(), all = List<Episode>()
+  spec var truths = List<Rides>()
+  periods.reserve_exact(@own.spans.size)
+  for at, span in @own.spans {
+    invariant periods.size == at and truths.size == at
+    invariant every done, truth in truths { truth == @holding.rides(@own, done) }
+    invariant every done, stored in periods { stored.is_true_of(all, truths[done], @breach) }
+
     (volatility, beta) = @volatility_and_beta(market, span.rows) else break
-    Episodes { deepest, longest } = @common.episodes(@shared_days, span.rows, wanted)
-    var stored = Stored { volatility, beta, first: episodes.size, decline_count: u32(deepest.size) }
-    episodes.append(deepest)
-
-    own = @own_declines.get(at)
-    if own is none {
-      stored.own_worst = if stored.decline_count > 0 { 0 } else { none }
-    } else if own?.deepest.first() is some(worst) {
-      stored.own_worst = stored.decline_count
-      episodes.push(worst)
+    spec earlier = all
+    stored = @add_episodes(edit all, at, decline_count)
+    prove every done in 0..at { periods[done].is_true_of(all, truths[done], @breach) } by {
+      later_episodes_change_nothing(periods[done], earlier, all, truths[done], @breach)
     }
 
-    if (if own is some(found) { found.longest } else { longest }) is some(own_longest) {
-      stored.has_own_longest = true
-      episodes.push(own_longest)
-    }
-
-    periods.push(stored)
+    periods.push(Stored { ..stored, volatility, beta })
+    spec truths = truths + [@holding.rides(@own, at)]
   }
 
-  Risks { periods, episodes: copy episodes[..] }  // The copy has no spare room.
+  // The copy has no spare room.
+  Risks { periods, episodes: copy all[..], truths: proof_only(truths), breach: proof_only(@breach) }
+}
+
+inline fn Fund.add_episodes(self, edit all: List<Episode>, period: Size, count: Size) -> Stored {
+  spec truth = @holding.rides(@own, period)
+  proved require period < @own.spans.size
+  claim all.size >= old all.size and identical(all[..old all.size], old all)
+  claim result.is_true_of(all, truth, @breach)
+
+  patience = if @own_declines.is_empty() { @breach?.patience } else { none }
+  wanted = Wanted { count, floor: loss.no_move, patience }
+  proof floats.converts_exactly(1)
+  Episodes { deepest, longest } =
+    @common.episodes(@own.shared_days, @own.spans[period].rows, wanted)
+  proof if @breach is some(asked) and @own_declines.size == 0 {
+    prove @holding.on_shared(@own) == @holding.worth
+    prove @own.own_spans[period].rows == @own.spans[period].rows
+    less_can_be_wanted(truth.own, asked)
+  }
+
+  own = @own_declines.get(period)
+  prove if floats.are_exact() {
+    if own is some(found) {
+      are_true_of(deepest, found.deepest.first(), found.longest, truth, @breach)
+    } else {
+      are_true_of(deepest, deepest.first(), longest, truth, @breach)
+    }
+  }
+
+  spec declines = deepest
+  var stored = Stored { first: all.size, decline_count: u32(deepest.size) }
+  all.append(deepest)
+  if own is none {
+    stored.own_worst = if stored.decline_count > 0 { 0 } else { none }
+  } else if own?.deepest.first() is some(worst) {
+    stored.own_worst = stored.decline_count
+    all.push(worst)
+  }
+
+  if (if own is some(found) { found.longest } else { longest }) is some(own_longest) {
+    stored.has_own_longest = true
+    all.push(own_longest)
+  }
+
+  prove identical(all[stored.first..stored.first + stored.decline_count], declines)
+  stored
 }
 
 fn Fund.volatility_and_beta(self, market: [F64], period: Stretch) -> (F64?, F64?)? {
   (first, last) = (period.start, period.end - 1)
   if last - first < 2 { return (none, none) }
   spread = moments.measure(@returns[first..last], market[first..last])
-  years = F64(@shared_days[last] - @shared_days[first]) / days_per_year
+  years = F64(@own.shared_days[last] - @own.shared_days[first]) / days_per_year
   volatility = spread.volatility(F64(last - first) / years)
   if not volatility.is_finite() { return none }
   (without_noise(volatility), spread.beta().map(without_noise))
