@@ -1,9 +1,11 @@
 // Measures funds over the dates that they share with each other and the benchmark, and ranks them.
 import time { Date, DayNumber }
 import ./calendar { Alignment, Input, Period, Screen, Span }
+import ./floats
 import ./limits { Limits }
 import ./loss { Loss }
-import ./risk { Fund, Risk, Risks }
+import ./rides { Ride, Rides }
+import ./risk { Fund, Holding, Risk, Risks }
 
 pub table Measure | title: Str {
   decline         | "worst decline"
@@ -21,12 +23,52 @@ pub data Request {
 
 // A fund or the benchmark. For each period, `left_out` counts its prices that went unused, since
 // another file had none on that date.
-pub data Entry { name: Text, risks: Risks, left_out: List<u32>, is_within_limits: Bool }
+pub data Entry {
+  name: Text,
+  risks: Risks,
+  left_out: List<u32>,
+  is_within_limits: Bool,
+  holding: ProofOnly<Holding>,
+}
+
+spec fn Entry.is_judged_by(self, club: Limits) -> Bool {
+  club.are_watched_by(@risks.breach)
+    and (not floats.are_exact()
+      or @is_within_limits
+        == every period in 0..@risks.truths.size { club.are_kept_by(@risks, period) })
+}
+
+// Whether it was measured from this file's prices, in each of these spans of the shared days.
+spec fn Entry.is_of(self, input: Input, days: [DayNumber], spans: [Span]) -> Bool {
+  @name == input.name
+    and (not floats.are_exact() or input.prices.give(@holding.worth))
+    and @risks.truths.size <= spans.size
+    and every period, truth in @risks.truths {
+      @holding.has(truth, input.prices.dates.all, days, spans[period])
+    }
+}
 
 // The first entry is the benchmark's.
-pub data Comparison { request: Request, spans: List<Span>, entries: List<Entry> }
+pub type Comparison {
+  pub readonly request: Request,
+  pub readonly spans: List<Span>,
+  pub readonly entries: List<Entry>,
+  shared_days: ProofOnly<List<DayNumber>>,
+}
+  claim every entry in @entries {
+    entry.risks.truths.size == @spans.size and entry.is_judged_by(@request.club_limits)
+  }
 
 pub fn Comparison.is_within_limits(self) -> Bool {
+  // Rule 6, for the exit code.
+  claim if floats.are_exact() {
+    result == every fund in 1..@entries.size {
+      every period in 0..@spans.size {
+        @request.club_limits.are_kept_by(@entries[fund].risks, period)
+      }
+    }
+  }
+
   @entries[1..].all(entry => entry.is_within_limits)
 }
 
@@ -55,6 +97,24 @@ pub data Unmeasurable { name: Text }
 pub fn compare(take screen: Screen, periods: [Period], request: Request) -> Comparison {
   proved require screen.is_on_one_calendar()
 
+  // Rule 4: each period is measured over just those of its dates that every file has.
+  claim if succeeds {
+    (old screen).shares(result.shared_days) and result.request == request
+  }
+
+  claim if succeeds {
+    result.spans.size == periods.size and every at, span in result.spans {
+      span.period == periods[at] and span.is_of(result.shared_days)
+    }
+  }
+
+  // Each file has an entry, which tells of its own prices.
+  claim if succeeds {
+    result.entries.size == (old screen).inputs.size and every at, entry in result.entries {
+      entry.is_of((old screen).inputs[at], result.shared_days, result.spans)
+    }
+  }
+
   days = screen.shared_days()
   if days.size < 2 { fail TooFewDates(Period {}, screen) }
 
@@ -69,7 +129,7 @@ pub fn compare(take screen: Screen, periods: [Period], request: Request) -> Comp
   }
 
   if too_few is some(failure) { fail failure }
-  Comparison { request, spans, entries }
+  Comparison { request, spans, entries, shared_days: proof_only(days) }
 }
 
 type Progress = waiting(Input) | under_way | done(Entry)
@@ -84,6 +144,10 @@ fn measure_all(
 ) -> List<Entry> {
   proved require screen.is_on_one_calendar(), screen.shares(days)
   proved require every span in spans { span.is_of(days) }
+  claim result.size == (old screen).inputs.size
+  claim every at, entry in result {
+    entry.is_of((old screen).inputs[at], days, spans) and entry.is_judged_by(request.club_limits)
+  }
 
   Screen { calendar: benchmark, inputs } = take screen
 
@@ -114,7 +178,19 @@ fn measure_all(
   })
 
   var entries = List<Entry>()
-  for fund in take funds {
+  spec measured = funds
+  prove every at, fund in measured {
+    fund is :done(entry)
+      and entry.is_of(given[at], days, spans)
+      and entry.is_judged_by(request.club_limits)
+  }
+
+  for at, fund in take funds {
+    invariant entries.size == at
+    invariant every earlier, kept in entries {
+      measured[earlier] is :done(made) and identical(kept, made)
+    }
+
     :done(entry) = take fund else panic("every fund was measured")
     entries.push(entry)
   }
@@ -127,6 +203,8 @@ type Job { market: [F64], request: Request }
 
 fn Job.measure(self, input: Input, own: Alignment) -> Entry {
   proved require own.days == input.prices.dates.all
+  claim result.is_of(input, own.shared_days, own.spans)
+    and result.is_judged_by(@request.club_limits)
 
   club = @request.club_limits
   fund = Fund(input.prices, own, club.breach())
@@ -134,9 +212,10 @@ fn Job.measure(self, input: Input, own: Alignment) -> Entry {
   Entry {
     name: input.name,
     is_within_limits: not risks.period_count()
-      .any_below(period => not club.check(risks.in_period(period)).is_empty()),
+      .any_below(period => not club.findings(risks, period).is_empty()),
     risks,
     left_out: own.own_spans.map(span => u32(span.left_out)),
+    holding: fund.holding,
   }
 }
 

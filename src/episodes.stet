@@ -18,7 +18,8 @@ pub data Episode { loss: Loss, peak: Day, trough: Day, last: Day, has_recovered:
 // Whether it's one of the ride's declines, with the right dates and the right depth.
 pub spec fn Episode.is_in(self, ride: Ride) -> Bool {
   (peak, trough) = (ride.row_of(@peak), ride.row_of(@trough))
-  ride.is_decline(peak, trough, ride.row_of(@last), @has_recovered)
+  peak >= 0
+    and ride.is_decline(peak, trough, ride.row_of(@last), @has_recovered)
     and @loss.is_between(ride.at(peak), ride.at(trough))
 }
 

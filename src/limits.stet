@@ -2,7 +2,8 @@
 import ./episodes { Episode }
 import ./floats
 import ./loss { Move, Percent }
-import ./risk { Risk }
+import ./rides { Ride, Rides }
+import ./risk { Risk, Risks }
 import ./search { Wanted }
 
 pub type Beta = Decimal(4) where it >= 0
@@ -22,9 +23,43 @@ pub type Finding =
   | no_volatility
   | no_beta
 
+// Rule 6, as a member sees it: nobody who bought in the period lost more than the club allows, or
+// had to wait longer to get their money back.
+pub spec fn Limits.are_kept_on(self, ride: Ride) -> Bool {
+  opaque
+  not (@decline is some(limit) and not ride.keeps_at_least(loss.million, loss.left_at(limit)))
+    and not (@recovery_days is some(days) and not ride.waits_at_most(days))
+}
+
+// Each figure that has a limit is known, and isn't over it.
+pub spec fn Limits.allow(self, volatility: F64?, beta: F64?) -> Bool {
+  (if @volatility is some(limit) {
+    volatility is some(figure) and figure <= F64(limit)
+  } else {
+    true
+  })
+    and if @beta is some(limit) {
+      beta is some(figure) and figure.abs() <= F64(limit)
+    } else {
+      true
+    }
+}
+
+pub spec fn Limits.are_watched_by(self, breach: Wanted?) -> Bool {
+  wanted = breach else return @decline is none and @recovery_days is none
+  wanted.is_sound()
+    and wanted.patience == @recovery_days
+    and if @decline is some(limit) {
+      floats.whole(wanted.floor.before) == loss.million
+        and floats.whole(wanted.floor.after) == loss.left_at(limit)
+    } else {
+      true
+    }
+}
+
 // Asks for the declines that would break a limit, unless none could.
 pub fn Limits.breach(self) -> Wanted? {
-  claim if result is some(wanted) { wanted.is_sound() }
+  claim @are_watched_by(result)
 
   proof floats.converts_exactly(0)
   proof floats.converts_exactly(1)
@@ -35,17 +70,19 @@ pub fn Limits.breach(self) -> Wanted? {
 
 // Returns nothing only if the fund is known to be within every limit.
 pub fn Limits.check(self, fund: Risk) -> List<Finding> {
+  claim result.is_empty() == (@allow(fund.volatility, fund.beta) and @allow_episodes(fund))
+
   var findings = List<Finding>()
   if @volatility is some(limit) {
     match fund.volatility {
-      some(figure) => if figure > F64(limit) { findings.push(:volatility(figure, limit)) }
+      some(figure) => if not figure <= F64(limit) { findings.push(:volatility(figure, limit)) }
       none => findings.push(:no_volatility)
     }
   }
 
   if @beta is some(limit) {
     match fund.beta {
-      some(figure) => if figure.abs() > F64(limit) { findings.push(:beta(figure, limit)) }
+      some(figure) => if not figure.abs() <= F64(limit) { findings.push(:beta(figure, limit)) }
       none => findings.push(:no_beta)
     }
   }
@@ -61,4 +98,72 @@ pub fn Limits.check(self, fund: Risk) -> List<Finding> {
   }
 
   findings
+}
+
+spec fn Limits.allow_episodes(self, fund: Risk) -> Bool {
+  not (@decline is some(limit) and fund.own_worst is some(worst) and worst.loss.exceeds(limit))
+    and not (@recovery_days is some(days)
+      and fund.own_longest is some(longest)
+      and longest.least_days_to_recover() > days)
+}
+
+// Rule 6: there are no findings just if the fund kept every limit in this period.
+pub inline fn Limits.findings(self, risks: Risks, period: Size) -> List<Finding> {
+  proved require @are_watched_by(risks.breach)
+  claim if floats.are_exact() { result.is_empty() == @are_kept_by(risks, period) }
+
+  fund = risks.in_period(period)
+  proof if floats.are_exact() {
+    two_episodes_decide(self, fund, risks.truths[period], risks.breach)
+  }
+
+  @check(fund)
+}
+
+pub spec fn Limits.are_kept_by(self, risks: Risks, period: Int) -> Bool {
+  0 <= period < risks.truths.size
+    and @allow(risks.figures(period).0, risks.figures(period).1)
+    and @are_kept_on(risks.truths[period].own)
+}
+
+proof fn two_episodes_decide(club: Limits, fund: Risk, truth: Rides, breach: Wanted?) {
+  require floats.are_exact(), club.are_watched_by(breach), fund.is_true_of(truth, breach)
+  claim club.allow_episodes(fund) == club.are_kept_on(truth.own)
+
+  unfold risk.are_true_of(fund.declines, fund.own_worst, fund.own_longest, truth, breach)
+  unfold club.are_kept_on(truth.own)
+  if club.decline is some(limit) and fund.own_worst is some(worst) {
+    the_worst_decides(worst, truth.own, limit)
+  }
+
+  if club.recovery_days is some(days) and fund.own_longest is some(longest) {
+    the_longest_decides(longest, truth.own, days)
+  }
+}
+
+proof fn the_worst_decides(worst: Episode, ride: Ride, limit: Percent) {
+  spec left = loss.left_at(limit)
+
+  require worst.is_in(ride), worst.is_worst_in(ride)
+
+  claim ride.keeps_at_least(loss.million, left)
+    == (worst.loss.after() * loss.million >= left * worst.loss.before())
+
+  rides.the_worst_decides(
+    ride,
+    ride.row_of(worst.peak),
+    ride.row_of(worst.trough),
+    loss.million,
+    left,
+  )
+}
+
+proof fn the_longest_decides(longest: Episode, ride: Ride, days: Size) {
+  require episodes.is_longest(longest, ride, days)
+  claim ride.waits_at_most(days) == (longest.least_days_to_recover() <= days)
+
+  // Whoever bought at its peak had to wait just that long.
+  (peak, down) = (ride.row_of(longest.peak), ride.row_of(longest.last) - Int(longest.has_recovered))
+  prove ride.is_still_down(peak, down)
+    and ride.least_wait(peak, down) == longest.least_days_to_recover()
 }

@@ -68,3 +68,15 @@ test "the recovery limit is broken just if some buyer waited longer" (
     (140 - days).any_below(bought => plain.recovery(worth, bought, bought + days + 1) is none)
   expect Limits { recovery_days: days }.check_against(quotes, quotes).size == Int(waited_longer)
 }
+
+test "a figure that isn't a number is never within its limit" {
+  fund = Risk {
+    volatility: F64.nan(),
+    beta: F64.nan(),
+    declines: [],
+    own_worst: none,
+    own_longest: none,
+  }
+
+  expect Limits { volatility: 50, beta: 2 }.check(fund) is [:volatility(_, _), :beta(_, _)]
+}

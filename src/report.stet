@@ -7,6 +7,7 @@ import ./comparison { Comparison, Standing }
 import ./episodes { Episode }
 import ./limits { Finding, Limits }
 import ./risk { Risk }
+import ./floats
 
 // What the reports of all the periods have in common.
 pub type Report {
@@ -60,7 +61,7 @@ pub fn Report.pieces(self, period: Size) -> List<List<u8>> {
       :ranking => @add_ranking(edit out, rows, standings)
       :declines => @add_declines(edit out, rows)
       :verdicts => if @compared.request.club_limits != Limits {} {
-        @add_verdicts(edit out, rows[..standings.size])
+        @add_verdicts(edit out, standings, period)
       }
     }
 
@@ -209,21 +210,28 @@ inline fn add_wait_cell(edit out: List<u8>, days: Size, decline: Episode, width:
   add_wait(edit out, days, decline)
 }
 
-fn Report.add_verdicts(self, edit out: List<u8>, rows: [Row]) {
+fn Report.add_verdicts(self, edit out: List<u8>, standings: [Standing], period: Size) {
   out.extend("\nThe club's limits\n")
-  for row in rows {
-    findings = @compared.request.club_limits.check(row.risk)
-    if findings.is_empty() {
-      add_name(edit out, row.name, @fund_width + 2)
-      out.extend("within the limits\n")
-    }
-
+  for standing in standings {
+    fund = standing.fund
+    findings = @compared.request.club_limits.findings(@compared.entries[fund].risks, period)
+    if findings.is_empty() { @add_all_clear(edit out, fund, period) }
     for finding in findings {
-      add_name(edit out, row.name, @fund_width + 2)
+      add_name(edit out, @names[fund], @fund_width + 2)
       @breaches.describe(edit out, finding)
       out.push('\n')
     }
   }
+}
+
+fn Report.add_all_clear(self, edit out: List<u8>, fund: Size, _period: Size) {
+  // Rule 6: a fund that broke one of the club's limits is never shown as within them.
+  proved require if floats.are_exact() and @compared.entries.get(fund) is some(entry) {
+    @compared.request.club_limits.are_kept_by(entry.risks, _period)
+  }
+
+  add_name(edit out, @names[fund], @fund_width + 2)
+  out.extend("within the limits\n")
 }
 
 fn Breaches.describe(self, edit out: List<u8>, finding: Finding) {

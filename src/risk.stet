@@ -1,7 +1,7 @@
 // Measures how rough one fund's ride was over a period.
 import time { DayNumber }
 import ./blocks { Blocks }
-import ./calendar { Alignment }
+import ./calendar { Alignment, Span }
 import ./dates
 import ./floats
 import ./episodes { Episode, Episodes }
@@ -46,8 +46,34 @@ pub spec fn Holding.on_shared(self, own: Alignment) -> [Int] {
   own.shared_days.map(day => @worth.get(dates.row_of(own.days, day)) else 0)
 }
 
+// Whether one ride has the span's shared days, each with its own value, and the other has all of
+// the file's days from the first of those to the last.
+pub spec fn Holding.has(
+  self,
+  truth: Rides,
+  days: [DayNumber],
+  shared_days: [DayNumber],
+  span: Span,
+) -> Bool {
+  opaque
+  (shared, own) = (truth.shared, truth.own)
+  shared.days == shared_days
+    and shared.start == span.rows.start
+    and shared.end == span.rows.end
+    and own.days == days
+    and own.worth == @worth
+    and 0 <= own.start < own.end <= days.size
+    and (every at, day in shared_days {
+      shared.worth.get(at) == (@worth.get(dates.row_of(days, day)) else 0)
+    })
+    and every row, day in days {
+      (span.first.day_number() <= day <= span.last.day_number()) == (own.start <= row < own.end)
+    }
+}
+
 pub spec fn Holding.rides(self, own: Alignment, period: Int) -> Rides {
   require 0 <= period < own.spans.size
+  claim @has(result, own.days, own.shared_days, own.spans[period])
 
   Rides {
     shared: rides.over(own.shared_days, @on_shared(own), own.spans[period].rows),
@@ -247,8 +273,17 @@ proof fn later_episodes_change_nothing(
 
 pub fn Risks.period_count(self) -> Size { @periods.size }
 
+// The period's volatility and beta.
+pub spec fn Risks.figures(self, period: Int) -> (F64?, F64?) {
+  if 0 <= period < @periods.size {
+    (@periods[period].volatility, @periods[period].beta)
+  } else {
+    (none, none)
+  }
+}
+
 pub inline fn Risks.in_period(self, period: Size) -> Risk {
-  claim period < @truths.size
+  claim period < @truths.size and identical((result.volatility, result.beta), @figures(period))
   claim if floats.are_exact() { result.is_true_of(@truths[period], @breach) }
 
   stored = @periods[period]
