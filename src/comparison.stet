@@ -1,4 +1,6 @@
 // Measures funds over the dates that they share with each other and the benchmark, and ranks them.
+part ranking
+
 import time { Date, DayNumber }
 import ./calendar { Alignment, Input, Period, Screen, Span }
 import ./floats
@@ -217,36 +219,4 @@ fn Job.measure(self, input: Input, own: Alignment) -> Entry {
     left_out: own.own_spans.map(span => u32(span.left_out)),
     holding: fund.holding,
   }
-}
-
-// `fund` is an index of the entries. Funds that tie have the same rank.
-pub data Standing { rank: Int, fund: Size }
-
-// Ranks the funds in one period, the smoothest ride first.
-pub fn Comparison.standings(self, period: Size) -> List<Standing> {
-  scores = @entries.map(entry => score(entry.risks.in_period(period), @request.ranked_by))
-  var all = List.filled_by(scores.size - 1, at => Standing { rank: 1, fund: at + 1 })
-  all.sort_with((a, b) => scores[a.fund].is_smoother(scores[b.fund]))
-  for at in 1..all.size {
-    is_behind = scores[all[at - 1].fund].is_smoother(scores[all[at].fund])
-    all[at].rank = if is_behind { at + 1 } else { all[at - 1].rank }
-  }
-
-  all
-}
-
-// What a fund is ranked by. A figure that's missing for one fund is missing for all, so they tie.
-type Score = worst(Loss) | figure(F64) | missing
-
-fn score(risk: Risk, ranked_by: Measure) -> Score {
-  match ranked_by {
-    :decline => :worst(risk.worst_loss())
-    :volatility => if risk.volatility is some(figure) { :figure(figure) } else { :missing }
-    :beta => if risk.beta is some(figure) { :figure(figure.abs()) } else { :missing }
-  }
-}
-
-inline fn Score.is_smoother(self, other: Score) -> Bool {
-  if self is :worst(ours) and other is :worst(theirs) { return ours.is_smaller(theirs) }
-  self is :figure(ours) and other is :figure(theirs) and ours < theirs
 }

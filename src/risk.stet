@@ -282,8 +282,32 @@ pub spec fn Risks.figures(self, period: Int) -> (F64?, F64?) {
   }
 }
 
+// The depth of the period's worst decline on the shared dates, or no loss if the fund never fell.
+pub spec fn Risks.worst_loss(self, period: Int) -> Loss {
+  opaque
+
+  require 0 <= period < @truths.size
+  claim if floats.are_exact() {
+    result.is_exact() and is_worst_loss(result, @truths[period].shared)
+  }
+
+  stored = @periods[period]
+  floats.converts_exactly(1)
+  if stored.decline_count > 0 { @episodes[stored.first].loss } else { :floats(loss.no_move) }
+}
+
+pub spec fn is_worst_loss(lost: Loss, ride: Ride) -> Bool {
+  opaque
+  (ride.keeps_at_least(1, 1) and lost.is_between(1, 1)) or any peak in ride.start..ride.end {
+    any trough in ride.start..ride.end {
+      ride.is_worst(peak, trough) and lost.is_between(ride.at(peak), ride.at(trough))
+    }
+  }
+}
+
 pub inline fn Risks.in_period(self, period: Size) -> Risk {
   claim period < @truths.size and identical((result.volatility, result.beta), @figures(period))
+  claim identical(result.worst_loss(), @worst_loss(period))
   claim if floats.are_exact() { result.is_true_of(@truths[period], @breach) }
 
   stored = @periods[period]
