@@ -117,35 +117,44 @@ with a price for every possible date, 3.65 million each, took 0.3 s and 275 MB.
 
 ## What's proved, and what's tested
 
-Proved, for every fund:
-- The share counts that are worked out for a holding change by each declared split, and by nothing
-  else. For a fund in floats, applying them to its closes is only tested.
-- Given dates in order, a period selects just those inside it.
+**One assumption.** The prover can't show that a float's rounding is exact. So what's said below of
+values, declines, recoveries, limits and the ranking by decline assumes three facts about whole
+numbers up to 2^53: a product in that range isn't rounded, rounding never reverses the order of two
+products, and a fused multiply-add compares two products exactly. They follow from IEEE 754, and
+here they're only tested. The claims call them `floats.are_exact()`.
 
-Proved only for the funds that are measured in big integers, which few are:
-- A price that moves only by its split is neither a loss nor a gain. Leaving dates out doesn't
-  change a holding's value on the rest.
-- Joining two correct summaries gives the correct summary of both stretches.
-- If the blocks' summaries are correct, a period's worst decline is the deepest between any two of
-  its rows, with ties broken as above, and its peak's row comes before its trough's. On the same
-  condition, each decline's recovery is the first row that's back at its peak, if the period has one.
+**Proved, from a file's rows onward,** whichever reader parsed it, and whether the fund is measured
+in floats or in big integers. src/rides.stet defines the terms, and src/lemmas/ has the arguments.
 
-Proved only for the files that go to the CSV library:
-- Their rows are put in order of date, and none is lost in doing so.
+| What's proved | Where it's claimed |
+|-|-|
+| The rows that a reader parsed are all kept, in order of date, each with its own close and split | `in_date_order`, `Table.new`, `Table.put_oldest_first`, `Prices.new` |
+| Packed closes and dates come back as they were | `Packed.floats`, `Dates.days` |
+| A holding's value changes just as its closes and declared splits say, with no rounding. So a price that moves only by its split is neither a loss nor a gain | `Prices.values`, `Prices.history`, `a_split_changes_nothing` |
+| Each period's dates are those inside it that every file has, with none missed. Dropping the others keeps each value with its date | `compare`, `Screen.shared_days`, `Fund` |
+| The first decline that's listed is the deepest between any two of those dates, with the peak and the trough that a plain scan finds. None is listed only if the fund never fell. So no block that's skipped can hold the worst | `Risks.in_period`, `search.find`, `Episodes.new`, `a_plain_scan_finds_the_worst` |
+| Every decline that's listed starts at a high, has its trough after that, has the right depth, and recovers on the first date that's back at its peak, if the period has one | the same |
+| The recovery limit is judged by the longest decline | the same |
+| A fund has no findings in a period just if nobody who bought it then lost more than the decline limit or waited longer than the recovery limit, and its volatility and beta, as worked out, are known and within any limits on them. Only then is it shown as within the limits. The verdict behind the exit code asks that of every fund and period | `Limits.findings`, `Report.add_all_clear`, `Comparison.is_within_limits` |
+| Every fund is ranked once, by the measure that was asked for. Given the order, which is checked on every run, the ranks are right, and funds that tie share one. By volatility or beta, that needs the figure to be a number for all the files, or missing for all | `Comparison.standings` |
 
-Checked on every run: each reported peak's date is before its trough's, and every file has a price
-on each date that's chosen for the ranking.
+These are about runs that give a report. It isn't proved that a good file is accepted, or that the
+program never panics or hangs.
 
-Only tested:
-- The declines and recoveries of funds that are measured in floats, which is nearly all of them.
-  They're compared with what the big integers give, and with a plain scan, on generated histories
-  that have ties, splits and prices at the limit.
-- That the blocks' summaries are correct, in floats and for big integers.
-- That the quick reader gives what the CSV library does, on generated and damaged files, and that
-  packed closes and dates come back as they were. test/layouts.py tries the built program's readers.
-- That no date which every file has is missed.
-- Returns, volatility and beta, which are in floating point.
-- That the list of declines is complete and has the right troughs, the ranking and the limits.
-- Passing the right values from one part to the next, and the printed report. Whole reports are
+**Checked on every run:** a reader's closes are from 1 to 2^53, and its splits are in order of row.
+The sort has put the funds smoothest first, and those that tie in the order that they were named in.
+The program stops if any of that is false.
+
+**Only tested:**
+- Parsing: that each line of a file becomes one row, with the right date, close and split. The quick
+  reader is compared with the CSV library on generated and damaged files, and test/layouts.py tries
+  the built program's readers.
+- That each file is read once and gets its own name, and that the options and the exit code are
+  passed on.
+- Returns, volatility and beta, which are in floating point, and that a figure is a number for all
+  the files or for none.
+- That the declines after the worst are the next deepest, in order, with none missed or repeated.
+  Also which is named of two that are equally long.
+- The count of dates that were left out, and the rest of the printed report. Whole reports are
   compared with a plain version's (src/plain_report.tests), and test/largest.py compares one with a
   plain scan in Python, on the longest files.
