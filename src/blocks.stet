@@ -22,8 +22,6 @@ pub fn Blocks.new(take fund: History) -> Blocks {
   count = fund.size() / block_size
   var summaries = List<Summary>()
   while summaries.size < count {
-    invariant if floats.are_exact() { are_blocks_of(fund, summaries) }
-
     // In the last group, the spare lanes repeat the last block.
     first = summaries.size
     var starts: [Size; lane_count] = [0; lane_count]

@@ -35,7 +35,6 @@ pub fn Screen.shared_days(self) -> List<DayNumber> {
   // On each of the calendar's rows, how many more inputs have a price than on the row before.
   var changes = List.filled(@calendar.days.size + 1, i32(0))
   for at, input in @inputs {
-    invariant changes.size == @calendar.days.size + 1
     invariant every row, day in @calendar.days {
       changes[..row + 1].sum() == count_with(@inputs, at, day)
     }
@@ -170,10 +169,6 @@ pub fn Span.new(period: Period, shared_days: [DayNumber]) -> Span? {
     }
   }
 
-  prove every day: DayNumber { Date.from_day_number(day).day_number() == day } by {
-    time.date_round_trip_from_day(day)
-  }
-
   rows = try period.rows(shared_days)
   if rows.size() < 2 { return none }
   Span {
@@ -241,11 +236,6 @@ proof fn no_room_for_others(days: [DayNumber], shared: [DayNumber]) {
   prove every back in 0..shared.size {
     dates.row_of(days, shared[shared.size - 1 - back]) < days.size - back
   }
-
-  prove every at in 0..shared.size { dates.row_of(days, shared[at]) == at } by {
-    back = shared.size - 1 - at
-    prove dates.row_of(days, shared[shared.size - 1 - back]) < days.size - back
-  }
 }
 
 // Drops the values of the days that aren't shared. Each of the others stays with its date.
@@ -271,11 +261,6 @@ pub fn Alignment.keep_shared(self, edit values: List<F64>) {
     invariant every row in 0..theirs {
       @days.has(@shared_days[row])
         and identical(values[row], (old values)[dates.row_of(@days, @shared_days[row])])
-    }
-
-    prove run.theirs == theirs
-    prove every row in theirs..theirs + run.size {
-      dates.row_of(@days, @shared_days[row]) == run.ours + row - theirs
     }
 
     if run.ours > run.theirs { values.copy_items(run.ours, run.theirs, run.size) }

@@ -187,12 +187,7 @@ fn measure_all(
       and entry.is_judged_by(request.club_limits)
   }
 
-  for at, fund in take funds {
-    invariant entries.size == at
-    invariant every earlier, kept in entries {
-      measured[earlier] is :done(made) and identical(kept, made)
-    }
-
+  for fund in take funds {
     :done(entry) = take fund else panic("every fund was measured")
     entries.push(entry)
   }

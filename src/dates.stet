@@ -46,7 +46,6 @@ pub fn key_of(day: DayNumber) -> Key {
     | (two_digits(date.year % 100) << 32)
     | (two_digits(date.month) << 16)
     | two_digits(date.day)
-  proof time.date_round_trip_from_day(day)
   proof digits_spell_the_date(key, date)
   key
 }
@@ -79,11 +78,7 @@ pub fn Calendar.new(keys: [Key]) -> Calendar? {
 
   var days = List<DayNumber>()
   days.reserve_exact(keys.size)
-  for row in 0..keys.size {
-    invariant days.size == row and every done in 0..row { is_checked(keys, done, days[done]) }
-
-    days.push(try checked_day(keys, row))
-  }
+  for row in 0..keys.size { days.push(try checked_day(keys, row)) }
 
   proof neighbors_show_order(keys, days)
   Calendar { keys, days }
@@ -123,7 +118,6 @@ pub simd fn matching_runs<T: Ordered + Plain>(ours: [T], theirs: [T]) -> List<Ru
 
   var runs = List<Run>(), our_row: Size = 0, their_row: Size = 0
   while our_row < ours.size and their_row < theirs.size {
-    invariant are_runs(runs, ours, theirs)
     invariant every run in runs {
       run.ours + run.size <= our_row and run.theirs + run.size <= their_row
     }
@@ -195,12 +189,7 @@ fn add_checked(edit days: List<DayNumber>, keys: [Key], start: Size, end: Size) 
     every row in start..end { is_checked(keys, row, all[row]) }
   }
 
-  for row in start..end {
-    invariant days == old days + all[start..row]
-    invariant every done in start..row { is_checked(keys, done, all[done]) }
-
-    days.push(checked_day(keys, row) else return false)
-  }
+  for row in start..end { days.push(checked_day(keys, row) else return false) }
 
   true
 }
@@ -222,7 +211,6 @@ pub fn Dates.days(self, calendar: Calendar) -> List<DayNumber> {
 
     proof unmatched_grow(@all, @runs, at + 1, @runs.size)
     between = @others[used..used + run.ours - days.size]
-    prove between == @all[days.size..run.ours]
     used += between.size
     days.extend(between)
     days.extend(calendar.days[run.theirs..run.theirs + run.size])

@@ -118,8 +118,6 @@ pub fn deepest(fund: History, declines: [Decline], count: Size) -> List<Decline>
   // The mildest of those that are kept is on top, ready to give way.
   var kept = Heap<Decline>()
   for decline in declines {
-    invariant every each_kept in kept.items() { declines.has(each_kept) }
-
     if kept.size < count {
       kept.push(decline, (a, b) => a.is_milder(b, fund))
     } else if kept.peek() is some(mildest) and mildest.is_milder(decline, fund) {

@@ -62,7 +62,7 @@ pub spec fn are_values(values: [F64]) -> Bool {
 pub spec fn wholes(values: [F64]) -> [Int] { values.map(value => whole(value)) }
 
 pub fn integer(x: F64) -> Whole {
-  claim result == whole(x) by { unfold whole(x) }
+  claim result == whole(x)
 
   if x == F64(limit) { return limit }
   if x < F64(limit) and x.to_int() is some(number) { number } else { panic("it's a whole number") }

@@ -51,12 +51,6 @@ pub simd fn summarize(fund: History, starts: [Size; lane_count]) -> List<Summary
     }
   }
 
-  prove every k in 0..lane_count {
-    not closes_suffice(fund, starts[k]) or lanes.lane(k).holds(fund, starts[k], block_size)
-  } by {
-    unfold lanes.lane(k).is_right(fund, starts[k], block_size)
-  }
-
   List.filled_by(lane_count, k => lanes.summary(k, starts[k]))
 }
 
@@ -72,15 +66,8 @@ inline fn side_by_side(closes: [Close], starts: [Size; lane_count]) -> [Row; blo
 
   var steps = [zeros; block_size]
   for lane, start in starts {
-    invariant every done in 0..lane { has_block(steps, done, closes, starts[done], block_size) }
-
     block = closes[start..start + block_size]
-    for offset in 0..block_size {
-      invariant every done in 0..lane { has_block(steps, done, closes, starts[done], block_size) }
-      invariant has_block(steps, lane, closes, start, offset)
-
-      steps[offset][lane] = F64(block[offset])
-    }
+    for offset in 0..block_size { steps[offset][lane] = F64(block[offset]) }
   }
 
   steps

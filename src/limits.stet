@@ -61,8 +61,6 @@ pub spec fn Limits.are_watched_by(self, breach: Wanted?) -> Bool {
 pub fn Limits.breach(self) -> Wanted? {
   claim @are_watched_by(result)
 
-  proof floats.converts_exactly(0)
-  proof floats.converts_exactly(1)
   if @decline is none and @recovery_days is none { return none }
   floor = @decline.map(loss.move_at) else Move { before: 1.0, after: 0.0 }
   Wanted { count: 1, floor, patience: @recovery_days }
@@ -130,8 +128,6 @@ proof fn two_episodes_decide(club: Limits, fund: Risk, truth: Rides, breach: Wan
   require floats.are_exact(), club.are_watched_by(breach), fund.is_true_of(truth, breach)
   claim club.allow_episodes(fund) == club.are_kept_on(truth.own)
 
-  unfold risk.are_true_of(fund.declines, fund.own_worst, fund.own_longest, truth, breach)
-  unfold club.are_kept_on(truth.own)
   if club.decline is some(limit) and fund.own_worst is some(worst) {
     the_worst_decides(worst, truth.own, limit)
   }

@@ -38,8 +38,6 @@ pub fn move_at(limit: Percent) -> Move {
   claim result.is_whole() and result.after <= result.before
   claim floats.whole(result.before) == million and floats.whole(result.after) == left_at(limit)
 
-  proof floats.converts_exactly(million)
-  proof floats.converts_exactly(left_at(limit))
   whole = everything.units
   Move {
     before: F64(whole),

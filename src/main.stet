@@ -159,7 +159,6 @@ fn read_screen(files: [cli.File]) -> Screen {
 
   var first_reader = Reader()
   (benchmark, market) = load(files[0], edit first_reader, as_benchmark)
-  prove market.dates.all == benchmark.days and market.dates.calendar_days == benchmark.days
 
   batches = cores.map(batches_of(files[1..]), batch => load_batch(batch, benchmark))
   prove every batch in batches { batch.is_on(benchmark) }
@@ -171,8 +170,6 @@ fn read_screen(files: [cli.File]) -> Screen {
 
     match take batch {
       :loaded(funds) => for prices in take funds {
-        invariant calendar.are_on(inputs, benchmark)
-
         inputs.push(Input { name: names[inputs.size], prices })
       }
       :refused(refusal) => fail refusal

@@ -44,9 +44,6 @@ pub fn Packed.new(numbers: [u64]) -> Packed {
   var words = List.filled(bit_count / 64 + 2, [u64(0); lane_count])
   position = pack(whole, 0, headers, 0, edit words)
   _ = pack(rest, last, headers, position, edit words)
-  prove every at in 0..numbers.size {
-    numbers[at] == if at < whole.size { whole[at] } else { rest[at - whole.size] }
-  }
 
   Packed { size: numbers.size, highest, headers, words, numbers: proof_only(numbers) }
 }
@@ -62,8 +59,6 @@ simd fn find_ranges(numbers: [u64], first: Size, edit headers: [u64]) -> u64 {
 
   var highest: u64 = 0
   for at in 0..numbers.size / block_size {
-    invariant highest <= floats.limit
-    invariant every block in 0..first { headers[block] == (old headers)[block] }
     invariant every done in 0..at * block_size {
       1 <= numbers[done] <= highest and fits(numbers[done], headers[first + done / block_size])
     }
@@ -72,12 +67,6 @@ simd fn find_ranges(numbers: [u64], first: Size, edit headers: [u64]) -> u64 {
     (low, high) = range_of(block)
     if low == 0 or high > floats.limit { panic("a close is from 1 to 2^53") }
     header = low * 64 + u64((high - low).bit_width())
-    prove every row in at * block_size..(at + 1) * block_size {
-      1 <= numbers[row] <= high and fits(numbers[row], header)
-    } by {
-      header_fits(low, high, block[row - at * block_size], header)
-    }
-
     headers[first + at] = header
     highest = max(highest, high)
   }
@@ -91,11 +80,7 @@ inline fn range_of(block: [u64]) -> (u64, u64) {
 
   var lows = [u64.max_value(); lane_count], highs = [u64(0); lane_count]
   for step in 0..block_size / lane_count {
-    invariant are_in_ranges(block, step * lane_count, lows, highs)
-
     for k in 0..lane_count {
-      invariant are_in_ranges(block, step * lane_count + k, lows, highs)
-
       lows[k] = min(lows[k], block[step * lane_count + k])
       highs[k] = max(highs[k], block[step * lane_count + k])
     }
@@ -125,16 +110,11 @@ simd fn pack(
 
   var position = start
   for at in 0..numbers.size / block_size {
-    invariant position == position_of(headers, (first + at) * lane_count)
-    invariant is_clear_from(words, position)
-    invariant has_added(headers, old words, words, earlier, numbers, at * block_size)
-
     (block, header) = (numbers.chunk(at, block_size), headers[first + at])
     for step in 0..block_size / lane_count {
       spec done = at * block_size + step * lane_count
 
       invariant position == position_of(headers, (first + at) * lane_count + step)
-      invariant is_clear_from(words, position)
       invariant has_added(headers, old words, words, earlier, numbers, done)
 
       var distances = [u64(0); lane_count]
@@ -144,9 +124,6 @@ simd fn pack(
 
       prove every k in 0..lane_count {
         distances[k] >> width_of(header) == 0 and low_of(header) + distances[k] == numbers[done + k]
-      } by {
-        prove fits(numbers[done + k], header)
-        unfold fits(numbers[done + k], header)
       }
 
       spec before = words
@@ -196,17 +173,11 @@ pub simd fn Packed.floats(self, spare: Size) -> List<F64> {
       (word, shift) = (position >> 6, position & 63)
       pair = @words[word..word + 2]
       for k in 0..lane_count {
-        invariant @are_unpacked(block, all.size, step * lane_count + k)
-
         distance = bits_of(pair[0][k], pair[1][k], shift, width_of(header))
-        prove distance == field(@words, k, position, width_of(header)) by {
-          unfold field(@words, k, position, width_of(header))
-        }
+        prove distance == field(@words, k, position, width_of(header))
 
         prove low_of(header) +% distance
-            == number_at(@headers, @words, all.size + step * lane_count + k) by {
-          unfold number_at(@headers, @words, all.size + step * lane_count + k)
-        }
+          == number_at(@headers, @words, all.size + step * lane_count + k)
 
         block[step * lane_count + k] = F64(low_of(header) +% distance)
       }

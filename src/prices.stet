@@ -102,9 +102,7 @@ pub fn Prices.new(rows: Table, calendar: Calendar) -> Prices? {
   }
 
   var next: Size = 0
-  for at, declared in rows.splits {
-    invariant next <= rows.size and are_in_order(rows.splits[..at], next)
-
+  for declared in rows.splits {
     if not next <= declared.row < rows.size { panic("a reader gives the splits in order of row") }
     next = declared.row + 1
   }
@@ -153,8 +151,6 @@ pub proof fn a_split_changes_nothing(prices: Prices, worth: [Int], row: Int) {
   require closes[row] * split.received == closes[row - 1] * split.given
 
   claim worth[row] == worth[row - 1]
-
-  unfold prices.is_followed_on(row, worth[row - 1], worth[row])
 }
 
 proof fn shares_follow_closes(prices: Prices, row: Int, before: Int, after: Int) {
@@ -164,8 +160,6 @@ proof fn shares_follow_closes(prices: Prices, row: Int, before: Int, after: Int)
   require after * prices.split_on(row).given == before * prices.split_on(row).received
 
   claim prices.is_followed_on(row, closes[row - 1] * before, closes[row] * after)
-
-  unfold prices.is_followed_on(row, closes[row - 1] * before, closes[row] * after)
 }
 
 pub fn Prices.history(self, days: [DayNumber]) -> History {
@@ -181,7 +175,6 @@ pub fn Prices.history(self, days: [DayNumber]) -> History {
   }
 
   for at, declared in @splits {
-    invariant quotes.size == closes.size
     invariant every row, quote in quotes {
       is_done = at > 0 and row <= @splits[at - 1].row
       quote.day == days[row]
@@ -196,7 +189,6 @@ pub fn Prices.history(self, days: [DayNumber]) -> History {
   prove every row in 1..quotes.size {
     @is_followed_on(row, fund.worth(row - 1), fund.worth(row))
   } by {
-    prove quotes[row].split == @split_on(row)
     shares_follow_closes(self, row, fund.shares_held(row - 1), fund.shares_held(row))
   }
 
@@ -234,13 +226,11 @@ pub fn Prices.values(self, spare: Size) -> List<F64>? {
   var values = @closes.floats(spare)
   spec closes = @closes.numbers
   for era, count in shares {
-    invariant values.size == closes.size
     invariant every row, value in values {
       is_product(value, closes[row], if @era_of(row) < era { shares[@era_of(row)] } else { 1 })
     }
 
     (start, end) = (@start_of(era), @start_of(era + 1))
-    prove every row in 0..values.size { (@era_of(row) == era) == (start <= row < end) }
     if count > 1 { multiply(edit values[start..end], F64(count)) }
   }
 

@@ -67,7 +67,6 @@ pub fn Comparison.standings(self, period: Size) -> List<Standing> {
 
   scores = @entries.map(entry => score(entry.risks, period, @request.ranked_by))
   prove identical(scores, exact)
-  prove if floats.are_exact() and @request.ranked_by is :decline { are_alike(scores) }
   funds = in_order(scores)
   all = with_ranks(funds, scores)
   prove all.map(standing => standing.fund) == funds
@@ -111,12 +110,6 @@ fn with_ranks(funds: [Size], scores: [Score]) -> List<Standing> {
   var all = List<Standing>()
   all.reserve_exact(funds.size)
   for at, fund in funds {
-    invariant all.size == at
-    invariant every done, standing in all {
-      standing.fund == funds[done]
-        and (not are_sorted or is_rank(standing.rank, scores, funds, done))
-    }
-
     is_behind = at == 0 or scores[funds[at - 1]].is_smoother(scores[fund])
     all.push(Standing { rank: if is_behind { at + 1 } else { all[at - 1].rank }, fund })
   }
@@ -125,9 +118,7 @@ fn with_ranks(funds: [Size], scores: [Score]) -> List<Standing> {
 }
 
 fn score(risks: Risks, period: Size, ranked_by: Measure) -> Score {
-  claim identical(result, ranked_by.score(risks, period)) by {
-    unfold ranked_by.score(risks, period)
-  }
+  claim identical(result, ranked_by.score(risks, period))
 
   claim if floats.are_exact() and ranked_by is :decline {
     result is :worst(lost) and lost.is_exact()
@@ -142,7 +133,7 @@ fn score(risks: Risks, period: Size, ranked_by: Measure) -> Score {
 }
 
 inline fn Score.is_smoother(self, other: Score) -> Bool {
-  claim if @is_exact() and other.is_exact() { result == @beats(other) } by { unfold @beats(other) }
+  claim if @is_exact() and other.is_exact() { result == @beats(other) }
 
   if self is :worst(ours) and other is :worst(theirs) { return ours.is_smaller(theirs) }
   self is :figure(ours) and other is :figure(theirs) and ours < theirs
@@ -155,17 +146,4 @@ spec fn Score.is_exact(self) -> Bool {
 proof fn beating_is_an_order(scores: [Score]) {
   require are_alike(scores)
   claim is_strict_weak_order(scores, (a, b) => a.beats(b))
-
-  prove every a in scores {
-    every b in scores {
-      every c in scores {
-        not (a.beats(b) and b.beats(a)) and (not a.beats(c) or a.beats(b) or b.beats(c))
-      }
-    }
-  } by {
-    unfold a.beats(b)
-    unfold b.beats(a)
-    unfold a.beats(c)
-    unfold b.beats(c)
-  }
 }

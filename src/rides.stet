@@ -91,14 +91,6 @@ pub spec fn Ride.keeps(self, bought: Int, sold: Int, before: Int, after: Int) ->
 pub proof fn the_worst_decides(ride: Ride, peak: Int, trough: Int, before: Int, after: Int) {
   require ride.is_worst(peak, trough), before > 0
   claim ride.keeps_at_least(before, after) == ride.keeps(peak, trough, before, after)
-
-  if ride.keeps(peak, trough, before, after) {
-    prove every a in ride.start..ride.end {
-      every b in a + 1..ride.end { ride.keeps(a, b, before, after) }
-    } by {
-      prove ride.wins(peak, trough, a, b)
-    }
-  }
 }
 
 // The rows that a plain scan remembers. The peak is the trough until the value has fallen.
@@ -144,6 +136,5 @@ proof fn a_scan_stops_at_the_worst(ride: Ride, peak: Int, trough: Int, count: In
     so_far = ride.plain_scan(count - 1)
     prove ride.wins(peak, trough, found.high, end - 1)
     prove ride.wins(peak, trough, so_far.peak, so_far.trough)
-    prove if trough == end - 1 { found.high == peak }
   }
 }

@@ -177,8 +177,6 @@ proof fn less_can_be_wanted(ride: Ride, wanted: Wanted) {
   claim if floats.are_exact() and ride.keeps_at_least(1, 1) {
     ride.keeps_at_least(floats.whole(floor.before), floats.whole(floor.after))
   }
-
-  if floats.are_exact() { floats.compares_as_whole(floor.after, floor.before) }
 }
 
 pub data Risk {
@@ -266,9 +264,6 @@ proof fn later_episodes_change_nothing(
     all.size <= more.size,
     identical(more[..all.size], all)
   claim stored.is_true_of(more, truth, breach)
-
-  end = stored.first + stored.decline_count
-  prove identical(more[stored.first..end], all[stored.first..end])
 }
 
 pub fn Risks.period_count(self) -> Size { @periods.size }
@@ -331,8 +326,6 @@ pub fn Fund.measure(self, market: [F64], decline_count: Size) -> Risks {
   periods.reserve_exact(@own.spans.size)
   for at, span in @own.spans {
     invariant periods.size == at and truths.size == at
-    invariant every done, truth in truths { truth == @holding.rides(@own, done) }
-    invariant every done, stored in periods { stored.is_true_of(all, truths[done], @breach) }
 
     (volatility, beta) = @volatility_and_beta(market, span.rows) else break
     spec earlier = all
@@ -357,7 +350,6 @@ inline fn Fund.add_episodes(self, edit all: List<Episode>, period: Size, count: 
 
   patience = if @own_declines.is_empty() { @breach?.patience } else { none }
   wanted = Wanted { count, floor: loss.no_move, patience }
-  proof floats.converts_exactly(1)
   Episodes { deepest, longest } =
     @common.episodes(@own.shared_days, @own.spans[period].rows, wanted)
   proof if @breach is some(asked) and @own_declines.size == 0 {
@@ -367,13 +359,6 @@ inline fn Fund.add_episodes(self, edit all: List<Episode>, period: Size, count: 
   }
 
   own = @own_declines.get(period)
-  prove if floats.are_exact() {
-    if own is some(found) {
-      are_true_of(deepest, found.deepest.first(), found.longest, truth, @breach)
-    } else {
-      are_true_of(deepest, deepest.first(), longest, truth, @breach)
-    }
-  }
 
   spec declines = deepest
   var stored = Stored { first: all.size, decline_count: u32(deepest.size) }

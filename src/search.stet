@@ -134,7 +134,6 @@ pub simd fn find(fund: Series, days: [DayNumber], period: Stretch, wanted: Wante
 
   climbs = found.add_legs(scope)
   for at, climb in climbs {
-    invariant found.is_sound(scope) and identical(found.wanted, wanted)
     invariant every row in period.start..period.end {
       found.covers(scope, row) or scope.is_put_off(climbs, at, row)
     }
@@ -308,7 +307,6 @@ inline fn Scope.dip_within(self, climb: Climb, high: F64, row: Size) -> Dip {
 
   peak = @fund.last_up_to(climb.block, high, row)
   back = @fund.first_up_to(climb.block, high, row)
-  prove peak == @peak_at(row) and back <= @top_of(climb)
   move = Move { before: high, after: @fund.low_in(climb.block, peak, back) }
   Dip { move, peak, last: back, has_recovered: true }
 }

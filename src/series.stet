@@ -106,7 +106,6 @@ pub simd fn outline(take values: List<F64>) -> Series {
 
   size = values.size
   values.grow_to(size.round_up(block_size), values[size - 1])
-  prove floats.are_values(values)
   var highs = List.filled(values.size / block_size, 0.0), lows = copy highs
   for block in 0..highs.size {
     invariant every done in 0..block {
@@ -182,13 +181,6 @@ inline fn Lanes.add(edit self, values: Row) {
   claim every k in 0..lane_count { identical(@lane(k), (old self).lane(k).after(values[k])) }
 
   for k in 0..lane_count {
-    invariant every j in 0..lane_count {
-      identical(
-        @lane(j),
-        if j < k { (old self).lane(j).after(values[j]) } else { (old self).lane(j) },
-      )
-    }
-
     value = values[k]
     @high[k] = higher(value, @high[k])
     @low[k] = lower(value, @low[k])
@@ -219,10 +211,6 @@ simd fn summarize(take values: List<F64>, size: Size) -> (Series, List<F64>) {
 
     found = scan_group(values, at * group_size, edit returns)
     for v in 0..vector_count {
-      invariant highs.size == (at * vector_count + v) * lane_count
-      invariant are_scans(values, highs, lows, peaks, troughs)
-
-      proof more_scans(values, highs, lows, peaks, troughs, found[v])
       highs.extend(found[v].high)
       lows.extend(found[v].low)
       peaks.extend(found[v].peak)
@@ -245,6 +233,8 @@ inline fn scan_group(values: [F64], start: Size, edit returns: List<F64>) -> [La
   var found = [Lanes {}; vector_count], offset: Size = 0
   while offset < block_size {
     invariant offset % lane_count == 0 and offset <= block_size
+
+    // Each lane holds what a plain scan of its own block would, after as many rows.
     invariant every v in 0..vector_count {
       found[v].have_scanned(values, start + v * vector_size, offset)
     }
@@ -270,16 +260,7 @@ inline fn scan_group(values: [F64], start: Size, edit returns: List<F64>) -> [La
           changes[row] = moments.change(in_order[row], in_order[row + 1])
         }
 
-        spec before = lanes
         lanes.add(steps[step])
-        proof one_more_row(
-          values,
-          start + v * vector_size,
-          offset + step,
-          before,
-          steps[step],
-          lanes,
-        )
       }
 
       returns.extend(changes)
@@ -346,9 +327,8 @@ inline fn Series.first_where(self, block: Size, start: Size, is_wanted: fn(F64) 
   claim result == end or (from <= result < end and is_wanted(@at(result)))
   claim every row in from..result { not is_wanted(@at(row)) }
 
-  (wanted, early) = (@rows_where(block, is_wanted), rows_before(block, start))
-  proof masks_combine(wanted, early)
-  block * block_size + masks.first_set_bit(wanted & ~early)
+  found = @rows_where(block, is_wanted) & ~rows_before(block, start)
+  block * block_size + masks.first_set_bit(found)
 }
 
 // Returns the first row after `peak` that's as low as `low`. There has to be one.
@@ -360,11 +340,9 @@ pub inline fn Series.trough(self, peak: Size, low: F64) -> Size {
   var found = @first_where(block, peak, value => value <= low)
   while found == (block + 1) * block_size {
     invariant found >= peak and (found == (block + 1) * block_size or @at(found) <= low)
-    invariant every row in peak..found { not @at(row) <= low }
 
     block += 1
     while @lows[block] > low {
-      invariant block * block_size >= peak
       invariant every row in peak..block * block_size { not @at(row) <= low }
 
       block += 1
@@ -393,10 +371,9 @@ pub inline fn Series.last_up_to(self, block: Size, high: F64, end: Size) -> Size
   claim result == first - 1 or (first <= result < until and @at(result) >= high)
   claim every row in result + 1..until { not @at(row) >= high }
 
-  (wanted, early) = (@rows_where(block, value => value >= high), rows_before(block, end))
-  proof masks_combine(wanted, early)
-  proof width_is_past_last_bit(wanted & early)
-  block * block_size + (wanted & early).bit_width() - 1
+  found = @rows_where(block, value => value >= high) & rows_before(block, end)
+  proof width_is_past_last_bit(found)
+  block * block_size + found.bit_width() - 1
 }
 
 // The highest and the lowest of the block's values from row `start` up to `end`.
@@ -421,10 +398,9 @@ inline fn Series.best_in(self, block: Size, start: Size, end: Size, side: Side) 
   spec until = min(end, (block + 1) * block_size)
   claim side.is_best(@values, from, until, result)
 
-  (in_time, early) = (rows_before(block, end), rows_before(block, start))
-  best = best_of(@values, block, in_time & ~early, side)
-  proof masks_combine(in_time, early)
-  proof best_of_rows(@values, block, in_time & ~early, from, until, best, side)
+  rows = rows_before(block, end) & ~rows_before(block, start)
+  best = best_of(@values, block, rows, side)
+  proof best_of_rows(@values, block, rows, from, until, best, side)
   best
 }
 
@@ -447,9 +423,6 @@ inline fn best_of(values: [F64], block: Size, rows: u64, side: Side) -> F64 {
   var candidates = [0.0; block_size]
   spec all = side.candidates(values, block, rows)
   for k in 0..block_size {
-    invariant every j in 0..k { identical(candidates[j], all[j]) }
-
-    prove (rows & (u64(1) << k) != 0) == has_bit(rows, k) by bits
     candidates[k] = if rows & (u64(1) << k) != 0 { in_block[k] } else { side.worst() }
   }
 

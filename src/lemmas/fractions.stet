@@ -5,19 +5,12 @@ pub proof fn converts_exactly(n: Int) {
   require 0 <= n <= limit
   claim whole(F64(n)) == n and is_whole(F64(n))
   claim n == 0 or is_value(F64(n))
-
-  if n < limit { prove F64(n) < F64(n + 1) and F64(n).to_int() == n }
-  unfold whole(F64(n))
-  unfold is_whole(F64(n))
 }
 
 pub proof fn compares_as_whole(a: F64, b: F64) {
   require are_exact(), is_whole(a), is_whole(b)
   claim (a < b) == (whole(a) < whole(b)) and (a <= b) == (whole(a) <= whole(b))
   claim (a > 0.0) == (whole(a) > 0) and (b > 0.0) == (whole(b) > 0)
-
-  unfold is_whole(a)
-  unfold is_whole(b)
 }
 
 proof fn products_compare(a: F64, b: F64, c: F64, d: F64) {
@@ -25,12 +18,7 @@ proof fn products_compare(a: F64, b: F64, c: F64, d: F64) {
   claim is_smaller_product(a, b, c, d) == (whole(a) * whole(b) < whole(c) * whole(d))
   claim if whole(a) * whole(b) <= whole(c) * whole(d) { a * b <= c * d }
 
-  prove round_as_assumed(whole(a), whole(b), whole(c), whole(d)) by { unfold are_exact() }
-
-  unfold is_whole(a)
-  unfold is_whole(b)
-  unfold is_whole(c)
-  unfold is_whole(d)
+  prove round_as_assumed(whole(a), whole(b), whole(c), whole(d))
 }
 
 pub proof fn multiplies_exactly(a: Int, b: Int) {
@@ -38,14 +26,7 @@ pub proof fn multiplies_exactly(a: Int, b: Int) {
   claim is_value(F64(a) * F64(b))
   claim if are_exact() { whole(F64(a) * F64(b)) == a * b }
 
-  converts_exactly(a * b)
-  prove 0.5 < F64(a) * F64(b) < 1e40
-  if are_exact() {
-    prove round_as_assumed(a, b, a, b) by { unfold are_exact() }
-    prove identical(F64(a) * F64(b), F64(a * b))
-  } else {
-    unfold is_whole(F64(a) * F64(b))
-  }
+  if are_exact() { prove round_as_assumed(a, b, a, b) }
 }
 
 proof fn quotients_keep_order(a: Int, b: Int, c: Int, d: Int) {
@@ -53,7 +34,6 @@ proof fn quotients_keep_order(a: Int, b: Int, c: Int, d: Int) {
   claim a / b <= c / d
 
   prove a / b * b * d <= a * d
-  prove a / b * d <= c
 }
 
 proof fn fine_quotients_differ(a: Int, b: Int, c: Int, d: Int) {
@@ -61,9 +41,9 @@ proof fn fine_quotients_differ(a: Int, b: Int, c: Int, d: Int) {
   claim (a * all_kept() / b < c * all_kept() / d) == (a * d < c * b)
 
   if a * d < c * b {
+    // Two fractions that differ do so by at least 1 / (b * d), which is one unit or more.
     product_grows(b, d, limit, limit)
     quotients_keep_order(a * all_kept() + b, b, c * all_kept(), d)
-    prove (a * all_kept() + b) / b == a * all_kept() / b + 1
   } else {
     quotients_keep_order(c * all_kept(), d, a * all_kept(), b)
   }
@@ -74,10 +54,7 @@ pub proof fn kept_is_in_order(high: F64, low: F64, other_high: F64, other_low: F
   claim (kept(high, low) < kept(other_high, other_low))
     == (whole(low) * whole(other_high) < whole(other_low) * whole(high))
 
-  compares_as_whole(high, other_high)
   fine_quotients_differ(whole(low), whole(high), whole(other_low), whole(other_high))
-  unfold kept(high, low)
-  unfold kept(other_high, other_low)
 }
 
 // What the code's two ways of comparing moves, the exact and the rounded, say of the parts kept.
@@ -90,18 +67,12 @@ pub proof fn moves_compare(high: F64, low: F64, other_high: F64, other_low: F64)
   kept_is_in_order(high, low, other_high, other_low)
   kept_is_in_order(other_high, other_low, high, low)
   products_compare(low, other_high, other_low, high)
-  products_compare(low, other_high, high, other_low)
 }
 
 pub proof fn only_falls_lose(before: F64, after: F64) {
   require are_exact(), is_value(before), is_whole(after)
   claim (kept(before, after) < all_kept()) == (after < before)
   claim (kept(before, after) <= all_kept()) == (after <= before)
-
-  compares_as_whole(after, before)
-  kept_is_in_order(before, after, before, before)
-  kept_is_in_order(before, before, before, after)
-  prove kept(before, before) == all_kept() by { unfold kept(before, before) }
 }
 
 pub proof fn wider_falls_keep_less(high: F64, low: F64, before: F64, after: F64) {
@@ -113,13 +84,9 @@ pub proof fn wider_falls_keep_less(high: F64, low: F64, before: F64, after: F64)
   compares_as_whole(before, high)
   compares_as_whole(low, after)
   kept_is_in_order(high, low, before, after)
-  kept_is_in_order(before, after, high, low)
-  prove whole(low) * whole(before) <= whole(low) * whole(high) <= whole(after) * whole(high)
 }
 
 pub proof fn integer_products_compare(a: Whole, b: Whole, c: Whole, d: Whole) {
   require are_exact()
   claim is_smaller_product(F64(a), F64(b), F64(c), F64(d)) == (a * b < c * d)
-
-  prove round_as_assumed(a, b, c, d) by { unfold are_exact() }
 }

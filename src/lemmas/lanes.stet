@@ -33,23 +33,6 @@ spec fn Lanes.have_scanned(self, values: [F64], start: Int, count: Int) -> Bool 
   }
 }
 
-proof fn one_more_row(
-  values: [F64],
-  start: Int,
-  count: Int,
-  before: Lanes,
-  row: Row,
-  after: Lanes,
-) {
-  require count >= 0, before.have_scanned(values, start, count)
-  require every k in 0..lane_count {
-    identical(row[k], value_at(values, start + k * block_size + count))
-  }
-
-  require every k in 0..lane_count { identical(after.lane(k), before.lane(k).after(row[k])) }
-  claim after.have_scanned(values, start, count + 1)
-}
-
 spec fn are_scans(values: [F64], highs: [F64], lows: [F64], peaks: [F64], troughs: [F64]) -> Bool {
   lows.size == highs.size
     and peaks.size == highs.size
@@ -58,25 +41,6 @@ spec fn are_scans(values: [F64], highs: [F64], lows: [F64], peaks: [F64], trough
       found = Scan { high: highs[at], low: lows[at], peak: peaks[at], trough: troughs[at] }
       identical(found, scan(values, at * block_size, block_size))
     }
-}
-
-proof fn more_scans(
-  values: [F64],
-  highs: [F64],
-  lows: [F64],
-  peaks: [F64],
-  troughs: [F64],
-  more: Lanes,
-) {
-  require are_scans(values, highs, lows, peaks, troughs)
-  require more.have_scanned(values, highs.size * block_size, block_size)
-  claim are_scans(
-    values,
-    highs + more.high,
-    lows + more.low,
-    peaks + more.peak,
-    troughs + more.trough,
-  )
 }
 
 spec fn Scan.summarizes(self, values: [F64], start: Int, end: Int) -> Bool {
@@ -94,7 +58,6 @@ proof fn a_row_extends_a_summary(values: [F64], start: Int, end: Int, before: Sc
   next = before.after(value)
   floats.converts_exactly(1)
   prove is_high(values, start, end + 1, next.high), is_low(values, start, end + 1, next.low)
-  prove floats.is_value(next.high), floats.is_value(value)
   if floats.are_exact() {
     floats.moves_compare(next.high, value, before.peak, before.trough)
     prove every a in start..end {
@@ -114,7 +77,6 @@ proof fn a_scan_summarizes(values: [F64], start: Int, count: Int) {
     a_row_extends_a_summary(values, start, start + count - 1, scan(values, start, count - 1))
   } else {
     floats.converts_exactly(1)
-    unfold scan(values, start, count) 2
   }
 }
 
@@ -152,11 +114,6 @@ proof fn high_to_low_bounds_falls(values: [F64], start: Int, end: Int, high: F64
       floats.wider_falls_keep_less(high, low, value_at(values, a), value_at(values, b))
     }
   }
-}
-
-proof fn masks_combine(a: u64, b: u64) {
-  claim every k in 0..64 { has_bit(a & b, k) == (has_bit(a, k) and has_bit(b, k)) } by bits
-  claim every k in 0..64 { has_bit(a & ~b, k) == (has_bit(a, k) and not has_bit(b, k)) } by bits
 }
 
 proof fn width_is_past_last_bit(mask: u64) {
@@ -201,11 +158,6 @@ proof fn one_round(side: Side, all: [F64], before: [F64], after: [F64], count: I
   }
 
   claim side.are_finalists(after, count, all)
-
-  prove every k in 0..2 * count { not before[k].is_nan() }
-  prove every k in 0..2 * count {
-    side.is_as_good(after[if k < count { k } else { k - count }], before[k])
-  }
 }
 
 spec fn Side.is_best(self, values: [F64], start: Int, end: Int, best: F64) -> Bool {
@@ -230,9 +182,7 @@ proof fn best_of_rows(
 
   claim side.is_best(values, start, end, best)
 
-  prove every row in start..end { side.is_as_good(best, value_at(values, row)) } by {
-    prove identical(side.candidates(values, block, rows)[row - first], value_at(values, row))
-  }
+  prove every row in start..end { side.is_as_good(best, value_at(values, row)) }
 
   prove start >= end or side.is_as_good(best, value_at(values, start))
 }

@@ -31,7 +31,6 @@ proof fn digits_spell_the_date(key: Key, date: Date) {
   prove b[2] == 48 + date.year % 100 / 10, b[3] == 48 + date.year % 100 % 10
   prove b[4] == 48 + date.month / 10, b[5] == 48 + date.month % 10
   prove b[6] == 48 + date.day / 10, b[7] == 48 + date.day % 10
-  prove date_in(key) == date
   unfold spells(key, date.day_number())
 }
 
@@ -75,17 +74,6 @@ proof fn runs_need_no_check(keys: [Key], runs: [Run], calendar: Calendar) {
   require every row in 0..keys.size { is_matched(runs, row) or is_checked(keys, row, all[row]) }
 
   claim spell(keys, all) and is_rising(keys) and is_rising(all)
-
-  prove every row in 0..keys.size {
-    spells(keys[row], all[row]) and (row == 0 or keys[row - 1] < keys[row])
-  } by {
-    if runs.first_where(run => run.has_ours(row)) is some(run) {
-      prove keys[row] == calendar.keys[run.theirs + row - run.ours]
-      if runs.first_where(other => other.has_ours(row - 1)) is some(other) {
-        prove keys[row - 1] == calendar.keys[other.theirs + row - 1 - other.ours]
-      }
-    }
-  }
 
   neighbors_show_order(keys, all)
 }

@@ -36,11 +36,6 @@ spec fn fits(number: u64, header: u64) -> Bool {
   number >= low_of(header) and (number -% low_of(header)) >> width_of(header) == 0
 }
 
-spec fn are_in_ranges(block: [u64], count: Int, lows: Lanes, highs: Lanes) -> Bool {
-  count <= block.size
-    and every at in 0..count { lows[at % lane_count] <= block[at] <= highs[at % lane_count] }
-}
-
 spec fn Packed.are_unpacked(self, values: [F64], first: Int, count: Int) -> Bool {
   count <= values.size and every at in 0..count {
     identical(values[at], F64(number_at(@headers, @words, first + at)))
@@ -86,15 +81,6 @@ spec fn is_appended(
         }
       }
     }
-}
-
-proof fn header_fits(low: u64, high: u64, number: u64, header: u64) {
-  require low <= number <= high <= floats.limit, header == low * 64 + (high -% low).bit_width()
-  claim fits(number, header)
-
-  prove low_of(header) == low and (number -% low) >> width_of(header) == 0 by bits
-
-  unfold fits(number, header)
 }
 
 spec fn with_low_part(word: u64, distance: u64, shift: BitCount) -> u64 {
@@ -177,8 +163,6 @@ proof fn earlier_field_stays(
     neighbor,
     word_at(before, k, at + 1),
   )
-  unfold field(after, k, start, size)
-  unfold field(before, k, start, size)
 }
 
 proof fn writing_appends(
@@ -198,7 +182,6 @@ proof fn writing_appends(
       and word_at(after, k, end / 64) >> (end % 64) == 0
   } by {
     bits_come_back(word_at(before, k, position / 64), distances[k], position % 64, width)
-    unfold field(after, k, position, width)
   }
 
   prove every k in 0..lane_count {
@@ -239,13 +222,9 @@ proof fn one_more_step(
     number_at(headers, after, at) == number_at(headers, before, at)
   } by {
     positions_rise(headers, at / lane_count, step)
-    unfold number_at(headers, after, at)
-    unfold number_at(headers, before, at)
   }
 
   claim every at in first..first + lane_count {
     number_at(headers, after, at) == low_of(header) +% distances[at - first]
-  } by {
-    unfold number_at(headers, after, at)
   }
 }

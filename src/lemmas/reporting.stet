@@ -30,15 +30,6 @@ proof fn a_dip_is_a_decline(scope: Scope, dip: Dip, trough: Int) {
   claim loss.Loss.floats(dip.move).is_between(ride.at(dip.peak), ride.at(trough))
 
   rows_compare(scope, dip.peak, trough)
-  prove every row in scope.period.start..scope.period.end {
-    (ride.at(row) < ride.at(dip.peak)) == (scope.at(row) < scope.at(dip.peak))
-      and (ride.at(row) <= ride.at(dip.peak)) == (scope.at(row) <= scope.at(dip.peak))
-      and (ride.at(row) < ride.at(trough)) == (scope.at(row) < scope.at(trough))
-      and (ride.at(row) <= ride.at(trough)) == (scope.at(row) <= scope.at(trough))
-  } by {
-    rows_compare(scope, row, dip.peak)
-    rows_compare(scope, row, trough)
-  }
 }
 
 // Whoever bought before a row and lost on it would have lost at least as much from its high.
@@ -72,8 +63,6 @@ proof fn the_best_wins(scope: Scope, found: Found, dip: Dip, trough: Int, a: Int
   wins_tie = trough < b or (trough == b and dip.peak >= a)
   prove floats.kept(high, low) + Int(not wins_tie) <= floats.kept(bought, sold)
 
-  rows_compare(scope, dip.peak, trough)
-  rows_compare(scope, a, b)
   floats.kept_is_in_order(high, low, bought, sold)
   floats.kept_is_in_order(bought, sold, high, low)
 }
@@ -86,7 +75,6 @@ proof fn the_best_is_the_worst(scope: Scope, found: Found, dip: Dip, trough: Int
   require every row in scope.period.start..scope.period.end { found.covers(scope, row) }
   claim scope.ride().is_worst(dip.peak, trough)
 
-  rows_compare(scope, trough, dip.peak)
   prove every a in scope.period.start..scope.period.end {
     every b in a + 1..scope.period.end { scope.ride().wins(dip.peak, trough, a, b) }
   } by {
@@ -114,7 +102,6 @@ proof fn nothing_is_missed(scope: Scope, found: Found) {
       }
     } by {
       floats.only_falls_lose(floor.before, floor.after)
-      floats.only_falls_lose(scope.at(a), scope.at(b))
       if scope.at(b) < scope.at(a) { a_cover_bounds_each_buyer(scope, found, a, b) }
       rows_compare(scope, a, b)
       floats.kept_is_in_order(scope.at(a), scope.at(b), floor.before, floor.after)
@@ -127,6 +114,5 @@ proof fn nothing_is_missed(scope: Scope, found: Found) {
     }
   } by {
     rows_compare(scope, scope.peak_at(b), a)
-    prove scope.peak_at(b) <= a and found.covers(scope, b)
   }
 }

@@ -98,9 +98,6 @@ proof fn the_first_close_is_right(fund: History, start: Size, lane: Lane) {
   }
 
   claim lane.is_right(fund, start, 1)
-
-  floats.converts_exactly(0)
-  unfold lane.is_right(fund, start, 1)
 }
 
 proof fn closes_compare(fund: History, a: Size, b: Size) {
@@ -132,9 +129,6 @@ proof fn falls_compare(fund: History, a: Size, b: Size, c: Size, d: Size) {
 proof fn shares_cancel(a: Int, b: Int, c: Int, d: Int, ours: Int, theirs: Int) {
   require ours > 0, theirs > 0
   claim ((b * ours) * (c * theirs) < (d * theirs) * (a * ours)) == (b * c < d * a)
-
-  prove ours * theirs > 0
-  prove (d * theirs) * (a * ours) - (b * ours) * (c * theirs) == (d * a - b * c) * (ours * theirs)
 }
 
 proof fn a_close_keeps_it_right(fund: History, start: Size, count: Size, lane: Lane) {
@@ -155,11 +149,8 @@ proof fn a_close_keeps_it_right(fund: History, start: Size, count: Size, lane: L
     falls_compare(fund, so_far.high, row, peak, trough)
     falls_compare(fund, row, row, peak, trough)
     prove not summary.loses_more(fund, row, row, peak, trough)
-    prove next.summary(start, count + 1) is not none
     if next.summary(start, count + 1) is some(joined) {
       summary.a_row_is_joined(fund, so_far, joined)
     }
   }
-
-  unfold next.is_right(fund, start, count + 1)
 }

@@ -195,8 +195,6 @@ proof fn the_next_block_climbs(scope: Scope, climb: Climb, next: Size, high: F64
 
   require series.is_high(scope.fund.values, next * block_size, scope.end_of(next), high)
   claim scope.climbs_in(Climb { block: next, earlier_high: climb.high, high })
-
-  prove scope.peak_at(next * block_size - 1) == scope.top_of(climb)
 }
 
 // A row whose high is in the climb's block is in its leg, or else is before its last high. No row
@@ -216,15 +214,6 @@ proof fn a_climb_is_passed(
   }
 
   claim after.has_passed(scope, climbs + [climb], next * block_size)
-
-  prove every row in scope.period.start..scope.period.end {
-    peak = scope.peak_at(row)
-    if climb.block * block_size <= peak < next * block_size {
-      peak == scope.top_of(climb) or scope.is_within(climb, row)
-    }
-  }
-
-  prove identical((climbs + [climb])[climbs.size], climb)
 }
 
 proof fn a_dip_covers_its_rows(scope: Scope, found: Found, dip: Dip) {
@@ -355,7 +344,6 @@ proof fn a_row_can_be_skipped(
   claim found.covers(scope, row)
 
   prove value * 1.0 == value and high * 1.0 == high
-  prove row < scope.top_of(climb) or scope.peak_at(row) == row
   if floats.are_exact() {
     floats.moves_compare(high, value, found.floor.before, found.floor.after)
   }
