@@ -149,8 +149,8 @@ The program stops if any of that is false.
 - Parsing: that each line of a file becomes one row, with the right date, close and split. The quick
   reader is compared with the CSV library on generated and damaged files, and test/layouts.py tries
   the built program's readers.
-- That each file is read once and gets its own name, and that the options and the exit code are
-  passed on.
+- That main.stet hands each file's rows from its reader to `Prices.new` and gives them that file's
+  name, and that it passes on the options and the exit code.
 - Returns, volatility and beta, which are in floating point, and that a figure is a number for all
   the files or for none.
 - That the declines after the worst are the next deepest, in order, with none missed or repeated.

@@ -1,4 +1,6 @@
 import big
+import sim
+import tasks
 import ./plain { Fraction }
 
 fn prices_of(quotes: [Quote]) -> Prices {
@@ -38,4 +40,20 @@ test "floats are given up just when a value might not be exact" {
 test "splits that cancel keep the shares few" {
   splits = List.filled_by(100, at => Split { received: u32(3 - at % 2), given: u32(2 + at % 2) })
   expect shares_by_era(splits, 3)?.last() == 2
+}
+
+test "rows that no reader should give stop the program" {
+  var rows = Table(plain.quotes_of([5, 6, 7]))
+  calendar = Calendar(rows.keys) else panic("they're real dates")
+  split = Split { received: 2, given: 1 }
+  match each(0..5) {
+    0 => rows.closes[1] = 0
+    1 => rows.closes[1] = floats.limit + 1
+    2 => rows.splits = [DeclaredSplit { row: 3, split }]
+    3 => rows.splits = [DeclaredSplit { row: 1, split }, DeclaredSplit { row: 1, split }]
+    else => rows.splits = [DeclaredSplit { row: 2, split }, DeclaredSplit { row: 1, split }]
+  }
+
+  sim.allow_panics(1)
+  expect tasks.isolated(() => Prices(rows, calendar) is none) fails tasks.StopReport(_)
 }
