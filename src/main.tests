@@ -122,6 +122,28 @@ test "a hole in another file doesn't hide a crash from the limits" with scenario
   })
 }
 
+test "a hole at either end of a period doesn't hide a crash from the limits" with scenarios {
+  with_files(() => {
+    // The market has no price from the 9th to the 14th.
+    flash = """
+      date,close
+      2024-01-01,10
+      2024-01-08,10
+      2024-01-10,10
+      2024-01-12,6
+      2024-01-15,10
+      2024-01-22,10
+      """
+    write_file("flash.csv", flash)
+    period = each("2024-01-01..2024-01-14", "2024-01-09..2024-01-22")
+    outcome = run_command("-b market.csv flash.csv --max-decline 30 --max-recovery 2 -p {period}")
+    expect outcome.exit_code == 1
+    expect outcome.stdout.contains("   1  flash                      n/a   n/a           none\n")
+    expect outcome.stdout.contains("limit of 30%: 40.00% from 2024-01-10 to 2024-01-12\n")
+    expect outcome.stdout.contains("BROKE the recovery limit of 2 days: ")
+  })
+}
+
 test "a hole in another file doesn't make a recovery late" with scenarios {
   with_files(() => {
     write_file("quick.csv", "date,close\n2024-01-01,9\n2024-01-08,6\n2024-01-09,9\n2024-01-29,9\n")
