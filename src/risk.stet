@@ -1,7 +1,7 @@
 // Measures how rough one fund's ride was over a period.
 import time { DayNumber }
 import ./blocks { Blocks }
-import ./calendar { Alignment, Span }
+import ./calendar { Alignment, Period, Span }
 import ./dates
 import ./floats
 import ./episodes { Episode, Episodes }
@@ -69,6 +69,17 @@ pub spec fn Holding.has(
     and every row, day in days {
       (span.first.day_number() <= day <= span.last.day_number()) == (own.start <= row < own.end)
     }
+    and no_hole_hides_a_price(own, span.period, shared_days)
+}
+
+// Rule 6: from the first date that all the files share to the last, the limits see every price that
+// the fund has in the period, whichever other files lack that date.
+spec fn no_hole_hides_a_price(own: Ride, period: Period, shared_days: [DayNumber]) -> Bool {
+  shared_days.size > 0 and every row, day in own.days {
+    if period.has(day) and shared_days[0] <= day <= shared_days[shared_days.size - 1] {
+      own.start <= row < own.end
+    }
+  }
 }
 
 pub spec fn Holding.rides(self, own: Alignment, period: Int) -> Rides {
