@@ -7,6 +7,9 @@
 - **What are "dates they all cover"?** Here, the dates on which every fund and the benchmark has a
   price. So a hole in one file takes those dates out of every fund's figures, and the report says
   how many. The decline and recovery limits still see each fund's own prices in such holes.
+- **With no dates named, should the limits see a fund's whole history?** Not here: they stop at the
+  first and last shared dates, so that old and young funds are held to the same years. But then one
+  file that's out of date hides the others' latest crashes. Naming the period's ends avoids that.
 - **Does a recovery after the period's end count?** Not here: no price outside a period changes its
   report.
 - **Should a close with more than 8 decimal places be rounded?** It's refused, as is one above
@@ -25,7 +28,8 @@
 - A figure that's exactly at its limit is within it. A decline is compared exactly, and volatility
   and beta to 9 decimal places, though all three are printed to 2.
 - A fund that's still down on the last day that the recovery limit allows has broken it.
-- Limits apply to each period, from its first shared date to its last, and not to the benchmark.
+- Limits apply to each period, and not to the benchmark. Those on volatility and beta go by the
+  shared dates.
 - Funds that tie share a rank, and keep the order that they were named in. Beta ranks by its size.
 - A period with fewer than two shared dates is refused. Volatility and beta need three, and beta
   needs a benchmark whose return varies. Otherwise they're n/a, and a limit on them is UNCHECKED.

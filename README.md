@@ -79,8 +79,9 @@ Funds are ranked over the dates on which every file has a price.
 - **A decline** runs from a high until the fund is back at it, and its depth is the part of that
   high that was lost at the trough. A tie goes to the first trough, and the last peak before it.
 
-The decline and recovery limits also see a fund's own prices between the shared dates, so a hole
-in another file can't hide a crash from them.
+The decline and recovery limits see all of a fund's own prices in the period, so a hole in another
+file can't hide a crash from them. But where `--period` doesn't name a first or a last date, they
+only run from the first date that every file has, or to the last.
 
 ## How it works
 

@@ -144,6 +144,23 @@ test "a hole at either end of a period doesn't hide a crash from the limits" wit
   })
 }
 
+test "the limits run to an end that's named, and stop at the shared dates otherwise"
+    with scenarios {
+  with_files(() => {
+    write_file("late.csv", market + "\n2024-02-05,10\n")
+    command = "-b market.csv calm.csv late.csv --max-decline 50"
+    expect run_command(command).exit_code == 0
+    expect run_command("{command} -p 2023-12-25..").stdout.ends_with(
+      "calm  BROKE the decline limit of 50%: 90.40% from 2023-12-25 to 2024-01-22\n"
+        + "late  within the limits\n"
+    )
+    expect run_command("{command} -p ..2024-02-05").stdout.ends_with(
+      "calm  within the limits\n"
+        + "late  BROKE the decline limit of 50%: 91.58% from 2024-01-29 to 2024-02-05\n"
+    )
+  })
+}
+
 test "a hole in another file doesn't make a recovery late" with scenarios {
   with_files(() => {
     write_file("quick.csv", "date,close\n2024-01-01,9\n2024-01-08,6\n2024-01-09,9\n2024-01-29,9\n")
@@ -232,10 +249,15 @@ fn any_limit(end: Int, edit rng: random.Rng) -> Int? {
 }
 
 fn any_choices(size: Size, edit rng: random.Rng) -> Choices {
-  var periods: List<(Int, Int)> = [(-1, 9999)]
+  var periods: List<(Int?, Int?)> = [(-1, 9999), (none, none)]
   for _ in 0..rng.below(4) {
     first = rng.below(2 * size)
-    periods.push((first, first + 5 + rng.below(3 * size)))
+    last = first + 5 + rng.below(3 * size)
+    periods.push(match rng.below(6) {
+      0 => (none, last)
+      1 => (first, none)
+      else => (first, last)
+    })
   }
 
   Choices {
@@ -249,11 +271,13 @@ fn any_choices(size: Size, edit rng: random.Rng) -> Choices {
   }
 }
 
+fn period_end(day: Int?) -> Text {
+  day.map(number => Date.from_day_number(number).text()) else ""
+}
+
 fn arguments(choices: Choices) -> Text {
   var words = "--rank-by {choices.rank_by} -n {choices.decline_count}"
-  for (first, last) in choices.periods {
-    words.add(" -p {Date.from_day_number(first)}..{Date.from_day_number(last)}")
-  }
+  for (first, last) in choices.periods { words.add(" -p {period_end(first)}..{period_end(last)}") }
 
   if choices.max_volatility is some(limit) { words.add(" --max-volatility {limit}") }
   if choices.max_beta is some(limit) { words.add(" --max-beta {limit}") }

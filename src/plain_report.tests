@@ -8,9 +8,9 @@ import ./plain { Dip, Fraction }
 
 pub data File { name: Text, quotes: List<Quote> }
 
-// The limits are whole numbers. Each period is its first and last day.
+// The limits are whole numbers. Each period is its first and last day, or none for an open end.
 pub data Choices {
-  periods: List<(Int, Int)>,
+  periods: List<(Int?, Int?)>,
   rank_by: Text,
   decline_count: Int,
   max_volatility: Int?,
@@ -36,13 +36,17 @@ pub fn text(files: [File], choices: Choices) -> Text? {
   shared = calendars[0].filter(day => calendars.all(calendar => calendar.has(day)))
   var reports = List<Text>()
   for period in choices.periods {
-    days = shared.filter(day => period.0 <= day <= period.1).map(day => Int(day))
+    days = shared.filter(day => is_in(period, day)).map(day => Int(day))
     if days.size < 2 { return none }
     funds = files.map(file => figures(file, files[0], days, period))
     reports.push(sections(funds, days, choices).join("\n"))
   }
 
   reports.join("\n\n")
+}
+
+fn is_in(period: (Int?, Int?), day: Int) -> Bool {
+  (period.0 else day) <= day <= (period.1 else day)
 }
 
 fn worth_on(file: File, days: [Int]) -> List<Fraction> {
@@ -89,7 +93,7 @@ fn falls_on(file: File, days: [Int]) -> List<Fall> {
   falls
 }
 
-fn figures(file: File, market: File, days: [Int], period: (Int, Int)) -> Figures {
+fn figures(file: File, market: File, days: [Int], period: (Int?, Int?)) -> Figures {
   own_days = file.quotes.map(quote => Int(quote.day))
   (first, last) = (days[0], days[days.size - 1])
   (ours, theirs) = (returns(worth_on(file, days)), returns(worth_on(market, days)))
@@ -106,8 +110,11 @@ fn figures(file: File, market: File, days: [Int], period: (Int, Int)) -> Figures
     volatility,
     beta,
     falls: falls_on(file, days),
-    own_falls: falls_on(file, own_days.filter(day => first <= day <= last)),
-    unused: own_days.count(day => period.0 <= day <= period.1) - days.size,
+    own_falls: falls_on(
+      file,
+      own_days.filter(day => (period.0 else first) <= day <= (period.1 else last)),
+    ),
+    unused: own_days.count(day => is_in(period, day)) - days.size,
   }
 }
 
