@@ -15,6 +15,10 @@
 - **Should a close with more than 8 decimal places be rounded?** It's refused, as is one above
   90,000,000. Within those bounds a vector lane holds each price exactly, and rounding could turn a
   split into a tiny loss. Some exports have longer prices, and have to be rounded first.
+- **Should a file whose last line has no line ending be refused?** It's accepted, since many exports
+  end so. But then a download that's cut off in its last close, from 103 to 1, reads as a crash.
+- **Should daily prices always be scaled by 252 returns a year?** Here it's by the period's own
+  rate, which suits any spacing. Monday to Friday has no weekend, so its volatility is 20% higher.
 
 ## Rules that must always hold
 1. The worst decline has the same dates that a plain scan of the prices would give.

@@ -65,7 +65,7 @@ date,close,split
 2021-07-31,46.33,
 ```
 
-A split is NEW:OLD, on the first row that has the new price, so a reverse split looks like `1:10`.
+A split is NEW:OLD, on the first date that has the new price, so a reverse split looks like `1:10`.
 Don't declare one that the closes are already adjusted for. A close is above 0 and at most
 90,000,000, with up to 8 decimal places. Dividends aren't counted unless the closes include them.
 
@@ -101,7 +101,8 @@ vector lanes.
 
 A fund whose splits could take its values past 2^53 is measured in big integers, from the same kind
 of summaries (src/history.stet, kernel.stet, summary.stet, blocks.stet and declines.stet). That
-costs more as splits pile up: 1,000 in one fund took 0.1 s, and 10,000 took 7 s.
+costs more as splits pile up: 1,000 in one fund took 0.1 s, and 10,000 took 7 s. So don't enter
+daily dividends as splits: 40 years of them took 29 s and 900 MB, and more for each added period.
 
 **Speed.** On four busy cores with AVX-512, for 1,000 funds with 40 years of daily prices each,
 350 MB of CSV in all, and with all four limits set:
@@ -136,7 +137,8 @@ in floats or in big integers. src/rides.stet defines the terms, and src/lemmas/ 
 | The first decline that's listed is the deepest between any two of those dates, with the peak and the trough that a plain scan finds. None is listed only if the fund never fell. So no block that's skipped can hold the worst | `Risks.in_period`, `search.find`, `Episodes.new`, `a_plain_scan_finds_the_worst` |
 | Every decline that's listed starts at a high, has its trough after that, has the right depth, and recovers on the first date that's back at its peak, if the period has one | the same |
 | The recovery limit is judged by the longest decline | the same |
-| A fund has no findings in a period just if nobody who bought it then lost more than the decline limit or waited longer than the recovery limit, and its volatility and beta, as worked out, are known and within any limits on them. Only then is it shown as within the limits. The verdict behind the exit code asks that of every fund and period | `Limits.findings`, `Report.add_all_clear`, `Comparison.is_within_limits` |
+| The decline and recovery limits see every price that a fund has in the period, whatever holes the other files have. An end that the period leaves open stops at the first or last shared date | `compare`, `Holding.has` |
+| A fund has no findings in a period just if, going by those prices, no buyer lost more than the decline limit or waited longer than the recovery limit, and its volatility and beta, as worked out, are known and within any limits on them. Only then is it shown as within the limits. The verdict behind the exit code asks that of every fund and period | `Limits.findings`, `Report.add_all_clear`, `Comparison.is_within_limits` |
 | Every fund is ranked once, by the measure that was asked for. Given the order, which is checked on every run, the ranks are right, and funds that tie share one. By volatility or beta, that needs the figure to be a number for all the files, or missing for all | `Comparison.standings` |
 
 These are about runs that give a report. It isn't proved that a good file is accepted, or that the
@@ -151,11 +153,12 @@ The program stops if any of that is false.
   reader is compared with the CSV library on generated and damaged files, and test/layouts.py tries
   the built program's readers.
 - That main.stet hands each file's rows from its reader to `Prices.new` and gives them that file's
-  name, and that it passes on the options and the exit code.
+  name, and that it reads the options rightly and passes on the exit code.
 - Returns, volatility and beta, which are in floating point, and that a figure is a number for all
   the files or for none.
 - That the declines after the worst are the next deepest, in order, with none missed or repeated.
   Also which is named of two that are equally long.
-- The count of dates that were left out, and the rest of the printed report. Whole reports are
+- Printing. The proofs stop at the exact answers, so they don't cover a printed percentage, date or
+  count of days, the name beside it, or the count of dates that were left out. Whole reports are
   compared with a plain version's (src/plain_report.tests), and test/largest.py compares one with a
   plain scan in Python, on the longest files.
