@@ -161,6 +161,126 @@ test "the limits run to an end that's named, and stop at the shared dates otherw
   })
 }
 
+const month_ends: List<Text> = [
+  "2020-01-31", "2020-02-28", "2020-03-31", "2020-04-30", "2020-05-29", "2020-06-30",
+]
+
+// Writes a file with one of these closes, which have spaces between them, for each month.
+fn write_monthly(path: Str, closes: Str, first_month: Size = 0) {
+  var text = "date,close\n"
+  for at, close in closes.words().list() { text.add("{month_ends[first_month + at]},{close}\n") }
+  write_file(path, text)
+}
+
+test "an out-of-date fund doesn't clear one that crashed later" with scenarios {
+  with_files(() => {
+    write_monthly("market.csv", "100 102 99 90 95")
+    write_monthly("growth.csv", "50 52 50 31.2 35")
+    write_monthly("stale.csv", "10 10.1 10.3")
+    stdout = """
+      2020-01-31 to 2020-03-31: 3 dates that every file covers
+      Left out of market: 2 dates that another file lacks
+      Left out of growth: 2 dates that another file lacks
+
+      Ranked by worst decline, smoothest first
+      Rank  Fund                Volatility   Beta  Worst decline
+         1  stale                    2.42%  -0.20           none
+         2  growth                  19.36%   1.59          3.85%
+            market (benchmark)      12.19%   1.00          2.94%
+
+      Worst declines and recovery times
+      Fund    Decline  Peak        Trough      Recovered  From trough  From peak
+      stale      none
+      growth    3.85%  2020-02-28  2020-03-31  not yet        0+ days   32+ days
+      market    2.94%  2020-02-28  2020-03-31  not yet        0+ days   32+ days
+
+      The club's limits
+      stale   within the limits
+      growth  BROKE the decline limit of 25%: 40.00% from 2020-02-28 to 2020-04-30
+
+      """
+    expect run_command("-b market.csv --max-decline 25 growth.csv stale.csv")
+      == CommandResult { stdout, exit_code: 1 }
+  })
+}
+
+test "a young fund doesn't clear one that crashed earlier" with scenarios {
+  with_files(() => {
+    write_monthly("market.csv", "100 90 95 101 100 104")
+    write_monthly("old.csv", "80 56 70 81 80 82")
+    write_monthly("young.csv", "20 20.1 20.4", first_month: 3)
+    stdout = """
+      2020-04-30 to 2020-06-30: 3 dates that every file covers
+      Left out of market: 3 dates that another file lacks
+      Left out of old: 3 dates that another file lacks
+
+      Ranked by worst decline, smoothest first
+      Rank  Fund                Volatility  Beta  Worst decline
+         1  young                    2.43%  0.20           none
+         2  old                      9.14%  0.75          1.23%
+            market (benchmark)      12.21%  1.00          0.99%
+
+      Worst declines and recovery times
+      Fund    Decline  Peak        Trough      Recovered   From trough  From peak
+      young      none
+      old       1.23%  2020-04-30  2020-05-29  2020-06-30      32 days    61 days
+      market    0.99%  2020-04-30  2020-05-29  2020-06-30      32 days    61 days
+
+      The club's limits
+      young  within the limits
+      old    BROKE the decline limit of 25%: 30.00% from 2020-01-31 to 2020-02-28
+      old    BROKE the recovery limit of 60 days: 90 days from 2020-01-31 to 2020-04-30
+
+      """
+    club = "--max-volatility 20 --max-decline 25 --max-recovery 60"
+    expect run_command("-b market.csv -p ..2020-06-30 {club} old.csv young.csv")
+      == CommandResult { stdout, exit_code: 1 }
+  })
+}
+
+test "an out-of-date benchmark doesn't cut a recovery short, but a named end does" with scenarios {
+  with_files(() => {
+    write_monthly("market.csv", "100 102 99")
+    write_monthly("slow.csv", "40 44 42 43 44 45")
+    stdout = """
+      2020-02-28 to 2020-03-31: 2 dates that every file covers
+      Left out of slow: 3 dates that another file lacks
+
+      Ranked by worst decline, smoothest first
+      Rank  Fund                Volatility  Beta  Worst decline
+         1  slow                       n/a   n/a          4.55%
+            market (benchmark)         n/a   n/a          2.94%
+
+      Worst declines and recovery times
+      Fund    Decline  Peak        Trough      Recovered  From trough  From peak
+      slow      4.55%  2020-02-28  2020-03-31  not yet        0+ days   32+ days
+      market    2.94%  2020-02-28  2020-03-31  not yet        0+ days   32+ days
+
+      The club's limits
+      slow  BROKE the recovery limit of 60 days: 91 days from 2020-02-28 to 2020-05-29
+
+
+      2020-01-31 to 2020-03-31: 3 dates that every file covers
+
+      Ranked by worst decline, smoothest first
+      Rank  Fund                Volatility  Beta  Worst decline
+         1  slow                    35.89%  2.94          4.55%
+            market (benchmark)      12.19%  1.00          2.94%
+
+      Worst declines and recovery times
+      Fund    Decline  Peak        Trough      Recovered  From trough  From peak
+      slow      4.55%  2020-02-28  2020-03-31  not yet        0+ days   32+ days
+      market    2.94%  2020-02-28  2020-03-31  not yet        0+ days   32+ days
+
+      The club's limits
+      slow  within the limits
+
+      """
+    expect run_command("-b market.csv -p 2020-02-01.. -p ..2020-03-31 --max-recovery 60 slow.csv")
+      == CommandResult { stdout, exit_code: 1 }
+  })
+}
+
 test "a hole in another file doesn't make a recovery late" with scenarios {
   with_files(() => {
     write_file("quick.csv", "date,close\n2024-01-01,9\n2024-01-08,6\n2024-01-09,9\n2024-01-29,9\n")
