@@ -27,6 +27,8 @@
 4. Funds are ranked only over dates that they all cover.
 5. A fund has recovered on the first date that it's back at its peak, and no sooner.
 6. A fund that broke one of the club's limits is never shown as within them.
+7. Whether a fund broke the decline limit or the recovery limit depends only on its own file, the
+   period and that limit, and never on the benchmark or the other funds.
 
 ## Other rules
 - A figure that's exactly at its limit is within it. A decline is compared exactly, and volatility

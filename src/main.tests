@@ -430,6 +430,46 @@ test "generated files get the plain version's report" (seed: u32) with scenarios
   expect_plain_report(files, texts, any_choices(size, edit rng))
 }
 
+// What the run says of the fund "a" and this kind of limit, for each period that broke it.
+fn breaches(command: Str, kind: Str) -> List<Text> {
+  outcome = run_command(command)
+  expect outcome.exit_code <= 1
+  outcome.stdout.lines()
+    .filter(line => line.starts_with("a ") and line.contains("BROKE the {kind} limit"))
+    .map(line => line[1..].trim().text())
+}
+
+test "no other file or limit changes whether a fund broke the decline or recovery limit" (seed: u32)
+    with scenarios {
+  set_time_limit(120s)
+  var rng = random.new(seed)
+  size = 20 + rng.below(150)
+  fund = any_file("a", size, edit rng).quotes
+  middle = fund.size / 2
+  first = if rng.chance(0.3) { Int(fund[rng.below(middle)].day) } else { none }
+  last = if rng.chance(0.3) { Int(fund[middle + 1 + rng.below(middle - 1)].day) } else { none }
+  period = "-p {period_end(first)}..{period_end(last)}"
+  decline = "--max-decline {rng.below(60)}"
+  recovery = "--max-recovery {rng.below(2 * size)}"
+  with_files(() => {
+    write_file("a.csv", plain.csv_text(fund, edit rng))
+
+    // These start late, stop early and have holes, but share the fund's two middle dates.
+    for name in ["market", "other"] {
+      (start, end) = (rng.below(middle + 1), middle + 2 + rng.below(fund.size - middle - 1))
+      var quotes =
+        fund[start..end].filter(quote => fund[middle..middle + 2].has(quote) or rng.chance(0.9))
+      for edit quote in quotes { quote.close = 1 + rng.below(100) }
+      write_file("{name}.csv", plain.csv_text(quotes, edit rng))
+    }
+
+    together = "{period} {decline} {recovery} -b market.csv a.csv other.csv"
+    expect breaches(together, "decline") == breaches("{period} {decline} -b a.csv a.csv", "decline")
+    expect breaches(together, "recovery")
+      == breaches("{period} {recovery} -b a.csv a.csv", "recovery")
+  })
+}
+
 const sample_files = embed "../samples/"
 
 test "the samples get the plain version's report" with scenarios {

@@ -67,17 +67,12 @@ pub spec fn Holding.has(
       shared.worth.get(at) == (@worth.get(dates.row_of(days, day)) else 0)
     })
     and every row, day in days { span.is_judged_on(day) == (own.start <= row < own.end) }
-    and no_hole_hides_a_price(own, span.period, shared_days)
+    and is_all_of(own, span.period)
 }
 
-// Rule 6: from the first date that all the files share to the last, the limits see every price that
-// the fund has in the period, whichever other files lack that date.
-spec fn no_hole_hides_a_price(own: Ride, period: Period, shared_days: [DayNumber]) -> Bool {
-  shared_days.size > 0 and every row, day in own.days {
-    if period.has(day) and shared_days[0] <= day <= shared_days[shared_days.size - 1] {
-      own.start <= row < own.end
-    }
-  }
+// Rule 7: the limits see just the fund's prices in the period, whatever the other files have.
+spec fn is_all_of(own: Ride, period: Period) -> Bool {
+  every row, day in own.days { period.has(day) == (own.start <= row < own.end) }
 }
 
 pub spec fn Holding.rides(self, own: Alignment, period: Int) -> Rides {
