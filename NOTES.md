@@ -7,9 +7,6 @@
 - **What are "dates they all cover"?** Here, the dates on which every fund and the benchmark has a
   price. So a hole in one file takes those dates out of every fund's figures, and the report says
   how many. The decline and recovery limits still see each fund's own prices in such holes.
-- **With no dates named, should the limits see a fund's whole history?** Not here: they stop at the
-  first and last shared dates, so that old and young funds are held to the same years. But then one
-  file that's out of date hides the others' latest crashes. Naming the period's ends avoids that.
 - **Does a recovery after the period's end count?** Not here: no price outside a period changes its
   report.
 - **Should a close with more than 8 decimal places be rounded?** It's refused, as is one above

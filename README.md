@@ -79,9 +79,10 @@ Funds are ranked over the dates on which every file has a price.
 - **A decline** runs from a high until the fund is back at it, and its depth is the part of that
   high that was lost at the trough. A tie goes to the first trough, and the last peak before it.
 
-The decline and recovery limits see all of a fund's own prices in the period, so a hole in another
-file can't hide a crash from them. But where `--period` doesn't name a first or a last date, they
-only run from the first date that every file has, or to the last.
+The decline and recovery limits judge every price that the fund itself has in the period, so no
+other file can hide a crash from them, and they may name one that the tables don't show. An end that
+the period leaves open runs to the fund's own first or last price, so with no `--period` they judge
+its whole history. To hold old and young funds to the same years, name those years.
 
 ## How it works
 
@@ -137,7 +138,7 @@ in floats or in big integers. src/rides.stet defines the terms, and src/lemmas/ 
 | The first decline that's listed is the deepest between any two of those dates, with the peak and the trough that a plain scan finds. None is listed only if the fund never fell. So no block that's skipped can hold the worst | `Risks.in_period`, `search.find`, `Episodes.new`, `a_plain_scan_finds_the_worst` |
 | Every decline that's listed starts at a high, has its trough after that, has the right depth, and recovers on the first date that's back at its peak, if the period has one | the same |
 | The recovery limit is judged by the longest decline | the same |
-| The decline and recovery limits see every price that a fund has in the period, whatever holes the other files have. An end that the period leaves open stops at the first or last shared date | `compare`, `Holding.has` |
+| The decline and recovery limits see every price that a fund has in the period, and none outside it, whatever dates the other files have | `compare`, `Holding.has` |
 | A fund has no findings in a period just if, going by those prices, no buyer lost more than the decline limit or waited longer than the recovery limit, and its volatility and beta, as worked out, are known and within any limits on them. Only then is it shown as within the limits. The verdict behind the exit code asks that of every fund and period | `Limits.findings`, `Report.add_all_clear`, `Comparison.is_within_limits` |
 | Every fund is ranked once, by the measure that was asked for. Given the order, which is checked on every run, the ranks are right, and funds that tie share one. By volatility or beta, that needs the figure to be a number for all the files, or missing for all | `Comparison.standings` |
 

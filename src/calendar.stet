@@ -179,35 +179,21 @@ pub fn Span.new(period: Period, shared_days: [DayNumber]) -> Span? {
   }
 }
 
-// Whether the decline and recovery limits see a fund's price on this day. They run to each end that
-// the period names, and otherwise as far as the shared dates do.
-pub spec fn Span.is_judged_on(self, day: DayNumber) -> Bool {
-  @period.has(day)
-    and (@period.first is not none or day >= @first.day_number())
-    and (@period.last is not none or day <= @last.day_number())
-}
-
-// A file's own rows that the limits see in a span. `left_out` counts its prices in the period that
-// aren't ranked, since another file has none on that date.
+// A file's own rows in a span's period, which the decline and recovery limits judge. `left_out`
+// counts those that aren't ranked, since another file has no price on that date.
 pub data OwnSpan { rows: Stretch, left_out: Int }
 
 pub spec fn OwnSpan.is_of(self, span: Span, days: [DayNumber]) -> Bool {
   @rows.end <= days.size
-    and every row, day in days { span.is_judged_on(day) == (@rows.start <= row < @rows.end) }
+    and every row, day in days { span.period.has(day) == (@rows.start <= row < @rows.end) }
 }
 
 fn OwnSpan.new(span: Span, days: [DayNumber]) -> OwnSpan {
   proved require is_rising(days)
   claim result.is_of(span, days)
 
-  judged = Period {
-    first: span.period.first else span.first,
-    last: span.period.last else span.last,
-  }
-
-  rows = judged.rows(days) else panic("it has those dates")
-  in_period = span.period.rows(days) else panic("it has those dates")
-  OwnSpan { rows, left_out: in_period.size() - span.rows.size() }
+  rows = span.period.rows(days) else panic("it has those dates")
+  OwnSpan { rows, left_out: rows.size() - span.rows.size() }
 }
 
 // How a file's days line up with the shared ones. `runs` match its rows with theirs.

@@ -92,7 +92,8 @@ test "each broken limit is named, and the exit code is 1" with scenarios {
     outcome = run_command("-b market.csv bold.csv calm.csv {club}")
     expect outcome.exit_code == 1
     expect outcome.stdout.cut_text("The club's limits\n").1 == """
-      calm  BROKE the recovery limit of 20 days: 28+ days from 2024-01-01, and still down
+      calm  BROKE the decline limit of 19.99%: 90.40% from 2023-12-25 to 2024-01-22
+      calm  BROKE the recovery limit of 20 days: 35+ days from 2023-12-25, and still down
       bold  BROKE the volatility limit of 50%: 186.51%
       bold  BROKE the beta limit of 1.9999: 2.00
       bold  BROKE the decline limit of 19.99%: 20.00% from 2024-01-08 to 2024-01-15
@@ -104,7 +105,7 @@ test "each broken limit is named, and the exit code is 1" with scenarios {
 
 test "the limits apply in every period, and not to the benchmark" with scenarios {
   with_files(() => {
-    outcome = run_command("-b market.csv calm.csv --max-decline 4")
+    outcome = run_command("-b market.csv calm.csv --max-decline 4 -p 2024-01-01..")
     expect outcome.exit_code == 0
     expect outcome.stdout.ends_with("calm  within the limits\n")
     expect run_command("-b market.csv bold.csv --max-decline 4 -p .. -p 2024-01-15..").exit_code
@@ -144,20 +145,19 @@ test "a hole at either end of a period doesn't hide a crash from the limits" wit
   })
 }
 
-test "the limits run to an end that's named, and stop at the shared dates otherwise"
-    with scenarios {
+test "the limits run to an end that's named, and to the fund's own otherwise" with scenarios {
   with_files(() => {
     write_file("late.csv", market + "\n2024-02-05,10\n")
     command = "-b market.csv calm.csv late.csv --max-decline 50"
-    expect run_command(command).exit_code == 0
-    expect run_command("{command} -p 2023-12-25..").stdout.ends_with(
-      "calm  BROKE the decline limit of 50%: 90.40% from 2023-12-25 to 2024-01-22\n"
-        + "late  within the limits\n"
-    )
-    expect run_command("{command} -p ..2024-02-05").stdout.ends_with(
-      "calm  within the limits\n"
-        + "late  BROKE the decline limit of 50%: 91.58% from 2024-01-29 to 2024-02-05\n"
-    )
+    early = "calm  BROKE the decline limit of 50%: 90.40% from 2023-12-25 to 2024-01-22\n"
+    late = "late  BROKE the decline limit of 50%: 91.58% from 2024-01-29 to 2024-02-05\n"
+    both = each("", " -p 2023-12-25..", " -p ..2024-02-05")
+    expect run_command(command + both).stdout.ends_with(early + late)
+    expect run_command("{command} -p 2023-12-25..2024-02-04").stdout
+      .ends_with(early + "late  within the limits\n")
+    expect run_command("{command} -p 2023-12-26..2024-02-05").stdout
+      .ends_with("calm  within the limits\n" + late)
+    expect run_command("{command} -p 2024-01-01..2024-01-29").exit_code == 0
   })
 }
 

@@ -110,10 +110,7 @@ fn figures(file: File, market: File, days: [Int], period: (Int?, Int?)) -> Figur
     volatility,
     beta,
     falls: falls_on(file, days),
-    own_falls: falls_on(
-      file,
-      own_days.filter(day => (period.0 else first) <= day <= (period.1 else last)),
-    ),
+    own_falls: falls_on(file, own_days.filter(day => is_in(period, day))),
     unused: own_days.count(day => is_in(period, day)) - days.size,
   }
 }

@@ -47,7 +47,7 @@ pub spec fn Holding.on_shared(self, own: Alignment) -> [Int] {
 }
 
 // Whether one ride has the span's shared days, each with its own value, and the other has all of
-// the file's days that the limits see.
+// the file's days in its period.
 pub spec fn Holding.has(
   self,
   truth: Rides,
@@ -66,7 +66,6 @@ pub spec fn Holding.has(
     and (every at, day in shared_days {
       shared.worth.get(at) == (@worth.get(dates.row_of(days, day)) else 0)
     })
-    and every row, day in days { span.is_judged_on(day) == (own.start <= row < own.end) }
     and is_all_of(own, span.period)
 }
 
@@ -188,8 +187,8 @@ pub data Risk {
   beta: F64?,           // the same, and also if the benchmark's return never varied
   declines: [Episode],  // the worst first
 
-  // These go by the fund's own prices (`Span.is_judged_on`), so that a hole in another file can't
-  // hide a crash from the limits. Either may be left out if it's within its limit.
+  // These go by all of the fund's own prices in the period, so that no other file can hide a crash
+  // from the limits. Either may be left out if it's within its limit.
   own_worst: read Episode?,
   own_longest: read Episode?,
 }
