@@ -139,6 +139,7 @@ in floats or in big integers. src/rides.stet defines the terms, and src/lemmas/ 
 | Every decline that's listed starts at a high, has its trough after that, has the right depth, and recovers on the first date that's back at its peak, if the period has one | the same |
 | The recovery limit is judged by the longest decline | the same |
 | The decline and recovery limits see every price that a fund has in the period, and none outside it, whatever dates the other files have | `compare`, `Holding.has` |
+| Whether a fund is found to have broken the decline limit, or the recovery limit, depends only on its own prices, the period and that limit. So it's the same in any two runs, whatever the benchmark and the other funds are | `Limits.findings`, `other_files_change_no_breach` |
 | A fund has no findings in a period just if, going by those prices, no buyer lost more than the decline limit or waited longer than the recovery limit, and its volatility and beta, as worked out, are known and within any limits on them. Only then is it shown as within the limits. The verdict behind the exit code asks that of every fund and period | `Limits.findings`, `Report.add_all_clear`, `Comparison.is_within_limits` |
 | Every fund is ranked once, by the measure that was asked for. Given the order, which is checked on every run, the ranks are right, and funds that tie share one. By volatility or beta, that needs the figure to be a number for all the files, or missing for all | `Comparison.standings` |
 

@@ -1,11 +1,12 @@
 // Measures funds over the dates that they share with each other and the benchmark, and ranks them.
-part ranking
+part ranking, lemmas/judging
 
 import time { Date, DayNumber }
 import ./calendar { Alignment, Input, Period, Screen, Span }
 import ./floats
 import ./limits { Limits }
 import ./loss { Loss }
+import ./prices { Prices }
 import ./rides { Ride, Rides }
 import ./risk { Fund, Holding, Risk, Risks }
 

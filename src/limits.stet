@@ -27,8 +27,15 @@ pub type Finding =
 // had to wait longer to get their money back.
 pub spec fn Limits.are_kept_on(self, ride: Ride) -> Bool {
   opaque
-  not (@decline is some(limit) and not ride.keeps_at_least(loss.million, loss.left_at(limit)))
-    and not (@recovery_days is some(days) and not ride.waits_at_most(days))
+  not @decline_is_broken_on(ride) and not @recovery_is_broken_on(ride)
+}
+
+pub spec fn Limits.decline_is_broken_on(self, ride: Ride) -> Bool {
+  @decline is some(limit) and not ride.keeps_at_least(loss.million, loss.left_at(limit))
+}
+
+pub spec fn Limits.recovery_is_broken_on(self, ride: Ride) -> Bool {
+  @recovery_days is some(days) and not ride.waits_at_most(days)
 }
 
 // Each figure that has a limit is known, and isn't over it.
@@ -69,6 +76,8 @@ pub fn Limits.breach(self) -> Wanted? {
 // Returns nothing only if the fund is known to be within every limit.
 pub fn Limits.check(self, fund: Risk) -> List<Finding> {
   claim result.is_empty() == (@allow(fund.volatility, fund.beta) and @allow_episodes(fund))
+  claim result.any(finding => finding is :decline(_, _)) == @is_too_deep(fund)
+  claim result.any(finding => finding is :recovery(_, _)) == @is_too_long(fund)
 
   var findings = List<Finding>()
   if @volatility is some(limit) {
@@ -98,17 +107,32 @@ pub fn Limits.check(self, fund: Risk) -> List<Finding> {
   findings
 }
 
+spec fn Limits.is_too_deep(self, fund: Risk) -> Bool {
+  @decline is some(limit) and fund.own_worst is some(worst) and worst.loss.exceeds(limit)
+}
+
+spec fn Limits.is_too_long(self, fund: Risk) -> Bool {
+  @recovery_days is some(days)
+    and fund.own_longest is some(longest)
+    and longest.least_days_to_recover() > days
+}
+
 spec fn Limits.allow_episodes(self, fund: Risk) -> Bool {
-  not (@decline is some(limit) and fund.own_worst is some(worst) and worst.loss.exceeds(limit))
-    and not (@recovery_days is some(days)
-      and fund.own_longest is some(longest)
-      and longest.least_days_to_recover() > days)
+  not @is_too_deep(fund) and not @is_too_long(fund)
 }
 
 // Rule 6: there are no findings just if the fund kept every limit in this period.
 pub inline fn Limits.findings(self, risks: Risks, period: Size) -> List<Finding> {
   proved require @are_watched_by(risks.breach)
   claim if floats.are_exact() { result.is_empty() == @are_kept_by(risks, period) }
+
+  // Rule 7: each of these goes by the fund's own ride and that one limit.
+  claim if floats.are_exact() {
+    result.any(finding => finding is :decline(_, _))
+        == @decline_is_broken_on(risks.truths[period].own)
+      and result.any(finding => finding is :recovery(_, _))
+        == @recovery_is_broken_on(risks.truths[period].own)
+  }
 
   fund = risks.in_period(period)
   proof if floats.are_exact() {
@@ -127,6 +151,8 @@ pub spec fn Limits.are_kept_by(self, risks: Risks, period: Int) -> Bool {
 proof fn two_episodes_decide(club: Limits, fund: Risk, truth: Rides, breach: Wanted?) {
   require floats.are_exact(), club.are_watched_by(breach), fund.is_true_of(truth, breach)
   claim club.allow_episodes(fund) == club.are_kept_on(truth.own)
+  claim club.is_too_deep(fund) == club.decline_is_broken_on(truth.own)
+  claim club.is_too_long(fund) == club.recovery_is_broken_on(truth.own)
 
   if club.decline is some(limit) and fund.own_worst is some(worst) {
     the_worst_decides(worst, truth.own, limit)
