@@ -69,12 +69,16 @@ A split is NEW:OLD, on the first date that has the new price, so a reverse split
 Don't declare one that the closes are already adjusted for. A close is above 0 and at most
 90,000,000, with up to 8 decimal places. Dividends aren't counted unless the closes include them.
 
+The last line needs no line ending. So a download that was cut off within its last close, from 103
+to 1, can't be told from a real fall.
+
 ## The figures
 
 Funds are ranked over the dates on which every file has a price.
 
 - **Volatility** is the sample standard deviation of the simple returns between those dates. It's
   scaled to a year by how many returns a year the period has, so prices may be daily or monthly.
+  Over a single working week, which has no weekend, that's about 20% above the usual 252-day figure.
 - **Beta** is those returns' covariance with the benchmark's, over the benchmark's variance.
 - **A decline** runs from a high until the fund is back at it, and its depth is the part of that
   high that was lost at the trough. A tie goes to the first trough, and the last peak before it.
