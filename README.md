@@ -66,8 +66,13 @@ date,close,split
 ```
 
 A split is NEW:OLD, on the first date that has the new price, so a reverse split looks like `1:10`.
-Don't declare one that the closes are already adjusted for. A close is above 0 and at most
-90,000,000, with up to 8 decimal places. Dividends aren't counted unless the closes include them.
+Don't declare one that the closes are already adjusted for. Dividends aren't counted unless the
+closes include them.
+
+A long close, such as 100.12999725341797, is rounded to 8 decimal places by its exact value, and a
+half goes up. That's then the price, which has to be above 0 and at most 90,000,000. But in a file
+that declares a split, a close that rounding would change is refused, since rounding could turn the
+split into a loss or a gain.
 
 The last line needs no line ending. So a download that was cut off within its last close, from 103
 to 1, can't be told from a real fall.
@@ -93,9 +98,9 @@ its whole history. To hold old and young funds to the same years, name those yea
 **Reading.** Files are read on all cores, 64 KB at a time (src/quick_reader.stet). Eight rows are
 parsed at once in vector lanes: against a template if they have just a date, a close and a split
 (src/even_rows.stet), and by their commas if they have more (src/usual_rows.stet). A file with
-quoted cells, shuffled rows or a mistake goes to the CSV library instead, as does a pipe
-(src/price_file.stet). Until every file's dates are known, closes are kept in about two bytes each
-(src/packed.stet), and dates as how they differ from the benchmark's (src/dates.stet).
+quoted cells, long closes, shuffled rows or a mistake goes to the CSV library instead, as does a
+pipe (src/price_file.stet). Until every file's dates are known, closes are kept in about two bytes
+each (src/packed.stet), and dates as how they differ from the benchmark's (src/dates.stet).
 
 **Measuring.** A holding's values across its splits are whole numbers, which floats hold exactly up
 to 2^53 (src/prices.stet). They're cut into blocks of 64 rows, and src/series.stet finds the high,
@@ -158,6 +163,8 @@ The program stops if any of that is false.
 - Parsing: that each line of a file becomes one row, with the right date, close and split. The quick
   reader is compared with the CSV library on generated and damaged files, and test/layouts.py tries
   the built program's readers.
+- Rounding long closes, and refusing them in a file that declares a split. Generated closes are
+  checked in big integers, and the reports for long closes against those for the rounded ones.
 - That main.stet hands each file's rows from its reader to `Prices.new` and gives them that file's
   name, and that it reads the options rightly and passes on the exit code.
 - Returns, volatility and beta, which are in floating point, and that a figure is a number for all

@@ -1,3 +1,6 @@
+import big
+import random
+
 fn refusal(text: Str) -> Text {
   _ = parse(text) catch e { return "{e}" }
   "accepted"
@@ -18,10 +21,84 @@ test "the smallest and largest dates and prices are read exactly" {
     == [Quote { day: -719_528, close: 1 }, Quote { day: 2_932_896, close: 9_000_000_000_000_000 }]
 }
 
-test "a bad close is refused, and never rounded or skipped" {
-  close =
-    each("", "0", "-1", "null", "NaN", ".", "1.2.3", "1.000000001", "90000000.00000001", "1e30")
+test "a bad close is refused, and never skipped" {
+  close = each("", "0", "-1", "null", "NaN", ".", "1.2.3", "90000000.00000001", "1e30")
   expect parse("date,close\n2020-01-01,1\n2020-01-02,{close}\n") fails :bad_line(3, :bad_close)
+}
+
+fn close_of(cell: Str) -> Int? {
+  quotes = parse("date,close\n2020-01-01,{cell}\n") catch Invalid.bad_line(2, :bad_close) {
+    return none
+  }
+
+  quotes[0].close
+}
+
+test "a long close is rounded by its exact value, and a half goes up" {
+  expect close_of("100.12999725341797") == 10_012_999_725
+  expect close_of(each("1.000000001", "0.999999995", "+1000000004999e-12")) == 100_000_000
+  expect close_of(each("1.000000005", "1.000000014999999999999999999")) == 100_000_001
+  expect close_of("1.000000004{"9".repeat(9999)}") == 100_000_000
+  expect close_of("0.{"0".repeat(9999)}1000000005E+10000") == 100_000_001
+}
+
+test "the bounds apply after rounding" {
+  expect close_of(each("0.000000005", "5e-9")) == 1
+  expect close_of(each("90000000.0000000049", "89999999.999999995")) == 9_000_000_000_000_000
+  expect close_of(each("0.0000000049", "9e-10", "90000000.000000005", "-1.000000001")) is none
+  expect close_of("{each("1e", "1e-", "0e", "", "1.000000001x")}{"9".repeat(30)}") is none
+}
+
+test "any close is rounded as a fraction of big integers would be" (seed: u32) {
+  var rng = random.new(seed)
+  alphabet = if rng.chance(0.5) { "0123456789" } else { "0004599" }
+  digits = List.filled_by(1 + rng.below(40), _ => alphabet[rng.below(alphabet.size)]).utf8_lossy()
+  point = rng.below(digits.size + 1)
+  exponent = if rng.chance(0.5) { rng.below(22) - 11 - point } else { 0 }
+  cell = "{digits[..point]}.{digits[point..]}" + if exponent == 0 { "" } else { "e{exponent}" }
+
+  // The close is top / bottom units, and the answer is that plus a half, rounded down.
+  shift = 8 + exponent - (digits.size - point)
+  top = big_number(digits + "0".repeat(max(shift, 0)))
+  bottom = big_number("1" + "0".repeat(max(-shift, 0)))
+  reaches = [close_of(cell) else 1, (close_of(cell) else 9_000_000_000_000_000) + 1].map(
+    units => top.mul_int(2).compare(bottom.mul_int(2 * units - 1)) >= 0
+  )
+  expect (reaches[0] and not reaches[1]) == (close_of(cell) is not none)
+}
+
+fn big_number(digits: Str) -> big.Integer {
+  var number = big.Integer.from_int(0)
+  for digit in digits.bytes {
+    number = number.mul_int(10).add(big.Integer.from_int(digit - '0'))
+  }
+
+  number
+}
+
+test "a split on any row refuses the first close that rounding would change" {
+  var splits: List<Text> = ["", "", "", ""]
+  splits[each(0..4)] = each("2:1", " 1:10 ", "1:1")
+  long = each("1.000000001", "1e-9", "90000000.000000001")
+  text = """
+    date,close,split
+    2020-01-04,1.000000000000,{splits[0]}
+    2020-01-03,{long},{splits[1]}
+    2020-01-02,0.0000000001,{splits[2]}
+    2020-01-01,1,{splits[3]}
+    """
+  expect parse(text) fails :bad_line(3, :long_close)
+}
+
+test "a file with a split may have closes that rounding wouldn't change" {
+  close = each("1.500000000000000000000000", "15000000000e-10", "0.15e0001")
+  expect parse("date,close,split\n2020-01-01,{close},2:1\n")[0].close == 150_000_000
+}
+
+test "an empty split column declares nothing, and a bad split is still named" {
+  start = "date,close,split\n2020-01-01,1.000000001,\n2020-01-02,1,"
+  expect parse(start + each("", " ", `""`))[0].close == 100_000_000
+  expect parse(start + "0.0") fails :bad_line(3, :bad_split)
 }
 
 test "a bad date is refused" {

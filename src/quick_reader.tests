@@ -93,6 +93,7 @@ test "what only the library can judge is left to it" {
     "\"2020-01-02\",1.00",
     "2020-01-02,0.00",
     "2020-01-02,1e2",
+    "2020-01-02,1.000000005",
     "2020-01-02,18446744073709551617",
     "2020-01-02,90000000.01",
     "2020-01-01,1.00",

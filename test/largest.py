@@ -72,3 +72,14 @@ for first, last in periods:
     report = subprocess.run(command, check=True, stdout=subprocess.PIPE, text=True).stdout
     for expected in worst_decline(first, last), volatility_and_beta(first, last):
         assert expected in " ".join(report.split()), f"expected {expected} in:\n{report}"
+
+# Closes that are a little under each of the market's give the same report, once they're rounded.
+with open("long.csv", "w") as long_file:
+    long_file.write("date,close\n")
+    for date, index in zip(dates, market):
+        long_file.write(f"{date},{(index - 1) // 100}.{(index - 1) % 100:02}99999950341797\n")
+
+command = [os.environ["PROGRAM"], "-b", "market.csv", "fund.csv", "-n", "99"]
+rounded = subprocess.run(command, check=True, stdout=subprocess.PIPE).stdout
+os.replace("long.csv", "market.csv")
+assert subprocess.run(command, check=True, stdout=subprocess.PIPE).stdout == rounded
