@@ -25,7 +25,6 @@ pub proof fn other_files_change_no_breach(
   claim club.recovery_is_broken_on(ours) == club.recovery_is_broken_on(theirs)
 
   prove ours.days == theirs.days and ours.start == theirs.start and ours.end == theirs.end
-  prove input.prices.give(ours.worth) and input.prices.give(theirs.worth)
   prove every row in 0..ours.worth.size {
     ours.at(row) * theirs.at(0) == theirs.at(row) * ours.at(0)
   } by {
@@ -61,36 +60,9 @@ spec fn differ_only_in_unit(ours: Ride, theirs: Ride) -> Bool {
     }
 }
 
-proof fn the_unit_changes_no_move(
-  ours: Ride,
-  theirs: Ride,
-  bought: Int,
-  sold: Int,
-  before: Int,
-  after: Int,
-) {
-  require differ_only_in_unit(ours, theirs),
-    ours.start <= bought < ours.end,
-    ours.start <= sold < ours.end
-  claim ours.keeps(bought, sold, before, after) == theirs.keeps(bought, sold, before, after)
-
-  prove ours.at(bought) * theirs.at(0) == theirs.at(bought) * ours.at(0)
-  prove ours.at(sold) * theirs.at(0) == theirs.at(sold) * ours.at(0)
-  prove (ours.at(sold) * before - ours.at(bought) * after) * theirs.at(0)
-    == (theirs.at(sold) * before - theirs.at(bought) * after) * ours.at(0)
-}
-
 proof fn the_unit_changes_no_decline(ours: Ride, theirs: Ride, before: Int, after: Int) {
   require differ_only_in_unit(ours, theirs)
   claim ours.keeps_at_least(before, after) == theirs.keeps_at_least(before, after)
-
-  prove every bought in ours.start..ours.end {
-    every sold in bought + 1..ours.end {
-      ours.keeps(bought, sold, before, after) == theirs.keeps(bought, sold, before, after)
-    }
-  } by {
-    the_unit_changes_no_move(ours, theirs, bought, sold, before, after)
-  }
 }
 
 proof fn the_unit_changes_no_wait(ours: Ride, theirs: Ride, days: Int) {
@@ -101,7 +73,5 @@ proof fn the_unit_changes_no_wait(ours: Ride, theirs: Ride, days: Int) {
     every row in bought + 1..ours.end {
       (ours.at(row) < ours.at(bought)) == (theirs.at(row) < theirs.at(bought))
     }
-  } by {
-    the_unit_changes_no_move(ours, theirs, bought, row, 1, 1)
   }
 }
