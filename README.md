@@ -124,8 +124,9 @@ daily dividends as splits: 40 years of them took 29 s and 900 MB, and more for e
 
 Over the whole history, about a third of that is the system copying the files. Without AVX-512 it
 takes up to half as long again, and files that go to the CSV library take about five times as long.
-slow/make_screen.py writes this screen, and slow/time_screen.py times it. A fund and a benchmark
-with a price for every possible date, 3.65 million each, took 0.3 s and 275 MB.
+With long closes in every file, it took 0.9 s. slow/make_screen.py writes this screen, and
+slow/time_screen.py times it. A fund and a benchmark with a price for every possible date, 3.65
+million each, took 0.3 s and 275 MB, or 1.7 s and 285 MB with long closes.
 
 ## What's proved, and what's tested
 
