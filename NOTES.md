@@ -14,6 +14,10 @@ None.
    period and that limit, and never on the benchmark or the other funds.
 8. A file with long closes, if it's accepted, gives the same report as that file with its closes
    rounded to 8 places.
+9. With `--total-return`, each dividend counts exactly once. A price that drops by just its dividend
+   is neither a loss nor a gain, whatever dates the other files have.
+10. With it, rules 1 to 8 hold exactly of the holding whose dividends are reinvested.
+11. Without it, the dividend and Adj Close columns are ignored.
 
 ## Other rules
 - A figure that's exactly at its limit is within it. A decline is compared exactly, and volatility
@@ -26,8 +30,13 @@ None.
 - A period with fewer than two shared dates is refused. Volatility and beta need three, and beta
   needs a benchmark whose return varies. Otherwise they're n/a, and a limit on them is UNCHECKED.
 - Any bad row, empty close or repeated date refuses the whole run, and no report is printed. Of
-  several bad files, the benchmark is the one named, or else the first on the command line.
+  several bad files, the benchmark is the one named, or else the first on the command line. With
+  `--total-return` so does a bad dividend, even outside the period.
 - Any NEW:OLD in the split column declares a split, even 1:1, and even outside the period. So that
   file's closes aren't rounded. Zeros after the eighth place need no rounding, and are accepted.
-- A column whose name only contains "split", such as "Stock Splits", is refused and not ignored.
+- A column whose name only contains "split", such as "Stock Splits", is refused and not ignored,
+  unless the file is read by its Adj Close. Two columns with the same name are refused even then.
+- A dividend doesn't stop long closes from being rounded, and buys shares at the rounded close. It's
+  never rounded itself, but zeros after its eighth place are accepted, and -0 is 0.
+- A Return that's too large for a float, above about 1e308%, refuses the run.
 - A fund is named after its file, without ".csv", or by its whole path if two files share a name.
