@@ -30,7 +30,7 @@ test "a split on a date that's left out is still no loss" {
   ]).on_days([1, 3])
 
   expect fund.closes == [100, 50]
-  expect fund.value(0) == fund.value(1)
+  expect not fund.is_below(0, 1) and not fund.is_below(1, 0)
 }
 
 fn rows_in(text: Str) -> Stretch? {

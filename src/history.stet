@@ -3,8 +3,8 @@
 // Prices are never adjusted for splits, since that would round them. The splits divide the history
 // into eras, in each of which the holding has a fixed, whole number of shares. Rows of one era
 // compare by their closes alone, and only a comparison across a split needs big integers.
-import big
 import time { DayNumber }
+import ./shares { Bounds, Ratio, Shares }
 
 pub type Price = Decimal(8)
 
@@ -25,22 +25,21 @@ pub data Quote { day: DayNumber, close: Close, split: Split = no_split }
 pub type History {
   pub readonly days: List<DayNumber>,
   pub readonly closes: List<Close>,
-  eras: List<u32>,  // for each row, its index in `shares`
-  shares: List<big.Integer>,
+  eras: List<u32>,  // one for each row
+  shares: Shares,
 }
   claim @days.size == @closes.size and @eras.size == @closes.size
-  claim every era in @eras { era < @shares.size }
+  claim every era in @eras { era <= @shares.changes.size }
   claim every row in 0..@eras.size {
     every earlier in 0..row { @eras[earlier] <= @eras[row] }
   }
-  claim every count in @shares { count.value() > 0 }
 
 pub fn History.size(self) -> Size { @closes.size }
 
 pub spec fn History.shares_held(self, row: Int) -> Int {
   claim result > 0
 
-  if 0 <= row < @closes.size { @shares[@eras[row]].value() } else { 1 }
+  if 0 <= row < @closes.size { @shares.held(@eras[row]) } else { 1 }
 }
 
 // What the holding is worth on a row.
@@ -98,42 +97,8 @@ pub fn History.new(quotes: [Quote]) -> History {
     days: quotes.map(quote => quote.day),
     closes: quotes.map(quote => quote.close),
     eras,
-    shares: shares_by_era(splits),
+    shares: Shares(splits.map(split => Ratio(split.given, split.received))),
   }
-}
-
-// The holding starts with the product of every `given`, so that no split leaves part of a share.
-fn shares_by_era(splits: [Split]) -> List<big.Integer> {
-  claim result.size == splits.size + 1
-  claim every count in result { count.value() > 0 }
-  claim every era, split in splits {
-    result[era + 1].value() * split.given == result[era].value() * split.received
-  }
-
-  one = big.Integer.from_int(1)
-  var still_to_give = List.filled(splits.size + 1, one)
-  for era in reverse 0..splits.size {
-    invariant every count in still_to_give { count.value() > 0 }
-    invariant every later in era..splits.size {
-      still_to_give[later].value() == still_to_give[later + 1].value() * splits[later].given
-    }
-
-    still_to_give[era] = still_to_give[era + 1].mul_int(splits[era].given)
-  }
-
-  var shares: List<big.Integer> = [still_to_give[0]], received = one
-  for era, split in splits {
-    invariant shares.size == era + 1 and received.value() > 0
-    invariant shares[era].value() == received.value() * still_to_give[era].value()
-    invariant every past in 0..era {
-      shares[past + 1].value() * splits[past].given == shares[past].value() * splits[past].received
-    }
-
-    received = received.mul_int(split.received)
-    shares.push(received.mul(still_to_give[era + 1]))
-  }
-
-  shares
 }
 
 pub spec fn History.has_no_split(self, start: Int, end: Int) -> Bool {
@@ -148,16 +113,28 @@ pub fn History.is_same_era(self, a: Size, b: Size) -> Bool {
   @eras[a] == @eras[b]
 }
 
-pub fn History.value(self, row: Size) -> big.Integer {
-  claim result.value() == @worth(row)
+// How the holding's value changed from one row to another. It takes longer the more eras they span.
+pub fn History.change(self, from: Size, to: Size) -> Ratio {
+  claim result.is_between(@worth(from), @worth(to))
 
-  @shares[@eras[row]].mul_int(@closes[row])
+  @shares.change(@eras[from], @eras[to]).times(Ratio(@closes[from], @closes[to]))
+}
+
+pub spec fn History.unit(self) -> Int { @shares.unit() }
+
+pub fn History.bounds(self, row: Size) -> Bounds {
+  claim result.hold(@worth(row), @unit())
+
+  @shares.worth_at(@eras[row], @closes[row])
 }
 
 pub fn History.is_below(self, a: Size, b: Size) -> Bool {
   claim result == (@worth(a) < @worth(b))
 
-  if @is_same_era(a, b) { @closes[a] < @closes[b] } else { @value(a).compare(@value(b)) < 0 }
+  if @is_same_era(a, b) { return @closes[a] < @closes[b] }
+  if @bounds(a).is_below(@bounds(b)) is some(answer) { return answer }
+  exact = @change(a, b)
+  exact.before.compare(exact.after) < 0
 }
 
 // Keeps just the rows of `days`, which have to be among its own, and in the same order. A split on

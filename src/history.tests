@@ -31,6 +31,8 @@ test "values stay exact through splits whose product outgrows any fixed width" {
   }
 
   fund = History(quotes)
-  expect fund.value(0) == fund.value(120)
+  whole = fund.change(0, 120)
+  expect whole.before == whole.after
+  expect not fund.is_below(0, 120) and not fund.is_below(120, 0)
   expect fund.is_below(0, 119)
 }

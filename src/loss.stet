@@ -92,7 +92,8 @@ pub fn Loss.new(fund: History, fall: Fall) -> Loss {
     })
   }
 
-  :integers(Frozen.of(BigMove { before: fund.value(fall.peak), after: fund.value(fall.trough) }))
+  change = fund.change(fall.peak, fall.trough)
+  :integers(Frozen.of(BigMove { before: change.before, after: change.after }))
 }
 
 fn Loss.in_integers(self) -> BigMove {

@@ -11,8 +11,8 @@ pub fn returns_of(fund: History) -> List<F64> {
   var changes = price_changes(fund.closes)
   for row in 0..changes.size {
     if fund.is_same_era(row, row + 1) { continue }
-    before = fund.value(row)
-    changes[row] = fund.value(row + 1).sub(before).divide_to_float(before) else F64.infinity()
+    step = fund.change(row, row + 1)
+    changes[row] = step.after.sub(step.before).divide_to_float(step.before) else F64.infinity()
   }
 
   changes

@@ -85,8 +85,10 @@ pub fn Fall.is_deeper(self, other: Fall, fund: History) -> Bool {
       < i128(fund.closes[other.trough]) * fund.closes[@peak]
   }
 
-  kept = fund.value(@trough).mul(fund.value(other.peak))
-  kept.compare(fund.value(other.trough).mul(fund.value(@peak))) < 0
+  ours = fund.bounds(@trough).times(fund.bounds(other.peak))
+  theirs = fund.bounds(other.trough).times(fund.bounds(@peak))
+  ours.is_below(theirs)
+    else fund.change(@peak, @trough).is_below(fund.change(other.peak, other.trough))
 }
 
 pub fn Fall.wins_against(self, other: Fall, fund: History) -> Bool {
@@ -129,9 +131,15 @@ fn single(row: Size) -> Summary {
   Summary { rows: Stretch { start: row, end: row + 1 }, high: row, low: row, fall: none }
 }
 
-// Summarizes a stretch a row at a time.
+// Summarizes a stretch from its rows. It joins by halves, so that few joins reach across eras.
 pub fn scan(fund: History, rows: Stretch) -> Summary {
   claim result.rows == rows and result.is_true_of(fund)
+
+  if rows.size() > 1 and not fund.is_same_era(rows.start, rows.end - 1) {
+    middle = rows.start + rows.size() / 2
+    left = scan(fund, Stretch { start: rows.start, end: middle })
+    return join(fund, left, scan(fund, Stretch { start: middle, end: rows.end }))
+  }
 
   var so_far = single(rows.start)
   for row in rows.start + 1..rows.end { so_far = join(fund, so_far, single(row)) }

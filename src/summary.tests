@@ -21,6 +21,14 @@ test "a tie goes to the first trough, and the last peak before it" {
   expect worst([10, 10, 7, 10, 5, 5, 30, 15]) == Fall { peak: 3, trough: 4 }
 }
 
+test "falls that are equally deep tie across splits too" {
+  var quotes = plain.quotes_of([10, 15, 40, 60])
+  for row in [1, 3] { quotes[row].split = history.Split { received: 1, given: 3 } }
+  fund = History(quotes)
+  (first, second) = (Fall { peak: 0, trough: 1 }, Fall { peak: 2, trough: 3 })
+  expect not first.is_deeper(second, fund) and not second.is_deeper(first, fund)
+}
+
 test "wherever a history is cut, joining its parts matches the plain scan" (sample: plain.Sample) {
   quotes = sample.quotes(12)
   fund = History(quotes)
