@@ -44,7 +44,8 @@ test "a price on a date that another file lacks changes no rank or figure" (
       .filter(quote => not holes.any(hole => hole.file == file and hole.day == quote.day))
     usual.push(quotes)
     for edit quote in quotes {
-      if holes.any(hole => hole.day == quote.day) { quote.close = 1 }
+      // A dividend buys shares at its own row's close, so that close does count.
+      if quote.dividend == 0 and holes.any(hole => hole.day == quote.day) { quote.close = 1 }
     }
 
     crashed.push(quotes)

@@ -1,8 +1,8 @@
 // A fund's price history, and the exact value on each row of a holding that's kept throughout.
 //
-// Prices are never adjusted for splits, since that would round them. The splits divide the history
-// into eras, in each of which the holding has a fixed, whole number of shares. Rows of one era
-// compare by their closes alone, and only a comparison across a split needs big integers.
+// Prices are never adjusted for splits or dividends, since that would round them. Those divide the
+// history into eras, in each of which the holding has a fixed, whole number of shares. Rows of one
+// era compare by their closes alone, and only a comparison across eras needs big integers.
 import time { DayNumber }
 import ./shares { Bounds, Ratio, Shares }
 
@@ -19,8 +19,21 @@ pub data Split { received: ShareCount, given: ShareCount }
 
 pub const no_split = Split { received: 1, given: 1 }
 
-// One line of a price file. Its close is the first one after its split.
-pub data Quote { day: DayNumber, close: Close, split: Split = no_split }
+// The cash that's paid for each share, in the same unit as a close. 0 is no dividend.
+pub type Dividend = Int where 0 <= it <= 9_000_000_000_000_000
+
+// One line of a price file. Its close is the first one after its split, and without its dividend.
+pub data Quote { day: DayNumber, close: Close, split: Split = no_split, dividend: Dividend = 0 }
+
+fn Quote.starts_era(self) -> Bool { @split.received != @split.given or @dividend > 0 }
+
+// The shares are split, and then each one's dividend buys more at the close.
+fn Quote.change_in_shares(self) -> Ratio {
+  claim result.is_between(@split.given * @close, @split.received * (@close + @dividend))
+
+  common = @close.gcd(@dividend)
+  Ratio(@split.given, @split.received).times(Ratio(@close / common, (@close + @dividend) / common))
+}
 
 pub type History {
   pub readonly days: List<DayNumber>,
@@ -63,41 +76,42 @@ pub fn History.new(quotes: [Quote]) -> History {
     result.days[row] == quote.day and result.closes[row] == quote.close
   }
 
-  // The holding's shares change by each declared split, and by nothing else.
+  // The holding's shares change by each declared split and dividend, and by nothing else.
   claim every row in 1..quotes.size {
-    result.shares_held(row) * quotes[row].split.given
-      == result.shares_held(row - 1) * quotes[row].split.received
+    Quote { close, split, dividend, .. } = quotes[row]
+    result.shares_held(row) * split.given * close
+      == result.shares_held(row - 1) * split.received * (close + dividend)
   }
 
-  // A price that moved only by its split is neither a loss nor a gain.
+  // A price that moved only by its split and its dividend is neither a loss nor a gain.
   claim every row in 1..quotes.size {
-    split = quotes[row].split
-    if quotes[row].close * split.received == quotes[row - 1].close * split.given {
+    Quote { close, split, dividend, .. } = quotes[row]
+    if (close + dividend) * split.received == quotes[row - 1].close * split.given {
       result.worth(row) == result.worth(row - 1)
     }
   }
 
-  var eras = List<u32>(), splits = List<Split>()
+  var eras = List<u32>(), starts = List<Quote>()
   for at, quote in quotes {
-    invariant eras.size == at and (at == 0 or eras[at - 1] == splits.size)
-    invariant every era in eras { era <= splits.size }
+    invariant eras.size == at and (at == 0 or eras[at - 1] == starts.size)
+    invariant every era in eras { era <= starts.size }
     invariant every row in 1..at {
-      if quotes[row].split.received == quotes[row].split.given {
-        eras[row] == eras[row - 1]
+      if quotes[row].starts_era() {
+        eras[row] == eras[row - 1] + 1 and starts[eras[row - 1]] == quotes[row]
       } else {
-        eras[row] == eras[row - 1] + 1 and splits[eras[row - 1]] == quotes[row].split
+        eras[row] == eras[row - 1]
       }
     }
 
-    if quote.split.received != quote.split.given { splits.push(quote.split) }
-    eras.push(u32(splits.size))
+    if quote.starts_era() { starts.push(quote) }
+    eras.push(u32(starts.size))
   }
 
   History {
     days: quotes.map(quote => quote.day),
     closes: quotes.map(quote => quote.close),
     eras,
-    shares: Shares(splits.map(split => Ratio(split.given, split.received))),
+    shares: Shares(starts.map(quote => quote.change_in_shares())),
   }
 }
 
@@ -137,8 +151,8 @@ pub fn History.is_below(self, a: Size, b: Size) -> Bool {
   exact.before.compare(exact.after) < 0
 }
 
-// Keeps just the rows of `days`, which have to be among its own, and in the same order. A split on
-// a row that's dropped still counts.
+// Keeps just the rows of `days`, which have to be among its own, and in the same order. A split or
+// a dividend on a row that's dropped still counts.
 pub fn History.on_days(self, days: [DayNumber]) -> History {
   claim result.days == days
   claim every at, day in days {

@@ -26,7 +26,7 @@ type Lanes {
 }
 
 // Summarizes the block that begins at each of `starts`. This sees only closes, so its answer for a
-// block with a split inside means nothing.
+// block with a split or a dividend inside means nothing.
 pub simd fn summarize(fund: History, starts: [Size; lane_count]) -> List<Summary> {
   claim result.size == lane_count
   claim every k, block in result {

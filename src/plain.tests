@@ -17,7 +17,7 @@ pub type Shape =
 
 const splits = [(2, 1), (1, 2), (3, 2), (2, 3)]
 
-pub data Sample { shape: Shape, has_splits: Bool, seed: u32 }
+pub data Sample { shape: Shape, has_splits: Bool, has_dividends: Bool = false, seed: u32 }
 
 pub fn Sample.quotes(self, size: Size) -> List<Quote> {
   var rng = random.new(@seed), level = 50, quotes = List<Quote>()
@@ -35,7 +35,15 @@ pub fn Sample.quotes(self, size: Size) -> List<Quote> {
       (1, 1)
     }
 
-    quotes.push(Quote { day, close, split: Split { received: u32(received), given: u32(given) } })
+    // Half of the dividends just make up for the day's drop, if there was one.
+    var dividend = 0
+    if @has_dividends and rng.below(size) < 12 {
+      drop = (quotes.last()?.close else close) - close
+      dividend = if drop > 0 and rng.chance(0.5) { drop } else { 1 + rng.below(3) }
+    }
+
+    split = Split { received: u32(received), given: u32(given) }
+    quotes.push(Quote { day, close, split, dividend })
   }
 
   quotes
@@ -57,6 +65,12 @@ pub fn values(quotes: [Quote]) -> List<Fraction> {
   for quote in quotes {
     top = top.mul_int(quote.split.received)
     bottom = bottom.mul_int(quote.split.given)
+    if quote.dividend > 0 {
+      // The cash buys dividend / close of a share for each that's held.
+      top = top.mul_int(quote.close).add(top.mul_int(quote.dividend))
+      bottom = bottom.mul_int(quote.close)
+    }
+
     all.push(Fraction { top: top.mul_int(quote.close), bottom })
   }
 

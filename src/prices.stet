@@ -2,18 +2,20 @@
 import time { DayNumber }
 import ./dates { Calendar, Dates, Key }
 import ./floats
-import ./history { History, Quote, Split }
+import ./history { Dividend, History, Quote, Split }
 import ./packed { Packed }
 
-pub data DeclaredSplit { row: Size, split: Split }
+// What a row declares beside its close.
+pub data Event { row: Size, split: Split, dividend: Dividend = 0 }
 
-// A file's rows, in order of date. The closes may be in any unit, since only their ratios matter.
-// Only the first `size` keys and closes count, so that the lists can be used again.
+// A file's rows, in order of date. The closes and dividends may be in any one unit, since only
+// their ratios matter. Only the first `size` keys and closes count, so that the lists can be
+// reused.
 pub data Table {
   size: Size = 0,
   keys: List<Key> = [],
   closes: List<u64> = [],
-  splits: List<DeclaredSplit> = [],
+  events: List<Event> = [],
 }
 
 pub spec fn Table.is_filled(self) -> Bool { @size <= @keys.size and @size <= @closes.size }
@@ -23,22 +25,28 @@ pub fn Table.new(quotes: [Quote]) -> Table {
   claim every row, quote in quotes {
     dates.spells(result.keys[row], quote.day)
       and result.closes[row] == quote.close
-      and (quote.split == history.no_split
-        or result.splits.has(DeclaredSplit { row, split: quote.split }))
+      and ((quote.split == history.no_split and quote.dividend == 0)
+        or result.events.has(Event { row, split: quote.split, dividend: quote.dividend }))
   }
 
-  claim every declared in result.splits { quotes.get(declared.row)?.split == declared.split }
+  claim every declared in result.events {
+    quotes.get(declared.row) is some(quote)
+      and quote.split == declared.split
+      and quote.dividend == declared.dividend
+  }
 
-  var splits = List<DeclaredSplit>()
+  var events = List<Event>()
   for row, quote in quotes {
-    if quote.split != history.no_split { splits.push(DeclaredSplit { row, split: quote.split }) }
+    if quote.split != history.no_split or quote.dividend > 0 {
+      events.push(Event { row, split: quote.split, dividend: quote.dividend })
+    }
   }
 
   Table {
     size: quotes.size,
     keys: quotes.map(quote => dates.key_of(quote.day)),
     closes: quotes.map(quote => u64(quote.close)),
-    splits,
+    events,
   }
 }
 
@@ -55,44 +63,46 @@ pub simd fn Table.put_oldest_first(edit self) {
   if @keys[0] <= @keys[@size - 1] { return }
   @keys[..@size].reverse()
   @closes[..@size].reverse()
-  @splits.reverse()
-  for edit declared in @splits { declared.row = @size - 1 - declared.row }
+  @events.reverse()
+  for edit declared in @events { declared.row = @size - 1 - declared.row }
 }
 
-// Whether it has just the other's rows, last first, each with its own close and split.
+// Whether it has just the other's rows, last first, each with its own close and event.
 spec fn Table.mirrors(self, other: Table) -> Bool {
   @size == other.size
     and @is_filled()
     and other.is_filled()
     and @keys[..@size] == other.keys[..@size].reversed()
     and @closes[..@size] == other.closes[..@size].reversed()
-    and @splits.size == other.splits.size
-    and every at, declared in @splits {
-      was = other.splits[@splits.size - 1 - at]
-      declared.split == was.split and declared.row == @size - 1 - was.row
+    and @events.size == other.events.size
+    and every at, declared in @events {
+      was = other.events[@events.size - 1 - at]
+      declared.split == was.split
+        and declared.dividend == was.dividend
+        and declared.row == @size - 1 - was.row
     }
 }
 
 pub type Prices {
   pub readonly dates: Dates,
   pub readonly closes: Packed,
-  pub readonly splits: List<DeclaredSplit>,
+  pub readonly events: List<Event>,
 }
-  claim @dates.all.size == @closes.size and are_in_order(@splits, @closes.size)
+  claim @dates.all.size == @closes.size and are_in_order(@events, @closes.size)
 
-spec fn are_in_order(splits: [DeclaredSplit], size: Int) -> Bool {
-  every at, declared in splits {
-    declared.row < size and every earlier in 0..at { splits[earlier].row < declared.row }
+spec fn are_in_order(events: [Event], size: Int) -> Bool {
+  every at, declared in events {
+    declared.row < size and every earlier in 0..at { events[earlier].row < declared.row }
   }
 }
 
-// Whether these have every row of the table, in order of date, each with its own close and split.
+// Whether these have every row of the table, in order of date, each with its own close and event.
 pub spec fn Prices.keep(self, rows: Table) -> Bool {
   rows.is_filled()
     and dates.spell(rows.keys[..rows.size], @dates.all)
     and dates.is_rising(@dates.all)
     and @closes.numbers == rows.closes[..rows.size]
-    and @splits == rows.splits
+    and @events == rows.events
 }
 
 // Returns none unless the keys are rising, and are real dates'.
@@ -102,37 +112,52 @@ pub fn Prices.new(rows: Table, calendar: Calendar) -> Prices? {
   }
 
   var next: Size = 0
-  for declared in rows.splits {
-    if not next <= declared.row < rows.size { panic("a reader gives the splits in order of row") }
+  for declared in rows.events {
+    if not next <= declared.row < rows.size { panic("a reader gives the events in order of row") }
     next = declared.row + 1
   }
 
   Prices {
     dates: try Dates(rows.keys[..rows.size], calendar),
     closes: Packed(rows.closes[..rows.size]),
-    splits: rows.splits,
+    events: rows.events,
   }
 }
 
 pub spec fn Prices.split_on(self, row: Int) -> Split {
   opaque
 
-  claim every declared in @splits { declared.row != row or result == declared.split }
-  claim result == history.no_split or any declared in @splits { declared.row == row }
+  claim every declared in @events { declared.row != row or result == declared.split }
+  claim result == history.no_split or any declared in @events { declared.row == row }
 
-  if @splits.find_where(declared => declared.row == row) is some(at) {
-    @splits[at].split
+  if @events.find_where(declared => declared.row == row) is some(at) {
+    @events[at].split
   } else {
     history.no_split
   }
 }
 
-// Rule 3: from the row before, the value changes as the close does, apart from the row's split.
+pub spec fn Prices.dividend_on(self, row: Int) -> Dividend {
+  opaque
+
+  claim every declared in @events { declared.row != row or result == declared.dividend }
+  claim result == 0 or any declared in @events { declared.row == row }
+
+  if @events.find_where(declared => declared.row == row) is some(at) {
+    @events[at].dividend
+  } else {
+    0
+  }
+}
+
+// Rules 3 and 9: from the row before, the value is multiplied by (close + dividend) / previous
+// close, and by the row's split.
 pub spec fn Prices.is_followed_on(self, row: Int, before: Int, after: Int) -> Bool {
   opaque
   (closes, split) = (@closes.numbers, @split_on(row))
   0 < row < closes.size
-    and after * closes[row - 1] * split.given == before * closes[row] * split.received
+    and after * closes[row - 1] * split.given
+      == before * (closes[row] + @dividend_on(row)) * split.received
 }
 
 // Whether a holding that's kept throughout is worth this on each row, in some unit.
@@ -147,17 +172,38 @@ pub proof fn a_split_changes_nothing(prices: Prices, worth: [Int], row: Int) {
   spec closes = prices.closes.numbers
   spec split = prices.split_on(row)
 
-  require prices.give(worth), 0 < row < worth.size
+  require prices.give(worth), 0 < row < worth.size, prices.dividend_on(row) == 0
   require closes[row] * split.received == closes[row - 1] * split.given
 
   claim worth[row] == worth[row - 1]
 }
 
-proof fn shares_follow_closes(prices: Prices, row: Int, before: Int, after: Int) {
+// Nor is one that only dropped by its dividends and splits, over any number of rows. So it doesn't
+// matter which of those between are left out.
+pub proof fn dividends_change_nothing(prices: Prices, worth: [Int], first: Int, last: Int) {
   spec closes = prices.closes.numbers
 
+  require prices.give(worth), 0 <= first <= last < worth.size
+  require every row in first + 1..last + 1 {
+    (closes[row] + prices.dividend_on(row)) * prices.split_on(row).received
+      == closes[row - 1] * prices.split_on(row).given
+  }
+
+  claim worth[last] == worth[first]
+
+  if first < last {
+    dividends_change_nothing(prices, worth, first, last - 1)
+    prove prices.is_followed_on(last, worth[last - 1], worth[last])
+  }
+}
+
+proof fn shares_follow_closes(prices: Prices, row: Int, before: Int, after: Int) {
+  spec closes = prices.closes.numbers
+  spec split = prices.split_on(row)
+
   require 0 < row < closes.size
-  require after * prices.split_on(row).given == before * prices.split_on(row).received
+  require after * split.given * closes[row]
+    == before * split.received * (closes[row] + prices.dividend_on(row))
 
   claim prices.is_followed_on(row, closes[row - 1] * before, closes[row] * after)
 }
@@ -174,15 +220,17 @@ pub fn Prices.history(self, days: [DayNumber]) -> History {
     floats.converts_exactly(@closes.numbers[row])
   }
 
-  for at, declared in @splits {
+  for at, declared in @events {
     invariant every row, quote in quotes {
-      is_done = at > 0 and row <= @splits[at - 1].row
+      is_done = at > 0 and row <= @events[at - 1].row
       quote.day == days[row]
         and quote.close == @closes.numbers[row]
         and quote.split == if is_done { @split_on(row) } else { history.no_split }
+        and quote.dividend == if is_done { @dividend_on(row) } else { 0 }
     }
 
     quotes[declared.row].split = declared.split
+    quotes[declared.row].dividend = declared.dividend
   }
 
   fund = History(quotes)
@@ -195,18 +243,18 @@ pub fn Prices.history(self, days: [DayNumber]) -> History {
   fund
 }
 
-// The splits divide the rows into eras. This is the first row of one, or the end of the last.
+// The events divide the rows into eras. This is the first row of one, or the end of the last.
 fn Prices.start_of(self, era: Size) -> Size {
-  if era == 0 { 0 } else { @splits.get(era - 1)?.row else @closes.size }
+  if era == 0 { 0 } else { @events.get(era - 1)?.row else @closes.size }
 }
 
 spec fn Prices.era_of(self, row: Int) -> Size {
   opaque
 
-  claim result <= @splits.size
-  claim every at, declared in @splits { (declared.row <= row) == (at < result) }
+  claim result <= @events.size
+  claim every at, declared in @events { (declared.row <= row) == (at < result) }
 
-  @splits.find_where(declared => declared.row > row) else @splits.size
+  @events.find_where(declared => declared.row > row) else @events.size
 }
 
 spec fn is_product(value: F64, close: u64, count: Int) -> Bool {
@@ -216,13 +264,15 @@ spec fn is_product(value: F64, close: u64, count: Int) -> Bool {
 }
 
 // What a holding is worth on each row, as whole numbers. It's none if a float can't hold them all
-// exactly. The list has room for `spare` more.
+// exactly, or if there's a dividend, since even a few of those outgrow one. The list has room for
+// `spare` more.
 pub fn Prices.values(self, spare: Size) -> List<F64>? {
   claim if result is some(values) { values.size == @closes.size and floats.are_values(values) }
   claim if result is some(values) and floats.are_exact() { @give(floats.wholes(values)) }
 
+  if @events.any(declared => declared.dividend > 0) { return none }
   most = floats.limit / Int(@closes.highest)
-  shares = try shares_by_era(@splits.map(declared => declared.split), most)
+  shares = try shares_by_era(@events.map(declared => declared.split), most)
   var values = @closes.floats(spare)
   spec closes = @closes.numbers
   for era, count in shares {
@@ -248,8 +298,8 @@ pub fn Prices.values(self, spare: Size) -> List<F64>? {
       or @is_followed_on(row, floats.whole(values[row - 1]), floats.whole(values[row]))
   } by {
     era = @era_of(row - 1)
-    prove if @splits.get(era)?.row == row {
-      @era_of(row) == era + 1 and @split_on(row) == @splits[era].split
+    prove if @events.get(era)?.row == row {
+      @era_of(row) == era + 1 and @split_on(row) == @events[era].split
     } else {
       @era_of(row) == era and @split_on(row) == history.no_split
     }

@@ -12,7 +12,8 @@ fn prices_of(quotes: [Quote]) -> Prices {
 test "the values are in proportion to the exact ones" (sample: plain.Sample) {
   quotes = sample.quotes(20)
   values = prices_of(quotes).values(0) else {
-    expect sample.shape is :near_limit and sample.has_splits
+    expect (sample.shape is :near_limit and sample.has_splits)
+      or quotes.any(quote => quote.dividend > 0)
     return
   }
 
@@ -49,9 +50,9 @@ test "rows that no reader should give stop the program" {
   match each(0..5) {
     0 => rows.closes[1] = 0
     1 => rows.closes[1] = floats.limit + 1
-    2 => rows.splits = [DeclaredSplit { row: 3, split }]
-    3 => rows.splits = [DeclaredSplit { row: 1, split }, DeclaredSplit { row: 1, split }]
-    else => rows.splits = [DeclaredSplit { row: 2, split }, DeclaredSplit { row: 1, split }]
+    2 => rows.events = [Event { row: 3, split }]
+    3 => rows.events = [Event { row: 1, split }, Event { row: 1, split }]
+    else => rows.events = [Event { row: 2, split }, Event { row: 1, split }]
   }
 
   sim.allow_panics(1)

@@ -44,7 +44,7 @@ pub fn Reader.read<E>(
   }
 
   read.table.size = 0
-  read.table.splits.clear()
+  read.table.events.clear()
   read.places = first_places(buffer[margin + header_size..margin + size], columns.close)
 
   var offset = 0, start: Size = margin + header_size

@@ -16,9 +16,9 @@ fn read_bytes(text: [u8], chunk_size: Size = most_bytes) -> Table? {
     }, chunk_size)
   }
 
-  Table { size, keys, closes, splits } = reader.table
+  Table { size, keys, closes, events: splits } = reader.table
   if not is_taken or Calendar(keys[..size]) is none { return none }
-  Table { size, keys: keys[..size], closes: closes[..size], splits }
+  Table { size, keys: keys[..size], closes: closes[..size], events: splits }
 }
 
 // Returns whether the quick reader took the file. If so, the library has to read the same from it.
@@ -28,7 +28,7 @@ fn is_read_alike(text: [u8], chunk_size: Size = most_bytes) -> Bool {
   unit = theirs.closes[0] / ours.closes[0]
   expect ours.keys == theirs.keys
   expect ours.closes.map(close => close * unit) == theirs.closes
-  expect ours.splits.filter(declared => declared.split != history.no_split) == theirs.splits
+  expect ours.events.filter(declared => declared.split != history.no_split) == theirs.events
   true
 }
 

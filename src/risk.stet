@@ -15,7 +15,8 @@ import ./summary { Stretch }
 
 const days_per_year = 365.25
 
-// Both kinds give the same answers. Floats are far quicker, but some splits outgrow them.
+// Both kinds give the same answers. Floats are far quicker, but dividends and some splits
+// outgrow them.
 type Values = floats(Series) | integers(Blocks)
 
 spec fn Values.are_on(self, days: [DayNumber]) -> Bool {

@@ -2,7 +2,7 @@
 import masks
 import ./dates { Key }
 import ./price_file { Columns }
-import ./prices { DeclaredSplit, Table }
+import ./prices { Event, Table }
 
 pub type Places = Int where 0 <= it <= 8
 
@@ -79,7 +79,7 @@ inline fn Rows.read_row(edit self, buffer: [u8], edges: [Size]) -> Bool {
   split = if @columns.split is some(column) { cell_in(buffer, edges, column) } else { buffer[..0] }
   if not split.is_empty() {
     declared = price_file.parse_split(split) else return false
-    @table.splits.push(DeclaredSplit { row: @table.size, split: declared })
+    @table.events.push(Event { row: @table.size, split: declared })
   }
 
   @table.keys[@table.size] = key_in(cell_in(buffer, edges, @columns.date)) else return false

@@ -1,6 +1,6 @@
 // A holding's value on each row, as whole numbers that floats hold exactly, with the high, low and
-// deepest fall of each block of rows. Nearly every fund is measured this way. One whose splits
-// outgrow a float is measured in big integers, by blocks.stet.
+// deepest fall of each block of rows. Nearly every fund is measured this way. One with dividends,
+// or whose splits outgrow a float, is measured in big integers, by blocks.stet.
 part lemmas/lanes
 
 import masks
