@@ -133,7 +133,7 @@ spec fn Batch.is_on(self, benchmark: Calendar) -> Bool {
 fn load_batch(files: [cli.File], benchmark: Calendar) -> Batch {
   claim result.is_on(benchmark)
 
-  var reader = Reader()
+  var reader = Reader(:price)
   funds = files.map(
     file => load(file, edit reader, rows => Prices(rows, benchmark))
   ) catch refusal {
@@ -157,7 +157,7 @@ fn as_benchmark(rows: Table) -> (Calendar, Prices)? {
 fn read_screen(files: [cli.File]) -> Screen {
   claim if succeeds { result.is_on_one_calendar() }
 
-  var first_reader = Reader()
+  var first_reader = Reader(:price)
   (benchmark, market) = load(files[0], edit first_reader, as_benchmark)
 
   batches = cores.map(batches_of(files[1..]), batch => load_batch(batch, benchmark))

@@ -1,20 +1,26 @@
 // Reads a price history from CSV that has the columns date, close and, if it needs one, split.
+// For a total return, it also reads an adjusted close or a dividend column.
 import csv
 import decimal
 import time { Date }
-import ./history { Close, Price, Quote, ShareCount, Split, no_split }
+import ./history { Close, Dividend, Price, Quote, ShareCount, Split, no_split }
+
+// Whether a holding goes by its price alone, or has its dividends reinvested.
+pub type Basis = price | total_return
 
 pub table Mistake | message: Str {
   bad_date        | "the date must be a real one, written as 2020-12-31"
   bad_close       | "the close must be a number above 0 and at most 90000000, once it's rounded to 8 decimal places"
   long_close      | "the close has more than 8 decimal places, and can't be rounded because the file declares a split"
   bad_split       | "the split must be empty or NEW:OLD, as in 2:1"
+  bad_dividend    | "the dividend column must be empty or have a number from 0 to 90000000 that needs at most 8 decimal places"
 }
 
 pub type Invalid =
   | not_csv(csv.ParseError)
   | missing_column(Text)
   | unread_splits(column: Text)
+  | two_dividend_columns
   | bad_line(line: Size, mistake: Mistake)
   | repeated(Date)
   | no_prices
@@ -25,6 +31,7 @@ pub Invalid is Shown {
       :not_csv(error) => error.text()
       :missing_column(name) => "there's no column named {name}"
       :unread_splits(column) => "the column \"{column}\" wouldn't be read. Name it split, or remove it if the closes already allow for splits"
+      :two_dividend_columns => "there's both a dividend and a dividends column. Remove one"
       :bad_line(line, mistake) => "line {line}: {mistake.message}"
       :repeated(date) => "there's more than one price for {date}"
       :no_prices => "there are no prices"
@@ -33,8 +40,8 @@ pub Invalid is Shown {
 }
 
 // Returns at least one quote, in order of date, with no date twice.
-pub fn parse(text: Str) -> List<Quote> {
-  var quotes = read_quotes(text) catch csv.ParseError(error) { fail Invalid.not_csv(error) }
+pub fn parse(text: Str, basis: Basis = :price) -> List<Quote> {
+  var quotes = read_quotes(text, basis) catch csv.ParseError(error) { fail Invalid.not_csv(error) }
   if quotes.is_empty() { fail Invalid.no_prices }
   in_date_order(quotes)
 }
@@ -62,17 +69,36 @@ fn first_out_of_order(quotes: [Quote]) -> Quote? {
   none
 }
 
-pub data Columns { count: Size, date: Size, close: Size, split: Size? }
-
-// Returns none if the line isn't a header that `parse` would accept.
-pub fn columns_of(header: Str) -> Columns? {
-  var reader = csv.named_reader(header, ',') catch _ { return none }
-  find_columns(edit reader) catch _ { none }
+// `close` is the adjusted close's column, if that's to be read in its place.
+pub data Columns {
+  count: Size,
+  date: Size,
+  close: Size,
+  is_adjusted: Bool = false,
+  split: Size? = none,
+  dividend: Size? = none,
 }
 
-fn find_columns(edit reader: csv.Reader) -> Columns {
+pub fn Columns.give_dividends(self) -> Bool { @is_adjusted or @dividend is not none }
+
+// Returns none if the text doesn't begin with a header that `parse` would accept.
+pub fn columns_of(text: Str, basis: Basis) -> Columns? {
+  var reader = csv.named_reader(text, ',') catch _ { return none }
+  find_columns(edit reader, basis) catch _ { none }
+}
+
+fn find_columns(edit reader: csv.Reader, basis: Basis) -> Columns {
+  // Rule 11: a price ignores the dividends.
+  claim if succeeds and basis is :price { not result.give_dividends() }
+
+  // Rules 3 and 9: what an adjusted close includes isn't counted again.
+  claim if succeeds and result.is_adjusted { result.split is none and result.dividend is none }
+
   reader.rename_columns(name => name.trim().lower_ascii())
   names = reader.names
+  if basis is :total_return and names.find("adj close") is some(close) {
+    return Columns { count: names.size, date: required(names, "date"), close, is_adjusted: true }
+  }
 
   // Other columns are ignored, but to ignore one like "Splits" would turn its splits into losses.
   if names.first_where(name => name.contains("split") and name != "split") is some(name) {
@@ -81,23 +107,33 @@ fn find_columns(edit reader: csv.Reader) -> Columns {
 
   Columns {
     count: names.size,
-    date: names.find("date") else fail Invalid.missing_column("date"),
-    close: names.find("close") else fail Invalid.missing_column("close"),
+    date: required(names, "date"),
+    close: required(names, "close"),
     split: names.find("split"),
+    dividend: if basis is :total_return { dividend_column(names) } else { none },
   }
+}
+
+fn required(names: [Text], name: Str) -> Size {
+  names.find(name) else fail Invalid.missing_column(name)
+}
+
+fn dividend_column(names: [Text]) -> Size? {
+  if names.has("dividend") and names.has("dividends") { fail Invalid.two_dividend_columns }
+  names.find("dividend") else names.find("dividends")
 }
 
 // Rule 3: rounding could turn a split into a loss or a gain, so it's only for a file that has none.
-fn read_quotes(text: Str) -> List<Quote> {
-  read_rows(text, may_round: false) catch Invalid.bad_line(line, :long_close) {
-    if declares_a_split(text) { fail Invalid.bad_line(line, :long_close) }
-    read_rows(text, may_round: true)
+fn read_quotes(text: Str, basis: Basis) -> List<Quote> {
+  read_rows(text, basis, may_round: false) catch Invalid.bad_line(line, :long_close) {
+    if declares_a_split(text, basis) { fail Invalid.bad_line(line, :long_close) }
+    read_rows(text, basis, may_round: true)
   }
 }
 
-fn declares_a_split(text: Str) -> Bool {
+fn declares_a_split(text: Str, basis: Basis) -> Bool {
   var reader = csv.named_reader(text, ',')
-  column = find_columns(edit reader).split else return false
+  column = find_columns(edit reader, basis).split else return false
   while reader.next() {
     cell = reader.row[column].trim()
     if not cell.is_empty() and parse_split(cell) is not none { return true }
@@ -106,9 +142,9 @@ fn declares_a_split(text: Str) -> Bool {
   false
 }
 
-fn read_rows(text: Str, may_round: Bool) -> List<Quote> {
+fn read_rows(text: Str, basis: Basis, may_round: Bool) -> List<Quote> {
   var reader = csv.named_reader(text, ','), quotes = List<Quote>()
-  columns = find_columns(edit reader)
+  columns = find_columns(edit reader, basis)
   while reader.next() {
     quote = parse_row(reader.row, columns, may_round) catch mistake {
       fail Invalid.bad_line(reader.line, mistake)
@@ -127,7 +163,18 @@ fn parse_row(cells: [Text], columns: Columns, may_round: Bool) -> Quote {
     day: date.day_number(),
     close: parse_close(cells[columns.close].trim(), may_round),
     split: parse_split(split) else fail Mistake.bad_split,
+    dividend: if columns.dividend is some(column) {
+      parse_dividend(cells[column].trim())
+    } else {
+      0
+    },
   }
+}
+
+fn parse_dividend(cell: Str) -> Dividend {
+  if cell.is_empty() { return 0 }
+  amount = decimal.Unbounded.read(cell)?.to<Price>() else fail Mistake.bad_dividend
+  Dividend.of(amount.units) else fail Mistake.bad_dividend
 }
 
 fn parse_close(cell: Str, may_round: Bool) -> Close {

@@ -121,3 +121,50 @@ test "a file that isn't a history is refused" {
   expect parse("date,close\n2020-01-01,1,2:1\n") fails :not_csv(_)
   expect parse("date,close,Close\n2020-01-01,1,2\n") fails :not_csv(_)
 }
+
+fn dividend_of(cell: Str) -> Int? {
+  text = "date,close, Dividends\n2020-01-01,1,{cell}\n"
+  quotes = parse(text, :total_return) catch Invalid.bad_line(2, :bad_dividend) { return none }
+  quotes[0].dividend
+}
+
+test "a dividend is written as a close may be, and may be 0" {
+  expect dividend_of(each("", " ", `""`, "0", "0.0", "-0.0", "0e0001", "0e-99", "0e99")) == 0
+  expect dividend_of(each("0.5", " .5 ", "+5e-1", "0.05E0001", "0.5{"0".repeat(9999)}"))
+    == 50_000_000
+  expect dividend_of("0.00000001") == 1
+  expect dividend_of(each("90000000", "90000000.", "9e7")) == 9_000_000_000_000_000
+}
+
+test "a bad dividend is refused, and never rounded or skipped" {
+  expect dividend_of(each("-2", "-0.00000001", "90000000.00000001", "0.123456789", "1e-9")) is none
+  expect dividend_of(each("null", "NaN", "inf", ".", "-", "$1", "1.2.3", "1e")) is none
+  expect dividend_of("{each("1e", "1e-", "")}{"9".repeat(30)}") is none
+}
+
+test "a dividend doesn't stop long closes from being rounded, but a split does" {
+  start = "date,close,dividend,split\n1970-01-01,1.000000005,0.25,"
+  expect parse(start, :total_return) == [Quote { day: 0, close: 100_000_001, dividend: 25_000_000 }]
+  expect parse(start + "2:1", :total_return) fails :bad_line(2, :long_close)
+}
+
+test "an adjusted close is rounded and bounded, and every other column is ignored" {
+  header = "date,close,split,Stock Splits,dividend,dividends, ADJ Close\n"
+  start = "{header}1970-01-01,{each("", "5")},{each("2:1", "x")},2.0,-1,1,"
+  expect parse(start + "1.000000005", :total_return) == [Quote { day: 0, close: 100_000_001 }]
+  expect parse(start + each("", "0", "90000001"), :total_return) fails :bad_line(2, :bad_close)
+  expect parse("date,adj close\n1970-01-01,2", :total_return)[0].close == 200_000_000
+}
+
+test "a total return refuses columns that could be misread" {
+  expect parse("date,close,dividend,Dividends\n", :total_return) fails :two_dividend_columns
+  expect parse("date,close,dividend,Stock Splits\n", :total_return) fails :unread_splits(_)
+  expect parse("date,dividend\n", :total_return) fails :missing_column("close")
+  expect parse("close,adj close\n", :total_return) fails :missing_column("date")
+}
+
+test "a price ignores the dividends and the adjusted close" {
+  expect parse("date,close,dividend,dividends,adj close\n1970-01-01,1,-1,2,x")
+    == [Quote { day: 0, close: 100_000_000 }]
+  expect refusal("date,adj close\n") == "there's no column named close"
+}

@@ -1,10 +1,10 @@
 // Reads a price file a chunk at a time, if it's written as most are: with no quoted cells, plain
-// decimals, and its rows oldest or newest first. It gives up on any other, and on any mistake,
-// which are left to price_file.stet.
+// decimals, and its rows oldest or newest first. It gives up on any other, on a dividend column
+// that has to be read, and on any mistake, which are left to price_file.stet.
 import masks
 import ./even_rows { Shape, Template }
 import ./lines { Lines, chunk_end, margin }
-import ./price_file
+import ./price_file { Basis }
 import ./prices { Table }
 import ./rows { Places, Rows }
 import ./usual_rows { Format, Gathered }
@@ -14,14 +14,20 @@ const most_bytes = chunk_end - margin - 64
 
 // One reader takes file after file, so that its memory is only set up once.
 pub type Reader {
+  pub readonly basis: Basis,
   pub readonly table: Table,
   buffer: List<u8>,
   gathered: Gathered,
   templates: List<Template> = [],
 }
 
-pub fn Reader.new() -> Reader {
-  Reader { table: Table {}, buffer: List.filled(lines.buffer_size, u8(0)), gathered: Gathered() }
+pub fn Reader.new(basis: Basis) -> Reader {
+  Reader {
+    basis,
+    table: Table {},
+    buffer: List.filled(lines.buffer_size, u8(0)),
+    gathered: Gathered(),
+  }
 }
 
 // Reads a file into `table`, or returns false. `read_at` fills a buffer from an offset in the file,
@@ -36,7 +42,8 @@ pub fn Reader.read<E>(
   var size = read_at(0, edit buffer[margin..margin + chunk_size])
   header_size = 1 + (buffer[margin..margin + size].find('\n') else return false)
   header = buffer[margin..margin + header_size].utf8() else return false
-  columns = price_file.columns_of(header) else return false
+  columns = price_file.columns_of(header, @basis) else return false
+  if columns.dividend is not none { return false }
   var read = Rows {
     columns,
     is_crlf: header.ends_with("\r\n"),

@@ -5,8 +5,8 @@ import ./history { Quote }
 import ./plain
 
 // The reader has had another file first, whose rows mustn't show through.
-fn read_bytes(text: [u8], chunk_size: Size = most_bytes) -> Table? {
-  var reader = Reader(), is_taken = false
+fn read_bytes(text: [u8], chunk_size: Size = most_bytes, basis: Basis = :price) -> Table? {
+  var reader = Reader(basis), is_taken = false
   earlier: [u8] = "date,close,split\n2020-01-01,1.5,2:1\n2020-01-02,2.5,\n"
   for file in [earlier, text] {
     is_taken = reader.read((at, edit into) => {
@@ -22,9 +22,9 @@ fn read_bytes(text: [u8], chunk_size: Size = most_bytes) -> Table? {
 }
 
 // Returns whether the quick reader took the file. If so, the library has to read the same from it.
-fn is_read_alike(text: [u8], chunk_size: Size = most_bytes) -> Bool {
-  ours = read_bytes(text, chunk_size) else return false
-  theirs = Table(price_file.parse(text.utf8() else panic("what's taken is UTF-8")))
+fn is_read_alike(text: [u8], chunk_size: Size = most_bytes, basis: Basis = :price) -> Bool {
+  ours = read_bytes(text, chunk_size, basis) else return false
+  theirs = Table(price_file.parse(text.utf8() else panic("what's taken is UTF-8"), basis))
   unit = theirs.closes[0] / ours.closes[0]
   expect ours.keys == theirs.keys
   expect ours.closes.map(close => close * unit) == theirs.closes
@@ -124,4 +124,21 @@ test "no byte of a row goes unchecked, in any lane" {
       _ = is_read_alike(damaged)
     }
   }
+}
+
+test "an adjusted close is read in place of the close and the split" {
+  (header, row) = each(
+    ("Date,Adj Close", "2020-01-#,12.50"),
+    ("date,adj close,split", "2020-01-#,12.50,2:1"),
+    ("Date,Close,Adj Close,Dividends,Stock Splits", "2020-01-#,x,12.50,-1,2.0"),
+  )
+
+  text = header + "\n" + List.filled_by(20, day => row.replace("#", "{10 + day}") + "\n").join("")
+  expect is_read_alike(text, basis: :total_return)
+}
+
+test "a dividend column is left to the library, unless it's ignored" {
+  text = "date,close,dividend\n2020-01-01,1.00,\n2020-01-02,1.00,0.5\n"
+  expect read_bytes(text, basis: :total_return) is none
+  expect is_read_alike(text)
 }
