@@ -6,6 +6,7 @@ import ./calendar { Alignment, Input, Period, Screen, Span }
 import ./floats
 import ./limits { Limits }
 import ./loss { Loss }
+import ./price_file { Basis }
 import ./prices { Prices }
 import ./rides { Ride, Rides }
 import ./risk { Fund, Holding, Risk, Risks }
@@ -19,6 +20,7 @@ pub table Measure | title: Str {
 pub type DeclineCount = u32 where it >= 1
 
 pub data Request {
+  basis: Basis = :price,
   ranked_by: Measure = :decline,
   club_limits: Limits = Limits {},
   decline_count: DeclineCount = 1,
@@ -28,6 +30,7 @@ pub data Request {
 // another file had none on that date.
 pub data Entry {
   name: Text,
+  gives_dividends: Bool,
   risks: Risks,
   left_out: List<u32>,
   is_within_limits: Bool,
@@ -209,6 +212,7 @@ fn Job.measure(self, input: Input, own: Alignment) -> Entry {
   risks = fund.measure(@market, @request.decline_count)
   Entry {
     name: input.name,
+    gives_dividends: input.prices.gives_dividends,
     is_within_limits: not risks.period_count()
       .any_below(period => not club.findings(risks, period).is_empty()),
     risks,

@@ -10,7 +10,7 @@ import ./comparison { DeclineCount, Measure, Request, TooFewDates, Unmeasurable 
 import ./dates { Calendar }
 import ./limits { Beta, Limits }
 import ./loss { Percent }
-import ./price_file
+import ./price_file { Basis }
 import ./prices { Prices, Table }
 import ./quick_reader { Reader }
 import ./report { Report }
@@ -31,6 +31,8 @@ data Options {
   funds: FundFiles,
   benchmark: cli.File,    // the market's prices
   periods: List<Period>,  // report on these dates, either of which may be left out
+  // reinvest dividends, from a dividend or Adj Close column, and show the return
+  total_return: Bool,
   rank_by: Measure = :decline,
   declines: DeclineCount = 3,  // how many of each fund's declines to list
   max_volatility: Percent?,    // limit the yearly volatility
@@ -43,12 +45,17 @@ Options is cli.Cli {
   funds as "FUND",
   benchmark as "-b --benchmark FILE",
   periods as "-p --period FIRST..LAST",
+  total_return as "--total-return",
   rank_by as "--rank-by",
   declines as "-n --declines N",
   max_volatility as "--max-volatility PERCENT",
   max_beta as "--max-beta BETA",
   max_decline as "--max-decline PERCENT",
   max_recovery as "--max-recovery DAYS"
+}
+
+fn Options.basis(self) -> Basis {
+  if @total_return { :total_return } else { :price }
 }
 
 fn Options.request(self) -> Request {
@@ -59,7 +66,7 @@ fn Options.request(self) -> Request {
     recovery_days: @max_recovery,
   }
 
-  Request { ranked_by: @rank_by, club_limits, decline_count: @declines }
+  Request { basis: @basis(), ranked_by: @rank_by, club_limits, decline_count: @declines }
 }
 
 data Refusal { message: Text }
@@ -99,7 +106,8 @@ fn load<T: Owned>(file: cli.File, edit reader: Reader, keep: fn(Table) -> T?) ->
 
     // This also reads a pipe, and reads a file again if it changes meanwhile.
     text = opened.read_all().into_text() else fail opened.error(:not_utf8)
-    keep(Table(price_file.parse(text))) else panic("parse only gives real dates, in order")
+    keep(price_file.table_of(text, reader.basis))
+      else panic("parse only gives real dates, in order")
   } catch e {
     message = match e {
       io.Error(error) => error.unquoted()
@@ -130,10 +138,10 @@ spec fn Batch.is_on(self, benchmark: Calendar) -> Bool {
 }
 
 // A failure would cancel the other batches, and one of those may have an earlier file to refuse.
-fn load_batch(files: [cli.File], benchmark: Calendar) -> Batch {
+fn load_batch(files: [cli.File], benchmark: Calendar, basis: Basis) -> Batch {
   claim result.is_on(benchmark)
 
-  var reader = Reader(:price)
+  var reader = Reader(basis)
   funds = files.map(
     file => load(file, edit reader, rows => Prices(rows, benchmark))
   ) catch refusal {
@@ -154,13 +162,13 @@ fn as_benchmark(rows: Table) -> (Calendar, Prices)? {
 }
 
 // The first file is the benchmark.
-fn read_screen(files: [cli.File]) -> Screen {
+fn read_screen(files: [cli.File], basis: Basis) -> Screen {
   claim if succeeds { result.is_on_one_calendar() }
 
-  var first_reader = Reader(:price)
+  var first_reader = Reader(basis)
   (benchmark, market) = load(files[0], edit first_reader, as_benchmark)
 
-  batches = cores.map(batches_of(files[1..]), batch => load_batch(batch, benchmark))
+  batches = cores.map(batches_of(files[1..]), batch => load_batch(batch, benchmark, basis))
   prove every batch in batches { batch.is_on(benchmark) }
 
   names = display_names(files)
@@ -210,7 +218,7 @@ fn write_all(pieces: [List<u8>]) {
 fn main() -> u8 {
   options = cli.read<Options>("risk-report", reject_repeats: true) catch e { return cli.report(e) }
   if options.funds.size >= many_funds { cores.use_huge_pages() }
-  screen = read_screen([options.benchmark] + options.funds) catch refusal {
+  screen = read_screen([options.benchmark] + options.funds, options.basis()) catch refusal {
     return report_error(bad_input, refusal.message)
   }
 

@@ -458,9 +458,15 @@ test "a reader that goes away ends the tool with 141" with scenarios {
 const fund_names = ["market", "a", "fonds-é", "基金", "bell\u{7}", "\u{200e}marked"]
 
 // A file with a few holes, its own first and last dates, and sometimes splits that outgrow a float.
-fn any_file(name: Str, size: Size, edit rng: random.Rng) -> File {
+fn any_file(name: Str, size: Size, edit rng: random.Rng, has_dividends: Bool = false) -> File {
   shape = plain.Shape.all[rng.below(3)]
-  sample = plain.Sample { shape, has_splits: rng.chance(0.4), seed: u32.wrap(rng.next()) }
+  sample = plain.Sample {
+    shape,
+    has_splits: rng.chance(0.4),
+    has_dividends,
+    seed: u32.wrap(rng.next()),
+  }
+
   unit = if shape is :near_limit { 1 } else { 10.pow(rng.below(11)) + rng.below(2) }
   has_holes = rng.chance(0.5)
   start = if has_holes { rng.below(4) } else { 0 }
@@ -468,6 +474,7 @@ fn any_file(name: Str, size: Size, edit rng: random.Rng) -> File {
   for edit quote in quotes {
     quote.day = 3 * (start + quote.day) + Int(has_holes and rng.chance(0.02))
     quote.close *= unit
+    quote.dividend *= unit
     if has_holes and rng.below(2 * size) == 0 {
       quote.split = Split { received: 4_000_000_007, given: 3_999_999_979 }
     }
@@ -511,6 +518,7 @@ fn arguments(choices: Choices) -> Text {
   var words = "--rank-by {choices.rank_by} -n {choices.decline_count}"
   for (first, last) in choices.periods { words.add(" -p {period_end(first)}..{period_end(last)}") }
 
+  if choices.is_total_return { words.add(" --total-return") }
   if choices.max_volatility is some(limit) { words.add(" --max-volatility {limit}") }
   if choices.max_beta is some(limit) { words.add(" --max-beta {limit}") }
   if choices.max_decline is some(limit) { words.add(" --max-decline {limit}") }
@@ -540,6 +548,31 @@ test "generated files get the plain version's report" (seed: u32) with scenarios
   files = fund_names[..2 + rng.below(5)].map(name => any_file(name, size, edit rng))
   texts = files.map(file => plain.csv_text(file.quotes, edit rng))
   expect_plain_report(files, texts, any_choices(size, edit rng))
+}
+
+test "files of all three kinds get the plain version's report, with the option or without" (
+  seed: u32,
+) with scenarios {
+  set_time_limit(120s)
+  var rng = random.new(seed), files = List<File>(), texts = List<Text>()
+  size = 8 + rng.below(if rng.chance(0.7) { 40 } else { 300 })
+  is_total_return = rng.chance(0.8)
+  for name in fund_names[..2 + rng.below(5)] {
+    has_column = rng.chance(0.6)
+    var file = any_file(name, size, edit rng, has_dividends: has_column and rng.chance(0.9))
+    var text = plain.csv_text(file.quotes, edit rng, has_dividends: has_column)
+    file.gives_dividends = has_column
+    if is_total_return and rng.chance(0.2) {
+      text = text.replace("close", "Adj Close")
+      file.quotes = file.quotes.map(quote => Quote { day: quote.day, close: quote.close })
+      file.gives_dividends = true
+    }
+
+    files.push(file)
+    texts.push(text)
+  }
+
+  expect_plain_report(files, texts, Choices { ..any_choices(size, edit rng), is_total_return })
 }
 
 // Writes each close with more digits, up to half a unit below it or just under that above it.
@@ -581,15 +614,17 @@ test "no other file or limit changes whether a fund broke the decline or recover
   set_time_limit(120s)
   var rng = random.new(seed)
   size = 20 + rng.below(150)
-  fund = any_file("a", size, edit rng).quotes
+  has_dividends = rng.chance(0.5)
+  fund = any_file("a", size, edit rng, has_dividends).quotes
   middle = fund.size / 2
   first = if rng.chance(0.3) { Int(fund[rng.below(middle)].day) } else { none }
   last = if rng.chance(0.3) { Int(fund[middle + 1 + rng.below(middle - 1)].day) } else { none }
-  period = "-p {period_end(first)}..{period_end(last)}"
+  basis = if has_dividends { "--total-return " } else { "" }
+  period = "{basis}-p {period_end(first)}..{period_end(last)}"
   decline = "--max-decline {rng.below(60)}"
   recovery = "--max-recovery {rng.below(2 * size)}"
   with_files(() => {
-    write_file("a.csv", plain.csv_text(fund, edit rng))
+    write_file("a.csv", plain.csv_text(fund, edit rng, has_dividends))
 
     // These start late, stop early and have holes, but share the fund's two middle dates.
     for name in ["market", "other"] {

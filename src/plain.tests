@@ -118,9 +118,10 @@ pub fn dips(worth: [Fraction], start: Int, end: Int) -> List<Dip> {
 }
 
 // Writes quotes as a price file, in one of the layouts that exports have.
-pub fn csv_text(quotes: [Quote], edit rng: random.Rng) -> Text {
+pub fn csv_text(quotes: [Quote], edit rng: random.Rng, has_dividends: Bool = false) -> Text {
   var columns: List<Text> = ["date", "close", "split"]
   for extra in 0..rng.below(6) { columns.insert(1 + rng.below(columns.size), "other{extra}") }
+  if has_dividends { columns.insert(1 + rng.below(columns.size), "dividend") }
   if quotes.all(quote => quote.split == history.no_split) and rng.chance(0.5) {
     columns.retain(name => name != "split")
   }
@@ -133,6 +134,11 @@ pub fn csv_text(quotes: [Quote], edit rng: random.Rng) -> Text {
       .map(name => match name[..] {
         "date" => Date.from_day_number(quote.day).text()
         "close" => price_text(quote.close, if keeps_zeros { places } else { 0 })
+        "dividend" => if quote.dividend == 0 and rng.chance(0.9) {
+          ""
+        } else {
+          price_text(quote.dividend, 0)
+        }
         "split" => if quote.split == history.no_split {
           ""
         } else {

@@ -6,11 +6,12 @@ import unicode
 import ./history { Quote }
 import ./plain { Dip, Fraction }
 
-pub data File { name: Text, quotes: List<Quote> }
+pub data File { name: Text, quotes: List<Quote>, gives_dividends: Bool = false }
 
 // The limits are whole numbers. Each period is its first and last day, or none for an open end.
 pub data Choices {
   periods: List<(Int?, Int?)>,
+  is_total_return: Bool = false,
   rank_by: Text,
   decline_count: Int,
   max_volatility: Int?,
@@ -23,6 +24,7 @@ data Fall { kept: Fraction, peak: Int, trough: Int, last: Int, is_over: Bool }
 
 data Figures {
   name: Text,
+  gives_dividends: Bool,
   volatility: F64?,
   beta: F64?,
   falls: List<Fall>,  // the deepest first
@@ -31,7 +33,13 @@ data Figures {
 }
 
 // The first file is the benchmark. Returns none if a period has fewer than two shared dates.
-pub fn text(files: [File], choices: Choices) -> Text? {
+pub fn text(take files: List<File>, choices: Choices) -> Text? {
+  for edit file in files {
+    for edit quote in file.quotes {
+      if not choices.is_total_return { quote.dividend = 0 }
+    }
+  }
+
   calendars = files.map(file => Set.of(file.quotes.map(quote => quote.day)))
   shared = calendars[0].filter(day => calendars.all(calendar => calendar.has(day)))
   var reports = List<Text>()
@@ -107,6 +115,7 @@ fn figures(file: File, market: File, days: [Int], period: (Int?, Int?)) -> Figur
 
   Figures {
     name: file.name,
+    gives_dividends: file.gives_dividends,
     volatility,
     beta,
     falls: falls_on(file, days),
@@ -207,6 +216,14 @@ fn sections(funds: [Figures], days: [Int], choices: Choices) -> List<Text> {
   for fund in funds.filter(fund => fund.unused > 0) {
     name = printf.replace_control_chars(fund.name)
     heading.add("Left out of {name}: {fund.unused.with_noun("date")} that another file lacks\n")
+  }
+
+  if choices.is_total_return {
+    heading.add("Dividends are reinvested\n")
+    for fund in funds.filter(fund => not fund.gives_dividends) {
+      name = printf.replace_control_chars(fund.name)
+      heading.add("Price only for {name}: its file gives no dividends\n")
+    }
   }
 
   var ranked = copy funds[1..]

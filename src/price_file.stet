@@ -4,6 +4,7 @@ import csv
 import decimal
 import time { Date }
 import ./history { Close, Dividend, Price, Quote, ShareCount, Split, no_split }
+import ./prices { Table }
 
 // Whether a holding goes by its price alone, or has its dividends reinvested.
 pub type Basis = price | total_return
@@ -37,6 +38,13 @@ pub Invalid is Shown {
       :no_prices => "there are no prices"
     }
   }
+}
+
+pub fn table_of(text: Str, basis: Basis) -> Table {
+  var rows = Table(parse(text, basis))
+  columns = columns_of(text, basis) else panic("parse accepted the header")
+  rows.gives_dividends = columns.give_dividends()
+  rows
 }
 
 // Returns at least one quote, in order of date, with no date twice.

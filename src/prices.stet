@@ -16,6 +16,7 @@ pub data Table {
   keys: List<Key> = [],
   closes: List<u64> = [],
   events: List<Event> = [],
+  gives_dividends: Bool = false,  // in its closes, or in a column, even an empty one
 }
 
 pub spec fn Table.is_filled(self) -> Bool { @size <= @keys.size and @size <= @closes.size }
@@ -87,6 +88,7 @@ pub type Prices {
   pub readonly dates: Dates,
   pub readonly closes: Packed,
   pub readonly events: List<Event>,
+  pub readonly gives_dividends: Bool,
 }
   claim @dates.all.size == @closes.size and are_in_order(@events, @closes.size)
 
@@ -121,6 +123,7 @@ pub fn Prices.new(rows: Table, calendar: Calendar) -> Prices? {
     dates: try Dates(rows.keys[..rows.size], calendar),
     closes: Packed(rows.closes[..rows.size]),
     events: rows.events,
+    gives_dividends: rows.gives_dividends,
   }
 }
 

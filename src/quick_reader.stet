@@ -52,6 +52,7 @@ pub fn Reader.read<E>(
 
   read.table.size = 0
   read.table.events.clear()
+  read.table.gives_dividends = columns.give_dividends()
   read.places = first_places(buffer[margin + header_size..margin + size], columns.close)
 
   var offset = 0, start: Size = margin + header_size

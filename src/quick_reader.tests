@@ -16,17 +16,17 @@ fn read_bytes(text: [u8], chunk_size: Size = most_bytes, basis: Basis = :price) 
     }, chunk_size)
   }
 
-  Table { size, keys, closes, events: splits } = reader.table
+  Table { size, keys, closes, events, gives_dividends } = reader.table
   if not is_taken or Calendar(keys[..size]) is none { return none }
-  Table { size, keys: keys[..size], closes: closes[..size], events: splits }
+  Table { size, keys: keys[..size], closes: closes[..size], events, gives_dividends }
 }
 
 // Returns whether the quick reader took the file. If so, the library has to read the same from it.
 fn is_read_alike(text: [u8], chunk_size: Size = most_bytes, basis: Basis = :price) -> Bool {
   ours = read_bytes(text, chunk_size, basis) else return false
-  theirs = Table(price_file.parse(text.utf8() else panic("what's taken is UTF-8"), basis))
+  theirs = price_file.table_of(text.utf8() else panic("what's taken is UTF-8"), basis)
   unit = theirs.closes[0] / ours.closes[0]
-  expect ours.keys == theirs.keys
+  expect ours.keys == theirs.keys and ours.gives_dividends == theirs.gives_dividends
   expect ours.closes.map(close => close * unit) == theirs.closes
   expect ours.events.filter(declared => declared.split != history.no_split) == theirs.events
   true

@@ -90,6 +90,13 @@ fn Report.add_heading(self, edit out: List<u8>, period: Size) {
     if unused != 1 { out.push('s') }
     out.extend(" that another file lacks\n")
   }
+
+  if @compared.request.basis is :price { return }
+  out.extend("Dividends are reinvested\n")
+  for at, entry in @compared.entries {
+    if entry.gives_dividends { continue }
+    out.extend("Price only for {@names[at].in_sentence}: its file gives no dividends\n")
+  }
 }
 
 // The last row is the benchmark's, which has no standing.
