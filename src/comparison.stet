@@ -3,6 +3,7 @@ part ranking, lemmas/judging
 
 import time { Date, DayNumber }
 import ./calendar { Alignment, Input, Period, Screen, Span }
+import ./earnings { Earnings }
 import ./floats
 import ./limits { Limits }
 import ./loss { Loss }
@@ -32,9 +33,15 @@ pub data Entry {
   name: Text,
   gives_dividends: Bool,
   risks: Risks,
+  earnings: List<Earnings>?,  // for each period, if it's a total return
   left_out: List<u32>,
   is_within_limits: Bool,
   holding: ProofOnly<Holding>,
+}
+
+// How many periods it was measured over, before any in which its returns overflow a float.
+fn Entry.period_count(self) -> Size {
+  min(@risks.period_count(), @earnings?.size else @risks.period_count())
 }
 
 spec fn Entry.is_judged_by(self, club: Limits) -> Bool {
@@ -129,8 +136,8 @@ pub fn compare(take screen: Screen, periods: [Period], request: Request) -> Comp
   too_few = periods.get(spans.size).map(period => TooFewDates(period, screen))
 
   entries = measure_all(screen, days, spans, request)
-  if entries.min_by(entry => entry.risks.period_count()) is some(entry)
-      and entry.risks.period_count() < spans.size {
+  if entries.min_by(entry => entry.period_count()) is some(entry)
+      and entry.period_count() < spans.size {
     fail Unmeasurable { name: entry.name }
   }
 
@@ -216,6 +223,7 @@ fn Job.measure(self, input: Input, own: Alignment) -> Entry {
     is_within_limits: not risks.period_count()
       .any_below(period => not club.findings(risks, period).is_empty()),
     risks,
+    earnings: if @request.basis is :total_return { earnings.by_period(fund) } else { none },
     left_out: own.own_spans.map(span => u32(span.left_out)),
     holding: fund.holding,
   }

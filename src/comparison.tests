@@ -71,3 +71,13 @@ test "a return that overflows is refused, unless an earlier period has too few d
   expect compare(screen, [Period {}, empty], Request {}) fails Unmeasurable { name: "1" }
   expect compare(screen, [empty, Period {}], Request {}) fails TooFewDates { .. }
 }
+
+test "a total return that overflows is refused, but only if it's asked for" {
+  var steady = plain.quotes_of(List.filled(50, 1))
+  for edit quote in steady { quote.split = Split { received: 4_000_000_000, given: 1 } }
+  screen = screens.of([plain.quotes_of(List.filled(50, 1)), steady])
+  expect compare(screen, [Period {}], Request {}).entries[1].earnings is none
+  expect compare(screen, [Period {}], Request { basis: :total_return }) fails Unmeasurable {
+    name: "1",
+  }
+}

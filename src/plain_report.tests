@@ -30,6 +30,8 @@ data Figures {
   falls: List<Fall>,  // the deepest first
   own_falls: List<Fall>,
   unused: Int,
+  growth: Fraction,  // from the first shared date to the last
+  calendar_days: Int,
 }
 
 // The first file is the benchmark. Returns none if a period has fewer than two shared dates.
@@ -113,6 +115,7 @@ fn figures(file: File, market: File, days: [Int], period: (Int?, Int?)) -> Figur
     if variance != 0.0 { beta = (covariance(ours, theirs) / variance).round_to(9) }
   }
 
+  ends = worth_on(file, [first, last])
   Figures {
     name: file.name,
     gives_dividends: file.gives_dividends,
@@ -121,6 +124,8 @@ fn figures(file: File, market: File, days: [Int], period: (Int?, Int?)) -> Figur
     falls: falls_on(file, days),
     own_falls: falls_on(file, own_days.filter(day => is_in(period, day))),
     unused: own_days.count(day => is_in(period, day)) - days.size,
+    growth: ends[1].over(ends[0]),
+    calendar_days: last - first,
   }
 }
 
@@ -187,10 +192,19 @@ fn verdicts(fund: Figures, choices: Choices) -> List<Text> {
   if found.is_empty() { ["within the limits"] } else { found }
 }
 
-fn ranking_row(rank: Str, name: Str, fund: Figures) -> List<Text> {
+fn ranking_row(rank: Str, name: Str, fund: Figures, choices: Choices) -> List<Text> {
   volatility = fund.volatility.map(figure => "{fixed(figure)}%") else "n/a"
   worst = fund.falls.first().map(fall => "{fixed(fall.percent())}%") else "none"
-  [rank, name, volatility, fund.beta.map(fixed) else "n/a", worst]
+  row: List<Text> = [rank, name, volatility, fund.beta.map(fixed) else "n/a", worst]
+  if choices.is_total_return { row + return_cells(fund) } else { row }
+}
+
+fn return_cells(fund: Figures) -> List<Text> {
+  Fraction { top, bottom } = fund.growth
+  total = top.sub(bottom).mul_int(100).divide_to_float(bottom) else panic("it's finite")
+  growth = top.divide_to_float(bottom) else panic("it's finite")
+  per_year = (100.0 * (growth.pow(365.0 / F64(fund.calendar_days)) - 1.0)).round_to(9)
+  ["{fixed(total)}%", if fund.calendar_days < 365 { "n/a" } else { "{fixed(per_year)}%" }]
 }
 
 fn decline_rows(fund: Figures, count: Int) -> List<List<Text>> {
@@ -229,18 +243,19 @@ fn sections(funds: [Figures], days: [Int], choices: Choices) -> List<Text> {
   var ranked = copy funds[1..]
   ranked.sort_with((a, b) => is_smoother(a, b, choices.rank_by))
   var ranking: List<List<Text>> = [["Rank", "Fund", "Volatility", "Beta", "Worst decline"]]
+  if choices.is_total_return { ranking[0].append(["Return", "Per year"]) }
   var declines: List<List<Text>> = [
     ["Fund", "Decline", "Peak", "Trough", "Recovered", "From trough", "From peak"],
   ]
   var findings = List<List<Text>>()
   for fund in ranked {
     rank = 1 + ranked.count(other => is_smoother(other, fund, choices.rank_by))
-    ranking.push(ranking_row("{rank}", fund.name, fund))
+    ranking.push(ranking_row("{rank}", fund.name, fund, choices))
     declines.append(decline_rows(fund, choices.decline_count))
     for verdict in verdicts(fund, choices) { findings.push([fund.name, verdict]) }
   }
 
-  ranking.push(ranking_row("", "{funds[0].name} (benchmark)", funds[0]))
+  ranking.push(ranking_row("", "{funds[0].name} (benchmark)", funds[0], choices))
   declines.append(decline_rows(funds[0], choices.decline_count))
   title = Map.of_pairs([("decline", "worst decline"), ("beta", "the size of beta")])
       .get(choices.rank_by)
@@ -248,7 +263,7 @@ fn sections(funds: [Figures], days: [Int], choices: Choices) -> List<Text> {
   var all: List<Text> = [
     heading,
     "Ranked by {title}, smoothest first\n"
-      + unicode.format_table(ranking, [:right, :left, :right, :right, :right]),
+      + unicode.format_table(ranking, [:right, :left, :right, :right, :right, :right, :right]),
     "Worst declines and recovery times\n"
       + unicode.format_table(declines, [:left, :right, :left, :left, :left, :right, :right]),
   ]

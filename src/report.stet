@@ -4,6 +4,7 @@ import ./cells {
   Name, add_count, add_date, add_figure, add_left, add_name, add_right, add_spaces, date_width,
 }
 import ./comparison { Comparison, Standing }
+import ./earnings { Earnings }
 import ./episodes { Episode }
 import ./limits { Finding, Limits }
 import ./risk { Risk }
@@ -44,7 +45,7 @@ fn breach(kind: Str, limit: Text?) -> Text {
 }
 
 // A fund or the benchmark in one period.
-type Row { name: read Name, risk: Risk }
+type Row { name: read Name, risk: Risk, earned: read Earnings? }
 
 type Section = heading | ranking | declines | verdicts
 
@@ -70,7 +71,12 @@ pub fn Report.pieces(self, period: Size) -> List<List<u8>> {
 }
 
 fn Report.row(self, entry: Size, period: Size) -> Row {
-  Row { name: @names[entry], risk: @compared.entries[entry].risks.in_period(period) }
+  measured = @compared.entries[entry]
+  Row {
+    name: @names[entry],
+    risk: measured.risks.in_period(period),
+    earned: measured.earnings?.get(period),
+  }
 }
 
 fn Report.add_heading(self, edit out: List<u8>, period: Size) {
@@ -105,12 +111,18 @@ fn Report.add_ranking(self, edit out: List<u8>, rows: [Row], standings: [Standin
   name_width = max(@fund_width, benchmark.width)
   rank_width = max("Rank".size, digit_count(standings[standings.size - 1].rank))
   var volatility_width: Int = "Volatility".size, beta_width: Int = "Beta".size
+  var return_width: Int = "Return".size, per_year_width: Int = "Per year".size
   for row in rows {
     if row.risk.volatility is some(figure) {
       volatility_width = max(volatility_width, cells.figure_width(figure) + 1)
     }
 
     if row.risk.beta is some(figure) { beta_width = max(beta_width, cells.figure_width(figure)) }
+    earned = row.earned else continue
+    return_width = max(return_width, cells.figure_width(earned.total) + 1)
+    if earned.per_year is some(figure) {
+      per_year_width = max(per_year_width, cells.figure_width(figure) + 1)
+    }
   }
 
   out.extend("\nRanked by {@compared.request.ranked_by.title}, smoothest first\n")
@@ -118,7 +130,13 @@ fn Report.add_ranking(self, edit out: List<u8>, rows: [Row], standings: [Standin
   add_left(edit out, "  Fund", 2 + name_width)
   add_right(edit out, "Volatility", 2 + volatility_width)
   add_right(edit out, "Beta", 2 + beta_width)
-  out.extend("  Worst decline\n")
+  out.extend("  Worst decline")
+  if @compared.request.basis is :total_return {
+    add_right(edit out, "Return", 2 + return_width)
+    add_right(edit out, "Per year", 2 + per_year_width)
+  }
+
+  out.push('\n')
   for at, row in rows {
     if standings.get(at) is some(standing) {
       add_spaces(edit out, rank_width - digit_count(standing.rank))
@@ -134,6 +152,11 @@ fn Report.add_ranking(self, edit out: List<u8>, rows: [Row], standings: [Standin
     add_figure_cell(edit out, row.risk.beta, "", "n/a", beta_width)
     worst = row.risk.declines.first().map(decline => decline.loss.percent())
     add_figure_cell(edit out, worst, "%", "none", "Worst decline".size)
+    if row.earned is some(earned) {
+      add_figure_cell(edit out, earned.total, "%", "", return_width)
+      add_figure_cell(edit out, earned.per_year, "%", "n/a", per_year_width)
+    }
+
     out.push('\n')
   }
 }

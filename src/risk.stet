@@ -11,6 +11,7 @@ import ./prices { Prices }
 import ./rides { Ride, Rides }
 import ./search { Wanted }
 import ./series { Series }
+import ./shares { Ratio }
 import ./summary { Stretch }
 
 const days_per_year = 365.25
@@ -157,6 +158,22 @@ fn in_integers(prices: Prices, own: Alignment, breach: Wanted?) -> Fund {
     returns,
     own_declines,
     holding: proof_only(holding),
+  }
+}
+
+// How the holding's value changed from a period's first shared date to its last.
+pub fn Fund.change(self, period: Size) -> Ratio {
+  spec worth = @holding.on_shared(@own)
+  require period < @own.spans.size
+  claim if floats.are_exact() {
+    rows = @own.spans[period].rows
+    result.is_between(worth[rows.start], worth[rows.end - 1])
+  }
+
+  (first, last) = (@own.spans[period].rows.start, @own.spans[period].rows.end - 1)
+  match @common {
+    :floats(fund) => Ratio(floats.integer(fund.values[first]), floats.integer(fund.values[last]))
+    :integers(blocks) => blocks.fund.change(first, last)
   }
 }
 
@@ -393,4 +410,4 @@ fn Fund.volatility_and_beta(self, market: [F64], period: Stretch) -> (F64?, F64?
 }
 
 // Drops the digits that rounding errors reach, so that they don't decide a rank or break a limit.
-fn without_noise(figure: F64) -> F64 { figure.round_to(9) }
+pub fn without_noise(figure: F64) -> F64 { figure.round_to(9) }
