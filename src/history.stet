@@ -32,7 +32,9 @@ fn Quote.change_in_shares(self) -> Ratio {
   claim result.is_between(@split.given * @close, @split.received * (@close + @dividend))
 
   common = @close.gcd(@dividend)
-  Ratio(@split.given, @split.received).times(Ratio(@close / common, (@close + @dividend) / common))
+  (close, dividend) = (@close / common, @dividend / common)
+  prove close * common == @close and dividend * common == @dividend
+  Ratio(@split.given, @split.received).times(Ratio(close, close + dividend))
 }
 
 pub type History {
@@ -107,11 +109,54 @@ pub fn History.new(quotes: [Quote]) -> History {
     eras.push(u32(starts.size))
   }
 
-  History {
+  fund = History {
     days: quotes.map(quote => quote.day),
     closes: quotes.map(quote => quote.close),
     eras,
     shares: Shares(starts.map(quote => quote.change_in_shares())),
+  }
+
+  prove every row in 1..quotes.size {
+    quotes[row].takes(fund.shares_held(row - 1), fund.shares_held(row))
+  } by {
+    (before, after) = (fund.shares_held(row - 1), fund.shares_held(row))
+    if quotes[row].starts_era() {
+      shares_follow(quotes[row], fund.shares.changes[fund.eras[row - 1]], before, after)
+    } else {
+      prove before == after
+    }
+  }
+
+  prove every row in 1..quotes.size {
+    Quote { close, split, dividend, .. } = quotes[row]
+    if (close + dividend) * split.received == quotes[row - 1].close * split.given {
+      fund.worth(row) == fund.worth(row - 1)
+    }
+  } by {
+    (before, after) = (fund.shares_held(row - 1), fund.shares_held(row))
+    value_is_kept(quotes[row], quotes[row - 1].close, before, after)
+  }
+
+  fund
+}
+
+spec fn Quote.takes(self, before: Int, after: Int) -> Bool {
+  after * @split.given * @close == before * @split.received * (@close + @dividend)
+}
+
+proof fn shares_follow(quote: Quote, change: Ratio, before: Int, after: Int) {
+  require change.is_between(before, after)
+  require change.is_between(
+    quote.split.given * quote.close,
+    quote.split.received * (quote.close + quote.dividend),
+  )
+  claim quote.takes(before, after)
+}
+
+proof fn value_is_kept(quote: Quote, previous: Int, before: Int, after: Int) {
+  require quote.takes(before, after)
+  claim if (quote.close + quote.dividend) * quote.split.received == previous * quote.split.given {
+    quote.close * after == previous * before
   }
 }
 
@@ -136,10 +181,19 @@ pub fn History.change(self, from: Size, to: Size) -> Ratio {
 
 pub spec fn History.unit(self) -> Int { @shares.unit() }
 
-pub fn History.bounds(self, row: Size) -> Bounds {
+fn History.bounds(self, row: Size) -> Bounds {
   claim result.hold(@worth(row), @unit())
 
   @shares.worth_at(@eras[row], @closes[row])
+}
+
+// Bounds the product of two rows' values.
+pub fn History.product_bounds(self, a: Size, b: Size) -> Bounds {
+  claim result.hold(@worth(a) * @worth(b), @unit() * @unit())
+
+  (first, second) = (@bounds(a), @bounds(b))
+  proof shares.products_are_held(first, second, @worth(a), @worth(b), @unit())
+  first.times(second)
 }
 
 pub fn History.is_below(self, a: Size, b: Size) -> Bool {

@@ -47,6 +47,19 @@ pub fn Bounds.times(self, other: Bounds) -> Bounds {
   Bounds { low: @low.mul(other.low), high: @high.mul(other.high) }
 }
 
+pub proof fn products_are_held(a: Bounds, b: Bounds, x: Int, y: Int, unit: Int) {
+  require a.hold(x, unit), b.hold(y, unit)
+  claim a.times(b).hold(x * y, unit * unit)
+
+  product_grows(a.low.value() * unit, b.low.value() * unit, x, y)
+  product_grows(x, y, a.high.value() * unit, b.high.value() * unit)
+}
+
+pub proof fn bounds_decide(a: Bounds, b: Bounds, x: Int, y: Int, unit: Int) {
+  require a.hold(x, unit), b.hold(y, unit)
+  claim if a.is_below(b) is some(answer) { answer == (x < y) }
+}
+
 // Whether one amount is below another, or none if they're too close for their bounds to tell.
 pub fn Bounds.is_below(self, other: Bounds) -> Bool? {
   claim if result == true { @high.value() < other.low.value() }
@@ -67,6 +80,19 @@ fn Bounds.after(self, change: Ratio) -> Bounds {
   low = @low.mul(change.after).div_rem_floor(change.before) else panic("it's above 0")
   high = @high.mul(change.after).div_rem_floor(change.before) else panic("it's above 0")
   Bounds { low: low.quotient, high: high.quotient.add_int(1) }
+}
+
+proof fn bounds_follow(was: Bounds, change: Ratio, before: Int, after: Int, unit: Int) {
+  require was.hold(before, unit), change.is_between(before, after)
+  claim was.after(change).hold(after, unit)
+
+  (now, by, over) = (was.after(change), change.after.value(), change.before.value())
+  product_grows(now.low.value() * over, unit, was.low.value() * by, unit)
+  product_grows(was.low.value() * unit, by, before, by)
+  prove now.low.value() * unit * over <= after * over
+  product_grows(was.high.value() * by, unit, now.high.value() * over, unit)
+  product_grows(before, by, was.high.value() * unit, by)
+  prove after * over <= now.high.value() * unit * over
 }
 
 // The first era comes before the first change.
@@ -133,6 +159,9 @@ pub fn Shares.new(take changes: List<Ratio>) -> Shares {
     }
 
     proof each_change_counts(changes, first.value(), era)
+    spec before = held_in(changes, first.value(), era)
+    spec after = held_in(changes, first.value(), era + 1)
+    proof bounds_follow(bounds[era], change, before, after, befores_from(changes, 0))
     bounds.push(bounds[era].after(change))
   }
 
@@ -162,6 +191,7 @@ pub fn Shares.worth_at(self, era: Size, price: Size) -> Bounds {
 
 // Multiplies by halves, which is far quicker than one at a time if there are many changes.
 pub fn Shares.change(self, from: Size, to: Size) -> Ratio {
+  require from <= @changes.size, to <= @changes.size
   claim result.is_between(@held(from), @held(to))
 
   if to == from { return Ratio(1, 1) }

@@ -85,9 +85,7 @@ pub fn Fall.is_deeper(self, other: Fall, fund: History) -> Bool {
       < i128(fund.closes[other.trough]) * fund.closes[@peak]
   }
 
-  ours = fund.bounds(@trough).times(fund.bounds(other.peak))
-  theirs = fund.bounds(other.trough).times(fund.bounds(@peak))
-  ours.is_below(theirs)
+  fund.product_bounds(@trough, other.peak).is_below(fund.product_bounds(other.trough, @peak))
     else fund.change(@peak, @trough).is_below(fund.change(other.peak, other.trough))
 }
 
