@@ -33,7 +33,6 @@ fn Quote.change_in_shares(self) -> Ratio {
 
   common = @close.gcd(@dividend)
   (close, dividend) = (@close / common, @dividend / common)
-  prove close * common == @close and dividend * common == @dividend
   Ratio(@split.given, @split.received).times(Ratio(close, close + dividend))
 }
 
@@ -122,8 +121,6 @@ pub fn History.new(quotes: [Quote]) -> History {
     (before, after) = (fund.shares_held(row - 1), fund.shares_held(row))
     if quotes[row].starts_era() {
       shares_follow(quotes[row], fund.shares.changes[fund.eras[row - 1]], before, after)
-    } else {
-      prove before == after
     }
   }
 

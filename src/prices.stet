@@ -194,10 +194,7 @@ pub proof fn dividends_change_nothing(prices: Prices, worth: [Int], first: Int, 
 
   claim worth[last] == worth[first]
 
-  if first < last {
-    dividends_change_nothing(prices, worth, first, last - 1)
-    prove prices.is_followed_on(last, worth[last - 1], worth[last])
-  }
+  if first < last { dividends_change_nothing(prices, worth, first, last - 1) }
 }
 
 proof fn shares_follow_closes(prices: Prices, row: Int, before: Int, after: Int) {

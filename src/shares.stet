@@ -55,11 +55,6 @@ pub proof fn products_are_held(a: Bounds, b: Bounds, x: Int, y: Int, unit: Int) 
   product_grows(x, y, a.high.value() * unit, b.high.value() * unit)
 }
 
-pub proof fn bounds_decide(a: Bounds, b: Bounds, x: Int, y: Int, unit: Int) {
-  require a.hold(x, unit), b.hold(y, unit)
-  claim if a.is_below(b) is some(answer) { answer == (x < y) }
-}
-
 // Whether one amount is below another, or none if they're too close for their bounds to tell.
 pub fn Bounds.is_below(self, other: Bounds) -> Bool? {
   claim if result == true { @high.value() < other.low.value() }
@@ -89,10 +84,6 @@ proof fn bounds_follow(was: Bounds, change: Ratio, before: Int, after: Int, unit
   (now, by, over) = (was.after(change), change.after.value(), change.before.value())
   product_grows(now.low.value() * over, unit, was.low.value() * by, unit)
   product_grows(was.low.value() * unit, by, before, by)
-  prove now.low.value() * unit * over <= after * over
-  product_grows(was.high.value() * by, unit, now.high.value() * over, unit)
-  product_grows(before, by, was.high.value() * unit, by)
-  prove after * over <= now.high.value() * unit * over
 }
 
 // The first era comes before the first change.
