@@ -43,6 +43,7 @@ growth    BROKE the recovery limit of 730 days: 730+ days from 2021-12-31, and s
 |-|-|
 | `-b`, `--benchmark FILE` | The market's prices. Required |
 | `-p`, `--period FIRST..LAST` | Report on these dates, as in `2020-01-01..2020-12-31` or `2022-01-01..`. Repeat it for several reports |
+| `--total-return` | Reinvest dividends, and show each fund's return. See [Dividends](#dividends) |
 | `--rank-by NAME` | `decline` (the default), `volatility` or `beta` |
 | `-n`, `--declines N` | How many of each fund's declines to list, 3 by default |
 | `--max-volatility PERCENT` | Limit the yearly volatility |
@@ -66,8 +67,7 @@ date,close,split
 ```
 
 A split is NEW:OLD, on the first date that has the new price, so a reverse split looks like `1:10`.
-Don't declare one that the closes are already adjusted for. Dividends aren't counted unless the
-closes include them.
+Don't declare one that the closes are already adjusted for.
 
 A long close, such as 100.12999725341797, is rounded to 8 decimal places by its exact value, and a
 half goes up. That's then the price, which has to be above 0 and at most 90,000,000. But in a file
@@ -76,6 +76,50 @@ split into a loss or a gain.
 
 The last line needs no line ending. So a download that was cut off within its last close, from 103
 to 1, can't be told from a real fall.
+
+## Dividends
+
+By price alone, every payout looks like a fall. With `--total-return`, every figure, rank and limit
+goes by a holding whose dividends are reinvested. Without it, this income fund's worst decline is
+16.27%, and it never recovers.
+
+```
+$ tmp/risk-report --total-return -b samples/market.csv -n 1 samples/income.csv samples/balanced.csv
+2019-01-31 to 2023-12-31: 60 dates that every file covers
+Dividends are reinvested
+Price only for market: its file gives no dividends
+Price only for balanced: its file gives no dividends
+
+Ranked by worst decline, smoothest first
+Rank  Fund                Volatility  Beta  Worst decline  Return  Per year
+   1  income                   5.69%  0.38          8.94%  18.36%     3.49%
+   2  balanced                 8.23%  0.63         13.91%  34.46%     6.21%
+      market (benchmark)      12.66%  1.00         22.33%  33.52%     6.05%
+
+Worst declines and recovery times
+Fund      Decline  Peak        Trough      Recovered   From trough  From peak
+income      8.94%  2019-12-31  2020-03-31  2020-11-30     244 days   335 days
+balanced   13.91%  2019-12-31  2020-03-31  2021-04-30     395 days   486 days
+market     22.33%  2019-12-31  2020-03-31  2021-05-31     426 days   517 days
+```
+
+Each file, the benchmark's too, is read in the first of these ways that fits:
+
+1. An `Adj Close` column already includes splits and dividends, so it's taken as the close. Every
+   other column but the date is ignored.
+2. A `dividend` or a `dividends` column, but not both, gives the cash paid per share, on the first
+   date whose price is without it. That buys more shares at that row's close, with no rounding. It's
+   from 0 to 90,000,000, with at most 8 decimal places, and an empty cell is none. On a row with a
+   split, it's per new share. It counts even if another file lacks that date, but adds nothing on
+   the first date that's measured.
+3. Any other file goes by its price and splits, and the report says so.
+
+**Don't declare dividends that the closes already include.** The program can't tell, so it would
+count them twice, and the fund would look better than it was. If the closes are adjusted, name their
+column `Adj Close`.
+
+Fifty funds with 40 years of daily prices each take 0.07 s with monthly dividends, and 0.5 s with
+daily ones (test/dividends.py).
 
 ## The figures
 
@@ -87,6 +131,9 @@ Funds are ranked over the dates on which every file has a price.
 - **Beta** is those returns' covariance with the benchmark's, over the benchmark's variance.
 - **A decline** runs from a high until the fund is back at it, and its depth is the part of that
   high that was lost at the trough. A tie goes to the first trough, and the last peak before it.
+- **Return**, with `--total-return`, is the change in the holding's value from the first of those
+  dates to the last. **Per year** is (1 + return) to the power of 365 / the calendar days between
+  them, less 1. Under 365 days it's n/a.
 
 The decline and recovery limits judge every price that the fund itself has in the period, so no
 other file can hide a crash from them, and they may name one that the tables don't show. An end that
@@ -98,9 +145,10 @@ its whole history. To hold old and young funds to the same years, name those yea
 **Reading.** Files are read on all cores, 64 KB at a time (src/quick_reader.stet). Eight rows are
 parsed at once in vector lanes: against a template if they have just a date, a close and a split
 (src/even_rows.stet), and by their commas if they have more (src/usual_rows.stet). A file with
-quoted cells, long closes, shuffled rows or a mistake goes to the CSV library instead, as does a
-pipe (src/price_file.stet). Until every file's dates are known, closes are kept in about two bytes
-each (src/packed.stet), and dates as how they differ from the benchmark's (src/dates.stet).
+quoted cells, long closes, shuffled rows, a dividend column to read or a mistake goes to the CSV
+library instead, as does a pipe (src/price_file.stet). Until every file's dates are known, closes
+are kept in about two bytes each (src/packed.stet), and dates as how they differ from the
+benchmark's (src/dates.stet).
 
 **Measuring.** A holding's values across its splits are whole numbers, which floats hold exactly up
 to 2^53 (src/prices.stet). They're cut into blocks of 64 rows, and src/series.stet finds the high,
@@ -109,10 +157,11 @@ summaries, and only looks into the few blocks that could hold one of the deepest
 declines. Falls are compared exactly. src/moments.stet sums the returns and their products in
 vector lanes.
 
-A fund whose splits could take its values past 2^53 is measured in big integers, from the same kind
-of summaries (src/history.stet, kernel.stet, summary.stet, blocks.stet and declines.stet). That
-costs more as splits pile up: 1,000 in one fund took 0.1 s, and 10,000 took 7 s. So don't enter
-daily dividends as splits: 40 years of them took 29 s and 900 MB, and more for each added period.
+A fund with dividends, or whose splits could take its values past 2^53, is measured in big integers,
+from the same kind of summaries (src/history.stet, kernel.stet, summary.stet, blocks.stet and
+declines.stet). Its exact count of shares gets longer with every dividend, so only two short bounds
+on it are kept (src/shares.stet). Those settle nearly every comparison, and a tie is settled by
+multiplying out just the splits and dividends between the two rows.
 
 **Speed.** On four busy cores with AVX-512, for 1,000 funds with 40 years of daily prices each,
 350 MB of CSV in all, and with all four limits set:
@@ -126,7 +175,9 @@ Over the whole history, about a third of that is the system copying the files. W
 takes up to half as long again, and files that go to the CSV library take about five times as long.
 With long closes in every file, it took 0.9 s. slow/make_screen.py writes this screen, and
 slow/time_screen.py times it. A fund and a benchmark with a price for every possible date, 3.65
-million each, took 0.3 s and 275 MB, or 1.7 s and 285 MB with long closes.
+million each, took 0.3 s and 275 MB, or 1.2 to 1.7 s and 340 MB with long closes. With
+`--total-return`, they took about 2 s and 400 MB with monthly dividends, and 13 s and 2.5 GB with
+daily ones.
 
 ## What's proved, and what's tested
 
@@ -137,17 +188,19 @@ products, and a fused multiply-add compares two products exactly. They follow fr
 here they're only tested. The claims call them `floats.are_exact()`.
 
 **Proved, from a file's rows onward,** whichever reader parsed it, and whether the fund is measured
-in floats or in big integers. src/rides.stet defines the terms, and src/lemmas/ has the arguments.
+in floats or in big integers. With `--total-return`, it's all of the holding whose dividends are
+reinvested. src/rides.stet defines the terms, and src/lemmas/ has the arguments.
 
 | What's proved | Where it's claimed |
 |-|-|
-| The rows that a reader parsed are all kept, in order of date, each with its own close and split | `in_date_order`, `Table.new`, `Table.put_oldest_first`, `Prices.new` |
+| The rows that a reader parsed are all kept, in order of date, each with its own close, split and dividend | `in_date_order`, `Table.new`, `Table.put_oldest_first`, `Prices.new` |
 | Packed closes and dates come back as they were | `Packed.floats`, `Dates.days` |
-| A holding's value changes just as its closes and declared splits say, with no rounding. So a price that moves only by its split is neither a loss nor a gain | `Prices.values`, `Prices.history`, `a_split_changes_nothing` |
+| A holding's value changes just as its closes, declared splits and dividends say, each counted once and with no rounding. So a price that moves only by its splits and dividends, over any number of rows, is neither a loss nor a gain | `Prices.values`, `Prices.history`, `a_split_changes_nothing`, `dividends_change_nothing` |
 | Each period's dates are those inside it that every file has, with none missed. Dropping the others keeps each value with its date | `compare`, `Screen.shared_days`, `Fund` |
 | The first decline that's listed is the deepest between any two of those dates, with the peak and the trough that a plain scan finds. None is listed only if the fund never fell. So no block that's skipped can hold the worst | `Risks.in_period`, `search.find`, `Episodes.new`, `a_plain_scan_finds_the_worst` |
 | Every decline that's listed starts at a high, has its trough after that, has the right depth, and recovers on the first date that's back at its peak, if the period has one | the same |
 | The recovery limit is judged by the longest decline | the same |
+| The exact ratio that a Return is worked out from is that of the holding's values on the period's last and first shared dates | `Fund.change` |
 | The decline and recovery limits see every price that a fund has in the period, and none outside it, whatever dates the other files have | `compare`, `Holding.has` |
 | Whether a fund is found to have broken the decline limit, or the recovery limit, depends only on its own prices, the period and that limit. So it's the same in any two runs, whatever the benchmark and the other funds are | `Limits.findings`, `other_files_change_no_breach` |
 | A fund has no findings in a period just if, going by those prices, no buyer lost more than the decline limit or waited longer than the recovery limit, and its volatility and beta, as worked out, are known and within any limits on them. Only then is it shown as within the limits. The verdict behind the exit code asks that of every fund and period | `Limits.findings`, `Report.add_all_clear`, `Comparison.is_within_limits` |
@@ -156,23 +209,26 @@ in floats or in big integers. src/rides.stet defines the terms, and src/lemmas/ 
 These are about runs that give a report. It isn't proved that a good file is accepted, or that the
 program never panics or hangs.
 
-**Checked on every run:** a reader's closes are from 1 to 2^53, and its splits are in order of row.
-The sort has put the funds smoothest first, and those that tie in the order that they were named in.
-The program stops if any of that is false.
+**Checked on every run:** a reader's closes are from 1 to 2^53, and its splits and dividends are in
+order of row. The sort has put the funds smoothest first, and those that tie in the order that they
+were named in. The program stops if any of that is false.
 
 **Only tested:**
-- Parsing: that each line of a file becomes one row, with the right date, close and split. The quick
-  reader is compared with the CSV library on generated and damaged files, and test/layouts.py tries
-  the built program's readers.
+- Parsing: that each line of a file becomes one row, with the right date, close, split and
+  dividend. The quick reader is compared with the CSV library on generated and damaged files, and
+  test/layouts.py tries the built program's readers.
+- Which columns are read. `find_columns` is proved to pick no dividend or adjusted close for a run
+  by price, and no split or dividend beside an adjusted close. That it picks the right ones, and
+  that the readers go by them, is only tested, as are the "Price only" lines.
 - Rounding long closes, and refusing them in a file that declares a split. Generated closes are
   checked in big integers, and the reports for long closes against those for the rounded ones.
 - That main.stet hands each file's rows from its reader to `Prices.new` and gives them that file's
   name, and that it reads the options rightly and passes on the exit code.
 - Returns, volatility and beta, which are in floating point, and that a figure is a number for all
-  the files or for none.
+  the files or for none. Also turning the exact ratio into the Return and Per year columns.
 - That the declines after the worst are the next deepest, in order, with none missed or repeated.
   Also which is named of two that are equally long.
 - Printing. The proofs stop at the exact answers, so they don't cover a printed percentage, date or
   count of days, the name beside it, or the count of dates that were left out. Whole reports are
   compared with a plain version's (src/plain_report.tests), and test/largest.py compares one with a
-  plain scan in Python, on the longest files.
+  plain scan in Python, on the longest files. test/dividends.py does so for reinvested dividends.
