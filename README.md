@@ -157,11 +157,11 @@ summaries, and only looks into the few blocks that could hold one of the deepest
 declines. Falls are compared exactly. src/moments.stet sums the returns and their products in
 vector lanes.
 
-A fund with dividends, or whose splits could take its values past 2^53, is measured in big integers,
-from the same kind of summaries (src/history.stet, kernel.stet, summary.stet, blocks.stet and
-declines.stet). Its exact count of shares gets longer with every dividend, so only two short bounds
-on it are kept (src/shares.stet). Those settle nearly every comparison, and a tie is settled by
-multiplying out just the splits and dividends between the two rows.
+A fund that declares a dividend, or whose splits could take its values past 2^53, is measured in big
+integers, from the same kind of summaries (src/history.stet, kernel.stet, summary.stet, blocks.stet
+and declines.stet). Its exact count of shares gets longer with every dividend, so only two short
+bounds on it are kept (src/shares.stet). Those settle nearly every comparison, and a tie is settled
+by multiplying out just the splits and dividends between the two rows.
 
 **Speed.** On four busy cores with AVX-512, for 1,000 funds with 40 years of daily prices each,
 350 MB of CSV in all, and with all four limits set:
