@@ -1,7 +1,9 @@
 # Notes
 
 ## Open questions
-None.
+- What should a split or a dividend on a row with no price do? The ticket doesn't say, and dropping
+  it with its row would break rule 3 or 9. For now it counts at the file's next price, as "Other
+  rules" says. Would the club rather have such a file refused?
 
 ## Rules that must always hold
 1. The worst decline has the same dates that a plain scan of the prices would give.
@@ -18,6 +20,8 @@ None.
    is neither a loss nor a gain, whatever dates the other files have.
 10. With it, rules 1 to 8 hold exactly of the holding whose dividends are reinvested.
 11. Without it, the dividend and Adj Close columns are ignored.
+12. No price is ever made up for a row that has none: not 0, and not the close before it. Its date
+    isn't one that the file covers.
 
 ## Other rules
 - A figure that's exactly at its limit is within it. A decline is compared exactly, and volatility
@@ -29,11 +33,20 @@ None.
 - Funds that tie share a rank, and keep the order that they were named in. Beta ranks by its size.
 - A period with fewer than two shared dates is refused. Volatility and beta need three, and beta
   needs a benchmark whose return varies. Otherwise they're n/a, and a limit on them is UNCHECKED.
-- Any bad row, empty close or repeated date refuses the whole run, and no report is printed. Of
-  several bad files, the benchmark is the one named, or else the first on the command line. With
+- Any bad row or repeated date refuses the whole run, and no report is printed. Of several bad
+  files, the benchmark is the one named, or else the first on the command line. With
   `--total-return` so does a bad dividend, even outside the period.
-- Any NEW:OLD in the split column declares a split, even 1:1, and even outside the period. So that
-  file's closes aren't rounded. Zeros after the eighth place need no rounding, and are accepted.
+- A row with no price still needs a cell for each column. Its split and dividend may be `null`, which
+  is none, but any other bad one is refused. On a row that has a price, `null` is a bad one.
+- A split or a dividend on a row with no price counts at the file's next price by date. Splits
+  multiply, and a dividend is kept as cash until that close. Before the file's first price or after
+  its last, they change nothing.
+- That's never rounded. So the run is refused if a later split leaves such a dividend with more than
+  8 decimal places for each new share, or if they add up to more than one row could declare.
+- A file with no prices and a repeated date is refused for the date.
+- Any NEW:OLD in the split column declares a split, even 1:1, outside the period or on a row with no
+  price. So that file's closes aren't rounded. Zeros after the eighth place need no rounding, and
+  are accepted.
 - A column whose name only contains "split", such as "Stock Splits", is refused and not ignored,
   unless the file is read by its Adj Close. Two columns with the same name are refused even then.
 - A dividend doesn't stop long closes from being rounded, and buys shares at the rounded close. It's
