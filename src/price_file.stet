@@ -2,7 +2,7 @@
 // For a total return, it also reads an adjusted close or a dividend column.
 import csv
 import decimal
-import time { Date }
+import time { Date, DayNumber }
 import ./history { Close, Dividend, Price, Quote, ShareCount, Split, no_split }
 import ./prices { Table }
 
@@ -47,11 +47,21 @@ pub fn table_of(text: Str, basis: Basis) -> Table {
   rows
 }
 
-// Returns at least one quote, in order of date, with no date twice.
+// A gap is a row that has no price.
+data Gap { day: DayNumber }
+type Row = priced(Quote) | unpriced(Gap)
+data Contents { quotes: List<Quote> = [], gaps: List<Gap> = [] }
+
+// Returns a quote for each row that has a price: at least one, in order of date.
 pub fn parse(text: Str, basis: Basis = :price) -> List<Quote> {
-  var quotes = read_quotes(text, basis) catch csv.ParseError(error) { fail Invalid.not_csv(error) }
+  var contents = read_contents(text, basis) catch csv.ParseError(error) {
+    fail Invalid.not_csv(error)
+  }
+
+  quotes = in_date_order(take contents.quotes)
+  sort_gaps(edit contents.gaps, quotes)
   if quotes.is_empty() { fail Invalid.no_prices }
-  in_date_order(quotes)
+  quotes
 }
 
 fn in_date_order(take quotes: List<Quote>) -> List<Quote> {
@@ -75,6 +85,17 @@ fn first_out_of_order(quotes: [Quote]) -> Quote? {
   }
 
   none
+}
+
+// Puts the gaps in order of date, and refuses one whose date is on any other row.
+fn sort_gaps(edit gaps: List<Gap>, quotes: [Quote]) {
+  gaps.sort_by_int(gap => gap.day)
+  for at, gap in gaps {
+    next = quotes.partition_point(quote => quote.day < gap.day)
+    if gaps.get(at - 1)?.day == gap.day or quotes.get(next)?.day == gap.day {
+      fail Invalid.repeated(Date.from_day_number(gap.day))
+    }
+  }
 }
 
 // `close` is the adjusted close's column, if that's to be read in its place.
@@ -132,7 +153,7 @@ fn dividend_column(names: [Text]) -> Size? {
 }
 
 // Rule 3: rounding could turn a split into a loss or a gain, so it's only for a file that has none.
-fn read_quotes(text: Str, basis: Basis) -> List<Quote> {
+fn read_contents(text: Str, basis: Basis) -> Contents {
   read_rows(text, basis, may_round: false) catch Invalid.bad_line(line, :long_close) {
     if declares_a_split(text, basis) { fail Invalid.bad_line(line, :long_close) }
     read_rows(text, basis, may_round: true)
@@ -150,34 +171,43 @@ fn declares_a_split(text: Str, basis: Basis) -> Bool {
   false
 }
 
-fn read_rows(text: Str, basis: Basis, may_round: Bool) -> List<Quote> {
-  var reader = csv.named_reader(text, ','), quotes = List<Quote>()
+fn read_rows(text: Str, basis: Basis, may_round: Bool) -> Contents {
+  var reader = csv.named_reader(text, ','), contents = Contents {}
   columns = find_columns(edit reader, basis)
   while reader.next() {
-    quote = parse_row(reader.row, columns, may_round) catch mistake {
+    row = parse_row(reader.row, columns, may_round) catch mistake {
       fail Invalid.bad_line(reader.line, mistake)
     }
 
-    quotes.push(quote)
+    match row {
+      :priced(quote) => contents.quotes.push(quote)
+      :unpriced(gap) => contents.gaps.push(gap)
+    }
   }
 
-  quotes
+  contents
 }
 
-fn parse_row(cells: [Text], columns: Columns, may_round: Bool) -> Quote {
+fn parse_row(cells: [Text], columns: Columns, may_round: Bool) -> Row {
   date = Date.parse(cells[columns.date].trim()) else fail Mistake.bad_date
+  close = cells[columns.close].trim()
   split: Str = if columns.split is some(column) { cells[column].trim() } else { "" }
-  Quote {
-    day: date.day_number(),
-    close: parse_close(cells[columns.close].trim(), may_round),
-    split: parse_split(split) else fail Mistake.bad_split,
-    dividend: if columns.dividend is some(column) {
-      parse_dividend(cells[column].trim())
-    } else {
-      0
-    },
+  dividend: Str = if columns.dividend is some(column) { cells[column].trim() } else { "" }
+
+  // Rules 3 and 9: a split or a dividend mustn't be dropped with its row.
+  if is_missing(close) and is_missing(split) and is_missing(dividend) {
+    return :unpriced(Gap { day: date.day_number() })
   }
+
+  :priced(Quote {
+    day: date.day_number(),
+    close: parse_close(close, may_round),
+    split: parse_split(split) else fail Mistake.bad_split,
+    dividend: parse_dividend(dividend),
+  })
 }
+
+fn is_missing(cell: Str) -> Bool { cell.is_empty() or cell.equals_no_case_ascii("null") }
 
 fn parse_dividend(cell: Str) -> Dividend {
   if cell.is_empty() { return 0 }

@@ -22,8 +22,49 @@ test "the smallest and largest dates and prices are read exactly" {
 }
 
 test "a bad close is refused, and never skipped" {
-  close = each("", "0", "-1", "null", "NaN", ".", "1.2.3", "90000000.00000001", "1e30")
+  close = each("0", "-1", "N/A", "nul", "nulls", "NaN", ".", "1.2.3", "90000000.00000001", "1e30")
   expect parse("date,close\n2020-01-01,1\n2020-01-02,{close}\n") fails :bad_line(3, :bad_close)
+}
+
+test "a row with no price gives no quote" {
+  close = each("", " ", `""`, `" "`, "null", "NULL", " nUlL ", `"Null"`)
+  other = each("", "null", ` NULL`)
+  var rows: List<Text> = ["1970-01-02,2,,", "1970-01-04,4,,"]
+  rows.insert(each(0..3), "1970-01-0{each(1, 3, 5)},{close},{other},{other}")
+  expect parse("date,close,split,dividend\n{rows.join("\n")}", each(Basis.all))
+    == [Quote { day: 1, close: 200_000_000 }, Quote { day: 3, close: 400_000_000 }]
+}
+
+test "the column that's read decides whether a row has a price" {
+  text = "date,close,adj close\n1970-01-01,1,{each("", "null")}\n1970-01-02,{each("", "null")},2"
+  expect parse(text) == [Quote { day: 0, close: 100_000_000 }]
+  expect parse(text, :total_return) == [Quote { day: 1, close: 200_000_000 }]
+}
+
+test "a row with no price needs a real date and all its cells, and counts as a line" {
+  start = "date,close\n2020-01-01,\n\n2020-01-02,null\n"
+  expect parse(start + "2020-01-03,N/A") fails :bad_line(5, :bad_close)
+  expect parse(start + each("2021-02-29,", "null,null", ",")) fails :bad_line(5, :bad_date)
+  expect parse(start + "2020-01-03") fails :not_csv(_)
+}
+
+test "a date that's there twice is refused, with a price or without" {
+  var rows: List<Text> = ["2020-01-03,{each("", "3")}", "2020-01-02,{each("", "2")}"]
+  rows.push("2020-01-01,{each("", "1")}")
+  repeated = "2020-01-0{each(1..4)}"
+  rows.insert(each(0..4), "{repeated},{each("null", "4")}")
+  expect refusal("date,close\n{rows.join("\n")}") == "there's more than one price for {repeated}"
+}
+
+test "null is no split or dividend only on a row with no price" {
+  start = "date,close,split,dividend\n2020-01-01,1,"
+  expect parse(start + "null,", :total_return) fails :bad_line(2, :bad_split)
+  expect parse(start + ",null", :total_return) fails :bad_line(2, :bad_dividend)
+}
+
+test "a split or a dividend on a row with no price isn't dropped" {
+  text = "date,close,split,dividend\n2020-01-01,1,,\n2020-01-02,,{each("2:1,", ",1")}"
+  expect parse(text, :total_return) fails :bad_line(3, :bad_close)
 }
 
 fn close_of(cell: Str) -> Int? {
@@ -116,6 +157,7 @@ test "a file that isn't a history is refused" {
   expect refusal("") == "there's no column named date"
   expect refusal("date,price\n") == "there's no column named close"
   expect refusal("date,close\n") == "there are no prices"
+  expect refusal("date,close\n2020-01-01,null\n2020-01-02,\n") == "there are no prices"
   expect refusal("date,close\n2020-01-02,1\n2020-01-01,1\n2020-01-02,1\n")
     == "there's more than one price for 2020-01-02"
   expect parse("date,close\n2020-01-01,1,2:1\n") fails :not_csv(_)
@@ -152,7 +194,7 @@ test "an adjusted close is rounded and bounded, and every other column is ignore
   header = "date,close,split,Stock Splits,dividend,dividends, ADJ Close\n"
   start = "{header}1970-01-01,{each("", "5")},{each("2:1", "x")},2.0,-1,1,"
   expect parse(start + "1.000000005", :total_return) == [Quote { day: 0, close: 100_000_001 }]
-  expect parse(start + each("", "0", "90000001"), :total_return) fails :bad_line(2, :bad_close)
+  expect parse(start + each("0", "90000001"), :total_return) fails :bad_line(2, :bad_close)
   expect parse("date,adj close\n1970-01-01,2", :total_return)[0].close == 200_000_000
 }
 

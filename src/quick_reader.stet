@@ -1,6 +1,7 @@
 // Reads a price file a chunk at a time, if it's written as most are: with no quoted cells, plain
 // decimals, and its rows oldest or newest first. It gives up on any other, on a dividend column
-// that has to be read, and on any mistake, which are left to price_file.stet.
+// that has to be read, on a row with no price, and on any mistake, which are left to
+// price_file.stet.
 import masks
 import ./even_rows { Shape, Template }
 import ./lines { Lines, chunk_end, margin }

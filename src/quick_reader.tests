@@ -92,6 +92,8 @@ test "what only the library can judge is left to it" {
   row = each(
     "\"2020-01-02\",1.00",
     "2020-01-02,0.00",
+    "2020-01-02,",
+    "2020-01-02,null",
     "2020-01-02,1e2",
     "2020-01-02,1.000000005",
     "2020-01-02,18446744073709551617",
