@@ -1059,6 +1059,33 @@ test "for a total return, the adjusted close decides whether a row has a price" 
   })
 }
 
+test "a split or a dividend on a row with no price is neither a loss nor a gain" with scenarios {
+  with_files(() => {
+    flat = """
+      date,close,split,dividend
+      2023-12-21,100,,
+      2023-12-22,,2:1,
+      2023-12-26,50,,
+      2023-12-27,null,null,2
+      2023-12-28,,,1
+      2023-12-29,23,2:1,0.5
+      """
+    write_file("market.csv", december)
+    write_file("flat.csv", flat)
+    command = "-b market.csv --max-decline 0 flat.csv"
+    outcome = run_command("--total-return {command}")
+    expect outcome.exit_code == 0
+    expect outcome.stdout.contains("flat                     0.00%  0.00           none   0.00%")
+    expect run_command(command).stdout.ends_with("0%: 8.00% from 2023-12-26 to 2023-12-29\n")
+
+    write_file("flat.csv", flat.replace("23,2:1", "23,3:1"))
+    expect run_command("--total-return {command}") == refused(
+      "flat.csv: 2023-12-28 has no price, and its split or dividend can't be combined exactly with "
+        + "those up to the next price. Give that row its close"
+    )
+  })
+}
+
 test "rows with no price don't excuse a bad file" with scenarios {
   (rows, message) = each(
     (

@@ -2,7 +2,8 @@
 // For a total return, it also reads an adjusted close or a dividend column.
 import csv
 import decimal
-import time { Date, DayNumber }
+import time { Date }
+import ./gaps { Gap, Inexact, carry_forward }
 import ./history { Close, Dividend, Price, Quote, ShareCount, Split, no_split }
 import ./prices { Table }
 
@@ -25,6 +26,7 @@ pub type Invalid =
   | bad_line(line: Size, mistake: Mistake)
   | repeated(Date)
   | no_prices
+  | not_carried(Date)
 
 pub Invalid is Shown {
   fn text(self) -> Text {
@@ -36,6 +38,7 @@ pub Invalid is Shown {
       :bad_line(line, mistake) => "line {line}: {mistake.message}"
       :repeated(date) => "there's more than one price for {date}"
       :no_prices => "there are no prices"
+      :not_carried(date) => "{date} has no price, and its split or dividend can't be combined exactly with those up to the next price. Give that row its close"
     }
   }
 }
@@ -47,8 +50,6 @@ pub fn table_of(text: Str, basis: Basis) -> Table {
   rows
 }
 
-// A gap is a row that has no price.
-data Gap { day: DayNumber }
 type Row = priced(Quote) | unpriced(Gap)
 data Contents { quotes: List<Quote> = [], gaps: List<Gap> = [] }
 
@@ -58,9 +59,13 @@ pub fn parse(text: Str, basis: Basis = :price) -> List<Quote> {
     fail Invalid.not_csv(error)
   }
 
-  quotes = in_date_order(take contents.quotes)
+  var quotes = in_date_order(take contents.quotes)
   sort_gaps(edit contents.gaps, quotes)
   if quotes.is_empty() { fail Invalid.no_prices }
+  carry_forward(contents.gaps, edit quotes) catch Inexact(gap) {
+    fail Invalid.not_carried(gap.date)
+  }
+
   quotes
 }
 
@@ -193,10 +198,11 @@ fn parse_row(cells: [Text], columns: Columns, may_round: Bool) -> Row {
   close = cells[columns.close].trim()
   split: Str = if columns.split is some(column) { cells[column].trim() } else { "" }
   dividend: Str = if columns.dividend is some(column) { cells[column].trim() } else { "" }
-
-  // Rules 3 and 9: a split or a dividend mustn't be dropped with its row.
-  if is_missing(close) and is_missing(split) and is_missing(dividend) {
-    return :unpriced(Gap { day: date.day_number() })
+  if is_missing(close) {
+    var gap = Gap { day: date.day_number() }
+    if not is_missing(split) { gap.split = parse_split(split) else fail Mistake.bad_split }
+    if not is_missing(dividend) { gap.dividend = parse_dividend(dividend) }
+    return :unpriced(gap)
   }
 
   :priced(Quote {

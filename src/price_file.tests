@@ -62,9 +62,24 @@ test "null is no split or dividend only on a row with no price" {
   expect parse(start + ",null", :total_return) fails :bad_line(2, :bad_dividend)
 }
 
-test "a split or a dividend on a row with no price isn't dropped" {
-  text = "date,close,split,dividend\n2020-01-01,1,,\n2020-01-02,,{each("2:1,", ",1")}"
-  expect parse(text, :total_return) fails :bad_line(3, :bad_close)
+test "a split or a dividend on a row with no price counts at the next price by date" {
+  text = "date,close,split,dividend\n1970-01-03,4,,\n1970-01-01,9,,\n1970-01-02,null,2:1,0.5"
+  last = Quote { day: 2, close: 400_000_000, split: Split { received: 2, given: 1 } }
+  expect parse(text) == [Quote { day: 0, close: 900_000_000 }, last]
+  expect parse(text, :total_return)[1] == Quote { ..last, dividend: 50_000_000 }
+}
+
+test "a bad split or dividend is refused on a row with no price too" {
+  start = "date,close,split,dividend\n2020-01-01,1,,\n2020-01-02,,"
+  expect parse(start + each("2,", "N/A,")) fails :bad_line(3, :bad_split)
+  expect parse(start + each(",-1", ",N/A"), :total_return) fails :bad_line(3, :bad_dividend)
+  expect parse(start + ",N/A").size == 1
+}
+
+test "a split on a row with no price stops long closes from being rounded, but null doesn't" {
+  start = "date,close,split\n2020-01-01,1.000000001,\n2020-01-02,null,"
+  expect parse(start + "2:1") fails :bad_line(2, :long_close)
+  expect parse(start + "null")[0].close == 100_000_000
 }
 
 fn close_of(cell: Str) -> Int? {
