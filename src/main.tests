@@ -1267,6 +1267,50 @@ test "files with long closes get the report for their rounded closes" (seed: u32
   expect_plain_report(files, texts, any_choices(size, edit rng))
 }
 
+// Writes a file with rows that have no price, and leaves it with just the quotes that it stands
+// for. Some rows lose their close, and some have their split or dividend declared a day early.
+fn with_gaps(edit file: File, edit rng: random.Rng) -> Text {
+  var rows = List<Quote>(), unpriced = List<Int>()
+  for quote in file.quotes {
+    var row = quote
+    declares = quote.split != history.no_split or quote.dividend > 0
+    if rng.chance(if declares { 0.7 } else { 0.1 }) {
+      early = rng.below(quote.dividend + 1)
+      rows.push(Quote { ..quote, day: quote.day - 1, dividend: early })
+      unpriced.push(quote.day - 1)
+      row = Quote { ..quote, split: history.no_split, dividend: quote.dividend - early }
+    }
+
+    rows.push(row)
+    if not declares and rng.chance(0.1) { unpriced.push(quote.day) }
+  }
+
+  file.quotes.retain(quote => not unpriced.has(quote.day))
+  plain.csv_text(rows, edit rng, has_dividends: file.gives_dividends, unpriced)
+}
+
+test "files with rows that have no price get the report for those that have one" (seed: u32)
+    with scenarios {
+  set_time_limit(120s)
+  var rng = random.new(seed), files = List<File>(), texts = List<Text>()
+  size = 20 + rng.below(100)
+  for name in fund_names[..3] {
+    has_dividends = rng.chance(0.5)
+    var file = File {
+      ..any_file(name, size, edit rng, has_dividends),
+      gives_dividends: has_dividends,
+    }
+
+    texts.push(with_gaps(edit file, edit rng))
+    files.push(file)
+  }
+
+  expect_plain_report(files, texts, Choices {
+    ..any_choices(size, edit rng),
+    is_total_return: rng.chance(0.5),
+  })
+}
+
 // What the run says of the fund "a" and this kind of limit, for each period that broke it.
 fn breaches(command: Str, kind: Str) -> List<Text> {
   outcome = run_command(command)

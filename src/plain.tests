@@ -117,8 +117,16 @@ pub fn dips(worth: [Fraction], start: Int, end: Int) -> List<Dip> {
   found
 }
 
-// Writes quotes as a price file, in one of the layouts that exports have.
-pub fn csv_text(quotes: [Quote], edit rng: random.Rng, has_dividends: Bool = false) -> Text {
+const no_price = ["", " ", "null", "NULL", " Null"]
+
+// Writes quotes as a price file, in one of the layouts that exports have. The rows for the
+// `unpriced` days get no close.
+pub fn csv_text(
+  quotes: [Quote],
+  edit rng: random.Rng,
+  has_dividends: Bool = false,
+  unpriced: [Int] = [],
+) -> Text {
   var columns: List<Text> = ["date", "close", "split"]
   for extra in 0..rng.below(6) { columns.insert(1 + rng.below(columns.size), "other{extra}") }
   if has_dividends { columns.insert(1 + rng.below(columns.size), "dividend") }
@@ -133,6 +141,7 @@ pub fn csv_text(quotes: [Quote], edit rng: random.Rng, has_dividends: Bool = fal
     quote => columns
       .map(name => match name[..] {
         "date" => Date.from_day_number(quote.day).text()
+        "close" if unpriced.has(quote.day) => no_price[rng.below(no_price.size)].text()
         "close" => price_text(quote.close, if keeps_zeros { places } else { 0 })
         "dividend" => if quote.dividend == 0 and rng.chance(0.9) {
           ""
