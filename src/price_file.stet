@@ -3,7 +3,7 @@
 import csv
 import decimal
 import time { Date }
-import ./gaps { Gap, Inexact, carry_forward }
+import ./gaps { Gap, Inexact, are_apart, are_in_order, carry_forward }
 import ./history { Close, Dividend, Price, Quote, ShareCount, Split, no_split }
 import ./prices { Table }
 
@@ -94,6 +94,12 @@ fn first_out_of_order(quotes: [Quote]) -> Quote? {
 
 // Puts the gaps in order of date, and refuses one whose date is on any other row.
 fn sort_gaps(edit gaps: List<Gap>, quotes: [Quote]) {
+  proved require are_in_order(quotes)
+  claim is_permutation(gaps, old gaps)
+  claim if succeeds {
+    are_apart(gaps, quotes) and every at in 1..gaps.size { gaps[at - 1].day < gaps[at].day }
+  }
+
   gaps.sort_by_int(gap => gap.day)
   for at, gap in gaps {
     next = quotes.partition_point(quote => quote.day < gap.day)
