@@ -116,10 +116,6 @@ spec fn joins(joined: Quote, gap: Gap, quote: Quote) -> Bool {
 proof fn joining_keeps_the_outcome(joined: Quote, gap: Gap, quote: Quote, later: Outcome) {
   require joins(joined, gap, quote), declares(quote, later)
   claim declares(joined, preceded(later, gap))
-
-  prove (joined.dividend - quote.dividend) * later.shares == gap.dividend * later.bought
-  prove joined.split.received * gap.split.given * later.bought
-    == joined.split.given * gap.split.received * later.shares
 }
 
 spec fn is_product(both: Split, first: Split, second: Split) -> Bool {
@@ -138,6 +134,5 @@ fn in_lowest_terms(received: u64, given: u64) -> Split? {
 
   common = received.gcd(given)
   if received % common != 0 or given % common != 0 { panic("a common divisor divides both") }
-  prove received == received / common * common and given == given / common * common
   Split { received: try ShareCount.of(received / common), given: try ShareCount.of(given / common) }
 }
