@@ -1081,7 +1081,7 @@ test "a split or a dividend on a row with no price is neither a loss nor a gain"
     write_file("flat.csv", flat.replace("23,2:1", "23,3:1"))
     expect run_command("--total-return {command}") == refused(
       "flat.csv: 2023-12-28 has no price, and its split or dividend can't be combined exactly with "
-        + "those up to the next price. Give that row its close"
+        + "those up to the next price. Declare it on a row that has a price"
     )
   })
 }

@@ -38,7 +38,7 @@ pub Invalid is Shown {
       :bad_line(line, mistake) => "line {line}: {mistake.message}"
       :repeated(date) => "there's more than one price for {date}"
       :no_prices => "there are no prices"
-      :not_carried(date) => "{date} has no price, and its split or dividend can't be combined exactly with those up to the next price. Give that row its close"
+      :not_carried(date) => "{date} has no price, and its split or dividend can't be combined exactly with those up to the next price. Declare it on a row that has a price"
     }
   }
 }
