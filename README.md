@@ -69,13 +69,19 @@ date,close,split
 A split is NEW:OLD, on the first date that has the new price, so a reverse split looks like `1:10`.
 Don't declare one that the closes are already adjusted for.
 
+A row has no price if its close is empty, or is `null` in any capitals, as on a holiday in many
+exports. Its other cells may be `null` too, but its date must be real, and not on another row. No
+price is made up for it: the file just doesn't cover that date. A split or a dividend on such a row
+counts at the file's next price, or refuses the run if that can't be done exactly. Any other close
+that isn't a good number, such as `N/A` or 0, is refused, and so is a file with no price at all.
+
 A long close, such as 100.12999725341797, is rounded to 8 decimal places by its exact value, and a
 half goes up. That's then the price, which has to be above 0 and at most 90,000,000. But in a file
 that declares a split, a close that rounding would change is refused, since rounding could turn the
 split into a loss or a gain.
 
 The last line needs no line ending. So a download that was cut off within its last close, from 103
-to 1, can't be told from a real fall.
+to 1, can't be told from a real fall, or from a row with no price if the whole close was lost.
 
 ## Dividends
 
@@ -105,8 +111,8 @@ market     22.33%  2019-12-31  2020-03-31  2021-05-31     426 days   517 days
 
 Each file, the benchmark's too, is read in the first of these ways that fits:
 
-1. An `Adj Close` column already includes splits and dividends, so it's taken as the close. Every
-   other column but the date is ignored.
+1. An `Adj Close` column already includes splits and dividends, so it's taken as the close, and
+   decides whether a row has a price. Every other column but the date is ignored.
 2. A `dividend` or a `dividends` column, but not both, gives the cash paid per share, on the first
    date whose price is without it. That buys more shares at that row's close, with no rounding. It's
    from 0 to 90,000,000, with at most 8 decimal places, and an empty cell is none. On a row with a
@@ -145,10 +151,10 @@ its whole history. To hold old and young funds to the same years, name those yea
 **Reading.** Files are read on all cores, 64 KB at a time (src/quick_reader.stet). Eight rows are
 parsed at once in vector lanes: against a template if they have just a date, a close and a split
 (src/even_rows.stet), and by their commas if they have more (src/usual_rows.stet). A file with
-quoted cells, long closes, shuffled rows, a dividend column to read or a mistake goes to the CSV
-library instead, as does a pipe (src/price_file.stet). Until every file's dates are known, closes
-are kept in about two bytes each (src/packed.stet), and dates as how they differ from the
-benchmark's (src/dates.stet).
+quoted cells, long closes, shuffled rows, a row with no price, a dividend column to read or a
+mistake goes to the CSV library instead, as does a pipe (src/price_file.stet and gaps.stet). Until
+every file's dates are known, closes are kept in about two bytes each (src/packed.stet), and dates
+as how they differ from the benchmark's (src/dates.stet).
 
 **Measuring.** A holding's values across its splits are whole numbers, which floats hold exactly up
 to 2^53 (src/prices.stet). They're cut into blocks of 64 rows, and src/series.stet finds the high,
@@ -173,11 +179,11 @@ by multiplying out just the splits and dividends between the two rows.
 
 Over the whole history, about a third of that is the system copying the files. Without AVX-512 it
 takes up to half as long again, and files that go to the CSV library take about five times as long.
-With long closes in every file, it took 0.9 s. slow/make_screen.py writes this screen, and
-slow/time_screen.py times it. A fund and a benchmark with a price for every possible date, 3.65
-million each, took 0.3 s and 275 MB, or 1.2 to 1.7 s and 340 MB with long closes. With
-`--total-return`, they took about 2 s and 400 MB with monthly dividends, and 13 s and 2.5 GB with
-daily ones.
+With a row that has no price in every file, it took 0.35 s, and with long closes 0.9 s.
+slow/make_screen.py writes this screen, and slow/time_screen.py times it. A fund and a benchmark
+with a price for every possible date, 3.65 million each, took 0.3 s and 275 MB, or 1.2 to 1.7 s and
+340 MB with long closes. With `--total-return`, they took about 2 s and 400 MB with monthly
+dividends, and 13 s and 2.5 GB with daily ones.
 
 ## What's proved, and what's tested
 
@@ -193,7 +199,8 @@ reinvested. src/rides.stet defines the terms, and src/lemmas/ has the arguments.
 
 | What's proved | Where it's claimed |
 |-|-|
-| The rows that a reader parsed are all kept, in order of date, each with its own close, split and dividend | `in_date_order`, `Table.new`, `Table.put_oldest_first`, `Prices.new` |
+| The rows with a price that a reader parsed are all kept, in order of date, each with its own close, split and dividend | `in_date_order`, `carry_forward`, `Table.new`, `Table.put_oldest_first`, `Prices.new` |
+| A row with no price adds no date and no close, and its date is on no other row. If it lies between two prices, its split and dividend are added to the later one's, each once and with no rounding | `sort_gaps`, `carry_forward` |
 | Packed closes and dates come back as they were | `Packed.floats`, `Dates.days` |
 | A holding's value changes just as its closes, declared splits and dividends say, each counted once and with no rounding. So a price that moves only by its splits and dividends, over any number of rows, is neither a loss nor a gain | `Prices.values`, `Prices.history`, `a_split_changes_nothing`, `dividends_change_nothing` |
 | Each period's dates are those inside it that every file has, with none missed. Dropping the others keeps each value with its date | `compare`, `Screen.shared_days`, `Fund` |
@@ -211,12 +218,16 @@ program never panics or hangs.
 
 **Checked on every run:** a reader's closes are from 1 to 2^53, and its splits and dividends are in
 order of row. The sort has put the funds smoothest first, and those that tie in the order that they
-were named in. The program stops if any of that is false.
+were named in. A carried split is put in lowest terms with no remainder. The program stops if any of
+that is false.
 
 **Only tested:**
 - Parsing: that each line of a file becomes one row, with the right date, close, split and
   dividend. The quick reader is compared with the CSV library on generated and damaged files, and
   test/layouts.py tries the built program's readers.
+- Which rows have no price, and that `parse` hands them all on to be carried. Reports for generated
+  files with such rows are compared with those for files without, as test/gaps.py does for the
+  longest.
 - Which columns are read. `find_columns` is proved to pick no dividend or adjusted close for a run
   by price, and no split or dividend beside an adjusted close. That it picks the right ones, and
   that the readers go by them, is only tested, as are the "Price only" lines.
