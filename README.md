@@ -187,59 +187,60 @@ dividends, and 13 s and 2.5 GB with daily ones.
 
 ## What's proved, and what's tested
 
-**One assumption.** The prover can't show that a float's rounding is exact. So what's said below of
-values, declines, recoveries, limits and the ranking by decline assumes three facts about whole
-numbers up to 2^53: a product in that range isn't rounded, rounding never reverses the order of two
-products, and a fused multiply-add compares two products exactly. They follow from IEEE 754, and
-here they're only tested. The claims call them `floats.are_exact()`.
-
-**Proved, from a file's rows onward,** whichever reader parsed it, and whether the fund is measured
-in floats or in big integers. With `--total-return`, it's all of the holding whose dividends are
-reinvested. src/rides.stet defines the terms, and src/lemmas/ has the arguments.
+The proofs start at the rows that were read from a file, and stop at the exact answers, before
+they're printed. They hold whether a fund is measured in floats or in big integers. With
+`--total-return`, they're about the holding whose dividends are reinvested. "Shared dates" are those
+on which every file has a price. src/rides.stet defines the other terms, and src/lemmas/ has the
+arguments.
 
 | What's proved | Where it's claimed |
 |-|-|
-| The rows with a price that a reader parsed are all kept, in order of date, each with its own close, split and dividend | `in_date_order`, `carry_forward`, `Table.new`, `Table.put_oldest_first`, `Prices.new` |
-| A row with no price adds no date and no close, and its date is on no other row. If it lies between two prices, its split and dividend are added to the later one's, each once and with no rounding | `sort_gaps`, `carry_forward` |
-| Packed closes and dates come back as they were | `Packed.floats`, `Dates.days` |
-| A holding's value changes just as its closes, declared splits and dividends say, each counted once and with no rounding. So a price that moves only by its splits and dividends, over any number of rows, is neither a loss nor a gain | `Prices.values`, `Prices.history`, `a_split_changes_nothing`, `dividends_change_nothing` |
-| Each period's dates are those inside it that every file has, with none missed. Dropping the others keeps each value with its date | `compare`, `Screen.shared_days`, `Fund` |
-| The first decline that's listed is the deepest between any two of those dates, with the peak and the trough that a plain scan finds. None is listed only if the fund never fell. So no block that's skipped can hold the worst | `Risks.in_period`, `search.find`, `Episodes.new`, `a_plain_scan_finds_the_worst` |
-| Every decline that's listed starts at a high, has its trough after that, has the right depth, and recovers on the first date that's back at its peak, if the period has one | the same |
-| The recovery limit is judged by the longest decline | the same |
-| The exact ratio that a Return is worked out from is that of the holding's values on the period's last and first shared dates | `Fund.change` |
-| The decline and recovery limits see every price that a fund has in the period, and none outside it, whatever dates the other files have | `compare`, `Holding.has` |
-| Whether a fund is found to have broken the decline limit, or the recovery limit, depends only on its own prices, the period and that limit. So it's the same in any two runs, whatever the benchmark and the other funds are | `Limits.findings`, `other_files_change_no_breach` |
-| A fund has no findings in a period just if, going by those prices, no buyer lost more than the decline limit or waited longer than the recovery limit, and its volatility and beta, as worked out, are known and within any limits on them. Only then is it shown as within the limits. The verdict behind the exit code asks that of every fund and period | `Limits.findings`, `Report.add_all_clear`, `Comparison.is_within_limits` |
-| Every fund is ranked once, by the measure that was asked for. Given the order, which is checked on every run, the ranks are right, and funds that tie share one. By volatility or beta, that needs the figure to be a number for all the files, or missing for all | `Comparison.standings` |
+| Sorting and storing a file's rows loses no price, and keeps each close, split and dividend with its date | `in_date_order`, `Table.new`, `Table.put_oldest_first`, `Prices.new`, `Packed.floats`, `Dates.days` |
+| A row with no price adds no date and no close, and its date is on no other row. If it lies between two prices, its split and dividend count at the later one, once and with no rounding | `sort_gaps`, `carry_forward` |
+| A holding's value changes just as its closes, declared splits and dividends say, each counted once and with no rounding. So a price that moves only by its splits and dividends is neither a loss nor a gain | `Prices.values`, `Prices.history`, `a_split_changes_nothing`, `dividends_change_nothing` |
+| A period's listed declines go by all of its shared dates, and no others | `compare`, `Screen.shared_days`, `Fund` |
+| The first decline that's listed is the deepest, with the peak and the trough that a plain scan finds. The list is empty only if the fund never fell on those dates | `Risks.in_period`, `search.find`, `Episodes.new`, `a_plain_scan_finds_the_worst` |
+| Every decline that's listed starts at a high, has its trough after that, and has the right depth. It recovers on the period's first shared date that's back at that high, if there is one | the same |
+| A Return is worked out from the holding's exact values on the period's first and last shared dates | `Fund.change` |
+| The decline and recovery limits see every price that the fund has in the period, and none outside it. So neither the benchmark nor another fund can change whether it broke them | `compare`, `Holding.has`, `Limits.findings`, `other_files_change_no_breach` |
+| A fund breaks the decline limit just if someone who bought in the period lost more than it allows, and the recovery limit just if someone waited longer. For a buyer who's still down at the fund's last price in the period, the wait is counted only to the next day | `Limits.findings` |
+| A fund is shown as within the limits only if it broke neither of those, and its volatility and beta, as worked out, are known and within any limits on them. The verdict behind the exit code asks that of every fund and period | `Limits.findings`, `Report.add_all_clear`, `Comparison.is_within_limits` |
+| Every fund is ranked once, by the measure that was asked for. Its rank is one more than the number of funds that beat it, so funds that tie share a rank | `Comparison.standings` |
 
 These are about runs that give a report. It isn't proved that a good file is accepted, or that the
 program never panics or hangs.
 
-**Checked on every run:** a reader's closes are from 1 to 2^53, and its splits and dividends are in
-order of row. The sort has put the funds smoothest first, and those that tie in the order that they
-were named in. A carried split is put in lowest terms with no remainder. The program stops if any of
-that is false.
+**One assumption.** The prover can't show that a float's rounding is exact. So the proofs about
+values, declines, recoveries, limits and the ranking by decline assume three facts about whole
+numbers up to 2^53: a product in that range isn't rounded, rounding never reverses the order of two
+products, and a fused multiply-add compares two products exactly. They follow from IEEE 754, and
+here they're only tested. The claims call them `floats.are_exact()`.
+
+**Checked on every run.** The proofs rely on these checks, and the program stops if one fails:
+- The funds were sorted smoothest first, with ties in the order that they were named in.
+- A file's closes, as whole numbers, are from 1 to 2^53, and its splits and dividends are in order.
+- Putting a split from a row with no price in lowest terms left no remainder.
 
 **Only tested:**
-- Parsing: that each line of a file becomes one row, with the right date, close, split and
-  dividend. The quick reader is compared with the CSV library on generated and damaged files, and
+- Volatility and beta, which are in floating point. That includes that they use just the shared
+  dates, and that a split or a dividend doesn't count as a move in them. A ranking by either also
+  relies on the figure being a number for all the files or for none.
+- Reading: that each line of a file becomes one row, with the right date, close, split and dividend.
+  The quick reader is compared with the CSV library on generated and damaged files, and
   test/layouts.py tries the built program's readers.
-- Which rows have no price, and that `parse` hands them all on to be carried. Reports for generated
-  files with such rows are compared with those for files without, as test/gaps.py does for the
-  longest.
-- Which columns are read. `find_columns` is proved to pick no dividend or adjusted close for a run
-  by price, and no split or dividend beside an adjusted close. That it picks the right ones, and
-  that the readers go by them, is only tested, as are the "Price only" lines.
+- Which rows have no price. Reports for generated files with such rows are compared with those for
+  files without, as test/gaps.py does for the longest.
+- Which columns are read, and the "Price only" lines. `find_columns` is only proved to pick no
+  dividend or adjusted close for a run by price, and no split or dividend beside an adjusted close.
 - Rounding long closes, and refusing them in a file that declares a split. Generated closes are
   checked in big integers, and the reports for long closes against those for the rounded ones.
-- That main.stet hands each file's rows from its reader to `Prices.new` and gives them that file's
-  name, and that it reads the options rightly and passes on the exit code.
-- Returns, volatility and beta, which are in floating point, and that a figure is a number for all
-  the files or for none. Also turning the exact ratio into the Return and Per year columns.
+- That all of a file's rows, with a price or without, are handed from each of the table's first
+  steps to the next, and get that file's name. Also reading the options, and passing on the exit
+  code.
 - That the declines after the worst are the next deepest, in order, with none missed or repeated.
-  Also which is named of two that are equally long.
-- Printing. The proofs stop at the exact answers, so they don't cover a printed percentage, date or
-  count of days, the name beside it, or the count of dates that were left out. Whole reports are
-  compared with a plain version's (src/plain_report.tests), and test/largest.py compares one with a
-  plain scan in Python, on the longest files. test/dividends.py does so for reinvested dividends.
+- That a BROKE line gives the right figure and dates. Whether a limit was broken is proved.
+- Turning the exact values into the Return and Per year columns.
+- Printing: each percentage, date and count of days, the name beside it, and the count of dates that
+  were left out. Whole reports are compared with a plain version's (src/plain_report.tests), and
+  test/largest.py compares one with a plain scan in Python, on the longest files. test/dividends.py
+  does so for reinvested dividends.
