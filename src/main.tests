@@ -163,7 +163,7 @@ test "the limits run to an end that's named, and to the fund's own otherwise" wi
 }
 
 const month_ends: List<Text> = [
-  "2020-01-31", "2020-02-28", "2020-03-31", "2020-04-30", "2020-05-29", "2020-06-30",
+  "2020-01-31", "2020-02-28", "2020-03-31", "2020-04-30", "2020-05-29", "2020-06-30", "2020-07-31",
 ]
 
 // Writes a file with one of these closes, which have spaces between them, for each month.
@@ -229,12 +229,127 @@ test "a young fund doesn't clear one that crashed earlier" with scenarios {
 
       The club's limits
       young  within the limits
+      old    BROKE the volatility limit of 20%: 72.76%
       old    BROKE the decline limit of 25%: 30.00% from 2020-01-31 to 2020-02-28
       old    BROKE the recovery limit of 60 days: 90 days from 2020-01-31 to 2020-04-30
 
       """
     club = "--max-volatility 20 --max-decline 25 --max-recovery 60"
     expect run_command("-b market.csv -p ..2020-06-30 {club} old.csv young.csv")
+      == CommandResult { stdout, exit_code: 1 }
+  })
+}
+
+test "an out-of-date fund doesn't clear another of volatility and beta" with scenarios {
+  with_files(() => {
+    write_monthly("market.csv", "100 102 101 93 98 103 105")
+    write_monthly("growth.csv", "50 50.9 50.6 42 47 53 54")
+    write_monthly("stale.csv", "20 20.1 20.15")
+    stdout = """
+      2020-01-31 to 2020-03-31: 3 dates that every file covers
+      Left out of market: 4 dates that another file lacks
+      Left out of growth: 4 dates that another file lacks
+
+      Ranked by worst decline, smoothest first
+      Rank  Fund                Volatility  Beta  Worst decline
+         1  stale                    0.62%  0.08           none
+         2  growth                   5.90%  0.80          0.59%
+            market (benchmark)       7.35%  1.00          0.98%
+
+      Worst declines and recovery times
+      Fund    Decline  Peak        Trough      Recovered  From trough  From peak
+      stale      none
+      growth    0.59%  2020-02-28  2020-03-31  not yet        0+ days   32+ days
+      market    0.98%  2020-02-28  2020-03-31  not yet        0+ days   32+ days
+
+      The club's limits
+      stale   within the limits
+      growth  BROKE the volatility limit of 15%: 37.42%
+      growth  BROKE the beta limit of 1.2: 2.16
+
+      """
+    expect run_command("-b market.csv --max-volatility 15 --max-beta 1.2 growth.csv stale.csv")
+      == CommandResult { stdout, exit_code: 1 }
+  })
+}
+
+test "a new fund doesn't leave another's volatility and beta unchecked" with scenarios {
+  with_files(() => {
+    write_monthly("market.csv", "100 102 101 93 98 103 105")
+    write_monthly("steady.csv", "30 30.3 30.2 29.5 30 30.6 30.7")
+    write_monthly("new.csv", "10 10.3", first_month: 5)
+    stdout = """
+      2020-06-30 to 2020-07-31: 2 dates that every file covers
+      Left out of market: 5 dates that another file lacks
+      Left out of steady: 5 dates that another file lacks
+
+      Ranked by worst decline, smoothest first
+      Rank  Fund                Volatility  Beta  Worst decline
+         1  steady                     n/a   n/a           none
+         1  new                        n/a   n/a           none
+            market (benchmark)         n/a   n/a           none
+
+      Worst declines and recovery times
+      Fund    Decline  Peak  Trough  Recovered  From trough  From peak
+      steady     none
+      new        none
+      market     none
+
+      The club's limits
+      steady  within the limits
+      new     UNCHECKED: volatility needs three dates
+      new     UNCHECKED: beta needs three dates, and a benchmark whose return varies
+
+      """
+    expect run_command("-b market.csv --max-volatility 15 --max-beta 1.2 steady.csv new.csv")
+      == CommandResult { stdout, exit_code: 1 }
+  })
+}
+
+test "volatility is judged after the benchmark stops, and beta only until then" with scenarios {
+  with_files(() => {
+    write_monthly("market.csv", "100 102 101 93")
+    write_monthly("wild.csv", "40 40 40.2 40.1 33 41 36")
+    write_file(
+      "calm.csv",
+      """
+        date,close,split,dividend
+        2020-01-31,90,,
+        2020-02-28,60,,
+        2020-03-31,62,,
+        2020-04-30,59.5,,
+        2020-05-29,29.8,2:1,
+        2020-06-30,27.9,,2
+        2020-07-31,28,,
+        """,
+    )
+    stdout = """
+      2020-02-28 to 2020-04-30: 3 dates that every file covers
+      Left out of calm: 3 dates that another file lacks
+      Left out of wild: 3 dates that another file lacks
+      Dividends are reinvested
+      Price only for market: its file gives no dividends
+      Price only for wild: its file gives no dividends
+
+      Ranked by worst decline, smoothest first
+      Rank  Fund                Volatility  Beta  Worst decline  Return  Per year
+         1  wild                     1.82%  0.11          0.25%   0.25%       n/a
+         2  calm                    17.88%  1.06          4.03%  -0.83%       n/a
+            market (benchmark)      16.85%  1.00          8.82%  -8.82%       n/a
+
+      Worst declines and recovery times
+      Fund    Decline  Peak        Trough      Recovered  From trough  From peak
+      wild      0.25%  2020-03-31  2020-04-30  not yet        0+ days   30+ days
+      calm      4.03%  2020-03-31  2020-04-30  not yet        0+ days   30+ days
+      market    8.82%  2020-02-28  2020-04-30  not yet        0+ days   62+ days
+
+      The club's limits
+      wild  BROKE the volatility limit of 15%: 55.64%
+      calm  BROKE the beta limit of 0.5: 1.06
+
+      """
+    club = "--max-volatility 15 --max-beta 0.5"
+    expect run_command("-b market.csv --total-return -p 2020-02-01.. {club} calm.csv wild.csv")
       == CommandResult { stdout, exit_code: 1 }
   })
 }
