@@ -1468,6 +1468,51 @@ test "no other file or limit changes whether a fund broke the decline or recover
   })
 }
 
+// Every line of the run's verdicts that's about the fund "a".
+fn verdicts(command: Str) -> List<Text> {
+  outcome = run_command(command)
+  expect outcome.exit_code <= 1
+  outcome.stdout.split_text("The club's limits\n")
+    .list()[1..]
+    .flat_map(rest => rest.cut_text("\n\n").0.lines())
+    .filter(line => line.starts_with("a "))
+    .map(line => line[1..].trim().text())
+}
+
+test "no other fund changes a fund's verdict on any limit" (seed: u32) with scenarios {
+  set_time_limit(120s)
+  var rng = random.new(seed)
+  size = 8 + rng.below(100)
+  middle = size / 2
+  choices = Choices {
+    ..any_choices(size, edit rng),
+    periods: [(none, none), (rng.below(middle + 1), middle + 1 + rng.below(middle))],
+    is_total_return: rng.chance(0.5),
+    max_volatility: rng.below(300),
+  }
+
+  with_files(() => {
+    // Each starts late, stops early and has holes, but they all have the two middle dates.
+    for name in ["market", "a", "other"] {
+      sample = plain.Sample {
+        shape: :walk,
+        has_splits: rng.chance(0.4),
+        has_dividends: rng.chance(0.5),
+        seed: u32.wrap(rng.next()),
+      }
+
+      quotes = sample.quotes(middle + 2 + rng.below(middle))[rng.below(middle + 1)..]
+        .filter(quote => middle <= quote.day <= middle + 1 or rng.chance(0.9))
+      write_file("{name}.csv", plain.csv_text(quotes, edit rng, sample.has_dividends))
+    }
+
+    alone = "{arguments(choices)} -b market.csv a.csv"
+    expected = verdicts(alone)
+    expect expected.size >= choices.periods.size
+    expect verdicts("{alone} other.csv") == expected
+  })
+}
+
 const sample_files = embed "../samples/"
 
 test "the samples get the plain version's report" with scenarios {

@@ -28,6 +28,8 @@ data Figures {
   volatility: F64?,
   beta: F64?,
   falls: List<Fall>,  // the deepest first
+  own_volatility: F64?,
+  own_beta: F64?,  // on the dates that the benchmark has too
   own_falls: List<Fall>,
   unused: Int,
   growth: Fraction,  // from the first shared date to the last
@@ -103,27 +105,35 @@ fn falls_on(file: File, days: [Int]) -> List<Fall> {
   falls
 }
 
-fn figures(file: File, market: File, days: [Int], period: (Int?, Int?)) -> Figures {
-  own_days = file.quotes.map(quote => Int(quote.day))
-  (first, last) = (days[0], days[days.size - 1])
-  (ours, theirs) = (returns(worth_on(file, days)), returns(worth_on(market, days)))
-  var volatility: F64? = none, beta: F64? = none
-  if days.size >= 3 {
-    per_year = F64(ours.size) / (F64(last - first) / 365.25)
-    volatility = (100.0 * (covariance(ours, ours) * per_year).sqrt()).round_to(9)
-    variance = covariance(theirs, theirs)
-    if variance != 0.0 { beta = (covariance(ours, theirs) / variance).round_to(9) }
-  }
+fn volatility_on(file: File, days: [Int]) -> F64? {
+  if days.size < 3 { return none }
+  ours = returns(worth_on(file, days))
+  per_year = F64(ours.size) / (F64(days[days.size - 1] - days[0]) / 365.25)
+  (100.0 * (covariance(ours, ours) * per_year).sqrt()).round_to(9)
+}
 
+fn beta_on(file: File, market: File, days: [Int]) -> F64? {
+  if days.size < 3 { return none }
+  (ours, theirs) = (returns(worth_on(file, days)), returns(worth_on(market, days)))
+  variance = covariance(theirs, theirs)
+  if variance == 0.0 { none } else { (covariance(ours, theirs) / variance).round_to(9) }
+}
+
+fn figures(file: File, market: File, days: [Int], period: (Int?, Int?)) -> Figures {
+  own_days = file.quotes.map(quote => Int(quote.day)).filter(day => is_in(period, day))
+  market_days = Set.of(market.quotes.map(quote => Int(quote.day)))
+  (first, last) = (days[0], days[days.size - 1])
   ends = worth_on(file, [first, last])
   Figures {
     name: file.name,
     gives_dividends: file.gives_dividends,
-    volatility,
-    beta,
+    volatility: volatility_on(file, days),
+    beta: beta_on(file, market, days),
     falls: falls_on(file, days),
-    own_falls: falls_on(file, own_days.filter(day => is_in(period, day))),
-    unused: own_days.count(day => is_in(period, day)) - days.size,
+    own_volatility: volatility_on(file, own_days),
+    own_beta: beta_on(file, market, own_days.filter(day => market_days.has(day))),
+    own_falls: falls_on(file, own_days),
+    unused: own_days.size - days.size,
     growth: ends[1].over(ends[0]),
     calendar_days: last - first,
   }
@@ -157,7 +167,7 @@ fn breach(what: Str, limit: Int, figure: F64, unit: Str) -> Text {
 fn verdicts(fund: Figures, choices: Choices) -> List<Text> {
   var found = List<Text>()
   if choices.max_volatility is some(limit) {
-    match fund.volatility {
+    match fund.own_volatility {
       some(figure) => if figure > F64(limit) {
         found.push(breach("volatility", limit, figure, "%"))
       }
@@ -166,7 +176,7 @@ fn verdicts(fund: Figures, choices: Choices) -> List<Text> {
   }
 
   if choices.max_beta is some(limit) {
-    match fund.beta {
+    match fund.own_beta {
       some(figure) => if figure.abs() > F64(limit) { found.push(breach("beta", limit, figure, "")) }
       none => found.push("UNCHECKED: beta needs three dates, and a benchmark whose return varies")
     }
