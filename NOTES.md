@@ -22,17 +22,18 @@
 11. Without it, the dividend and Adj Close columns are ignored.
 12. No price is ever made up for a row that has none: not 0, and not the close before it. Its date
     isn't one that the file covers.
+13. No fund's verdict depends on the report's other funds.
 
 ## Other rules
 - A figure that's exactly at its limit is within it. A decline is compared exactly, and volatility
   and beta to 9 decimal places, though all three are printed to 2.
 - A recovery after the period's end doesn't count: no price outside a period changes its report.
 - A fund that's still down on the last day that the recovery limit allows has broken it.
-- Limits apply to each period, and not to the benchmark. Those on volatility and beta go by the
-  shared dates.
+- Limits apply to each period, and not to the benchmark.
 - Funds that tie share a rank, and keep the order that they were named in. Beta ranks by its size.
-- A period with fewer than two shared dates is refused. Volatility and beta need three, and beta
-  needs a benchmark whose return varies. Otherwise they're n/a, and a limit on them is UNCHECKED.
+- A period with fewer than two shared dates is refused. Volatility and beta need three dates, and
+  beta needs a benchmark whose return varies on them. Otherwise the table has n/a, or the limit is
+  UNCHECKED, each by its own dates.
 - Any bad row or repeated date refuses the whole run, and no report is printed. Of several bad
   files, the benchmark is the one named, or else the first on the command line. With
   `--total-return` so does a bad dividend, even outside the period.
@@ -51,5 +52,6 @@
   unless the file is read by its Adj Close. Two columns with the same name are refused even then.
 - A dividend doesn't stop long closes from being rounded, and buys shares at the rounded close. It's
   never rounded itself, but zeros after its eighth place are accepted, and -0 is 0.
-- A Return that's too large for a float, above about 1e308%, refuses the run.
+- A Return that's too large for a float, above about 1e308%, refuses the run. So do returns too
+  large to measure on the dates of the tables, or of a beta limit.
 - A fund is named after its file, without ".csv", or by its whole path if two files share a name.

@@ -141,10 +141,16 @@ Funds are ranked over the dates on which every file has a price.
   dates to the last. **Per year** is (1 + return) to the power of 365 / the calendar days between
   them, less 1. Under 365 days it's n/a.
 
-The decline and recovery limits judge every price that the fund itself has in the period, so no
-other file can hide a crash from them, and they may name one that the tables don't show. An end that
-the period leaves open runs to the fund's own first or last price, so with no `--period` they judge
-its whole history. To hold old and young funds to the same years, name those years.
+## The limits
+
+No fund's verdict depends on the report's other funds. The volatility, decline and recovery limits
+judge every price that the fund itself has in the period, and the beta limit all of the period's
+dates that the fund and the benchmark both have. A BROKE line gives the figure for those dates. **The
+tables and ranks still go by the shared dates, so their figure may be on the other side of the
+limit,** and a BROKE line may name a decline that they don't show.
+
+An end that the period leaves open runs to the fund's own first or last price, so with no `--period`
+the limits judge its whole history. To hold old and young funds to the same years, name those years.
 
 ## How it works
 
@@ -161,7 +167,8 @@ to 2^53 (src/prices.stet). They're cut into blocks of 64 rows, and src/series.st
 low and deepest fall of sixteen blocks at once, one in each lane. src/search.stet joins those
 summaries, and only looks into the few blocks that could hold one of the deepest or longest
 declines. Falls are compared exactly. src/moments.stet sums the returns and their products in
-vector lanes.
+vector lanes. For the limits on volatility and beta, src/tracks.stet takes the returns again, from
+just the fund's file and the benchmark's.
 
 A fund that declares a dividend, or whose splits could take its values past 2^53, is measured in big
 integers, from the same kind of summaries (src/history.stet, kernel.stet, summary.stet, blocks.stet
@@ -222,9 +229,11 @@ here they're only tested. The claims call them `floats.are_exact()`.
 - Putting a split from a row with no price in lowest terms left no remainder.
 
 **Only tested:**
-- Volatility and beta, which are in floating point. That includes that they use just the shared
-  dates, and that a split or a dividend doesn't count as a move in them. A ranking by either also
-  relies on the figure being a number for all the files or for none.
+- Volatility and beta, which are in floating point. That includes which dates they use, in the
+  tables and for the limits, and that a split or a dividend doesn't count as a move in them. A
+  ranking by either also relies on the figure being a number for all the files or for none.
+- That no other fund changes a volatility or beta verdict. Generated funds get the same verdict
+  lines with company and without.
 - Reading: that each line of a file becomes one row, with the right date, close, split and dividend.
   The quick reader is compared with the CSV library on generated and damaged files, and
   test/layouts.py tries the built program's readers.

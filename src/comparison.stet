@@ -10,7 +10,8 @@ import ./loss { Loss }
 import ./price_file { Basis }
 import ./prices { Prices }
 import ./rides { Ride, Rides }
-import ./risk { Fund, Holding, Risk, Risks }
+import ./risk { Fund, Holding, OwnFigures, Risk, Risks }
+import ./tracks { Overflow, Track }
 
 pub table Measure | title: Str {
   decline         | "worst decline"
@@ -34,6 +35,7 @@ pub data Entry {
   gives_dividends: Bool,
   risks: Risks,
   earnings: List<Earnings>?,  // for each period, if it's a total return
+  overflow: Overflow?,        // on the dates that the beta limit judges
   left_out: List<u32>,
   is_within_limits: Bool,
   holding: ProofOnly<Holding>,
@@ -41,7 +43,8 @@ pub data Entry {
 
 // How many periods it was measured over, before any in which its returns overflow a float.
 fn Entry.period_count(self) -> Size {
-  min(@risks.period_count(), @earnings?.size else @risks.period_count())
+  count = @risks.period_count()
+  min(count, min(@earnings?.size else count, @overflow?.period else count))
 }
 
 spec fn Entry.is_judged_by(self, club: Limits) -> Bool {
@@ -138,7 +141,9 @@ pub fn compare(take screen: Screen, periods: [Period], request: Request) -> Comp
   entries = measure_all(screen, days, spans, request)
   if entries.min_by(entry => entry.period_count()) is some(entry)
       and entry.period_count() < spans.size {
-    fail Unmeasurable { name: entry.name }
+    is_in_benchmark = entry.overflow
+      == Overflow { period: entry.period_count(), is_in_benchmark: true }
+    fail Unmeasurable { name: if is_in_benchmark { entries[0].name } else { entry.name } }
   }
 
   if too_few is some(failure) { fail failure }
@@ -167,7 +172,12 @@ fn measure_all(
   // Most files have the benchmark's dates, and so line up as it does.
   usual = Alignment(benchmark.days, days, spans)
   market = Fund(inputs[0].prices, usual, breach: none)
-  job = Job { market: market.returns, request }
+  job = Job {
+    market: market.returns,
+    benchmark: request.club_limits.beta.map(_ => Track(inputs[0].prices, benchmark.days)),
+    periods: spans.map(span => span.period),
+    request,
+  }
 
   var funds = List<Progress>()
   spec given = inputs
@@ -180,13 +190,13 @@ fn measure_all(
     funds.push(:waiting(input))
   }
 
-  funds.parallel_each((_, edit fund) => {
+  funds.parallel_each((at, edit fund) => {
     :waiting(input) = replace(edit fund, :under_way) else panic("each fund is measured once")
     if input.prices.dates.are_same_as(benchmark) {
-      fund = :done(job.measure(input, usual))
+      fund = :done(job.measure(input, usual, is_benchmark: at == 0))
     } else {
       own_days = input.prices.dates.days(benchmark)
-      fund = :done(job.measure(input, Alignment(own_days, days, spans)))
+      fund = :done(job.measure(input, Alignment(own_days, days, spans), is_benchmark: at == 0))
     }
   })
 
@@ -206,17 +216,34 @@ fn measure_all(
   entries
 }
 
-// `market` is the benchmark's returns.
-type Job { market: [F64], request: Request }
+type Job {
+  market: [F64],      // the benchmark's returns between the shared dates
+  benchmark: Track?,  // if beta has a limit
+  periods: List<Period>,
+  request: Request,
+}
 
-fn Job.measure(self, input: Input, own: Alignment) -> Entry {
+fn Job.own_figures(self, prices: Prices, days: [DayNumber]) -> (List<OwnFigures>, Overflow?) {
+  proved require days == prices.dates.all
+
+  wants_volatility = @request.club_limits.volatility is not none
+  if not wants_volatility and @benchmark is none { return ([], none) }
+  found = Track(prices, days).figures(@periods, wants_volatility, @benchmark) catch overflow {
+    return ([], overflow)
+  }
+
+  (found, none)
+}
+
+fn Job.measure(self, input: Input, own: Alignment, is_benchmark: Bool) -> Entry {
   proved require own.days == input.prices.dates.all
   claim result.is_of(input, own.shared_days, own.spans)
     and result.is_judged_by(@request.club_limits)
 
   club = @request.club_limits
+  (figures, overflow) = if is_benchmark { ([], none) } else { @own_figures(input.prices, own.days) }
   fund = Fund(input.prices, own, club.breach())
-  risks = fund.measure(@market, @request.decline_count)
+  risks = fund.measure(@market, @request.decline_count, figures)
   Entry {
     name: input.name,
     gives_dividends: input.prices.gives_dividends,
@@ -224,6 +251,7 @@ fn Job.measure(self, input: Input, own: Alignment) -> Entry {
       .any_below(period => not club.findings(risks, period).is_empty()),
     risks,
     earnings: if @request.basis is :total_return { earnings.by_period(fund) } else { none },
+    overflow,
     left_out: own.own_spans.map(span => u32(span.left_out)),
     holding: fund.holding,
   }

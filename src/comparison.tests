@@ -81,3 +81,29 @@ test "a total return that overflows is refused, but only if it's asked for" {
     name: "1",
   }
 }
+
+test "a return that overflows on the beta limit's dates is refused, and its own file is named" {
+  flat = plain.quotes_of(List.filled(53, 1))
+  var wild = copy flat
+  for edit quote in wild[..50] { quote.split = Split { received: 4_000_000_000, given: 1 } }
+  sparse = flat.filter(quote => not 0 < quote.day < 49)
+  (name, market, fund) = each(("0", wild, sparse), ("1", sparse, wild))
+
+  // The late file keeps that return out of the tables.
+  screen = screens.of([market, fund, flat[50..].list()])
+  expect compare(screen, [Period {}], Request { club_limits: Limits { volatility: 9 } }).spans.size
+    == 1
+  expect compare(screen, [Period {}], Request {
+    club_limits: Limits { beta: 9 },
+  }) fails Unmeasurable { name: "{name}" }
+}
+
+test "the largest return that one row can declare doesn't overflow the volatility limit's figure" {
+  most = 9_000_000_000_000_000
+  var wild = plain.quotes_of([1, most, 1, 1, 1])
+  wild[1].split = Split { received: u32.max_value(), given: 1 }
+  wild[1].dividend = most
+  expect screens.risks_of(wild, wild[2..], Limits { volatility: 9 }).in_period(0).own.volatility
+      is some(figure)
+    and figure > 1e25
+}

@@ -3,7 +3,7 @@ import ./episodes { Episode }
 import ./floats
 import ./loss { Move, Percent }
 import ./rides { Ride, Rides }
-import ./risk { Risk, Risks }
+import ./risk { OwnFigures, Risk, Risks }
 import ./search { Wanted }
 
 pub type Beta = Decimal(4) where it >= 0
@@ -39,14 +39,14 @@ pub spec fn Limits.recovery_is_broken_on(self, ride: Ride) -> Bool {
 }
 
 // Each figure that has a limit is known, and isn't over it.
-pub spec fn Limits.allow(self, volatility: F64?, beta: F64?) -> Bool {
+pub spec fn Limits.allow(self, own: OwnFigures) -> Bool {
   (if @volatility is some(limit) {
-    volatility is some(figure) and figure <= F64(limit)
+    own.volatility is some(figure) and figure <= F64(limit)
   } else {
     true
   })
     and if @beta is some(limit) {
-      beta is some(figure) and figure.abs() <= F64(limit)
+      own.beta is some(figure) and figure.abs() <= F64(limit)
     } else {
       true
     }
@@ -75,20 +75,20 @@ pub fn Limits.breach(self) -> Wanted? {
 
 // Returns nothing only if the fund is known to be within every limit.
 pub fn Limits.check(self, fund: Risk) -> List<Finding> {
-  claim result.is_empty() == (@allow(fund.volatility, fund.beta) and @allow_episodes(fund))
+  claim result.is_empty() == (@allow(fund.own) and @allow_episodes(fund))
   claim result.any(finding => finding is :decline(_, _)) == @is_too_deep(fund)
   claim result.any(finding => finding is :recovery(_, _)) == @is_too_long(fund)
 
   var findings = List<Finding>()
   if @volatility is some(limit) {
-    match fund.volatility {
+    match fund.own.volatility {
       some(figure) => if not figure <= F64(limit) { findings.push(:volatility(figure, limit)) }
       none => findings.push(:no_volatility)
     }
   }
 
   if @beta is some(limit) {
-    match fund.beta {
+    match fund.own.beta {
       some(figure) => if not figure.abs() <= F64(limit) { findings.push(:beta(figure, limit)) }
       none => findings.push(:no_beta)
     }
@@ -144,7 +144,7 @@ pub inline fn Limits.findings(self, risks: Risks, period: Size) -> List<Finding>
 
 pub spec fn Limits.are_kept_by(self, risks: Risks, period: Int) -> Bool {
   0 <= period < risks.truths.size
-    and @allow(risks.figures(period).0, risks.figures(period).1)
+    and @allow(risks.own_figures(period))
     and @are_kept_on(risks.truths[period].own)
 }
 

@@ -71,9 +71,10 @@ test "the recovery limit is broken just if some buyer waited longer" (
 
 test "a figure that isn't a number is never within its limit" {
   fund = Risk {
-    volatility: F64.nan(),
-    beta: F64.nan(),
+    volatility: none,
+    beta: none,
     declines: [],
+    own: OwnFigures { volatility: F64.nan(), beta: F64.nan() },
     own_worst: none,
     own_longest: none,
   }

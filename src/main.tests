@@ -93,6 +93,7 @@ test "each broken limit is named, and the exit code is 1" with scenarios {
     outcome = run_command("-b market.csv bold.csv calm.csv {club}")
     expect outcome.exit_code == 1
     expect outcome.stdout.cut_text("The club's limits\n").1 == """
+      calm  BROKE the volatility limit of 50%: 289.58%
       calm  BROKE the decline limit of 19.99%: 90.40% from 2023-12-25 to 2024-01-22
       calm  BROKE the recovery limit of 20 days: 35+ days from 2023-12-25, and still down
       bold  BROKE the volatility limit of 50%: 186.51%
@@ -407,7 +408,7 @@ test "a hole in another file doesn't make a recovery late" with scenarios {
 
 test "a limit that can't be checked is said to be so" with scenarios {
   with_files(() => {
-    outcome = run_command("-b market.csv calm.csv --max-volatility 90 -p ..2024-01-08")
+    outcome = run_command("-b market.csv calm.csv --max-volatility 90 -p 2024-01-01..2024-01-08")
     expect outcome.exit_code == 1
     expect outcome.stdout.ends_with("calm  UNCHECKED: volatility needs three dates\n")
   })

@@ -10,12 +10,22 @@ pub fn returns_of(fund: History) -> List<F64> {
 
   var changes = price_changes(fund.closes)
   for row in 0..changes.size {
-    if fund.is_same_era(row, row + 1) { continue }
-    step = fund.change(row, row + 1)
-    changes[row] = step.after.sub(step.before).divide_to_float(step.before) else F64.infinity()
+    if not fund.is_same_era(row, row + 1) { changes[row] = return_between(fund, row, row + 1) }
   }
 
   changes
+}
+
+pub fn return_between(fund: History, from: Size, to: Size) -> F64 {
+  step = fund.change(from, to)
+  step.after.sub(step.before).divide_to_float(step.before) else F64.infinity()
+}
+
+// The same returns, for a holding whose values floats hold exactly.
+pub simd fn returns_in_floats(values: [F64]) -> List<F64> {
+  require values.size > 0
+
+  List.filled_by(values.size - 1, row => change(values[row], values[row + 1]))
 }
 
 simd fn price_changes(closes: [Close]) -> List<F64> {

@@ -200,10 +200,15 @@ proof fn less_can_be_wanted(ride: Ride, wanted: Wanted) {
   }
 }
 
+// The figures that the limits judge: volatility on all of the fund's own dates in the period, and
+// beta on those that the benchmark has too. Either may be left out if it has no limit.
+pub data OwnFigures { volatility: F64? = none, beta: F64? = none }
+
 pub data Risk {
   volatility: F64?,     // none if the period has only one return
   beta: F64?,           // the same, and also if the benchmark's return never varied
   declines: [Episode],  // the worst first
+  own: OwnFigures,
 
   // These go by all of the fund's own prices in the period, so that no other file can hide a crash
   // from the limits. Either may be left out if it's within its limit.
@@ -241,6 +246,7 @@ pub fn Risk.worst_loss(self) -> Loss { @declines.first()?.loss else :floats(loss
 pub type Risks {
   periods: List<Stored>,
   episodes: List<Episode>,
+  own: List<OwnFigures>,  // for each period, if a limit needs them
   pub readonly truths: ProofOnly<List<Rides>>,
   pub readonly breach: ProofOnly<Wanted?>,
 }
@@ -288,7 +294,9 @@ proof fn later_episodes_change_nothing(
 
 pub fn Risks.period_count(self) -> Size { @periods.size }
 
-// The period's volatility and beta.
+pub fn Risks.own_figures(self, period: Int) -> OwnFigures { @own.get(period) else OwnFigures {} }
+
+// The period's volatility and beta on the shared dates.
 pub spec fn Risks.figures(self, period: Int) -> (F64?, F64?) {
   if 0 <= period < @periods.size {
     (@periods[period].volatility, @periods[period].beta)
@@ -322,6 +330,7 @@ pub spec fn is_worst_loss(lost: Loss, ride: Ride) -> Bool {
 
 pub inline fn Risks.in_period(self, period: Size) -> Risk {
   claim period < @truths.size and identical((result.volatility, result.beta), @figures(period))
+  claim identical(result.own, @own_figures(period))
   claim identical(result.worst_loss(), @worst_loss(period))
   claim if floats.are_exact() { result.is_true_of(@truths[period], @breach) }
 
@@ -330,6 +339,7 @@ pub inline fn Risks.in_period(self, period: Size) -> Risk {
     volatility: stored.volatility,
     beta: stored.beta,
     declines: @episodes[stored.first..stored.first + stored.decline_count],
+    own: @own_figures(period),
     own_worst: if stored.own_worst is some(at) { @episodes.get(stored.first + at) } else { none },
     own_longest: if stored.has_own_longest { @episodes.get(stored.longest_at()) } else { none },
   }
@@ -337,7 +347,7 @@ pub inline fn Risks.in_period(self, period: Size) -> Risk {
 
 // `market` is the benchmark's returns. The result stops short at a period in which the fund's
 // returns overflow a float, which takes absurd splits.
-pub fn Fund.measure(self, market: [F64], decline_count: Size) -> Risks {
+pub fn Fund.measure(self, market: [F64], decline_count: Size, take own: List<OwnFigures>) -> Risks {
   claim result.period_count() <= @own.spans.size and identical(result.breach, @breach)
   claim every at, truth in result.truths { truth == @holding.rides(@own, at) }
 
@@ -347,7 +357,8 @@ pub fn Fund.measure(self, market: [F64], decline_count: Size) -> Risks {
   for at, span in @own.spans {
     invariant periods.size == at and truths.size == at
 
-    (volatility, beta) = @volatility_and_beta(market, span.rows) else break
+    (volatility, beta) =
+      volatility_and_beta(@own.shared_days, @returns, market, span.rows) else break
     spec earlier = all
     stored = @add_episodes(edit all, at, decline_count)
     prove every done in 0..at { periods[done].is_true_of(all, truths[done], @breach) } by {
@@ -359,7 +370,13 @@ pub fn Fund.measure(self, market: [F64], decline_count: Size) -> Risks {
   }
 
   // The copy has no spare room.
-  Risks { periods, episodes: copy all[..], truths: proof_only(truths), breach: proof_only(@breach) }
+  Risks {
+    periods,
+    episodes: copy all[..],
+    own,
+    truths: proof_only(truths),
+    breach: proof_only(@breach),
+  }
 }
 
 inline fn Fund.add_episodes(self, edit all: List<Episode>, period: Size, count: Size) -> Stored {
@@ -399,11 +416,18 @@ inline fn Fund.add_episodes(self, edit all: List<Episode>, period: Size, count: 
   stored
 }
 
-fn Fund.volatility_and_beta(self, market: [F64], period: Stretch) -> (F64?, F64?)? {
+// `fund` and `market` are the returns between the days. Returns none if the fund's overflow a
+// float.
+pub fn volatility_and_beta(
+  days: [DayNumber],
+  fund: [F64],
+  market: [F64],
+  period: Stretch,
+) -> (F64?, F64?)? {
   (first, last) = (period.start, period.end - 1)
   if last - first < 2 { return (none, none) }
-  spread = moments.measure(@returns[first..last], market[first..last])
-  years = F64(@own.shared_days[last] - @own.shared_days[first]) / days_per_year
+  spread = moments.measure(fund[first..last], market[first..last])
+  years = F64(days[last] - days[first]) / days_per_year
   volatility = spread.volatility(F64(last - first) / years)
   if not volatility.is_finite() { return none }
   (without_noise(volatility), spread.beta().map(without_noise))
