@@ -406,6 +406,141 @@ test "a hole in another file doesn't make a recovery late" with scenarios {
   })
 }
 
+test "a fund that stops while down is unchecked once the benchmark reaches its deadline"
+    with scenarios {
+  with_files(() => {
+    write_file(
+      "market.csv",
+      """
+        date,close
+        2020-01-06,100
+        2020-01-07,101
+        2020-01-08,100.5
+        2020-01-09,102
+        2020-01-10,103
+        2020-01-13,102
+        2020-01-14,104
+        """,
+    )
+    write_file(
+      "suspended.csv",
+      """
+        date,close
+        2020-01-06,100
+        2020-01-07,90
+        2020-01-08,null
+        2020-01-09,null
+        2020-01-10,null
+        2020-01-13,null
+        2020-01-14,null
+        """,
+    )
+    write_file(
+      "slow.csv",
+      """
+        date,close
+        2020-01-06,80
+        2020-01-07,78
+        2020-01-08,79
+        2020-01-09,77
+        2020-01-10,78
+        """,
+    )
+    write_file("closed.csv", "date,close\n2020-01-06,50\n2020-01-07,52\n2020-01-08,49\n")
+    write_file("high.csv", "date,close\n2020-01-06,20\n2020-01-07,21\n")
+    stdout = """
+      2020-01-06 to 2020-01-07: 2 dates that every file covers
+      Left out of market: 2 dates that another file lacks
+      Left out of closed: 1 date that another file lacks
+      Left out of slow: 2 dates that another file lacks
+
+      Ranked by worst decline, smoothest first
+      Rank  Fund                Volatility  Beta  Worst decline
+         1  closed                     n/a   n/a           none
+         1  high                       n/a   n/a           none
+         3  slow                       n/a   n/a          2.50%
+         4  suspended                  n/a   n/a         10.00%
+            market (benchmark)         n/a   n/a           none
+
+      Worst declines and recovery times
+      Fund       Decline  Peak        Trough      Recovered  From trough  From peak
+      closed        none
+      high          none
+      slow         2.50%  2020-01-06  2020-01-07  not yet        0+ days    1+ days
+      suspended   10.00%  2020-01-06  2020-01-07  not yet        0+ days    1+ days
+      market        none
+
+      The club's limits
+      closed     within the limits
+      high       within the limits
+      slow       within the limits
+      suspended  within the limits
+
+
+      2020-01-06 to 2020-01-07: 2 dates that every file covers
+      Left out of market: 3 dates that another file lacks
+      Left out of closed: 1 date that another file lacks
+      Left out of slow: 3 dates that another file lacks
+
+      Ranked by worst decline, smoothest first
+      Rank  Fund                Volatility  Beta  Worst decline
+         1  closed                     n/a   n/a           none
+         1  high                       n/a   n/a           none
+         3  slow                       n/a   n/a          2.50%
+         4  suspended                  n/a   n/a         10.00%
+            market (benchmark)         n/a   n/a           none
+
+      Worst declines and recovery times
+      Fund       Decline  Peak        Trough      Recovered  From trough  From peak
+      closed        none
+      high          none
+      slow         2.50%  2020-01-06  2020-01-07  not yet        0+ days    1+ days
+      suspended   10.00%  2020-01-06  2020-01-07  not yet        0+ days    1+ days
+      market        none
+
+      The club's limits
+      closed     within the limits
+      high       within the limits
+      slow       BROKE the recovery limit of 4 days: 4+ days from 2020-01-06, and still down
+      suspended  UNCHECKED: recovery needs prices after 2020-01-07, when it was still down
+
+
+      2020-01-06 to 2020-01-07: 2 dates that every file covers
+      Left out of market: 5 dates that another file lacks
+      Left out of closed: 1 date that another file lacks
+      Left out of slow: 3 dates that another file lacks
+
+      Ranked by worst decline, smoothest first
+      Rank  Fund                Volatility  Beta  Worst decline
+         1  closed                     n/a   n/a           none
+         1  high                       n/a   n/a           none
+         3  slow                       n/a   n/a          2.50%
+         4  suspended                  n/a   n/a         10.00%
+            market (benchmark)         n/a   n/a           none
+
+      Worst declines and recovery times
+      Fund       Decline  Peak        Trough      Recovered  From trough  From peak
+      closed        none
+      high          none
+      slow         2.50%  2020-01-06  2020-01-07  not yet        0+ days    1+ days
+      suspended   10.00%  2020-01-06  2020-01-07  not yet        0+ days    1+ days
+      market        none
+
+      The club's limits
+      closed     UNCHECKED: recovery needs prices after 2020-01-08, when it was still down
+      high       within the limits
+      slow       BROKE the recovery limit of 4 days: 4+ days from 2020-01-06, and still down
+      suspended  UNCHECKED: recovery needs prices after 2020-01-07, when it was still down
+
+      """
+    periods = "-p ..2020-01-09 -p 2020-01-06..2020-01-12 -p 2020-01-06.."
+    command = "-b market.csv --max-recovery 4 {periods} suspended.csv"
+    expect run_command("{command} closed.csv high.csv slow.csv")
+      == CommandResult { stdout, exit_code: 1 }
+    expect run_command(command).exit_code == 1
+  })
+}
+
 test "a limit that can't be checked is said to be so" with scenarios {
   with_files(() => {
     outcome = run_command("-b market.csv calm.csv --max-volatility 90 -p 2024-01-01..2024-01-08")
@@ -1130,7 +1265,7 @@ test "a row with no price is never a peak, a trough, a recovery or an end for th
       market    2.94%  2023-12-22  2023-12-27  2023-12-28        1 day     6 days
 
       The club's limits
-      down  within the limits
+      down  UNCHECKED: recovery needs prices after 2023-12-28, when it was still down
       back  BROKE the decline limit of 10%: 12.50% from 2023-12-21 to 2023-12-22
 
       """
