@@ -23,6 +23,8 @@
 12. No price is ever made up for a row that has none: not 0, and not the close before it. Its date
     isn't one that the file covers.
 13. No fund's verdict depends on the report's other funds.
+14. A fund that's still down when its prices stop is never shown as within a recovery limit whose
+    deadline the benchmark reached in the period.
 
 ## Other rules
 - A figure that's exactly at its limit is within it. A decline is compared exactly, and volatility

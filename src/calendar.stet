@@ -146,8 +146,13 @@ pub fn Period.rows(self, days: [DayNumber]) -> Stretch? {
   if start < end { Stretch { start, end } } else { none }
 }
 
-// A period, and the rows of the shared dates that are in it.
-pub data Span { period: Period, rows: Stretch, first: Date, last: Date }
+// A period, and the rows of the shared dates that are in it. `benchmark_last` is the day of the
+// benchmark's last price in the period, which may be after those.
+pub data Span { period: Period, rows: Stretch, first: Date, last: Date, benchmark_last: DayNumber }
+
+pub spec fn Period.ends_on(self, last: DayNumber, days: [DayNumber]) -> Bool {
+  @has(last) and days.has(last) and every day in days { not @has(day) or day <= last }
+}
 
 pub spec fn Span.is_of(self, days: [DayNumber]) -> Bool {
   @rows.start + 2 <= @rows.end <= days.size
@@ -157,8 +162,9 @@ pub spec fn Span.is_of(self, days: [DayNumber]) -> Bool {
 }
 
 // Returns none if the period has fewer than two of the shared days.
-pub fn Span.new(period: Period, shared_days: [DayNumber]) -> Span? {
+pub fn Span.new(period: Period, shared_days: [DayNumber], benchmark: Calendar) -> Span? {
   proved require is_rising(shared_days)
+  claim if result is some(span) { period.ends_on(span.benchmark_last, benchmark.days) }
   claim if result is some(span) {
     span.period == period and span.is_of(shared_days)
   } else {
@@ -171,11 +177,13 @@ pub fn Span.new(period: Period, shared_days: [DayNumber]) -> Span? {
 
   rows = try period.rows(shared_days)
   if rows.size() < 2 { return none }
+  benchmark_rows = period.rows(benchmark.days) else panic("it has the shared dates")
   Span {
     period,
     rows,
     first: Date.from_day_number(shared_days[rows.start]),
     last: Date.from_day_number(shared_days[rows.end - 1]),
+    benchmark_last: benchmark.days[benchmark_rows.end - 1],
   }
 }
 

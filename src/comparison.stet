@@ -124,6 +124,13 @@ pub fn compare(take screen: Screen, periods: [Period], request: Request) -> Comp
     }
   }
 
+  // Rule 14: a deadline is held against the benchmark's last price in the period.
+  claim if succeeds {
+    every span in result.spans {
+      span.period.ends_on(span.benchmark_last, (old screen).calendar.days)
+    }
+  }
+
   // Each file has an entry, which tells of its own prices.
   claim if succeeds {
     result.entries.size == (old screen).inputs.size and every at, entry in result.entries {
@@ -135,7 +142,7 @@ pub fn compare(take screen: Screen, periods: [Period], request: Request) -> Comp
   if days.size < 2 { fail TooFewDates(Period {}, screen) }
 
   var spans = List<Span>()
-  for period in periods { spans.push(Span(period, days) else break) }
+  for period in periods { spans.push(Span(period, days, screen.calendar) else break) }
   too_few = periods.get(spans.size).map(period => TooFewDates(period, screen))
 
   entries = measure_all(screen, days, spans, request)

@@ -38,6 +38,12 @@ pub spec fn Limits.recovery_is_broken_on(self, ride: Ride) -> Bool {
   @recovery_days is some(days) and not ride.waits_at_most(days)
 }
 
+// Rule 14: its prices stop while a buyer is down, and the benchmark's go on to that buyer's
+// deadline.
+pub spec fn Limits.recovery_is_due_in(self, truth: Rides) -> Bool {
+  @recovery_days is some(days) and truth.own.leaves_someone_due(days, truth.benchmark_last)
+}
+
 // Each figure that has a limit is known, and isn't over it.
 pub spec fn Limits.allow(self, own: OwnFigures) -> Bool {
   (if @volatility is some(limit) {
@@ -146,6 +152,7 @@ pub spec fn Limits.are_kept_by(self, risks: Risks, period: Int) -> Bool {
   0 <= period < risks.truths.size
     and @allow(risks.own_figures(period))
     and @are_kept_on(risks.truths[period].own)
+    and not @recovery_is_due_in(risks.truths[period])
 }
 
 proof fn two_episodes_decide(club: Limits, fund: Risk, truth: Rides, breach: Wanted?) {

@@ -42,7 +42,7 @@ test "a slow recovery counts even if it wasn't from the worst decline" {
   expect Limits { recovery_days: 3 }.check_closes(closes) is [:recovery(_, _)]
 }
 
-// These two go by what happened to a member who bought on each date, and know nothing of peaks.
+// These three go by what happened to a member who bought on each date, and know nothing of peaks.
 test "the decline limit is broken just if some buyer lost more" (sample: plain.Sample, limit: u8) {
   percent = Int(limit) % 100
   quotes = sample.quotes(16)
@@ -67,6 +67,20 @@ test "the recovery limit is broken just if some buyer waited longer" (
   waited_longer =
     (140 - days).any_below(bought => plain.recovery(worth, bought, bought + days + 1) is none)
   expect Limits { recovery_days: days }.check_against(quotes, quotes).size == Int(waited_longer)
+}
+
+test "a fund that stops early is within the recovery limit just if every buyer who was due got back" (
+  sample: plain.Sample,
+  limit: u8,
+  extra_days: u8,
+) {
+  days = 1 + Int(limit) % 200
+  quotes = sample.quotes(140)
+  market = plain.quotes_of(List.filled(140 + Int(extra_days) % 100, 1))
+  worth = plain.values(quotes)
+  is_owed = min(139, max(market.size - days, 0))
+    .any_below(bought => plain.recovery(worth, bought, min(bought + days + 1, 140)) is none)
+  expect Limits { recovery_days: days }.check_against(quotes, market).size == Int(is_owed)
 }
 
 test "a figure that isn't a number is never within its limit" {

@@ -31,6 +31,8 @@ data Figures {
   own_volatility: F64?,
   own_beta: F64?,  // on the dates that the benchmark has too
   own_falls: List<Fall>,
+  own_last: Int,
+  market_last: Int,  // the day of the benchmark's last price in the period
   unused: Int,
   growth: Fraction,  // from the first shared date to the last
   calendar_days: Int,
@@ -133,6 +135,9 @@ fn figures(file: File, market: File, days: [Int], period: (Int?, Int?)) -> Figur
     own_volatility: volatility_on(file, own_days),
     own_beta: beta_on(file, market, own_days.filter(day => market_days.has(day))),
     own_falls: falls_on(file, own_days),
+    own_last: own_days[own_days.size - 1],
+    market_last: market_days.keys().filter(day => is_in(period, day)).max()
+      else panic("it has those dates"),
     unused: own_days.size - days.size,
     growth: ends[1].over(ends[0]),
     calendar_days: last - first,
@@ -197,6 +202,11 @@ fn verdicts(fund: Figures, choices: Choices) -> List<Text> {
     ending = if fall.is_over { " to {date(fall.last)}" } else { ", and still down" }
     days = "{limit.with_noun("day")}: {fall.wait(fall.peak)}"
     found.push("BROKE the recovery limit of {days} from {date(fall.peak)}{ending}")
+  } else if choices.max_recovery is some(limit)
+      and fund.own_falls.any(fall => not fall.is_over and fall.peak + limit <= fund.market_last) {
+    found.push(
+      "UNCHECKED: recovery needs prices after {date(fund.own_last)}, when it was still down"
+    )
   }
 
   if found.is_empty() { ["within the limits"] } else { found }

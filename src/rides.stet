@@ -12,7 +12,8 @@ pub spec fn over(days: [DayNumber], worth: [Int], period: Stretch) -> Ride {
 }
 
 // One fund in one period, on the dates that all the funds share and on all of its own.
-pub spec data Rides { shared: Ride, own: Ride }
+// `benchmark_last` is the day of the benchmark's last price in the period.
+pub spec data Rides { shared: Ride, own: Ride, benchmark_last: Int }
 
 pub spec fn Ride.at(self, row: Int) -> Int {
   claim result > 0
@@ -74,6 +75,14 @@ pub spec fn Ride.waits_at_most(self, days: Int) -> Bool {
     every now in bought + 1..@end {
       not @is_still_down(bought, now) or @least_wait(bought, now) <= days
     }
+  }
+}
+
+// Someone who bought in the period is still down at its last price, and was due to have their money
+// back, after this many days, by `today`.
+pub spec fn Ride.leaves_someone_due(self, days: Int, today: Int) -> Bool {
+  any bought in @start..@end - 1 {
+    @is_still_down(bought, @end - 1) and @day(bought) + days <= today
   }
 }
 

@@ -69,6 +69,7 @@ pub spec fn Holding.has(
       shared.worth.get(at) == (@worth.get(dates.row_of(days, day)) else 0)
     })
     and is_all_of(own, span.period)
+    and truth.benchmark_last == span.benchmark_last
 }
 
 // Rule 7: the limits see just the fund's prices in the period, whatever the other files have.
@@ -83,6 +84,7 @@ pub spec fn Holding.rides(self, own: Alignment, period: Int) -> Rides {
   Rides {
     shared: rides.over(own.shared_days, @on_shared(own), own.spans[period].rows),
     own: rides.over(own.days, @worth, own.own_spans[period].rows),
+    benchmark_last: own.spans[period].benchmark_last,
   }
 }
 
