@@ -152,6 +152,16 @@ limit,** and a BROKE line may name a decline that they don't show.
 An end that the period leaves open runs to the fund's own first or last price, so with no `--period`
 the limits judge its whole history. To hold old and young funds to the same years, name those years.
 
+A fund's prices may stop while it's down, as when it's suspended. If it hasn't broken the recovery
+limit by then, its deadline is that decline's peak plus the limit's days. If the benchmark has a price
+in the period on or after the deadline, the exit code is 1 and the fund gets this line:
+
+```
+UNCHECKED: recovery needs prices after 2020-01-07, when it was still down
+```
+
+That can't be seen if the benchmark stops early too, so keep the benchmark's file up to date.
+
 ## How it works
 
 **Reading.** Files are read on all cores, 64 KB at a time (src/quick_reader.stet). Eight rows are
@@ -211,7 +221,8 @@ arguments.
 | A Return is worked out from the holding's exact values on the period's first and last shared dates | `Fund.change` |
 | The decline and recovery limits see every price that the fund has in the period, and none outside it. So neither the benchmark nor another fund can change whether it broke them | `compare`, `Holding.has`, `Limits.findings`, `other_files_change_no_breach` |
 | A fund breaks the decline limit just if someone who bought in the period lost more than it allows, and the recovery limit just if someone waited longer. For a buyer who's still down at the fund's last price in the period, the wait is counted only to the next day | `Limits.findings` |
-| A fund is shown as within the limits only if it broke neither of those, and its volatility and beta, as worked out, are known and within any limits on them. The verdict behind the exit code asks that of every fund and period | `Limits.findings`, `Report.add_all_clear`, `Comparison.is_within_limits` |
+| A fund that hasn't broken the recovery limit is UNCHECKED on it just if a buyer is still down at its last price in the period, and the benchmark has a price in the period on or after that buyer's deadline. No other fund can change that | `compare`, `Limits.findings`, `other_files_change_no_breach` |
+| A fund is shown as within the limits only if none of that is so, and its volatility and beta, as worked out, are known and within any limits on them. The verdict behind the exit code asks that of every fund and period | `Limits.findings`, `Report.add_all_clear`, `Comparison.is_within_limits` |
 | Every fund is ranked once, by the measure that was asked for. Its rank is one more than the number of funds that beat it, so funds that tie share a rank | `Comparison.standings` |
 
 These are about runs that give a report. It isn't proved that a good file is accepted, or that the
@@ -247,7 +258,7 @@ here they're only tested. The claims call them `floats.are_exact()`.
   steps to the next, and get that file's name. Also reading the options, and passing on the exit
   code.
 - That the declines after the worst are the next deepest, in order, with none missed or repeated.
-- That a BROKE line gives the right figure and dates. Whether a limit was broken is proved.
+- That a BROKE or UNCHECKED line gives the right figure and dates.
 - Turning the exact values into the Return and Per year columns.
 - Printing: each percentage, date and count of days, the name beside it, and the count of dates that
   were left out. Whole reports are compared with a plain version's (src/plain_report.tests), and

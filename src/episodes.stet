@@ -77,8 +77,25 @@ pub fn Episode.days_from_trough(self) -> Int { Int(@last) - @trough }
 // A fund that's still down needs at least one more day.
 pub fn Episode.least_days_to_recover(self) -> Int { @days_from_peak() + Int(not @has_recovered) }
 
-// These are both empty if the fund never fell.
-pub data Episodes { deepest: List<Episode>, longest: Episode? }
+// The decline that isn't over at the period's last price, which is on `last`.
+pub data Slump { peak: Day, last: Day }
+
+// It may be none only if nobody is still down at that price.
+pub spec fn is_slump(found: Slump?, ride: Ride) -> Bool {
+  opaque
+  last = ride.end - 1
+  slump = found
+    else return every bought in ride.start..last { not ride.is_still_down(bought, last) }
+  peak = ride.row_of(slump.peak)
+  0 <= ride.start <= peak < last
+    and ride.day(last) == slump.last
+    and (every row in peak..last { slump.peak <= ride.day(row) })
+    and ride.is_still_down(peak, last)
+    and every row in ride.start..peak { ride.at(row) <= ride.at(peak) }
+}
+
+// These are all empty if the fund never fell.
+pub data Episodes { deepest: List<Episode>, longest: Episode?, slump: Slump? }
 
 // Keeps the `count` deepest, the worst first.
 pub fn Episodes.new(blocks: Blocks, period: Stretch, count: Size) -> Episodes {
@@ -87,9 +104,11 @@ pub fn Episodes.new(blocks: Blocks, period: Stretch, count: Size) -> Episodes {
   proved require dates.is_rising(blocks.fund.days), period.end <= blocks.fund.size()
   claim if floats.are_exact() { begin_with_worst(result.deepest, ride, 1, 1) }
   claim if floats.are_exact() { is_longest(result.longest, ride, 0) }
+  claim if floats.are_exact() { is_slump(result.slump, ride) }
 
   fund = blocks.fund
-  worst = declines.worst(blocks, period) else return Episodes { deepest: [], longest: none }
+  worst = declines.worst(blocks, period)
+    else return Episodes { deepest: [], longest: none, slump: none }
   found = declines.all(blocks, period)
   others = found.filter(decline => decline != worst)
   listed = [worst] + declines.deepest(fund, others, count - 1)
@@ -100,7 +119,19 @@ pub fn Episodes.new(blocks: Blocks, period: Stretch, count: Size) -> Episodes {
   Episodes {
     deepest: listed.map(decline => Episode(fund, decline)),
     longest: longest_of(fund, period, found),
+    slump: slump_of(fund, period, found),
   }
+}
+
+fn slump_of(fund: History, _period: Stretch, found: [Decline]) -> Slump? {
+  spec ride = declines.ride_of(fund, _period)
+  proved require dates.is_rising(fund.days), _period.end <= fund.size()
+  claim if floats.are_exact() and declines.are_all_until(found, ride, ride.end) {
+    is_slump(result, ride)
+  }
+
+  open = try found.last_where(decline => not decline.has_recovered)
+  Slump { peak: i32(fund.days[open.fall.peak]), last: i32(fund.days[open.last]) }
 }
 
 fn longest_of(fund: History, _period: Stretch, found: [Decline]) -> Episode? {

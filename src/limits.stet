@@ -1,5 +1,5 @@
 // Checks a fund against the club's risk limits. A figure that's exactly at its limit is within it.
-import ./episodes { Episode }
+import ./episodes { Day, Episode }
 import ./floats
 import ./loss { Move, Percent }
 import ./rides { Ride, Rides }
@@ -22,6 +22,7 @@ pub type Finding =
   | recovery(Episode, limit: Size)
   | no_volatility
   | no_beta
+  | no_recovery(last_price: Day)
 
 // Rule 6, as a member sees it: nobody who bought in the period lost more than the club allows, or
 // had to wait longer to get their money back.
@@ -81,9 +82,11 @@ pub fn Limits.breach(self) -> Wanted? {
 
 // Returns nothing only if the fund is known to be within every limit.
 pub fn Limits.check(self, fund: Risk) -> List<Finding> {
-  claim result.is_empty() == (@allow(fund.own) and @allow_episodes(fund))
+  claim result.is_empty() == (@allow(fund.own) and @allow_episodes(fund) and not @is_due(fund))
   claim result.any(finding => finding is :decline(_, _)) == @is_too_deep(fund)
   claim result.any(finding => finding is :recovery(_, _)) == @is_too_long(fund)
+  claim result.any(finding => finding is :no_recovery(_))
+    == (@is_due(fund) and not @is_too_long(fund))
 
   var findings = List<Finding>()
   if @volatility is some(limit) {
@@ -104,10 +107,12 @@ pub fn Limits.check(self, fund: Risk) -> List<Finding> {
     findings.push(:decline(worst, limit))
   }
 
-  if @recovery_days is some(limit)
-      and fund.own_longest is some(longest)
-      and longest.least_days_to_recover() > limit {
-    findings.push(:recovery(longest, limit))
+  if @recovery_days is some(limit) {
+    if fund.own_longest is some(longest) and longest.least_days_to_recover() > limit {
+      findings.push(:recovery(longest, limit))
+    } else if fund.own_slump is some(slump) and slump.peak + limit <= fund.benchmark_last {
+      findings.push(:no_recovery(slump.last))
+    }
   }
 
   findings
@@ -121,6 +126,12 @@ spec fn Limits.is_too_long(self, fund: Risk) -> Bool {
   @recovery_days is some(days)
     and fund.own_longest is some(longest)
     and longest.least_days_to_recover() > days
+}
+
+spec fn Limits.is_due(self, fund: Risk) -> Bool {
+  @recovery_days is some(days)
+    and fund.own_slump is some(slump)
+    and slump.peak + days <= fund.benchmark_last
 }
 
 spec fn Limits.allow_episodes(self, fund: Risk) -> Bool {
@@ -140,9 +151,17 @@ pub inline fn Limits.findings(self, risks: Risks, period: Size) -> List<Finding>
         == @recovery_is_broken_on(risks.truths[period].own)
   }
 
+  // Rule 14: a recovery that isn't known to be late is unchecked just if it's due.
+  claim if floats.are_exact() {
+    truth = risks.truths[period]
+    result.any(finding => finding is :no_recovery(_))
+      == (@recovery_is_due_in(truth) and not @recovery_is_broken_on(truth.own))
+  }
+
   fund = risks.in_period(period)
   proof if floats.are_exact() {
     two_episodes_decide(self, fund, risks.truths[period], risks.breach)
+    the_slump_decides(self, fund, risks.truths[period], risks.breach)
   }
 
   @check(fund)
@@ -168,6 +187,15 @@ proof fn two_episodes_decide(club: Limits, fund: Risk, truth: Rides, breach: Wan
   if club.recovery_days is some(days) and fund.own_longest is some(longest) {
     the_longest_decides(longest, truth.own, days)
   }
+}
+
+// Of those who are still down, whoever bought at its peak bought first.
+proof fn the_slump_decides(club: Limits, fund: Risk, truth: Rides, breach: Wanted?) {
+  require club.are_watched_by(breach),
+    risk.ends_as(fund.own_slump, fund.benchmark_last, truth, breach)
+  claim club.is_due(fund) == club.recovery_is_due_in(truth)
+
+  unfold episodes.is_slump(fund.own_slump, truth.own)
 }
 
 proof fn the_worst_decides(worst: Episode, ride: Ride, limit: Percent) {

@@ -83,6 +83,11 @@ test "a fund that stops early is within the recovery limit just if every buyer w
   expect Limits { recovery_days: days }.check_against(quotes, market).size == Int(is_owed)
 }
 
+test "the longest recovery limit has a deadline that no benchmark reaches" {
+  club = Limits { recovery_days: 1 << 56 }
+  expect club.check_against(plain.quotes_of([2, 1]), plain.quotes_of([1, 1, 1])).is_empty()
+}
+
 test "a figure that isn't a number is never within its limit" {
   fund = Risk {
     volatility: none,
@@ -91,6 +96,8 @@ test "a figure that isn't a number is never within its limit" {
     own: OwnFigures { volatility: F64.nan(), beta: F64.nan() },
     own_worst: none,
     own_longest: none,
+    own_slump: none,
+    benchmark_last: 0,
   }
 
   expect Limits { volatility: 50, beta: 2 }.check(fund) is [:volatility(_, _), :beta(_, _)]

@@ -286,6 +286,11 @@ fn Breaches.describe(self, edit out: List<u8>, finding: Finding) {
     }
     :no_volatility => out.extend("UNCHECKED: volatility needs three dates")
     :no_beta => out.extend("UNCHECKED: beta needs three dates, and a benchmark whose return varies")
+    :no_recovery(last_price) => {
+      out.extend("UNCHECKED: recovery needs prices after ")
+      add_date(edit out, last_price)
+      out.extend(", when it was still down")
+    }
   }
 }
 

@@ -4,7 +4,7 @@ import ./blocks { Blocks }
 import ./calendar { Alignment, Period, Span }
 import ./dates
 import ./floats
-import ./episodes { Episode, Episodes }
+import ./episodes { Day, Episode, Episodes, Slump }
 import ./loss { Loss }
 import ./moments
 import ./prices { Prices }
@@ -216,6 +216,9 @@ pub data Risk {
   // from the limits. Either may be left out if it's within its limit.
   own_worst: read Episode?,
   own_longest: read Episode?,
+  own_slump: Slump?,
+
+  benchmark_last: Day,  // the day of its last price in the period
 }
 
 // Its declines are real ones on the shared dates, the worst first. If a limit needs them, it also
@@ -240,6 +243,12 @@ pub spec fn are_true_of(
 
 pub spec fn Risk.is_true_of(self, truth: Rides, breach: Wanted?) -> Bool {
   are_true_of(@declines, @own_worst, @own_longest, truth, breach)
+    and ends_as(@own_slump, @benchmark_last, truth, breach)
+}
+
+// How the fund's prices end, if a limit needs that, and when the benchmark's do.
+pub spec fn ends_as(slump: Slump?, benchmark_last: Day, truth: Rides, breach: Wanted?) -> Bool {
+  benchmark_last == truth.benchmark_last and (breach is none or episodes.is_slump(slump, truth.own))
 }
 
 pub fn Risk.worst_loss(self) -> Loss { @declines.first()?.loss else :floats(loss.no_move) }
@@ -263,6 +272,8 @@ type Stored {
   decline_count: u32,
   own_worst: u32? = none,
   has_own_longest: Bool = false,  // if so, it's the period's last
+  own_slump: Slump?,
+  benchmark_last: Day,
 }
 
 inline fn Stored.longest_at(self) -> Int {
@@ -278,7 +289,8 @@ spec fn Stored.is_true_of(self, all: [Episode], truth: Rides, breach: Wanted?) -
   worst: Episode? = if @own_worst is some(at) { all[@first + at] } else { none }
   longest: Episode? = if @has_own_longest { all[longest_at] } else { none }
   not floats.are_exact()
-    or are_true_of(all[@first..@first + @decline_count], worst, longest, truth, breach)
+    or (are_true_of(all[@first..@first + @decline_count], worst, longest, truth, breach)
+      and ends_as(@own_slump, @benchmark_last, truth, breach))
 }
 
 proof fn later_episodes_change_nothing(
@@ -344,6 +356,8 @@ pub inline fn Risks.in_period(self, period: Size) -> Risk {
     own: @own_figures(period),
     own_worst: if stored.own_worst is some(at) { @episodes.get(stored.first + at) } else { none },
     own_longest: if stored.has_own_longest { @episodes.get(stored.longest_at()) } else { none },
+    own_slump: stored.own_slump,
+    benchmark_last: stored.benchmark_last,
   }
 }
 
@@ -389,7 +403,7 @@ inline fn Fund.add_episodes(self, edit all: List<Episode>, period: Size, count: 
 
   patience = if @own_declines.is_empty() { @breach?.patience } else { none }
   wanted = Wanted { count, floor: loss.no_move, patience }
-  Episodes { deepest, longest } =
+  Episodes { deepest, longest, slump } =
     @common.episodes(@own.shared_days, @own.spans[period].rows, wanted)
   proof if @breach is some(asked) and @own_declines.size == 0 {
     prove @holding.on_shared(@own) == @holding.worth
@@ -400,7 +414,13 @@ inline fn Fund.add_episodes(self, edit all: List<Episode>, period: Size, count: 
   own = @own_declines.get(period)
 
   spec declines = deepest
-  var stored = Stored { first: all.size, decline_count: u32(deepest.size) }
+  var stored = Stored {
+    first: all.size,
+    decline_count: u32(deepest.size),
+    own_slump: if own is some(found) { found.slump } else { slump },
+    benchmark_last: i32(@own.spans[period].benchmark_last),
+  }
+
   all.append(deepest)
   if own is none {
     stored.own_worst = if stored.decline_count > 0 { 0 } else { none }

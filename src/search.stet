@@ -8,7 +8,7 @@ part lemmas/skipping, lemmas/reporting
 
 import time { DayNumber }
 import ./dates
-import ./episodes { Episode, Episodes }
+import ./episodes { Episode, Episodes, Slump }
 import ./floats
 import ./loss { Move }
 import ./rides { Ride }
@@ -28,6 +28,7 @@ pub spec fn Wanted.is_met_by(self, found: Episodes, ride: Ride) -> Bool {
     floats.whole(@floor.before),
     floats.whole(@floor.after),
   )
+    and episodes.is_slump(found.slump, ride)
     and if @patience is some(limit) {
       episodes.is_longest(found.longest, ride, limit)
     } else {
@@ -141,7 +142,18 @@ pub simd fn find(fund: Series, days: [DayNumber], period: Stretch, wanted: Wante
     found.add_within(scope, climb)
   }
 
-  found.into_episodes(scope)
+  found.into_episodes(scope, scope.slump(climbs[climbs.size - 1]))
+}
+
+// `climb` has the period's last high.
+inline fn Scope.slump(self, climb: Climb) -> Slump? {
+  proved require @climbs_in(climb), @top_of(climb) == @peak_at(@period.end - 1)
+  claim if floats.are_exact() { episodes.is_slump(result, @ride()) }
+
+  (peak, last) = (@fund.last_up_to(climb.block, climb.high, @period.end), @period.end - 1)
+  prove peak == @peak_at(last)
+  proof if floats.are_exact() { the_last_high_is_highest(self) }
+  if peak == last { none } else { Slump { peak: i32(@days[peak]), last: i32(@days[last]) } }
 }
 
 // Adds the decline from each climb's last high, and returns the climbs.
@@ -149,6 +161,7 @@ inline fn Found.add_legs(edit self, scope: Scope) -> List<Climb> {
   proved require @is_sound(scope)
   claim @is_sound(scope) and @improves_on(old self)
   claim every climb in result { scope.climbs_in(climb) }
+  claim result.last() is some(climb) and scope.top_of(climb) == scope.peak_at(scope.period.end - 1)
   claim every row in scope.period.start..scope.period.end {
     @covers(scope, row) or scope.is_put_off(result, 0, row)
   }
@@ -311,7 +324,8 @@ inline fn Scope.dip_within(self, climb: Climb, high: F64, row: Size) -> Dip {
   Dip { move, peak, last: back, has_recovered: true }
 }
 
-inline fn Found.into_episodes(take self, scope: Scope) -> Episodes {
+inline fn Found.into_episodes(take self, scope: Scope, slump: Slump?) -> Episodes {
+  proved require if floats.are_exact() { episodes.is_slump(slump, scope.ride()) }
   proved require @is_sound(scope),
     every row in scope.period.start..scope.period.end { @covers(scope, row) }
   claim if floats.are_exact() { (old self).wanted.is_met_by(result, scope.ride()) }
@@ -348,7 +362,7 @@ inline fn Found.into_episodes(take self, scope: Scope) -> Episodes {
 
   deepest.reverse()
   proof if floats.are_exact() { nothing_is_missed(scope, all) }
-  Episodes { deepest, longest: @longest.map(dip => scope.episode(dip)) }
+  Episodes { deepest, longest: @longest.map(dip => scope.episode(dip)), slump }
 }
 
 inline fn Scope.episode(self, dip: Dip) -> Episode {

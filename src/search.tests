@@ -51,6 +51,7 @@ test "any period's declines are those that big integers find" (
       and all.longest is some(longest)
       and longest.least_days_to_recover() > limit
     expect found.longest == if is_late { all.longest } else { none }
+    expect found.slump == all.slump
   }
 }
 

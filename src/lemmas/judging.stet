@@ -24,6 +24,12 @@ pub proof fn other_files_change_no_breach(
   claim club.decline_is_broken_on(ours) == club.decline_is_broken_on(theirs)
   claim club.recovery_is_broken_on(ours) == club.recovery_is_broken_on(theirs)
 
+  // Rule 13: nor, if their benchmarks stop on the same day, whether its recovery is unchecked.
+  claim if a.spans[period_a].benchmark_last == b.spans[period_b].benchmark_last {
+    club.recovery_is_due_in(a.entries[fund_a].risks.truths[period_a])
+      == club.recovery_is_due_in(b.entries[fund_b].risks.truths[period_b])
+  }
+
   prove ours.days == theirs.days and ours.start == theirs.start and ours.end == theirs.end
   prove every row in 0..ours.worth.size {
     ours.at(row) * theirs.at(0) == theirs.at(row) * ours.at(0)
@@ -35,7 +41,9 @@ pub proof fn other_files_change_no_breach(
     the_unit_changes_no_decline(ours, theirs, loss.million, loss.left_at(limit))
   }
 
-  if club.recovery_days is some(days) { the_unit_changes_no_wait(ours, theirs, days) }
+  if club.recovery_days is some(days) {
+    the_unit_changes_no_wait(ours, theirs, days, a.spans[period_a].benchmark_last)
+  }
 }
 
 proof fn only_the_unit_differs(prices: Prices, ours: [Int], theirs: [Int], row: Int) {
@@ -65,9 +73,10 @@ proof fn the_unit_changes_no_decline(ours: Ride, theirs: Ride, before: Int, afte
   claim ours.keeps_at_least(before, after) == theirs.keeps_at_least(before, after)
 }
 
-proof fn the_unit_changes_no_wait(ours: Ride, theirs: Ride, days: Int) {
+proof fn the_unit_changes_no_wait(ours: Ride, theirs: Ride, days: Int, today: Int) {
   require differ_only_in_unit(ours, theirs)
   claim ours.waits_at_most(days) == theirs.waits_at_most(days)
+  claim ours.leaves_someone_due(days, today) == theirs.leaves_someone_due(days, today)
 
   prove every bought in ours.start..ours.end {
     every row in bought + 1..ours.end {

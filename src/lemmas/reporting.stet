@@ -21,6 +21,17 @@ proof fn rows_compare(scope: Scope, a: Int, b: Int) {
   floats.compares_as_whole(scope.at(a), scope.at(b))
 }
 
+proof fn the_last_high_is_highest(scope: Scope) {
+  spec ride = scope.ride()
+  spec peak = scope.peak_at(ride.end - 1)
+
+  require floats.are_exact()
+
+  claim every row in ride.start..ride.end { ride.at(row) + Int(row > peak) <= ride.at(peak) } by {
+    rows_compare(scope, row, peak)
+  }
+}
+
 proof fn a_dip_is_a_decline(scope: Scope, dip: Dip, trough: Int) {
   spec ride = scope.ride()
 
