@@ -560,6 +560,18 @@ fn refused(message: Str) -> CommandResult {
   CommandResult { exit_code: 2, stderr: "risk-report: {message}\n" }
 }
 
+// As a fund or as the benchmark, and even if the period has none of its rows.
+fn expect_refusal(text: Str, reason: Str) {
+  files = each("-b market.csv fund.csv", "-b fund.csv market.csv")
+  period = each("", " -p 2024-01-01..")
+  with_files(() => {
+    write_file("market.csv", "date,close\n2020-01-01,100\n2020-01-02,101\n2020-01-03,100.5\n")
+    write_file("fund.csv", text)
+    expect run_command("--total-return --max-decline 25 {files}{period}")
+      == refused("fund.csv: {reason}")
+  })
+}
+
 test "bad input gets a reason and no report" with scenarios {
   with_files(() => {
     write_file("bad.csv", "date,close,split\n2024-01-01,1,2\n")
@@ -1283,7 +1295,7 @@ test "for a total return, the adjusted close decides whether a row has a price" 
         Date,Close,Adj Close
         2023-12-21,30,29
         2023-12-22,null,30
-        2023-12-26,25,null
+        2023-12-26,,null
         2023-12-27,28,27
         2023-12-28,29,29
         2023-12-29,31,31
@@ -1308,6 +1320,23 @@ test "for a total return, the adjusted close decides whether a row has a price" 
       """
     expect run_command("--total-return -b market.csv fund.csv") == CommandResult { stdout }
   })
+}
+
+test "an empty adjusted close beside a close is refused, and doesn't hide a crash" with scenarios {
+  text = each(
+    "date,close,adj close\n2020-01-01,100,100\n2020-01-02,101,101\n2020-01-03,40,\n",
+    """
+      Date,Close,Adj Close
+      2023-12-21,30,29
+      2023-12-22,null,30
+      2023-12-26,25,null
+      2023-12-27,28,27
+      2023-12-28,29,29
+      2023-12-29,31,31
+      """,
+  )
+
+  expect_refusal(text, "line 4: the Adj Close is empty or null, but the close isn't. Fill it in")
 }
 
 test "a split or a dividend on a row with no price is neither a loss nor a gain" with scenarios {
