@@ -35,10 +35,41 @@ test "a row with no price gives no quote" {
     == [Quote { day: 1, close: 200_000_000 }, Quote { day: 3, close: 400_000_000 }]
 }
 
-test "the column that's read decides whether a row has a price" {
-  text = "date,close,adj close\n1970-01-01,1,{each("", "null")}\n1970-01-02,{each("", "null")},2"
-  expect parse(text) == [Quote { day: 0, close: 100_000_000 }]
-  expect parse(text, :total_return) == [Quote { day: 1, close: 200_000_000 }]
+test "the column that's read gives a row its price" {
+  start = "date,close,adj close\n"
+  adjusted_only = "1970-01-02,{each("", "null")},2"
+  expect parse("{start}1970-01-01,1,{each("", "null")}\n{adjusted_only}")
+    == [Quote { day: 0, close: 100_000_000 }]
+  expect parse(start + adjusted_only, :total_return) == [Quote { day: 1, close: 200_000_000 }]
+}
+
+const blanks = ["", " ", `""`, "null", " NULL"]
+
+test "a total return never drops a row that has either close" (seed: u32) {
+  var rng = random.new(seed), names: List<Text> = ["date", " Close", "ADJ close", "open"]
+  rng.shuffle(edit names)
+  var text = names.join(",") + "\n", days = List<Int>(), first_hidden: Int? = none
+  for day in 0..9 {
+    (has_close, has_adjusted) = (rng.chance(0.5), day == 4 or rng.chance(0.8))
+    cells = names.map(name => match name[..] {
+      "date" => "1970-01-0{day + 1}"
+      " Close" if has_close => ["40", "0", "N/A"][rng.below(3)].text()
+      "ADJ close" if has_adjusted => ["39", "39.000000001"][rng.below(2)].text()
+      "open" => "41"
+      else => blanks[rng.below(blanks.size)].text()
+    })
+
+    text.add(cells.join(",") + "\n")
+    if has_close or has_adjusted { days.push(day) }
+    if has_close and not has_adjusted and first_hidden is none { first_hidden = day + 2 }
+  }
+
+  quotes = parse(text, :total_return) catch e {
+    expect e is :bad_line(line, _) and first_hidden == Int(line)
+    return
+  }
+
+  expect quotes.map(quote => Int(quote.day)) == days
 }
 
 test "a row with no price needs a real date and all its cells, and counts as a line" {
