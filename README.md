@@ -111,8 +111,9 @@ market     22.33%  2019-12-31  2020-03-31  2021-05-31     426 days   517 days
 
 Each file, the benchmark's too, is read in the first of these ways that fits:
 
-1. An `Adj Close` column already includes splits and dividends, so it's taken as the close, and
-   decides whether a row has a price. Every other column but the date is ignored.
+1. An `Adj Close` column already includes splits and dividends, so it's taken as the close. A row
+   on which it's empty or `null` has no price, and is refused if its `close` is neither. Otherwise
+   every other column but the date is ignored.
 2. A `dividend` or a `dividends` column, but not both, gives the cash paid per share, on the first
    date whose price is without it. That buys more shares at that row's close, with no rounding. It's
    from 0 to 90,000,000, with at most 8 decimal places, and an empty cell is none. On a row with a

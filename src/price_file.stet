@@ -14,6 +14,7 @@ pub table Mistake | message: Str {
   bad_date        | "the date must be a real one, written as 2020-12-31"
   bad_close       | "the close must be a number above 0 and at most 90000000, once it's rounded to 8 decimal places"
   long_close      | "the close has more than 8 decimal places, and can't be rounded because the file declares a split"
+  no_adjusted     | "the Adj Close is empty or null, but the close isn't. Fill it in"
   bad_split       | "the split must be empty or NEW:OLD, as in 2:1"
   bad_dividend    | "the dividend column must be empty or have a number from 0 to 90000000 that needs at most 8 decimal places"
 }
@@ -109,12 +110,14 @@ fn sort_gaps(edit gaps: List<Gap>, quotes: [Quote]) {
   }
 }
 
-// `close` is the adjusted close's column, if that's to be read in its place.
+// `close` is the adjusted close's column, if that's to be read in its place. The other is then
+// `unadjusted`.
 pub data Columns {
   count: Size,
   date: Size,
   close: Size,
   is_adjusted: Bool = false,
+  unadjusted: Size? = none,
   split: Size? = none,
   dividend: Size? = none,
 }
@@ -137,7 +140,13 @@ fn find_columns(edit reader: csv.Reader, basis: Basis) -> Columns {
   reader.rename_columns(name => name.trim().lower_ascii())
   names = reader.names
   if basis is :total_return and names.find("adj close") is some(close) {
-    return Columns { count: names.size, date: required(names, "date"), close, is_adjusted: true }
+    return Columns {
+      count: names.size,
+      date: required(names, "date"),
+      close,
+      is_adjusted: true,
+      unadjusted: names.find("close"),
+    }
   }
 
   // Other columns are ignored, but to ignore one like "Splits" would turn its splits into losses.
@@ -205,6 +214,10 @@ fn parse_row(cells: [Text], columns: Columns, may_round: Bool) -> Row {
   split: Str = if columns.split is some(column) { cells[column].trim() } else { "" }
   dividend: Str = if columns.dividend is some(column) { cells[column].trim() } else { "" }
   if is_missing(close) {
+    if columns.unadjusted is some(column) and not is_missing(cells[column].trim()) {
+      fail Mistake.no_adjusted
+    }
+
     var gap = Gap { day: date.day_number() }
     if not is_missing(split) { gap.split = parse_split(split) else fail Mistake.bad_split }
     if not is_missing(dividend) { gap.dividend = parse_dividend(dividend) }
