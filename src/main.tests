@@ -1339,6 +1339,60 @@ test "an empty adjusted close beside a close is refused, and doesn't hide a cras
   expect_refusal(text, "line 4: the Adj Close is empty or null, but the close isn't. Fill it in")
 }
 
+test "a capital gains column is refused, and its payout isn't shown as a loss" with scenarios {
+  expect_refusal(
+    "Date,Close,Dividends,Capital gains\n2020-01-01,100,,\n2020-01-02,70,1,29\n",
+    "the column \"capital gains\" wouldn't be read. Remove it once the dividends include it",
+  )
+}
+
+test "an adjusted close allows for capital gains" with scenarios {
+  with_files(() => {
+    write_file(
+      "market.csv",
+      """
+        date,close
+        2020-01-06,100
+        2020-01-07,101
+        2020-01-08,100.5
+        2020-01-09,102
+        2020-01-10,103
+        """,
+    )
+    rows: List<Text> = [
+      `Date,Close,Adj Close,Dividends,Capital Gains,Note`,
+      `2020-01-06,100,70,0,0,`,
+      `2020-01-07,70,70,1,29,"paid, ""in full"""`,
+      `2020-01-08,,null,,,`,
+      `2020-01-09,null,68,0,0,`,
+      `2020-01-10,71,71,0,0,`,
+    ]
+    write_file("fund.csv", rows.join("\n"))
+    stdout = """
+      2020-01-06 to 2020-01-10: 4 dates that every file covers
+      Left out of market: 1 date that another file lacks
+      Dividends are reinvested
+      Price only for market: its file gives no dividends
+
+      Ranked by worst decline, smoothest first
+      Rank  Fund                Volatility     Beta  Worst decline  Return  Per year
+         1  fund                    60.61%  -223.29          2.86%   1.43%       n/a
+            market (benchmark)       0.16%     1.00           none   3.00%       n/a
+
+      Worst declines and recovery times
+      Fund    Decline  Peak        Trough      Recovered   From trough  From peak
+      fund      2.86%  2020-01-07  2020-01-09  2020-01-10        1 day     3 days
+      market     none
+
+      The club's limits
+      fund  within the limits
+
+      """
+    expect run_command("-b market.csv --total-return --max-decline 25 fund.csv")
+      == CommandResult { stdout }
+  })
+}
+
 test "a split or a dividend on a row with no price is neither a loss nor a gain" with scenarios {
   with_files(() => {
     flat = """
