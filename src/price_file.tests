@@ -1,8 +1,8 @@
 import big
 import random
 
-fn refusal(text: Str) -> Text {
-  _ = parse(text) catch e { return "{e}" }
+fn refusal(text: Str, basis: Basis = :price) -> Text {
+  _ = parse(text, basis) catch e { return "{e}" }
   "accepted"
 }
 
@@ -249,6 +249,30 @@ test "a total return refuses columns that could be misread" {
   expect parse("date,close,dividend,Stock Splits\n", :total_return) fails :unread_splits(_)
   expect parse("date,dividend\n", :total_return) fails :missing_column("close")
   expect parse("close,adj close\n", :total_return) fails :missing_column("date")
+}
+
+test "no total return ignores capital gains that its closes leave out" (seed: u32) {
+  var rng = random.new(seed)
+  var words = ["cap", "gain", "ital", "s", "long-term", "é"].filter(_ => rng.chance(0.75))
+  is_gains = words.has("cap") and words.has("gain")
+  rng.shuffle(edit words)
+  letters = words.join(["", " ", "_"][rng.below(3)]).bytes
+    .map(byte => if rng.chance(0.5) { byte.upper_ascii() } else { byte })
+
+  // Two names that each have one of the words aren't such a column.
+  var names: List<Text> = ["date", "close", "Market cap.", "Daily gain", letters.utf8_lossy()]
+  is_adjusted = rng.chance(0.3)
+  if is_adjusted { names.push("Adj Close") }
+  if rng.chance(0.5) { names.push("Dividends") }
+  rng.shuffle(edit names)
+  header = names.join(",") + "\n"
+  text = header + names.map(name => if name == "date" { "2020-01-01" } else { "1" }).join(",")
+
+  // The quick reader goes by the header alone.
+  is_readable = is_adjusted or not is_gains
+  expect (columns_of(header, :total_return) is not none) == is_readable
+  expect (refusal(text, :total_return) == "accepted") == is_readable
+  expect refusal(text) == "accepted"
 }
 
 test "a price ignores the dividends and the adjusted close" {
