@@ -121,6 +121,10 @@ Each file, the benchmark's too, is read in the first of these ways that fits:
    the first date that's measured.
 3. Any other file goes by its price and splits, and the report says so.
 
+Unless it's read by its Adj Close, a file is refused if a column's name contains both "cap" and
+"gain", in any capitals. The dividends may or may not include those gains, so see that they do, and
+then remove the column.
+
 **Don't declare dividends that the closes already include.** The program can't tell, so it would
 count them twice, and the fund would look better than it was. If the closes are adjusted, name their
 column `Adj Close`.

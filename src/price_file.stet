@@ -23,6 +23,7 @@ pub type Invalid =
   | not_csv(csv.ParseError)
   | missing_column(Text)
   | unread_splits(column: Text)
+  | unread_gains(column: Text)
   | two_dividend_columns
   | bad_line(line: Size, mistake: Mistake)
   | repeated(Date)
@@ -35,6 +36,8 @@ pub Invalid is Shown {
       :not_csv(error) => error.text()
       :missing_column(name) => "there's no column named {name}"
       :unread_splits(column) => "the column \"{column}\" wouldn't be read. Name it split, or remove it if the closes already allow for splits"
+      :unread_gains(column) =>
+        "the column \"{column}\" wouldn't be read. Remove it once the dividends include it"
       :two_dividend_columns => "there's both a dividend and a dividends column. Remove one"
       :bad_line(line, mistake) => "line {line}: {mistake.message}"
       :repeated(date) => "there's more than one price for {date}"
@@ -152,6 +155,12 @@ fn find_columns(edit reader: csv.Reader, basis: Basis) -> Columns {
   // Other columns are ignored, but to ignore one like "Splits" would turn its splits into losses.
   if names.first_where(name => name.contains("split") and name != "split") is some(name) {
     fail Invalid.unread_splits(name)
+  }
+
+  // To ignore capital gains would do the same, but the dividends may already include them.
+  if basis is :total_return
+      and names.first_where(name => name.contains("cap") and name.contains("gain")) is some(name) {
+    fail Invalid.unread_gains(name)
   }
 
   Columns {
