@@ -561,14 +561,13 @@ fn refused(message: Str) -> CommandResult {
 }
 
 // As a fund or as the benchmark, and even if the period has none of its rows.
-fn expect_refusal(text: Str, reason: Str) {
+fn expect_refusal(text: Str, reason: Str, basis: Str = "--total-return ") {
   files = each("-b market.csv fund.csv", "-b fund.csv market.csv")
   period = each("", " -p 2024-01-01..")
   with_files(() => {
     write_file("market.csv", "date,close\n2020-01-01,100\n2020-01-02,101\n2020-01-03,100.5\n")
     write_file("fund.csv", text)
-    expect run_command("--total-return --max-decline 25 {files}{period}")
-      == refused("fund.csv: {reason}")
+    expect run_command("{basis}--max-decline 25 {files}{period}") == refused("fund.csv: {reason}")
   })
 }
 
@@ -1437,6 +1436,15 @@ test "rows with no price don't excuse a bad file" with scenarios {
     write_file("fund.csv", "date,close\n" + rows.words().map(row => "2023-12-{row}\n").join(""))
     expect run_command("-b market.csv fund.csv") == refused("fund.csv: {message}")
   })
+}
+
+test "ditto marks are refused, and don't swallow a row" with scenarios {
+  text = "date,close,note\n2020-01-01,100,\"\n2020-01-02,50,\"\n2020-01-03,101,\n"
+  expect_refusal(
+    text,
+    "line 2: a cell holds a line break. Look for a stray quote, such as a ditto mark",
+    basis: each("", "--total-return "),
+  )
 }
 
 test "of several bad files among many, the first is named" with scenarios {
