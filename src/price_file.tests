@@ -199,6 +199,36 @@ test "a split that could be misread is refused" {
   expect parse("date,close,Stock Splits\n2020-01-01,1,2:1\n") fails :unread_splits(_)
 }
 
+const odd_notes = [`"`, `"`, `""`, `"a, ""b"""`, `"a`, `b"`, "a"]
+
+test "a file is refused, or else each of its lines gives a price" (seed: u32) {
+  var rng = random.new(seed)
+  for _ in 0..20 {
+    var lines = ["date,close", "1970-01-02,1", "1970-01-03,2", "1970-01-04,3"].map(start => {
+      note = if rng.chance(0.5) { odd_notes[rng.below(odd_notes.size)] } else { "" }
+      "{start},{note}"
+    })
+
+    quotes = parse(lines.join(if rng.chance(0.5) { "\n" } else { "\r\n" })) catch _ { continue }
+    expect quotes.map(quote => Int(quote.day)) == [1, 2, 3]
+  }
+}
+
+test "a line break in any cell is refused, at the line on which its row begins" {
+  var rows: List<List<Text>> = [
+    ["date", "close", "split", "note"],
+    ["1970-01-01", "1.000000001", "", "a"],
+    ["1970-01-02", "null", "", ""],
+    ["1970-01-03", "3", "", ""],
+  ]
+
+  (row, column) = (each(0..4), each(0..4))
+  line_break = each("\n", "\r\n", "\r")
+  rows[row][column] = "\"{rows[row][column]}{line_break}\""
+  text = rows.map(cells => "\n{cells.join(",")}\n").join("")
+  expect refusal(text, each(Basis.all)).starts_with("line {2 * row + 2}: a cell holds a line break")
+}
+
 test "a file that isn't a history is refused" {
   expect refusal("") == "there's no column named date"
   expect refusal("date,price\n") == "there's no column named close"

@@ -104,6 +104,9 @@ test "what only the library can judge is left to it" {
   )
   expect read_bytes("date,close\n2020-01-01,1.00\n{row}\n") is none
   expect read_bytes(each("", "date,close", "date,close\n\n")) is none
+  broken = "\"a{each("\n", "\r")}2020-01-02,1,b\""
+  expect read_bytes("date,close,{broken}\n2020-01-03,1,\n") is none
+  expect read_bytes("date,close,note\n2020-01-01,1,{broken}\n") is none
   expect read_bytes("date,close,note\n2020-01-01,1,{"x".repeat(99)}\n", 50) is none
 }
 
