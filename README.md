@@ -57,7 +57,8 @@ It exits with 0 if every fund is within the limits, 1 if a limit was broken or c
 ## Price files
 
 Each file is CSV with a `date` and a `close` column, and a `split` column if it needs one. Rows may
-come in any order, and other columns are ignored.
+come in any order, and other columns are ignored. A file is refused if any cell holds a line break,
+since two stray quotes, such as ditto marks, would hide the rows between them.
 
 ```
 date,close,split

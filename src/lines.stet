@@ -73,3 +73,18 @@ pub simd fn are_simple(text: [u8], is_crlf: Bool) -> Bool {
 
   is_odd == 0 and text.utf8() is not none
 }
+
+// Whether a CR or a line feed follows an odd number of quotes, as one in a cell does. This is much
+// quicker than looking in each cell.
+pub simd fn has_quoted_break(text: [u8]) -> Bool {
+  var quoted: u64 = 0  // a bit for each of the last 64 bytes
+  for chunk in text.chunks(64) {
+    var bytes = [u8(0); 64]
+    bytes[..chunk.size].copy_from(chunk)
+    quoted = (quoted >> 63) ^ masks.bitmask_x64(k => bytes[k] == '"')
+    for round in 0..6 { quoted ^= quoted <<% (1 << round) }
+    if quoted & masks.bitmask_x64(k => (bytes[k] == '\n') | (bytes[k] == '\r')) != 0 { return true }
+  }
+
+  false
+}

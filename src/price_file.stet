@@ -5,12 +5,14 @@ import decimal
 import time { Date }
 import ./gaps { Gap, Inexact, are_apart, are_in_order, carry_forward }
 import ./history { Close, Dividend, Price, Quote, ShareCount, Split, no_split }
+import ./lines
 import ./prices { Table }
 
 // Whether a holding goes by its price alone, or has its dividends reinvested.
 pub type Basis = price | total_return
 
 pub table Mistake | message: Str {
+  line_break      | "a cell holds a line break. Look for a stray quote, such as a ditto mark"
   bad_date        | "the date must be a real one, written as 2020-12-31"
   bad_close       | "the close must be a number above 0 and at most 90000000, once it's rounded to 8 decimal places"
   long_close      | "the close has more than 8 decimal places, and can't be rounded because the file declares a split"
@@ -140,6 +142,7 @@ fn find_columns(edit reader: csv.Reader, basis: Basis) -> Columns {
   // Rules 3 and 9: what an adjusted close includes isn't counted again.
   claim if succeeds and result.is_adjusted { result.split is none and result.dividend is none }
 
+  if has_line_break(reader.names) { fail Invalid.bad_line(reader.line, :line_break) }
   reader.rename_columns(name => name.trim().lower_ascii())
   names = reader.names
   if basis is :total_return and names.find("adj close") is some(close) {
@@ -170,6 +173,11 @@ fn find_columns(edit reader: csv.Reader, basis: Basis) -> Columns {
     split: names.find("split"),
     dividend: if basis is :total_return { dividend_column(names) } else { none },
   }
+}
+
+// Two stray quotes make one cell of all that's between them, and any rows there would be lost.
+fn has_line_break(cells: [Text]) -> Bool {
+  cells.any(cell => cell.bytes.any(byte => byte is '\n' | '\r'))
 }
 
 fn required(names: [Text], name: Str) -> Size {
@@ -203,7 +211,12 @@ fn declares_a_split(text: Str, basis: Basis) -> Bool {
 fn read_rows(text: Str, basis: Basis, may_round: Bool) -> Contents {
   var reader = csv.named_reader(text, ','), contents = Contents {}
   columns = find_columns(edit reader, basis)
+  may_have_break = lines.has_quoted_break(text)
   while reader.next() {
+    if may_have_break and has_line_break(reader.row) {
+      fail Invalid.bad_line(reader.line, :line_break)
+    }
+
     row = parse_row(reader.row, columns, may_round) catch mistake {
       fail Invalid.bad_line(reader.line, mistake)
     }
