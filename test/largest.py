@@ -73,6 +73,29 @@ for first, last in periods:
     for expected in worst_decline(first, last), volatility_and_beta(first, last):
         assert expected in " ".join(report.split()), f"expected {expected} in:\n{report}"
 
+# A file with only the first three dates changes no verdict.
+limits = ["--max-volatility", "1", "--max-beta", "1"]
+with open("stale.csv", "w") as stale_file:
+    stale_file.write("date,close\n" + "".join(f"{date},1\n" for date in dates[:3]))
+
+command = [os.environ["PROGRAM"], "-b", "market.csv", "fund.csv", "stale.csv", *limits]
+outcome = subprocess.run(command, stdout=subprocess.PIPE, text=True)
+_, _, volatility, beta = volatility_and_beta(0, len(dates) - 1).split()
+assert outcome.returncode == 1
+assert f"fund   BROKE the volatility limit of 1%: {volatility}\n" in outcome.stdout, outcome.stdout
+assert f"fund   BROKE the beta limit of 1: {beta}\n" in outcome.stdout, outcome.stdout
+
+# This fund peaks on the second date, and stops a day before the benchmark does.
+with open("stopped.csv", "w") as stopped_file:
+    stopped_file.write("date,close\n")
+    stopped_file.writelines(f"{date},{1 + (row == 1)}\n" for row, date in enumerate(dates[:-1]))
+
+unchecked = f"UNCHECKED: recovery needs prices after {dates[-2]}, when it was still down"
+for days, code, verdict in (len(dates) - 2, 1, unchecked), (len(dates) - 1, 0, "within the limits"):
+    command = [os.environ["PROGRAM"], "-b", "market.csv", "stopped.csv", "--max-recovery", str(days)]
+    outcome = subprocess.run(command, stdout=subprocess.PIPE, text=True)
+    assert outcome.returncode == code and outcome.stdout.endswith(f"stopped  {verdict}\n"), outcome
+
 # Closes that are a little under each of the market's give the same report, once they're rounded.
 with open("long.csv", "w") as long_file:
     long_file.write("date,close\n")
