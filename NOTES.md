@@ -1,10 +1,5 @@
 # Notes
 
-## Open questions
-- What should a split or a dividend on a row with no price do? The ticket doesn't say, and dropping
-  it with its row would break rule 3 or 9. For now it counts at the file's next price, as "Other
-  rules" says. Would the club rather have such a file refused?
-
 ## Rules that must always hold
 1. The worst decline has the same dates that a plain scan of the prices would give.
 2. A decline's peak comes before its trough.
@@ -52,6 +47,8 @@
   are accepted.
 - A column whose name only contains "split", such as "Stock Splits", is refused and not ignored,
   unless the file is read by its Adj Close. Two columns with the same name are refused even then.
+- A line break is a line feed or a CR. It's refused in the header and in an ignored column too, since
+  it can hide a row from every column.
 - A dividend doesn't stop long closes from being rounded, and buys shares at the rounded close. It's
   never rounded itself, but zeros after its eighth place are accepted, and -0 is 0.
 - A Return that's too large for a float, above about 1e308%, refuses the run. So do returns too

@@ -82,7 +82,9 @@ that declares a split, a close that rounding would change is refused, since roun
 split into a loss or a gain.
 
 The last line needs no line ending. So a download that was cut off within its last close, from 103
-to 1, can't be told from a real fall, or from a row with no price if the whole close was lost.
+to 1, can't be told from a real fall, or from a row with no price if the whole close was lost. It
+can also spoil a split or a dividend in the last cell: `1:10` cut to `1:1` hides a fall, and a split
+or a dividend that's lost shows as one.
 
 ## Dividends
 
@@ -151,16 +153,20 @@ Funds are ranked over the dates on which every file has a price.
 
 No fund's verdict depends on the report's other funds. The volatility, decline and recovery limits
 judge every price that the fund itself has in the period, and the beta limit all of the period's
-dates that the fund and the benchmark both have. A BROKE line gives the figure for those dates. **The
-tables and ranks still go by the shared dates, so their figure may be on the other side of the
+dates that the fund and the benchmark both have. A BROKE line gives the figure for those dates.
+**The tables and ranks go by the shared dates, so their figure may be on the other side of the
 limit,** and a BROKE line may name a decline that they don't show.
 
 An end that the period leaves open runs to the fund's own first or last price, so with no `--period`
 the limits judge its whole history. To hold old and young funds to the same years, name those years.
 
+A fall between two periods, as over New Year, is in neither. So start a period on the last trading
+day of the one before, as in `-p 2019-12-31..2020-12-31 -p 2020-12-31..2021-12-31`. A year's Return
+then includes its first trading day too.
+
 A fund's prices may stop while it's down, as when it's suspended. If it hasn't broken the recovery
-limit by then, its deadline is that decline's peak plus the limit's days. If the benchmark has a price
-in the period on or after the deadline, the exit code is 1 and the fund gets this line:
+limit by then, its deadline is that decline's peak plus the limit's days. If the benchmark has a
+price in the period on or after the deadline, the exit code is 1 and the fund gets this line:
 
 ```
 UNCHECKED: recovery needs prices after 2020-01-07, when it was still down
@@ -197,8 +203,8 @@ by multiplying out just the splits and dividends between the two rows.
 
 | | Time | Memory |
 |-|-|-|
-| The whole history | 50 to 70 ms | 34 to 39 MB |
-| 77 periods, a report of 31 MB | 90 to 150 ms | 42 to 45 MB |
+| The whole history | 55 to 75 ms | 34 to 40 MB |
+| 77 periods, a report of 31 MB | 110 to 160 ms | 45 to 50 MB |
 
 Over the whole history, about a third of that is the system copying the files. Without AVX-512 it
 takes up to half as long again, and files that go to the CSV library take about five times as long.
@@ -206,7 +212,8 @@ With a row that has no price in every file, it took 0.35 s, and with long closes
 slow/make_screen.py writes this screen, and slow/time_screen.py times it. A fund and a benchmark
 with a price for every possible date, 3.65 million each, took 0.3 s and 275 MB, or 1.2 to 1.7 s and
 340 MB with long closes. With `--total-return`, they took about 2 s and 400 MB with monthly
-dividends, and 13 s and 2.5 GB with daily ones.
+dividends, and 13 s and 2.5 GB with daily ones. The limits on volatility and beta add up to a third
+to a run's time and memory.
 
 ## What's proved, and what's tested
 
@@ -228,7 +235,7 @@ arguments.
 | The decline and recovery limits see every price that the fund has in the period, and none outside it. So neither the benchmark nor another fund can change whether it broke them | `compare`, `Holding.has`, `Limits.findings`, `other_files_change_no_breach` |
 | A fund breaks the decline limit just if someone who bought in the period lost more than it allows, and the recovery limit just if someone waited longer. For a buyer who's still down at the fund's last price in the period, the wait is counted only to the next day | `Limits.findings` |
 | A fund that hasn't broken the recovery limit is UNCHECKED on it just if a buyer is still down at its last price in the period, and the benchmark has a price in the period on or after that buyer's deadline. No other fund can change that | `compare`, `Limits.findings`, `other_files_change_no_breach` |
-| A fund is shown as within the limits only if none of that is so, and its volatility and beta, as worked out, are known and within any limits on them. The verdict behind the exit code asks that of every fund and period | `Limits.findings`, `Report.add_all_clear`, `Comparison.is_within_limits` |
+| A fund is shown as within the limits only if it broke neither of those limits, its recovery isn't UNCHECKED, and its volatility and beta, as worked out, are known and within any limits on them. The verdict behind the exit code asks that of every fund and period | `Limits.findings`, `Report.add_all_clear`, `Comparison.is_within_limits` |
 | Every fund is ranked once, by the measure that was asked for. Its rank is one more than the number of funds that beat it, so funds that tie share a rank | `Comparison.standings` |
 
 These are about runs that give a report. It isn't proved that a good file is accepted, or that the
@@ -254,6 +261,8 @@ here they're only tested. The claims call them `floats.are_exact()`.
 - Reading: that each line of a file becomes one row, with the right date, close, split and dividend.
   The quick reader is compared with the CSV library on generated and damaged files, and
   test/layouts.py tries the built program's readers.
+- Refusing a line break in a cell, a missing Adj Close beside a close, and a capital gains column.
+  Each is tried on generated files.
 - Which rows have no price. Reports for generated files with such rows are compared with those for
   files without, as test/gaps.py does for the longest.
 - Which columns are read, and the "Price only" lines. `find_columns` is only proved to pick no

@@ -1,5 +1,8 @@
 # Reviews
 
+The owner has settled all eleven cases below. Cases 1, 3, 7 and 10, and the capital gains in case 9,
+have been changed as README.md describes. The others stay as they are.
+
 ## 2027-01-07, of commit 1ea3e90
 
 **No bug found.**
