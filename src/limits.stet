@@ -194,8 +194,6 @@ proof fn the_slump_decides(club: Limits, fund: Risk, truth: Rides, breach: Wante
   require club.are_watched_by(breach),
     risk.ends_as(fund.own_slump, fund.benchmark_last, truth, breach)
   claim club.is_due(fund) == club.recovery_is_due_in(truth)
-
-  unfold episodes.is_slump(fund.own_slump, truth.own)
 }
 
 proof fn the_worst_decides(worst: Episode, ride: Ride, limit: Percent) {
