@@ -124,7 +124,7 @@ pub fn compare(take screen: Screen, periods: [Period], request: Request) -> Comp
     }
   }
 
-  // Rule 14: a deadline is held against the benchmark's last price in the period.
+  // Rule 6: a deadline is held against the benchmark's last price in the period.
   claim if succeeds {
     every span in result.spans {
       span.period.ends_on(span.benchmark_last, (old screen).calendar.days)

@@ -55,7 +55,7 @@ spec fn declares(quote: Quote, whole: Outcome) -> Bool {
     and quote.dividend * whole.shares == whole.cash
 }
 
-// Rules 3, 9 and 12: these have just the dates and closes that were written. Each after the first
+// Rules 3, 9 and 11: these have just the dates and closes that were written. Each after the first
 // declares exactly what its own row did, with all the gaps since the price before it.
 pub spec fn stand_for(quotes: [Quote], written: [Quote], gaps: [Gap]) -> Bool {
   quotes.size == written.size and every row, quote in quotes {

@@ -39,7 +39,7 @@ pub spec fn Limits.recovery_is_broken_on(self, ride: Ride) -> Bool {
   @recovery_days is some(days) and not ride.waits_at_most(days)
 }
 
-// Rule 14: its prices stop while a buyer is down, and the benchmark's go on to that buyer's
+// Rule 6: its prices stop while a buyer is down, and the benchmark's go on to that buyer's
 // deadline.
 pub spec fn Limits.recovery_is_due_in(self, truth: Rides) -> Bool {
   @recovery_days is some(days) and truth.own.leaves_someone_due(days, truth.benchmark_last)
@@ -151,7 +151,7 @@ pub inline fn Limits.findings(self, risks: Risks, period: Size) -> List<Finding>
         == @recovery_is_broken_on(risks.truths[period].own)
   }
 
-  // Rule 14: a recovery that isn't known to be late is unchecked just if it's due.
+  // Rule 6: a recovery that isn't known to be late is unchecked just if it's due.
   claim if floats.are_exact() {
     truth = risks.truths[period]
     result.any(finding => finding is :no_recovery(_))

@@ -136,7 +136,7 @@ pub fn columns_of(text: Str, basis: Basis) -> Columns? {
 }
 
 fn find_columns(edit reader: csv.Reader, basis: Basis) -> Columns {
-  // Rule 11: a price ignores the dividends.
+  // Rule 10: a price ignores the dividends.
   claim if succeeds and basis is :price { not result.give_dividends() }
 
   // Rules 3 and 9: what an adjusted close includes isn't counted again.

@@ -1,4 +1,4 @@
-// Works out the volatility and beta that the club's limits judge. Rule 13: nothing here is given
+// Works out the volatility and beta that the club's limits judge. Rule 7: nothing here is given
 // another fund's prices, or the dates that the funds share, so those can't change a verdict.
 import time { DayNumber }
 import ./calendar { Period }

@@ -24,7 +24,7 @@ pub proof fn other_files_change_no_breach(
   claim club.decline_is_broken_on(ours) == club.decline_is_broken_on(theirs)
   claim club.recovery_is_broken_on(ours) == club.recovery_is_broken_on(theirs)
 
-  // Rule 13: nor, if their benchmarks stop on the same day, whether its recovery is unchecked.
+  // If their benchmarks stop on the same day, its recovery is unchecked in both or in neither.
   claim if a.spans[period_a].benchmark_last == b.spans[period_b].benchmark_last {
     club.recovery_is_due_in(a.entries[fund_a].risks.truths[period_a])
       == club.recovery_is_due_in(b.entries[fund_b].risks.truths[period_b])
