@@ -3,47 +3,15 @@ import decimal
 import random
 import time { Date }
 import server/scenarios { CommandResult, run_command, start_command, write_file }
+import ./end_to_end/machine {
+  bold, calm, expect_refusal, market, on_empty_disk, refused, with_files, write_monthly,
+}
 import ./history { Quote, Split }
 import ./plain
 import ./plain_report { Choices, File }
 
-const market = """
-  date,close
-  2024-01-01,100
-  2024-01-08,110
-  2024-01-15,99
-  2024-01-22,99
-  2024-01-29,118.8
-  """
-
-// This doubles each of the market's moves, and splits on the way down.
-const bold = """
-  date,close,split
-  2024-01-01,300,
-  2024-01-08,360,
-  2024-01-15,96,3:1
-  2024-01-22,96,
-  2024-01-29,134.4,
-  """
-
-// Its crash comes before the other files start.
-const calm = """
-  date,close
-  2023-12-25,500
-  2024-01-01,50
-  2024-01-08,49
-  2024-01-15,49.5
-  2024-01-22,48
-  2024-01-29,49
-  """
-
-fn with_files(scene: fn()) {
-  files = [("market.csv", market), ("bold.csv", bold), ("calm.csv", calm)]
-  scenarios.run(main, autostart: false, files: files.map(x => (x.0, x.1.bytes)), scene)
-}
-
 test "a whole report" with scenarios {
-  with_files(() => {
+  with_files([market, bold, calm], () => {
     expected = """
       2024-01-01 to 2024-01-29: 5 dates that every file covers
       Left out of calm: 1 date that another file lacks
@@ -66,7 +34,7 @@ test "a whole report" with scenarios {
 }
 
 test "each period gets its own report" with scenarios {
-  with_files(() => {
+  with_files([market, bold], () => {
     early = run_command("-b market.csv bold.csv -p ..2024-01-10").stdout
     late = run_command("-b market.csv bold.csv -p 2024-01-02..").stdout
     expect early.starts_with("2024-01-01 to 2024-01-08: 2 dates")
@@ -78,7 +46,7 @@ test "each period gets its own report" with scenarios {
 }
 
 test "a fund's next worst declines follow its worst" with scenarios {
-  with_files(() => {
+  on_empty_disk(() => {
     write_file("saw.csv", "date,close\n2024-01-01,10\n2024-01-02,9\n2024-01-03,10\n2024-01-04,5\n")
     worst = "saw    50.00%  2024-01-03  2024-01-04  not yet         0+ days    1+ days\n"
     next = "       10.00%  2024-01-01  2024-01-02  2024-01-03        1 day     2 days\n"
@@ -88,7 +56,7 @@ test "a fund's next worst declines follow its worst" with scenarios {
 }
 
 test "each broken limit is named, and the exit code is 1" with scenarios {
-  with_files(() => {
+  with_files([market, bold, calm], () => {
     club = "--max-volatility 50 --max-beta 1.9999 --max-decline 19.99 --max-recovery 20"
     outcome = run_command("-b market.csv bold.csv calm.csv {club}")
     expect outcome.exit_code == 1
@@ -106,7 +74,7 @@ test "each broken limit is named, and the exit code is 1" with scenarios {
 }
 
 test "the limits apply in every period, and not to the benchmark" with scenarios {
-  with_files(() => {
+  with_files([market, bold, calm], () => {
     outcome = run_command("-b market.csv calm.csv --max-decline 4 -p 2024-01-01..")
     expect outcome.exit_code == 0
     expect outcome.stdout.ends_with("calm  within the limits\n")
@@ -116,7 +84,7 @@ test "the limits apply in every period, and not to the benchmark" with scenarios
 }
 
 test "a hole in another file doesn't hide a crash from the limits" with scenarios {
-  with_files(() => {
+  with_files([market], () => {
     write_file("flash.csv", "date,close\n2024-01-01,10\n2024-01-03,6\n2024-01-08,10\n")
     outcome = run_command("-b market.csv flash.csv --max-decline 30")
     expect outcome.exit_code == 1
@@ -126,7 +94,7 @@ test "a hole in another file doesn't hide a crash from the limits" with scenario
 }
 
 test "a hole at either end of a period doesn't hide a crash from the limits" with scenarios {
-  with_files(() => {
+  with_files([market], () => {
     // The market has no price from the 9th to the 14th.
     flash = """
       date,close
@@ -148,8 +116,8 @@ test "a hole at either end of a period doesn't hide a crash from the limits" wit
 }
 
 test "the limits run to an end that's named, and to the fund's own otherwise" with scenarios {
-  with_files(() => {
-    write_file("late.csv", market + "\n2024-02-05,10\n")
+  with_files([market, calm], () => {
+    write_file("late.csv", market.text + "\n2024-02-05,10\n")
     command = "-b market.csv calm.csv late.csv --max-decline 50"
     early = "calm  BROKE the decline limit of 50%: 90.40% from 2023-12-25 to 2024-01-22\n"
     late = "late  BROKE the decline limit of 50%: 91.58% from 2024-01-29 to 2024-02-05\n"
@@ -163,19 +131,8 @@ test "the limits run to an end that's named, and to the fund's own otherwise" wi
   })
 }
 
-const month_ends: List<Text> = [
-  "2020-01-31", "2020-02-28", "2020-03-31", "2020-04-30", "2020-05-29", "2020-06-30", "2020-07-31",
-]
-
-// Writes a file with one of these closes, which have spaces between them, for each month.
-fn write_monthly(path: Str, closes: Str, first_month: Size = 0) {
-  var text = "date,close\n"
-  for at, close in closes.words().list() { text.add("{month_ends[first_month + at]},{close}\n") }
-  write_file(path, text)
-}
-
 test "an out-of-date fund doesn't clear one that crashed later" with scenarios {
-  with_files(() => {
+  on_empty_disk(() => {
     write_monthly("market.csv", "100 102 99 90 95")
     write_monthly("growth.csv", "50 52 50 31.2 35")
     write_monthly("stale.csv", "10 10.1 10.3")
@@ -207,7 +164,7 @@ test "an out-of-date fund doesn't clear one that crashed later" with scenarios {
 }
 
 test "a young fund doesn't clear one that crashed earlier" with scenarios {
-  with_files(() => {
+  on_empty_disk(() => {
     write_monthly("market.csv", "100 90 95 101 100 104")
     write_monthly("old.csv", "80 56 70 81 80 82")
     write_monthly("young.csv", "20 20.1 20.4", first_month: 3)
@@ -242,7 +199,7 @@ test "a young fund doesn't clear one that crashed earlier" with scenarios {
 }
 
 test "an out-of-date fund doesn't clear another of volatility and beta" with scenarios {
-  with_files(() => {
+  on_empty_disk(() => {
     write_monthly("market.csv", "100 102 101 93 98 103 105")
     write_monthly("growth.csv", "50 50.9 50.6 42 47 53 54")
     write_monthly("stale.csv", "20 20.1 20.15")
@@ -275,7 +232,7 @@ test "an out-of-date fund doesn't clear another of volatility and beta" with sce
 }
 
 test "a new fund doesn't leave another's volatility and beta unchecked" with scenarios {
-  with_files(() => {
+  on_empty_disk(() => {
     write_monthly("market.csv", "100 102 101 93 98 103 105")
     write_monthly("steady.csv", "30 30.3 30.2 29.5 30 30.6 30.7")
     write_monthly("new.csv", "10 10.3", first_month: 5)
@@ -308,7 +265,7 @@ test "a new fund doesn't leave another's volatility and beta unchecked" with sce
 }
 
 test "volatility is judged after the benchmark stops, and beta only until then" with scenarios {
-  with_files(() => {
+  on_empty_disk(() => {
     write_monthly("market.csv", "100 102 101 93")
     write_monthly("wild.csv", "40 40 40.2 40.1 33 41 36")
     write_file(
@@ -356,7 +313,7 @@ test "volatility is judged after the benchmark stops, and beta only until then" 
 }
 
 test "an out-of-date benchmark doesn't cut a recovery short, but a named end does" with scenarios {
-  with_files(() => {
+  on_empty_disk(() => {
     write_monthly("market.csv", "100 102 99")
     write_monthly("slow.csv", "40 44 42 43 44 45")
     stdout = """
@@ -399,7 +356,7 @@ test "an out-of-date benchmark doesn't cut a recovery short, but a named end doe
 }
 
 test "a hole in another file doesn't make a recovery late" with scenarios {
-  with_files(() => {
+  with_files([market], () => {
     write_file("quick.csv", "date,close\n2024-01-01,9\n2024-01-08,6\n2024-01-09,9\n2024-01-29,9\n")
     expect run_command("-b market.csv quick.csv --max-recovery 8").exit_code == 0
     expect run_command("-b market.csv quick.csv --max-recovery 7").exit_code == 1
@@ -408,7 +365,7 @@ test "a hole in another file doesn't make a recovery late" with scenarios {
 
 test "a fund that stops while down is unchecked once the benchmark reaches its deadline"
     with scenarios {
-  with_files(() => {
+  on_empty_disk(() => {
     write_file(
       "market.csv",
       """
@@ -542,7 +499,7 @@ test "a fund that stops while down is unchecked once the benchmark reaches its d
 }
 
 test "a limit that can't be checked is said to be so" with scenarios {
-  with_files(() => {
+  with_files([market, calm], () => {
     outcome = run_command("-b market.csv calm.csv --max-volatility 90 -p 2024-01-01..2024-01-08")
     expect outcome.exit_code == 1
     expect outcome.stdout.ends_with("calm  UNCHECKED: volatility needs three dates\n")
@@ -550,29 +507,14 @@ test "a limit that can't be checked is said to be so" with scenarios {
 }
 
 test "files with the same name go by their paths" with scenarios {
-  with_files(() => {
-    write_file("bold", calm)
+  with_files([market, bold], () => {
+    write_file("bold", calm.text)
     expect run_command("-b market.csv bold.csv bold").stdout.contains("2  bold.csv ")
   })
 }
 
-fn refused(message: Str) -> CommandResult {
-  CommandResult { exit_code: 2, stderr: "risk-report: {message}\n" }
-}
-
-// As a fund or as the benchmark, and even if the period has none of its rows.
-fn expect_refusal(text: Str, reason: Str, basis: Str = "--total-return ") {
-  files = each("-b market.csv fund.csv", "-b fund.csv market.csv")
-  period = each("", " -p 2024-01-01..")
-  with_files(() => {
-    write_file("market.csv", "date,close\n2020-01-01,100\n2020-01-02,101\n2020-01-03,100.5\n")
-    write_file("fund.csv", text)
-    expect run_command("{basis}--max-decline 25 {files}{period}") == refused("fund.csv: {reason}")
-  })
-}
-
 test "bad input gets a reason and no report" with scenarios {
-  with_files(() => {
+  with_files([market, bold, calm], () => {
     write_file("bad.csv", "date,close,split\n2024-01-01,1,2\n")
     write_file("latin.csv", concat(["date,close,note\n2024-01-01,1,caf", [u8(0xe9)]]))
     expect run_command("-b market.csv latin.csv") == refused("latin.csv: it isn't UTF-8 text")
@@ -590,7 +532,7 @@ test "bad input gets a reason and no report" with scenarios {
 }
 
 test "long closes are rounded, whatever splits another file has" with scenarios {
-  with_files(() => {
+  on_empty_disk(() => {
     write_file(
       "market.csv",
       """
@@ -642,7 +584,7 @@ test "long closes are rounded, whatever splits another file has" with scenarios 
 }
 
 test "the rounded close is the price, for ranks, recoveries and limits" with scenarios {
-  with_files(() => {
+  on_empty_disk(() => {
     write_monthly("market.csv", "100 90 95")
     write_monthly("a.csv", "100 74.999999995 99.999999995")
     write_monthly("b.csv", "100.000000005 75 100")
@@ -676,7 +618,7 @@ test "the rounded close is the price, for ranks, recoveries and limits" with sce
 }
 
 test "a long close is refused beside a split, or if it rounds to 0" with scenarios {
-  with_files(() => {
+  on_empty_disk(() => {
     write_monthly("market.csv", "100 90 95")
     write_file(
       "fund.csv",
@@ -701,7 +643,7 @@ test "a long close is refused beside a split, or if it rounds to 0" with scenari
 }
 
 test "an income fund that breaks the limits by price keeps them with its dividends" with scenarios {
-  with_files(() => {
+  on_empty_disk(() => {
     write_file(
       "market.csv",
       """
@@ -789,7 +731,7 @@ test "an income fund that breaks the limits by price keeps them with its dividen
 
 test "a drop of just the dividend is no loss, and a holding that's exactly back has recovered"
     with scenarios {
-  with_files(() => {
+  on_empty_disk(() => {
     write_file(
       "market.csv",
       """
@@ -867,7 +809,7 @@ test "a drop of just the dividend is no loss, and a holding that's exactly back 
 
 test "a dividend counts on a date that another file lacks, but not on a period's first"
     with scenarios {
-  with_files(() => {
+  on_empty_disk(() => {
     write_file(
       "market.csv",
       """
@@ -948,7 +890,7 @@ test "a dividend counts on a date that another file lacks, but not on a period's
 }
 
 test "an adjusted close isn't adjusted again for splits or dividends" with scenarios {
-  with_files(() => {
+  on_empty_disk(() => {
     write_file(
       "market.csv",
       """
@@ -1006,7 +948,7 @@ test "an adjusted close isn't adjusted again for splits or dividends" with scena
 }
 
 test "the limits count dividends after the shared dates end" with scenarios {
-  with_files(() => {
+  on_empty_disk(() => {
     write_file(
       "market.csv",
       """
@@ -1067,7 +1009,7 @@ test "the limits count dividends after the shared dates end" with scenarios {
 }
 
 test "a bad dividend refuses the run, even outside the period" with scenarios {
-  with_files(() => {
+  on_empty_disk(() => {
     write_file(
       "market.csv",
       """
@@ -1129,7 +1071,7 @@ const december = """
   """
 
 test "a holiday's row changes nothing" with scenarios {
-  with_files(() => {
+  on_empty_disk(() => {
     write_file("market.csv", december)
     write_file(
       "fund.csv",
@@ -1163,7 +1105,7 @@ test "a holiday's row changes nothing" with scenarios {
 }
 
 test "a date with no price is left out of the other files, and not of its own" with scenarios {
-  with_files(() => {
+  on_empty_disk(() => {
     write_file("market.csv", december)
     write_file(
       "export.csv",
@@ -1213,7 +1155,7 @@ test "a date with no price is left out of the other files, and not of its own" w
 
 test "a row with no price is never a peak, a trough, a recovery or an end for the limits"
     with scenarios {
-  with_files(() => {
+  on_empty_disk(() => {
     write_file(
       "market.csv",
       """
@@ -1286,7 +1228,7 @@ test "a row with no price is never a peak, a trough, a recovery or an end for th
 }
 
 test "for a total return, the adjusted close decides whether a row has a price" with scenarios {
-  with_files(() => {
+  on_empty_disk(() => {
     write_file("market.csv", december)
     write_file(
       "fund.csv",
@@ -1346,7 +1288,7 @@ test "a capital gains column is refused, and its payout isn't shown as a loss" w
 }
 
 test "an adjusted close allows for capital gains" with scenarios {
-  with_files(() => {
+  on_empty_disk(() => {
     write_file(
       "market.csv",
       """
@@ -1393,7 +1335,7 @@ test "an adjusted close allows for capital gains" with scenarios {
 }
 
 test "a split or a dividend on a row with no price is neither a loss nor a gain" with scenarios {
-  with_files(() => {
+  on_empty_disk(() => {
     flat = """
       date,close,split,dividend
       2023-12-21,100,,
@@ -1431,7 +1373,7 @@ test "rows with no price don't excuse a bad file" with scenarios {
     ("21,null 22,", "there are no prices"),
   )
 
-  with_files(() => {
+  on_empty_disk(() => {
     write_file("market.csv", december)
     write_file("fund.csv", "date,close\n" + rows.words().map(row => "2023-12-{row}\n").join(""))
     expect run_command("-b market.csv fund.csv") == refused("fund.csv: {message}")
@@ -1448,7 +1390,7 @@ test "ditto marks are refused, and don't swallow a row" with scenarios {
 }
 
 test "of several bad files among many, the first is named" with scenarios {
-  with_files(() => {
+  with_files([market, bold, calm], () => {
     write_file("bad.csv", "date,close\n2024-02-30,1\n")
     good = "bold.csv calm.csv ".repeat(each(1, 2, 20))
     expect run_command("-b market.csv {good}bad.csv gone.csv {good}gone.csv")
@@ -1457,7 +1399,7 @@ test "of several bad files among many, the first is named" with scenarios {
 }
 
 test "a reader that goes away ends the tool with 141" with scenarios {
-  with_files(() => {
+  with_files([market, bold], () => {
     process = start_command("-b market.csv bold.csv")
     process.close_output()
     expect process.wait_for_exit(1m) == 141
@@ -1536,7 +1478,7 @@ fn arguments(choices: Choices) -> Text {
 }
 
 fn expect_plain_report(files: [File], texts: [Text], choices: Choices) {
-  with_files(() => {
+  on_empty_disk(() => {
     for at, file in files { write_file("{file.name}.csv", texts[at]) }
     names = files.map(file => "{file.name}.csv").join(" ")
     outcome = run_command("{arguments(choices)} -b {names}")
@@ -1676,7 +1618,7 @@ test "no other file or limit changes whether a fund broke the decline or recover
   period = "{basis}-p {period_end(first)}..{period_end(last)}"
   decline = "--max-decline {rng.below(60)}"
   recovery = "--max-recovery {rng.below(2 * size)}"
-  with_files(() => {
+  on_empty_disk(() => {
     write_file("a.csv", plain.csv_text(fund, edit rng, has_dividends))
 
     // These start late, stop early and have holes, but share the fund's two middle dates.
@@ -1718,7 +1660,7 @@ test "no other fund changes a fund's verdict on any limit" (seed: u32) with scen
     max_volatility: rng.below(300),
   }
 
-  with_files(() => {
+  on_empty_disk(() => {
     // Each starts late, stops early and has holes, but they all have the two middle dates.
     for name in ["market", "a", "other"] {
       sample = plain.Sample {
