@@ -1,6 +1,7 @@
 // Rule 7: the dates that other files lack can't clear a fund of a limit, or make it break one.
 import random
 import server/scenarios { CommandResult, run_command, write_file }
+import ../history { Quote }
 import ../plain
 import ../plain_report { Choices }
 import ./generators { any_choices, any_file, arguments, period_end }
@@ -227,13 +228,26 @@ test "volatility is judged after the benchmark stops, and beta only until then" 
   })
 }
 
-// What the run says of the fund "a" and this kind of limit, for each period that broke it.
-fn breaches(command: Str, kind: Str) -> List<Text> {
+// Every line of the run's verdicts that's about the fund "a".
+fn verdicts(command: Str) -> List<Text> {
   outcome = run_command(command)
   expect outcome.exit_code <= 1
-  outcome.stdout.lines()
-    .filter(line => line.starts_with("a ") and line.contains("BROKE the {kind} limit"))
+  outcome.stdout.split_text("The club's limits\n")
+    .list()[1..]
+    .flat_map(rest => rest.cut_text("\n\n").0.lines())
+    .filter(line => line.starts_with("a "))
     .map(line => line[1..].trim().text())
+}
+
+fn breaches(command: Str, kind: Str) -> List<Text> {
+  verdicts(command).filter(line => line.starts_with("BROKE the {kind} limit"))
+}
+
+// The result may start late, stop early and have holes, but it keeps the two middle quotes.
+fn with_holes(quotes: [Quote], edit rng: random.Rng) -> List<Quote> {
+  middle = quotes.size / 2
+  (start, end) = (rng.below(middle + 1), middle + 2 + rng.below(quotes.size - middle - 1))
+  quotes[start..end].filter(quote => quotes[middle..middle + 2].has(quote) or rng.chance(0.9))
 }
 
 test "no other file or limit changes whether a fund broke the decline or recovery limit" (seed: u32)
@@ -253,11 +267,8 @@ test "no other file or limit changes whether a fund broke the decline or recover
   on_empty_disk(() => {
     write_file("a.csv", plain.csv_text(fund, edit rng, has_dividends))
 
-    // These start late, stop early and have holes, but share the fund's two middle dates.
     for name in ["market", "other"] {
-      (start, end) = (rng.below(middle + 1), middle + 2 + rng.below(fund.size - middle - 1))
-      var quotes =
-        fund[start..end].filter(quote => fund[middle..middle + 2].has(quote) or rng.chance(0.9))
+      var quotes = with_holes(fund, edit rng)
       for edit quote in quotes { quote.close = 1 + rng.below(100) }
       write_file("{name}.csv", plain.csv_text(quotes, edit rng))
     }
@@ -267,17 +278,6 @@ test "no other file or limit changes whether a fund broke the decline or recover
     expect breaches(together, "recovery")
       == breaches("{period} {recovery} -b a.csv a.csv", "recovery")
   })
-}
-
-// Every line of the run's verdicts that's about the fund "a".
-fn verdicts(command: Str) -> List<Text> {
-  outcome = run_command(command)
-  expect outcome.exit_code <= 1
-  outcome.stdout.split_text("The club's limits\n")
-    .list()[1..]
-    .flat_map(rest => rest.cut_text("\n\n").0.lines())
-    .filter(line => line.starts_with("a "))
-    .map(line => line[1..].trim().text())
 }
 
 test "no other fund changes a fund's verdict on any limit" (seed: u32) with scenarios {
@@ -293,7 +293,6 @@ test "no other fund changes a fund's verdict on any limit" (seed: u32) with scen
   }
 
   on_empty_disk(() => {
-    // Each starts late, stops early and has holes, but they all have the two middle dates.
     for name in ["market", "a", "other"] {
       sample = plain.Sample {
         shape: :walk,
@@ -302,8 +301,7 @@ test "no other fund changes a fund's verdict on any limit" (seed: u32) with scen
         seed: u32.wrap(rng.next()),
       }
 
-      quotes = sample.quotes(middle + 2 + rng.below(middle))[rng.below(middle + 1)..]
-        .filter(quote => middle <= quote.day <= middle + 1 or rng.chance(0.9))
+      quotes = with_holes(sample.quotes(2 * middle + 1), edit rng)
       write_file("{name}.csv", plain.csv_text(quotes, edit rng, sample.has_dividends))
     }
 
