@@ -2,12 +2,9 @@ import big
 import sim
 import tasks
 import ./plain { Fraction }
+import ./screens
 
-fn prices_of(quotes: [Quote]) -> Prices {
-  rows = Table(quotes)
-  Prices(rows, Calendar(rows.keys) else panic("they're real dates"))
-    else panic("they're real dates")
-}
+fn prices_of(quotes: [Quote]) -> Prices { screens.of([quotes.list()]).inputs[0].prices }
 
 test "the values are in proportion to the exact ones" (sample: plain.Sample) {
   quotes = sample.quotes(20)
