@@ -1,6 +1,7 @@
 #!/usr/bin/env python3
-"""Runs the built program on a price for every date that it accepts, 3.65 million in each file, and
-compares its report with a plain scan in exact integers."""
+"""Runs the built program on a price for every date that it accepts, 3.65 million in each file.
+It checks the figures against a plain scan, the verdicts beside a stale fund, the verdict on a fund
+that stops while it's down, and the rounding of long closes."""
 import calendar
 import math
 import os
@@ -65,44 +66,59 @@ def volatility_and_beta(first, last):
     return f"1 fund {volatility:.2f}% {beta:.2f} "
 
 
-periods = [(0, len(dates) - 1), (1_000_003, 2_345_678), (19_000, 21_001), (10_000, 10_200)]
-for first, last in periods:
-    period = f"{dates[first]}..{dates[last]}"
-    command = [os.environ["PROGRAM"], "-b", "market.csv", "fund.csv", "-n", "1", "-p", period]
-    report = subprocess.run(command, check=True, stdout=subprocess.PIPE, text=True).stdout
-    for expected in worst_decline(first, last), volatility_and_beta(first, last):
-        assert expected in " ".join(report.split()), f"expected {expected} in:\n{report}"
-
-# A file with only the first three dates changes no verdict.
-limits = ["--max-volatility", "1", "--max-beta", "1"]
-with open("stale.csv", "w") as stale_file:
-    stale_file.write("date,close\n" + "".join(f"{date},1\n" for date in dates[:3]))
-
-command = [os.environ["PROGRAM"], "-b", "market.csv", "fund.csv", "stale.csv", *limits]
-outcome = subprocess.run(command, stdout=subprocess.PIPE, text=True)
-_, _, volatility, beta = volatility_and_beta(0, len(dates) - 1).split()
-assert outcome.returncode == 1
-assert f"fund   BROKE the volatility limit of 1%: {volatility}\n" in outcome.stdout, outcome.stdout
-assert f"fund   BROKE the beta limit of 1: {beta}\n" in outcome.stdout, outcome.stdout
-
-# This fund peaks on the second date, and stops a day before the benchmark does.
-with open("stopped.csv", "w") as stopped_file:
-    stopped_file.write("date,close\n")
-    stopped_file.writelines(f"{date},{1 + (row == 1)}\n" for row, date in enumerate(dates[:-1]))
-
-unchecked = f"UNCHECKED: recovery needs prices after {dates[-2]}, when it was still down"
-for days, code, verdict in (len(dates) - 2, 1, unchecked), (len(dates) - 1, 0, "within the limits"):
-    command = [os.environ["PROGRAM"], "-b", "market.csv", "stopped.csv", "--max-recovery", str(days)]
+def run(*arguments, benchmark="market.csv", exit_code=0):
+    command = [os.environ["PROGRAM"], "-b", benchmark, *arguments]
     outcome = subprocess.run(command, stdout=subprocess.PIPE, text=True)
-    assert outcome.returncode == code and outcome.stdout.endswith(f"stopped  {verdict}\n"), outcome
+    assert outcome.returncode == exit_code, outcome
+    return outcome.stdout
 
-# Closes that are a little under each of the market's give the same report, once they're rounded.
-with open("long.csv", "w") as long_file:
-    long_file.write("date,close\n")
-    for date, index in zip(dates, market):
-        long_file.write(f"{date},{(index - 1) // 100}.{(index - 1) % 100:02}99999950341797\n")
 
-command = [os.environ["PROGRAM"], "-b", "market.csv", "fund.csv", "-n", "99"]
-rounded = subprocess.run(command, check=True, stdout=subprocess.PIPE).stdout
-os.replace("long.csv", "market.csv")
-assert subprocess.run(command, check=True, stdout=subprocess.PIPE).stdout == rounded
+def check_figures():
+    """The worst decline, the volatility and the beta are those that a plain scan finds."""
+    periods = [(0, len(dates) - 1), (1_000_003, 2_345_678), (19_000, 21_001), (10_000, 10_200)]
+    for first, last in periods:
+        report = run("fund.csv", "-n", "1", "-p", f"{dates[first]}..{dates[last]}")
+        for expected in worst_decline(first, last), volatility_and_beta(first, last):
+            assert expected in " ".join(report.split()), f"expected {expected} in:\n{report}"
+
+
+def check_stale_fund():
+    """A fund with only the first three dates doesn't change another's volatility or beta verdict."""
+    with open("stale.csv", "w") as stale_file:
+        stale_file.write("date,close\n" + "".join(f"{date},1\n" for date in dates[:3]))
+
+    report = run("fund.csv", "stale.csv", "--max-volatility", "1", "--max-beta", "1", exit_code=1)
+    _, _, volatility, beta = volatility_and_beta(0, len(dates) - 1).split()
+    assert f"fund   BROKE the volatility limit of 1%: {volatility}\n" in report, report
+    assert f"fund   BROKE the beta limit of 1: {beta}\n" in report, report
+
+
+def check_stopped_fund():
+    """A fund that stops while it's down is UNCHECKED just if the benchmark reaches its deadline."""
+    # It peaks on the second date, and stops a day before the benchmark does.
+    with open("stopped.csv", "w") as stopped_file:
+        stopped_file.write("date,close\n")
+        stopped_file.writelines(f"{date},{1 + (row == 1)}\n" for row, date in enumerate(dates[:-1]))
+
+    unchecked = f"UNCHECKED: recovery needs prices after {dates[-2]}, when it was still down"
+    cases = [(len(dates) - 2, 1, unchecked), (len(dates) - 1, 0, "within the limits")]
+    for days, exit_code, verdict in cases:
+        report = run("stopped.csv", "--max-recovery", str(days), exit_code=exit_code)
+        assert report.endswith(f"stopped  {verdict}\n"), report
+
+
+def check_long_closes():
+    """Closes that are a little under each of the market's give the same report, once rounded."""
+    os.mkdir("long")
+    with open("long/market.csv", "w") as long_file:
+        long_file.write("date,close\n")
+        for date, index in zip(dates, market):
+            long_file.write(f"{date},{(index - 1) // 100}.{(index - 1) % 100:02}99999950341797\n")
+
+    assert run("fund.csv", "-n", "99", benchmark="long/market.csv") == run("fund.csv", "-n", "99")
+
+
+check_figures()
+check_stale_fund()
+check_stopped_fund()
+check_long_closes()
