@@ -1,5 +1,4 @@
 // Reports with --total-return, from a dividend column or an adjusted close.
-import time { Date }
 import server/scenarios { CommandResult, run_command, write_file }
 import ./machine { expect_refusal, on_empty_disk, refused }
 

@@ -112,3 +112,38 @@ test "a long close is refused beside a split, or if it rounds to 0" with scenari
     )
   })
 }
+
+test "a later split on a row with no price refuses the first long close" with scenarios {
+  on_empty_disk(() => {
+    write_file(
+      "market.csv",
+      """
+        date,close
+        2021-03-01,100
+        2021-03-02,101
+        2021-03-03,99
+        2021-03-04,100.5
+        2021-03-05,102
+        2021-03-08,101
+        2021-03-09,103
+        2021-03-10,104
+        """,
+    )
+    write_file(
+      "fund.csv",
+      """
+        date,close,split
+        2021-03-01,20,
+        2021-03-02,20.1000000000,
+        2021-03-03,20.300000001,
+        2021-03-04,20.400000002,
+        2021-03-05,null,2:1
+        2021-03-08,10.3,
+        """,
+    )
+    expect run_command("-b market.csv fund.csv") == refused(
+      "fund.csv: line 4: the close has more than 8 decimal places, and can't be rounded because "
+        + "the file declares a split"
+    )
+  })
+}

@@ -54,11 +54,15 @@ const month_ends: List<Text> = [
   "2020-01-31", "2020-02-28", "2020-03-31", "2020-04-30", "2020-05-29", "2020-06-30", "2020-07-31",
 ]
 
-// Writes a file with one of these closes, which have spaces between them, for each month.
-pub fn write_monthly(path: Str, closes: Str, first_month: Size = 0) {
+// Writes a file with one of these closes, which have spaces between them, for each date.
+pub fn write_closes(path: Str, dates: [Text], closes: Str) {
   var text = "date,close\n"
-  for at, close in closes.words().list() { text.add("{month_ends[first_month + at]},{close}\n") }
+  for at, close in closes.words().list() { text.add("{dates[at]},{close}\n") }
   write_file(path, text)
+}
+
+pub fn write_monthly(path: Str, closes: Str, first_month: Size = 0) {
+  write_closes(path, month_ends[first_month..], closes)
 }
 
 pub fn refused(message: Str) -> CommandResult {

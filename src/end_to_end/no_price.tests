@@ -250,3 +250,85 @@ test "rows with no price don't excuse a bad file" with scenarios {
     expect run_command("-b market.csv fund.csv") == refused("fund.csv: {message}")
   })
 }
+
+const march = """
+  date,close
+  2021-03-01,100
+  2021-03-02,101
+  2021-03-03,99
+  2021-03-04,100.5
+  2021-03-05,102
+  2021-03-08,101
+  2021-03-09,103
+  2021-03-10,104
+  """
+
+const carried = """
+  date,close,split,dividend
+  2021-03-01,100,,
+  2021-03-02,,2:1,
+  2021-03-03,50,,
+  2021-03-04,null,null,2
+  2021-03-05,,,1
+  2021-03-08,23,2:1,0.5
+  2021-03-09,24,,
+  2021-03-10,25,,
+  """
+
+test "what's carried to the next price counts in the tables and for the limits" with scenarios {
+  on_empty_disk(() => {
+    write_file("market.csv", march)
+    write_file("carried.csv", carried)
+    write_file(
+      "paying.csv",
+      """
+        date,close,split,dividend
+        2021-03-01,40,,
+        2021-03-02,41,,
+        2021-03-03,38,,1
+        2021-03-04,39,,
+        2021-03-05,38.5,,
+        2021-03-08,39.5,,0.2
+        """,
+    )
+    stdout = """
+      2021-03-01 to 2021-03-08: 3 dates that every file covers
+      Left out of market: 5 dates that another file lacks
+      Left out of carried: 2 dates that another file lacks
+      Left out of paying: 3 dates that another file lacks
+      Dividends are reinvested
+      Price only for market: its file gives no dividends
+
+      Ranked by worst decline, smoothest first
+      Rank  Fund                Volatility  Beta  Worst decline  Return  Per year
+         1  carried                  0.00%  0.00           none   0.00%       n/a
+         2  paying                  50.37%  2.31          2.50%   1.86%       n/a
+            market (benchmark)      21.82%  1.00          1.00%   1.00%       n/a
+
+      Worst declines and recovery times
+      Fund     Decline  Peak        Trough      Recovered   From trough  From peak
+      carried     none
+      paying     2.50%  2021-03-01  2021-03-03  2021-03-08       5 days     7 days
+      market     1.00%  2021-03-01  2021-03-03  2021-03-08       5 days     7 days
+
+      The club's limits
+      carried  within the limits
+      paying   BROKE the decline limit of 0%: 4.88% from 2021-03-02 to 2021-03-03
+      paying   UNCHECKED: recovery needs prices after 2021-03-08, when it was still down
+
+      """
+    command = "-b market.csv --total-return --max-decline 0 --max-recovery 8 carried.csv paying.csv"
+    expect run_command(command) == CommandResult { stdout, exit_code: 1 }
+  })
+}
+
+test "the last date that can't be carried exactly is the one named" with scenarios {
+  on_empty_disk(() => {
+    write_file("market.csv", march)
+    write_file("carried.csv", carried.replace("23,2:1", "23,3:1"))
+    expect run_command("-b market.csv --total-return carried.csv") == refused(
+      "carried.csv: 2021-03-05 has no price, and its split or dividend can't be combined exactly "
+        + "with those up to the next price. Declare it on a row that has a price"
+    )
+  })
+}

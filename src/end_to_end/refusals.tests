@@ -1,7 +1,8 @@
 // Runs that are refused, and which reason they give. Those for a bad dividend, a bad long close or
 // a bad row with no price are with their subjects.
+import time { Date }
 import server/scenarios { run_command, write_file }
-import ./machine { bold, calm, expect_refusal, market, refused, with_files }
+import ./machine { bold, calm, expect_refusal, market, on_empty_disk, refused, with_files }
 
 test "bad input gets a reason and no report" with scenarios {
   with_files([market, bold, calm], () => {
@@ -36,5 +37,50 @@ test "of several bad files among many, the first is named" with scenarios {
     good = "bold.csv calm.csv ".repeat(each(1, 2, 20))
     expect run_command("-b market.csv {good}bad.csv gone.csv {good}gone.csv")
       == refused("bad.csv: line 2: the date must be a real one, written as 2020-12-31")
+  })
+}
+
+// For forty days, each of its shares becomes four billion.
+fn exploding() -> Text {
+  start = Date.parse("2021-01-01") else panic("it's a real date")
+  rows = List.filled_by(45, row => {
+    split = if 1 <= row <= 40 { "4000000000:1" } else { "" }
+    "{Date.from_day_number(start.day_number() + row)},1,{split}\n"
+  })
+
+  "date,close,split\n" + rows.join("")
+}
+
+// Those forty days are between its first two dates.
+const sparse = """
+  date,close
+  2021-01-01,10
+  2021-02-10,11
+  2021-02-11,12
+  2021-02-12,11
+  2021-02-13,13
+  2021-02-14,12
+  """
+
+test "a benchmark whose returns overflow on the beta limit's dates is named" with scenarios {
+  on_empty_disk(() => {
+    write_file("market.csv", exploding())
+    write_file("fund.csv", sparse)
+    write_file("late.csv", "date,close\n2021-02-11,5\n2021-02-12,6\n2021-02-13,7\n2021-02-14,8\n")
+    expect run_command("-b market.csv --max-beta 2 fund.csv late.csv")
+      == refused("market: its returns are too large to measure")
+  })
+}
+
+test "the first period that can't be reported on gives the reason" with scenarios {
+  on_empty_disk(() => {
+    write_file("market.csv", sparse)
+    write_file("fund.csv", exploding())
+    expect run_command("-b market.csv -p 2021-02-11.. -p .. -p 2022-01-01.. fund.csv")
+      == refused("fund: its returns are too large to measure")
+    expect run_command("-b market.csv -p 2021-02-11.. -p 2022-01-01.. -p .. fund.csv") == refused(
+      "the files share fewer than two dates in 2022-01-01... market starts on 2021-01-01, "
+        + "and market ends on 2021-02-14"
+    )
   })
 }
