@@ -107,3 +107,40 @@ test "the largest return that one row can declare doesn't overflow the volatilit
       is some(figure)
     and figure > 1e25
 }
+
+// It has a hundred dates. Its value outgrows a float over the forty after `start`.
+fn exploding_after(start: Size) -> List<Quote> {
+  var quotes = plain.quotes_of(List.filled(100, 1))
+  for edit quote in quotes[start + 1..=start + 40] {
+    quote.split = Split { received: 4_000_000_000, given: 1 }
+  }
+
+  quotes
+}
+
+fn flat_on(days: [Int]) -> List<Quote> { days.map(day => Quote { day, close: 1 }) }
+
+const first_half = Period { last: Date.from_day_number(49) }
+const second_half = Period { first: Date.from_day_number(50) }
+
+test "of several overflows, the first period's is refused, and then the first file's" {
+  sparse = flat_on([0, 48, 49, 50, 98, 99])
+  screen = screens.of([sparse, exploding_after(50), exploding_after(0), exploding_after(0)])
+  request = Request { basis: each(Basis.all), club_limits: each(Limits {}, Limits { beta: 9 }) }
+  expect compare(screen, [first_half, second_half], request) fails Unmeasurable { name: "2" }
+  expect compare(screen, [second_half, first_half], request) fails Unmeasurable { name: "1" }
+
+  with_benchmark = screens.of([exploding_after(50), exploding_after(0), sparse])
+  expect compare(with_benchmark, [Period {}], request) fails Unmeasurable { name: "0" }
+}
+
+test "the benchmark's overflow on a fund's beta dates comes before that fund's own, in one period" {
+  // The last file's dates decide whether it's the fund's volatility or its Return that overflows.
+  (basis, late) =
+    each((Basis.price, flat_on([50, 98, 99])), (Basis.total_return, flat_on([50, 99])))
+  fund = exploding_after(50).filter(quote => not 0 < quote.day < 48)
+  screen = screens.of([exploding_after(0), fund, late])
+  request = Request { basis, club_limits: Limits { beta: 9 } }
+  expect compare(screen, [Period {}, second_half], request) fails Unmeasurable { name: "0" }
+  expect compare(screen, [second_half, Period {}], request) fails Unmeasurable { name: "1" }
+}

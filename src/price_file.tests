@@ -310,3 +310,38 @@ test "a price ignores the dividends and the adjusted close" {
     == [Quote { day: 0, close: 100_000_000 }]
   expect refusal("date,adj close\n") == "there's no column named close"
 }
+
+test "a header with several faults is refused for the first in a fixed order" {
+  rest = "dividend,dividends\n"
+  expect parse("\"a\nb\",a,A,cap gain,splits,{rest}", :total_return) fails :bad_line(1, :line_break)
+  expect parse("a,A,cap gain,splits,{rest}", :total_return) fails :not_csv(_)
+  expect parse("cap gain,splits,{rest}", :total_return) fails :unread_splits(_)
+  expect parse("cap gain,{rest}", :total_return) fails :unread_gains(_)
+  expect parse(rest, :total_return) fails :missing_column("date")
+  expect parse("date,{rest}", :total_return) fails :missing_column("close")
+}
+
+test "a row with several faults is refused for the first in a fixed order" {
+  start = "dividend,split,close,date,note\n,2:1,1,2020-01-01,\n"
+  expect parse(start + "x,x,x,x,\"\n\"", :total_return) fails :bad_line(3, :line_break)
+  expect parse(start + "x,x,1e-9,x,", :total_return) fails :bad_line(3, :bad_date)
+  expect parse(start + "x,x,-1e-9,2020-01-02,", :total_return) fails :bad_line(3, :long_close)
+  expect parse(start + "x,x,-1,2020-01-02,", :total_return) fails :bad_line(3, :bad_close)
+  expect parse(start + "x,x,{each("1", "")},2020-01-02,", :total_return) fails :bad_line(
+    3,
+    :bad_split,
+  )
+}
+
+test "a long close is the first fault if a split follows it, even on or after a bad row" {
+  (long, bad, split) = ("2020-01-01,1.000000001,\n", "2020-01-02,x,\n", "2020-01-03,1,2:1\n")
+  (start, short) = ("date,close,split\n", "2020-01-04\n")
+  rest = each(bad + split, "x,x,2:1\n", "2020-01-02,1,\"2:1\n\"\n", split + short)
+  expect parse(start + long + rest) fails :bad_line(2, :long_close)
+  expect parse(start + bad + long + split) fails :bad_line(2, :bad_close)
+  expect parse(start + long + bad) fails :bad_line(3, :bad_close)
+
+  // The search for a split can't get past a row that isn't CSV. With no column there's no search.
+  expect parse(start + long + bad + short + split) fails :not_csv(_)
+  expect parse("date,close,note\n" + long + bad + short) fails :bad_line(3, :bad_close)
+}
