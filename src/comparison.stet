@@ -4,14 +4,15 @@ part ranking, lemmas/judging
 import time { Date, DayNumber }
 import ./calendar { Alignment, Input, Period, Screen, Span }
 import ./earnings { Earnings }
+import ./figures { Figures, Overflow }
 import ./floats
 import ./limits { Limits }
 import ./loss { Loss }
 import ./price_file { Basis }
 import ./prices { Prices }
 import ./rides { Ride, Rides }
-import ./risk { Fund, Holding, OwnFigures, Risk, Risks }
-import ./tracks { Overflow, Track }
+import ./risk { Fund, Holding, Risk, Risks }
+import ./tracks { Track }
 
 pub table Measure | title: Str {
   decline         | "worst decline"
@@ -35,16 +36,9 @@ pub data Entry {
   gives_dividends: Bool,
   risks: Risks,
   earnings: List<Earnings>?,  // for each period, if it's a total return
-  overflow: Overflow?,        // on the dates that the beta limit judges
   left_out: List<u32>,
   is_within_limits: Bool,
   holding: ProofOnly<Holding>,
-}
-
-// How many periods it was measured over, before any in which its returns overflow a float.
-fn Entry.period_count(self) -> Size {
-  count = @risks.period_count()
-  min(count, min(@earnings?.size else count, @overflow?.period else count))
 }
 
 spec fn Entry.is_judged_by(self, club: Limits) -> Bool {
@@ -58,7 +52,7 @@ spec fn Entry.is_judged_by(self, club: Limits) -> Bool {
 spec fn Entry.is_of(self, input: Input, days: [DayNumber], spans: [Span]) -> Bool {
   @name == input.name
     and (not floats.are_exact() or input.prices.give(@holding.worth))
-    and @risks.truths.size <= spans.size
+    and @risks.truths.size == spans.size
     and every period, truth in @risks.truths {
       @holding.has(truth, input.prices.dates.all, days, spans[period])
     }
@@ -106,9 +100,6 @@ fn TooFewDates.new(period: Period, screen: Screen) -> TooFewDates {
   }
 }
 
-// The fund's returns overflow a float.
-pub data Unmeasurable { name: Text }
-
 // A failure is that of the first period which has one.
 pub fn compare(take screen: Screen, periods: [Period], request: Request) -> Comparison {
   proved require screen.is_on_one_calendar()
@@ -145,19 +136,17 @@ pub fn compare(take screen: Screen, periods: [Period], request: Request) -> Comp
   for period in periods { spans.push(Span(period, days, screen.calendar) else break) }
   too_few = periods.get(spans.size).map(period => TooFewDates(period, screen))
 
+  // The periods before one with too few dates are still measured, since they may overflow.
   entries = measure_all(screen, days, spans, request)
-  if entries.min_by(entry => entry.period_count()) is some(entry)
-      and entry.period_count() < spans.size {
-    is_in_benchmark = entry.overflow
-      == Overflow { period: entry.period_count(), is_in_benchmark: true }
-    fail Unmeasurable { name: if is_in_benchmark { entries[0].name } else { entry.name } }
-  }
-
   if too_few is some(failure) { fail failure }
   Comparison { request, spans, entries, shared_days: proof_only(days) }
 }
 
-type Progress = waiting(Input) | under_way | done(Entry)
+type Progress = waiting(Input) | under_way | done(Entry) | overflowed(List<Overflow>)
+
+fn Progress.overflows(self) -> [Overflow] {
+  if self is :overflowed(found) { found } else { [] }
+}
 
 // Each fund is measured over every period in turn, while its prices are in the cache. They're then
 // dropped, so that later funds' results can have their memory.
@@ -169,19 +158,20 @@ fn measure_all(
 ) -> List<Entry> {
   proved require screen.is_on_one_calendar(), screen.shares(days)
   proved require every span in spans { span.is_of(days) }
-  claim result.size == (old screen).inputs.size
-  claim every at, entry in result {
-    entry.is_of((old screen).inputs[at], days, spans) and entry.is_judged_by(request.club_limits)
+  claim if succeeds {
+    result.size == (old screen).inputs.size and every at, entry in result {
+      entry.is_of((old screen).inputs[at], days, spans) and entry.is_judged_by(request.club_limits)
+    }
   }
 
   Screen { calendar: benchmark, inputs } = take screen
 
   // Most files have the benchmark's dates, and so line up as it does.
   usual = Alignment(benchmark.days, days, spans)
-  market = Fund(inputs[0].prices, usual, breach: none)
+  market = Fund(inputs[0], usual, breach: none)
   job = Job {
-    market: market.returns,
-    benchmark: request.club_limits.beta.map(_ => Track(inputs[0].prices, benchmark.days)),
+    market: market.returns.changes,
+    benchmark: request.club_limits.beta.map(_ => Track(inputs[0], benchmark.days)),
     periods: spans.map(span => span.period),
     request,
   }
@@ -200,19 +190,23 @@ fn measure_all(
   funds.parallel_each((at, edit fund) => {
     :waiting(input) = replace(edit fund, :under_way) else panic("each fund is measured once")
     if input.prices.dates.are_same_as(benchmark) {
-      fund = :done(job.measure(input, usual, is_benchmark: at == 0))
+      fund = job.measure(input, usual, is_benchmark: at == 0)
     } else {
       own_days = input.prices.dates.days(benchmark)
-      fund = :done(job.measure(input, Alignment(own_days, days, spans), is_benchmark: at == 0))
+      fund = job.measure(input, Alignment(own_days, days, spans), is_benchmark: at == 0)
     }
   })
+
+  // A tie within a period goes to the first entry, and then to the first of its steps.
+  overflows = funds.flat_map(fund => fund.overflows().list())
+  if overflows.min_by(overflow => overflow.period) is some(earliest) { fail earliest }
 
   var entries = List<Entry>()
   spec measured = funds
   prove every at, fund in measured {
-    fund is :done(entry)
-      and entry.is_of(given[at], days, spans)
-      and entry.is_judged_by(request.club_limits)
+    if fund is :done(entry) {
+      entry.is_of(given[at], days, spans) and entry.is_judged_by(request.club_limits)
+    }
   }
 
   for fund in take funds {
@@ -230,36 +224,47 @@ type Job {
   request: Request,
 }
 
-fn Job.own_figures(self, prices: Prices, days: [DayNumber]) -> (List<OwnFigures>, Overflow?) {
-  proved require days == prices.dates.all
+fn Job.own_figures(self, input: Input, days: [DayNumber]) -> List<Figures> {
+  proved require days == input.prices.dates.all
 
   wants_volatility = @request.club_limits.volatility is not none
-  if not wants_volatility and @benchmark is none { return ([], none) }
-  found = Track(prices, days).figures(@periods, wants_volatility, @benchmark) catch overflow {
-    return ([], overflow)
-  }
-
-  (found, none)
+  if not wants_volatility and @benchmark is none { return [] }
+  Track(input, days).figures(@periods, wants_volatility, @benchmark)
 }
 
-fn Job.measure(self, input: Input, own: Alignment, is_benchmark: Bool) -> Entry {
+// This takes three steps, each over all the periods. One that overflows doesn't stop the next,
+// which may overflow in an earlier period.
+fn Job.measure(self, input: Input, own: Alignment, is_benchmark: Bool) -> Progress {
   proved require own.days == input.prices.dates.all
-  claim result.is_of(input, own.shared_days, own.spans)
-    and result.is_judged_by(@request.club_limits)
+  claim if result is :done(entry) {
+    entry.is_of(input, own.shared_days, own.spans) and entry.is_judged_by(@request.club_limits)
+  }
+
+  var overflows = List<Overflow>(), own_figures = List<Figures>(), earned: List<Earnings>? = none
+  if not is_benchmark {
+    { own_figures = @own_figures(input, own.days) } catch overflow { overflows.push(overflow) }
+  }
 
   club = @request.club_limits
-  (figures, overflow) = if is_benchmark { ([], none) } else { @own_figures(input.prices, own.days) }
-  fund = Fund(input.prices, own, club.breach())
-  risks = fund.measure(@market, @request.decline_count, figures)
-  Entry {
+  fund = Fund(input, own, club.breach())
+  if @request.basis is :total_return {
+    { earned = earnings.by_period(fund) } catch overflow { overflows.push(overflow) }
+  }
+
+  risks = fund.measure(@market, @request.decline_count, own_figures) catch overflow {
+    return :overflowed(overflows + [overflow])
+  }
+
+  if not overflows.is_empty() { return :overflowed(overflows) }
+  :done(Entry {
     name: input.name,
     gives_dividends: input.prices.gives_dividends,
-    is_within_limits: not risks.period_count()
-      .any_below(period => not club.findings(risks, period).is_empty()),
+    is_within_limits: not own.spans.size.any_below(
+      period => not club.findings(risks, period).is_empty()
+    ),
     risks,
-    earnings: if @request.basis is :total_return { earnings.by_period(fund) } else { none },
-    overflow,
+    earnings: earned,
     left_out: own.own_spans.map(span => u32(span.left_out)),
     holding: fund.holding,
-  }
+  })
 }

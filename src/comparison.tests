@@ -24,11 +24,11 @@ test "each measure has its own order, and ties share a rank" {
   expect ranking(:volatility) == "1 tracker, 1 twin, 3 inverse, 4 rocket"
 }
 
-fn ranked_figures(files: [List<Quote>]) -> List<(Standing, F64?, F64?, List<Episode>)> {
+fn ranked_figures(files: [List<Quote>]) -> List<(Standing, Figures, List<Episode>)> {
   compared = compare(screens.of(files), [Period {}], Request {})
   compared.standings(0).map(row => {
     risk = compared.entries[row.fund].risks.in_period(0)
-    (row, risk.volatility, risk.beta, risk.declines.list())
+    (row, risk.figures, risk.declines.list())
   })
 }
 
@@ -68,7 +68,7 @@ test "a return that overflows is refused, unless an earlier period has too few d
   for edit quote in wild { quote.split = Split { received: 4_000_000_000, given: 1 } }
   screen = screens.of([[0, 1, each(20, 49)].map(day => Quote { day, close: 1 }), wild])
   empty = Period { first: Date.from_day_number(99) }
-  expect compare(screen, [Period {}, empty], Request {}) fails Unmeasurable { name: "1" }
+  expect compare(screen, [Period {}, empty], Request {}) fails Overflow { period: 0, name: "1" }
   expect compare(screen, [empty, Period {}], Request {}) fails TooFewDates { .. }
 }
 
@@ -77,7 +77,8 @@ test "a total return that overflows is refused, but only if it's asked for" {
   for edit quote in steady { quote.split = Split { received: 4_000_000_000, given: 1 } }
   screen = screens.of([plain.quotes_of(List.filled(50, 1)), steady])
   expect compare(screen, [Period {}], Request {}).entries[1].earnings is none
-  expect compare(screen, [Period {}], Request { basis: :total_return }) fails Unmeasurable {
+  expect compare(screen, [Period {}], Request { basis: :total_return }) fails Overflow {
+    period: 0,
     name: "1",
   }
 }
@@ -93,9 +94,10 @@ test "a return that overflows on the beta limit's dates is refused, and its own 
   screen = screens.of([market, fund, flat[50..].list()])
   expect compare(screen, [Period {}], Request { club_limits: Limits { volatility: 9 } }).spans.size
     == 1
-  expect compare(screen, [Period {}], Request {
-    club_limits: Limits { beta: 9 },
-  }) fails Unmeasurable { name: "{name}" }
+  expect compare(screen, [Period {}], Request { club_limits: Limits { beta: 9 } }) fails Overflow {
+    period: 0,
+    name: "{name}",
+  }
 }
 
 test "the largest return that one row can declare doesn't overflow the volatility limit's figure" {
@@ -127,11 +129,11 @@ test "of several overflows, the first period's is refused, and then the first fi
   sparse = flat_on([0, 48, 49, 50, 98, 99])
   screen = screens.of([sparse, exploding_after(50), exploding_after(0), exploding_after(0)])
   request = Request { basis: each(Basis.all), club_limits: each(Limits {}, Limits { beta: 9 }) }
-  expect compare(screen, [first_half, second_half], request) fails Unmeasurable { name: "2" }
-  expect compare(screen, [second_half, first_half], request) fails Unmeasurable { name: "1" }
+  expect compare(screen, [first_half, second_half], request) fails Overflow { period: 0, name: "2" }
+  expect compare(screen, [second_half, first_half], request) fails Overflow { period: 0, name: "1" }
 
   with_benchmark = screens.of([exploding_after(50), exploding_after(0), sparse])
-  expect compare(with_benchmark, [Period {}], request) fails Unmeasurable { name: "0" }
+  expect compare(with_benchmark, [Period {}], request) fails Overflow { period: 0, name: "0" }
 }
 
 test "the benchmark's overflow on a fund's beta dates comes before that fund's own, in one period" {
@@ -141,6 +143,6 @@ test "the benchmark's overflow on a fund's beta dates comes before that fund's o
   fund = exploding_after(50).filter(quote => not 0 < quote.day < 48)
   screen = screens.of([exploding_after(0), fund, late])
   request = Request { basis, club_limits: Limits { beta: 9 } }
-  expect compare(screen, [Period {}, second_half], request) fails Unmeasurable { name: "0" }
-  expect compare(screen, [second_half, Period {}], request) fails Unmeasurable { name: "1" }
+  expect compare(screen, [Period {}, second_half], request) fails Overflow { period: 0, name: "0" }
+  expect compare(screen, [second_half, Period {}], request) fails Overflow { period: 0, name: "1" }
 }

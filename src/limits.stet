@@ -1,9 +1,10 @@
 // Checks a fund against the club's risk limits. A figure that's exactly at its limit is within it.
 import ./episodes { Day, Episode }
+import ./figures { Figures }
 import ./floats
 import ./loss { Move, Percent }
 import ./rides { Ride, Rides }
-import ./risk { OwnFigures, Risk, Risks }
+import ./risk { Risk, Risks }
 import ./search { Wanted }
 
 pub type Beta = Decimal(4) where it >= 0
@@ -46,7 +47,7 @@ pub spec fn Limits.recovery_is_due_in(self, truth: Rides) -> Bool {
 }
 
 // Each figure that has a limit is known, and isn't over it.
-pub spec fn Limits.allow(self, own: OwnFigures) -> Bool {
+pub spec fn Limits.allow(self, own: Figures) -> Bool {
   (if @volatility is some(limit) {
     own.volatility is some(figure) and figure <= F64(limit)
   } else {

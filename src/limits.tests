@@ -90,10 +90,9 @@ test "the longest recovery limit has a deadline that no benchmark reaches" {
 
 test "a figure that isn't a number is never within its limit" {
   fund = Risk {
-    volatility: none,
-    beta: none,
+    figures: Figures {},
     declines: [],
-    own: OwnFigures { volatility: F64.nan(), beta: F64.nan() },
+    own: Figures { volatility: F64.nan(), beta: F64.nan() },
     own_worst: none,
     own_longest: none,
     own_slump: none,

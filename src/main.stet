@@ -6,8 +6,9 @@ import cores
 import io
 import system
 import ./calendar { Input, Period, Screen }
-import ./comparison { DeclineCount, Measure, Request, TooFewDates, Unmeasurable }
+import ./comparison { DeclineCount, Measure, Request, TooFewDates }
 import ./dates { Calendar }
+import ./figures { Overflow }
 import ./limits { Beta, Limits }
 import ./loss { Percent }
 import ./price_file { Basis }
@@ -231,7 +232,7 @@ fn main() -> u8 {
   compared = comparison.compare(screen, periods, options.request()) catch e {
     message = match e {
       TooFewDates(few) => explain_too_few(few)
-      Unmeasurable(fund) => "{fund.name}: its returns are too large to measure"
+      Overflow(overflow) => "{overflow.name}: its returns are too large to measure"
     }
 
     return report_error(bad_input, message)

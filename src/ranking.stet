@@ -10,7 +10,7 @@ type Score = worst(Loss) | figure(F64) | missing
 spec fn Measure.score(self, risks: Risks, period: Int) -> Score {
   opaque
   if not 0 <= period < risks.truths.size { return :missing }
-  (volatility, beta) = risks.figures(period)
+  Figures { volatility, beta } = risks.figures(period)
   if self is :decline { return :worst(risks.worst_loss(period)) }
   if self is :volatility and volatility is some(figure) { return :figure(figure) }
   if self is :beta and beta is some(figure) { :figure(figure.abs()) } else { :missing }
@@ -127,8 +127,8 @@ fn score(risks: Risks, period: Size, ranked_by: Measure) -> Score {
   risk = risks.in_period(period)
   match ranked_by {
     :decline => :worst(risk.worst_loss())
-    :volatility => if risk.volatility is some(figure) { :figure(figure) } else { :missing }
-    :beta => if risk.beta is some(figure) { :figure(figure.abs()) } else { :missing }
+    :volatility => if risk.figures.volatility is some(figure) { :figure(figure) } else { :missing }
+    :beta => if risk.figures.beta is some(figure) { :figure(figure.abs()) } else { :missing }
   }
 }
 

@@ -113,11 +113,14 @@ fn Report.add_ranking(self, edit out: List<u8>, rows: [Row], standings: [Standin
   var volatility_width: Int = "Volatility".size, beta_width: Int = "Beta".size
   var return_width: Int = "Return".size, per_year_width: Int = "Per year".size
   for row in rows {
-    if row.risk.volatility is some(figure) {
+    if row.risk.figures.volatility is some(figure) {
       volatility_width = max(volatility_width, cells.figure_width(figure) + 1)
     }
 
-    if row.risk.beta is some(figure) { beta_width = max(beta_width, cells.figure_width(figure)) }
+    if row.risk.figures.beta is some(figure) {
+      beta_width = max(beta_width, cells.figure_width(figure))
+    }
+
     earned = row.earned else continue
     return_width = max(return_width, cells.figure_width(earned.total) + 1)
     if earned.per_year is some(figure) {
@@ -148,8 +151,8 @@ fn Report.add_ranking(self, edit out: List<u8>, rows: [Row], standings: [Standin
       add_name(edit out, benchmark, name_width)
     }
 
-    add_figure_cell(edit out, row.risk.volatility, "%", "n/a", volatility_width)
-    add_figure_cell(edit out, row.risk.beta, "", "n/a", beta_width)
+    add_figure_cell(edit out, row.risk.figures.volatility, "%", "n/a", volatility_width)
+    add_figure_cell(edit out, row.risk.figures.beta, "", "n/a", beta_width)
     worst = row.risk.declines.first().map(decline => decline.loss.percent())
     add_figure_cell(edit out, worst, "%", "none", "Worst decline".size)
     if row.earned is some(earned) {

@@ -1,20 +1,18 @@
 // Measures how rough one fund's ride was over a period.
 import time { DayNumber }
 import ./blocks { Blocks }
-import ./calendar { Alignment, Period, Span }
+import ./calendar { Alignment, Input, Period, Span }
 import ./dates
 import ./floats
 import ./episodes { Day, Episode, Episodes, Slump }
+import ./figures { Figures, Returns }
 import ./loss { Loss }
 import ./moments
-import ./prices { Prices }
 import ./rides { Ride, Rides }
 import ./search { Wanted }
 import ./series { Series }
 import ./shares { Ratio }
 import ./summary { Stretch }
-
-const days_per_year = 365.25
 
 // Both kinds give the same answers. Floats are far quicker, but dividends and some splits
 // outgrow them.
@@ -91,9 +89,9 @@ pub spec fn Holding.rides(self, own: Alignment, period: Int) -> Rides {
 // A history that's ready to be measured over each of the periods.
 pub type Fund {
   pub readonly own: read Alignment,
-  pub readonly breach: Wanted?,     // asks for the declines that would break a limit, if any would
-  common: Values,                   // on the dates that all the funds share
-  pub readonly returns: List<F64>,  // between those dates
+  pub readonly breach: Wanted?,   // asks for the declines that would break a limit, if any would
+  common: Values,                 // on the dates that all the funds share
+  pub readonly returns: Returns,  // between those dates
 
   // For each period, the declines on all of its own dates that may break a limit. It's empty if
   // there's no such limit, or the fund has no other dates.
@@ -115,13 +113,13 @@ spec fn are_found(found: [Episodes], worth: [Int], own: Alignment, wanted: Wante
   }
 }
 
-pub fn Fund.new(prices: Prices, own: Alignment, breach: Wanted?) -> Fund {
-  proved require own.days == prices.dates.all
+pub fn Fund.new(input: Input, own: Alignment, breach: Wanted?) -> Fund {
+  proved require own.days == input.prices.dates.all
   proved require if breach is some(wanted) { wanted.is_sound() }
   claim identical(result.own, own) and identical(result.breach, breach)
-  claim if floats.are_exact() { prices.give(result.holding.worth) }
+  claim if floats.are_exact() { input.prices.give(result.holding.worth) }
 
-  var values = prices.values(series.padding) else return in_integers(prices, own, breach)
+  var values = input.prices.values(series.padding) else return in_integers(input, own, breach)
   spec holding = Holding { worth: floats.wholes(values) }
   var own_declines = List<Episodes>()
   if breach is some(wanted) and own.days.size > own.shared_days.size {
@@ -132,17 +130,18 @@ pub fn Fund.new(prices: Prices, own: Alignment, breach: Wanted?) -> Fund {
 
   own.keep_shared(edit values)
   prove floats.wholes(values) == holding.on_shared(own)
-  (common, returns) = series.with_returns(values)
+  (common, changes) = series.with_returns(values)
+  returns = Returns { name: input.name, changes }
   Fund { own, breach, common: :floats(common), returns, own_declines, holding: proof_only(holding) }
 }
 
-fn in_integers(prices: Prices, own: Alignment, breach: Wanted?) -> Fund {
-  proved require own.days == prices.dates.all
+fn in_integers(input: Input, own: Alignment, breach: Wanted?) -> Fund {
+  proved require own.days == input.prices.dates.all
   proved require if breach is some(wanted) { wanted.is_sound() }
   claim identical(result.own, own) and identical(result.breach, breach)
-  claim prices.give(result.holding.worth)
+  claim input.prices.give(result.holding.worth)
 
-  history = prices.history(own.days)
+  history = input.prices.history(own.days)
   spec holding = Holding { worth: history.worths() }
   on_shared = history.on_days(own.shared_days)
   prove on_shared.worths() == holding.on_shared(own)
@@ -152,7 +151,7 @@ fn in_integers(prices: Prices, own: Alignment, breach: Wanted?) -> Fund {
     own_declines = own.own_spans.map(span => whole.episodes(own.days, span.rows, wanted))
   }
 
-  returns = moments.returns_of(on_shared)
+  returns = Returns { name: input.name, changes: moments.returns_of(on_shared) }
   Fund {
     own,
     breach,
@@ -202,15 +201,13 @@ proof fn less_can_be_wanted(ride: Ride, wanted: Wanted) {
   }
 }
 
-// The figures that the limits judge: volatility on all of the fund's own dates in the period, and
-// beta on those that the benchmark has too. Either may be left out if it has no limit.
-pub data OwnFigures { volatility: F64? = none, beta: F64? = none }
-
 pub data Risk {
-  volatility: F64?,     // none if the period has only one return
-  beta: F64?,           // the same, and also if the benchmark's return never varied
+  figures: Figures,
   declines: [Episode],  // the worst first
-  own: OwnFigures,
+
+  // The figures that the limits judge: volatility on all of the fund's own dates in the period, and
+  // beta on those that the benchmark has too. Either may be left out if it has no limit.
+  own: Figures,
 
   // These go by all of the fund's own prices in the period, so that no other file can hide a crash
   // from the limits. Either may be left out if it's within its limit.
@@ -257,7 +254,7 @@ pub fn Risk.worst_loss(self) -> Loss { @declines.first()?.loss else :floats(loss
 pub type Risks {
   periods: List<Stored>,
   episodes: List<Episode>,
-  own: List<OwnFigures>,  // for each period, if a limit needs them
+  own: List<Figures>,  // for each period, if a limit needs them
   pub readonly truths: ProofOnly<List<Rides>>,
   pub readonly breach: ProofOnly<Wanted?>,
 }
@@ -266,8 +263,7 @@ pub type Risks {
 
 // A period's episodes begin at `first`, with its declines. The other places count from there.
 type Stored {
-  volatility: F64? = none,
-  beta: F64? = none,
+  figures: Figures = Figures {},
   first: Size,
   decline_count: u32,
   own_worst: u32? = none,
@@ -306,17 +302,11 @@ proof fn later_episodes_change_nothing(
   claim stored.is_true_of(more, truth, breach)
 }
 
-pub fn Risks.period_count(self) -> Size { @periods.size }
-
-pub fn Risks.own_figures(self, period: Int) -> OwnFigures { @own.get(period) else OwnFigures {} }
+pub fn Risks.own_figures(self, period: Int) -> Figures { @own.get(period) else Figures {} }
 
 // The period's volatility and beta on the shared dates.
-pub spec fn Risks.figures(self, period: Int) -> (F64?, F64?) {
-  if 0 <= period < @periods.size {
-    (@periods[period].volatility, @periods[period].beta)
-  } else {
-    (none, none)
-  }
+pub spec fn Risks.figures(self, period: Int) -> Figures {
+  if 0 <= period < @periods.size { @periods[period].figures } else { Figures {} }
 }
 
 // The depth of the period's worst decline on the shared dates, or no loss if the fund never fell.
@@ -343,15 +333,14 @@ pub spec fn is_worst_loss(lost: Loss, ride: Ride) -> Bool {
 }
 
 pub inline fn Risks.in_period(self, period: Size) -> Risk {
-  claim period < @truths.size and identical((result.volatility, result.beta), @figures(period))
+  claim period < @truths.size and identical(result.figures, @figures(period))
   claim identical(result.own, @own_figures(period))
   claim identical(result.worst_loss(), @worst_loss(period))
   claim if floats.are_exact() { result.is_true_of(@truths[period], @breach) }
 
   stored = @periods[period]
   Risk {
-    volatility: stored.volatility,
-    beta: stored.beta,
+    figures: stored.figures,
     declines: @episodes[stored.first..stored.first + stored.decline_count],
     own: @own_figures(period),
     own_worst: if stored.own_worst is some(at) { @episodes.get(stored.first + at) } else { none },
@@ -361,11 +350,15 @@ pub inline fn Risks.in_period(self, period: Size) -> Risk {
   }
 }
 
-// `market` is the benchmark's returns. The result stops short at a period in which the fund's
-// returns overflow a float, which takes absurd splits.
-pub fn Fund.measure(self, market: [F64], decline_count: Size, take own: List<OwnFigures>) -> Risks {
-  claim result.period_count() <= @own.spans.size and identical(result.breach, @breach)
-  claim every at, truth in result.truths { truth == @holding.rides(@own, at) }
+// `market` is the benchmark's returns.
+pub fn Fund.measure(self, market: [F64], decline_count: Size, take own: List<Figures>) -> Risks {
+  claim if succeeds {
+    result.truths.size == @own.spans.size and identical(result.breach, @breach)
+  }
+
+  claim if succeeds {
+    every at, truth in result.truths { truth == @holding.rides(@own, at) }
+  }
 
   var periods = List<Stored>(), all = List<Episode>()
   spec var truths = List<Rides>()
@@ -373,15 +366,14 @@ pub fn Fund.measure(self, market: [F64], decline_count: Size, take own: List<Own
   for at, span in @own.spans {
     invariant periods.size == at and truths.size == at
 
-    (volatility, beta) =
-      volatility_and_beta(@own.shared_days, @returns, market, span.rows) else break
+    figures = @returns.figures(market, @own.shared_days, span.rows, at)
     spec earlier = all
     stored = @add_episodes(edit all, at, decline_count)
     prove every done in 0..at { periods[done].is_true_of(all, truths[done], @breach) } by {
       later_episodes_change_nothing(periods[done], earlier, all, truths[done], @breach)
     }
 
-    periods.push(Stored { ..stored, volatility, beta })
+    periods.push(Stored { ..stored, figures })
     spec truths = truths + [@holding.rides(@own, at)]
   }
 
@@ -437,23 +429,3 @@ inline fn Fund.add_episodes(self, edit all: List<Episode>, period: Size, count: 
   prove identical(all[stored.first..stored.first + stored.decline_count], declines)
   stored
 }
-
-// `fund` and `market` are the returns between the days. Returns none if the fund's overflow a
-// float.
-pub fn volatility_and_beta(
-  days: [DayNumber],
-  fund: [F64],
-  market: [F64],
-  period: Stretch,
-) -> (F64?, F64?)? {
-  (first, last) = (period.start, period.end - 1)
-  if last - first < 2 { return (none, none) }
-  spread = moments.measure(fund[first..last], market[first..last])
-  years = F64(days[last] - days[first]) / days_per_year
-  volatility = spread.volatility(F64(last - first) / years)
-  if not volatility.is_finite() { return none }
-  (without_noise(volatility), spread.beta().map(without_noise))
-}
-
-// Drops the digits that rounding errors reach, so that they don't decide a rank or break a limit.
-pub fn without_noise(figure: F64) -> F64 { figure.round_to(9) }

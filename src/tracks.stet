@@ -1,45 +1,46 @@
 // Works out the volatility and beta that the club's limits judge. Rule 7: nothing here is given
 // another fund's prices, or the dates that the funds share, so those can't change a verdict.
 import time { DayNumber }
-import ./calendar { Period }
+import ./calendar { Input, Period }
 import ./dates { is_rising }
+import ./figures { Figures, Returns }
 import ./history { History }
 import ./moments
-import ./prices { Prices }
-import ./risk { OwnFigures, volatility_and_beta }
 import ./summary { Stretch }
 
 type Values = floats(List<F64>) | integers(History)
 
 // A holding's values on all of its file's own dates, and its returns between them.
-pub type Track { days: [DayNumber], values: Values, returns: List<F64> }
+pub type Track { days: [DayNumber], values: Values, returns: Returns }
   claim is_rising(@days)
 
-pub fn Track.new(prices: Prices, days: [DayNumber]) -> Track {
+pub fn Track.new(input: Input, days: [DayNumber]) -> Track {
   from days
-  proved require days == prices.dates.all
+  proved require days == input.prices.dates.all
 
-  if take prices.values(0) is some(values) {
-    return Track { days, returns: moments.returns_in_floats(values), values: :floats(values) }
+  if take input.prices.values(0) is some(values) {
+    returns = Returns { name: input.name, changes: moments.returns_in_floats(values) }
+    return Track { days, returns, values: :floats(values) }
   }
 
-  fund = prices.history(days)
-  Track { days, returns: moments.returns_of(fund), values: :integers(fund) }
+  fund = input.prices.history(days)
+  returns = Returns { name: input.name, changes: moments.returns_of(fund) }
+  Track { days, returns, values: :integers(fund) }
 }
 
 // The returns between just these rows.
-fn Track.returns_on(self, kept: [Stretch]) -> List<F64> {
-  var returns = List<F64>()
-  returns.reserve_exact(kept.sum(rows => rows.size()))
+fn Track.returns_on(self, kept: [Stretch]) -> Returns {
+  var changes = List<F64>()
+  changes.reserve_exact(kept.sum(rows => rows.size()))
   for at, rows in kept {
     if at > 0 {
-      returns.push(@return_between(kept[at - 1].end - 1, rows.start))
+      changes.push(@return_between(kept[at - 1].end - 1, rows.start))
     }
 
-    returns.extend(@returns[rows.start..rows.end - 1])
+    changes.extend(@returns.changes[rows.start..rows.end - 1])
   }
 
-  returns
+  Returns { name: @returns.name, changes }
 }
 
 fn Track.return_between(self, from: Size, to: Size) -> F64 {
@@ -50,7 +51,7 @@ fn Track.return_between(self, from: Size, to: Size) -> F64 {
 }
 
 // A fund's returns and the benchmark's, between the dates that both have.
-type Pair { days: List<DayNumber>, fund: List<F64>, benchmark: List<F64> }
+type Pair { days: List<DayNumber>, fund: Returns, benchmark: Returns }
   claim is_rising(@days)
 
 fn Pair.new(fund: Track, benchmark: Track) -> Pair {
@@ -71,37 +72,29 @@ fn Pair.new(fund: Track, benchmark: Track) -> Pair {
   Pair { days, fund: fund.returns_on(ours), benchmark: benchmark.returns_on(theirs) }
 }
 
-// Between the dates that both have in this period, the fund's returns or the benchmark's overflow a
-// float.
-pub data Overflow { period: Size, is_in_benchmark: Bool }
-
 // Gives a volatility only if it's wanted, and a beta only against a benchmark.
 pub fn Track.figures(
   self,
   periods: [Period],
   wants_volatility: Bool,
   benchmark: Track?,
-) -> List<OwnFigures> {
+) -> List<Figures> {
   pair = benchmark.map(market => Pair(self, market))
-  List.filled_by(periods.size, at => OwnFigures {
-    volatility: if wants_volatility { @volatility(periods[at]) } else { none },
+  List.filled_by(periods.size, at => Figures {
+    volatility: if wants_volatility { @volatility(periods, at) } else { none },
     beta: if pair is some(both) { both.beta(periods, at) } else { none },
   })
 }
 
-fn Track.volatility(self, period: Period) -> F64? {
-  (volatility, _) = volatility_and_beta(@days, @returns, @returns, try period.rows(@days))
-    else panic("one row can't declare enough to overflow a float")
-  volatility
+fn Track.volatility(self, periods: [Period], period: Size) -> F64? {
+  @returns.volatility(@days, try periods[period].rows(@days), period)
 }
 
 fn Pair.beta(self, periods: [Period], period: Size) -> F64? {
   rows = try periods[period].rows(@days)
-  if volatility_and_beta(@days, @benchmark, @benchmark, rows) is none {
-    fail Overflow { period, is_in_benchmark: true }
-  }
 
-  (_, beta) = volatility_and_beta(@days, @fund, @benchmark, rows)
-    else fail Overflow { period, is_in_benchmark: false }
-  beta
+  // Beta divides by the benchmark's variance, so it means nothing if that overflows. This fails
+  // then. The benchmark's own entry wouldn't, since it's measured on the shared dates alone.
+  _ = @benchmark.volatility(@days, rows, period)
+  @fund.figures(@benchmark.changes, @days, rows, period).beta
 }
