@@ -224,7 +224,7 @@ type Job {
   request: Request,
 }
 
-fn Job.own_figures(self, input: Input, days: [DayNumber]) -> List<Figures> {
+fn Job.judged_figures(self, input: Input, days: [DayNumber]) -> List<Figures> {
   proved require days == input.prices.dates.all
 
   wants_volatility = @request.club_limits.volatility is not none
@@ -240,9 +240,9 @@ fn Job.measure(self, input: Input, own: Alignment, is_benchmark: Bool) -> Progre
     entry.is_of(input, own.shared_days, own.spans) and entry.is_judged_by(@request.club_limits)
   }
 
-  var overflows = List<Overflow>(), own_figures = List<Figures>(), earned: List<Earnings>? = none
+  var overflows = List<Overflow>(), judged = List<Figures>(), earned: List<Earnings>? = none
   if not is_benchmark {
-    { own_figures = @own_figures(input, own.days) } catch overflow { overflows.push(overflow) }
+    { judged = @judged_figures(input, own.days) } catch overflow { overflows.push(overflow) }
   }
 
   club = @request.club_limits
@@ -251,7 +251,7 @@ fn Job.measure(self, input: Input, own: Alignment, is_benchmark: Bool) -> Progre
     { earned = earnings.by_period(fund) } catch overflow { overflows.push(overflow) }
   }
 
-  risks = fund.measure(@market, @request.decline_count, own_figures) catch overflow {
+  risks = Risks(fund, @market, @request.decline_count, judged) catch overflow {
     return :overflowed(overflows + [overflow])
   }
 

@@ -28,7 +28,7 @@ fn ranked_figures(files: [List<Quote>]) -> List<(Standing, Figures, List<Episode
   compared = compare(screens.of(files), [Period {}], Request {})
   compared.standings(0).map(row => {
     risk = compared.entries[row.fund].risks.in_period(0)
-    (row, risk.figures, risk.declines.list())
+    (row, risk.figures, risk.declines)
   })
 }
 
@@ -105,7 +105,8 @@ test "the largest return that one row can declare doesn't overflow the volatilit
   var wild = plain.quotes_of([1, most, 1, 1, 1])
   wild[1].split = Split { received: u32.max_value(), given: 1 }
   wild[1].dividend = most
-  expect screens.risks_of(wild, wild[2..], Limits { volatility: 9 }).in_period(0).own.volatility
+  expect screens.risks_of(wild, wild[2..], Limits { volatility: 9 })
+        .evidence_in(0).figures.volatility
       is some(figure)
     and figure > 1e25
 }

@@ -1,10 +1,11 @@
 // Checks a fund against the club's risk limits. A figure that's exactly at its limit is within it.
 import ./episodes { Day, Episode }
+import ./evidence { Evidence }
 import ./figures { Figures }
 import ./floats
 import ./loss { Move, Percent }
 import ./rides { Ride, Rides }
-import ./risk { Risk, Risks }
+import ./risk { Risks }
 import ./search { Wanted }
 
 pub type Beta = Decimal(4) where it >= 0
@@ -47,14 +48,14 @@ pub spec fn Limits.recovery_is_due_in(self, truth: Rides) -> Bool {
 }
 
 // Each figure that has a limit is known, and isn't over it.
-pub spec fn Limits.allow(self, own: Figures) -> Bool {
+pub spec fn Limits.allow(self, figures: Figures) -> Bool {
   (if @volatility is some(limit) {
-    own.volatility is some(figure) and figure <= F64(limit)
+    figures.volatility is some(figure) and figure <= F64(limit)
   } else {
     true
   })
     and if @beta is some(limit) {
-      own.beta is some(figure) and figure.abs() <= F64(limit)
+      figures.beta is some(figure) and figure.abs() <= F64(limit)
     } else {
       true
     }
@@ -82,36 +83,37 @@ pub fn Limits.breach(self) -> Wanted? {
 }
 
 // Returns nothing only if the fund is known to be within every limit.
-pub fn Limits.check(self, fund: Risk) -> List<Finding> {
-  claim result.is_empty() == (@allow(fund.own) and @allow_episodes(fund) and not @is_due(fund))
-  claim result.any(finding => finding is :decline(_, _)) == @is_too_deep(fund)
-  claim result.any(finding => finding is :recovery(_, _)) == @is_too_long(fund)
+pub fn Limits.check(self, evidence: Evidence) -> List<Finding> {
+  claim result.is_empty()
+    == (@allow(evidence.figures) and @allow_episodes(evidence) and not @is_due(evidence))
+  claim result.any(finding => finding is :decline(_, _)) == @is_too_deep(evidence)
+  claim result.any(finding => finding is :recovery(_, _)) == @is_too_long(evidence)
   claim result.any(finding => finding is :no_recovery(_))
-    == (@is_due(fund) and not @is_too_long(fund))
+    == (@is_due(evidence) and not @is_too_long(evidence))
 
   var findings = List<Finding>()
   if @volatility is some(limit) {
-    match fund.own.volatility {
+    match evidence.figures.volatility {
       some(figure) => if not figure <= F64(limit) { findings.push(:volatility(figure, limit)) }
       none => findings.push(:no_volatility)
     }
   }
 
   if @beta is some(limit) {
-    match fund.own.beta {
+    match evidence.figures.beta {
       some(figure) => if not figure.abs() <= F64(limit) { findings.push(:beta(figure, limit)) }
       none => findings.push(:no_beta)
     }
   }
 
-  if @decline is some(limit) and fund.own_worst is some(worst) and worst.loss.exceeds(limit) {
+  if @decline is some(limit) and evidence.worst is some(worst) and worst.loss.exceeds(limit) {
     findings.push(:decline(worst, limit))
   }
 
   if @recovery_days is some(limit) {
-    if fund.own_longest is some(longest) and longest.least_days_to_recover() > limit {
+    if evidence.longest is some(longest) and longest.least_days_to_recover() > limit {
       findings.push(:recovery(longest, limit))
-    } else if fund.own_slump is some(slump) and slump.peak + limit <= fund.benchmark_last {
+    } else if evidence.slump is some(slump) and slump.peak + limit <= evidence.benchmark_last {
       findings.push(:no_recovery(slump.last))
     }
   }
@@ -119,24 +121,24 @@ pub fn Limits.check(self, fund: Risk) -> List<Finding> {
   findings
 }
 
-spec fn Limits.is_too_deep(self, fund: Risk) -> Bool {
-  @decline is some(limit) and fund.own_worst is some(worst) and worst.loss.exceeds(limit)
+spec fn Limits.is_too_deep(self, evidence: Evidence) -> Bool {
+  @decline is some(limit) and evidence.worst is some(worst) and worst.loss.exceeds(limit)
 }
 
-spec fn Limits.is_too_long(self, fund: Risk) -> Bool {
+spec fn Limits.is_too_long(self, evidence: Evidence) -> Bool {
   @recovery_days is some(days)
-    and fund.own_longest is some(longest)
+    and evidence.longest is some(longest)
     and longest.least_days_to_recover() > days
 }
 
-spec fn Limits.is_due(self, fund: Risk) -> Bool {
+spec fn Limits.is_due(self, evidence: Evidence) -> Bool {
   @recovery_days is some(days)
-    and fund.own_slump is some(slump)
-    and slump.peak + days <= fund.benchmark_last
+    and evidence.slump is some(slump)
+    and slump.peak + days <= evidence.benchmark_last
 }
 
-spec fn Limits.allow_episodes(self, fund: Risk) -> Bool {
-  not @is_too_deep(fund) and not @is_too_long(fund)
+spec fn Limits.allow_episodes(self, evidence: Evidence) -> Bool {
+  not @is_too_deep(evidence) and not @is_too_long(evidence)
 }
 
 // Rule 6: there are no findings just if the fund kept every limit in this period.
@@ -159,42 +161,41 @@ pub inline fn Limits.findings(self, risks: Risks, period: Size) -> List<Finding>
       == (@recovery_is_due_in(truth) and not @recovery_is_broken_on(truth.own))
   }
 
-  fund = risks.in_period(period)
+  evidence = risks.evidence_in(period)
   proof if floats.are_exact() {
-    two_episodes_decide(self, fund, risks.truths[period], risks.breach)
-    the_slump_decides(self, fund, risks.truths[period], risks.breach)
+    two_episodes_decide(self, evidence, risks.truths[period], risks.breach)
+    the_slump_decides(self, evidence, risks.truths[period], risks.breach)
   }
 
-  @check(fund)
+  @check(evidence)
 }
 
 pub spec fn Limits.are_kept_by(self, risks: Risks, period: Int) -> Bool {
   0 <= period < risks.truths.size
-    and @allow(risks.own_figures(period))
+    and @allow(risks.judged_figures(period))
     and @are_kept_on(risks.truths[period].own)
     and not @recovery_is_due_in(risks.truths[period])
 }
 
-proof fn two_episodes_decide(club: Limits, fund: Risk, truth: Rides, breach: Wanted?) {
-  require floats.are_exact(), club.are_watched_by(breach), fund.is_true_of(truth, breach)
-  claim club.allow_episodes(fund) == club.are_kept_on(truth.own)
-  claim club.is_too_deep(fund) == club.decline_is_broken_on(truth.own)
-  claim club.is_too_long(fund) == club.recovery_is_broken_on(truth.own)
+proof fn two_episodes_decide(club: Limits, evidence: Evidence, truth: Rides, breach: Wanted?) {
+  require floats.are_exact(), club.are_watched_by(breach), evidence.is_true_of(truth, breach)
+  claim club.allow_episodes(evidence) == club.are_kept_on(truth.own)
+  claim club.is_too_deep(evidence) == club.decline_is_broken_on(truth.own)
+  claim club.is_too_long(evidence) == club.recovery_is_broken_on(truth.own)
 
-  if club.decline is some(limit) and fund.own_worst is some(worst) {
+  if club.decline is some(limit) and evidence.worst is some(worst) {
     the_worst_decides(worst, truth.own, limit)
   }
 
-  if club.recovery_days is some(days) and fund.own_longest is some(longest) {
+  if club.recovery_days is some(days) and evidence.longest is some(longest) {
     the_longest_decides(longest, truth.own, days)
   }
 }
 
 // Of those who are still down, whoever bought at its peak bought first.
-proof fn the_slump_decides(club: Limits, fund: Risk, truth: Rides, breach: Wanted?) {
-  require club.are_watched_by(breach),
-    risk.ends_as(fund.own_slump, fund.benchmark_last, truth, breach)
-  claim club.is_due(fund) == club.recovery_is_due_in(truth)
+proof fn the_slump_decides(club: Limits, evidence: Evidence, truth: Rides, breach: Wanted?) {
+  require club.are_watched_by(breach), evidence.is_true_of(truth, breach)
+  claim club.is_due(evidence) == club.recovery_is_due_in(truth)
 }
 
 proof fn the_worst_decides(worst: Episode, ride: Ride, limit: Percent) {

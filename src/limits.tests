@@ -4,7 +4,7 @@ import ./plain
 import ./screens
 
 fn Limits.check_against(self, fund: [Quote], market: [Quote]) -> List<Finding> {
-  @check(screens.risks_of(fund, market, self).in_period(0))
+  @check(screens.risks_of(fund, market, self).evidence_in(0))
 }
 
 fn Limits.check_closes(self, closes: [Int]) -> List<Finding> {
@@ -89,15 +89,6 @@ test "the longest recovery limit has a deadline that no benchmark reaches" {
 }
 
 test "a figure that isn't a number is never within its limit" {
-  fund = Risk {
-    figures: Figures {},
-    declines: [],
-    own: Figures { volatility: F64.nan(), beta: F64.nan() },
-    own_worst: none,
-    own_longest: none,
-    own_slump: none,
-    benchmark_last: 0,
-  }
-
-  expect Limits { volatility: 50, beta: 2 }.check(fund) is [:volatility(_, _), :beta(_, _)]
+  evidence = Evidence { figures: Figures { volatility: F64.nan(), beta: F64.nan() } }
+  expect Limits { volatility: 50, beta: 2 }.check(evidence) is [:volatility(_, _), :beta(_, _)]
 }

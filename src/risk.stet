@@ -4,7 +4,8 @@ import ./blocks { Blocks }
 import ./calendar { Alignment, Input, Period, Span }
 import ./dates
 import ./floats
-import ./episodes { Day, Episode, Episodes, Slump }
+import ./episodes { Episode, Episodes }
+import ./evidence { Evidence }
 import ./figures { Figures, Returns }
 import ./loss { Loss }
 import ./moments
@@ -178,6 +179,40 @@ pub fn Fund.change(self, period: Size) -> Ratio {
   }
 }
 
+// Returns a period's deepest declines on the shared dates, and what the limits judge in it.
+pub inline fn Fund.search(
+  self,
+  period: Size,
+  count: Size,
+  judged: Figures,
+) -> (List<Episode>, Evidence) {
+  spec truth = @holding.rides(@own, period)
+  proved require period < @own.spans.size
+  claim identical(result.1.figures, judged)
+  claim if floats.are_exact() {
+    episodes.begin_with_worst(result.0, truth.shared, 1, 1) and result.1.is_true_of(truth, @breach)
+  }
+
+  span = @own.spans[period]
+  listed = Wanted { count, floor: loss.no_move, patience: none }
+  if @own_declines.get(period) is some(on_own_dates) {
+    on_shared_dates = @common.episodes(@own.shared_days, span.rows, listed)
+    return (take on_shared_dates.deepest, Evidence(judged, on_own_dates, i32(span.benchmark_last)))
+  }
+
+  // If a limit needs the fund's own dates then they're all shared, so one search does for both.
+  proof if @breach is some(asked) {
+    prove @holding.on_shared(@own) == @holding.worth
+    prove @own.own_spans[period].rows == span.rows
+    less_can_be_wanted(truth.own, asked)
+  }
+
+  wanted = Wanted { ..listed, patience: @breach?.patience }
+  found = @common.episodes(@own.shared_days, span.rows, wanted)
+  evidence = Evidence(judged, found, i32(span.benchmark_last))
+  (take found.deepest, evidence)
+}
+
 // This may return more than is wanted.
 fn Values.episodes(self, days: [DayNumber], period: Stretch, wanted: Wanted) -> Episodes {
   spec ride = rides.over(days, @worths(), period)
@@ -201,108 +236,42 @@ proof fn less_can_be_wanted(ride: Ride, wanted: Wanted) {
   }
 }
 
-pub data Risk {
-  figures: Figures,
-  declines: [Episode],  // the worst first
-
-  // The figures that the limits judge: volatility on all of the fund's own dates in the period, and
-  // beta on those that the benchmark has too. Either may be left out if it has no limit.
-  own: Figures,
-
-  // These go by all of the fund's own prices in the period, so that no other file can hide a crash
-  // from the limits. Either may be left out if it's within its limit.
-  own_worst: read Episode?,
-  own_longest: read Episode?,
-  own_slump: Slump?,
-
-  benchmark_last: Day,  // the day of its last price in the period
-}
-
-// Its declines are real ones on the shared dates, the worst first. If a limit needs them, it also
-// has the worst and the longest on its own dates.
-pub spec fn are_true_of(
-  declines: [Episode],
-  worst: Episode?,
-  longest: Episode?,
-  truth: Rides,
-  breach: Wanted?,
-) -> Bool {
-  opaque
-  if not episodes.begin_with_worst(declines, truth.shared, 1, 1) { return false }
-  wanted = breach else return true
-  episodes.is_worst(
-    worst,
-    truth.own,
-    floats.whole(wanted.floor.before),
-    floats.whole(wanted.floor.after),
-  ) and not (wanted.patience is some(limit) and not episodes.is_longest(longest, truth.own, limit))
-}
-
-pub spec fn Risk.is_true_of(self, truth: Rides, breach: Wanted?) -> Bool {
-  are_true_of(@declines, @own_worst, @own_longest, truth, breach)
-    and ends_as(@own_slump, @benchmark_last, truth, breach)
-}
-
-// How the fund's prices end, if a limit needs that, and when the benchmark's do.
-pub spec fn ends_as(slump: Slump?, benchmark_last: Day, truth: Rides, breach: Wanted?) -> Bool {
-  benchmark_last == truth.benchmark_last and (breach is none or episodes.is_slump(slump, truth.own))
-}
+// How rough a period was on the shared dates, as the tables show it. The worst decline is first.
+pub data Risk { figures: Figures, declines: [Episode] }
 
 pub fn Risk.worst_loss(self) -> Loss { @declines.first()?.loss else :floats(loss.no_move) }
 
-// A fund's risk in each period. All the episodes share one list, which takes less memory.
+// A fund's risk in each period, and what the limits judge in it.
 pub type Risks {
   periods: List<Stored>,
-  episodes: List<Episode>,
-  own: List<Figures>,  // for each period, if a limit needs them
+  declines: List<Episode>,   // for all the periods, since one list is quicker to report from
+  evidence: List<Evidence>,  // empty if no limit needs any, to save memory
   pub readonly truths: ProofOnly<List<Rides>>,
   pub readonly breach: ProofOnly<Wanted?>,
 }
-  claim @truths.size == @periods.size
-  claim every at, stored in @periods { stored.is_true_of(@episodes, @truths[at], @breach) }
-
-// A period's episodes begin at `first`, with its declines. The other places count from there.
-type Stored {
-  figures: Figures = Figures {},
-  first: Size,
-  decline_count: u32,
-  own_worst: u32? = none,
-  has_own_longest: Bool = false,  // if so, it's the period's last
-  own_slump: Slump?,
-  benchmark_last: Day,
-}
-
-inline fn Stored.longest_at(self) -> Int {
-  @first + @decline_count + Int(@own_worst == @decline_count)
-}
-
-spec fn Stored.is_true_of(self, all: [Episode], truth: Rides, breach: Wanted?) -> Bool {
-  longest_at = @first + @decline_count + Int(@own_worst == @decline_count)
-  if longest_at + Int(@has_own_longest) > all.size or (@own_worst else 0) > @decline_count {
-    return false
+  claim @truths.size == @periods.size and (@breach is none or @evidence.size == @periods.size)
+  claim every at, stored in @periods { stored.is_true_of(@declines, @truths[at].shared) }
+  claim @evidence.size <= @truths.size and every at, found in @evidence {
+    not floats.are_exact() or found.is_true_of(@truths[at], @breach)
   }
 
-  worst: Episode? = if @own_worst is some(at) { all[@first + at] } else { none }
-  longest: Episode? = if @has_own_longest { all[longest_at] } else { none }
-  not floats.are_exact()
-    or (are_true_of(all[@first..@first + @decline_count], worst, longest, truth, breach)
-      and ends_as(@own_slump, @benchmark_last, truth, breach))
+// A Risk whose declines are those from `start` up to `end` in the one list.
+type Stored { figures: Figures, start: Size, end: Size }
+
+spec fn Stored.is_true_of(self, all: [Episode], ride: Ride) -> Bool {
+  @start <= @end <= all.size
+    and (not floats.are_exact() or episodes.begin_with_worst(all[@start..@end], ride, 1, 1))
 }
 
-proof fn later_episodes_change_nothing(
+proof fn later_declines_change_nothing(
   stored: Stored,
   all: [Episode],
   more: [Episode],
-  truth: Rides,
-  breach: Wanted?,
+  ride: Ride,
 ) {
-  require stored.is_true_of(all, truth, breach),
-    all.size <= more.size,
-    identical(more[..all.size], all)
-  claim stored.is_true_of(more, truth, breach)
+  require stored.is_true_of(all, ride), all.size <= more.size, identical(more[..all.size], all)
+  claim stored.is_true_of(more, ride)
 }
-
-pub fn Risks.own_figures(self, period: Int) -> Figures { @own.get(period) else Figures {} }
 
 // The period's volatility and beta on the shared dates.
 pub spec fn Risks.figures(self, period: Int) -> Figures {
@@ -320,7 +289,7 @@ pub spec fn Risks.worst_loss(self, period: Int) -> Loss {
 
   stored = @periods[period]
   floats.converts_exactly(1)
-  if stored.decline_count > 0 { @episodes[stored.first].loss } else { :floats(loss.no_move) }
+  if stored.start < stored.end { @declines[stored.start].loss } else { :floats(loss.no_move) }
 }
 
 pub spec fn is_worst_loss(lost: Loss, ride: Ride) -> Bool {
@@ -334,98 +303,70 @@ pub spec fn is_worst_loss(lost: Loss, ride: Ride) -> Bool {
 
 pub inline fn Risks.in_period(self, period: Size) -> Risk {
   claim period < @truths.size and identical(result.figures, @figures(period))
-  claim identical(result.own, @own_figures(period))
   claim identical(result.worst_loss(), @worst_loss(period))
-  claim if floats.are_exact() { result.is_true_of(@truths[period], @breach) }
+  claim if floats.are_exact() {
+    episodes.begin_with_worst(result.declines, @truths[period].shared, 1, 1)
+  }
 
   stored = @periods[period]
-  Risk {
-    figures: stored.figures,
-    declines: @episodes[stored.first..stored.first + stored.decline_count],
-    own: @own_figures(period),
-    own_worst: if stored.own_worst is some(at) { @episodes.get(stored.first + at) } else { none },
-    own_longest: if stored.has_own_longest { @episodes.get(stored.longest_at()) } else { none },
-    own_slump: stored.own_slump,
-    benchmark_last: stored.benchmark_last,
-  }
+  Risk { figures: stored.figures, declines: @declines[stored.start..stored.end] }
 }
 
-// `market` is the benchmark's returns.
-pub fn Fund.measure(self, market: [F64], decline_count: Size, take own: List<Figures>) -> Risks {
+const no_evidence = Evidence {}
+
+pub inline fn Risks.evidence_in(self, period: Size) -> read Evidence {
+  require period < @periods.size
+  claim identical(result.figures, @judged_figures(period))
+  claim if floats.are_exact() { result.is_true_of(@truths[period], @breach) }
+
+  @evidence.get(period) else no_evidence
+}
+
+// The volatility and beta that the limits judge in the period.
+pub spec fn Risks.judged_figures(self, period: Int) -> Figures {
+  if 0 <= period < @evidence.size { @evidence[period].figures } else { Figures {} }
+}
+
+// `market` is the benchmark's returns between the shared dates. `judged` has the volatility and
+// beta that the limits judge in each period, and is empty if neither has a limit.
+pub fn Risks.new(fund: Fund, market: [F64], decline_count: Size, judged: [Figures]) -> Risks {
   claim if succeeds {
-    result.truths.size == @own.spans.size and identical(result.breach, @breach)
+    result.truths.size == fund.own.spans.size and identical(result.breach, fund.breach)
   }
 
   claim if succeeds {
-    every at, truth in result.truths { truth == @holding.rides(@own, at) }
+    every at, truth in result.truths { truth == fund.holding.rides(fund.own, at) }
   }
 
-  var periods = List<Stored>(), all = List<Episode>()
+  spans = fund.own.spans
+  has_limits = fund.breach is not none or not judged.is_empty()
+  var periods = List<Stored>(), declines = List<Episode>(), evidence = List<Evidence>()
   spec var truths = List<Rides>()
-  periods.reserve_exact(@own.spans.size)
-  for at, span in @own.spans {
+  periods.reserve_exact(spans.size)
+  if has_limits { evidence.reserve_exact(spans.size) }
+  for at, span in spans {
     invariant periods.size == at and truths.size == at
+    invariant evidence.size == if has_limits { at } else { 0 }
 
-    figures = @returns.figures(market, @own.shared_days, span.rows, at)
-    spec earlier = all
-    stored = @add_episodes(edit all, at, decline_count)
-    prove every done in 0..at { periods[done].is_true_of(all, truths[done], @breach) } by {
-      later_episodes_change_nothing(periods[done], earlier, all, truths[done], @breach)
+    figures = fund.returns.figures(market, fund.own.shared_days, span.rows, at)
+    (deepest, found) = fund.search(at, decline_count, judged.get(at) else Figures {})
+    spec earlier = declines
+    periods.push(Stored { figures, start: declines.size, end: declines.size + deepest.size })
+    declines.append(deepest)
+    prove every done in 0..at { periods[done].is_true_of(declines, truths[done].shared) } by {
+      later_declines_change_nothing(periods[done], earlier, declines, truths[done].shared)
     }
 
-    periods.push(Stored { ..stored, figures })
-    spec truths = truths + [@holding.rides(@own, at)]
+    if has_limits { evidence.push(found) }
+    spec truths = truths + [fund.holding.rides(fund.own, at)]
   }
 
   // The copy has no spare room.
   Risks {
     periods,
-    episodes: copy all[..],
-    own,
+    declines: copy declines[..],
+    evidence,
     truths: proof_only(truths),
-    breach: proof_only(@breach),
+    breach: proof_only(fund.breach),
   }
-}
-
-inline fn Fund.add_episodes(self, edit all: List<Episode>, period: Size, count: Size) -> Stored {
-  spec truth = @holding.rides(@own, period)
-  proved require period < @own.spans.size
-  claim all.size >= old all.size and identical(all[..old all.size], old all)
-  claim result.is_true_of(all, truth, @breach)
-
-  patience = if @own_declines.is_empty() { @breach?.patience } else { none }
-  wanted = Wanted { count, floor: loss.no_move, patience }
-  Episodes { deepest, longest, slump } =
-    @common.episodes(@own.shared_days, @own.spans[period].rows, wanted)
-  proof if @breach is some(asked) and @own_declines.size == 0 {
-    prove @holding.on_shared(@own) == @holding.worth
-    prove @own.own_spans[period].rows == @own.spans[period].rows
-    less_can_be_wanted(truth.own, asked)
-  }
-
-  own = @own_declines.get(period)
-
-  spec declines = deepest
-  var stored = Stored {
-    first: all.size,
-    decline_count: u32(deepest.size),
-    own_slump: if own is some(found) { found.slump } else { slump },
-    benchmark_last: i32(@own.spans[period].benchmark_last),
-  }
-
-  all.append(deepest)
-  if own is none {
-    stored.own_worst = if stored.decline_count > 0 { 0 } else { none }
-  } else if own?.deepest.first() is some(worst) {
-    stored.own_worst = stored.decline_count
-    all.push(worst)
-  }
-
-  if (if own is some(found) { found.longest } else { longest }) is some(own_longest) {
-    stored.has_own_longest = true
-    all.push(own_longest)
-  }
-
-  prove identical(all[stored.first..stored.first + stored.decline_count], declines)
-  stored
 }
