@@ -6,12 +6,14 @@ import ./calendar { Alignment, Input, Period, Screen, Span }
 import ./earnings { Earnings }
 import ./figures { Figures, Overflow }
 import ./floats
+import ./funds { Fund }
+import ./holdings { Holding }
 import ./limits { Limits }
 import ./loss { Loss }
 import ./price_file { Basis }
 import ./prices { Prices }
-import ./rides { Ride, Rides }
-import ./risk { Fund, Holding, Risk, Risks }
+import ./rides { Ride }
+import ./risk { Risks }
 import ./tracks { Track }
 
 pub table Measure | title: Str {

@@ -1,6 +1,6 @@
 // What a holding earned over a period, for printing.
 import ./figures { Overflow }
-import ./risk { Fund }
+import ./funds { Fund }
 import ./shares { Ratio }
 
 // A period of one calendar year needs a yearly rate, and that has to equal its return. With the
