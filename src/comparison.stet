@@ -44,7 +44,7 @@ pub data Entry {
 }
 
 spec fn Entry.is_judged_by(self, club: Limits) -> Bool {
-  club.are_watched_by(@risks.breach)
+  club.are_watched_by(@risks.watch)
     and (not floats.are_exact()
       or @is_within_limits
         == every period in 0..@risks.truths.size { club.are_kept_by(@risks, period) })
@@ -170,7 +170,7 @@ fn measure_all(
 
   // Most files have the benchmark's dates, and so line up as it does.
   usual = Alignment(benchmark.days, days, spans)
-  market = Fund(inputs[0], usual, breach: none)
+  market = Fund(inputs[0], usual, watch: none)
   job = Job {
     market: market.returns.changes,
     benchmark: request.club_limits.beta.map(_ => Track(inputs[0], benchmark.days)),
@@ -236,19 +236,20 @@ fn Job.judged_figures(self, input: Input, days: [DayNumber]) -> List<Figures> {
 
 // This takes three steps, each over all the periods. One that overflows doesn't stop the next,
 // which may overflow in an earlier period.
-fn Job.measure(self, input: Input, own: Alignment, is_benchmark: Bool) -> Progress {
-  proved require own.days == input.prices.dates.all
+fn Job.measure(self, input: Input, alignment: Alignment, is_benchmark: Bool) -> Progress {
+  proved require alignment.days == input.prices.dates.all
   claim if result is :done(entry) {
-    entry.is_of(input, own.shared_days, own.spans) and entry.is_judged_by(@request.club_limits)
+    entry.is_of(input, alignment.shared_days, alignment.spans)
+      and entry.is_judged_by(@request.club_limits)
   }
 
   var overflows = List<Overflow>(), judged = List<Figures>(), earned: List<Earnings>? = none
   if not is_benchmark {
-    { judged = @judged_figures(input, own.days) } catch overflow { overflows.push(overflow) }
+    { judged = @judged_figures(input, alignment.days) } catch overflow { overflows.push(overflow) }
   }
 
   club = @request.club_limits
-  fund = Fund(input, own, club.breach())
+  fund = Fund(input, alignment, club.watch())
   if @request.basis is :total_return {
     { earned = earnings.by_period(fund) } catch overflow { overflows.push(overflow) }
   }
@@ -261,12 +262,12 @@ fn Job.measure(self, input: Input, own: Alignment, is_benchmark: Bool) -> Progre
   :done(Entry {
     name: input.name,
     gives_dividends: input.prices.gives_dividends,
-    is_within_limits: not own.spans.size.any_below(
+    is_within_limits: not alignment.spans.size.any_below(
       period => not club.findings(risks, period).is_empty()
     ),
     risks,
     earnings: earned,
-    left_out: own.own_spans.map(span => u32(span.left_out)),
+    left_out: alignment.own_spans.map(span => u32(span.left_out)),
     holding: fund.holding,
   })
 }

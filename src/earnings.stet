@@ -12,7 +12,7 @@ pub data Earnings { total: F64, per_year: F64? }
 
 pub fn by_period(fund: Fund) -> List<Earnings> {
   var all = List<Earnings>()
-  for period, span in fund.own.spans {
+  for period, span in fund.alignment.spans {
     days = span.last.day_number() - span.first.day_number()
     all.push(Earnings(fund.change(period), days)
       else fail Overflow { period, name: fund.returns.name })

@@ -17,18 +17,18 @@ import ./series { Series }
 import ./shares { Ratio }
 import ./summary { Stretch }
 
-// Both kinds give the same answers. Floats are far quicker, but dividends and some splits
-// outgrow them.
-type Values = floats(Series) | integers(Blocks)
+// A holding's values, with a summary of each block of them. Both kinds give the same answers.
+// Floats are far quicker, but dividends and some splits outgrow them.
+type Summarized = floats(Series) | integers(Blocks)
 
-spec fn Values.are_on(self, days: [DayNumber]) -> Bool {
+spec fn Summarized.are_on(self, days: [DayNumber]) -> Bool {
   match self {
     :floats(fund) => fund.size == days.size
     :integers(blocks) => blocks.fund.days == days
   }
 }
 
-spec fn Values.worths(self) -> [Int] {
+spec fn Summarized.worths(self) -> [Int] {
   match self {
     :floats(fund) => fund.worths()
     :integers(blocks) => blocks.fund.worths()
@@ -37,91 +37,101 @@ spec fn Values.worths(self) -> [Int] {
 
 // A history that's ready to be measured over each of the periods.
 pub type Fund {
-  pub readonly own: read Alignment,
-  pub readonly breach: Wanted?,   // asks for the declines that would break a limit, if any would
-  common: Values,                 // on the dates that all the funds share
+  pub readonly alignment: read Alignment,
+  pub readonly watch: Wanted?,    // asks for the declines that would break a limit, if any would
+  shared: Summarized,             // on the dates that all the funds share
   pub readonly returns: Returns,  // between those dates
 
   // For each period, the declines on all of its own dates that may break a limit. It's empty if
   // there's no such limit, or the fund has no other dates.
-  own_declines: List<Episodes>,
+  own_episodes: List<Episodes>,
   pub readonly holding: ProofOnly<Holding>,
 }
-  claim @common.are_on(@own.shared_days) and @holding.worth.size == @own.days.size
-  claim if @breach is some(wanted) { wanted.is_sound() }
-  claim if floats.are_exact() { @common.worths() == @holding.on_shared(@own) }
-  claim if @breach is some(wanted) and @own.days.size > @own.shared_days.size {
-    are_found(@own_declines, @holding.worth, @own, wanted)
+  claim @shared.are_on(@alignment.shared_days) and @holding.worth.size == @alignment.days.size
+  claim if @watch is some(wanted) { wanted.is_sound() }
+  claim if floats.are_exact() { @shared.worths() == @holding.on_shared(@alignment) }
+  claim if @watch is some(wanted) and @alignment.days.size > @alignment.shared_days.size {
+    are_found(@own_episodes, @holding.worth, @alignment, wanted)
   } else {
-    @own_declines.size == 0
+    @own_episodes.size == 0
   }
 
-spec fn are_found(found: [Episodes], worth: [Int], own: Alignment, wanted: Wanted) -> Bool {
-  found.size == own.spans.size and every at, span in own.own_spans {
-    not floats.are_exact() or wanted.is_met_by(found[at], rides.over(own.days, worth, span.rows))
+spec fn are_found(found: [Episodes], worth: [Int], alignment: Alignment, wanted: Wanted) -> Bool {
+  found.size == alignment.spans.size and every at, span in alignment.own_spans {
+    not floats.are_exact()
+      or wanted.is_met_by(found[at], rides.over(alignment.days, worth, span.rows))
   }
 }
 
-pub fn Fund.new(input: Input, own: Alignment, breach: Wanted?) -> Fund {
-  proved require own.days == input.prices.dates.all
-  proved require if breach is some(wanted) { wanted.is_sound() }
-  claim identical(result.own, own) and identical(result.breach, breach)
+pub fn Fund.new(input: Input, alignment: Alignment, watch: Wanted?) -> Fund {
+  proved require alignment.days == input.prices.dates.all
+  proved require if watch is some(wanted) { wanted.is_sound() }
+  claim identical(result.alignment, alignment) and identical(result.watch, watch)
   claim if floats.are_exact() { input.prices.give(result.holding.worth) }
 
-  var values = input.prices.values(series.padding) else return in_integers(input, own, breach)
+  var values = input.prices.values(series.padding) else return in_integers(input, alignment, watch)
   spec holding = Holding { worth: floats.wholes(values) }
-  var own_declines = List<Episodes>()
-  if breach is some(wanted) and own.days.size > own.shared_days.size {
+  var own_episodes = List<Episodes>()
+  if watch is some(wanted) and alignment.days.size > alignment.shared_days.size {
     whole = series.outline(values)
-    own_declines = own.own_spans.map(span => search.find(whole, own.days, span.rows, wanted))
+    own_episodes =
+      alignment.own_spans.map(span => search.find(whole, alignment.days, span.rows, wanted))
     values = whole.into_values()
   }
 
-  own.keep_shared(edit values)
-  prove floats.wholes(values) == holding.on_shared(own)
-  (common, changes) = series.with_returns(values)
+  alignment.keep_shared(edit values)
+  prove floats.wholes(values) == holding.on_shared(alignment)
+  (shared, changes) = series.with_returns(values)
   returns = Returns { name: input.name, changes }
-  Fund { own, breach, common: :floats(common), returns, own_declines, holding: proof_only(holding) }
+  Fund {
+    alignment,
+    watch,
+    shared: :floats(shared),
+    returns,
+    own_episodes,
+    holding: proof_only(holding),
+  }
 }
 
-fn in_integers(input: Input, own: Alignment, breach: Wanted?) -> Fund {
-  proved require own.days == input.prices.dates.all
-  proved require if breach is some(wanted) { wanted.is_sound() }
-  claim identical(result.own, own) and identical(result.breach, breach)
+fn in_integers(input: Input, alignment: Alignment, watch: Wanted?) -> Fund {
+  proved require alignment.days == input.prices.dates.all
+  proved require if watch is some(wanted) { wanted.is_sound() }
+  claim identical(result.alignment, alignment) and identical(result.watch, watch)
   claim input.prices.give(result.holding.worth)
 
-  history = input.prices.history(own.days)
+  history = input.prices.history(alignment.days)
   spec holding = Holding { worth: history.worths() }
-  on_shared = history.on_days(own.shared_days)
-  prove on_shared.worths() == holding.on_shared(own)
-  var own_declines = List<Episodes>()
-  if breach is some(wanted) and own.days.size > own.shared_days.size {
-    whole = Values.integers(Blocks(history))
-    own_declines = own.own_spans.map(span => whole.episodes(own.days, span.rows, wanted))
+  on_shared = history.on_days(alignment.shared_days)
+  prove on_shared.worths() == holding.on_shared(alignment)
+  var own_episodes = List<Episodes>()
+  if watch is some(wanted) and alignment.days.size > alignment.shared_days.size {
+    whole = Summarized.integers(Blocks(history))
+    own_episodes =
+      alignment.own_spans.map(span => whole.episodes(alignment.days, span.rows, wanted))
   }
 
   returns = Returns { name: input.name, changes: moments.returns_of(on_shared) }
   Fund {
-    own,
-    breach,
-    common: :integers(Blocks(on_shared)),
+    alignment,
+    watch,
+    shared: :integers(Blocks(on_shared)),
     returns,
-    own_declines,
+    own_episodes,
     holding: proof_only(holding),
   }
 }
 
 // How the holding's value changed from a period's first shared date to its last.
 pub fn Fund.change(self, period: Size) -> Ratio {
-  spec worth = @holding.on_shared(@own)
-  require period < @own.spans.size
+  spec worth = @holding.on_shared(@alignment)
+  require period < @alignment.spans.size
   claim if floats.are_exact() {
-    rows = @own.spans[period].rows
+    rows = @alignment.spans[period].rows
     result.is_between(worth[rows.start], worth[rows.end - 1])
   }
 
-  (first, last) = (@own.spans[period].rows.start, @own.spans[period].rows.end - 1)
-  match @common {
+  (first, last) = (@alignment.spans[period].rows.start, @alignment.spans[period].rows.end - 1)
+  match @shared {
     :floats(fund) => Ratio(floats.integer(fund.values[first]), floats.integer(fund.values[last]))
     :integers(blocks) => blocks.fund.change(first, last)
   }
@@ -134,35 +144,35 @@ pub inline fn Fund.search(
   count: Size,
   judged: Figures,
 ) -> (List<Episode>, Evidence) {
-  spec truth = @holding.rides(@own, period)
-  proved require period < @own.spans.size
+  spec truth = @holding.rides(@alignment, period)
+  proved require period < @alignment.spans.size
   claim identical(result.1.figures, judged)
   claim if floats.are_exact() {
-    episodes.begin_with_worst(result.0, truth.shared, 1, 1) and result.1.is_true_of(truth, @breach)
+    episodes.begin_with_worst(result.0, truth.shared, 1, 1) and result.1.is_true_of(truth, @watch)
   }
 
-  span = @own.spans[period]
+  span = @alignment.spans[period]
   listed = Wanted { count, floor: loss.no_move, patience: none }
-  if @own_declines.get(period) is some(on_own_dates) {
-    on_shared_dates = @common.episodes(@own.shared_days, span.rows, listed)
+  if @own_episodes.get(period) is some(on_own_dates) {
+    on_shared_dates = @shared.episodes(@alignment.shared_days, span.rows, listed)
     return (take on_shared_dates.deepest, Evidence(judged, on_own_dates, i32(span.benchmark_last)))
   }
 
   // If a limit needs the fund's own dates then they're all shared, so one search does for both.
-  proof if @breach is some(asked) {
-    prove @holding.on_shared(@own) == @holding.worth
-    prove @own.own_spans[period].rows == span.rows
+  proof if @watch is some(asked) {
+    prove @holding.on_shared(@alignment) == @holding.worth
+    prove @alignment.own_spans[period].rows == span.rows
     less_can_be_wanted(truth.own, asked)
   }
 
-  wanted = Wanted { ..listed, patience: @breach?.patience }
-  found = @common.episodes(@own.shared_days, span.rows, wanted)
+  wanted = Wanted { ..listed, patience: @watch?.patience }
+  found = @shared.episodes(@alignment.shared_days, span.rows, wanted)
   evidence = Evidence(judged, found, i32(span.benchmark_last))
   (take found.deepest, evidence)
 }
 
 // This may return more than is wanted.
-fn Values.episodes(self, days: [DayNumber], period: Stretch, wanted: Wanted) -> Episodes {
+fn Summarized.episodes(self, days: [DayNumber], period: Stretch, wanted: Wanted) -> Episodes {
   spec ride = rides.over(days, @worths(), period)
   proved require @are_on(days), dates.is_rising(days), period.end <= days.size, wanted.is_sound()
   claim if floats.are_exact() { wanted.is_met_by(result, ride) }

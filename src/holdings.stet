@@ -7,15 +7,15 @@ import ./rides { Ride, Rides }
 // What a holding was worth on each of its file's own dates.
 pub spec data Holding { worth: List<Int> }
 
-pub spec fn Holding.on_shared(self, own: Alignment) -> [Int] {
+pub spec fn Holding.on_shared(self, alignment: Alignment) -> [Int] {
   opaque
 
-  claim result.size == own.shared_days.size
-  claim every at, day in own.shared_days {
-    result[at] == (@worth.get(dates.row_of(own.days, day)) else 0)
+  claim result.size == alignment.shared_days.size
+  claim every at, day in alignment.shared_days {
+    result[at] == (@worth.get(dates.row_of(alignment.days, day)) else 0)
   }
 
-  own.shared_days.map(day => @worth.get(dates.row_of(own.days, day)) else 0)
+  alignment.shared_days.map(day => @worth.get(dates.row_of(alignment.days, day)) else 0)
 }
 
 // Whether one ride has the span's shared days, each with its own value, and the other has all of
@@ -47,13 +47,13 @@ spec fn is_all_of(own: Ride, period: Period) -> Bool {
   every row, day in own.days { period.has(day) == (own.start <= row < own.end) }
 }
 
-pub spec fn Holding.rides(self, own: Alignment, period: Int) -> Rides {
-  require 0 <= period < own.spans.size
-  claim @has(result, own.days, own.shared_days, own.spans[period])
+pub spec fn Holding.rides(self, alignment: Alignment, period: Int) -> Rides {
+  require 0 <= period < alignment.spans.size
+  claim @has(result, alignment.days, alignment.shared_days, alignment.spans[period])
 
   Rides {
-    shared: rides.over(own.shared_days, @on_shared(own), own.spans[period].rows),
-    own: rides.over(own.days, @worth, own.own_spans[period].rows),
-    benchmark_last: own.spans[period].benchmark_last,
+    shared: rides.over(alignment.shared_days, @on_shared(alignment), alignment.spans[period].rows),
+    own: rides.over(alignment.days, @worth, alignment.own_spans[period].rows),
+    benchmark_last: alignment.spans[period].benchmark_last,
   }
 }

@@ -61,8 +61,8 @@ pub spec fn Limits.allow(self, figures: Figures) -> Bool {
     }
 }
 
-pub spec fn Limits.are_watched_by(self, breach: Wanted?) -> Bool {
-  wanted = breach else return @decline is none and @recovery_days is none
+pub spec fn Limits.are_watched_by(self, watch: Wanted?) -> Bool {
+  wanted = watch else return @decline is none and @recovery_days is none
   wanted.is_sound()
     and wanted.patience == @recovery_days
     and if @decline is some(limit) {
@@ -73,8 +73,8 @@ pub spec fn Limits.are_watched_by(self, breach: Wanted?) -> Bool {
     }
 }
 
-// Asks for the declines that would break a limit, unless none could.
-pub fn Limits.breach(self) -> Wanted? {
+// Asks a search to watch for the declines that would break a limit, unless none could.
+pub fn Limits.watch(self) -> Wanted? {
   claim @are_watched_by(result)
 
   if @decline is none and @recovery_days is none { return none }
@@ -143,7 +143,7 @@ spec fn Limits.allow_episodes(self, evidence: Evidence) -> Bool {
 
 // Rule 6: there are no findings just if the fund kept every limit in this period.
 pub inline fn Limits.findings(self, risks: Risks, period: Size) -> List<Finding> {
-  proved require @are_watched_by(risks.breach)
+  proved require @are_watched_by(risks.watch)
   claim if floats.are_exact() { result.is_empty() == @are_kept_by(risks, period) }
 
   // Rule 7: each of these goes by the fund's own ride and that one limit.
@@ -163,8 +163,8 @@ pub inline fn Limits.findings(self, risks: Risks, period: Size) -> List<Finding>
 
   evidence = risks.evidence_in(period)
   proof if floats.are_exact() {
-    two_episodes_decide(self, evidence, risks.truths[period], risks.breach)
-    the_slump_decides(self, evidence, risks.truths[period], risks.breach)
+    two_episodes_decide(self, evidence, risks.truths[period], risks.watch)
+    the_slump_decides(self, evidence, risks.truths[period], risks.watch)
   }
 
   @check(evidence)
@@ -177,8 +177,8 @@ pub spec fn Limits.are_kept_by(self, risks: Risks, period: Int) -> Bool {
     and not @recovery_is_due_in(risks.truths[period])
 }
 
-proof fn two_episodes_decide(club: Limits, evidence: Evidence, truth: Rides, breach: Wanted?) {
-  require floats.are_exact(), club.are_watched_by(breach), evidence.is_true_of(truth, breach)
+proof fn two_episodes_decide(club: Limits, evidence: Evidence, truth: Rides, watch: Wanted?) {
+  require floats.are_exact(), club.are_watched_by(watch), evidence.is_true_of(truth, watch)
   claim club.allow_episodes(evidence) == club.are_kept_on(truth.own)
   claim club.is_too_deep(evidence) == club.decline_is_broken_on(truth.own)
   claim club.is_too_long(evidence) == club.recovery_is_broken_on(truth.own)
@@ -193,8 +193,8 @@ proof fn two_episodes_decide(club: Limits, evidence: Evidence, truth: Rides, bre
 }
 
 // Of those who are still down, whoever bought at its peak bought first.
-proof fn the_slump_decides(club: Limits, evidence: Evidence, truth: Rides, breach: Wanted?) {
-  require club.are_watched_by(breach), evidence.is_true_of(truth, breach)
+proof fn the_slump_decides(club: Limits, evidence: Evidence, truth: Rides, watch: Wanted?) {
+  require club.are_watched_by(watch), evidence.is_true_of(truth, watch)
   claim club.is_due(evidence) == club.recovery_is_due_in(truth)
 }
 

@@ -19,12 +19,12 @@ pub type Risks {
   declines: List<Episode>,   // for all the periods, since one list is quicker to report from
   evidence: List<Evidence>,  // empty if no limit needs any, to save memory
   pub readonly truths: ProofOnly<List<Rides>>,
-  pub readonly breach: ProofOnly<Wanted?>,
+  pub readonly watch: ProofOnly<Wanted?>,
 }
-  claim @truths.size == @periods.size and (@breach is none or @evidence.size == @periods.size)
+  claim @truths.size == @periods.size and (@watch is none or @evidence.size == @periods.size)
   claim every at, stored in @periods { stored.is_true_of(@declines, @truths[at].shared) }
   claim @evidence.size <= @truths.size and every at, found in @evidence {
-    not floats.are_exact() or found.is_true_of(@truths[at], @breach)
+    not floats.are_exact() or found.is_true_of(@truths[at], @watch)
   }
 
 // A Risk whose declines are those from `start` up to `end` in the one list.
@@ -89,7 +89,7 @@ const no_evidence = Evidence {}
 pub inline fn Risks.evidence_in(self, period: Size) -> read Evidence {
   require period < @periods.size
   claim identical(result.figures, @judged_figures(period))
-  claim if floats.are_exact() { result.is_true_of(@truths[period], @breach) }
+  claim if floats.are_exact() { result.is_true_of(@truths[period], @watch) }
 
   @evidence.get(period) else no_evidence
 }
@@ -103,15 +103,15 @@ pub spec fn Risks.judged_figures(self, period: Int) -> Figures {
 // beta that the limits judge in each period, and is empty if neither has a limit.
 pub fn Risks.new(fund: Fund, market: [F64], decline_count: Size, judged: [Figures]) -> Risks {
   claim if succeeds {
-    result.truths.size == fund.own.spans.size and identical(result.breach, fund.breach)
+    result.truths.size == fund.alignment.spans.size and identical(result.watch, fund.watch)
   }
 
   claim if succeeds {
-    every at, truth in result.truths { truth == fund.holding.rides(fund.own, at) }
+    every at, truth in result.truths { truth == fund.holding.rides(fund.alignment, at) }
   }
 
-  spans = fund.own.spans
-  has_limits = fund.breach is not none or not judged.is_empty()
+  spans = fund.alignment.spans
+  has_limits = fund.watch is not none or not judged.is_empty()
   var periods = List<Stored>(), declines = List<Episode>(), evidence = List<Evidence>()
   spec var truths = List<Rides>()
   periods.reserve_exact(spans.size)
@@ -120,7 +120,7 @@ pub fn Risks.new(fund: Fund, market: [F64], decline_count: Size, judged: [Figure
     invariant periods.size == at and truths.size == at
     invariant evidence.size == if has_limits { at } else { 0 }
 
-    figures = fund.returns.figures(market, fund.own.shared_days, span.rows, at)
+    figures = fund.returns.figures(market, fund.alignment.shared_days, span.rows, at)
     (deepest, found) = fund.search(at, decline_count, judged.get(at) else Figures {})
     spec earlier = declines
     periods.push(Stored { figures, start: declines.size, end: declines.size + deepest.size })
@@ -130,7 +130,7 @@ pub fn Risks.new(fund: Fund, market: [F64], decline_count: Size, judged: [Figure
     }
 
     if has_limits { evidence.push(found) }
-    spec truths = truths + [fund.holding.rides(fund.own, at)]
+    spec truths = truths + [fund.holding.rides(fund.alignment, at)]
   }
 
   // The copy has no spare room.
@@ -139,6 +139,6 @@ pub fn Risks.new(fund: Fund, market: [F64], decline_count: Size, judged: [Figure
     declines: copy declines[..],
     evidence,
     truths: proof_only(truths),
-    breach: proof_only(fund.breach),
+    watch: proof_only(fund.watch),
   }
 }
