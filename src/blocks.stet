@@ -31,15 +31,16 @@ pub fn Blocks.new(take fund: History) -> Blocks {
       invariant summaries.size == first + lane
       invariant if floats.are_exact() { are_blocks_of(fund, summaries) }
 
-      has_split = not fund.is_same_era(block.rows.start, block.rows.end - 1)
-      summaries.push(if has_split { summary.scan(fund, block.rows) } else { block })
+      is_one_era = fund.is_same_era(block.rows.start, block.rows.end - 1)
+      summaries.push(if is_one_era { block } else { summary.scan(fund, block.rows) })
     }
   }
 
   Blocks { fund, summaries }
 }
 
-// Joins by halves, so that few of the joins reach across a split, where comparing is slower.
+// Joins by halves, so that few of the joins reach across a split or a dividend, where comparing is
+// slower.
 pub fn Blocks.summarize(self, rows: Stretch) -> Summary {
   claim if floats.are_exact() { result.rows == rows and result.is_true_of(@fund) }
 

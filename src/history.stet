@@ -157,13 +157,14 @@ proof fn value_is_kept(quote: Quote, previous: Int, before: Int, after: Int) {
   }
 }
 
-pub spec fn History.has_no_split(self, start: Int, end: Int) -> Bool {
+// Whether no split or dividend changes the holding's shares within these rows.
+pub spec fn History.has_fixed_shares(self, start: Int, end: Int) -> Bool {
   every row in start..end { @shares_held(row) == @shares_held(start) }
 }
 
 pub fn History.is_same_era(self, a: Size, b: Size) -> Bool {
   claim if result {
-    @shares_held(a) == @shares_held(b) and @has_no_split(a, b + 1)
+    @shares_held(a) == @shares_held(b) and @has_fixed_shares(a, b + 1)
   }
 
   @eras[a] == @eras[b]

@@ -57,7 +57,7 @@ pub simd fn summarize(fund: History, starts: [Size; lane_count]) -> List<Summary
 spec fn closes_suffice(fund: History, start: Int) -> Bool {
   floats.are_exact()
     and start + block_size <= fund.size()
-    and fund.has_no_split(start, start + block_size)
+    and fund.has_fixed_shares(start, start + block_size)
 }
 
 // With the blocks side by side, each step of the scan is one load.
