@@ -47,7 +47,7 @@ spec fn Entry.is_judged_by(self, club: Limits) -> Bool {
   club.are_watched_by(@risks.watch)
     and (not floats.are_exact()
       or @is_within_limits
-        == every period in 0..@risks.truths.size { club.are_kept_by(@risks, period) })
+        == every period in 0..@risks.truths.size { club.are_all_kept_by(@risks, period) })
 }
 
 // Whether it was measured from this file's prices, in each of these spans of the shared days.
@@ -76,7 +76,7 @@ pub fn Comparison.is_within_limits(self) -> Bool {
   claim if floats.are_exact() {
     result == every fund in 1..@entries.size {
       every period in 0..@spans.size {
-        @request.club_limits.are_kept_by(@entries[fund].risks, period)
+        @request.club_limits.are_all_kept_by(@entries[fund].risks, period)
       }
     }
   }

@@ -28,7 +28,7 @@ pub type Finding =
 
 // Rule 6, as a member sees it: nobody who bought in the period lost more than the club allows, or
 // had to wait longer to get their money back.
-pub spec fn Limits.are_kept_on(self, ride: Ride) -> Bool {
+pub spec fn Limits.decline_and_recovery_hold_on(self, ride: Ride) -> Bool {
   opaque
   not @decline_is_broken_on(ride) and not @recovery_is_broken_on(ride)
 }
@@ -48,7 +48,7 @@ pub spec fn Limits.recovery_is_due_in(self, truth: Rides) -> Bool {
 }
 
 // Each figure that has a limit is known, and isn't over it.
-pub spec fn Limits.allow(self, figures: Figures) -> Bool {
+pub spec fn Limits.volatility_and_beta_hold_for(self, figures: Figures) -> Bool {
   (if @volatility is some(limit) {
     figures.volatility is some(figure) and figure <= F64(limit)
   } else {
@@ -85,7 +85,10 @@ pub fn Limits.watch(self) -> Wanted? {
 // Returns nothing only if the fund is known to be within every limit.
 pub fn Limits.check(self, evidence: Evidence) -> List<Finding> {
   claim result.is_empty()
-    == (@allow(evidence.figures) and @allow_episodes(evidence) and not @is_due(evidence))
+    == (@volatility_and_beta_hold_for(evidence.figures)
+      and not @is_too_deep(evidence)
+      and not @is_too_long(evidence)
+      and not @is_due(evidence))
   claim result.any(finding => finding is :decline(_, _)) == @is_too_deep(evidence)
   claim result.any(finding => finding is :recovery(_, _)) == @is_too_long(evidence)
   claim result.any(finding => finding is :no_recovery(_))
@@ -137,14 +140,10 @@ spec fn Limits.is_due(self, evidence: Evidence) -> Bool {
     and slump.peak + days <= evidence.benchmark_last
 }
 
-spec fn Limits.allow_episodes(self, evidence: Evidence) -> Bool {
-  not @is_too_deep(evidence) and not @is_too_long(evidence)
-}
-
 // Rule 6: there are no findings just if the fund kept every limit in this period.
 pub inline fn Limits.findings(self, risks: Risks, period: Size) -> List<Finding> {
   proved require @are_watched_by(risks.watch)
-  claim if floats.are_exact() { result.is_empty() == @are_kept_by(risks, period) }
+  claim if floats.are_exact() { result.is_empty() == @are_all_kept_by(risks, period) }
 
   // Rule 7: each of these goes by the fund's own ride and that one limit.
   claim if floats.are_exact() {
@@ -170,16 +169,16 @@ pub inline fn Limits.findings(self, risks: Risks, period: Size) -> List<Finding>
   @check(evidence)
 }
 
-pub spec fn Limits.are_kept_by(self, risks: Risks, period: Int) -> Bool {
+// Whether the fund kept all four limits in this period, and none of them is unchecked.
+pub spec fn Limits.are_all_kept_by(self, risks: Risks, period: Int) -> Bool {
   0 <= period < risks.truths.size
-    and @allow(risks.judged_figures(period))
-    and @are_kept_on(risks.truths[period].own)
+    and @volatility_and_beta_hold_for(risks.judged_figures(period))
+    and @decline_and_recovery_hold_on(risks.truths[period].own)
     and not @recovery_is_due_in(risks.truths[period])
 }
 
 proof fn two_episodes_decide(club: Limits, evidence: Evidence, truth: Rides, watch: Wanted?) {
   require floats.are_exact(), club.are_watched_by(watch), evidence.is_true_of(truth, watch)
-  claim club.allow_episodes(evidence) == club.are_kept_on(truth.own)
   claim club.is_too_deep(evidence) == club.decline_is_broken_on(truth.own)
   claim club.is_too_long(evidence) == club.recovery_is_broken_on(truth.own)
 

@@ -260,7 +260,7 @@ fn Report.add_verdicts(self, edit out: List<u8>, standings: [Standing], period: 
 fn Report.add_all_clear(self, edit out: List<u8>, fund: Size, _period: Size) {
   // Rule 6: a fund that broke one of the club's limits is never shown as within them.
   proved require if floats.are_exact() and @compared.entries.get(fund) is some(entry) {
-    @compared.request.club_limits.are_kept_by(entry.risks, _period)
+    @compared.request.club_limits.are_all_kept_by(entry.risks, _period)
   }
 
   add_name(edit out, @names[fund], @fund_width + 2)
