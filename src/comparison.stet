@@ -3,6 +3,7 @@ part ranking, lemmas/judging
 
 import time { Date, DayNumber }
 import ./calendar { Alignment, Input, Period, Screen, Span }
+import ./columns { Basis }
 import ./earnings { Earnings }
 import ./figures { Figures, Overflow }
 import ./floats
@@ -10,7 +11,6 @@ import ./funds { Fund }
 import ./holdings { Holding }
 import ./limits { Limits }
 import ./loss { Loss }
-import ./price_file { Basis }
 import ./prices { Prices }
 import ./rides { Ride }
 import ./risk { Risks }

@@ -2,8 +2,8 @@
 // for long stretches, so nothing has to be searched for: eight of them are checked against a
 // template, and their digits are picked from fixed places.
 import masks
+import ./columns { Columns }
 import ./dates { Key }
-import ./price_file { Columns }
 import ./usual_rows { date_size, lane_count }
 
 // A close has `digits` digits, of which `places` follow its point.

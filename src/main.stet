@@ -6,12 +6,13 @@ import cores
 import io
 import system
 import ./calendar { Input, Period, Screen }
+import ./columns { Basis }
 import ./comparison { DeclineCount, Measure, Request, TooFewDates }
 import ./dates { Calendar }
 import ./figures { Overflow }
 import ./limits { Beta, Limits }
 import ./loss { Percent }
-import ./price_file { Basis }
+import ./price_file
 import ./prices { Prices, Table }
 import ./quick_reader { Reader }
 import ./report { Report }

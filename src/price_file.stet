@@ -3,13 +3,11 @@
 import csv
 import decimal
 import time { Date }
+import ./columns { Basis, Columns, Reading }
 import ./gaps { Gap, Inexact, are_apart, are_in_order, carry_forward }
 import ./history { Close, Dividend, Price, Quote, ShareCount, Split, no_split }
 import ./lines
 import ./prices { Table }
-
-// Whether a holding goes by its price alone, or has its dividends reinvested.
-pub type Basis = price | total_return
 
 pub table Mistake | message: Str {
   line_break      | "a cell holds a line break. Look for a stray quote, such as a ditto mark"
@@ -115,27 +113,14 @@ fn sort_gaps(edit gaps: List<Gap>, quotes: [Quote]) {
   }
 }
 
-// `close` is the adjusted close's column, if that's to be read in its place. The other is then
-// `unadjusted`.
-pub data Columns {
-  count: Size,
-  date: Size,
-  close: Size,
-  is_adjusted: Bool = false,
-  unadjusted: Size? = none,
-  split: Size? = none,
-  dividend: Size? = none,
-}
-
-pub fn Columns.give_dividends(self) -> Bool { @is_adjusted or @dividend is not none }
-
 // Returns none if the text doesn't begin with a header that `parse` would accept.
 pub fn columns_of(text: Str, basis: Basis) -> Columns? {
   var reader = csv.named_reader(text, ',') catch _ { return none }
-  find_columns(edit reader, basis) catch _ { none }
+  read_header(edit reader, basis) catch _ { none }
 }
 
-fn find_columns(edit reader: csv.Reader, basis: Basis) -> Columns {
+// Refuses a header for the first of these faults that it has.
+fn read_header(edit reader: csv.Reader, basis: Basis) -> Columns {
   // Rule 10: a price ignores the dividends.
   claim if succeeds and basis is :price { not result.give_dividends() }
 
@@ -145,34 +130,27 @@ fn find_columns(edit reader: csv.Reader, basis: Basis) -> Columns {
   if has_line_break(reader.names) { fail Invalid.bad_line(reader.line, :line_break) }
   reader.rename_columns(name => name.trim().lower_ascii())
   names = reader.names
-  if basis is :total_return and names.find("adj close") is some(close) {
-    return Columns {
-      count: names.size,
-      date: required(names, "date"),
-      close,
-      is_adjusted: true,
-      unadjusted: names.find("close"),
-    }
-  }
+  reading = Reading(names, basis)
 
   // Other columns are ignored, but to ignore one like "Splits" would turn its splits into losses.
-  if names.first_where(name => name.contains("split") and name != "split") is some(name) {
+  if reading is not :adjusted
+      and names.first_where(name => name.contains("split") and name != "split") is some(name) {
     fail Invalid.unread_splits(name)
   }
 
   // To ignore capital gains would do the same, but the dividends may already include them.
-  if basis is :total_return
+  if reading is :with_dividends
       and names.first_where(name => name.contains("cap") and name.contains("gain")) is some(name) {
     fail Invalid.unread_gains(name)
   }
 
-  Columns {
-    count: names.size,
-    date: required(names, "date"),
-    close: required(names, "close"),
-    split: names.find("split"),
-    dividend: if basis is :total_return { dividend_column(names) } else { none },
+  date = required(names, "date")
+  close = required(names, reading.close_name)
+  if reading is :with_dividends and names.has("dividend") and names.has("dividends") {
+    fail Invalid.two_dividend_columns
   }
+
+  Columns(names, reading, date, close)
 }
 
 // Two stray quotes make one cell of all that's between them, and any rows there would be lost.
@@ -182,11 +160,6 @@ fn has_line_break(cells: [Text]) -> Bool {
 
 fn required(names: [Text], name: Str) -> Size {
   names.find(name) else fail Invalid.missing_column(name)
-}
-
-fn dividend_column(names: [Text]) -> Size? {
-  if names.has("dividend") and names.has("dividends") { fail Invalid.two_dividend_columns }
-  names.find("dividend") else names.find("dividends")
 }
 
 // Rule 3: rounding could turn a split into a loss or a gain, so it's only for a file that has none.
@@ -199,7 +172,7 @@ fn read_contents(text: Str, basis: Basis) -> Contents {
 
 fn declares_a_split(text: Str, basis: Basis) -> Bool {
   var reader = csv.named_reader(text, ',')
-  column = find_columns(edit reader, basis).split else return false
+  column = read_header(edit reader, basis).split else return false
   while reader.next() {
     cell = reader.row[column].trim()
     if not cell.is_empty() and parse_split(cell) is not none { return true }
@@ -210,7 +183,7 @@ fn declares_a_split(text: Str, basis: Basis) -> Bool {
 
 fn read_rows(text: Str, basis: Basis, may_round: Bool) -> Contents {
   var reader = csv.named_reader(text, ','), contents = Contents {}
-  columns = find_columns(edit reader, basis)
+  columns = read_header(edit reader, basis)
   may_have_break = lines.has_quoted_break(text)
   while reader.next() {
     if may_have_break and has_line_break(reader.row) {

@@ -3,9 +3,10 @@
 // that has to be read, on a row with no price, and on any mistake, which are left to
 // price_file.stet.
 import masks
+import ./columns { Basis }
 import ./even_rows { Shape, Template }
 import ./lines { Lines, chunk_end, margin }
-import ./price_file { Basis }
+import ./price_file
 import ./prices { Table }
 import ./rows { Places, Rows }
 import ./usual_rows { Format, Gathered }

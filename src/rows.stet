@@ -1,7 +1,8 @@
 // The rows that have been read from a file so far, and how to read one that the lanes couldn't.
 import masks
+import ./columns { Columns }
 import ./dates { Key }
-import ./price_file { Columns }
+import ./price_file
 import ./prices { Event, Table }
 
 pub type Places = Int where 0 <= it <= 8

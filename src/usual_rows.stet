@@ -1,9 +1,9 @@
 // Reads eight rows at once, one in each vector lane. A usual row begins with its date, has at most
 // 74 bytes, declares no split, and has a close with the expected number of places.
 import masks
+import ./columns { Columns }
 import ./dates { Key }
 import ./lines { Lines, most_lines }
-import ./price_file { Columns }
 
 pub const lane_count = 8
 type Row = [u64; lane_count]
