@@ -109,7 +109,7 @@ fn load<T: Owned>(file: cli.File, edit reader: Reader, keep: fn(Table) -> T?) ->
     // This also reads a pipe, and reads a file again if it changes meanwhile.
     text = opened.read_all().into_text() else fail opened.error(:not_utf8)
     keep(price_file.table_of(text, reader.basis))
-      else panic("parse only gives real dates, in order")
+      else panic("table_of only gives real dates, in order")
   } catch e {
     message = match e {
       io.Error(error) => error.unquoted()

@@ -47,73 +47,34 @@ pub Invalid is Shown {
   }
 }
 
+// `quotes` has one for each row that has a price: at least one, in order of date.
+pub data PriceFile { quotes: List<Quote>, gives_dividends: Bool }
+
 pub fn table_of(text: Str, basis: Basis) -> Table {
-  var rows = Table(parse(text, basis))
-  columns = columns_of(text, basis) else panic("parse accepted the header")
-  rows.gives_dividends = columns.give_dividends()
-  rows
+  file = read_file(text, basis)
+  Table { ..Table(file.quotes), gives_dividends: file.gives_dividends }
 }
 
-type Row = priced(Quote) | unpriced(Gap)
-data Contents { quotes: List<Quote> = [], gaps: List<Gap> = [] }
+// These are all the steps of reading a file. The first that finds a fault refuses it.
+pub fn read_file(text: Str, basis: Basis) -> PriceFile {
+  {
+    var reader = csv.named_reader(text, ',')
+    columns = read_header(edit reader, basis)
+    var contents = read_rows(edit reader, columns, may_have_break: lines.has_quoted_break(text))
+    var quotes = in_date_order(take contents.quotes)
+    sort_gaps(edit contents.gaps, quotes)
+    if quotes.is_empty() { fail Invalid.no_prices }
+    carry_forward(contents.gaps, edit quotes) catch Inexact(gap) {
+      fail Invalid.not_carried(gap.date)
+    }
 
-// Returns a quote for each row that has a price: at least one, in order of date.
-pub fn parse(text: Str, basis: Basis = :price) -> List<Quote> {
-  var contents = read_contents(text, basis) catch csv.ParseError(error) {
+    PriceFile { quotes, gives_dividends: columns.give_dividends() }
+  } catch csv.ParseError(error) {
     fail Invalid.not_csv(error)
   }
-
-  var quotes = in_date_order(take contents.quotes)
-  sort_gaps(edit contents.gaps, quotes)
-  if quotes.is_empty() { fail Invalid.no_prices }
-  carry_forward(contents.gaps, edit quotes) catch Inexact(gap) {
-    fail Invalid.not_carried(gap.date)
-  }
-
-  quotes
 }
 
-fn in_date_order(take quotes: List<Quote>) -> List<Quote> {
-  claim if succeeds { is_permutation(result, old quotes) }
-  claim if succeeds {
-    every row in 1..result.size { result[row - 1].day < result[row].day }
-  }
-
-  if first_out_of_order(quotes) is none { return quotes }
-  quotes.sort_by_int(quote => quote.day)
-  if first_out_of_order(quotes) is some(quote) {
-    fail Invalid.repeated(Date.from_day_number(quote.day))
-  }
-
-  quotes
-}
-
-fn first_out_of_order(quotes: [Quote]) -> Quote? {
-  for row in 1..quotes.size {
-    if quotes[row - 1].day >= quotes[row].day { return quotes[row] }
-  }
-
-  none
-}
-
-// Puts the gaps in order of date, and refuses one whose date is on any other row.
-fn sort_gaps(edit gaps: List<Gap>, quotes: [Quote]) {
-  proved require are_in_order(quotes)
-  claim is_permutation(gaps, old gaps)
-  claim if succeeds {
-    are_apart(gaps, quotes) and every at in 1..gaps.size { gaps[at - 1].day < gaps[at].day }
-  }
-
-  gaps.sort_by_int(gap => gap.day)
-  for at, gap in gaps {
-    next = quotes.partition_point(quote => quote.day < gap.day)
-    if gaps.get(at - 1)?.day == gap.day or quotes.get(next)?.day == gap.day {
-      fail Invalid.repeated(Date.from_day_number(gap.day))
-    }
-  }
-}
-
-// Returns none if the text doesn't begin with a header that `parse` would accept.
+// Returns none if the text doesn't begin with a header that `read_file` would accept.
 pub fn columns_of(text: Str, basis: Basis) -> Columns? {
   var reader = csv.named_reader(text, ',') catch _ { return none }
   read_header(edit reader, basis) catch _ { none }
@@ -162,36 +123,17 @@ fn required(names: [Text], name: Str) -> Size {
   names.find(name) else fail Invalid.missing_column(name)
 }
 
-// Rule 3: rounding could turn a split into a loss or a gain, so it's only for a file that has none.
-fn read_contents(text: Str, basis: Basis) -> Contents {
-  read_rows(text, basis, may_round: false) catch Invalid.bad_line(line, :long_close) {
-    if declares_a_split(text, basis) { fail Invalid.bad_line(line, :long_close) }
-    read_rows(text, basis, may_round: true)
-  }
-}
+type Row = priced(Quote) | unpriced(Gap)
+data Contents { quotes: List<Quote> = [], gaps: List<Gap> = [] }
 
-fn declares_a_split(text: Str, basis: Basis) -> Bool {
-  var reader = csv.named_reader(text, ',')
-  column = read_header(edit reader, basis).split else return false
+// Refuses the first row that has a fault.
+fn read_rows(edit reader: csv.Reader, columns: Columns, may_have_break: Bool) -> Contents {
+  var contents = Contents {}, rounding = Rounding {}
   while reader.next() {
-    cell = reader.row[column].trim()
-    if not cell.is_empty() and parse_split(cell) is not none { return true }
-  }
-
-  false
-}
-
-fn read_rows(text: Str, basis: Basis, may_round: Bool) -> Contents {
-  var reader = csv.named_reader(text, ','), contents = Contents {}
-  columns = read_header(edit reader, basis)
-  may_have_break = lines.has_quoted_break(text)
-  while reader.next() {
-    if may_have_break and has_line_break(reader.row) {
-      fail Invalid.bad_line(reader.line, :line_break)
-    }
-
-    row = parse_row(reader.row, columns, may_round) catch mistake {
-      fail Invalid.bad_line(reader.line, mistake)
+    line = reader.line
+    row = parse_row(reader, columns, may_have_break, edit rounding) catch Mistake(mistake) {
+      rounding.look_for_later_split(edit reader, columns)
+      fail Invalid.bad_line(line, mistake)
     }
 
     match row {
@@ -203,28 +145,70 @@ fn read_rows(text: Str, basis: Basis, may_round: Bool) -> Contents {
   contents
 }
 
-fn parse_row(cells: [Text], columns: Columns, may_round: Bool) -> Row {
-  date = Date.parse(cells[columns.date].trim()) else fail Mistake.bad_date
-  close = cells[columns.close].trim()
-  split: Str = if columns.split is some(column) { cells[column].trim() } else { "" }
-  dividend: Str = if columns.dividend is some(column) { cells[column].trim() } else { "" }
-  if is_missing(close) {
-    if columns.unadjusted is some(column) and not is_missing(cells[column].trim()) {
-      fail Mistake.no_adjusted
-    }
+// Rule 3: rounding could turn a split into a loss or a gain, so a file may have long closes or
+// splits, but not both. It's refused as soon as both have been seen, at its first long close.
+type Rounding { first_long_line: Size? = none, has_split: Bool = false }
 
-    var gap = Gap { day: date.day_number() }
-    if not is_missing(split) { gap.split = parse_split(split) else fail Mistake.bad_split }
-    if not is_missing(dividend) { gap.dividend = parse_dividend(dividend) }
-    return :unpriced(gap)
+fn Rounding.note_long_close(edit self, line: Size) {
+  if @has_split { fail Invalid.bad_line(line, :long_close) }
+  if @first_long_line is none { @first_long_line = line }
+}
+
+// `cell` is from the split column, and may not declare one.
+inline fn Rounding.note_split(edit self, cell: Str) {
+  if cell.is_empty() or parse_split(cell) is none { return }
+  if @first_long_line is some(line) { fail Invalid.bad_line(line, :long_close) }
+  @has_split = true
+}
+
+// A bad row isn't the first fault if there's a long close before it and a split after it.
+fn Rounding.look_for_later_split(edit self, edit reader: csv.Reader, columns: Columns) {
+  if @first_long_line is none or columns.split is none { return }
+  while reader.next() { @note_split(cell_in(reader.row, columns.split)) }
+}
+
+// Reads the reader's current row, and refuses it for the first of these faults that it has.
+fn parse_row(
+  reader: csv.Reader,
+  columns: Columns,
+  may_have_break: Bool,
+  edit rounding: Rounding,
+) -> Row {
+  cells = reader.row
+  split_cell = cell_in(cells, columns.split)
+  rounding.note_split(split_cell)
+  if may_have_break and has_line_break(cells) { fail Mistake.line_break }
+  date = Date.parse(cell_in(cells, columns.date)) else fail Mistake.bad_date
+
+  close_cell = cell_in(cells, columns.close)
+  close: Close? = if is_missing(close_cell) {
+    none
+  } else {
+    parse_close(close_cell, reader.line, edit rounding)
   }
 
-  :priced(Quote {
-    day: date.day_number(),
-    close: parse_close(close, may_round),
-    split: parse_split(split) else fail Mistake.bad_split,
-    dividend: parse_dividend(dividend),
-  })
+  has_price = close is not none
+  if not has_price and not is_missing(cell_in(cells, columns.unadjusted)) {
+    fail Mistake.no_adjusted
+  }
+
+  split = parse_split(declared(split_cell, has_price)) else fail Mistake.bad_split
+  dividend = parse_dividend(declared(cell_in(cells, columns.dividend), has_price))
+  day = date.day_number()
+  match close {
+    some(price) => :priced(Quote { day, close: price, split, dividend })
+    none => :unpriced(Gap { day, split, dividend })
+  }
+}
+
+// A column that the file doesn't have is empty on every row.
+inline fn cell_in(cells: [Text], column: Size?) -> Str {
+  if column is some(at) { cells[at].trim() } else { "" }
+}
+
+// On a row with no price, a split or a dividend of null is the same as an empty one.
+inline fn declared(cell: Str, has_price: Bool) -> Str {
+  if not has_price and is_missing(cell) { "" } else { cell }
 }
 
 fn is_missing(cell: Str) -> Bool { cell.is_empty() or cell.equals_no_case_ascii("null") }
@@ -235,16 +219,16 @@ fn parse_dividend(cell: Str) -> Dividend {
   Dividend.of(amount.units) else fail Mistake.bad_dividend
 }
 
-fn parse_close(cell: Str, may_round: Bool) -> Close {
-  units = Price.read(cell)?.units else rounded_units(cell, may_round)
+fn parse_close(cell: Str, line: Size, edit rounding: Rounding) -> Close {
+  units = Price.read(cell)?.units else rounded_units(cell, line, edit rounding)
   Close.of(units) else fail Mistake.bad_close
 }
 
 // Reads a number of any length to the nearest of Price's units. A half goes up.
-fn rounded_units(cell: Str, may_round: Bool) -> Int {
+fn rounded_units(cell: Str, line: Size, edit rounding: Rounding) -> Int {
   written = decimal.split(cell) else fail Mistake.bad_close
   (digits, scale) = written.significant()
-  if scale < -Price.places and not may_round { fail Mistake.long_close }
+  if scale < -Price.places { rounding.note_long_close(line) }
   if written.is_negative { fail Mistake.bad_close }
 
   // Only the first digit that's rounded off decides which way it goes, so the rest are dropped.
@@ -261,5 +245,45 @@ pub fn parse_split(cell: [u8]) -> Split? {
   Split {
     received: try ShareCount.of(try received.parse_digits(10)),
     given: try ShareCount.of(try given.parse_digits(10)),
+  }
+}
+
+fn in_date_order(take quotes: List<Quote>) -> List<Quote> {
+  claim if succeeds { is_permutation(result, old quotes) }
+  claim if succeeds {
+    every row in 1..result.size { result[row - 1].day < result[row].day }
+  }
+
+  if first_out_of_order(quotes) is none { return quotes }
+  quotes.sort_by_int(quote => quote.day)
+  if first_out_of_order(quotes) is some(quote) {
+    fail Invalid.repeated(Date.from_day_number(quote.day))
+  }
+
+  quotes
+}
+
+fn first_out_of_order(quotes: [Quote]) -> Quote? {
+  for row in 1..quotes.size {
+    if quotes[row - 1].day >= quotes[row].day { return quotes[row] }
+  }
+
+  none
+}
+
+// Puts the gaps in order of date, and refuses one whose date is on any other row.
+fn sort_gaps(edit gaps: List<Gap>, quotes: [Quote]) {
+  proved require are_in_order(quotes)
+  claim is_permutation(gaps, old gaps)
+  claim if succeeds {
+    are_apart(gaps, quotes) and every at in 1..gaps.size { gaps[at - 1].day < gaps[at].day }
+  }
+
+  gaps.sort_by_int(gap => gap.day)
+  for at, gap in gaps {
+    next = quotes.partition_point(quote => quote.day < gap.day)
+    if gaps.get(at - 1)?.day == gap.day or quotes.get(next)?.day == gap.day {
+      fail Invalid.repeated(Date.from_day_number(gap.day))
+    }
   }
 }

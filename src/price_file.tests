@@ -1,6 +1,8 @@
 import big
 import random
 
+fn parse(text: Str, basis: Basis = :price) -> List<Quote> { read_file(text, basis).quotes }
+
 fn refusal(text: Str, basis: Basis = :price) -> Text {
   _ = parse(text, basis) catch e { return "{e}" }
   "accepted"

@@ -136,7 +136,7 @@ test "the samples get the plain version's report" with scenarios {
   texts = sample_files.map(file => file.1.utf8_lossy())
   files = List.filled_by(texts.size, at => File {
     name: sample_files[at].0.trim_suffix(".csv"),
-    quotes: price_file.parse(texts[at]),
+    quotes: price_file.read_file(texts[at], :price).quotes,
   })
 
   expect_plain_report(files, texts, Choices {
