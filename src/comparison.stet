@@ -170,13 +170,7 @@ fn measure_all(
 
   // Most files have the benchmark's dates, and so line up as it does.
   usual = Alignment(benchmark.days, days, spans)
-  market = Fund(inputs[0], usual, watch: none)
-  job = Job {
-    market: market.returns.changes,
-    benchmark: request.club_limits.beta.map(_ => Track(inputs[0], benchmark.days)),
-    periods: spans.map(span => span.period),
-    request,
-  }
+  job = Job(inputs[0], usual, request)
 
   var funds = List<Progress>()
   spec given = inputs
@@ -220,10 +214,23 @@ fn measure_all(
 }
 
 type Job {
-  market: [F64],      // the benchmark's returns between the shared dates
+  market: List<F64>,  // the benchmark's returns between the shared dates
   benchmark: Track?,  // if beta has a limit
   periods: List<Period>,
   request: Request,
+}
+
+fn Job.new(benchmark: Input, alignment: Alignment, request: Request) -> Job {
+  from alignment
+  proved require alignment.days == benchmark.prices.dates.all
+  claim result.request == request
+
+  Job {
+    market: Fund(benchmark, alignment, watch: none).into_returns().changes,
+    benchmark: request.club_limits.beta.map(_ => Track(benchmark, alignment.days)),
+    periods: alignment.spans.map(span => span.period),
+    request,
+  }
 }
 
 fn Job.judged_figures(self, input: Input, days: [DayNumber]) -> List<Figures> {

@@ -121,6 +121,8 @@ fn in_integers(input: Input, alignment: Alignment, watch: Wanted?) -> Fund {
   }
 }
 
+pub fn Fund.into_returns(take self) -> Returns { @returns }
+
 // How the holding's value changed from a period's first shared date to its last.
 pub fn Fund.change(self, period: Size) -> Ratio {
   spec worth = @holding.on_shared(@alignment)
@@ -130,7 +132,8 @@ pub fn Fund.change(self, period: Size) -> Ratio {
     result.is_between(worth[rows.start], worth[rows.end - 1])
   }
 
-  (first, last) = (@alignment.spans[period].rows.start, @alignment.spans[period].rows.end - 1)
+  span = @alignment.spans[period]
+  (first, last) = (span.rows.start, span.rows.end - 1)
   match @shared {
     :floats(fund) => Ratio(floats.integer(fund.values[first]), floats.integer(fund.values[last]))
     :integers(blocks) => blocks.fund.change(first, last)
