@@ -186,6 +186,7 @@ proof fn two_episodes_decide(club: Limits, evidence: Evidence, truth: Rides, wat
     the_worst_decides(worst, truth.own, limit)
   }
 
+  // Nobody waited longer than whoever bought at the longest decline's peak.
   if club.recovery_days is some(days) and evidence.longest is some(longest) {
     the_longest_decides(longest, truth.own, days)
   }

@@ -35,16 +35,6 @@ spec fn Stored.is_true_of(self, all: [Episode], ride: Ride) -> Bool {
     and (not floats.are_exact() or episodes.begin_with_worst(all[@start..@end], ride, 1, 1))
 }
 
-proof fn later_declines_change_nothing(
-  stored: Stored,
-  all: [Episode],
-  more: [Episode],
-  ride: Ride,
-) {
-  require stored.is_true_of(all, ride), all.size <= more.size, identical(more[..all.size], all)
-  claim stored.is_true_of(more, ride)
-}
-
 // The period's volatility and beta on the shared dates.
 pub spec fn Risks.figures(self, period: Int) -> Figures {
   if 0 <= period < @periods.size { @periods[period].figures } else { Figures {} }
@@ -122,13 +112,8 @@ pub fn Risks.new(fund: Fund, market: [F64], decline_count: Size, judged: [Figure
 
     figures = fund.returns.figures(market, fund.alignment.shared_days, span.rows, at)
     (deepest, found) = fund.search(at, decline_count, judged.get(at) else Figures {})
-    spec earlier = declines
     periods.push(Stored { figures, start: declines.size, end: declines.size + deepest.size })
     declines.append(deepest)
-    prove every done in 0..at { periods[done].is_true_of(declines, truths[done].shared) } by {
-      later_declines_change_nothing(periods[done], earlier, declines, truths[done].shared)
-    }
-
     if has_limits { evidence.push(found) }
     spec truths = truths + [fund.holding.rides(fund.alignment, at)]
   }
