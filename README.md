@@ -76,10 +76,14 @@ price is made up for it: the file just doesn't cover that date. A split or a div
 counts at the file's next price, or refuses the run if that can't be done exactly. Any other close
 that isn't a good number, such as `N/A` or 0, is refused, and so is a file with no price at all.
 
+Declare each split just once. If it's on a row with no price and again on the next row, it counts
+twice, so a 2:1 split shows as a gain of 100%.
+
 A long close, such as 100.12999725341797, is rounded to 8 decimal places by its exact value, and a
 half goes up. That's then the price, which has to be above 0 and at most 90,000,000. But in a file
 that declares a split, a close that rounding would change is refused, since rounding could turn the
-split into a loss or a gain.
+split into a loss or a gain. Rounding can hide a fall in a tiny price, with no notice: 0.000000014
+and 0.000000005 both become 0.00000001, so that 64% fall shows as none.
 
 The last line needs no line ending. So a download that was cut off within its last close, from 103
 to 1, can't be told from a real fall, or from a row with no price if the whole close was lost. It
@@ -148,6 +152,9 @@ Funds are ranked over the dates on which every file has a price.
 - **Return**, with `--total-return`, is the change in the holding's value from the first of those
   dates to the last. **Per year** is (1 + return) to the power of 365 / the calendar days between
   them, less 1. Under 365 days it's n/a.
+
+A figure that's exactly halfway between two printed ones may go either way, so a fall of 1.005%
+prints as 1.00% and one of 25.005% as 25.01%. That never changes a rank or a verdict.
 
 ## The limits
 
