@@ -26,19 +26,28 @@ pub fn Returns.figures(
   rows: Stretch,
   period: Size,
 ) -> Figures {
+  if rows.size() < 3 { return Figures {} }
   (first, last) = (rows.start, rows.end - 1)
-  if last - first < 2 { return Figures {} }
   spread = moments.measure(@changes[first..last], market[first..last])
-  years = F64(days[last] - days[first]) / days_per_average_year
-  volatility = spread.volatility(F64(last - first) / years)
-  if not volatility.is_finite() { fail Overflow { period, name: @name } }
-  Figures { volatility: without_noise(volatility), beta: spread.beta().map(without_noise) }
+  Figures {
+    volatility: @yearly(spread.fund_variance, days[rows.start..rows.end], period),
+    beta: spread.beta().map(without_noise),
+  }
 }
 
-// The vector loop always sums two lists of returns. A volatility doesn't depend on the second, so
-// these can stand in for the market's.
+// Just the volatility, which needs no benchmark.
 pub fn Returns.volatility(self, days: [DayNumber], rows: Stretch, period: Size) -> F64? {
-  @figures(@changes, days, rows, period).volatility
+  if rows.size() < 3 { return none }
+  variance = moments.variance(@changes[rows.start..rows.end - 1])
+  @yearly(variance, days[rows.start..rows.end], period)
+}
+
+// The volatility of the returns between these days, from their variance.
+fn Returns.yearly(self, variance: F64, days: [DayNumber], period: Size) -> F64 {
+  years = F64(days[days.size - 1] - days[0]) / days_per_average_year
+  volatility = moments.volatility(variance, F64(days.size - 1) / years)
+  if not volatility.is_finite() { fail Overflow { period, name: @name } }
+  without_noise(volatility)
 }
 
 // Drops the digits that rounding errors reach, so that they don't decide a rank or break a limit.

@@ -74,12 +74,33 @@ pub simd fn measure(fund: [F64], market: [F64]) -> Moments {
   }
 
   sums.add(padded(fund[at..], fund_base), padded(market[at..], market_base))
-  (count, sum_x, sum_y) = (F64(fund.size), total(sums.x), total(sums.y))
+  count = F64(fund.size)
   Moments {
-    fund_variance: (total(sums.xx) - sum_x * sum_x / count) / (count - 1.0),
-    market_variance: (total(sums.yy) - sum_y * sum_y / count) / (count - 1.0),
-    covariance: (total(sums.xy) - sum_x * sum_y / count) / (count - 1.0),
+    fund_variance: covariance(sums.xx, sums.x, sums.x, count),
+    market_variance: covariance(sums.yy, sums.y, sums.y, count),
+    covariance: covariance(sums.xy, sums.x, sums.y, count),
   }
+}
+
+// The same as `measure` gives for the fund, to the last bit, but with no market to add up.
+pub simd fn variance(returns: [F64]) -> F64 {
+  require returns.size >= 2
+
+  base = returns[0]
+  var sums = Sums {}, at: Size = 0
+  while at + lane_count <= returns.size {
+    var x = [0.0; lane_count]
+    for k in 0..lane_count { x[k] = returns[at + k] - base }
+    sums.add(x, zeros)
+    at += lane_count
+  }
+
+  sums.add(padded(returns[at..], base), zeros)
+  covariance(sums.xx, sums.x, sums.x, F64(returns.size))
+}
+
+inline fn covariance(products: Row, xs: Row, ys: Row, count: F64) -> F64 {
+  (total(products) - total(xs) * total(ys) / count) / (count - 1.0)
 }
 
 fn padded(rest: [F64], base: F64) -> Row {
@@ -95,8 +116,8 @@ inline fn total(row: Row) -> F64 {
 }
 
 // The standard deviation of a year's return, in percent.
-pub fn Moments.volatility(self, returns_per_year: F64) -> F64 {
-  100.0 * (@fund_variance * returns_per_year).sqrt()
+pub fn volatility(fund_variance: F64, returns_per_year: F64) -> F64 {
+  100.0 * (fund_variance * returns_per_year).sqrt()
 }
 
 // How far the fund moves for each move of the market. It's none if the market's return never

@@ -20,6 +20,12 @@ test "the lanes agree with the textbook's two passes" (percents: Pairs) {
   expect (found.covariance - plain_covariance(fund, market)).abs() < 1e-12
 }
 
+test "a variance is the same to the last bit with a market or without" (percents: Pairs) {
+  fund = percents.map(pair => F64(pair.0) / 100.0)
+  market = percents.map(pair => F64(pair.1) / 100.0)
+  expect variance(fund).bits() == measure(fund, market).fund_variance.bits()
+}
+
 test "each return is the float nearest to the exact one" (sample: plain.Sample) {
   quotes = sample.quotes(21)
   worth = plain.values(quotes)
@@ -40,11 +46,11 @@ test "a split's return is exactly 0" {
 test "a fund that doubles each of the market's moves has a beta of 2" {
   found = measure([0.2, -0.2, 0.0], [0.1, -0.1, 0.0])
   expect found.beta() == 2.0
-  expect found.volatility(4.0).to_fixed(9) == "40.000000000"
+  expect volatility(found.fund_variance, 4.0).to_fixed(9) == "40.000000000"
 }
 
 test "steady growth has no volatility, and gives no beta" {
   steady = List.filled(1001, 0.1)
-  expect measure(steady, steady).volatility(252.0) == 0.0
+  expect volatility(measure(steady, steady).fund_variance, 252.0) == 0.0
   expect measure(steady, steady).beta() is none
 }
