@@ -1,10 +1,15 @@
 # risk-report
 
-Compares funds by how rough the ride was. Given their price histories and a benchmark's, it ranks
-them by worst decline, volatility or beta, gives their recovery times, and shows which ones broke
-the club's limits.
+risk-report is a command for an investment club that wants to compare funds by how rough the ride
+was. You give it a file of prices for each fund, and one for a benchmark such as a market index. It
+ranks the funds by their worst decline, their volatility or their beta, says how long each took to
+recover, and shows which ones broke the club's limits.
 
-Build it with `stet build -o tmp/risk-report`, and try it on the made-up prices in samples/:
+## Running a report
+
+In this folder, build the program with `stet build -o tmp/risk-report`. Then try it on the made-up
+prices in samples/. This example compares three funds for a club that allows a fall of at most 25%,
+and at most 730 days to recover:
 
 ```
 $ tmp/risk-report --benchmark samples/market.csv --max-decline 25 --max-recovery 730 --declines 2 \
@@ -39,6 +44,12 @@ growth    BROKE the decline limit of 25%: 31.43% from 2021-12-31 to 2022-06-30
 growth    BROKE the recovery limit of 730 days: 730+ days from 2021-12-31, and still down
 ```
 
+The report first says which dates it compared. It then ranks the funds, lists each one's worst
+declines, and gives each one's verdict. Two funds broke a limit here, so the exit code is 1.
+
+To report on your own funds, write their prices as [Price files](#price-files) describes, and name
+those files after the options.
+
 | Option | Meaning |
 |-|-|
 | `-b`, `--benchmark FILE` | The market's prices. Required |
@@ -51,8 +62,8 @@ growth    BROKE the recovery limit of 730 days: 730+ days from 2021-12-31, and s
 | `--max-decline PERCENT` | Limit the worst decline |
 | `--max-recovery DAYS` | Limit the calendar days from any peak until it's regained |
 
-It exits with 0 if every fund is within the limits, 1 if a limit was broken or couldn't be checked,
-2 for bad input, and 3 if the report couldn't be written.
+The program exits with 0 if every fund is within the limits, 1 if a limit was broken or couldn't be
+checked, 2 for bad input, and 3 if the report couldn't be written.
 
 ## Price files
 
@@ -136,9 +147,6 @@ then remove the column.
 count them twice, and the fund would look better than it was. If the closes are adjusted, name their
 column `Adj Close`.
 
-Fifty funds with 40 years of daily prices each take 0.07 s with monthly dividends, and 0.5 s with
-daily ones (test/dividends.py).
-
 ## The figures
 
 Funds are ranked over the dates on which every file has a price.
@@ -181,48 +189,41 @@ UNCHECKED: recovery needs prices after 2020-01-07, when it was still down
 
 That can't be seen if the benchmark stops early too, so keep the benchmark's file up to date.
 
-## How it works
+## How long it takes
 
-**Reading.** Files are read on all cores, 64 KB at a time (src/quick_reader.stet). Eight rows are
-parsed at once in vector lanes: against a template if they have just a date, a close and a split
-(src/even_rows.stet), and by their commas if they have more (src/usual_rows.stet). A file with
-quoted cells, long closes, shuffled rows, a row with no price, a dividend column to read or a
-mistake goes to the CSV library instead, as does a pipe (src/price_file.stet and gaps.stet). Until
-every file's dates are known, closes are kept in about two bytes each (src/packed.stet), and dates
-as how they differ from the benchmark's (src/dates.stet).
+These times are from four cores with AVX-512. Each run has a price for every trading day of 40
+years, and all four limits set.
 
-**Measuring.** A holding's values across its splits are whole numbers, which floats hold exactly up
-to 2^53 (src/prices.stet). They're cut into blocks of 64 rows, and src/series.stet finds the high,
-low and deepest fall of sixteen blocks at once, one in each lane. src/search.stet joins those
-summaries, and only looks into the few blocks that could hold one of the deepest or longest
-declines. Falls are compared exactly. src/moments.stet sums the returns and their products in
-vector lanes. For the limits on volatility and beta, src/tracks.stet takes the returns again, from
-just the fund's file and the benchmark's.
-
-A fund that declares a dividend, or whose splits could take its values past 2^53, is measured in big
-integers, from the same kind of summaries (src/history.stet, kernel.stet, summary.stet, blocks.stet
-and declines.stet). Its exact count of shares gets longer with every dividend, so only two short
-bounds on it are kept (src/shares.stet). Those settle nearly every comparison, and a tie is settled
-by multiplying out just the splits and dividends between the two rows.
-
-**Speed.** On four busy cores with AVX-512, for 1,000 funds with 40 years of daily prices each,
-350 MB of CSV in all, and with all four limits set:
-
-| | Time | Memory |
+| The run | Time | Memory |
 |-|-|-|
-| The whole history | 55 to 75 ms | 34 to 40 MB |
-| 77 periods, a report of 31 MB | 110 to 160 ms | 45 to 50 MB |
+| 50 funds with monthly dividends | 0.05 s | 13 MB |
+| 50 funds with daily dividends | 0.4 s | 50 MB |
+| 1,000 funds, which is 350 MB of CSV | 0.06 s | 40 MB |
+| 1,000 funds over 77 periods, which is a report of 31 MB | 0.13 s | 55 MB |
+| 1,000 funds that each have a row with no price | 0.35 s | 70 MB |
+| 1,000 funds, most of them with long closes | 0.5 s | 70 MB |
 
-Over the whole history, about a third of that is the system copying the files. Without AVX-512 it
-takes up to half as long again, and files that go to the CSV library take about five times as long.
-With a row that has no price in every file, it took 0.35 s, and with long closes 0.9 s.
-slow/make_screen.py writes this screen, and slow/time_screen.py times it. A fund and a benchmark
-with a price for every possible date, 3.65 million each, took 0.3 s and 275 MB, or 1.2 to 1.7 s and
-340 MB with long closes. With `--total-return`, they took about 2 s and 400 MB with monthly
-dividends, and 13 s and 2.5 GB with daily ones. The limits on volatility and beta add up to a third
-to a run's time and memory.
+The longest possible file has 3.65 million prices, one for every date in 10,000 years. These runs
+have a fund and a benchmark of that length, and again all four limits.
+
+| The run | Time | Memory |
+|-|-|-|
+| Plain closes | 0.25 s | 330 MB |
+| Long closes | 1.6 s | 380 MB |
+| Monthly dividends | 3 s | 730 MB |
+| Daily dividends | 15 s | 4.4 GB |
+
+Without AVX-512, a run takes up to half as long again. To time your own machine, write the 1,000
+funds with slow/make_screen.py and run slow/time_screen.py. test/dividends.py times the 50 funds.
 
 ## What's proved, and what's tested
+
+In short, each fund's worst decline, its recoveries, its rank by decline and its verdicts on the
+decline and recovery limits are proved, given one assumption about floats. Reading the files,
+working out volatility and beta, and printing the report are only tested. `stet prove --thorough`
+checks the proofs, and `stet test --thorough --scripts` runs the tests.
+
+### What's proved
 
 The proofs start at the rows that were read from a file, and stop at the exact answers, before
 they're printed. They hold whether a fund is measured in floats or in big integers. With
@@ -254,35 +255,82 @@ numbers up to 2^53: a product in that range isn't rounded, rounding never revers
 products, and a fused multiply-add compares two products exactly. They follow from IEEE 754, and
 here they're only tested. The claims call them `floats.are_exact()`.
 
-**Checked on every run.** The proofs rely on these checks, and the program stops if one fails:
+### What's checked on every run
+
+The proofs rely on these checks, and the program stops if one fails:
+
 - The funds were sorted smoothest first, with ties in the order that they were named in.
 - A file's closes, as whole numbers, are from 1 to 2^53, and its splits and dividends are in order.
 - Putting a split from a row with no price in lowest terms left no remainder.
 
-**Only tested:**
-- Volatility and beta, which are in floating point. That includes which dates they use, in the
-  tables and for the limits, and that a split or a dividend doesn't count as a move in them. A
-  ranking by either also relies on the figure being a number for all the files or for none.
-- That no other fund changes a volatility or beta verdict. Generated funds get the same verdict
-  lines with company and without.
-- Reading: that each line of a file becomes one row, with the right date, close, split and dividend.
-  The quick reader is compared with the CSV library on generated and damaged files, and
-  test/layouts.py tries the built program's readers.
-- Refusing a line break in a cell, a missing Adj Close beside a close, and a capital gains column.
-  Each is tried on generated files.
-- Which rows have no price. Reports for generated files with such rows are compared with those for
-  files without, as test/gaps.py does for the longest.
-- Which columns are read, and the "Price only" lines. `find_columns` is only proved to pick no
-  dividend or adjusted close for a run by price, and no split or dividend beside an adjusted close.
-- Rounding long closes, and refusing them in a file that declares a split. Generated closes are
-  checked in big integers, and the reports for long closes against those for the rounded ones.
-- That all of a file's rows, with a price or without, are handed from each of the table's first
-  steps to the next, and get that file's name. Also reading the options, and passing on the exit
-  code.
-- That the declines after the worst are the next deepest, in order, with none missed or repeated.
-- That a BROKE or UNCHECKED line gives the right figure and dates.
-- Turning the exact values into the Return and Per year columns.
-- Printing: each percentage, date and count of days, the name beside it, and the count of dates that
-  were left out. Whole reports are compared with a plain version's (src/plain_report.tests), and
-  test/largest.py compares one with a plain scan in Python, on the longest files. test/dividends.py
-  does so for reinvested dividends.
+### What's only tested
+
+**Reading the files.** Tests check that each line of a file becomes one row, with the right date,
+close, split and dividend. They compare the quick reader with the CSV library on generated and
+damaged files, and test/layouts.py tries both in the built program.
+
+**Long closes, and rows with no price.** The rounding of generated closes is checked in big
+integers. Tests also check that a file with long closes gives the report for its rounded closes, and
+that a file with rows that have no price gives the report for the rows that have one.
+test/largest.py and test/gaps.py do so for the longest files.
+
+**Choosing the columns.** Which columns are read is tested, and so are the "Price only" lines.
+`read_header` is only proved to pick no dividend or adjusted close for a run by price, and no split
+or dividend beside an adjusted close.
+
+**Refusing a run.** Tests check that a bad run is refused, and which reason is given when there are
+several. Generated files try a line break in a cell, a missing Adj Close beside a close and a
+capital gains column. Written cases try the others, such as a long close in a file that declares a
+split.
+
+**Volatility and beta.** These are worked out in floating point, and only tests check their values.
+That includes which dates they use, in the tables and for the limits, and that a split or a dividend
+doesn't count as a move. It's also only tested, on generated funds, that no other fund changes a
+verdict on them. The proof of a ranking by either assumes that the figure is a number for all the
+files or for none, and only tests check that.
+
+**The rest of the report.** Tests check that the declines after the worst are the next deepest, in
+order, with none missed or repeated. They check the figure and dates in each BROKE or UNCHECKED
+line, and how the exact values become the Return and Per year columns. They also check how each
+percentage, date, name and count is printed, by comparing whole reports with a plain version's
+(src/plain_report.tests). test/largest.py and test/dividends.py compare figures with a plain scan in
+Python, for the longest files and for reinvested dividends.
+
+**Joining the steps.** Tests of the whole command check that the options are read, that all of a
+file's rows are handed from each proved step to the next under that file's name, and that the exit
+code is passed on.
+
+## How it works
+
+**Reading.** Files are read on all cores, 64 KB at a time (src/quick_reader.stet). Eight rows are
+parsed at once in vector lanes: against a template if they have just a date, a close and a split
+(src/even_rows.stet), and by their commas if they have more (src/usual_rows.stet). A file with
+quoted cells, long closes, shuffled rows, a row with no price, a dividend column to read or a
+mistake goes to the CSV library instead, as does a pipe (src/price_file.stet and gaps.stet). Both
+ways choose their columns by src/columns.stet. Until every file's dates are known, closes are kept
+in about two bytes each (src/packed.stet), and dates as how they differ from the benchmark's
+(src/dates.stet).
+
+**Measuring.** A holding's values across its splits are whole numbers, which floats hold exactly up
+to 2^53 (src/prices.stet). They're cut into blocks of 64 rows, and src/series.stet finds the high,
+low and deepest fall of sixteen blocks at once, one in each lane. src/search.stet joins those
+summaries, and only looks into the few blocks that could hold one of the deepest or longest
+declines. Falls are compared exactly. src/funds.stet prepares each fund for that search.
+
+A fund that declares a dividend, or whose splits could take its values past 2^53, is measured in big
+integers, from the same kind of summaries (src/history.stet, kernel.stet, summary.stet, blocks.stet
+and declines.stet). Its exact count of shares gets longer with every dividend, so only two short
+bounds on it are kept (src/shares.stet). Those settle nearly every comparison, and a tie is settled
+by multiplying out just the splits and dividends between the two rows.
+
+**Volatility and beta.** src/figures.stet works these out from the returns and their products, which
+src/moments.stet sums in vector lanes. For the limits, src/tracks.stet takes the returns again, from
+just the fund's file and the benchmark's.
+
+**Judging and printing.** src/comparison.stet measures every fund over every period, and
+src/risk.stet keeps the results. src/limits.stet gives each verdict from just what's in
+src/evidence.stet, and src/report.stet lays out the text.
+
+**Tests.** A module's tests are beside it, in a .tests file. src/end_to_end/ has those that run the
+whole command, with a file for each subject, and the scripts in test/ run the built program.
+NOTES.md has the rules that the code's comments cite by number.
